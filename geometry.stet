@@ -1,0 +1,109 @@
+// Places on the floor, and the ways to move them. x grows to the right, and y grows downward.
+
+// Within this limit, the number of cells in any area fits in an Int.
+pub const max_coordinate = 1_000_000_000
+
+pub type Coordinate = Int where -max_coordinate <= it <= max_coordinate
+
+// An area would have had no cells, or a cell beyond `max_coordinate`.
+pub type BadArea {}
+
+BadArea is Shown {
+  fn text(self) -> Text {
+    "an area needs at least one cell, and none beyond {max_coordinate} in any direction"
+  }
+}
+
+// A rectangle of cells, which includes all four of its edges.
+pub data Area { left: Coordinate, top: Coordinate, right: Coordinate, bottom: Coordinate }
+  where left <= right and top <= bottom
+
+pub fn Area.new(left: Int, top: Int, width: Int, height: Int) -> Area fails BadArea {
+  claim succeeds == (fits(left, width) and fits(top, height))
+  claim if succeeds {
+    result.left == left
+      and result.top == top
+      and result.width() == width
+      and result.height() == height
+  }
+
+  if not fits(left, width) or not fits(top, height) { fail BadArea {} }
+  Area { left, top, right: left + width - 1, bottom: top + height - 1 }
+}
+
+fn fits(start: Int, length: Int) -> Bool {
+  -max_coordinate <= start <= max_coordinate and 1 <= length <= max_coordinate - start + 1
+}
+
+// The square of cells that are at most `radius` from (x, y) in each direction.
+pub fn Area.around(x: Coordinate, y: Coordinate, radius: Size) -> Area fails BadArea {
+  Area.new(x - radius, y - radius, 2 * radius + 1, 2 * radius + 1)
+}
+
+pub fn Area.width(self) -> Int { @right - @left + 1 }
+
+pub fn Area.height(self) -> Int { @bottom - @top + 1 }
+
+pub fn Area.has(self, x: Int, y: Int) -> Bool { @left <= x <= @right and @top <= y <= @bottom }
+
+// The smallest area that contains both.
+pub fn Area.union(self, other: Area) -> Area {
+  Area {
+    left: min(@left, other.left),
+    top: min(@top, other.top),
+    right: max(@right, other.right),
+    bottom: max(@bottom, other.bottom),
+  }
+}
+
+pub fn Area.shifted(self, x: Coordinate, y: Coordinate) -> Area fails BadArea {
+  Area.new(@left + x, @top + y, @width(), @height())
+}
+
+pub fn Area.turned(self, turn: Turn) -> Area {
+  claim every x: Coordinate, y: Coordinate {
+    result.has(turn.apply(x, y).0, turn.apply(x, y).1) == @has(x, y)
+  }
+
+  (x1, y1) = turn.apply(@left, @top)
+  (x2, y2) = turn.apply(@right, @bottom)
+  Area { left: min(x1, x2), top: min(y1, y2), right: max(x1, x2), bottom: max(y1, y2) }
+}
+
+// A clockwise turn about the cell (0, 0).
+pub type Turn = zero | quarter | half | three_quarters
+
+// Returns where the turn takes the cell (x, y).
+pub fn Turn.apply(self, x: Int, y: Int) -> (Int, Int) {
+  match self {
+    :zero => (x, y)
+    :quarter => (-y, x)
+    :half => (-x, -y)
+    :three_quarters => (y, -x)
+  }
+}
+
+pub fn Turn.inverse(self) -> Turn {
+  claim every x: Coordinate, y: Coordinate {
+    result.apply(@apply(x, y).0, @apply(x, y).1) == (x, y)
+  }
+
+  match self {
+    :zero | :half => self
+    :quarter => :three_quarters
+    :three_quarters => :quarter
+  }
+}
+
+// A way to lay one map on another: turn it, and then move its cell (0, 0) to (x, y).
+pub data Placement { turn: Turn, x: Coordinate, y: Coordinate }
+
+// Returns where the placement takes the cell (x, y).
+pub fn Placement.apply(self, x: Coordinate, y: Coordinate) -> (Int, Int) {
+  (turned_x, turned_y) = @turn.apply(x, y)
+  (turned_x + @x, turned_y + @y)
+}
+
+pub proof fn four_quarter_turns_restore_an_area(area: Area) {
+  claim area.turned(:quarter).turned(:quarter).turned(:quarter).turned(:quarter) == area
+}
