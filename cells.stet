@@ -1,0 +1,46 @@
+// One cell, and 64 cells side by side.
+
+// A cell's two-bit code is its position in this table.
+pub table Cell | symbol: Char {
+  unknown      | '?'
+  clear        | '.'
+  blocked      | '#'
+  forbidden    | 'x'
+}
+
+pub type Lane = Int where 0 <= it < 64
+
+// Bit i of `low` and of `high` are the two bits of cell i. With the bits apart like this, a rule
+// about cells takes a few instructions for all 64 of them.
+pub data Word { low: u64, high: u64 }
+
+pub fn Word.cell(self, lane: Lane) -> Cell {
+  cell_of(((@low >> lane) & 1) == 1, ((@high >> lane) & 1) == 1)
+}
+
+table cell_of(low: Bool, high: Bool) -> Cell {
+  false | false => :unknown
+  true  | false => :clear
+  false | true  => :blocked
+  true  | true  => :forbidden
+}
+
+// Returns this word with `cell` in each lane whose bit is set in `mask`.
+pub fn Word.painted(self, mask: u64, cell: Cell) -> Word {
+  claim every lane: Lane {
+    result.cell(lane) == if ((mask >> lane) & 1) == 1 { cell } else { @cell(lane) }
+  }
+
+  Word {
+    low: if cell is :clear | :forbidden { @low | mask } else { @low & ~mask },
+    high: if cell is :blocked | :forbidden { @high | mask } else { @high & ~mask },
+  }
+}
+
+pub inline fn Word.known(self) -> u64 { @low | @high }
+
+pub inline fn Word.clear(self) -> u64 { @low & ~@high }
+
+pub inline fn Word.blocked(self) -> u64 { @high & ~@low }
+
+pub inline fn Word.forbidden(self) -> u64 { @low & @high }

@@ -1,0 +1,79 @@
+// A floor map, and how its cells are stored.
+
+part pictures
+
+import ./cells { Cell, Word }
+import ./geometry { Area, BadArea }
+
+// The map is cut into upright strips that are 64 cells wide, and each strip's words are stored from
+// top to bottom. So any 64 rows of a strip are next to each other, ready for vector loads. The
+// strips are padded to whole tiles of 64 by 64 cells. The padding is always unknown, which `==` and
+// every tile operation rely on.
+pub type FloorMap { pub readonly area: Area, low: List<u64>, high: List<u64> }
+
+FloorMap is Equal
+
+// A map on which every cell is unknown.
+pub fn FloorMap.new(area: Area) -> FloorMap {
+  words = strip_count(area) * strip_height(area)
+  FloorMap { area, low: List.filled(words, u64(0)), high: List.filled(words, u64(0)) }
+}
+
+fn strip_count(area: Area) -> Int { area.width().ceil_div(64) }
+
+fn strip_height(area: Area) -> Int { area.height().round_up(64) }
+
+// Where the word that holds the cell (x, y) is stored.
+fn FloorMap.index(self, x: Int, y: Int) -> Int {
+  (x - @area.left) / 64 * strip_height(@area) + y - @area.top
+}
+
+inline fn FloorMap.word(self, index: Int) -> Word { Word { low: @low[index], high: @high[index] } }
+
+inline fn FloorMap.put_word(edit self, index: Int, word: Word) {
+  @low[index] = word.low
+  @high[index] = word.high
+}
+
+// Everything outside the map's area is unknown.
+pub fn FloorMap.get(self, x: Int, y: Int) -> Cell {
+  if not @area.has(x, y) { return :unknown }
+  @word(@index(x, y)).cell((x - @area.left) % 64)
+}
+
+pub fn FloorMap.set(edit self, x: Int, y: Int, cell: Cell) {
+  require @area.has(x, y)
+
+  @fill(Area { left: x, top: y, right: x, bottom: y }, cell)
+}
+
+pub fn FloorMap.fill(edit self, area: Area, cell: Cell) {
+  require @area.has(area.left, area.top), @area.has(area.right, area.bottom)
+
+  first_strip_x = area.left - (area.left - @area.left) % 64
+  for x in first_strip_x..=area.right by 64 {
+    mask =
+      (u64.max_value() <<% max(area.left - x, 0)) & (u64.max_value() >> max(x + 63 - area.right, 0))
+    for index in @index(x, area.top)..=@index(x, area.bottom) {
+      @put_word(index, @word(index).painted(mask, cell))
+    }
+  }
+}
+
+// How many cells in the map's area are of this kind.
+pub simd fn FloorMap.count(self, cell: Cell) -> Int {
+  var clear = 0, blocked = 0, forbidden = 0
+  for index in 0..@low.size {
+    word = @word(index)
+    clear += word.clear().count_ones()
+    blocked += word.blocked().count_ones()
+    forbidden += word.forbidden().count_ones()
+  }
+
+  match cell {
+    :unknown => @area.width() * @area.height() - clear - blocked - forbidden
+    :clear => clear
+    :blocked => blocked
+    :forbidden => forbidden
+  }
+}

@@ -1,0 +1,46 @@
+// Maps as text, with a line for each row and a symbol for each cell.
+
+part of grid
+
+// The first line that's empty, isn't as long as the first line, or has a symbol that's no cell's.
+pub data BadPicture { line_number: Int }
+
+BadPicture is Shown {
+  fn text(self) -> Text {
+    "line {@line_number} has to be a row of ? . # or x that's as long as the other rows"
+  }
+}
+
+// Reads what `draw` writes. The picture's first cell goes at (left, top).
+pub fn FloorMap.parse(picture: Str, left: Int = 0, top: Int = 0) -> FloorMap
+    fails BadPicture | BadArea {
+  lines = picture.lines()
+  width = lines.first()?.size else 0
+  if width == 0 { fail BadPicture { line_number: 1 } }
+
+  // This comes first, so that a long first line can't allocate more than the text could fill.
+  if lines.find_where(line => line.size != width) is some(row) {
+    fail BadPicture { line_number: row + 1 }
+  }
+
+  var map = FloorMap.new(Area.new(left, top, width, lines.size))
+  for row, line in lines {
+    for column, byte in line.bytes {
+      cell = Cell.all.first_where(kind => kind.symbol == Char(byte))
+        else fail BadPicture { line_number: row + 1 }
+      map.set(left + column, top + row, cell)
+    }
+  }
+
+  map
+}
+
+pub fn FloorMap.draw(self) -> Text {
+  var picture = ""
+  for y in @area.top..=@area.bottom {
+    if y > @area.top { picture.push('\n') }
+    for x in @area.left..=@area.right { picture.push_char(@get(x, y).symbol) }
+  }
+
+  picture
+}

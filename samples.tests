@@ -1,0 +1,37 @@
+// Generated maps for the other tests.
+
+import random
+import ./cells { Cell }
+import ./geometry { Area }
+import ./grid { FloorMap }
+
+// Sizes on both sides of a byte's and a tile's edges.
+const sides = [1, 2, 3, 5, 31, 63, 64, 65, 70, 128, 129]
+
+// The same seed always gives the same area.
+pub fn any_area(seed: u32) -> Area {
+  var rng = random.new(seed)
+  side = sides[rng.below(sides.size)]
+  Area.new(rng.below(161) - 100, rng.below(161) - 100, side, sides[rng.below(sides.size)])
+}
+
+// A map on which each cell is chosen at random.
+pub fn noise(area: Area, seed: u32) -> FloorMap {
+  var rng = random.new(seed), map = FloorMap.new(area)
+  for y in area.top..=area.bottom {
+    for x in area.left..=area.right { map.set(x, y, Cell.all[rng.below(4)]) }
+  }
+
+  map
+}
+
+pub fn any_map(seed: u32) -> FloorMap { noise(any_area(seed), seed) }
+
+pub fn cells_of(area: Area) -> List<(Int, Int)> {
+  var places = List<(Int, Int)>()
+  for y in area.top..=area.bottom {
+    for x in area.left..=area.right { places.push((x, y)) }
+  }
+
+  places
+}
