@@ -14,3 +14,4 @@ pub type Coordinate = geometry.Coordinate
 pub type FloorMap = grid.FloorMap
 pub type Placement = geometry.Placement
 pub type Turn = geometry.Turn
+pub type WrongSize = grid.WrongSize

@@ -1,6 +1,6 @@
 // A floor map, and how its cells are stored.
 
-part pictures
+part packing, pictures
 
 import ./cells { Cell, Word }
 import ./geometry { Area, BadArea }

@@ -46,3 +46,32 @@ test "a bad picture is refused" {
   expect FloorMap.parse(each("..\n.", "..\n...", "..\n.o")) fails BadPicture { line_number: 2 }
   expect FloorMap.parse("..", left: Int.max_value()) fails BadArea {}
 }
+
+test "a byte holds four cells, leftmost lowest, and each row starts a new byte" {
+  expect FloorMap.parse("?.#x#\nx???.").to_bytes() == [0b11_10_01_00, 0b10, 0b11, 0b01]
+}
+
+test "any bytes are read two bits at a time, and written back the same" (seed: u32) {
+  area = any_area(seed)
+  row_size = (area.width() + 3) / 4
+  var rng = random.new(seed), bytes = List<u8>()
+  for _ in 0..row_size * area.height() { bytes.push(u8(rng.below(256))) }
+
+  var expected = FloorMap.new(area), without_spare_bits = List.filled(bytes.size, u8(0))
+  for (x, y) in cells_of(area) {
+    at = (y - area.top) * row_size + (x - area.left) / 4
+    shift = (x - area.left) % 4 * 2
+    expected.set(x, y, Cell.all[Int((bytes[at] >> shift) & 3)])
+    without_spare_bits[at] |= bytes[at] & (u8(3) << shift)
+  }
+
+  expect FloorMap.from_bytes(area, bytes) == expected
+  expect expected.to_bytes() == without_spare_bits
+}
+
+test "the wrong number of bytes is refused, before any memory is set aside" {
+  found = each(0, 3, 5)
+  bytes = List.filled(found, u8(0))
+  expect FloorMap.from_bytes(Area.new(0, 0, 5, 2), bytes) fails WrongSize { expected: 4, .. }
+  expect FloorMap.from_bytes(Area.around(0, 0, 1_000_000_000), bytes) fails WrongSize { .. }
+}
