@@ -1,9 +1,10 @@
 // A floor map, and how its cells are stored.
 
-part packing, pictures
+part moving, packing, pictures
 
 import ./cells { Cell, Word }
-import ./geometry { Area, BadArea }
+import ./geometry { Area, BadArea, Coordinate, Turn }
+import ./tiles { Tile }
 
 // The map is cut into upright strips that are 64 cells wide, and each strip's words are stored from
 // top to bottom. So any 64 rows of a strip are next to each other, ready for vector loads. The

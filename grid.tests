@@ -1,5 +1,6 @@
 import random
-import ./samples { any_area, any_map, cells_of }
+import ./geometry { max_coordinate }
+import ./samples { any_area, any_map, cells_of, noise }
 
 test "a map agrees with a plain list of cells" (seed: u32, paints: [Cell; 6]) {
   area = any_area(seed)
@@ -74,4 +75,53 @@ test "the wrong number of bytes is refused, before any memory is set aside" {
   bytes = List.filled(found, u8(0))
   expect FloorMap.from_bytes(Area.new(0, 0, 5, 2), bytes) fails WrongSize { expected: 4, .. }
   expect FloorMap.from_bytes(Area.around(0, 0, 1_000_000_000), bytes) fails WrongSize { .. }
+}
+
+test "a quarter turn is clockwise" {
+  turned = FloorMap.parse("#..\n?.x").turned(:quarter)
+  expect turned == FloorMap.parse("?#\n..\nx.", left: -1, top: 0)
+}
+
+test "a turned map has each cell in its turned place" (seed: u32, turn: Turn) {
+  map = any_map(seed)
+  var expected = FloorMap.new(map.area.turned(turn))
+  for (x, y) in cells_of(map.area) {
+    (to_x, to_y) = turn.apply(x, y)
+    expected.set(to_x, to_y, map.get(x, y))
+  }
+
+  expect map.turned(turn) == expected
+}
+
+test "four quarter turns restore a map exactly" (seed: u32) {
+  map = any_map(seed)
+  expect map.turned(:quarter).turned(:quarter).turned(:quarter).turned(:quarter) == map
+}
+
+test "a map in the farthest corner can be turned, but not pushed farther" {
+  map = noise(Area.new(max_coordinate - 69, -max_coordinate, 70, 3), 1)
+  turn = each(Turn.all)
+  expect map.turned(turn).turned(turn.inverse()) == map
+  expect map.shifted(1, 0) fails BadArea {}
+}
+
+test "a shifted map has each cell in its shifted place" (seed: u32, right: i16, down: i16) {
+  map = any_map(seed)
+  shifted = map.shifted(right, down)
+  expect shifted.area.width() == map.area.width() and shifted.area.height() == map.area.height()
+  for (x, y) in cells_of(map.area) { expect shifted.get(x + right, y + down) == map.get(x, y) }
+}
+
+test "rows can be read at any offset, inside or outside the map" {
+  map = noise(Area.new(-3, 7, each(1, 64, 128), 64), 1)
+  for x in -70..130 {
+    for y in [3, 4, 5, 7, 68, 69, 70, 71] {
+      var low = [u64.max_value(); 3], high = [u64.max_value(); 3]
+      map.read_rows(x, y, edit low, edit high)
+      for row in 0..3 {
+        word = Word { low: low[row], high: high[row] }
+        for lane in 0..64 { expect word.cell(lane) == map.get(x + lane, y + row) }
+      }
+    }
+  }
 }
