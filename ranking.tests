@@ -1,0 +1,22 @@
+fn fit(x: i16, score: Int) -> Fit { Fit { placement: Placement { turn: :zero, x, y: 0 }, score } }
+
+fn winner(scores: [Int], margin: Margin) -> Fit {
+  var ranking = Ranking.new(margin)
+  for x, score in scores { ranking.offer(fit(i16(x), score)) }
+  ranking.winner()
+}
+
+test "a lead of exactly the margin is enough, and one less isn't" {
+  expect winner([7, 10, 2], 3) == fit(1, 10)
+  expect winner([7, 10, 2], 4) fails Refusal.too_close(Fit { score: 10, .. }, Fit { score: 7, .. })
+  expect winner([2, 10, 7], 4) fails Refusal.too_close(Fit { score: 10, .. }, Fit { score: 7, .. })
+}
+
+test "a tie has no winner" { expect winner([9, 1, 9], 1) fails Refusal.too_close(_, _) }
+
+test "being the least bad isn't enough" {
+  expect winner([], 1) fails Refusal.no_match
+  expect winner([-50, 0, -60], 1) fails Refusal.no_match
+  expect winner([4, Int.min_value()], each(5, Int.max_value())) fails Refusal.no_match
+  expect winner([5], 5) == fit(0, 5)
+}
