@@ -28,7 +28,7 @@ table cell_of(low: Bool, high: Bool) -> Cell {
 // Returns this word with `cell` in each lane whose bit is set in `mask`.
 pub fn Word.painted(self, mask: u64, cell: Cell) -> Word {
   claim every lane: Lane {
-    result.cell(lane) == if ((mask >> lane) & 1) == 1 { cell } else { @cell(lane) }
+    result.cell(lane) == if has_bit(mask, lane) { cell } else { @cell(lane) }
   }
 
   Word {
@@ -44,3 +44,24 @@ pub inline fn Word.clear(self) -> u64 { @low & ~@high }
 pub inline fn Word.blocked(self) -> u64 { @high & ~@low }
 
 pub inline fn Word.forbidden(self) -> u64 { @low & @high }
+
+pub spec fn has_bit(mask: u64, lane: Lane) -> Bool { ((mask >> lane) & 1) == 1 }
+
+// The lanes where both words know the cell, and say the same.
+pub inline fn Word.agreements(self, other: Word) -> u64 {
+  claim every lane: Lane {
+    has_bit(result, lane) == (@cell(lane) != :unknown and @cell(lane) == other.cell(lane))
+  }
+
+  @known() & ~((@low ^ other.low) | (@high ^ other.high))
+}
+
+// The lanes where one word says clear, and the other says blocked.
+pub inline fn Word.conflicts(self, other: Word) -> u64 {
+  claim every lane: Lane {
+    has_bit(result, lane)
+      == ((@cell(lane), other.cell(lane)) is (:clear, :blocked) | (:blocked, :clear))
+  }
+
+  (@low ^ @high) & (@low ^ other.low) & (@high ^ other.high)
+}

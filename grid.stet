@@ -78,3 +78,32 @@ pub simd fn FloorMap.count(self, cell: Cell) -> Int {
     :forbidden => forbidden
   }
 }
+
+// The smallest area that holds every known cell, or none if there aren't any.
+pub fn FloorMap.known_area(self) -> Area? {
+  stride = strip_height(@area)
+  var found: Area? = none
+  for strip in 0..strip_count(@area) {
+    var columns: u64 = 0, first_row = stride, last_row = 0
+    for row in 0..stride {
+      known = @word(strip * stride + row).known()
+      if known == 0 { continue }
+      columns |= known
+      first_row = min(first_row, row)
+      last_row = row
+    }
+
+    if columns == 0 { continue }
+    x = @area.left + strip * 64
+    area = Area {
+      left: x + columns.trailing_zeros(),
+      top: @area.top + first_row,
+      right: x + 63 - columns.leading_zeros(),
+      bottom: @area.top + last_row,
+    }
+
+    found = area.union(found else area)
+  }
+
+  found
+}

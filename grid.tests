@@ -125,3 +125,12 @@ test "rows can be read at any offset, inside or outside the map" {
     }
   }
 }
+
+test "the known area just holds the known cells" (first: (u8, u8), second: (u8, u8)) {
+  var map = FloorMap.new(Area.new(-5, -9, 270, 270))
+  expect map.known_area() is none
+  map.set(first.0, first.1, :clear)
+  map.set(second.0, second.1, :blocked)
+  expect map.known_area()
+    == Area.new(first.0, first.1, 1, 1).union(Area.new(second.0, second.1, 1, 1))
+}

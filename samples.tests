@@ -2,7 +2,7 @@
 
 import random
 import ./cells { Cell }
-import ./geometry { Area }
+import ./geometry { Area, Placement }
 import ./grid { FloorMap }
 
 // Sizes on both sides of a byte's and a tile's edges.
@@ -34,4 +34,28 @@ pub fn cells_of(area: Area) -> List<(Int, Int)> {
   }
 
   places
+}
+
+// Open floor with some patches of each kind. Unlike noise, it scores well at nearby placements too.
+pub fn patchy(area: Area, seed: u32) -> FloorMap {
+  var rng = random.new(seed), map = FloorMap.new(area)
+  map.fill(area, :clear)
+  for _ in 0..rng.below(12) {
+    (left, top) = (area.left + rng.below(area.width()), area.top + rng.below(area.height()))
+    right = min(left + rng.below(1 + area.width() / 2), area.right)
+    bottom = min(top + rng.below(1 + area.height() / 2), area.bottom)
+    map.fill(Area { left, top, right, bottom }, Cell.all[rng.below(4)])
+  }
+
+  map
+}
+
+// What a robot that started at `start` would see of `part` of the floor, with a few cells wrong.
+pub fn seen_from(start: Placement, floor: FloorMap, part: Area, seed: u32) -> FloorMap {
+  var rng = random.new(seed), map = FloorMap.new(part)
+  for (x, y) in cells_of(part) {
+    map.set(x, y, if rng.below(40) == 0 { Cell.all[rng.below(4)] } else { floor.get(x, y) })
+  }
+
+  map.shifted(-start.x, -start.y).turned(start.turn.inverse())
 }

@@ -1,0 +1,73 @@
+import random
+import ./geometry { max_coordinate }
+import ./model
+import ./ranking { Refusal }
+import ./samples { noise, patchy, seen_from }
+
+// Tries the margins on both sides of where the verdict changes.
+fn expect_model_verdict(saved: FloorMap, today: FloorMap, range: SearchRange) {
+  fits = model.fits(saved, today, range.offsets, range.turns)
+  best = max(fits.first()?.score else 0, 0)
+  second = max(fits.get(1)?.score else 0, 0)
+  for margin in [1, best - second, best - second + 1, best, best + 1] {
+    if margin < 1 { continue }
+    ranking = rank(saved, today, range, margin)
+    if best - second >= margin {
+      expect ranking.winner() == fits[0]
+    } else if best < margin {
+      expect ranking.winner() fails Refusal.no_match
+    } else {
+      expect ranking.winner() fails Refusal.too_close(_, _)
+      expect ranking.best is some(a)
+        and ranking.runner_up is some(b)
+        and a.score == best
+        and b.score == second
+        and a != b
+        and fits.has(a)
+        and fits.has(b)
+    }
+  }
+}
+
+test "the verdict is the one from scoring every placement" (seed: u32, turn: Turn) {
+  var rng = random.new(seed)
+  saved = patchy(Area.new(-20, -10, 1 + rng.below(80), 1 + rng.below(80)), seed)
+  start = Placement { turn, x: rng.below(21) - 10, y: rng.below(21) - 10 }
+  part = Area.new(rng.below(20) - 25, rng.below(20) - 15, 1 + rng.below(24), 1 + rng.below(24))
+  today = seen_from(start, saved, part, seed)
+  offsets = Area.new(-rng.below(12), -rng.below(12), 1 + rng.below(24), 1 + rng.below(24))
+  expect_model_verdict(saved, today, SearchRange { offsets })
+}
+
+test "so it is for tiny maps, where ties are common" (first: u32, second: u32, turns: List<Turn>) {
+  saved = noise(Area.new(-1, 0, 1 + first % 4, 3), first)
+  today = noise(Area.new(1, -2, 2, 1 + second % 3), second)
+  expect_model_verdict(saved, today, SearchRange { offsets: Area.around(0, 0, 7), turns })
+}
+
+test "a range of the whole plane only costs as much as the maps' overlap" {
+  saved = noise(Area.new(each(0, -max_coordinate), each(0, max_coordinate - 69), 70, 70), 1)
+  start = Placement { turn: each(Turn.all), x: saved.area.left + 30, y: saved.area.top + 9 }
+  today = seen_from(start, saved, Area.around(start.x, start.y, 8), 2)
+  range = SearchRange { offsets: Area.around(0, 0, max_coordinate) }
+  expect rank(saved, today, range, 50).winner().placement == start
+}
+
+test "a placement just outside the range isn't found" {
+  saved = noise(Area.new(0, 0, 30, 30), 1)
+  offsets = each(
+    Area.new(1, -9, 19, 19),
+    Area.new(-19, -9, 19, 19),
+    Area.new(-9, 1, 19, 19),
+    Area.new(-9, -19, 19, 19),
+  )
+
+  expect rank(saved, saved, SearchRange { offsets }, 300).winner() fails Refusal.no_match
+}
+
+test "a blank map matches nothing" {
+  map = noise(Area.new(0, 0, 9, 9), 1)
+  range = SearchRange { offsets: Area.around(0, 0, 3) }
+  expect rank(map, FloorMap.new(map.area), range, 1).winner() fails Refusal.no_match
+  expect rank(FloorMap.new(map.area), map, range, 1).winner() fails Refusal.no_match
+}
