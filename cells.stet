@@ -65,3 +65,43 @@ pub inline fn Word.conflicts(self, other: Word) -> u64 {
 
   (@low ^ @high) & (@low ^ other.low) & (@high ^ other.high)
 }
+
+// Today's cells replace the saved ones, unless they're unknown or the saved ones are forbidden.
+pub inline fn merged_word(saved: Word, today: Word) -> Word {
+  claim every lane: Lane {
+    if saved.cell(lane) == :forbidden or today.cell(lane) == :unknown {
+      result.cell(lane) == saved.cell(lane)
+    } else {
+      result.cell(lane) == today.cell(lane)
+    }
+  }
+
+  // No cell stops being forbidden, and none becomes so by itself.
+  claim every lane: Lane {
+    (result.cell(lane) == :forbidden)
+      == (saved.cell(lane) == :forbidden or today.cell(lane) == :forbidden)
+  }
+
+  // Nothing that was known is forgotten, and nothing is made up.
+  claim every lane: Lane {
+    (result.cell(lane) == :unknown)
+      == (saved.cell(lane) == :unknown and today.cell(lane) == :unknown)
+  }
+
+  kept = saved.forbidden() | ~today.known()
+  Word { low: today.low | (saved.low & kept), high: today.high | (saved.high & kept) }
+}
+
+// Blocked where furniture has appeared, clear where it has gone, and unknown everywhere else.
+pub inline fn changed_word(saved: Word, today: Word) -> Word {
+  claim every lane: Lane {
+    result.cell(lane) == match (saved.cell(lane), today.cell(lane)) {
+      (:clear, :blocked) => Cell.blocked
+      (:blocked, :clear) => Cell.clear
+      else => Cell.unknown
+    }
+  }
+
+  changed = today.conflicts(saved)
+  Word { low: today.low & changed, high: today.high & changed }
+}

@@ -1,17 +1,44 @@
-// Turns, shifts and merges two-bit floor maps while they stay packed.
+// Turns, shifts and merges two-bit floor maps while they stay packed, so that a robot vacuum can
+// fit today's map onto the one that it saved.
 
 pub module
 
 import ./cells
 import ./geometry
 import ./grid
+import ./overlay
+import ./ranking
+import ./search
 
 pub type Area = geometry.Area
 pub type BadArea = geometry.BadArea
 pub type BadPicture = grid.BadPicture
 pub type Cell = cells.Cell
 pub type Coordinate = geometry.Coordinate
+pub type Fit = ranking.Fit
 pub type FloorMap = grid.FloorMap
+pub type Margin = ranking.Margin
+pub type Merged = overlay.Merged
 pub type Placement = geometry.Placement
+pub type Refusal = ranking.Refusal
+pub type SearchRange = search.SearchRange
 pub type Turn = geometry.Turn
 pub type WrongSize = grid.WrongSize
+
+// Returns the placement of today's map that scores at least `margin`, and at least `margin` more
+// than every other one in the range. A cell scores 1 if both maps know it and agree, -1 if it's
+// clear on one and blocked on the other, and otherwise 0.
+pub fn locate(saved: FloorMap, today: FloorMap, range: SearchRange, margin: Margin) -> Fit
+    fails Refusal {
+  search.rank(saved, today, range, margin).winner()
+}
+
+// Merges today's map into the saved one, at the placement that `locate` finds. It fails with
+// BadArea if that would put a known cell beyond the limit on coordinates.
+pub fn merge(saved: FloorMap, today: FloorMap, range: SearchRange, margin: Margin) -> Merged
+    fails Refusal | BadArea {
+  claim before overlay.overlay(_, _, fit) { locate(saved, today, range, margin) returned fit }
+  claim if succeeds { overlay.overlay returned result }
+
+  overlay.overlay(saved, today, locate(saved, today, range, margin))
+}

@@ -1,4 +1,4 @@
-// The rules, worked out slowly, one cell at a time. Of the package, this only uses `get` and areas.
+// The rules, worked out slowly. This only reads and writes maps one cell at a time.
 
 import ./cells { Cell }
 import ./geometry { Area, Placement, Turn }
@@ -44,4 +44,34 @@ pub fn fits(saved: FloorMap, today: FloorMap, offsets: Area, turns: [Turn]) -> L
   }
 
   all.sorted_by(fit => -fit.score)
+}
+
+table merged_cell(saved: Cell, today: Cell) -> Cell {
+  :forbidden | _          => :forbidden
+  _          | :forbidden => :forbidden
+  _          | :clear     => :clear
+  _          | :blocked   => :blocked
+  :clear     | :unknown   => :clear
+  :blocked   | :unknown   => :blocked
+  :unknown   | :unknown   => :unknown
+}
+
+// Returns the merged map and its changes.
+pub fn overlay(saved: FloorMap, today: FloorMap, placement: Placement) -> (FloorMap, FloorMap) {
+  var area = saved.area, seen = List<(Int, Int, Cell)>()
+  for (x, y) in cells_of(today.area) {
+    if today.get(x, y) == :unknown { continue }
+    (to_x, to_y) = placed(placement, x, y)
+    area = area.union(Area.new(to_x, to_y, 1, 1))
+    seen.push((to_x, to_y, today.get(x, y)))
+  }
+
+  var map = FloorMap.new(area), changes = FloorMap.new(area)
+  for (x, y) in cells_of(saved.area) { map.set(x, y, saved.get(x, y)) }
+  for (x, y, cell) in seen {
+    map.set(x, y, merged_cell(saved.get(x, y), cell))
+    if points(saved.get(x, y), cell) < 0 { changes.set(x, y, cell) }
+  }
+
+  (map, changes)
 }

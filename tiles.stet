@@ -10,6 +10,11 @@ pub data Tile { low: Plane = [0; 64], high: Plane = [0; 64] }
 
 pub inline fn Tile.row(self, y: Int) -> Word { Word { low: @low[y], high: @high[y] } }
 
+pub inline fn Tile.put_row(edit self, y: Int, word: Word) {
+  @low[y] = word.low
+  @high[y] = word.high
+}
+
 // Turns the tile clockwise about its center.
 pub fn Tile.turn(edit self, turn: Turn) {
   turn_plane(edit @low, turn)

@@ -1,0 +1,86 @@
+import ./model
+import ./samples { cells_of, noise, patchy, seen_from }
+
+const nearby = SearchRange { offsets: Area { left: -10, top: -10, right: 10, bottom: 10 } }
+
+test "a turned map is merged, with the furniture that moved marked" {
+  saved = FloorMap.parse("""
+    #######
+    #.#...#
+    #....x#
+    #..####
+    #..#???
+    """)
+
+  today = FloorMap.parse("""
+    ######
+    #....#
+    #....#
+    ###..#
+    ??#.##
+    ??#..#
+    ??####
+    """)
+
+  merged = merge(saved, today, nearby, 5)
+  expect merged.fit.placement == Placement { turn: :three_quarters, x: 0, y: 5 }
+  expect merged.map.draw() == "#######\n#...#.#\n#....x#\n#..####\n#..#???\n####???"
+  expect merged.changes.draw() == "???????\n??.?#??\n???????\n???????\n???????\n???????"
+}
+
+test "a room that looks the same from both ends isn't merged" {
+  room = FloorMap.parse("#####\n#...#\n#####")
+  expect merge(room, room, nearby, 1) fails Refusal.too_close(_, _)
+
+  // A robot that knows which way it's facing can rule the other end out.
+  expect merge(room, room, SearchRange { ..nearby, turns: [:zero] }, 1).map == room
+}
+
+test "a no-go zone that the robot sees into doesn't push the placement away" {
+  saved = FloorMap.parse("#xxxx....#.")
+  today = FloorMap.parse("#........#.")
+  merged = merge(saved, today, nearby, 1)
+  expect merged.fit.placement == Placement { turn: :zero, x: 0, y: 0 }
+  expect merged.map == saved
+}
+
+test "maps with nothing in common aren't merged, even if there's only one placement" {
+  range = SearchRange { offsets: Area.new(each(0, 100), 0, 1, 1), turns: [:zero] }
+  expect merge(FloorMap.parse("..#"), FloorMap.parse("##."), range, 1) fails Refusal.no_match
+}
+
+test "only today's known cells make the map grow" {
+  merged = merge(FloorMap.parse("#..#x"), FloorMap.parse("????????\n?.#..#x?\n????????"), nearby, 1)
+  expect merged.map == FloorMap.parse(".#..#x", left: -1)
+}
+
+test "a merge that would go beyond the limit on coordinates is refused" {
+  saved = FloorMap.parse("#.x", left: geometry.max_coordinate - 2)
+  range = SearchRange { offsets: saved.area }
+  expect merge(saved, FloorMap.parse("#.x"), range, 1).map == saved
+  expect merge(saved, FloorMap.parse("#.x."), range, 1) fails BadArea {}
+}
+
+test "a week of merges loses no forbidden or known cell" (seed: u16, days: [(Turn, u8, u8); 7]) {
+  floor = noise(Area.new(-50, -50, 100, 100), seed)
+  home = Placement { turn: :zero, x: 0, y: 0 }
+  var saved = seen_from(home, floor, Area.around(0, 0, 20), seed)
+  for day, (turn, x, y) in days {
+    start = Placement { turn, x: Int(x) % 21 - 10, y: Int(y) % 21 - 10 }
+    today =
+      seen_from(start, floor, Area.around(start.x, start.y, 14 + 3 * day), u32(seed + day + 1))
+    merged = merge(saved, today, nearby, 50)
+    expect merged.fit == Fit { placement: start, score: model.score(saved, today, start) }
+    expect_nothing_lost(saved, home, merged.map)
+    expect_nothing_lost(today, start, merged.map)
+    saved = merged.map
+  }
+}
+
+fn expect_nothing_lost(before: FloorMap, placement: Placement, after: FloorMap) {
+  for (x, y) in cells_of(before.area) {
+    (to_x, to_y) = model.placed(placement, x, y)
+    if before.get(x, y) == :forbidden { expect after.get(to_x, to_y) == :forbidden }
+    if before.get(x, y) != :unknown { expect after.get(to_x, to_y) != :unknown }
+  }
+}
