@@ -4,30 +4,25 @@ part moving, packing, pictures
 
 import ./cells { Cell, Word }
 import ./geometry { Area, BadArea, Coordinate, Turn }
+import ./strips { Layout }
 import ./tiles { Tile }
 
-// The map is cut into upright strips that are 64 cells wide, and each strip's words are stored from
-// top to bottom. So any 64 rows of a strip are next to each other, ready for vector loads. The
-// strips are padded to whole tiles of 64 by 64 cells. The padding is always unknown, which `==` and
-// every tile operation rely on.
+// `low` and `high` are planes that hold the two bits of each cell. They're padded to whole tiles,
+// and the padding is always unknown, which `==` and every tile operation rely on.
 pub type FloorMap { pub readonly area: Area, low: List<u64>, high: List<u64> }
 
 FloorMap is Equal
 
 // A map on which every cell is unknown.
 pub fn FloorMap.new(area: Area) -> FloorMap {
-  words = strip_count(area) * strip_height(area)
-  FloorMap { area, low: List.filled(words, u64(0)), high: List.filled(words, u64(0)) }
+  FloorMap { area, low: layout_of(area).blank_plane(), high: layout_of(area).blank_plane() }
 }
 
-fn strip_count(area: Area) -> Int { area.width().ceil_div(64) }
-
-fn strip_height(area: Area) -> Int { area.height().round_up(64) }
-
-// Where the word that holds the cell (x, y) is stored.
-fn FloorMap.index(self, x: Int, y: Int) -> Int {
-  (x - @area.left) / 64 * strip_height(@area) + y - @area.top
+fn layout_of(area: Area) -> Layout {
+  Layout.covering(area.left, area.top, area.width(), area.height())
 }
+
+fn FloorMap.index(self, x: Int, y: Int) -> Int { layout_of(@area).index(x, y) }
 
 inline fn FloorMap.word(self, index: Int) -> Word { Word { low: @low[index], high: @high[index] } }
 
@@ -81,12 +76,12 @@ pub simd fn FloorMap.count(self, cell: Cell) -> Int {
 
 // The smallest area that holds every known cell, or none if there aren't any.
 pub fn FloorMap.known_area(self) -> Area? {
-  stride = strip_height(@area)
+  layout = layout_of(@area)
   var found: Area? = none
-  for strip in 0..strip_count(@area) {
-    var columns: u64 = 0, first_row = stride, last_row = 0
-    for row in 0..stride {
-      known = @word(strip * stride + row).known()
+  for strip in 0..layout.strips {
+    var columns: u64 = 0, first_row = layout.stride, last_row = 0
+    for row in 0..layout.stride {
+      known = @word(strip * layout.stride + row).known()
       if known == 0 { continue }
       columns |= known
       first_row = min(first_row, row)

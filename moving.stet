@@ -33,32 +33,9 @@ internal fn FloorMap.read_turned_tile(self, turn: Turn, x: Int, y: Int, edit til
 // Fills `low` and `high` with the 64 cells from x onward, of each row from y downward. Those may be
 // anywhere, even outside the map.
 internal fn FloorMap.read_rows(self, x: Int, y: Int, edit low: [u64], edit high: [u64]) {
-  read_plane(@low, @area, x, y, edit low)
-  read_plane(@high, @area, x, y, edit high)
-}
-
-simd fn read_plane(plane: [u64], area: Area, x: Int, y: Int, edit rows: [u64]) {
-  (column, row) = (x - area.left, y - area.top)
-  (strips, stride) = (strip_count(area), strip_height(area))
-  if column <= -64 or column >= strips * 64 or row <= -rows.size or row >= stride {
-    rows.fill(0)
-    return
-  }
-
-  (first, end) = (max(-row, 0), min(stride - row, rows.size))
-  rows[..first].fill(0)
-  rows[end..].fill(0)
-
-  // Each word comes from two strips. If one isn't there, its neighbor is read and masked out.
-  (strip, shift) = (column.floor_div(64), column.floor_mod(64))
-  left_mask: u64 = if strip >= 0 { u64.max_value() } else { 0 }
-  right_mask: u64 = if strip + 1 < strips and shift > 0 { u64.max_value() } else { 0 }
-  left = plane[max(strip, 0) * stride + row + first..][..end - first]
-  right = plane[min(strip + 1, strips - 1) * stride + row + first..][..end - first]
-  edit inside = rows[first..end]
-  for i in 0..inside.size {
-    inside[i] = ((left[i] >> shift) & left_mask) | ((right[i] <<% ((64 - shift) % 64)) & right_mask)
-  }
+  layout = layout_of(@area)
+  layout.read(@low, x, y, edit low)
+  layout.read(@high, x, y, edit high)
 }
 
 // Stores one of the map's own tiles. Those of its cells that are outside the area must be unknown.

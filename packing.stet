@@ -18,10 +18,10 @@ pub fn FloorMap.from_bytes(area: Area, bytes: [u8]) -> FloorMap fails WrongSize 
   if bytes.size != expected { fail WrongSize { expected, found: bytes.size } }
 
   var map = FloorMap.new(area)
-  stride = strip_height(area)
+  layout = layout_of(area)
   for y in 0..area.height() {
     row = bytes[y * row_size..(y + 1) * row_size]
-    for strip in 0..strip_count(area) {
+    for strip in 0..layout.strips {
       cells_left = area.width() - strip * 64
       word = if cells_left >= 64 {
         load_word(row[strip * 16..])
@@ -29,7 +29,7 @@ pub fn FloorMap.from_bytes(area: Area, bytes: [u8]) -> FloorMap fails WrongSize 
         load_short_word(row[strip * 16..], cells_left)
       }
 
-      map.put_word(strip * stride + y, word)
+      map.put_word(strip * layout.stride + y, word)
     }
   }
 
@@ -38,11 +38,11 @@ pub fn FloorMap.from_bytes(area: Area, bytes: [u8]) -> FloorMap fails WrongSize 
 
 pub fn FloorMap.to_bytes(self) -> List<u8> {
   row_size = @area.width().ceil_div(4)
-  stride = strip_height(@area)
+  layout = layout_of(@area)
   var bytes = List<u8>()
   for y in 0..@area.height() {
-    for strip in 0..strip_count(@area) {
-      word = @word(strip * stride + y)
+    for strip in 0..layout.strips {
+      word = @word(strip * layout.stride + y)
       bytes.put_le64(spread(u32.wrap(word.low)) | (spread(u32.wrap(word.high)) <<% 1))
       bytes.put_le64(spread(u32(word.low >> 32)) | (spread(u32(word.high >> 32)) <<% 1))
     }
