@@ -45,9 +45,9 @@ inline fn tile_score(tile: Tile, low: [u64], high: [u64]) -> Int {
   require low.size == 64, high.size == 64
 
   var sums = [0; 8]
-  for group in 0..8 {
+  for vector in 0..8 {
     for k in 0..8 {
-      row = group * 8 + k
+      row = vector * 8 + k
       (ours, theirs) = (tile.row(row), Word { low: low[row], high: high[row] })
       sums[k] += ours.agreements(theirs).count_ones() - ours.conflicts(theirs).count_ones()
     }
