@@ -2,7 +2,7 @@ import random
 import ./geometry { max_coordinate }
 import ./model
 import ./ranking { Refusal }
-import ./samples { noise, patchy, seen_from }
+import ./samples { cells_of, noise, patchy, seen_from }
 
 // Tries the margins on both sides of where the verdict changes.
 fn expect_model_verdict(saved: FloorMap, today: FloorMap, range: SearchRange) {
@@ -43,6 +43,31 @@ test "so it is for tiny maps, where ties are common" (first: u32, second: u32, t
   saved = noise(Area.new(-1, 0, 1 + first % 4, 3), first)
   today = noise(Area.new(1, -2, 2, 1 + second % 3), second)
   expect_model_verdict(saved, today, SearchRange { offsets: Area.around(0, 0, 7), turns })
+}
+
+test "skipping blocks changes nothing over a wide range" (seed: u32, turn: Turn, margin: u8) {
+  var rng = random.new(seed)
+  saved = patchy(Area.new(-70, -90, 20 + rng.below(120), 130 + rng.below(50)), seed)
+  start = Placement { turn, x: rng.below(21) - 10, y: rng.below(161) - 80 }
+  floor = if seed % 4 == 0 { patchy(saved.area, seed / 2 + 1) } else { saved }
+  today = seen_from(start, floor, Area.new(-75, rng.below(100) - 95, 70, 70), seed)
+  offsets = Area.new(-10, -80, 21, 161)
+
+  var every_one = Ranking.new(Int(margin) + 1)
+  pieces = pieces_of(today, today.area, turn)
+  for (x, y) in cells_of(offsets) {
+    score = scores(saved, pieces, x, y, 1)[0]
+    every_one.offer(Fit { placement: Placement { turn, x, y }, score })
+  }
+
+  ranking = rank(saved, today, SearchRange { offsets, turns: [turn] }, every_one.margin)
+  expect ranking.best?.score == every_one.best?.score
+  expect ranking.score_to_beat() == every_one.score_to_beat()
+  expect winner_if_any(ranking) == winner_if_any(every_one)
+}
+
+fn winner_if_any(ranking: Ranking) -> Fit? {
+  ranking.winner() catch _ { return none }
 }
 
 test "a range of the whole plane only costs as much as the maps' overlap" {
