@@ -1,2 +1,94 @@
 # floormap
-A Stet package that turns, shifts and merges two-bit floor maps while they stay packed, so a robot vacuum can fit today's map onto yesterday's.
+A Stet package that turns, shifts and merges two-bit floor maps while they stay packed, so a robot vacuum can fit today's map onto yesterday's. It tries the placements in a range, and merges only if one beats the rest by your margin.
+
+Add it to your program with `stet add PATH_TO_THIS_FOLDER robot/floormap`. It uses no ports.
+
+```stet
+import robot/floormap { Area, FloorMap, SearchRange }
+
+fn main() {
+  // ? is unknown, . is clear, # is blocked and x is forbidden.
+  saved = FloorMap.parse("######\n#x...#\n#..###")
+  today = FloorMap.parse("###\n..#\n..#\n#.#\n###\n###")
+  range = SearchRange { offsets: Area.around(0, 0, 8) }
+
+  merged = floormap.merge(saved, today, range, margin: 3) catch floormap.Refusal(why) {
+    Console.print("Keeping the saved map: {why}")
+    return
+  }
+
+  Console.print(merged.map.draw())
+  Console.print("Newly blocked: {merged.changes.count(:blocked)}")
+}
+```
+```text
+######
+#x..##
+#..###
+Newly blocked: 1
+```
+demo/main.stet is a longer example, which `stet build demo/main.stet -o tmp/demo && tmp/demo` builds and runs.
+
+## Maps
+A `FloorMap` covers an `Area`, and everything outside that is unknown. x grows to the right and y grows downward. Coordinates may be negative, and go up to a billion either way.
+
+| Call | What it does |
+|-|-|
+| `Area.new(left, top, width, height)`, `Area.around(x, y, radius)` | Make an area. They fail with `BadArea` if it's empty or beyond the limit. |
+| `FloorMap.new(area)` | Makes a map of unknown cells. |
+| `FloorMap.from_bytes(area, bytes)`, `to_bytes()` | Read and write four cells to a byte. |
+| `FloorMap.parse(text, left, top)`, `draw()` | Read and write a picture. |
+| `get(x, y)`, `count(cell)`, `known_area()` | Look at cells. |
+| `set(x, y, cell)`, `fill(area, cell)` | Change cells, which have to be inside the map. This is the only way to lift a no-go zone. |
+| `turned(turn)` | Turns a map clockwise about the cell (0, 0). |
+| `shifted(x, y)` | Moves a map. |
+
+In bytes, a cell is 0 for unknown, 1 for clear, 2 for blocked and 3 for forbidden. The leftmost cell is in a byte's lowest bits, and each row starts a new byte. The bytes don't say what the area is, and a merge can grow it, so save `map.area` with them.
+
+## Merging
+A `Placement` turns today's map, and then puts its cell (0, 0) at (x, y) on the saved one. So if the robot calls its starting spot (0, 0), the placement says where it started. A `SearchRange` has the `offsets` to try, and the `turns`, which are all four unless you list some.
+
+A placement's score is 1 for each cell that both maps know and agree on, less 1 for each that's clear on one and blocked on the other. A cell that's forbidden on just one map counts neither way.
+
+`locate(saved, today, range, margin)` returns the placement that scores at least `margin`, and at least `margin` more than any other in the range. Otherwise it fails with a `Refusal`:
+- `:no_match` if nothing scores as much as the margin, as on the first day, when the saved map is blank.
+- `:too_close(best, runner_up)` if the two best are nearer than that, as in a room that looks the same from both ends.
+
+The runner-up is usually the best placement moved by one cell, which only loses points along walls and edges. So choose a margin that's well under the length in cells of the walls that the robot has seen. The package doesn't know what share of the cells should agree, so if the robot may be on another floor, also compare the score with the number of cells that it knows.
+
+`merge` takes the same arguments, and returns:
+- `fit`, the placement and its score.
+- `map`, in the saved map's coordinates, and grown to hold what's new. A cell that's forbidden on either map is forbidden. Otherwise it's today's cell if that's known, and the saved one if not.
+- `changes`, a map that's blocked where furniture has appeared, clear where it has gone, and unknown elsewhere.
+
+## Speed
+A map is kept as two planes of bits. Tiles of 64 by 64 cells are transposed, shifted and scored with vector instructions. The search puts a ceiling on the scores of each block of offsets, and skips the blocks that can't change its answer.
+
+These are times from bench/main.stet, on one core of a Xeon, with all four turns. At 5 cm a cell, 1024 cells are 51 m.
+
+| Job | AVX-512 | AVX2 |
+|-|-:|-:|
+| Turn a map of 1024 × 1024 | 0.2 ms | 0.3 ms |
+| Merge 256 × 256, at any offset | 2 ms | 9 ms |
+| Merge 1024 × 1024, within 64 cells | 5 ms | 14 ms |
+| The same, with 2% of cells misread and not 0.2% | 50 ms | 140 ms |
+| The same, for two different homes, which is refused | 0.6 s | 1.8 s |
+| Merge 1024 × 1024, at any offset | 0.4 s | 1.5 s |
+| Merge 4096 × 4096, within 64 cells | 0.1 s | 0.2 s |
+
+If nothing fits well, little is skipped. Time then grows with the number of placements times the size of today's map, and the search keeps a few bytes for each placement, so keep the range modest on large maps.
+
+## What's proved
+- When two rows of 64 cells are merged, forbidden cells stay forbidden, no known cell becomes unknown, and just the cells that went between clear and blocked are marked.
+- In two such rows, the cells that count for and against a placement are the ones described above.
+- Given the placements' scores, in any order, there's a winner exactly when one reaches the margin and beats all the others by it.
+- `merge` only merges at the placement that `locate` returned.
+- Four quarter turns restore a map's area.
+
+## What's only tested
+These are compared with cell-by-cell versions, on generated maps:
+- Turning, shifting and packing whole maps, and that four quarter turns restore every cell.
+- That a merge lines up the right rows, and so that the rules above hold for whole maps.
+- Adding up scores, and that the search skips no placement that matters.
+
+Indexes and sums that aren't proved safe are checked at run time.
