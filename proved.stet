@@ -22,7 +22,6 @@ pub fn winner_of(fits: [Fit], margin: Margin) -> Fit fails Refusal {
   spec var first = -1
   spec var second = -1
   for done, fit in fits {
-    invariant ranking.margin == margin
     invariant if ranking.best is some(best) {
       0 <= first < done and fits[first] == best
     } else {
