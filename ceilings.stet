@@ -1,168 +1,156 @@
-// Works out a score that no placement in a square block of offsets can exceed, for about the cost
-// of scoring one of them. Each of today's cells is given the best of the saved cells that it could
-// land on.
+// Works out scores that no placement in a block of offsets can exceed, for 8 by 8 blocks at a time.
+//
+// Each of today's cells that's clear or blocked scores at most 1. Call a saved cell's weight 0 if
+// it's clear, 2 if it's blocked, and otherwise 1. Then a clear cell loses the weight that it lands
+// on, and a blocked one loses 2 less that weight. So wherever in the block the offset is:
+// - A saved block costs its weight, less 2 for each of today's cells on it that isn't clear.
+// - One of today's blocks costs 2 for each blocked cell, less the weight that it lands on.
+// Summaries give the most that either could be let off. All of these are halved to fit in bytes.
 
-import ./cells { Word }
-import ./grid { FloorMap }
-import ./scoring { Piece, batch }
-import ./strips { Layout }
-import ./tiles { Tile }
+import ./geometry { Turn }
+import ./summaries { Chart, Summary }
 
-// The side of the largest block.
-pub const max_side = 16
+// The ceilings of a patch of 8 by 8 blocks of offsets, row by row.
+pub type Patch = [[Int; 8]; 8]
 
-pub type Side = Int where 1 <= it <= max_side
+// The blank blocks on each side of a relief.
+const border = 12
 
-// For each of 64 lanes, this sums up a group of saved cells. A cell is seen if it's clear or
-// blocked.
-data Group { any_clear: u64, any_blocked: u64, all_seen: u64 }
+// The saved map's side of both costs. Every block starts a row of 8 bytes that has it and the next
+// seven to its right, and those are stored from top to bottom. So a patch is one vector.
+pub type Relief {
+  width: Size,
+  height: Size,
+  weights: List<u8>,
 
-inline fn Group.of_one(word: Word) -> Group {
-  claim result.includes(word)
-
-  Group { any_clear: word.clear(), any_blocked: word.blocked(), all_seen: word.low ^ word.high }
+  // 64 less the most weight that one of today's blocks could land on from here.
+  openness: List<u8>,
 }
 
-inline fn Group.joined(self, other: Group) -> Group {
-  claim every word: Word {
-    if @includes(word) or other.includes(word) { result.includes(word) }
+pub fn Relief.of(saved: Summary) -> Relief {
+  (width, height) = (saved.blocked.width, saved.blocked.height)
+  size = (width + border) * (height + 2 * border) * 8
+  var relief = Relief {
+    width,
+    height,
+    weights: List.filled(size, u8(0)),
+    openness: List.filled(size, u8(0)),
   }
 
-  Group {
-    any_clear: @any_clear | other.any_clear,
-    any_blocked: @any_blocked | other.any_blocked,
-    all_seen: @all_seen & other.all_seen,
-  }
-}
+  var weights = List.filled(border + width + 8, u8(0)), openness = copy weights
+  for y in -1..height {
+    if y >= 0 {
+      put_weights(saved.not_clear.row(y), saved.blocked.row(y), edit weights[border..])
+    }
 
-spec fn Group.includes(self, word: Word) -> Bool {
-  (word.clear() & ~@any_clear) == 0
-    and (word.blocked() & ~@any_blocked) == 0
-    and (@all_seen & ~(word.clear() | word.blocked())) == 0
-}
-
-// Today's forbidden cells are few, so they're all counted, which saves keeping a fourth plane.
-inline fn Group.possible_agreements(self, today: Word) -> u64 {
-  claim every saved: Word {
-    if @includes(saved) { (today.agreements(saved) & ~result) == 0 }
-  }
-
-  (today.low & @any_clear) | (today.high & @any_blocked) | today.forbidden()
-}
-
-inline fn Group.certain_conflicts(self, today: Word) -> u64 {
-  claim every saved: Word {
-    if @includes(saved) { (result & ~today.conflicts(saved)) == 0 }
-  }
-
-  today.known() & @all_seen & ~@possible_agreements(today)
-}
-
-// Groups, with a plane for each field.
-type Planes { any_clear: List<u64>, any_blocked: List<u64>, all_seen: List<u64> }
-
-fn Planes.new(size: Size) -> Planes {
-  blank = List.filled(size, u64(0))
-  Planes { any_clear: blank, any_blocked: blank, all_seen: blank }
-}
-
-inline fn Planes.group(self, at: Int) -> Group {
-  Group { any_clear: @any_clear[at], any_blocked: @any_blocked[at], all_seen: @all_seen[at] }
-}
-
-inline fn Planes.put_group(edit self, at: Int, group: Group) {
-  @any_clear[at] = group.any_clear
-  @any_blocked[at] = group.any_blocked
-  @all_seen[at] = group.all_seen
-}
-
-// A blurred copy of the saved map. At (x, y), it has the group of `side` by `side` cells whose top
-// left one is (x, y).
-pub type Blur { pub readonly side: Side, layout: Layout, planes: Planes }
-
-// Starts with groups of one cell.
-pub simd fn Blur.new(saved: FloorMap) -> Blur {
-  // Groups that start above or left of the map will reach into it.
-  (area, reach) = (saved.area, max_side - 1)
-  layout = Layout.covering(
-    area.left - reach,
-    area.top - reach,
-    area.width() + reach,
-    area.height() + reach,
-  )
-
-  var planes = Planes.new(layout.strips * layout.stride)
-  var low = List.filled(layout.stride, u64(0)), high = List.filled(layout.stride, u64(0))
-  for strip in 0..layout.strips {
-    saved.read_rows(layout.left + strip * 64, layout.top, edit low, edit high)
-    for row in 0..layout.stride {
-      planes.put_group(strip * layout.stride + row, Group.of_one(Word {
-        low: low[row],
-        high: high[row],
-      }))
+    put_openness(saved.peaks.row(y + 1), edit openness[border - 1..])
+    for x in -8..width {
+      at = relief.index(x, y)
+      relief.weights.store_le64(at, weights.load_le64(border + x))
+      relief.openness.store_le64(at, openness.load_le64(border + x))
     }
   }
 
-  Blur { side: 1, layout, planes }
+  relief
 }
 
-pub fn Blur.widened(take self, side: Side) -> Blur {
-  require side >= @side
+simd fn put_weights(not_clear: [u8], blocked: [u8], edit out: [u8]) {
+  require blocked.size == not_clear.size, out.size >= not_clear.size
 
-  while @side < side {
-    step = min(@side, side - @side)
-    @join_with_neighbors(step, 0)
-    @join_with_neighbors(0, step)
-    @side += step
-  }
-
-  self
+  for x in 0..not_clear.size { out[x] = u8((u16(not_clear[x]) + u16(blocked[x])) / 2) }
 }
 
-// Going from left to right, this only reads strips that it hasn't changed yet.
-simd fn Blur.join_with_neighbors(edit self, right: Size, down: Size) {
-  var neighbors = Planes.new(@layout.stride)
-  for strip in 0..@layout.strips {
-    @read_rows(@layout.left + strip * 64 + right, @layout.top + down, edit neighbors)
-    for row in 0..@layout.stride {
-      at = strip * @layout.stride + row
-      @planes.put_group(at, @planes.group(at).joined(neighbors.group(row)))
-    }
-  }
+simd fn put_openness(peaks: [u8], edit out: [u8]) {
+  require out.size >= peaks.size
+
+  for x in 0..peaks.size { out[x] = u8(128).saturating_sub(peaks[x]) / 2 }
 }
 
-fn Blur.read_rows(self, x: Int, y: Int, edit rows: Planes) {
-  @layout.read(@planes.any_clear, x, y, edit rows.any_clear)
-  @layout.read(@planes.any_blocked, x, y, edit rows.any_blocked)
-  @layout.read(@planes.all_seen, x, y, edit rows.all_seen)
+inline fn Relief.index(self, x: Int, y: Int) -> Int {
+  ((x + border) * (@height + 2 * border) + y + border) * 8
 }
 
-// Returns the ceilings of `count` blocks of offsets, one below the other, from (x, y) down.
-pub simd fn Blur.ceilings(self, pieces: [Piece], x: Int, y: Int, count: Int) -> [Int; batch] {
-  require 1 <= count <= batch
+// Today's side of both costs, after a turn, column by column. It's what each is let off.
+pub type Stencil { width: Size, height: Size, not_clear: List<u8>, not_blocked: List<u8> }
 
-  var totals = [0; batch], rows = Planes.new(64 + ((count - 1) * @side).round_up(8))
-  for piece in pieces {
-    @read_rows(piece.x + x, piece.y + y, edit rows)
-    for down in 0..count { totals[down] += tile_ceiling(piece.tile, rows, down * @side) }
-  }
+pub fn Stencil.of(today: Summary, turn: Turn) -> Stencil {
+  (width, height) = turned_size(today.blocked, turn)
 
-  totals
-}
-
-inline fn tile_ceiling(tile: Tile, rows: Planes, top: Size) -> Int {
-  require top + 64 <= min(rows.any_clear.size, min(rows.any_blocked.size, rows.all_seen.size))
-
-  var sums = [0; 8]
-  for vector in 0..8 {
-    for k in 0..8 {
-      (today, group) = (tile.row(vector * 8 + k), rows.group(top + vector * 8 + k))
-      sums[k] += group.possible_agreements(today).count_ones()
-        - group.certain_conflicts(today).count_ones()
+  // Columns are padded to groups of four with bytes that cost nothing.
+  padded = height.round_up(4)
+  var not_clear = List.filled(width * padded, u8(64)), not_blocked = copy not_clear
+  (peak, peak_across, peak_down) = today.peaks.steps(turn)
+  (block, block_across, block_down) = today.blocked.steps(turn)
+  for x in 0..width {
+    for y in 0..height {
+      not_clear[x * padded + y] = today.peaks.bytes[peak + x * peak_across + y * peak_down]
+      not_blocked[x * padded + y] =
+        64 - today.blocked.bytes[block + x * block_across + y * block_down]
     }
   }
 
-  var total = 0
-  for k in 0..8 { total += sums[k] }
-  total
+  Stencil { width, height: padded, not_clear, not_blocked }
+}
+
+fn turned_size(chart: Chart, turn: Turn) -> (Size, Size) {
+  if turn is :zero | :half { (chart.width, chart.height) } else { (chart.height, chart.width) }
+}
+
+// Takes the costs off the ceilings of the patch whose top left block of offsets is (x, y). It stops
+// and returns false as soon as none is above `floor`.
+pub simd fn Relief.lower(
+  self,
+  today: Stencil,
+  x: Int,
+  y: Int,
+  floor: Int,
+  edit patch: Patch,
+) -> Bool {
+  (left, right) = (max(0, -8 - x), min(today.width, @width - x))
+  top = max(0, -8 - y) / 4 * 4
+  rows = (min(today.height, @height - y) - top).round_up(4)
+  if rows <= 0 or left >= right { return highest(patch) > floor }
+
+  for first in left..right by 8 {
+    // A sum that saturates only leaves a ceiling higher than it could be.
+    var costs = [u16(0); 64]
+    for column in first..min(first + 8, right) {
+      (at, ours) = (@index(x + column, y + top), column * today.height + top)
+      (weights, openness) = (@weights[at..][..rows * 8 + 56], @openness[at..][..rows * 8 + 56])
+      (not_clear, not_blocked) =
+        (today.not_clear[ours..][..rows], today.not_blocked[ours..][..rows])
+      for group in 0..rows - 3 by 4 {
+        var sums = [u8(0); 64]
+        for step in 0..4 {
+          row = group + step
+          for k in 0..64 {
+            sums[k] = sums[k]
+              .saturating_add(weights[row * 8 + k].saturating_sub(not_clear[row]))
+              .saturating_add(openness[row * 8 + k].saturating_sub(not_blocked[row]))
+          }
+        }
+
+        for k in 0..64 { costs[k] = costs[k].saturating_add(u16(sums[k])) }
+      }
+    }
+
+    for row in 0..8 {
+      for k in 0..8 { patch[row][k] = patch[row][k] -% 2 * Int(costs[row * 8 + k]) }
+    }
+
+    if highest(patch) <= floor { return false }
+  }
+
+  true
+}
+
+pub inline fn highest(patch: Patch) -> Int {
+  var most = patch[0]
+  for row in 1..8 {
+    for k in 0..8 { most[k] = max(most[k], patch[row][k]) }
+  }
+
+  var top = most[0]
+  for k in 0..8 { top = max(top, most[k]) }
+  top
 }

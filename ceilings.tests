@@ -1,34 +1,31 @@
-import ./geometry { Area, Placement, Turn }
-import ./model
-import ./samples { any_area, cells_of, patchy }
-import ./scoring { pieces_of, scores }
+import ./geometry { Area }
+import ./grid { FloorMap }
+import ./sheets { Frame, Sheet }
+import ./summaries { BlockedWeight }
 
-test "no placement in a block scores more than its ceiling" (
-  seeds: (u32, u32),
-  side: Side,
-  turn: Turn,
-  x: i8,
-  y: i8,
-) {
-  (saved, today) = (patchy(any_area(seeds.0), seeds.0), patchy(any_area(seeds.1), seeds.1))
-  pieces = pieces_of(today, today.area, turn)
-  for down, ceiling in Blur.new(saved).widened(side).ceilings(pieces, x, y, batch) {
-    for (at_x, at_y) in cells_of(Area.new(x, Int(y) + down * side, side, side)) {
-      expect scores(saved, pieces, at_x, at_y, 1)[0] <= ceiling
-    }
-  }
+fn summary_of(map: FloorMap, weight: BlockedWeight) -> Summary {
+  Summary.of(Sheet.of(map, :zero, Frame.around(map.area), :floor), weight)
 }
 
-test "one cell's ceiling is exactly its best score in the block" (seed: u32, side: Side) {
-  saved = patchy(Area.new(-9, 5, 70, 20), seed)
-  blur = Blur.new(saved).widened(side)
-  today = FloorMap.parse(each(".", "#"))
-  pieces = pieces_of(today, today.area, :zero)
-  for x in -26..63 {
-    y = Int(seed % 40) - 12
-    best = cells_of(Area.new(x, y, side, side))
-      .map(((at_x, at_y)) => model.score(saved, today, Placement { turn: :zero, x: at_x, y: at_y }))
-      .max()
-    expect blur.ceilings(pieces, x, y, 1)[0] == best
-  }
+// What's taken off the ceiling of the block of offsets (x, 0), for clear maps with some cells
+// blocked.
+fn cost(saved_blocked: Area, today_blocked: Area, x: Int) -> Int {
+  var saved = FloorMap.new(Area.new(0, 0, 160, 80)), today = FloorMap.new(Area.new(0, 0, 48, 48))
+  saved.fill(saved.area, :clear)
+  saved.fill(saved_blocked, :blocked)
+  today.fill(today.area, :clear)
+  today.fill(today_blocked, :blocked)
+  var patch: Patch = [[0; 8]; 8]
+  stencil = Stencil.of(summary_of(today, :single), :zero)
+  expect Relief.of(summary_of(saved, :double)).lower(stencil, x, 0, -1000, edit patch)
+  0 - patch[0][0]
+}
+
+test "a wall that can only land on open floor loses 2 a cell, and one that may land on a wall doesn't" {
+  (saved_wall, today_wall) = (Area.new(100, 8, 2, 32), Area.new(36, 8, 2, 32))
+  expect cost(saved_wall, today_wall, 0) == 2 * 64
+  expect cost(saved_wall, today_wall, 8) == 0
+
+  // Here the saved wall is under today's floor as well.
+  expect cost(saved_wall, today_wall, 10) == 4 * 64
 }

@@ -66,6 +66,22 @@ pub inline fn Word.conflicts(self, other: Word) -> u64 {
   (@low ^ @high) & (@low ^ other.low) & (@high ^ other.high)
 }
 
+// 64 cells as numbers, each of which is 1, -1 or 0. Two cells score the product of their numbers.
+pub data Signs { plus: u64, minus: u64 }
+
+pub inline fn Word.floor_signs(self) -> Signs { Signs { plus: @clear(), minus: @blocked() } }
+
+pub inline fn Word.no_go_signs(self) -> Signs { Signs { plus: @forbidden(), minus: 0 } }
+
+// The sum of the 64 products.
+pub inline fn Signs.score(self, other: Signs) -> Int {
+  other.picked_by(@plus).count_ones() - other.picked_by(@minus).count_ones()
+}
+
+// This takes one instruction. Its count of bits is the sum of the numbers in `mask`, plus the count
+// of all the minuses, which cancels out in `score`.
+inline fn Signs.picked_by(self, mask: u64) -> u64 { (@plus & mask) | (@minus & ~mask) }
+
 // Today's cells replace the saved ones, unless they're unknown or the saved ones are forbidden.
 pub inline fn merged_word(saved: Word, today: Word) -> Word {
   claim every lane: Lane {

@@ -1,10 +1,13 @@
-// Finds where today's map fits on the saved one.
+// Finds where today's map fits on the saved one. Offsets are grouped into blocks of 8 by 8, and
+// those into patches of 8 by 8 blocks. A block is only scored if its ceiling could matter.
 
-import ./ceilings { Blur }
+import ./ceilings { Patch, Relief, Stencil, highest }
 import ./geometry { Area, Coordinate, Placement, Turn }
 import ./grid { FloorMap }
+import ./overlaps { Profile, Reach, overlap, profiles_of }
 import ./ranking { Fit, Margin, Ranking }
-import ./scoring { Piece, batch, pieces_of, scores }
+import ./sheets { Frame, Layer, Sheet }
+import ./summaries { Summary }
 
 // The placements to try: each of `turns`, with today's cell (0, 0) at each cell of `offsets`.
 pub data SearchRange {
@@ -12,80 +15,232 @@ pub data SearchRange {
   turns: List<Turn> = [:zero, :quarter, :half, :three_quarters],
 }
 
-// Today's map after one of the turns, and the offsets to try it at.
-type Pose { turn: Turn, pieces: List<Piece>, offsets: Area }
+// What all four turns share.
+type Scene {
+  today: read FloorMap,
+  today_summary: Summary,
+  relief: Relief,
+  layers: List<(Layer, Sheet)>,
 
-// A pose's offsets are split into coarse blocks, those into fine ones, and those into placements.
-type Level = whole | coarse | fine
+  // The most that forbidden cells can add to a score.
+  no_go_bonus: Int,
+}
 
-const coarse_side = 16
-const fine_side = 4
+// One direction of a pose. Here an offset is that of today's sheet on the saved one.
+type Axis {
+  profile: Profile,
+  saved_blocks: Int,
 
-// Some offsets of `poses[pose]`, none of which scores more than `ceiling`.
-type Block { pose: Size, level: Level, offsets: Area, ceiling: Int }
+  // The first and last offsets to try, and what to add to one to get the placement's coordinate.
+  first: Int,
+  last: Int,
+  origin: Int,
+}
 
-// Ranks the placements in the range, apart from any that can't change the verdict. It keeps
-// splitting the block that has the highest ceiling, until no block is left that could matter.
+// The first block of each patch. They're lined up so that maps of one size are in a patch's middle.
+fn Axis.patch_starts(self) -> List<Int> {
+  first = (@first.floor_div(8) + 4).floor_div(8) * 8 - 4
+  List.filled_by((@last.floor_div(8) - first) / 8 + 1, i => first + i * 8)
+}
+
+// None of today's cells count in blocks that are out of range.
+fn Axis.reach(self, first_block: Int, count: Int) -> Reach {
+  first = max(first_block, @first.floor_div(8))
+  last = min(first_block + count - 1, @last.floor_div(8))
+  if first > last { return Reach { count: 0, overhang: 0 } }
+  @profile.reach(@saved_blocks, first, last)
+}
+
+// A patch whose top left block is (x, y). The ceiling of a block that's been scored is 0.
+data Candidate { x: Int, y: Int, ceilings: Patch }
+
+// Today's map after one of the turns. Its stencil and sheets are made when they're first needed.
+type Pose {
+  turn: Turn,
+  frame: Frame,
+  across: Axis,
+  down: Axis,
+  stencil: Stencil? = none,
+  sheets: List<Sheet> = [],
+  candidates: List<Candidate> = [],
+}
+
+// Ranks the placements in the range, apart from any that can't change the verdict.
 pub fn rank(saved: FloorMap, today: FloorMap, range: SearchRange, margin: Margin) -> Ranking {
-  poses = poses_of(saved, today, range)
-  fine_blur = Blur.new(saved).widened(fine_side)
-  coarse_blur = fine_blur.widened(coarse_side)
-  var ranking = Ranking.new(margin), blocks = Heap<Block>()
-  for index, pose in poses {
-    block = Block { pose: index, level: :whole, offsets: pose.offsets, ceiling: Int.max_value() }
-    blocks.push(block, is_more_promising)
+  var ranking = Ranking.new(margin)
+  saved_area = saved.known_area() else return ranking
+  today_area = today.known_area() else return ranking
+  scene = Scene.new(saved, Frame.around(saved_area), today, Frame.around(today_area))
+  var poses = poses_of(scene, saved_area, today_area, range)
+
+  // The patches with nearly the most overlap probably hold the best placement. Once that's been
+  // scored, most of the others can be ruled out by their overlap alone.
+  most = poses.map(pose => pose.most_overlap()).max() else return ranking
+  cutoff = most - most / 32 - 1
+  for edit pose in poses { pose.add_candidates(scene, cutoff, Int.max_value(), 0) }
+  if poses.max_by(pose => pose.highest_ceiling()) is not none {
+    poses.sort_by(pose => -pose.highest_ceiling())
+    poses[0].score_around_highest(scene, edit ranking)
   }
 
-  while blocks.pop(is_more_promising) is some(block) and block.ceiling > ranking.score_to_beat() {
-    pose = poses[block.pose]
-    match block.level {
-      :whole => split(block, pose, :coarse, coarse_blur, edit blocks)
-      :coarse => split(block, pose, :fine, fine_blur, edit blocks)
-      :fine => score_each(block, pose, saved, edit ranking)
-    }
+  for edit pose in poses {
+    floor = ranking.score_to_beat()
+    pose.add_candidates(scene, floor - scene.no_go_bonus, cutoff, floor)
+    pose.score_the_rest(scene, edit ranking)
   }
 
   ranking
 }
 
-fn is_more_promising(a: Block, b: Block) -> Bool { a.ceiling > b.ceiling }
+fn Scene.new(saved: FloorMap, saved_frame: Frame, today: FloorMap, today_frame: Frame) -> Scene {
+  floor = Sheet.of(saved, :zero, saved_frame, :floor)
+  relief = Relief.of(Summary.of(floor, :double))
+  var layers: List<(Layer, Sheet)> = [(:floor, floor)], no_go_bonus = today.count(:forbidden)
+  if no_go_bonus > 0 { no_go_bonus = min(no_go_bonus, saved.count(:forbidden)) }
+  if no_go_bonus > 0 {
+    layers.push((:no_go, Sheet.of(saved, :zero, saved_frame, :no_go)))
+  }
 
-// Adds the parts of `block` to `blocks`. They're as wide as the blur's groups.
-fn split(block: Block, pose: Pose, level: Level, blur: Blur, edit blocks: Heap<Block>) {
-  (whole, side) = (block.offsets, blur.side)
-  for left in whole.left..=whole.right by side {
-    right = min(left + side - 1, whole.right)
-    for y in whole.top..=whole.bottom by side * batch {
-      count = min(batch, (whole.bottom - y) / side + 1)
-      ceilings = blur.ceilings(pose.pieces, left, y, count)
-      for down in 0..count {
-        top = y + down * side
-        offsets = Area { left, top, right, bottom: min(top + side - 1, whole.bottom) }
-        blocks.push(Block { ..block, level, offsets, ceiling: ceilings[down] }, is_more_promising)
+  today_summary = Summary.of(Sheet.of(today, :zero, today_frame, :floor), :single)
+  Scene { today, today_summary, relief, layers, no_go_bonus }
+}
+
+fn poses_of(scene: Scene, saved_area: Area, today_area: Area, range: SearchRange) -> List<Pose> {
+  saved = Frame.around(saved_area)
+  var poses = List<Pose>()
+  var (across, down) = profiles_of(scene.today_summary)
+  for turn in Turn.all {
+    if range.turns.has(turn)
+        and overlapping(range.offsets, saved_area, today_area.turned(turn)) is some(offsets) {
+      frame = Frame.around(today_area).turned(turn)
+      (x, y) = (saved.left - frame.left, saved.top - frame.top)
+      poses.push(Pose {
+        turn,
+        frame,
+        across: Axis {
+          profile: across,
+          saved_blocks: saved.width / 8,
+          first: offsets.left - x,
+          last: offsets.right - x,
+          origin: x,
+        },
+        down: Axis {
+          profile: down,
+          saved_blocks: saved.height / 8,
+          first: offsets.top - y,
+          last: offsets.bottom - y,
+          origin: y,
+        },
+      })
+    }
+
+    (across, down) = (down.reversed(), across)
+  }
+
+  poses
+}
+
+fn Pose.most_overlap(self) -> Int {
+  overlap(@across.best_reach(), @down.best_reach(), @across.profile.total())
+}
+
+fn Axis.best_reach(self) -> Reach {
+  @patch_starts().map(start => @reach(start, 8)).max_by(reach => reach.count)
+    else panic("an axis has a patch")
+}
+
+// Adds the patches whose overlap is more than `least` and at most `most`, and that have a ceiling
+// above `floor`.
+fn Pose.add_candidates(edit self, scene: Scene, least: Int, most: Int, floor: Int) {
+  total = @across.profile.total()
+  columns = @across.patch_starts().map(x => (x, @across.reach(x, 8)))
+  for y in @down.patch_starts() {
+    down = @down.reach(y, 8)
+    if down.count <= least { continue }
+    for (x, across) in columns {
+      if not least < overlap(across, down, total) <= most { continue }
+      var ceilings = @overlaps(x, y, scene.no_go_bonus)
+      if highest(ceilings) <= floor { continue }
+      if @stencil is none { @stencil = Stencil.of(scene.today_summary, @turn) }
+      if @stencil is some(stencil) and scene.relief.lower(stencil, x, y, floor, edit ceilings) {
+        @candidates.push(Candidate { x, y, ceilings })
       }
     }
   }
 }
 
-fn score_each(block: Block, pose: Pose, saved: FloorMap, edit ranking: Ranking) {
-  offsets = block.offsets
-  for x in offsets.left..=offsets.right {
-    totals = scores(saved, pose.pieces, x, offsets.top, offsets.height())
-    for down in 0..offsets.height() {
-      placement = Placement { turn: pose.turn, x, y: offsets.top + down }
-      ranking.offer(Fit { placement, score: totals[down] })
+fn Pose.overlaps(self, x: Int, y: Int, bonus: Int) -> Patch {
+  total = @across.profile.total()
+  var patch: Patch = [[0; 8]; 8], across = [Reach { count: 0, overhang: 0 }; 8]
+  for k in 0..8 { across[k] = @across.reach(x + k, 1) }
+  for row in 0..8 {
+    down = @down.reach(y + row, 1)
+    for k in 0..8 { patch[row][k] = overlap(across[k], down, total) + bonus }
+  }
+
+  patch
+}
+
+fn Pose.highest_ceiling(self) -> Int {
+  @candidates.map(candidate => highest(candidate.ceilings)).max() else 0
+}
+
+// Scores the most promising block and its neighbors, to get a good score to beat.
+fn Pose.score_around_highest(edit self, scene: Scene, edit ranking: Ranking) {
+  best = @candidates.find_max_by(candidate => highest(candidate.ceilings)) else return
+  edit candidate = @candidates[best]
+  top = highest(candidate.ceilings)
+  at = List.filled_by(64, i => candidate.ceilings[i / 8][i % 8]).find(top) else return
+  (x, y) = (candidate.x + at % 8, candidate.y + at / 8)
+  @score_blocks(
+    scene,
+    (block_x, block_y, ceiling) => (block_x - x).abs() <= 1
+      and (block_y - y).abs() <= 1
+      and ceiling > top - top / 16,
+    edit ranking,
+  )
+}
+
+fn Pose.score_the_rest(edit self, scene: Scene, edit ranking: Ranking) {
+  @score_blocks(scene, (_, _, _) => true, edit ranking)
+}
+
+fn Pose.score_blocks(
+  edit self,
+  scene: Scene,
+  is_wanted: fn(Int, Int, Int) -> Bool,
+  edit ranking: Ranking,
+) {
+  for i in 0..@candidates.size {
+    for row in 0..8 {
+      for k in 0..8 {
+        (x, y, ceiling) =
+          (@candidates[i].x + k, @candidates[i].y + row, @candidates[i].ceilings[row][k])
+        if ceiling > ranking.score_to_beat() and is_wanted(x, y, ceiling) {
+          @candidates[i].ceilings[row][k] = 0
+          @score_block(scene, x, y, edit ranking)
+        }
+      }
     }
   }
 }
 
-fn poses_of(saved: FloorMap, today: FloorMap, range: SearchRange) -> List<Pose> {
-  saved_area = saved.known_area() else return []
-  today_area = today.known_area() else return []
-  Turn.all.filter_map(turn => {
-    if not range.turns.has(turn) { return none }
-    offsets = try overlapping(range.offsets, saved_area, today_area.turned(turn))
-    Pose { turn, pieces: pieces_of(today, today_area, turn), offsets }
-  })
+fn Pose.score_block(edit self, scene: Scene, block_x: Int, block_y: Int, edit ranking: Ranking) {
+  if @sheets.is_empty() {
+    @sheets = scene.layers.map(((layer, _)) => Sheet.of(scene.today, @turn, @frame, layer))
+  }
+
+  for x in max(block_x * 8, @across.first)..=min(block_x * 8 + 7, @across.last) {
+    var scores = [0; 8]
+    for i, (_, saved) in scene.layers {
+      for k, score in saved.column_scores(@sheets[i], x, block_y * 8) { scores[k] += score }
+    }
+
+    for y in max(block_y * 8, @down.first)..=min(block_y * 8 + 7, @down.last) {
+      placement = Placement { turn: @turn, x: x + @across.origin, y: y + @down.origin }
+      ranking.offer(Fit { placement, score: scores[y - block_y * 8] })
+    }
+  }
 }
 
 // The offsets at which `moving` overlaps `fixed`. The others all score 0, so a range that's far

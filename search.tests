@@ -2,7 +2,8 @@ import random
 import ./geometry { max_coordinate }
 import ./model
 import ./ranking { Refusal }
-import ./samples { cells_of, noise, patchy, seen_from }
+import ./samples { any_area, cells_of, noise, patchy, seen_from }
+import ./scoring { pieces_of, scores }
 
 // Tries the margins on both sides of where the verdict changes.
 fn expect_model_verdict(saved: FloorMap, today: FloorMap, range: SearchRange) {
@@ -95,4 +96,34 @@ test "a blank map matches nothing" {
   range = SearchRange { offsets: Area.around(0, 0, 3) }
   expect rank(map, FloorMap.new(map.area), range, 1).winner() fails Refusal.no_match
   expect rank(FloorMap.new(map.area), map, range, 1).winner() fails Refusal.no_match
+}
+
+test "no placement in a block scores more than its ceiling" (
+  seeds: (u32, u32),
+  turn: Turn,
+  x: i8,
+  y: i8,
+) {
+  (saved, today) = (patchy(any_area(seeds.0), seeds.0), patchy(any_area(seeds.1), seeds.1))
+  saved_area = saved.known_area() else return
+  today_area = today.known_area() else return
+  scene = Scene.new(saved, Frame.around(saved_area), today, Frame.around(today_area))
+  (left, top) =
+    (saved_area.left - today_area.turned(turn).left, saved_area.top - today_area.turned(turn).top)
+  range = SearchRange { offsets: Area.around(left + x / 2, top + y / 2, 20), turns: [turn] }
+  pieces = pieces_of(today, today_area, turn)
+  var poses = poses_of(scene, saved_area, today_area, range)
+  for edit pose in poses {
+    pose.add_candidates(scene, Int.min_value(), Int.max_value(), Int.min_value())
+    for offset_y in pose.down.first..=pose.down.last {
+      for offset_x in pose.across.first..=pose.across.last {
+        (column, row) = (offset_x.floor_div(8), offset_y.floor_div(8))
+        patch = pose.candidates.first_where(c => 0 <= column - c.x < 8 and 0 <= row - c.y < 8)
+          else panic("a patch is missing")
+        score =
+          scores(saved, pieces, offset_x + pose.across.origin, offset_y + pose.down.origin, 1)[0]
+        expect score <= patch.ceilings[row - patch.y][column - patch.x]
+      }
+    }
+  }
 }

@@ -1,0 +1,21 @@
+import ./geometry { Placement }
+import ./model
+import ./samples { any_map }
+
+test "sheets score as the cells do one by one" (first: u32, second: u32, turn: Turn, x: i8, y: i8) {
+  (saved, today) = (any_map(first), any_map(second))
+  (below, above) = (Frame.around(saved.area), Frame.around(today.area).turned(turn))
+  layers = Layer.all.map(layer => {
+    Sheet.of(saved, :zero, below, layer).column_scores(Sheet.of(today, turn, above, layer), x, y)
+  })
+
+  for down in 0..8 {
+    placement = Placement {
+      turn,
+      x: x + below.left - above.left,
+      y: y + down + below.top - above.top,
+    }
+
+    expect layers.sum(scores => scores[down]) == model.score(saved, today, placement)
+  }
+}
