@@ -59,3 +59,14 @@ pub fn seen_from(start: Placement, floor: FloorMap, part: Area, seed: u32) -> Fl
 
   map.shifted(-start.x, -start.y).turned(start.turn.inverse())
 }
+
+// Patchy floor with up to one cell in twenty misread.
+pub fn speckled(area: Area, seed: u32) -> FloorMap {
+  var rng = random.new(seed), map = patchy(area, seed)
+  for _ in 0..rng.below(1 + area.width() * area.height() / 20) {
+    (x, y) = (area.left + rng.below(area.width()), area.top + rng.below(area.height()))
+    map.set(x, y, Cell.all[rng.below(4)])
+  }
+
+  map
+}

@@ -6,8 +6,9 @@ import ./geometry { Area, Coordinate, Placement, Turn }
 import ./grid { FloorMap }
 import ./overlaps { Profile, Reach, overlap, profiles_of }
 import ./ranking { Fit, Margin, Ranking }
-import ./sheets { Frame, Layer, Sheet }
+import ./sheets { Frame, Sheet }
 import ./summaries { Summary }
+import ./sweeps { Block, Scorer, Surface, has_block }
 
 // The placements to try: each of `turns`, with today's cell (0, 0) at each cell of `offsets`.
 pub data SearchRange {
@@ -20,7 +21,8 @@ type Scene {
   today: read FloorMap,
   today_summary: Summary,
   relief: Relief,
-  layers: List<(Layer, Sheet)>,
+  floor: Surface,
+  no_go: Surface?,
 
   // The most that forbidden cells can add to a score.
   no_go_bonus: Int,
@@ -61,7 +63,8 @@ type Pose {
   across: Axis,
   down: Axis,
   stencil: Stencil? = none,
-  sheets: List<Sheet> = [],
+  floor: Scorer? = none,
+  no_go: Scorer? = none,
   candidates: List<Candidate> = [],
 }
 
@@ -95,14 +98,16 @@ pub fn rank(saved: FloorMap, today: FloorMap, range: SearchRange, margin: Margin
 fn Scene.new(saved: FloorMap, saved_frame: Frame, today: FloorMap, today_frame: Frame) -> Scene {
   floor = Sheet.of(saved, :zero, saved_frame, :floor)
   relief = Relief.of(Summary.of(floor, :double))
-  var layers: List<(Layer, Sheet)> = [(:floor, floor)], no_go_bonus = today.count(:forbidden)
+  var no_go_bonus = today.count(:forbidden)
   if no_go_bonus > 0 { no_go_bonus = min(no_go_bonus, saved.count(:forbidden)) }
-  if no_go_bonus > 0 {
-    layers.push((:no_go, Sheet.of(saved, :zero, saved_frame, :no_go)))
+  no_go = if no_go_bonus > 0 {
+    Surface.of(Sheet.of(saved, :zero, saved_frame, :no_go))
+  } else {
+    none
   }
 
   today_summary = Summary.of(Sheet.of(today, :zero, today_frame, :floor), :single)
-  Scene { today, today_summary, relief, layers, no_go_bonus }
+  Scene { today, today_summary, relief, floor: Surface.of(floor), no_go, no_go_bonus }
 }
 
 fn poses_of(scene: Scene, saved_area: Area, today_area: Area, range: SearchRange) -> List<Pose> {
@@ -205,40 +210,101 @@ fn Pose.score_the_rest(edit self, scene: Scene, edit ranking: Ranking) {
   @score_blocks(scene, (_, _, _) => true, edit ranking)
 }
 
+// Goes through the blocks row by row, so that each can use the scores above it.
 fn Pose.score_blocks(
   edit self,
   scene: Scene,
   is_wanted: fn(Int, Int, Int) -> Bool,
   edit ranking: Ranking,
 ) {
-  for i in 0..@candidates.size {
+  floor = ranking.score_to_beat()
+  var order = List.filled_by(@candidates.size, i => i)
+  order.retain(i => highest(@candidates[i].ceilings) > floor)
+  order.sort_by(i => (@candidates[i].y, @candidates[i].x))
+  var columns = List<Int>(), start = 0
+  while start < order.size {
+    top = @candidates[order[start]].y
+    end = start + order[start..].partition_point(i => @candidates[i].y == top)
     for row in 0..8 {
-      for k in 0..8 {
-        (x, y, ceiling) =
-          (@candidates[i].x + k, @candidates[i].y + row, @candidates[i].ceilings[row][k])
-        if ceiling > ranking.score_to_beat() and is_wanted(x, y, ceiling) {
-          @candidates[i].ceilings[row][k] = 0
-          @score_block(scene, x, y, edit ranking)
+      columns.clear()
+      least = ranking.score_to_beat()
+      for i in order[start..end] {
+        edit candidate = @candidates[i]
+        for k in 0..8 {
+          ceiling = candidate.ceilings[row][k]
+          if ceiling > least and is_wanted(candidate.x + k, top + row, ceiling) {
+            candidate.ceilings[row][k] = 0
+            columns.push(candidate.x + k)
+          }
         }
       }
+
+      @score_row(scene, columns, top + row, edit ranking)
     }
+
+    start = end
   }
 }
 
-fn Pose.score_block(edit self, scene: Scene, block_x: Int, block_y: Int, edit ranking: Ranking) {
-  if @sheets.is_empty() {
-    @sheets = scene.layers.map(((layer, _)) => Sheet.of(scene.today, @turn, @frame, layer))
-  }
-
-  for x in max(block_x * 8, @across.first)..=min(block_x * 8 + 7, @across.last) {
-    var scores = [0; 8]
-    for i, (_, saved) in scene.layers {
-      for k, score in saved.column_scores(@sheets[i], x, block_y * 8) { scores[k] += score }
+// Scores the blocks at `columns`, which are in order, in runs of eight.
+fn Pose.score_row(edit self, scene: Scene, columns: [Int], y: Int, edit ranking: Ranking) {
+  var done = 0, next: Int? = none
+  while done < columns.size {
+    // A run that starts where the last one ended is quicker.
+    x = if next is some(joined) and columns[done] < joined + 4 { joined } else { columns[done] }
+    var wanted: u8 = 0
+    while done < columns.size and columns[done] < x + 8 {
+      wanted |= u8(1) << (columns[done] - x)
+      done += 1
     }
 
-    for y in max(block_y * 8, @down.first)..=min(block_y * 8 + 7, @down.last) {
-      placement = Placement { turn: @turn, x: x + @across.origin, y: y + @down.origin }
-      ranking.offer(Fit { placement, score: scores[y - block_y * 8] })
+    @score_run(scene, x, y, wanted, edit ranking)
+    next = x + 8
+  }
+}
+
+fn Pose.scorer(self, scene: Scene, saved: Surface, layer: sheets.Layer) -> Scorer {
+  sheet = Sheet.of(scene.today, @turn, @frame, layer)
+  Scorer.new(saved, sheet, @across.first.floor_div(8) - 8, @across.last.floor_div(8) + 8)
+}
+
+fn Pose.score_run(edit self, scene: Scene, x: Int, y: Int, wanted: u8, edit ranking: Ranking) {
+  var blocks: [Block; 8] = [[[0; 8]; 8]; 8]
+  if @floor is none { @floor = @scorer(scene, scene.floor, :floor) }
+  edit floor = @floor else return
+  if not floor.add_run(
+    scene.floor,
+    x,
+    y,
+    wanted,
+    ranking.score_to_beat() - scene.no_go_bonus,
+    edit blocks,
+  ) {
+    return
+  }
+
+  if scene.no_go is some(saved) {
+    if @no_go is none { @no_go = @scorer(scene, saved, :no_go) }
+    edit no_go = @no_go else return
+    _ = no_go.add_run(saved, x, y, wanted, 0, edit blocks)
+  }
+
+  for block in 0..8 {
+    if not has_block(wanted, block) or highest(blocks[block]) <= ranking.score_to_beat() {
+      continue
+    }
+
+    left = (x + block) * 8
+    for offset_y in max(y * 8, @down.first)..=min(y * 8 + 7, @down.last) {
+      for offset_x in max(left, @across.first)..=min(left + 7, @across.last) {
+        placement = Placement {
+          turn: @turn,
+          x: offset_x + @across.origin,
+          y: offset_y + @down.origin,
+        }
+
+        ranking.offer(Fit { placement, score: blocks[block][offset_y - y * 8][offset_x - left] })
+      }
     }
   }
 }

@@ -84,6 +84,14 @@ pub inline fn Sheet.index(self, strip: Int, y: Int) -> Int {
   (strip + 1) * (@height + margin) + margin + y
 }
 
+pub inline fn Sheet.make_plus(edit self, x: Int, y: Int) {
+  require 0 <= x < @width, 0 <= y < @height
+
+  (at, bit) = (@index(x / 64, y), u64(1) << (x % 64))
+  @plus[at] |= bit
+  @minus[at] &= ~bit
+}
+
 // The strips of today's sheet that overlap this one when they're moved right by x to x + 7.
 inline fn Sheet.strips_over(self, today: Sheet, x: Int) -> (Int, Int) {
   (max(0, -1 - x.floor_div(64)), min(today.strips(), @strips() - x.floor_div(64)))
@@ -119,10 +127,59 @@ pub simd fn Sheet.column_scores(self, today: Sheet, x: Int, y: Int) -> [Int; 8] 
   totals_of(sums)
 }
 
-// Eight rows of a strip.
-type Vector = [u64; 8]
+// The scores of today's sheet on this one at the offsets (x, y) to (x + 7, y).
+pub simd fn Sheet.row_scores(self, today: Sheet, x: Int, y: Int) -> [Int; 8] {
+  require x % 8 == 0
 
-inline fn vector_at(words: [u64], at: Int) -> Vector {
+  var sums = [[0; 8]; 8]
+  top = max(y, 0)
+  height = (min(@height, y + today.height) - top).round_up(8)
+  if height <= 0 { return [0; 8] }
+
+  (first_strip, end_strip) = @strips_over(today, x)
+  shift = x.floor_mod(64)
+  for strip in first_strip..end_strip {
+    left = @index(strip + x.floor_div(64), top)
+    right = @index(strip + x.floor_div(64) + 1, top)
+    (left_plus, right_plus) = (@plus[left..][..height], @plus[right..][..height])
+    (left_minus, right_minus) = (@minus[left..][..height], @minus[right..][..height])
+    ours = today.index(strip, top - y)
+    (our_plus, our_minus) = (today.plus[ours..][..height], today.minus[ours..][..height])
+    for row in 0..height - 7 by 8 {
+      var next_plus = vector_at(right_plus, row), next_minus = vector_at(right_minus, row)
+      plus = windows(vector_at(left_plus, row), next_plus, shift)
+      minus = windows(vector_at(left_minus, row), next_minus, shift)
+      for k in 0..8 { next_plus[k] >>= shift }
+      for k in 0..8 { next_minus[k] >>= shift }
+      for step in 0..8 {
+        add_scores(
+          edit sums[step],
+          stepped(plus, next_plus, step),
+          stepped(minus, next_minus, step),
+          vector_at(our_plus, row),
+          vector_at(our_minus, row),
+        )
+      }
+    }
+  }
+
+  totals_of(sums)
+}
+
+// This is `windows` for a shift that's a constant, which can take one instruction.
+inline fn stepped(left: Vector, right: Vector, shift: Int) -> Vector {
+  require 0 <= shift < 64
+
+  if shift == 0 { return left }
+  var vector: Vector = [0; 8]
+  for k in 0..8 { vector[k] = (left[k] >> shift) | (right[k] <<% (64 - shift)) }
+  vector
+}
+
+// Eight rows of a strip.
+pub type Vector = [u64; 8]
+
+pub inline fn vector_at(words: [u64], at: Int) -> Vector {
   require 0 <= at <= words.size - 8
 
   var vector: Vector = [0; 8]
@@ -135,12 +192,21 @@ inline fn windows(left: Vector, right: Vector, shift: Int) -> Vector {
   require 0 <= shift < 64
 
   var vector: Vector = [0; 8]
-  for k in 0..8 { vector[k] = (left[k] >> shift) | ((right[k] <<% 1) <<% (63 - shift)) }
+  for k in 0..8 {
+    vector[k] = (left[k] >> shift) | ((right[k] <<% 1) <<% (63 - shift))
+  }
+
   vector
 }
 
 // No sum is more than the number of cells on a sheet, so none wraps.
-inline fn add_scores(edit sums: [Int; 8], plus: Vector, minus: Vector, our_plus: Vector, our_minus: Vector) {
+inline fn add_scores(
+  edit sums: [Int; 8],
+  plus: Vector,
+  minus: Vector,
+  our_plus: Vector,
+  our_minus: Vector,
+) {
   for k in 0..8 {
     saved = Signs { plus: plus[k], minus: minus[k] }
     sums[k] = sums[k] +% saved.score(Signs { plus: our_plus[k], minus: our_minus[k] })
