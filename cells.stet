@@ -45,6 +45,11 @@ pub inline fn Word.blocked(self) -> u64 { @high & ~@low }
 
 pub inline fn Word.forbidden(self) -> u64 { @low & @high }
 
+// The 64 bits from bit `start` of `left` onward.
+pub inline fn window(left: u64, right: u64, start: Lane) -> u64 {
+  (left >> start) | ((right <<% 1) <<% (63 - start))
+}
+
 pub spec fn has_bit(mask: u64, lane: Lane) -> Bool { ((mask >> lane) & 1) == 1 }
 
 // The lanes where both words know the cell, and say the same.

@@ -112,18 +112,36 @@ test "a shifted map has each cell in its shifted place" (seed: u32, right: i16, 
   for (x, y) in cells_of(map.area) { expect shifted.get(x + right, y + down) == map.get(x, y) }
 }
 
-test "rows can be read at any offset, inside or outside the map" {
+test "a tile can be read at any offset, inside or outside the map" {
   map = noise(Area.new(-3, 7, each(1, 64, 128), 64), 1)
   for x in -70..130 {
-    for y in [3, 4, 5, 7, 68, 69, 70, 71] {
-      var low = [u64.max_value(); 3], high = [u64.max_value(); 3]
-      map.read_rows(x, y, edit low, edit high)
-      for row in 0..3 {
-        word = Word { low: low[row], high: high[row] }
-        for lane in 0..64 { expect word.cell(lane) == map.get(x + lane, y + row) }
+    for y in [-58, -57, -56, 3, 4, 5, 7, 68, 69, 70, 71] {
+      var tile = Tile { low: [u64.max_value(); 64] }
+      if not map.read_tile(x, y, edit tile) { tile = Tile {} }
+      for row in [0, 1, 2, 63] {
+        for lane in 0..64 {
+          expect tile.row(row).cell(lane) == map.get(x + lane, y + row)
+        }
       }
     }
   }
+}
+
+test "a map whose cells were erased equals one that never had them" (seed: u32) {
+  var map = any_map(seed), by_cell = copy map
+  map.fill(map.area, :unknown)
+  for (x, y) in cells_of(map.area) { by_cell.set(x, y, :unknown) }
+  expect map == FloorMap.new(map.area) and by_cell == map
+}
+
+test "one known cell anywhere in a wide map is written and read" (x: u16, y: u8, cell: Cell) {
+  area = Area.new(0, 0, each(256, 257, 509, 600), 130)
+  (column, row, row_size) = (Int(x) % area.width(), Int(y) % 130, area.width().ceil_div(4))
+  var map = FloorMap.new(area), bytes = List.filled(row_size * 130, u8(0))
+  map.set(column, row, cell)
+  bytes[row * row_size + column / 4] = u8(Int(cell) << (column % 4 * 2))
+  expect map.to_bytes() == bytes
+  expect FloorMap.from_bytes(area, bytes) == map
 }
 
 test "the known area just holds the known cells" (first: (u8, u8), second: (u8, u8)) {

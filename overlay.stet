@@ -21,20 +21,32 @@ pub fn overlay(saved: FloorMap, today: FloorMap, fit: Fit) -> Merged fails BadAr
   claim if succeeds { result.fit == fit }
 
   placement = fit.placement
-  area = match today.known_area() {
-    some(known) => saved.area.union(known.turned(placement.turn).shifted(placement.x, placement.y))
-    none => saved.area
-  }
-
+  known = today.known_area()
+    else return Merged { fit, map: saved, changes: FloorMap.new(saved.area) }
+  seen = known.turned(placement.turn).shifted(placement.x, placement.y)
+  area = saved.area.union(seen)
   var map = FloorMap.new(area), changes = FloorMap.new(area)
   var saved_tile = Tile {}, today_tile = Tile {}, merged_tile = Tile {}, changed_tile = Tile {}
-  for x in area.left..=area.right by 64 {
-    for y in area.top..=area.bottom by 64 {
-      saved.read_rows(x, y, edit saved_tile.low, edit saved_tile.high)
-      today.read_turned_tile(placement.turn, x - placement.x, y - placement.y, edit today_tile)
-      merge_tiles(saved_tile, today_tile, edit merged_tile, edit changed_tile)
-      map.put_tile(x, y, merged_tile)
-      changes.put_tile(x, y, changed_tile)
+  for y in area.top..=area.bottom by 64 {
+    for x in area.left..=area.right by 64 {
+      has_saved = saved.read_tile(x, y, edit saved_tile)
+      has_today = seen.left - 63 <= x <= seen.right
+        and seen.top - 63 <= y <= seen.bottom
+        and today.read_turned_tile(
+          placement.turn,
+          x - placement.x,
+          y - placement.y,
+          edit today_tile,
+        )
+      if has_saved and has_today {
+        merge_tiles(saved_tile, today_tile, edit merged_tile, edit changed_tile)
+        map.put_tile(x, y, merged_tile)
+        changes.put_tile(x, y, changed_tile)
+      } else if has_saved {
+        map.put_tile(x, y, saved_tile)
+      } else if has_today {
+        map.put_tile(x, y, today_tile)
+      }
     }
   }
 

@@ -17,19 +17,16 @@ pub fn FloorMap.from_bytes(area: Area, bytes: [u8]) -> FloorMap fails WrongSize 
   expected = row_size * area.height()
   if bytes.size != expected { fail WrongSize { expected, found: bytes.size } }
 
-  var map = FloorMap.new(area)
-  layout = layout_of(area)
-  for y in 0..area.height() {
-    row = bytes[y * row_size..(y + 1) * row_size]
-    for strip in 0..layout.strips {
-      cells_left = area.width() - strip * 64
-      word = if cells_left >= 64 {
-        load_word(row[strip * 16..])
-      } else {
-        load_short_word(row[strip * 16..], cells_left)
+  var map = FloorMap.new(area), tile = Tile {}
+  for y in 0..area.height() by 64 {
+    rows = bytes[y * row_size..min(y + 64, area.height()) * row_size]
+    for first in 0..row_size by 64 {
+      used = used_tiles(rows, row_size, first)
+      for at in first..min(first + 64, row_size) by 16 {
+        if not used[(at - first) / 16] { continue }
+        load_tile(rows, row_size, at, min(area.width() - at * 4, 64), edit tile)
+        map.put_tile(area.left + at * 4, area.top + y, tile)
       }
-
-      map.put_word(strip * layout.stride + y, word)
     }
   }
 
@@ -37,53 +34,116 @@ pub fn FloorMap.from_bytes(area: Area, bytes: [u8]) -> FloorMap fails WrongSize 
 }
 
 pub fn FloorMap.to_bytes(self) -> List<u8> {
-  row_size = @area.width().ceil_div(4)
-  layout = layout_of(@area)
-  var bytes = List<u8>()
-  for y in 0..@area.height() {
-    for strip in 0..layout.strips {
-      word = @word(strip * layout.stride + y)
-      bytes.put_le64(spread(u32.wrap(word.low)) | (spread(u32.wrap(word.high)) <<% 1))
-      bytes.put_le64(spread(u32(word.low >> 32)) | (spread(u32(word.high >> 32)) <<% 1))
-    }
-
-    bytes.truncate((y + 1) * row_size)
+  (row_size, across) = (@area.width().ceil_div(4), tiles_across(@area))
+  var bytes = List.filled(row_size * @area.height(), u8(0))
+  for index, slot in @tiles {
+    tile = slot else continue
+    y = index / across * 64
+    store_tile(
+      tile.value,
+      row_size,
+      index % across * 16,
+      edit bytes[y * row_size..min(y + 64, @area.height()) * row_size],
+    )
   }
 
   bytes
 }
 
-inline fn load_word(bytes: [u8]) -> Word {
-  (first, second) = (bytes.load_le64(0), bytes.load_le64(8))
-  Word {
-    low: even_bits(first) | (even_bits(second) <<% 32),
-    high: even_bits(first >> 1) | (even_bits(second >> 1) <<% 32),
+// Which of the four tiles from byte `first` of each row may have a known cell.
+simd fn used_tiles(rows: [u8], row_size: Size, first: Size) -> [Bool; 4] {
+  require row_size > 0
+
+  if row_size - first < 64 { return [true; 4] }
+  var known = [u64(0); 8]
+  for at in first..rows.size - 63 by row_size {
+    part = rows[at..at + 64]
+    for k in 0..8 { known[k] |= part.load_le64(k * 8) }
+  }
+
+  [
+    (known[0] | known[1]) != 0,
+    (known[2] | known[3]) != 0,
+    (known[4] | known[5]) != 0,
+    (known[6] | known[7]) != 0,
+  ]
+}
+
+// Reads `width` cells from byte `at` of each row. The tile's other cells are unknown.
+simd fn load_tile(rows: [u8], row_size: Size, at: Size, width: Int, edit tile: Tile) {
+  require row_size > 0, 1 <= width <= 64
+
+  height = rows.size / row_size
+  if height < 64 { tile = Tile {} }
+  for y in 0..height {
+    start = y * row_size + at
+    if start <= rows.size - 16 {
+      tile.put_row(y, Word { low: rows.load_le64(start), high: rows.load_le64(start + 8) })
+    } else {
+      var padded = [u8(0); 16]
+      padded[..rows.size - start].copy_from(rows[start..])
+      tile.put_row(y, Word { low: padded.load_le64(0), high: padded.load_le64(8) })
+    }
+  }
+
+  // Past the end of a row, that has read spare bits and the next row's cells.
+  inside = u64.max_value() >> (64 - width)
+  for group in 0..8 {
+    for k in 0..8 {
+      word = unzipped(tile.row(group * 8 + k))
+      tile.put_row(group * 8 + k, Word { low: word.low & inside, high: word.high & inside })
+    }
   }
 }
 
-// Reads the last few cells of a row, and leaves the word's other lanes unknown.
-fn load_short_word(bytes: [u8], cell_count: Int) -> Word {
-  var padded = [u8(0); 16]
-  padded[..bytes.size].copy_from(bytes)
-  load_word(padded).painted(u64.max_value() <<% cell_count, :unknown)
+simd fn store_tile(tile: Tile, row_size: Size, at: Size, edit rows: [u8]) {
+  require at < row_size
+
+  var packed = Tile {}
+  for group in 0..8 {
+    for k in 0..8 {
+      packed.put_row(group * 8 + k, zipped(tile.row(group * 8 + k)))
+    }
+  }
+
+  size = min(row_size - at, 16)
+  for y in 0..rows.size / row_size {
+    edit out = rows[y * row_size + at..][..size]
+    if size == 16 {
+      out.store_le64(0, packed.low[y])
+      out.store_le64(8, packed.high[y])
+    } else {
+      var padded = [u8(0); 16]
+      padded.store_le64(0, packed.low[y])
+      padded.store_le64(8, packed.high[y])
+      out.copy_from(padded[..size])
+    }
+  }
 }
 
-// Moves bit 2i to bit i.
-inline fn even_bits(bits: u64) -> u64 {
-  var n = bits & 0x5555_5555_5555_5555
-  n = (n | (n >> 1)) & 0x3333_3333_3333_3333
-  n = (n | (n >> 2)) & 0x0f0f_0f0f_0f0f_0f0f
-  n = (n | (n >> 4)) & 0x00ff_00ff_00ff_00ff
-  n = (n | (n >> 8)) & 0x0000_ffff_0000_ffff
-  (n | (n >> 16)) & 0xffff_ffff
+// From 16 bytes, of which `low` has the first eight, to the word of their 64 cells.
+inline fn unzipped(bytes: Word) -> Word {
+  var word = exchanged<32>(bytes, 0x0000_0000_ffff_ffff)
+  word = exchanged<16>(word, 0x0000_ffff_0000_ffff)
+  word = exchanged<8>(word, 0x00ff_00ff_00ff_00ff)
+  word = exchanged<4>(word, 0x0f0f_0f0f_0f0f_0f0f)
+  word = exchanged<2>(word, 0x3333_3333_3333_3333)
+  exchanged<1>(word, 0x5555_5555_5555_5555)
 }
 
-// Moves bit i to bit 2i.
-inline fn spread(bits: u32) -> u64 {
-  var n = u64(bits)
-  n = (n | (n <<% 16)) & 0x0000_ffff_0000_ffff
-  n = (n | (n <<% 8)) & 0x00ff_00ff_00ff_00ff
-  n = (n | (n <<% 4)) & 0x0f0f_0f0f_0f0f_0f0f
-  n = (n | (n <<% 2)) & 0x3333_3333_3333_3333
-  (n | (n <<% 1)) & 0x5555_5555_5555_5555
+inline fn zipped(word: Word) -> Word {
+  var bytes = exchanged<1>(word, 0x5555_5555_5555_5555)
+  bytes = exchanged<2>(bytes, 0x3333_3333_3333_3333)
+  bytes = exchanged<4>(bytes, 0x0f0f_0f0f_0f0f_0f0f)
+  bytes = exchanged<8>(bytes, 0x00ff_00ff_00ff_00ff)
+  bytes = exchanged<16>(bytes, 0x0000_ffff_0000_ffff)
+  exchanged<32>(bytes, 0x0000_0000_ffff_ffff)
+}
+
+// Swaps the bits of `low` that aren't in `mask` with those of `high` that are, `distance` lower.
+inline fn exchanged<distance>(word: Word, mask: u64) -> Word {
+  Word {
+    low: (word.low & mask) | ((word.high <<% distance) & ~mask),
+    high: ((word.low >> distance) & mask) | (word.high & ~mask),
+  }
 }

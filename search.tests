@@ -3,7 +3,7 @@ import ./geometry { max_coordinate }
 import ./model
 import ./ranking { Refusal }
 import ./samples { any_area, cells_of, noise, patchy, seen_from }
-import ./scoring { pieces_of, scores }
+import ./scoring { pieces_of }
 
 // Tries the margins on both sides of where the verdict changes.
 fn expect_model_verdict(saved: FloorMap, today: FloorMap, range: SearchRange) {
@@ -57,7 +57,7 @@ test "skipping blocks changes nothing over a wide range" (seed: u32, turn: Turn,
   var every_one = Ranking.new(Int(margin) + 1)
   pieces = pieces_of(today, today.area, turn)
   for (x, y) in cells_of(offsets) {
-    score = scores(saved, pieces, x, y, 1)[0]
+    score = scoring.score(saved, pieces, x, y)
     every_one.offer(Fit { placement: Placement { turn, x, y }, score })
   }
 
@@ -121,7 +121,7 @@ test "no placement in a block scores more than its ceiling" (
         patch = pose.candidates.first_where(c => 0 <= column - c.x < 8 and 0 <= row - c.y < 8)
           else panic("a patch is missing")
         score =
-          scores(saved, pieces, offset_x + pose.across.origin, offset_y + pose.down.origin, 1)[0]
+          scoring.score(saved, pieces, offset_x + pose.across.origin, offset_y + pose.down.origin)
         expect score <= patch.ceilings[row - patch.y][column - patch.x]
       }
     }

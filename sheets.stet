@@ -1,7 +1,7 @@
 // The known part of a map, turned and laid out for the search, and the scores of one such sheet on
 // another. A sheet's top left cell is (0, 0).
 
-import ./cells { Signs, Word }
+import ./cells { Signs, Word, window }
 import ./geometry { Area, Turn }
 import ./grid { FloorMap }
 import ./tiles { Tile }
@@ -60,7 +60,10 @@ pub simd fn Sheet.of(map: FloorMap, turn: Turn, frame: Frame, layer: Layer) -> S
   var tile = Tile {}
   for strip in 0..sheet.strips() {
     for y in 0..frame.height by 64 {
-      map.read_turned_tile(turn, frame.left + strip * 64, frame.top + y, edit tile)
+      if not map.read_turned_tile(turn, frame.left + strip * 64, frame.top + y, edit tile) {
+        continue
+      }
+
       (at, count) = (sheet.index(strip, y), min(64, frame.height - y))
       edit plus = sheet.plus[at..at + count]
       edit minus = sheet.minus[at..at + count]
@@ -187,14 +190,11 @@ pub inline fn vector_at(words: [u64], at: Int) -> Vector {
   vector
 }
 
-// The 64 bits from bit `shift` of `left` onward.
 inline fn windows(left: Vector, right: Vector, shift: Int) -> Vector {
   require 0 <= shift < 64
 
   var vector: Vector = [0; 8]
-  for k in 0..8 {
-    vector[k] = (left[k] >> shift) | ((right[k] <<% 1) <<% (63 - shift))
-  }
+  for k in 0..8 { vector[k] = window(left[k], right[k], shift) }
 
   vector
 }

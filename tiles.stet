@@ -15,6 +15,17 @@ pub inline fn Tile.put_row(edit self, y: Int, word: Word) {
   @high[y] = word.high
 }
 
+pub simd fn Tile.is_blank(self) -> Bool {
+  var known = [u64(0); 8]
+  for group in 0..8 {
+    for k in 0..8 { known[k] |= @row(group * 8 + k).known() }
+  }
+
+  var any_known: u64 = 0
+  for k in 0..8 { any_known |= known[k] }
+  any_known == 0
+}
+
 // Turns the tile clockwise about its center.
 pub fn Tile.turn(edit self, turn: Turn) {
   turn_plane(edit @low, turn)
