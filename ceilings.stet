@@ -1,141 +1,272 @@
-// Works out scores that no placement in a block of offsets can exceed, for 8 by 8 blocks at a time.
+// Works out scores that no placement in a square of offsets can exceed, for 8 by 8 squares at once.
 //
 // Each of today's cells that's clear or blocked scores at most 1. Call a saved cell's weight 0 if
 // it's clear, 2 if it's blocked, and otherwise 1. Then a clear cell loses the weight that it lands
-// on, and a blocked one loses 2 less that weight. So wherever in the block the offset is:
-// - A saved block costs its weight, less 2 for each of today's cells on it that isn't clear.
-// - One of today's blocks costs 2 for each blocked cell, less the weight that it lands on.
-// Summaries give the most that either could be let off. All of these are halved to fit in bytes.
+// on, and a blocked one loses 2 less that weight. So wherever in the square the offset is:
+// - A saved square costs its weight, less 2 for each of today's cells on it that isn't clear.
+// - One of today's squares costs 2 for each blocked cell, less the weight that it lands on.
+// Summaries' peaks give the most that either could be let off. No cost is below 0, so any may be
+// left out or rounded down, and the ceiling is still a ceiling.
 
+import hint
+import masks
 import ./geometry { Turn }
-import ./summaries { Chart, Summary }
+import ./ground { place }
+import ./summaries { Grain, Summary }
 
-// The ceilings of a patch of 8 by 8 blocks of offsets, row by row.
+// The ceilings of 8 by 8 squares of offsets, column by column.
 pub type Patch = [[Int; 8]; 8]
 
-// The blank blocks on each side of a relief.
+// Costs are left out beyond this many squares, so that places and indexes fit their lanes.
+const max_squares = 8192
+
+// Coarse costs are halved, so that a few of them add up within a byte.
+inline fn unit_shift(grain: Grain) -> Int { Int(grain == :coarse) }
+
+// The blank squares before each row, and above the first.
 const border = 12
 
-// The saved map's side of both costs. Every block starts a row of 8 bytes that has it and the next
-// seven to its right, and those are stored from top to bottom. So a patch is one vector.
+// The saved map's side of the costs. In each table, every square starts a run of 8 bytes that has
+// it and the seven below it, and those are stored from left to right. So a patch is one vector.
 pub type Relief {
+  grain: Grain,
   width: Size,
   height: Size,
   weights: List<u8>,
 
-  // 64 less the most weight that one of today's blocks could land on from here.
+  // The weight of the 2 by 2 squares from here on.
+  weights_of_four: List<u8>,
+
+  // How far the most weight that one of today's squares could land on is from a blocked square's.
   openness: List<u8>,
 }
 
-pub fn Relief.of(saved: Summary) -> Relief {
-  (width, height) = (saved.blocked.width, saved.blocked.height)
-  size = (width + border) * (height + 2 * border) * 8
-  var relief = Relief {
+// The bytes in a row of a table.
+inline fn pitch_of(width: Size) -> Size { (width + border) * 8 }
+
+pub simd fn Relief.of(saved: Summary) -> Relief {
+  (width, height) = (min(saved.blocked.width, max_squares), min(saved.blocked.height, max_squares))
+  (shift, full) = (unit_shift(saved.grain), u8(2 * saved.grain.side * saved.grain.side))
+  pitch = pitch_of(width)
+  var weights = List.filled(pitch * (height + border + 2), u8(0))
+  var openness = List.filled(weights.size, u8(0))
+  var weight_row = List.filled((width + 1).round_up(64), u8(0)), open_row = copy weight_row
+  for y in reverse -8..height {
+    for x in 0..=width by 64 {
+      var weight = [u8(0); 64], open = [u8(0); 64]
+      if y >= 0 and x < width {
+        (not_clear, blocked) = (saved.not_clear.vector(x, y), saved.blocked.vector(x, y))
+        for k in 0..64 { weight[k] = (not_clear[k] +% blocked[k]) >> shift }
+      }
+
+      if y >= -1 {
+        peaks = saved.peaks.vector(x, y + 1)
+        for k in 0..64 { open[k] = (full -% peaks[k]) >> shift }
+      }
+
+      weight_row[x..x + 64].copy_from(weight)
+      open_row[x..x + 64].copy_from(open)
+    }
+
+    weight_row[width..].fill(0)
+    open_row[width + 1..].fill(0)
+    at = (y + border) * pitch + border * 8
+    stack(weight_row[..width.round_up(8)], edit weights[at..at + pitch], weights[at + pitch..])
+    stack(
+      open_row[..(width + 1).round_up(8)],
+      edit openness[at - 8..at + pitch - 8],
+      openness[at + pitch - 8..],
+    )
+  }
+
+  Relief {
+    grain: saved.grain,
     width,
     height,
-    weights: List.filled(size, u8(0)),
-    openness: List.filled(size, u8(0)),
+    weights_of_four: sums_of_four(weights, pitch),
+    weights,
+    openness,
   }
+}
 
-  var weights = List.filled(border + width + 8, u8(0)), openness = copy weights
-  for y in -1..height {
-    if y >= 0 {
-      put_weights(saved.not_clear.row(y), saved.blocked.row(y), edit weights[border..])
-    }
-
-    put_openness(saved.peaks.row(y + 1), edit openness[border - 1..])
-    for x in -8..width {
-      at = relief.index(x, y)
-      relief.weights.store_le64(at, weights.load_le64(border + x))
-      relief.openness.store_le64(at, openness.load_le64(border + x))
-    }
+// Puts each byte of `row` on top of the first seven of the run below it.
+inline fn stack(row: [u8], edit runs: [u8], below: [u8]) {
+  for x in 0..row.size - 7 by 8 {
+    (tops, rest) = (row[x..x + 8], below[x * 8..][..64])
+    var stacked = [u64(0); 8]
+    for k in 0..8 { stacked[k] = (rest.load_le64(k * 8) <<% 8) | u64(tops[k]) }
+    edit out = runs[x * 8..][..64]
+    for k in 0..8 { out.store_le64(k * 8, stacked[k]) }
   }
-
-  relief
 }
 
-simd fn put_weights(not_clear: [u8], blocked: [u8], edit out: [u8]) {
-  require blocked.size == not_clear.size, out.size >= not_clear.size
-
-  for x in 0..not_clear.size { out[x] = u8((u16(not_clear[x]) + u16(blocked[x])) / 2) }
-}
-
-simd fn put_openness(peaks: [u8], edit out: [u8]) {
-  require out.size >= peaks.size
-
-  for x in 0..peaks.size { out[x] = u8(128).saturating_sub(peaks[x]) / 2 }
-}
-
-inline fn Relief.index(self, x: Int, y: Int) -> Int {
-  ((x + border) * (@height + 2 * border) + y + border) * 8
-}
-
-// Today's side of both costs, after a turn, column by column. It's what each is let off.
-pub type Stencil { width: Size, height: Size, not_clear: List<u8>, not_blocked: List<u8> }
-
-pub fn Stencil.of(today: Summary, turn: Turn) -> Stencil {
-  (width, height) = turned_size(today.blocked, turn)
-
-  // Columns are padded to groups of four with bytes that cost nothing.
-  padded = height.round_up(4)
-  var not_clear = List.filled(width * padded, u8(64)), not_blocked = copy not_clear
-  (peak, peak_across, peak_down) = today.peaks.steps(turn)
-  (block, block_across, block_down) = today.blocked.steps(turn)
-  for x in 0..width {
-    for y in 0..height {
-      not_clear[x * padded + y] = today.peaks.bytes[peak + x * peak_across + y * peak_down]
-      not_blocked[x * padded + y] =
-        64 - today.blocked.bytes[block + x * block_across + y * block_down]
+inline fn sums_of_four(weights: [u8], pitch: Size) -> List<u8> {
+  var sums = List.filled(weights.size, u8(0))
+  for at in 0..weights.size - pitch - 71 by 64 {
+    (upper, lower) = (weights[at..][..72], weights[at + pitch..][..72])
+    edit out = sums[at..][..64]
+    for k in 0..64 {
+      out[k] = (upper[k] +% upper[k + 8]).saturating_add(lower[k] +% lower[k + 8])
     }
   }
 
-  Stencil { width, height: padded, not_clear, not_blocked }
+  sums
 }
 
-fn turned_size(chart: Chart, turn: Turn) -> (Size, Size) {
-  if turn is :zero | :half { (chart.width, chart.height) } else { (chart.height, chart.width) }
+// Places in one of a relief's tables, and how much of what's there each is let off. A turn mirrors
+// a place between 0 and `right`, or 0 and `bottom`.
+type Probes { right: Int, bottom: Int, places: List<u32> = [], allowances: List<u8> = [] }
+
+const group_size = 16
+
+// Adds a probe for each bit of `chosen`, whose lowest is for the place (x, y).
+inline fn Probes.add(edit self, chosen: u64, x: Int, y: Int, allowances: [u8; 64]) {
+  (first, start, count) = (place(x, y), @places.size, chosen.count_ones())
+  @places.grow_by(count, 0)
+  @allowances.grow_by(count, 0)
+  edit new_places = @places[start..][..count]
+  edit new_allowances = @allowances[start..][..count]
+  var left = chosen
+  for i in 0..count {
+    k = left.trailing_zeros() & 63
+    (new_places[i], new_allowances[i]) = (first +% u32(k), allowances[k])
+    left = masks.clear_first_set_bit(left)
+  }
 }
 
-// Takes the costs off the ceilings of the patch whose top left block of offsets is (x, y). It stops
-// and returns false as soon as none is above `floor`.
-pub simd fn Relief.lower(
+fn Probes.fill_last_group(edit self) {
+  size = @places.size.round_up(group_size)
+  @places.grow_to(size, 0)
+  @allowances.grow_to(size, u8.max_value())
+}
+
+// Today's side of the costs. It leaves out the squares that would seldom cost anything.
+pub type Stencil { weights: Probes, weights_of_four: Probes, openness: Probes }
+
+pub simd fn Stencil.of(today: Summary) -> Stencil {
+  (width, height, side) = (today.blocked.width, today.blocked.height, today.grain.side)
+  (cells, scale) = (u8(side * side), u8(2) >> unit_shift(today.grain))
+
+  // With `few` cells that aren't clear, a window is open floor. With `many`, it isn't worth a
+  // probe.
+  (few, many) = if today.grain == :coarse { (u8(4), u8(40)) } else { (u8(2), u8(6)) }
+  var weights = Probes { right: width, bottom: height }
+  var weights_of_four = Probes { right: width - 1, bottom: height - 1 }
+  var openness = Probes { right: width - 1, bottom: height - 1 }
+  for y in 0..min(height, max_squares) by 2 {
+    for x in 0..min(width, max_squares) by 64 {
+      inside = u64.max_value() >> max(x + 64 - width, 0)
+      (upper, lower) = (today.peaks.vector(x, y), today.peaks.vector(x, y + 1))
+
+      // Four squares of open floor take one probe.
+      pairs = first_of_pairs(masks.bitmask_x64(k => max(upper[k], lower[k]) <= few) & inside)
+      var columns = [u8(0); 64], allowances = [u8(0); 64]
+      for k in 0..64 { columns[k] = (upper[k] +% lower[k]) *% scale }
+      for k in 0..64 { allowances[k] = columns[k] +% columns[(k + 1) % 64] }
+      weights_of_four.add(pairs, x, y, allowances)
+
+      for row in y..min(y + 2, height) {
+        (not_clear, blocked) = (today.peaks.vector(x, row), today.blocked.vector(x, row))
+        for k in 0..64 { allowances[k] = not_clear[k] *% scale }
+        singles = masks.bitmask_x64(k => not_clear[k] < many) & inside & ~(pairs | (pairs <<% 1))
+        weights.add(singles, x, row, allowances)
+        for k in 0..64 { allowances[k] = (cells -% blocked[k]) *% scale }
+        openness.add(masks.bitmask_x64(k => blocked[k] > 0) & inside, x, row, allowances)
+      }
+    }
+  }
+
+  weights.fill_last_group()
+  weights_of_four.fill_last_group()
+  openness.fill_last_group()
+  Stencil { weights, weights_of_four, openness }
+}
+
+// Splits each run of set bits into pairs, from its lowest bit on, and returns the pairs' lower
+// bits.
+inline fn first_of_pairs(bits: u64) -> u64 {
+  even: u64 = 0x5555_5555_5555_5555
+  starts = bits & ~(bits <<% 1)
+  in_even_runs = bits & ~(bits +% (starts & even))
+  ((in_even_runs & even) | (bits & ~in_even_runs & ~even)) & (bits >> 1)
+}
+
+// Takes the costs off the ceilings of the patch whose top left square of offsets is (x, y). It
+// stops and returns false as soon as none is above `floor`.
+pub fn Relief.lower(
   self,
   today: Stencil,
+  turn: Turn,
   x: Int,
   y: Int,
   floor: Int,
   edit patch: Patch,
 ) -> Bool {
-  (left, right) = (max(0, -8 - x), min(today.width, @width - x))
-  top = max(0, -8 - y) / 4 * 4
-  rows = (min(today.height, @height - y) - top).round_up(4)
-  if rows <= 0 or left >= right { return highest(patch) > floor }
+  @lower_by(@weights_of_four, today.weights_of_four, turn, x, y, floor, edit patch)
+    and @lower_by(@openness, today.openness, turn, x, y, floor, edit patch)
+    and @lower_by(@weights, today.weights, turn, x, y, floor, edit patch)
+}
 
-  for first in left..right by 8 {
-    // A sum that saturates only leaves a ceiling higher than it could be.
-    var costs = [u16(0); 64]
-    for column in first..min(first + 8, right) {
-      (at, ours) = (@index(x + column, y + top), column * today.height + top)
-      (weights, openness) = (@weights[at..][..rows * 8 + 56], @openness[at..][..rows * 8 + 56])
-      (not_clear, not_blocked) =
-        (today.not_clear[ours..][..rows], today.not_blocked[ours..][..rows])
-      for group in 0..rows - 3 by 4 {
-        var sums = [u8(0); 64]
-        for step in 0..4 {
-          row = group + step
-          for k in 0..64 {
-            sums[k] = sums[k]
-              .saturating_add(weights[row * 8 + k].saturating_sub(not_clear[row]))
-              .saturating_add(openness[row * 8 + k].saturating_sub(not_blocked[row]))
-          }
-        }
+// Works out one of a probe's coordinates in a table, from its place.
+data Aim { shift: Int where 0 <= it <= 16, flip: i32, start: i32, last: i32 }
 
-        for k in 0..64 { costs[k] = costs[k].saturating_add(u16(sums[k])) }
+// The coordinate comes from the place's y if `is_y`, and is mirrored if there's a `mirror`.
+inline fn Aim.new(is_y: Bool, mirror: Int?, offset: Int, length: Size) -> Aim {
+  start = offset + border + if mirror is some(far) { far + 1 } else { 0 }
+  Aim {
+    shift: if is_y { 16 } else { 0 },
+    flip: if mirror is none { 0 } else { -1 },
+    start: i32(start.clamp(-3 * max_squares, 3 * max_squares)),
+    last: i32(length + border),
+  }
+}
+
+// A probe that's off the table reads its blank border.
+inline fn Aim.apply(self, place: u32) -> i32 {
+  min(max((i32((place >> @shift) & 0xffff) ^ @flip) +% @start, 0), @last)
+}
+
+// The costs of this many probes fit in 16 bits.
+const chunk_size = 256
+
+simd fn Relief.lower_by(
+  self,
+  table: [u8],
+  probes: Probes,
+  turn: Turn,
+  x: Int,
+  y: Int,
+  floor: Int,
+  edit patch: Patch,
+) -> Bool {
+  is_swapped = turn is :quarter | :three_quarters
+  (right, bottom) = if is_swapped {
+    (probes.bottom, probes.right)
+  } else {
+    (probes.right, probes.bottom)
+  }
+
+  across = Aim.new(is_swapped, if turn is :quarter | :half { right } else { none }, x, @width)
+  down =
+    Aim.new(not is_swapped, if turn is :half | :three_quarters { bottom } else { none }, y, @height)
+  (shift, pitch) = (unit_shift(@grain), i32(pitch_of(@width)))
+  var starts = [u32(0); chunk_size]
+  for first in 0..probes.places.size by chunk_size {
+    end = min(first + chunk_size, probes.places.size)
+    places = probes.places[first..end]
+    for group in 0..places.size / group_size {
+      for k in 0..group_size {
+        at = places[group * group_size + k]
+        starts[group * group_size + k] =
+          u32.wrap(down.apply(at) *% pitch +% (across.apply(at) <<% 3))
       }
     }
 
-    for row in 0..8 {
-      for k in 0..8 { patch[row][k] = patch[row][k] -% 2 * Int(costs[row * 8 + k]) }
+    costs = costs_at(table, starts[..places.size], probes.allowances[first..end])
+    for column in 0..8 {
+      for k in 0..8 {
+        patch[column][k] = patch[column][k] -% (Int(costs[column * 8 + k]) << shift)
+      }
     }
 
     if highest(patch) <= floor { return false }
@@ -144,10 +275,36 @@ pub simd fn Relief.lower(
   true
 }
 
+simd fn costs_at(table: [u8], starts: [u32], allowances: [u8]) -> [u16; 64] {
+  require table.size >= 64, allowances.size == starts.size
+
+  hint.no_inline()
+  var costs = [u16(0); 64]
+  for group in 0..starts.size / 8 {
+    var sums = [u8(0); 64]
+    for step in 0..8 {
+      excess = excess_at(table, starts[group * 8 + step], allowances[group * 8 + step])
+      for k in 0..64 { sums[k] = sums[k].saturating_add(excess[k]) }
+    }
+
+    for k in 0..64 { costs[k] = costs[k] +% u16(sums[k]) }
+  }
+
+  costs
+}
+
+inline fn excess_at(table: [u8], start: u32, allowance: u8) -> [u8; 64] {
+  require start <= table.size - 64
+
+  var excess = [u8(0); 64]
+  for k in 0..64 { excess[k] = table[start + k].saturating_sub(allowance) }
+  excess
+}
+
 pub inline fn highest(patch: Patch) -> Int {
   var most = patch[0]
-  for row in 1..8 {
-    for k in 0..8 { most[k] = max(most[k], patch[row][k]) }
+  for column in 1..8 {
+    for k in 0..8 { most[k] = max(most[k], patch[column][k]) }
   }
 
   var top = most[0]

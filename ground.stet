@@ -53,8 +53,16 @@ pub simd fn Ground.of(sheet: Sheet) -> Ground {
 }
 
 // Adds `weight` times the sum of the signs under `places`, at each offset from (x, y) on.
-pub simd fn Ground.add_sums(self, places: [u32], weight: i32, x: Int, y: Int, edit band: Band) {
-  @add_up(places, false, weight, x, y, edit band)
+pub simd fn Ground.add_sums(
+  self,
+  places: [u32],
+  weight: i32,
+  x: Int,
+  y: Int,
+  edit starts: Starts,
+  edit band: Band,
+) {
+  @add_up(places, false, weight, x, y, edit starts, edit band)
 }
 
 // The same, but every second place is subtracted.
@@ -64,13 +72,17 @@ pub simd fn Ground.add_differences(
   weight: i32,
   x: Int,
   y: Int,
+  edit starts: Starts,
   edit band: Band,
 ) {
-  @add_up(places, true, weight, x, y, edit band)
+  @add_up(places, true, weight, x, y, edit starts, edit band)
 }
 
 // No byte of a Counter overflows within this many places.
 const chunk_size = 64 * group_size
+
+// Scratch space for where a chunk's loads start, which is kept so that it's only cleared once.
+pub data Starts { items: [u32; chunk_size] = [0; chunk_size] }
 
 inline fn Ground.add_up(
   self,
@@ -79,6 +91,7 @@ inline fn Ground.add_up(
   weight: i32,
   x: Int,
   y: Int,
+  edit starts: Starts,
   edit band: Band,
 ) {
   require places.size % group_size == 0
@@ -86,14 +99,13 @@ inline fn Ground.add_up(
   // The band's lower half is four rows down.
   upper = @bytes[..@bytes.size - 4 * @pitch]
   lower = @bytes[4 * @pitch..][..upper.size]
-  var starts = [u32(0); chunk_size]
   for first in 0..places.size by chunk_size {
     chunk = places[first..min(first + chunk_size, places.size)]
-    @find_starts(chunk, x, y, edit starts)
+    @find_starts(chunk, x, y, edit starts.items)
 
     var above = Counter {}, below = Counter {}
     for group in 0..chunk.size / group_size {
-      at = starts[group * group_size..][..group_size]
+      at = starts.items[group * group_size..][..group_size]
       above.add_group(upper, at, alternates)
       below.add_group(lower, at, alternates)
     }

@@ -2,7 +2,7 @@ import random
 import ./geometry { max_coordinate }
 import ./model
 import ./ranking { Refusal }
-import ./samples { any_area, cells_of, noise, patchy, seen_from }
+import ./samples { any_area, cells_of, noise, patchy, seen_from, speckled }
 import ./scoring { pieces_of }
 
 // Tries the margins on both sides of where the verdict changes.
@@ -103,8 +103,9 @@ test "no placement in a block scores more than its ceiling" (
   turn: Turn,
   x: i8,
   y: i8,
+  is_refined: Bool,
 ) {
-  (saved, today) = (patchy(any_area(seeds.0), seeds.0), patchy(any_area(seeds.1), seeds.1))
+  (saved, today) = (speckled(any_area(seeds.0), seeds.0), speckled(any_area(seeds.1), seeds.1))
   saved_area = saved.known_area() else return
   today_area = today.known_area() else return
   scene = Scene.new(saved, Frame.around(saved_area), today, Frame.around(today_area))
@@ -115,14 +116,15 @@ test "no placement in a block scores more than its ceiling" (
   var poses = poses_of(scene, saved_area, today_area, range)
   for edit pose in poses {
     pose.add_candidates(scene, Int.min_value(), Int.max_value(), Int.min_value())
+    if is_refined { pose.refine(scene, scene.fine_gauge(), -100_000) }
+
     for offset_y in pose.down.first..=pose.down.last {
       for offset_x in pose.across.first..=pose.across.last {
         (column, row) = (offset_x.floor_div(8), offset_y.floor_div(8))
         patch = pose.candidates.first_where(c => 0 <= column - c.x < 8 and 0 <= row - c.y < 8)
           else panic("a patch is missing")
-        score =
-          scoring.score(saved, pieces, offset_x + pose.across.origin, offset_y + pose.down.origin)
-        expect score <= patch.ceilings[row - patch.y][column - patch.x]
+        score = scoring.score(saved, pieces, offset_x + pose.origin.0, offset_y + pose.origin.1)
+        expect score <= patch.ceilings[column - patch.x][row - patch.y]
       }
     }
   }

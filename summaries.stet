@@ -1,9 +1,14 @@
-// Sums up a sheet of the floor with a few bytes for each block of cells.
+// Sums up a sheet of the floor with a few bytes for each square of cells.
 
-import ./geometry { Turn }
 import ./sheets { Sheet }
 
-// A byte for each block, or for each corner of a block. Rows are `pitch` bytes apart.
+// The side of a square.
+pub table Grain | side: Int {
+  coarse        | 8
+  fine          | 4
+}
+
+// A byte for each square, or for each corner of a square. Rows are `pitch` bytes apart.
 pub data Chart { width: Size, height: Size, pitch: Size, bytes: List<u8> }
 
 fn Chart.new(width: Size, height: Size) -> Chart {
@@ -13,64 +18,92 @@ fn Chart.new(width: Size, height: Size) -> Chart {
 
 pub inline fn Chart.row(self, y: Int) -> [u8] { @bytes[y * @pitch..][..@width] }
 
-// Where the turned chart's top left byte is, and the steps to the next one across and down.
-pub fn Chart.steps(self, turn: Turn) -> (Int, Int, Int) {
-  (right, bottom) = (@width - 1, (@height - 1) * @pitch)
-  match turn {
-    :zero => (0, 1, @pitch)
-    :quarter => (bottom, -@pitch, 1)
-    :half => (bottom + right, -1, -@pitch)
-    :three_quarters => (right, @pitch, -1)
-  }
+// The 64 bytes from (x, y) on, where x is a multiple of 64. Those past the row's end mean nothing.
+pub inline fn Chart.vector(self, x: Int, y: Int) -> [u8; 64] {
+  bytes = @bytes[y * @pitch + x..][..64]
+  var vector = [u8(0); 64]
+  for k in 0..64 { vector[k] = bytes[k] }
+  vector
 }
 
 pub data Summary {
-  // The cells in each block that aren't clear, and that are blocked.
+  grain: Grain,
+
+  // The cells in each square that aren't clear, and that are blocked.
   not_clear: Chart,
   blocked: Chart,
 
-  // For each corner, the most weight in any square of 8 by 8 cells within the four blocks around
-  // it.
+  // For each corner, the most weight in a window that's the size of a square, as it slides over the
+  // four squares around the corner.
   peaks: Chart,
 }
 
-// A cell that isn't clear weighs 1, and `:double` adds 1 more if it's blocked.
-pub type BlockedWeight = single | double
+// A cell that isn't clear weighs 1, and on the saved map a blocked one weighs 2. There the window
+// stops one cell short of the right and the bottom. Today's goes all the way, so that its summary
+// serves for every turn.
+pub type Role = saved | today
 
-pub fn Summary.of(sheet: Sheet, weight: BlockedWeight) -> Summary {
-  (width, height) = (sheet.width / 8, sheet.height / 8)
-  not_clear = rows_of(sheet, sheet.plus, u64.max_value())
-  blocked = rows_of(sheet, sheet.minus, 0)
-  Summary {
-    not_clear: counts(not_clear, width, height),
-    blocked: counts(blocked, width, height),
-    peaks: peaks(not_clear, blocked, weight, width + 1, height + 1),
+pub fn Summary.of(sheet: Sheet, grain: Grain, role: Role) -> Summary {
+  not_clear = Rows.of(sheet, sheet.plus, u64.max_value())
+  blocked = Rows.of(sheet, sheet.minus, 0)
+  (width, height) = (sheet.width / grain.side, sheet.height / grain.side)
+  match grain {
+    :coarse => summary_of<8>(grain, not_clear, blocked, role, width, height)
+    :fine => summary_of<4>(grain, not_clear.halved(), blocked.halved(), role, width, height)
   }
 }
 
-// A plane in rows of bytes, with a border of one block around it, and all its bits flipped by
-// `flip`. A vector then holds one row of each of 64 blocks.
-type Rows { pitch: Size, bytes: List<u8> }
+fn summary_of<side>(
+  grain: Grain,
+  not_clear: Rows,
+  blocked: Rows,
+  role: Role,
+  width: Size,
+  height: Size,
+) -> Summary {
+  Summary {
+    grain,
+    not_clear: counts<side>(not_clear, width, height),
+    blocked: counts<side>(blocked, width, height),
+    peaks: peaks<side>(not_clear, blocked, role, width + 1, height + 1),
+  }
+}
 
-fn rows_of(sheet: Sheet, plane: [u64], flip: u64) -> Rows {
+// A plane with a byte for each row of each square, so that a vector holds a row of 64 squares. It
+// has a border of 8 cells, and the sheet's top left cell is at `first`.
+type Rows { first: Size, pitch: Size, bytes: List<u8> }
+
+// All the plane's bits are flipped by `flip`.
+fn Rows.of(sheet: Sheet, plane: [u64], flip: u64) -> Rows {
   pitch = sheet.strips() * 8 + 1
   var bytes = List.filled(pitch * (sheet.height + 16) + 128, u8.wrap(flip))
   for strip in 0..sheet.strips() {
-    for y, word in plane[sheet.index(strip, 0)..][..sheet.height] {
-      bytes.store_le64((y + 8) * pitch + 1 + strip * 8, word ^ flip)
+    var at = 8 * pitch + 1 + strip * 8
+    for word in plane[sheet.index(strip, 0)..][..sheet.height] {
+      bytes.store_le64(at, word ^ flip)
+      at += pitch
     }
   }
 
-  Rows { pitch, bytes }
+  Rows { first: 8 * pitch + 1, pitch, bytes }
 }
 
-simd fn counts(rows: Rows, width: Size, height: Size) -> Chart {
+simd fn Rows.halved(self) -> Rows {
+  var bytes = List.filled(2 * @bytes.size, u8(0))
+  for i, byte in @bytes {
+    bytes.store_le16(2 * i, u16(byte & 15) | (u16(byte >> 4) << 8))
+  }
+
+  Rows { first: 2 * @first, pitch: 2 * @pitch, bytes }
+}
+
+simd fn counts<side>(rows: Rows, width: Size, height: Size) -> Chart {
   var chart = Chart.new(width, height)
   for y in 0..height {
     for x in 0..width by 64 {
       var sums = [u8(0); 64]
-      for row in 0..8 {
-        bits = rows.bytes[(y * 8 + 8 + row) * rows.pitch + 1 + x..][..64]
+      for row in 0..side {
+        bits = rows.bytes[rows.first + (y * side + row) * rows.pitch + x..][..64]
         for k in 0..64 { sums[k] = sums[k] +% u8(bits[k].count_ones()) }
       }
 
@@ -82,34 +115,40 @@ simd fn counts(rows: Rows, width: Size, height: Size) -> Chart {
   chart
 }
 
-// For each of the nine ways to place a square across two blocks, this slides it down the sheet.
-simd fn peaks(
+// For each way to place the window across two squares, this slides it down the sheet.
+simd fn peaks<side>(
   not_clear: Rows,
   blocked: Rows,
-  weight: BlockedWeight,
+  role: Role,
   width: Size,
   height: Size,
 ) -> Chart {
+  require blocked.bytes.size == not_clear.bytes.size, not_clear.bytes.size >= 65
+
   var chart = Chart.new(width, height)
+  (pitch, weighs_blocked) = (not_clear.pitch, role == :saved)
+  last_mask: u8 = if role == :today { 0xff } else { 0 }
   for x in 0..width by 64 {
-    for shift in 0..=8 {
+    for shift in 0..side + Int(role == :today) {
       in_left = u8.wrap(0xff << shift)
-      var last_rows = [[u8(0); 64]; 8], square = [u8(0); 64]
+      var last_rows = [[u8(0); 64]; side], window = [u8(0); 64]
+      var at = not_clear.first - side * pitch - 1 + x
       for y in 0..=height {
-        var peak = copy square
-        for row in 0..8 {
-          at = (y * 8 + row) * not_clear.pitch + x
-          var sums = counts_across(not_clear, at, in_left)
-          if weight is :double {
-            more = counts_across(blocked, at, in_left)
+        var peak = copy window
+        for row in 0..side {
+          var sums = counts_across(not_clear.bytes, at, in_left)
+          if weighs_blocked {
+            more = counts_across(blocked.bytes, at, in_left)
             for k in 0..64 { sums[k] = sums[k] +% more[k] }
           }
 
           for k in 0..64 {
-            square[k] = square[k] +% sums[k] -% last_rows[row][k]
+            window[k] = window[k] +% sums[k] -% last_rows[row][k]
             last_rows[row][k] = sums[k]
-            peak[k] = max(peak[k], square[k])
+            peak[k] = max(peak[k], if row == side - 1 { window[k] & last_mask } else { window[k] })
           }
+
+          at = at +% pitch
         }
 
         if y == 0 { continue }
@@ -122,12 +161,17 @@ simd fn peaks(
   chart
 }
 
+inline fn mask_of(is_set: Bool) -> u8 {
+  if is_set { 0xff } else { 0 }
+}
+
 // Counts each byte's bits that are in `in_left`, and the next byte's that aren't.
-inline fn counts_across(rows: Rows, at: Int, in_left: u8) -> [u8; 64] {
-  bits = rows.bytes[at..][..65]
+inline fn counts_across(bytes: [u8], at: Int, in_left: u8) -> [u8; 64] {
+  require 0 <= at <= bytes.size - 65
+
   var sums = [u8(0); 64]
   for k in 0..64 {
-    sums[k] = u8(((bits[k] & in_left) | (bits[k + 1] & ~in_left)).count_ones())
+    sums[k] = u8(((bytes[at + k] & in_left) | (bytes[at + k + 1] & ~in_left)).count_ones())
   }
 
   sums

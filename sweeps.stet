@@ -4,15 +4,13 @@
 // (x - 1, y - 1), only depends on the saved cells under its corners. So only the top and left edges
 // of a run of blocks have to be scored cell by cell. The stray cells are then added on.
 
-import ./ground { Band, Ground, max_side }
+import masks
+import ./ground { Band, Ground, Starts, max_side }
 import ./outlines { Outline }
 import ./sheets { Sheet }
 
-// The scores of one block of offsets, row by row.
-pub type Block = [[Int; 8]; 8]
-
 // One layer of the saved map.
-pub type Surface { sheet: Sheet, ground: Ground? }
+pub type Surface { pub readonly sheet: Sheet, ground: Ground? }
 
 pub fn Surface.of(take sheet: Sheet) -> Surface {
   ground = if fits_ground(sheet) { Ground.of(sheet) } else { none }
@@ -21,48 +19,51 @@ pub fn Surface.of(take sheet: Sheet) -> Surface {
 
 fn fits_ground(sheet: Sheet) -> Bool { max(sheet.width, sheet.height) <= max_side }
 
-// One layer of today's map after a turn.
-pub type Scorer = plain(Sheet) | sweeping(Sweep)
+// One layer of today's map after a turn, and the scores of its latest run.
+pub type Scorer = plain(Sheet, List<[Int; 8]>) | sweeping(Box<Sweep>)
 
 // The scorer will be asked for runs that start at the blocks from `first` to `last`.
 pub fn Scorer.new(saved: Surface, take today: Sheet, first: Int, last: Int) -> Scorer {
-  if saved.ground is none or not fits_ground(today) { return :plain(today) }
-  outline = Outline.of(today) else return :plain(today)
+  if saved.ground is none or not fits_ground(today) {
+    return :plain(today, List.filled(64, [0; 8]))
+  }
+
+  outline = Outline.of(today) else return :plain(today, List.filled(64, [0; 8]))
   columns = last - first + 8
-  :sweeping(Sweep {
+  :sweeping(Box.of(Sweep {
     outline,
     first,
     bottoms: List.filled(columns * 8, i32(0)),
     bottom_rows: List.filled(columns, none),
-  })
+  }))
 }
 
-// Adds the scores of a run of 8 blocks, from (x, y) to the right, for those that have a bit set in
-// `wanted`. It may return false instead, if none of them has a score above `floor`.
-pub fn Scorer.add_run(
-  edit self,
-  saved: Surface,
-  x: Int,
-  y: Int,
-  wanted: u8,
-  floor: Int,
-  edit blocks: [Block; 8],
-) -> Bool {
+// Scores those of the 8 blocks from (x, y) to the right that have a bit set in `wanted`. The result
+// has a bit for each of them that has a score above `floor`, and only their scores may be read.
+pub fn Scorer.run(edit self, saved: Surface, x: Int, y: Int, wanted: u8, floor: Int) -> u8 {
   match edit self {
-    :plain(today) => {
+    :plain(today, columns) => {
+      var high: u8 = 0
       for column in 0..64 {
         if not has_block(wanted, column / 8) { continue }
-        for row, score in saved.sheet.column_scores(today, x * 8 + column, y * 8) {
-          blocks[column / 8][row][column % 8] += score
-        }
+        columns[column] = saved.sheet.column_scores(today, x * 8 + column, y * 8)
+        if columns[column].any(score => score > floor) { high |= u8(1) << (column / 8) }
       }
 
-      true
+      high
     }
     :sweeping(sweep) => {
       ground = saved.ground else panic("a sweep has a ground")
-      sweep.add_run(saved.sheet, ground, x, y, wanted, floor, edit blocks)
+      sweep.value.run(saved.sheet, ground, x, y, wanted, floor)
     }
+  }
+}
+
+// A score of the latest run, counting from its top left offset.
+pub inline fn Scorer.score(self, column: Int, row: Int) -> Int {
+  match self {
+    :plain(_, columns) => columns[column][row]
+    :sweeping(sweep) => Int(sweep.band[row][column])
   }
 }
 
@@ -82,9 +83,12 @@ pub type Sweep {
   // above it.
   next: (Int, Int)? = none,
   rises: [i32; 8] = [0; 8],
+
+  band: Band = [[0; 64]; 8],
+  starts: Starts = Starts {},
 }
 
-simd fn Sweep.add_run(
+simd fn Sweep.run(
   edit self,
   saved: Sheet,
   ground: Ground,
@@ -92,8 +96,7 @@ simd fn Sweep.add_run(
   y: Int,
   wanted: u8,
   floor: Int,
-  edit blocks: [Block; 8],
-) -> Bool {
+) -> u8 {
   (left, top, column) = (x * 8, y * 8, x - @first)
   is_joined = @next == (x, y)
   for block in 0..8 {
@@ -108,33 +111,28 @@ simd fn Sweep.add_run(
     }
   }
 
-  var band: Band = [[0; 64]; 8]
-  ground.add_differences(@outline.seen_corners, 1, left - 1, top - 1, edit band)
-  ground.add_differences(@outline.blocked_corners, -2, left - 1, top - 1, edit band)
+  for row in 0..8 {
+    for k in 0..64 { @band[row][k] = 0 }
+  }
+
+  ground.add_differences(@outline.seen_corners, 1, left - 1, top - 1, edit @starts, edit @band)
+  ground.add_differences(@outline.blocked_corners, -2, left - 1, top - 1, edit @starts, edit @band)
   if not is_joined {
     var above = @bottoms[column * 8]
     for row, score in saved.column_scores(@outline.tidied, left, top) {
-      @rises[row] = i32(score) - above - band[row][0]
+      @rises[row] = i32(score) - above - @band[row][0]
       above = i32(score)
     }
   }
 
-  integrate(edit band, edit @rises, edit @bottoms[column * 8..][..64])
+  integrate(edit @band, edit @rises, edit @bottoms[column * 8..][..64])
   @next = (x + 8, y)
 
   most_from_strays = 2 * @outline.specks.size + @outline.holes.size
-  if highest(band, wanted) + most_from_strays <= floor { return false }
-  ground.add_sums(@outline.specks, -2, left, top, edit band)
-  ground.add_sums(@outline.holes, -1, left, top, edit band)
-  if highest(band, wanted) <= floor { return false }
-  for block in 0..8 {
-    if not has_block(wanted, block) { continue }
-    for row in 0..8 {
-      for k in 0..8 { blocks[block][row][k] += Int(band[row][block * 8 + k]) }
-    }
-  }
-
-  true
+  if blocks_above(@band, wanted, floor - most_from_strays) == 0 { return 0 }
+  ground.add_sums(@outline.specks, -2, left, top, edit @starts, edit @band)
+  ground.add_sums(@outline.holes, -1, left, top, edit @starts, edit @band)
+  blocks_above(@band, wanted, floor)
 }
 
 // Turns the band's second differences into scores. Where a bottom isn't known, the scores below it
@@ -171,16 +169,18 @@ inline fn add_earlier<distance>(edit sums: [i32; 16]) {
   for k in 0..16 { sums[k] = sums[k] +% earlier[k] }
 }
 
-inline fn highest(band: Band, wanted: u8) -> Int {
-  var most = [i32.min_value(); 8]
-  for block in 0..8 {
-    if not has_block(wanted, block) { continue }
-    for row in 0..8 {
-      for k in 0..8 { most[k] = max(most[k], band[row][block * 8 + k]) }
-    }
+inline fn blocks_above(band: Band, wanted: u8, floor: Int) -> u8 {
+  var most = copy band[0]
+  for row in 1..8 {
+    for k in 0..64 { most[k] = max(most[k], band[row][k]) }
   }
 
-  var top = most[0]
-  for k in 0..8 { top = max(top, most[k]) }
-  top
+  least = i32(floor.clamp(i32.min_value(), i32.max_value()))
+  columns = masks.bitmask_x64(k => most[k] > least)
+  var blocks: u8 = 0
+  for block in 0..8 {
+    blocks |= u8(Int(u8.wrap(columns >> (8 * block)) != 0) << block)
+  }
+
+  blocks & wanted
 }

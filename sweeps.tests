@@ -17,14 +17,17 @@ fn expect_plain_scores(
   wanted: u8,
   floor: Int,
 ) {
-  var blocks: [Block; 8] = [[[0; 8]; 8]; 8]
-  is_scored = scorer.add_run(saved, x, y, wanted, floor, edit blocks)
+  high = scorer.run(saved, x, y, wanted, floor)
+  var expected: u8 = 0
   for column in 0..64 {
     if not has_block(wanted, column / 8) { continue }
     for row, score in saved.sheet.column_scores(today, x * 8 + column, y * 8) {
-      expect if is_scored { blocks[column / 8][row][column % 8] == score } else { score <= floor }
+      if score > floor { expected |= u8(1) << (column / 8) }
+      if has_block(high, column / 8) { expect scorer.score(column, row) == score }
     }
   }
+
+  expect high == expected
 }
 
 test "runs in any order get the plain scores" (first: u32, second: u32, layer: Layer) {
@@ -44,7 +47,8 @@ test "runs in any order get the plain scores" (first: u32, second: u32, layer: L
 test "a home is swept, but noise and the very largest sheets are scored cell by cell" {
   home = sheet_of(speckled(Area.new(0, 0, 99, 99), 1))
   expect Scorer.new(Surface.of(home), home, 0, 0) is :sweeping(_)
-  expect Scorer.new(Surface.of(home), sheet_of(noise(Area.new(0, 0, 99, 99), 1)), 0, 0) is :plain(_)
+  expect Scorer.new(Surface.of(home), sheet_of(noise(Area.new(0, 0, 99, 99), 1)), 0, 0)
+    is :plain(_, _)
 
   extra = each(0, 1)
   long = sheet_of(
@@ -53,6 +57,6 @@ test "a home is swept, but noise and the very largest sheets are scored cell by 
   (saved, today) = each((Surface.of(long), home), (Surface.of(home), long))
   (x, y) = ((saved.sheet.width - today.width) / 8 - 4, (saved.sheet.height - today.height) / 8)
   var scorer = Scorer.new(saved, today, x, x)
-  expect (scorer is :plain(_)) == (extra == 1)
+  expect (scorer is :plain(_, _)) == (extra == 1)
   expect_plain_scores(edit scorer, saved, today, x, y, 0b1001_0001, -100_000)
 }
