@@ -53,6 +53,12 @@ pub fn Ranking.offer(edit self, fit: Fit) {
   }
 }
 
+// Offers the fits of a ranking of other placements.
+pub fn Ranking.offer_all(edit self, other: Ranking) {
+  if other.best is some(fit) { @offer(fit) }
+  if other.runner_up is some(fit) { @offer(fit) }
+}
+
 pub fn Ranking.winner(self) -> Fit fails Refusal {
   best = @best else fail :no_match
   if best.score < @margin { fail :no_match }

@@ -1,4 +1,4 @@
-// Scores the blocks that are still candidates, and offers their placements to the ranking.
+// Scores the blocks that are still candidates, and offers their placements to the pose's ranking.
 
 part of search
 
@@ -6,7 +6,7 @@ type Scorers { floor: Scorer, no_go: Scorer? }
 
 // Scores the most promising block, and its neighbors that are nearly as good, to get a high score
 // to beat.
-fn Pose.score_around_highest(edit self, scene: Scene, edit ranking: Ranking) {
+fn Pose.score_around_highest(edit self, scene: Scene) {
   best = @candidates.max_by(candidate => candidate.highest()) else return
   top = best.highest()
   at = best.blocks_above(top - 1).trailing_zeros()
@@ -15,23 +15,16 @@ fn Pose.score_around_highest(edit self, scene: Scene, edit ranking: Ranking) {
     scene,
     top - top / 32,
     (column, row) => max((column - x).abs(), (row - y).abs()) <= 1,
-    edit ranking,
   )
 }
 
-fn Pose.score_the_rest(edit self, scene: Scene, edit ranking: Ranking) {
-  @score_blocks(scene, ranking.score_to_beat(), (_, _) => true, edit ranking)
+fn Pose.score_the_rest(edit self, scene: Scene) {
+  @score_blocks(scene, @score_to_beat(), (_, _) => true)
 }
 
 // Goes row by row through the wanted blocks whose ceilings are above `floor`, so that each can use
 // the scores above it.
-fn Pose.score_blocks(
-  edit self,
-  scene: Scene,
-  floor: Int,
-  is_wanted: fn(Int, Int) -> Bool,
-  edit ranking: Ranking,
-) {
+fn Pose.score_blocks(edit self, scene: Scene, floor: Int, is_wanted: fn(Int, Int) -> Bool) {
   var left = List<(Int, u64)>()
   for i, candidate in @candidates {
     blocks = candidate.blocks_above(floor)
@@ -45,7 +38,7 @@ fn Pose.score_blocks(
     end = start + left[start..].partition_point(((i, _)) => @candidates[i].y == top)
     for row in 0..8 {
       columns.clear()
-      least = ranking.score_to_beat()
+      least = @score_to_beat()
       for (i, blocks) in left[start..end] {
         edit candidate = @candidates[i]
         var in_row = (blocks >> row) & 0x0101_0101_0101_0101
@@ -60,7 +53,7 @@ fn Pose.score_blocks(
         }
       }
 
-      @score_row(scene, columns, top + row, edit ranking)
+      @score_row(scene, columns, top + row)
     }
 
     start = end
@@ -68,7 +61,7 @@ fn Pose.score_blocks(
 }
 
 // Scores the blocks at `columns`, which are in order, in runs of eight.
-fn Pose.score_row(edit self, scene: Scene, columns: [Int], y: Int, edit ranking: Ranking) {
+fn Pose.score_row(edit self, scene: Scene, columns: [Int], y: Int) {
   var done = 0, next: Int? = none
   while done < columns.size {
     // A run that starts where the last one ended is quicker.
@@ -79,7 +72,7 @@ fn Pose.score_row(edit self, scene: Scene, columns: [Int], y: Int, edit ranking:
       done += 1
     }
 
-    @score_run(scene, x, y, wanted, edit ranking)
+    @score_run(scene, x, y, wanted)
     next = x + 8
   }
 }
@@ -96,10 +89,11 @@ fn Pose.make_scorers(self, scene: Scene) -> Scorers {
   Scorers { floor: Scorer.new(scene.floor, sheet, first, last), no_go }
 }
 
-fn Pose.score_run(edit self, scene: Scene, x: Int, y: Int, wanted: u8, edit ranking: Ranking) {
+fn Pose.score_run(edit self, scene: Scene, x: Int, y: Int, wanted: u8) {
   if @scorers is none { @scorers = @make_scorers(scene) }
+  floor = @score_to_beat()
   edit scorers = @scorers else panic("the scorers were just made")
-  high = scorers.floor.run(scene.floor, x, y, wanted, ranking.score_to_beat() - scene.no_go_bonus)
+  high = scorers.floor.run(scene.floor, x, y, wanted, floor - scene.no_go_bonus)
   if high == 0 { return }
   if scene.no_go is some(saved) and edit scorers.no_go is some(scorer) {
     _ = scorer.run(saved, x, y, high, -1)
@@ -112,9 +106,9 @@ fn Pose.score_run(edit self, scene: Scene, x: Int, y: Int, wanted: u8, edit rank
       for offset_x in max(left, @across.first)..=min(left + 7, @across.last) {
         (column, row) = (offset_x - x * 8, offset_y - y * 8)
         score = scorers.floor.score(column, row) + (scorers.no_go?.score(column, row) else 0)
-        if score <= ranking.score_to_beat() { continue }
+        if score <= floor { continue }
         placement = Placement { turn: @turn, x: offset_x + @origin.0, y: offset_y + @origin.1 }
-        ranking.offer(Fit { placement, score })
+        @ranking.offer(Fit { placement, score })
       }
     }
   }

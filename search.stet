@@ -4,6 +4,7 @@
 part candidates, runs
 
 import masks
+import parallel
 import ./ceilings { Patch, Relief, Stencil, highest }
 import ./geometry { Area, Coordinate, Placement, Turn }
 import ./grid { FloorMap }
@@ -40,6 +41,10 @@ type Pose {
   origin: (Int, Int),
   across: Axis,
   down: Axis,
+  ranking: Ranking,
+
+  // A score to beat that was found in some pose.
+  floor: Int = 0,
   candidates: List<Candidate> = [],
   scorers: Scorers? = none,
 }
@@ -50,7 +55,7 @@ pub fn rank(saved: FloorMap, today: FloorMap, range: SearchRange, margin: Margin
   saved_area = saved.known_area() else return ranking
   today_area = today.known_area() else return ranking
   scene = Scene.new(saved, Frame.around(saved_area), today, Frame.around(today_area))
-  var poses = poses_of(scene, saved_area, today_area, range)
+  var poses = poses_of(scene, saved_area, today_area, range, margin)
 
   // The patches with nearly the most overlap probably hold the best placement. Once that's been
   // scored, most of the others can be ruled out by their overlap alone.
@@ -58,28 +63,47 @@ pub fn rank(saved: FloorMap, today: FloorMap, range: SearchRange, margin: Margin
   cutoff = most - most / 32 - 1
   for edit pose in poses { pose.add_candidates(scene, cutoff, Int.max_value(), 0) }
   if poses.find_max_by(pose => pose.highest_ceiling()) is some(best) {
-    poses.swap(0, best)
-    poses[0].score_around_highest(scene, edit ranking)
+    poses[best].score_around_highest(scene)
   }
 
-  floor = ranking.score_to_beat()
-  for edit pose in poses {
-    pose.add_candidates(scene, floor - scene.no_go_bonus, cutoff, floor)
+  floor = poses.map(pose => pose.ranking.score_to_beat()).max() else 0
+  blocks = poses.sum(pose => pose.count_above(floor))
+  fine = if is_worth_refining(blocks, floor, most) { scene.fine_gauge() } else { none }
+
+  // Each pose keeps its own ranking, so the answer doesn't depend on which thread is first.
+  if is_worth_threads(blocks, most) {
+    // A thread works on a copy, since memory that's freed by another thread is slow to be reused.
+    for own in parallel.map(poses, pose => pose.finish(scene, fine, cutoff, floor)) {
+      ranking.offer_all(own)
+    }
+  } else {
+    for pose in take poses { ranking.offer_all(pose.finish(scene, fine, cutoff, floor)) }
   }
 
-  if is_worth_refining(poses.sum(pose => pose.count_above(floor)), floor, most) {
-    fine = scene.fine_gauge()
-    for edit pose in poses { pose.refine(scene, fine, floor) }
-  }
-
-  for edit pose in poses { pose.score_the_rest(scene, edit ranking) }
   ranking
 }
+
+// Adds the patches whose overlap is at most `cutoff`, and ranks all that's above `floor`.
+fn Pose.finish(take self, scene: Scene, fine: Gauge?, cutoff: Int, floor: Int) -> Ranking {
+  @floor = floor
+  @add_candidates(scene, floor - scene.no_go_bonus, cutoff, floor)
+  if fine is some(gauge) { @refine(scene, gauge, floor) }
+  @score_the_rest(scene)
+  @ranking
+}
+
+// A fit with no more than this score can't change the verdict.
+fn Pose.score_to_beat(self) -> Int { max(@floor, @ranking.score_to_beat()) }
 
 // Finer ceilings take longer than scoring a few blocks does. They also don't pay if even the best
 // placement loses much of its overlap, since they can only account for part of such a loss.
 fn is_worth_refining(blocks: Int, floor: Int, most_overlap: Int) -> Bool {
   blocks >= 64 and floor > most_overlap - most_overlap / 4
+}
+
+// Waking other cores and filling their caches costs about as much as this many blocks of cells.
+fn is_worth_threads(blocks: Int, most_overlap: Int) -> Bool {
+  blocks >= 64 and most_overlap >= 4_000_000 / blocks
 }
 
 fn Scene.new(saved: FloorMap, saved_frame: Frame, today: FloorMap, today_frame: Frame) -> Scene {
@@ -98,7 +122,13 @@ fn Scene.new(saved: FloorMap, saved_frame: Frame, today: FloorMap, today_frame: 
   Scene { today, today_sheet, profiles: profiles_of(summary), coarse, floor, no_go, no_go_bonus }
 }
 
-fn poses_of(scene: Scene, saved_area: Area, today_area: Area, range: SearchRange) -> List<Pose> {
+fn poses_of(
+  scene: Scene,
+  saved_area: Area,
+  today_area: Area,
+  range: SearchRange,
+  margin: Margin,
+) -> List<Pose> {
   saved = Frame.around(saved_area)
   var poses = List<Pose>()
   var (across, down) = scene.profiles
@@ -111,6 +141,7 @@ fn poses_of(scene: Scene, saved_area: Area, today_area: Area, range: SearchRange
         turn,
         frame,
         origin: (x, y),
+        ranking: Ranking.new(margin),
         across: Axis.new(across, saved.width, offsets.left - x, offsets.right - x),
         down: Axis.new(down, saved.height, offsets.top - y, offsets.bottom - y),
       })

@@ -113,7 +113,7 @@ test "no placement in a block scores more than its ceiling" (
     (saved_area.left - today_area.turned(turn).left, saved_area.top - today_area.turned(turn).top)
   range = SearchRange { offsets: Area.around(left + x / 2, top + y / 2, 20), turns: [turn] }
   pieces = pieces_of(today, today_area, turn)
-  var poses = poses_of(scene, saved_area, today_area, range)
+  var poses = poses_of(scene, saved_area, today_area, range, 1)
   for edit pose in poses {
     pose.add_candidates(scene, Int.min_value(), Int.max_value(), Int.min_value())
     if is_refined { pose.refine(scene, scene.fine_gauge(), -100_000) }
