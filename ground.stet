@@ -99,6 +99,7 @@ inline fn Ground.add_up(
   // The band's lower half is four rows down.
   upper = @bytes[..@bytes.size - 4 * @pitch]
   lower = @bytes[4 * @pitch..][..upper.size]
+  if upper.size < 64 { panic("a ground has a border") }
   for first in 0..places.size by chunk_size {
     chunk = places[first..min(first + chunk_size, places.size)]
     @find_starts(chunk, x, y, edit starts.items)

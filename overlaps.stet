@@ -2,6 +2,7 @@
 // the scores. It only needs the totals of today's columns and rows of blocks.
 
 import ./ceilings { Patch }
+import ./geometry { max_coordinate }
 import ./summaries { Summary }
 
 // Running totals of the cells that are clear or blocked, for each column or each row of blocks.
@@ -14,9 +15,9 @@ pub simd fn profiles_of(today: Summary) -> (Profile, Profile) {
     (not_clear, blocked) = (today.not_clear.row(y), today.blocked.row(y))
     var total = 0
     for x, edit column in columns[..not_clear.size] {
-      seen = Int(64 -% not_clear[x] +% blocked[x])
-      column = column +% seen
-      total = total +% seen
+      seen = 64 - Int(not_clear[x]) + Int(blocked[x])
+      column += seen
+      total += seen
     }
 
     rows.push(total)
@@ -37,9 +38,12 @@ pub fn Profile.reversed(self) -> Profile {
 
 fn Profile.total(self) -> Int { @totals[@totals.size - 1] }
 
+// A frame is at most a block longer than the longest area.
+pub type Length = Int where 0 <= it <= 2 * max_coordinate + 8
+
 // Along one axis, `count` of today's cells may land on the saved map, and `overhang` lines of cells
 // can't.
-pub data Reach { count: Int, overhang: Int }
+pub data Reach { count: Size, overhang: Length }
 
 // The reach at the blocks of offsets from `first` to `last`, on a saved map of `length` blocks.
 fn Profile.reach(self, length: Int, first: Int, last: Int) -> Reach {
@@ -50,7 +54,7 @@ fn Profile.reach(self, length: Int, first: Int, last: Int) -> Reach {
 }
 
 // Eight blocks of offsets from `start` on, with the reach of them all and of each.
-pub data Span { start: Int, reach: Reach, counts: [Int; 8], overhangs: [Int; 8] }
+pub data Span { start: Int, reach: Reach, counts: [Size; 8], overhangs: [Length; 8] }
 
 // The offsets from `first` to `last` in one direction, and the `total` of today's cells.
 pub data Axis { first: Int, last: Int, total: Int, spans: List<Span> }
@@ -87,7 +91,7 @@ pub fn Axis.best_reach(self) -> Reach {
 }
 
 // The overlap of each block in a patch, plus `bonus`.
-pub simd fn overlaps_in(across: Span, down: Span, total: Int, bonus: Int) -> Patch {
+pub simd fn overlaps_in(across: Span, down: Span, total: Size, bonus: Size) -> Patch {
   var patch: Patch = [[0; 8]; 8]
   for column in 0..8 {
     ours = Reach { count: across.counts[column], overhang: across.overhangs[column] }
@@ -102,7 +106,7 @@ pub simd fn overlaps_in(across: Span, down: Span, total: Int, bonus: Int) -> Pat
 
 // The most that can overlap, of `total` cells. Those that overhang both ways have been taken off
 // twice, and there can't be more of them than fit in that corner.
-pub inline fn overlap(across: Reach, down: Reach, total: Int) -> Int {
+pub inline fn overlap(across: Reach, down: Reach, total: Size) -> Int {
   min(
     min(across.count, down.count),
     across.count + down.count - total + across.overhang * down.overhang,

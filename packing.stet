@@ -71,19 +71,23 @@ simd fn used_tiles(rows: [u8], row_size: Size, first: Size) -> [Bool; 4] {
 
 // Reads `width` cells from byte `at` of each row. The tile's other cells are unknown.
 simd fn load_tile(rows: [u8], row_size: Size, at: Size, width: Int, edit tile: Tile) {
-  require row_size > 0, 1 <= width <= 64
+  require row_size > 0, rows.size <= 64 * row_size, 1 <= width <= 64
 
   height = rows.size / row_size
   if height < 64 { tile = Tile {} }
-  for y in 0..height {
-    start = y * row_size + at
-    if start <= rows.size - 16 {
-      tile.put_row(y, Word { low: rows.load_le64(start), high: rows.load_le64(start + 8) })
-    } else {
-      var padded = [u8(0); 16]
-      padded[..rows.size - start].copy_from(rows[start..])
-      tile.put_row(y, Word { low: padded.load_le64(0), high: padded.load_le64(8) })
-    }
+
+  // The last rows may be too near the end for 16 bytes to be read from them.
+  whole = min(height, max(rows.size - 16 - at + row_size, 0) / row_size)
+  for y in 0..whole {
+    bytes = rows[y * row_size + at..][..16]
+    tile.put_row(y, Word { low: bytes.load_le64(0), high: bytes.load_le64(8) })
+  }
+
+  for y in whole..height {
+    bytes = rows[y * row_size + at..]
+    var padded = [u8(0); 16]
+    padded[..bytes.size].copy_from(bytes)
+    tile.put_row(y, Word { low: padded.load_le64(0), high: padded.load_le64(8) })
   }
 
   // Past the end of a row, that has read spare bits and the next row's cells.

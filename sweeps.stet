@@ -128,11 +128,21 @@ simd fn Sweep.run(
   integrate(edit @band, edit @rises, edit @bottoms[column * 8..][..64])
   @next = (x + 8, y)
 
-  most_from_strays = 2 * @outline.specks.size + @outline.holes.size
-  if blocks_above(@band, wanted, floor - most_from_strays) == 0 { return 0 }
-  ground.add_sums(@outline.specks, -2, left, top, edit @starts, edit @band)
+  // A speck adds at most 2, and nearly always takes 2 off. So the run is often ruled out before
+  // they've all been added.
+  if blocks_above(@band, wanted, floor - 2 * @outline.specks.size - @outline.holes.size) == 0 {
+    return 0
+  }
+
   ground.add_sums(@outline.holes, -1, left, top, edit @starts, edit @band)
-  blocks_above(@band, wanted, floor)
+  var specks = @outline.specks[..]
+  loop {
+    high = blocks_above(@band, wanted, floor - 2 * specks.size)
+    if high == 0 or specks.is_empty() { return high }
+    count = min(specks.size, 512)
+    ground.add_sums(specks[..count], -2, left, top, edit @starts, edit @band)
+    specks = specks[count..]
+  }
 }
 
 // Turns the band's second differences into scores. Where a bottom isn't known, the scores below it
