@@ -20,6 +20,8 @@ pub type Patch = [[Int; 8]; 8]
 // Costs are left out beyond this many squares, so that places and indexes fit their lanes.
 const max_squares = 8192
 
+type Squares = Int where 0 <= it <= max_squares
+
 // Coarse costs are halved, so that a few of them add up within a byte.
 inline fn unit_shift(grain: Grain) -> Int { Int(grain == :coarse) }
 
@@ -30,8 +32,8 @@ const border = 12
 // it and the seven below it, and those are stored from left to right. So a patch is one vector.
 pub type Relief {
   grain: Grain,
-  width: Size,
-  height: Size,
+  width: Squares,
+  height: Squares,
   weights: List<u8>,
 
   // The weight of the 2 by 2 squares from here on.
@@ -56,12 +58,12 @@ pub simd fn Relief.of(saved: Summary) -> Relief {
       var weight = [u8(0); 64], open = [u8(0); 64]
       if y >= 0 and x < width {
         (not_clear, blocked) = (saved.not_clear.vector(x, y), saved.blocked.vector(x, y))
-        for k in 0..64 { weight[k] = (not_clear[k] +% blocked[k]) >> shift }
+        for k in 0..64 { weight[k] = (not_clear[k] + blocked[k]) >> shift }
       }
 
       if y >= -1 {
         peaks = saved.peaks.vector(x, y + 1)
-        for k in 0..64 { open[k] = (full -% peaks[k]) >> shift }
+        for k in 0..64 { open[k] = (full - peaks[k]) >> shift }
       }
 
       weight_row[x..x + 64].copy_from(weight)
@@ -106,7 +108,8 @@ inline fn sums_of_four(weights: [u8], pitch: Size) -> List<u8> {
     (upper, lower) = (weights[at..][..72], weights[at + pitch..][..72])
     edit out = sums[at..][..64]
     for k in 0..64 {
-      out[k] = (upper[k] +% upper[k + 8]).saturating_add(lower[k] +% lower[k + 8])
+      out[k] =
+        upper[k].saturating_add(upper[k + 8]).saturating_add(lower[k].saturating_add(lower[k + 8]))
     }
   }
 
@@ -129,7 +132,7 @@ inline fn Probes.add(edit self, chosen: u64, x: Int, y: Int, allowances: [u8; 64
   var left = chosen
   for i in 0..count {
     k = left.trailing_zeros() & 63
-    (new_places[i], new_allowances[i]) = (first +% u32(k), allowances[k])
+    (new_places[i], new_allowances[i]) = (first + u32(k), allowances[k])
     left = masks.clear_first_set_bit(left)
   }
 }
@@ -161,16 +164,19 @@ pub simd fn Stencil.of(today: Summary) -> Stencil {
       // Four squares of open floor take one probe.
       pairs = first_of_pairs(masks.bitmask_x64(k => max(upper[k], lower[k]) <= few) & inside)
       var columns = [u8(0); 64], allowances = [u8(0); 64]
-      for k in 0..64 { columns[k] = (upper[k] +% lower[k]) *% scale }
-      for k in 0..64 { allowances[k] = columns[k] +% columns[(k + 1) % 64] }
+      for k in 0..64 { columns[k] = (upper[k] + lower[k]) * scale }
+      for k in 0..64 {
+        allowances[k] = columns[k].saturating_add(columns[(k + 1) % 64])
+      }
+
       weights_of_four.add(pairs, x, y, allowances)
 
       for row in y..min(y + 2, height) {
         (not_clear, blocked) = (today.peaks.vector(x, row), today.blocked.vector(x, row))
-        for k in 0..64 { allowances[k] = not_clear[k] *% scale }
+        for k in 0..64 { allowances[k] = not_clear[k] * scale }
         singles = masks.bitmask_x64(k => not_clear[k] < many) & inside & ~(pairs | (pairs <<% 1))
         weights.add(singles, x, row, allowances)
-        for k in 0..64 { allowances[k] = (cells -% blocked[k]) *% scale }
+        for k in 0..64 { allowances[k] = (cells - blocked[k]) * scale }
         openness.add(masks.bitmask_x64(k => blocked[k] > 0) & inside, x, row, allowances)
       }
     }
@@ -208,7 +214,11 @@ pub fn Relief.lower(
 }
 
 // Works out one of a probe's coordinates in a table, from its place.
-data Aim { shift: Int where 0 <= it <= 16, flip: i32, start: i32, last: i32 }
+data Aim { shift: Int where 0 <= it <= 16, flip: Flip, start: Start, last: Last }
+
+type Flip = i32 where -1 <= it <= 0
+type Start = i32 where -3 * max_squares <= it <= 3 * max_squares
+type Last = i32 where 0 <= it <= max_squares + border
 
 // The coordinate comes from the place's y if `is_y`, and is mirrored if there's a `mirror`.
 inline fn Aim.new(is_y: Bool, mirror: Int?, offset: Int, length: Size) -> Aim {
@@ -216,17 +226,19 @@ inline fn Aim.new(is_y: Bool, mirror: Int?, offset: Int, length: Size) -> Aim {
   Aim {
     shift: if is_y { 16 } else { 0 },
     flip: if mirror is none { 0 } else { -1 },
+
+    // From any farther, every probe would be off the table too.
     start: i32(start.clamp(-3 * max_squares, 3 * max_squares)),
     last: i32(length + border),
   }
 }
 
 // A probe that's off the table reads its blank border.
-inline fn Aim.apply(self, place: u32) -> i32 {
-  min(max((i32((place >> @shift) & 0xffff) ^ @flip) +% @start, 0), @last)
+inline fn Aim.apply(self, place: u32) -> Last {
+  min(max((i32((place >> @shift) & 0xffff) ^ @flip) + @start, 0), @last)
 }
 
-// The costs of this many probes fit in 16 bits.
+// After this many probes, the patch may already be ruled out.
 const chunk_size = 256
 
 simd fn Relief.lower_by(
@@ -257,15 +269,14 @@ simd fn Relief.lower_by(
     for group in 0..places.size / group_size {
       for k in 0..group_size {
         at = places[group * group_size + k]
-        starts[group * group_size + k] =
-          u32.wrap(down.apply(at) *% pitch +% (across.apply(at) <<% 3))
+        starts[group * group_size + k] = u32(down.apply(at) * pitch + across.apply(at) * 8)
       }
     }
 
     costs = costs_at(table, starts[..places.size], probes.allowances[first..end])
     for column in 0..8 {
       for k in 0..8 {
-        patch[column][k] = patch[column][k] -% (Int(costs[column * 8 + k]) << shift)
+        patch[column][k] = patch[column][k] - (Int(costs[column * 8 + k]) << shift)
       }
     }
 
@@ -287,7 +298,7 @@ simd fn costs_at(table: [u8], starts: [u32], allowances: [u8]) -> [u16; 64] {
       for k in 0..64 { sums[k] = sums[k].saturating_add(excess[k]) }
     }
 
-    for k in 0..64 { costs[k] = costs[k] +% u16(sums[k]) }
+    for k in 0..64 { costs[k] = costs[k].saturating_add(u16(sums[k])) }
   }
 
   costs

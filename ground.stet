@@ -2,7 +2,8 @@
 
 import ./sheets { Sheet }
 
-// A value for each of 64 by 8 offsets, row by row.
+// A value for each of 64 by 8 offsets, row by row. Sums wrap, since a sweep leaves numbers that
+// mean nothing in the columns that it wasn't asked for.
 pub type Band = [[i32; 64]; 8]
 
 // Sheets up to this size have places that fit in 16 bits, and scores and indexes that fit in 32.
@@ -17,7 +18,15 @@ pub const group_size = 16
 // The saved sheet with a byte at each cell, so that a load can start at any of them. The byte holds
 // the cell and the three below it, in two bits each. Those are the cell's sign plus 1. There are 64
 // blank columns before each row, and 8 blank rows above and below the sheet.
-pub type Ground { width: Size, height: Size, pitch: Size, bytes: List<u8> }
+pub type Ground { width: Side, height: Side, pitch: Pitch, bytes: List<u8> }
+
+type Side = Int where 0 <= it <= max_side
+type Pitch = Int where 0 <= it <= max_side + 128
+
+// A sheet that overlaps another is at most this far from it, give or take a run.
+pub type Offset = Int where -2 * max_side <= it <= 2 * max_side
+
+pub type Weight = i16 where -2 <= it <= 1
 
 const four_blanks: u8 = 0b01_01_01_01
 
@@ -56,9 +65,9 @@ pub simd fn Ground.of(sheet: Sheet) -> Ground {
 pub simd fn Ground.add_sums(
   self,
   places: [u32],
-  weight: i32,
-  x: Int,
-  y: Int,
+  weight: Weight,
+  x: Offset,
+  y: Offset,
   edit starts: Starts,
   edit band: Band,
 ) {
@@ -69,9 +78,9 @@ pub simd fn Ground.add_sums(
 pub simd fn Ground.add_differences(
   self,
   places: [u32],
-  weight: i32,
-  x: Int,
-  y: Int,
+  weight: Weight,
+  x: Offset,
+  y: Offset,
   edit starts: Starts,
   edit band: Band,
 ) {
@@ -81,6 +90,8 @@ pub simd fn Ground.add_differences(
 // No byte of a Counter overflows within this many places.
 const chunk_size = 64 * group_size
 
+type Excess = i16 where 0 <= it <= 2 * chunk_size
+
 // Scratch space for where a chunk's loads start, which is kept so that it's only cleared once.
 pub data Starts { items: [u32; chunk_size] = [0; chunk_size] }
 
@@ -88,9 +99,9 @@ inline fn Ground.add_up(
   self,
   places: [u32],
   alternates: Bool,
-  weight: i32,
-  x: Int,
-  y: Int,
+  weight: Weight,
+  x: Offset,
+  y: Offset,
   edit starts: Starts,
   edit band: Band,
 ) {
@@ -112,14 +123,20 @@ inline fn Ground.add_up(
     }
 
     // A place adds its sign plus 1, or if its bits were flipped, 2 less its sign.
-    excess = i32(if alternates { chunk.size / 2 * 3 } else { chunk.size })
+    excess = i16(if alternates { chunk.size / 2 * 3 } else { chunk.size })
     above.add_to(edit band, 0, excess, weight)
     below.add_to(edit band, 4, excess, weight)
   }
 }
 
 // Where each place's loads start. One that's off the sheet reads the blank border.
-inline fn Ground.find_starts(self, places: [u32], x: Int, y: Int, edit starts: [u32; chunk_size]) {
+inline fn Ground.find_starts(
+  self,
+  places: [u32],
+  x: Offset,
+  y: Offset,
+  edit starts: [u32; chunk_size],
+) {
   require places.size <= chunk_size
 
   (left, top) = (i32(x + 64), i32(y + 8))
@@ -127,9 +144,9 @@ inline fn Ground.find_starts(self, places: [u32], x: Int, y: Int, edit starts: [
   for group in 0..places.size / group_size {
     for k in 0..group_size {
       at = places[group * group_size + k]
-      column = min(max(i32(at & 0xffff) +% left, 0), last_column)
-      row = min(max(i32(at >> 16) +% top, 0), last_row)
-      starts[group * group_size + k] = u32.wrap(row *% pitch +% column)
+      column = min(max(i32(at & 0xffff) + left, 0), last_column)
+      row = min(max(i32(at >> 16) + top, 0), last_row)
+      starts[group * group_size + k] = u32(row * pitch + column)
     }
   }
 }
@@ -219,7 +236,7 @@ inline fn double_and_add(edit sums: [Vector; 4], cells: Vector) {
 }
 
 // Adds the counts, less `excess` and times `weight`, to four rows of the band.
-inline fn Counter.add_to(self, edit band: Band, first_row: Int, excess: i32, weight: i32) {
+inline fn Counter.add_to(self, edit band: Band, first_row: Int, excess: Excess, weight: Weight) {
   var units = [[u8(0); 64]; 4]
   add_shifted(edit units, @eights)
   double_and_add(edit units, @fours)
@@ -229,7 +246,7 @@ inline fn Counter.add_to(self, edit band: Band, first_row: Int, excess: i32, wei
     (high, low) = (cell_sums(@sixteens, cell), cell_sums(units, cell))
     var counts = [i16(0); 64]
     for k in 0..64 {
-      counts[k] = (i16(high[k]) * 16 + i16(low[k]) -% i16.wrap(excess)) *% i16.wrap(weight)
+      counts[k] = (i16(high[k]) * 16 + i16(low[k]) - excess) * weight
     }
 
     for k in 0..64 {

@@ -102,7 +102,7 @@ inline fn Sheet.strips_over(self, today: Sheet, x: Int) -> (Int, Int) {
 
 // The scores of today's sheet on this one at the offsets (x, y) to (x, y + 7).
 pub simd fn Sheet.column_scores(self, today: Sheet, x: Int, y: Int) -> [Int; 8] {
-  var sums = [[0; 8]; 8]
+  var totals = [[0; 8]; 8]
   top = max(y, 0)
   height = (min(@height, y + today.height + 7) - top).round_up(8)
   if height <= 0 { return [0; 8] }
@@ -117,7 +117,10 @@ pub simd fn Sheet.column_scores(self, today: Sheet, x: Int, y: Int) -> [Int; 8] 
     (left_minus, right_minus) = (@minus[left..][..height], @minus[right..][..height])
     ours = today.index(strip, top - y - 7)
     (our_plus, our_minus) = (today.plus[ours..][..height + 7], today.minus[ours..][..height + 7])
+    var sums = [[0; 8]; 8]
     for row in 0..height - 7 by 8 {
+      invariant every i in 0..8, k in 0..8 { -8 * row <= sums[i][k] <= 8 * row }
+
       plus = windows(vector_at(left_plus, row), vector_at(right_plus, row), shift)
       minus = windows(vector_at(left_minus, row), vector_at(right_minus, row), shift)
       for down in 0..8 {
@@ -125,16 +128,20 @@ pub simd fn Sheet.column_scores(self, today: Sheet, x: Int, y: Int) -> [Int; 8] 
         add_scores(edit sums[down], plus, minus, vector_at(our_plus, at), vector_at(our_minus, at))
       }
     }
+
+    for i in 0..8 {
+      for k in 0..8 { totals[i][k] += sums[i][k] }
+    }
   }
 
-  totals_of(sums)
+  totals_of(totals)
 }
 
 // The scores of today's sheet on this one at the offsets (x, y) to (x + 7, y).
 pub simd fn Sheet.row_scores(self, today: Sheet, x: Int, y: Int) -> [Int; 8] {
   require x % 8 == 0
 
-  var sums = [[0; 8]; 8]
+  var totals = [[0; 8]; 8]
   top = max(y, 0)
   height = (min(@height, y + today.height) - top).round_up(8)
   if height <= 0 { return [0; 8] }
@@ -148,7 +155,10 @@ pub simd fn Sheet.row_scores(self, today: Sheet, x: Int, y: Int) -> [Int; 8] {
     (left_minus, right_minus) = (@minus[left..][..height], @minus[right..][..height])
     ours = today.index(strip, top - y)
     (our_plus, our_minus) = (today.plus[ours..][..height], today.minus[ours..][..height])
+    var sums = [[0; 8]; 8]
     for row in 0..height - 7 by 8 {
+      invariant every i in 0..8, k in 0..8 { -8 * row <= sums[i][k] <= 8 * row }
+
       var next_plus = vector_at(right_plus, row), next_minus = vector_at(right_minus, row)
       plus = windows(vector_at(left_plus, row), next_plus, shift)
       minus = windows(vector_at(left_minus, row), next_minus, shift)
@@ -164,9 +174,13 @@ pub simd fn Sheet.row_scores(self, today: Sheet, x: Int, y: Int) -> [Int; 8] {
         )
       }
     }
+
+    for i in 0..8 {
+      for k in 0..8 { totals[i][k] += sums[i][k] }
+    }
   }
 
-  totals_of(sums)
+  totals_of(totals)
 }
 
 // This is `windows` for a shift that's a constant, which can take one instruction.
@@ -199,7 +213,7 @@ inline fn windows(left: Vector, right: Vector, shift: Int) -> Vector {
   vector
 }
 
-// No sum is more than the number of cells on a sheet, so none wraps.
+// The callers' invariants show that this never wraps, and a guard would nearly double its time.
 inline fn add_scores(
   edit sums: [Int; 8],
   plus: Vector,
@@ -217,7 +231,7 @@ inline fn totals_of(sums: [[Int; 8]; 8]) -> [Int; 8] {
   var totals = [0; 8]
   for i in 0..8 {
     var total = 0
-    for k in 0..8 { total = total +% sums[i][k] }
+    for k in 0..8 { total = total + sums[i][k] }
     totals[i] = total
   }
 

@@ -104,7 +104,7 @@ simd fn counts<side>(rows: Rows, width: Size, height: Size) -> Chart {
       var sums = [u8(0); 64]
       for row in 0..side {
         bits = rows.bytes[rows.first + (y * side + row) * rows.pitch + x..][..64]
-        for k in 0..64 { sums[k] = sums[k] +% u8(bits[k].count_ones()) }
+        for k in 0..64 { sums[k] = sums[k] + u8(bits[k].count_ones()) }
       }
 
       edit out = chart.bytes[y * chart.pitch + x..][..64]
@@ -114,6 +114,8 @@ simd fn counts<side>(rows: Rows, width: Size, height: Size) -> Chart {
 
   chart
 }
+
+type RowWeight = u8 where it <= 16
 
 // For each way to place the window across two squares, this slides it down the sheet.
 simd fn peaks<side>(
@@ -131,24 +133,40 @@ simd fn peaks<side>(
   for x in 0..width by 64 {
     for shift in 0..side + Int(role == :today) {
       in_left = u8.wrap(0xff << shift)
-      var last_rows = [[u8(0); 64]; side], window = [u8(0); 64]
+      var upper: [[RowWeight; 64]; side] = [[0; 64]; side]
       var at = not_clear.first - side * pitch - 1 + x
       for y in 0..=height {
-        var peak = copy window
+        // The window starts on the upper square's rows, and swaps them one by one for the lower's.
+        var remaining = [[u8(0); 64]; side]
+        for row in reverse 0..side {
+          for k in 0..64 {
+            remaining[row][k] = upper[row][k]
+              + if row + 1 < side { remaining[row + 1][k] } else { 0 }
+          }
+        }
+
+        var peak = copy remaining[0], gained = [u8(0); 64]
         for row in 0..side {
           var sums = counts_across(not_clear.bytes, at, in_left)
           if weighs_blocked {
             more = counts_across(blocked.bytes, at, in_left)
-            for k in 0..64 { sums[k] = sums[k] +% more[k] }
+            for k in 0..64 { sums[k] += more[k] }
           }
 
           for k in 0..64 {
-            window[k] = window[k] +% sums[k] -% last_rows[row][k]
-            last_rows[row][k] = sums[k]
-            peak[k] = max(peak[k], if row == side - 1 { window[k] & last_mask } else { window[k] })
+            upper[row][k] = sums[k]
+            gained[k] += sums[k]
+            peak[k] = max(
+              peak[k],
+              if row + 1 < side {
+                gained[k] + remaining[row + 1][k]
+              } else {
+                gained[k] & last_mask
+              },
+            )
           }
 
-          at = at +% pitch
+          at += pitch
         }
 
         if y == 0 { continue }
