@@ -27,15 +27,20 @@ type Shape = seen | unseen | blocked
 
 // Returns none if the sheet is so ragged that its outline would be no quicker to score.
 pub fn Outline.of(sheet: Sheet) -> Outline? {
-  limit = sheet.width * sheet.height / 4
-  specks = try strays(sheet, :blocked, limit)
-  holes = try strays(sheet, :unseen, limit)
+  specks = try strays(sheet, :blocked)
+  holes = try strays(sheet, :unseen)
   var tidied = copy sheet
   for at in specks { tidied.make_plus(Int(at & 0xffff), Int(at >> 16)) }
   for at in holes { tidied.make_plus(Int(at & 0xffff), Int(at >> 16)) }
-  seen_corners = try corners(tidied, :seen, limit)
-  blocked_corners = try corners(tidied, :blocked, limit)
+  seen_corners = try corners(tidied, :seen)
+  blocked_corners = try corners(tidied, :blocked)
   Outline { tidied, specks, holes, seen_corners, blocked_corners }
+}
+
+// Whether the places found up to this strip are over a quarter of the cells. There's some leeway,
+// so that one ragged corner doesn't decide for the whole sheet.
+fn is_too_ragged(sheet: Sheet, strip: Int, places: Int) -> Bool {
+  places > min(sheet.width, (strip + 1) * 64 + sheet.width / 16) * sheet.height / 4
 }
 
 // Eight rows of the shape, from row y of a strip.
@@ -51,7 +56,7 @@ inline fn rows_of(sheet: Sheet, shape: Shape, strip: Int, y: Int) -> Vector {
 
 // The shape's cells that touch at most one other, in whole groups. Any choice of cells would give
 // the same scores, but each of these saves up to four corners.
-simd fn strays(sheet: Sheet, shape: Shape, limit: Int) -> List<u32>? {
+simd fn strays(sheet: Sheet, shape: Shape) -> List<u32>? {
   simd512.enable()
   var places = List<u32>(), found = [u64(0); 64]
   for strip in 0..sheet.strips() {
@@ -74,7 +79,9 @@ simd fn strays(sheet: Sheet, shape: Shape, limit: Int) -> List<u32>? {
       }
 
       move_places(edit found, strip * 64, top, edit places)
-      if places.size > limit { return none }
+
+      // Where strays are that thick, the corners are far thicker.
+      if is_too_ragged(sheet, strip, 2 * places.size) { return none }
     }
   }
 
@@ -82,7 +89,7 @@ simd fn strays(sheet: Sheet, shape: Shape, limit: Int) -> List<u32>? {
   places
 }
 
-simd fn corners(sheet: Sheet, shape: Shape, limit: Int) -> List<u32>? {
+simd fn corners(sheet: Sheet, shape: Shape) -> List<u32>? {
   var added = List<u32>(), subtracted = List<u32>()
   var rising = [u64(0); 64], falling = [u64(0); 64]
   var rising_again = [u64(0); 64], falling_again = [u64(0); 64]
@@ -105,7 +112,7 @@ simd fn corners(sheet: Sheet, shape: Shape, limit: Int) -> List<u32>? {
       move_places(edit rising_again, strip * 64, top, edit added)
       move_places(edit falling, strip * 64, top, edit subtracted)
       move_places(edit falling_again, strip * 64, top, edit subtracted)
-      if added.size + subtracted.size > limit { return none }
+      if is_too_ragged(sheet, strip, added.size + subtracted.size) { return none }
     }
   }
 

@@ -10,7 +10,7 @@ import ./geometry { Area, Coordinate, Placement, Turn }
 import ./grid { FloorMap }
 import ./overlaps { Axis, Profile, overlap, overlaps_in, profiles_of }
 import ./ranking { Fit, Margin, Ranking }
-import ./sheets { Frame, Sheet }
+import ./sheets { Frame, Layer, Sheet }
 import ./summaries { Summary }
 import ./sweeps { Scorer, Surface, has_block }
 
@@ -49,13 +49,22 @@ type Pose {
   scorers: Scorers? = none,
 }
 
+// Scoring this many columns of 8 offsets takes about as long as getting ready to skip any.
+const few_columns = 40
+
 // Ranks the placements in the range, apart from any that can't change the verdict.
 pub fn rank(saved: FloorMap, today: FloorMap, range: SearchRange, margin: Margin) -> Ranking {
   var ranking = Ranking.new(margin)
   saved_area = saved.known_area() else return ranking
   today_area = today.known_area() else return ranking
-  scene = Scene.new(saved, Frame.around(saved_area), today, Frame.around(today_area))
-  var poses = poses_of(scene, saved_area, today_area, range, margin)
+  (saved_frame, today_frame) = (Frame.around(saved_area), Frame.around(today_area))
+  ranges = ranges_of(saved_area, today_area, range)
+  if ranges.sum(((_, offsets)) => offsets.width() * offsets.height().ceil_div(8)) <= few_columns {
+    return rank_all(saved, saved_frame, today, today_frame, ranges, margin)
+  }
+
+  scene = Scene.new(saved, saved_frame, today, today_frame)
+  var poses = poses_of(scene, saved_frame, today_frame, ranges, margin)
 
   // The patches with nearly the most overlap probably hold the best placement. Once that's been
   // scored, most of the others can be ruled out by their overlap alone.
@@ -83,6 +92,38 @@ pub fn rank(saved: FloorMap, today: FloorMap, range: SearchRange, margin: Margin
   ranking
 }
 
+// Scores every placement.
+fn rank_all(
+  saved: FloorMap,
+  saved_frame: Frame,
+  today: FloorMap,
+  today_frame: Frame,
+  ranges: [(Turn, Area)],
+  margin: Margin,
+) -> Ranking {
+  var ranking = Ranking.new(margin)
+  layers = Layer.all.filter(layer => layer == :floor or no_go_bonus_of(saved, today) > 0)
+  below = layers.map(layer => Sheet.of(saved, :zero, saved_frame, layer))
+  for (turn, offsets) in ranges {
+    frame = today_frame.turned(turn)
+    above = layers.map(layer => Sheet.of(today, turn, frame, layer))
+    for x in offsets.left..=offsets.right {
+      for top in offsets.top..=offsets.bottom by 8 {
+        (right, down) = (x + frame.left - saved_frame.left, top + frame.top - saved_frame.top)
+        columns = List.filled_by(layers.size, i => below[i].column_scores(above[i], right, down))
+        for y in top..=min(top + 7, offsets.bottom) {
+          ranking.offer(Fit {
+            placement: Placement { turn, x, y },
+            score: columns.sum(scores => scores[y - top]),
+          })
+        }
+      }
+    }
+  }
+
+  ranking
+}
+
 // Adds the patches whose overlap is at most `cutoff`, and ranks all that's above `floor`.
 fn Pose.finish(take self, scene: Scene, fine: Gauge?, cutoff: Int, floor: Int) -> Ranking {
   @floor = floor
@@ -101,14 +142,19 @@ fn is_worth_refining(blocks: Int, floor: Int, most_overlap: Int) -> Bool {
   blocks >= 64 and floor > most_overlap - most_overlap / 4
 }
 
-// Waking other cores and filling their caches costs about as much as this many blocks of cells.
+// Waking other cores and filling their caches only pays if the blocks have a few million cells to
+// score between them. A handful of blocks are likely to be in one pose.
 fn is_worth_threads(blocks: Int, most_overlap: Int) -> Bool {
-  blocks >= 64 and most_overlap >= 4_000_000 / blocks
+  blocks >= 24 and most_overlap >= 4_000_000 / blocks
+}
+
+fn no_go_bonus_of(saved: FloorMap, today: FloorMap) -> Int {
+  count = today.count(:forbidden)
+  if count == 0 { 0 } else { min(count, saved.count(:forbidden)) }
 }
 
 fn Scene.new(saved: FloorMap, saved_frame: Frame, today: FloorMap, today_frame: Frame) -> Scene {
-  var no_go_bonus = today.count(:forbidden)
-  if no_go_bonus > 0 { no_go_bonus = min(no_go_bonus, saved.count(:forbidden)) }
+  no_go_bonus = no_go_bonus_of(saved, today)
   no_go = if no_go_bonus > 0 {
     Surface.of(Sheet.of(saved, :zero, saved_frame, :no_go))
   } else {
@@ -124,33 +170,33 @@ fn Scene.new(saved: FloorMap, saved_frame: Frame, today: FloorMap, today_frame: 
 
 fn poses_of(
   scene: Scene,
-  saved_area: Area,
-  today_area: Area,
-  range: SearchRange,
+  saved: Frame,
+  today: Frame,
+  ranges: [(Turn, Area)],
   margin: Margin,
 ) -> List<Pose> {
-  saved = Frame.around(saved_area)
-  var poses = List<Pose>()
-  var (across, down) = scene.profiles
-  for turn in Turn.all {
-    if range.turns.has(turn)
-        and overlapping(range.offsets, saved_area, today_area.turned(turn)) is some(offsets) {
-      frame = Frame.around(today_area).turned(turn)
-      (x, y) = (saved.left - frame.left, saved.top - frame.top)
-      poses.push(Pose {
-        turn,
-        frame,
-        origin: (x, y),
-        ranking: Ranking.new(margin),
-        across: Axis.new(across, saved.width, offsets.left - x, offsets.right - x),
-        down: Axis.new(down, saved.height, offsets.top - y, offsets.bottom - y),
-      })
+  ranges.map(((turn, offsets)) => {
+    var (across, down) = scene.profiles
+    for _ in 0..Int(turn) { (across, down) = (down.reversed(), across) }
+    frame = today.turned(turn)
+    (x, y) = (saved.left - frame.left, saved.top - frame.top)
+    Pose {
+      turn,
+      frame,
+      origin: (x, y),
+      across: Axis.new(across, saved.width, offsets.left - x, offsets.right - x),
+      down: Axis.new(down, saved.height, offsets.top - y, offsets.bottom - y),
+      ranking: Ranking.new(margin),
     }
+  })
+}
 
-    (across, down) = (down.reversed(), across)
-  }
-
-  poses
+// Each turn that's worth trying, and its offsets.
+fn ranges_of(saved: Area, today: Area, range: SearchRange) -> List<(Turn, Area)> {
+  Turn.all.filter_map(turn => {
+    if not range.turns.has(turn) { return none }
+    (turn, try overlapping(range.offsets, saved, today.turned(turn)))
+  })
 }
 
 // The offsets at which `moving` overlaps `fixed`. The others all score 0, so a range that's far

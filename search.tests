@@ -46,6 +46,12 @@ test "so it is for tiny maps, where ties are common" (first: u32, second: u32, t
   expect_model_verdict(saved, today, SearchRange { offsets: Area.around(0, 0, 7), turns })
 }
 
+test "so it is for a few placements, which are all scored" (first: u32, second: u32, x: i8, y: i8) {
+  (saved, today) = (noise(Area.new(-9, 4, 70, 30), first), noise(Area.new(3, -2, 20, 66), second))
+  offsets = Area.new(x / 4, y / 4, 1 + first % 3, 1 + second % 10)
+  expect_model_verdict(saved, today, SearchRange { offsets })
+}
+
 test "skipping blocks changes nothing over a wide range" (seed: u32, turn: Turn, margin: u8) {
   var rng = random.new(seed)
   saved = patchy(Area.new(-70, -90, 20 + rng.below(120), 130 + rng.below(50)), seed)
@@ -113,7 +119,13 @@ test "no placement in a block scores more than its ceiling" (
     (saved_area.left - today_area.turned(turn).left, saved_area.top - today_area.turned(turn).top)
   range = SearchRange { offsets: Area.around(left + x / 2, top + y / 2, 20), turns: [turn] }
   pieces = pieces_of(today, today_area, turn)
-  var poses = poses_of(scene, saved_area, today_area, range, 1)
+  var poses = poses_of(
+    scene,
+    Frame.around(saved_area),
+    Frame.around(today_area),
+    ranges_of(saved_area, today_area, range),
+    1,
+  )
   for edit pose in poses {
     pose.add_candidates(scene, Int.min_value(), Int.max_value(), Int.min_value())
     if is_refined { pose.refine(scene, scene.fine_gauge(), -100_000) }

@@ -75,6 +75,38 @@ fn time_merge(name: Str, side: Int, radius: Size, misread_per_1000: Int, todays_
   Console.print("{name}, side {side}, within {radius}: {verdict} in {Clock.monotonic() - began}")
 }
 
+// Maps that are nothing like a home, with each cell drawn from `kinds`.
+fn time_odd(
+  name: Str,
+  saved_side: Int,
+  today_side: Int,
+  radius: Size,
+  kinds: [Cell],
+  repeats: Int = 1,
+) {
+  var rng = random.new(1)
+  maps = [saved_side, today_side].map(side => {
+    var map = FloorMap.new(Area.new(0, 0, side, side))
+    for y in 0..side {
+      for x in 0..side { map.set(x, y, kinds[rng.below(kinds.size)]) }
+    }
+
+    map
+  })
+
+  range = SearchRange { offsets: Area.around(0, 0, radius) }
+  began = Clock.monotonic()
+  var merges = 0
+  for _ in 0..repeats {
+    _ = floormap.merge(maps[0], maps[1], range, margin: 1) catch floormap.Refusal(_) { continue }
+    merges += 1
+  }
+
+  Console.print(
+    "{name}, sides {saved_side} and {today_side}, within {radius}: {merges} of {repeats} merged in {Clock.monotonic() - began}"
+  )
+}
+
 fn time_moves(side: Int) {
   map = home(side, 1)
   began = Clock.monotonic()
@@ -101,4 +133,10 @@ fn main() {
   time_merge("another home", 1024, 64, 2, todays_home: 9)
   time_merge("same home", 1024, 1_000_000, 2)
   time_merge("same home", 4096, 64, 2)
+  time_odd("tiny", 8, 6, 4, [:clear, :clear, :blocked], repeats: 1000)
+  time_odd("noise", 256, 256, 1_000_000, Cell.all)
+  time_odd("noise", 1024, 1024, 0, Cell.all)
+  time_odd("noise", 1024, 1024, 8, Cell.all)
+  time_odd("bare floor", 1024, 200, 1_000_000, [:clear])
+  time_odd("all forbidden", 512, 200, 1_000_000, [:forbidden])
 }
