@@ -78,6 +78,18 @@ pub inline fn Word.floor_signs(self) -> Signs { Signs { plus: @clear(), minus: @
 
 pub inline fn Word.no_go_signs(self) -> Signs { Signs { plus: @forbidden(), minus: 0 } }
 
+// What a lane adds to `score`.
+spec fn Signs.lane_score(self, other: Signs, lane: Lane) -> Int {
+  Int(has_bit(other.picked_by(@plus), lane)) - Int(has_bit(other.picked_by(@minus), lane))
+}
+
+// The two layers' scores add up to the agreements less the conflicts.
+pub proof fn signs_score_as_cells_do(saved: Word, today: Word, lane: Lane) {
+  claim saved.floor_signs().lane_score(today.floor_signs(), lane)
+      + saved.no_go_signs().lane_score(today.no_go_signs(), lane)
+    == Int(has_bit(saved.agreements(today), lane)) - Int(has_bit(saved.conflicts(today), lane))
+}
+
 // The sum of the 64 products.
 pub inline fn Signs.score(self, other: Signs) -> Int {
   other.picked_by(@plus).count_ones() - other.picked_by(@minus).count_ones()

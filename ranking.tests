@@ -20,3 +20,18 @@ test "being the least bad isn't enough" {
   expect winner([4, Int.min_value()], each(5, Int.max_value())) fails Refusal.no_match
   expect winner([5], 5) == fit(0, 5)
 }
+
+test "rankings of separate placements join into the ranking of them all" (
+  scores: List<i8>,
+  cut: u8,
+  margin: u8,
+) {
+  var whole = Ranking.new(Int(margin) + 1), joined = copy whole, parts = [whole, whole]
+  for x, score in scores.first_items(1000) {
+    whole.offer(fit(i16(x), score))
+    parts[Int(x >= cut % 8)].offer(fit(i16(x), score))
+  }
+
+  for part in parts { joined.offer_all(part) }
+  expect joined.best == whole.best and joined.score_to_beat() == whole.score_to_beat()
+}

@@ -82,7 +82,7 @@ pub fn rank(saved: FloorMap, today: FloorMap, range: SearchRange, margin: Margin
   // Each pose keeps its own ranking, so the answer doesn't depend on which thread is first.
   if is_worth_threads(blocks, most) {
     // A thread works on a copy, since memory that's freed by another thread is slow to be reused.
-    for own in parallel.map(poses, pose => pose.finish(scene, fine, cutoff, floor)) {
+    for own in parallel.map(poses, pose => (copy pose).finish(scene, fine, cutoff, floor)) {
       ranking.offer_all(own)
     }
   } else {
@@ -176,7 +176,7 @@ fn poses_of(
   margin: Margin,
 ) -> List<Pose> {
   ranges.map(((turn, offsets)) => {
-    var (across, down) = scene.profiles
+    var (across, down) = copy scene.profiles
     for _ in 0..Int(turn) { (across, down) = (down.reversed(), across) }
     frame = today.turned(turn)
     (x, y) = (saved.left - frame.left, saved.top - frame.top)

@@ -179,10 +179,6 @@ simd fn peaks<side>(
   chart
 }
 
-inline fn mask_of(is_set: Bool) -> u8 {
-  if is_set { 0xff } else { 0 }
-}
-
 // Counts each byte's bits that are in `in_left`, and the next byte's that aren't.
 inline fn counts_across(bytes: [u8], at: Int, in_left: u8) -> [u8; 64] {
   require 0 <= at <= bytes.size - 65

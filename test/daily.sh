@@ -1,0 +1,19 @@
+#!/bin/sh
+# Runs 200 days of full-size merges, on one core and on all of them. The answers below are those of
+# the package's first search, which shared no ceilings and no scoring loop with today's.
+set -eu
+folder=$(mktemp -d)
+trap 'rm -rf "$folder"' EXIT
+stet build bench/daily.stet -o "$folder/daily"
+
+cat > "$folder/expected" <<'END'
+whole_home: 100 of 100 merged, 100 at the start, checksum f77d5e007815b448
+some_rooms: 67 of 80 merged, 67 at the start, checksum bdbeaea716b91f5a
+other_floor: 5 of 20 merged, 0 at the start, checksum d3df13cb3e7b5b67
+END
+
+STET_CORES=1 "$folder/daily" 20 > "$folder/one_core"
+"$folder/daily" 20 > "$folder/all_cores"
+for run in one_core all_cores; do
+  sed -n 's/, [^,]* each$//p' "$folder/$run" | diff "$folder/expected" -
+done
