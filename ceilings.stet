@@ -8,7 +8,6 @@
 // Summaries' peaks give the most that either could be let off. No cost is below 0, so any may be
 // left out or rounded down, and the ceiling is still a ceiling.
 
-import hint
 import masks
 import ./geometry { Turn }
 import ./ground { place }
@@ -289,7 +288,6 @@ simd fn Relief.lower_by(
 simd fn costs_at(table: [u8], starts: [u32], allowances: [u8]) -> [u16; 64] {
   require table.size >= 64, allowances.size == starts.size
 
-  hint.no_inline()
   var costs = [u16(0); 64]
   for group in 0..starts.size / 8 {
     var sums = [u8(0); 64]

@@ -2,9 +2,7 @@
 //
 // A cell's sign is 1 if it's seen, less 2 if it's blocked, so there are two shapes to describe.
 
-import hint
 import masks
-import cpu/simd512
 import ./ground { group_size, place }
 import ./sheets { Sheet, Vector, vector_at }
 
@@ -57,7 +55,6 @@ inline fn rows_of(sheet: Sheet, shape: Shape, strip: Int, y: Int) -> Vector {
 // The shape's cells that touch at most one other, in whole groups. Any choice of cells would give
 // the same scores, but each of these saves up to four corners.
 simd fn strays(sheet: Sheet, shape: Shape) -> List<u32>? {
-  simd512.enable()
   var places = List<u32>(), found = [u64(0); 64]
   for strip in 0..sheet.strips() {
     for top in 0..sheet.height by 64 {
@@ -133,8 +130,6 @@ inline fn excess(a: u64, b: u64, c: u64, d: u64) -> (u64, u64) {
 // Clears a tile's bits, and pushes their places. Taking one from each row in turn has far fewer
 // branches to guess than emptying a row at a time.
 simd fn move_places(edit tile: [u64; 64], left: Int, top: Int, edit places: List<u32>) {
-  simd512.enable()
-  hint.no_inline()
   first = place(left, top)
   var rows = masks.bitmask_x64(k => tile[k] != 0)
   while rows != 0 {

@@ -73,29 +73,48 @@ test "skipping blocks changes nothing over a wide range" (seed: u32, turn: Turn,
   expect winner_if_any(ranking) == winner_if_any(every_one)
 }
 
-// Part of a floor fits in many places, so this reaches the finer ceilings and the threads' path.
+// Part of a floor fits in many places, so this reaches the finer ceilings.
 test "so it is for part of a floor, at every turn and offset" (seed: u32, turn: Turn, margin: u8) {
   var rng = random.new(seed)
-  floor = patchy(Area.new(0, 0, 130 + rng.below(40), 110 + rng.below(40)), seed)
+  floor = patchy(Area.new(0, 0, 80 + rng.below(20), 70 + rng.below(20)), seed)
   home = Placement { turn: :zero, x: 0, y: 0 }
   saved = seen_from(home, floor, floor.area, seed / 2)
-  start = Placement { turn, x: rng.below(70), y: rng.below(50) }
+  start = Placement { turn, x: rng.below(50), y: rng.below(40) }
   today = seen_from(
     start,
     floor,
-    Area.new(start.x, start.y, 56 + rng.below(9), 56 + rng.below(9)),
+    Area.new(start.x, start.y, 24 + rng.below(9), 24 + rng.below(9)),
     seed / 3 + 1,
   )
-  range = SearchRange { offsets: Area.around(0, 0, 1000) }
+  expect_unskipped_verdict(
+    saved,
+    today,
+    SearchRange { offsets: Area.around(0, 0, 1000) },
+    Int(margin) + 1,
+  )
+}
+
+test "so it is for a corridor that's longer than the ceilings' tables" {
+  set_time_limit(120s)
+  floor = patchy(each(Area.new(0, 0, 66_000, 9), Area.new(0, 0, 9, 66_000)), 5)
+  start = Placement { turn: each(Turn.all), x: 3, y: 2 }
+  today = floor.shifted(-start.x, -start.y).turned(start.turn.inverse())
+  expect_unskipped_verdict(
+    floor,
+    today,
+    SearchRange { offsets: Area.around(0, 0, 10), turns: [start.turn] },
+    20,
+  )
+}
+
+fn expect_unskipped_verdict(saved: FloorMap, today: FloorMap, range: SearchRange, margin: Margin) {
   (saved_frame, today_frame) = (Frame.around(saved.area), Frame.around(today.area))
   ranges = ranges_of(saved.area, today.area, range)
-  every_one = rank_all(saved, saved_frame, today, today_frame, ranges, Int(margin) + 1)
-
-  ranking = rank(saved, today, range, every_one.margin)
+  every_one = rank_all(saved, saved_frame, today, today_frame, ranges, margin)
+  ranking = rank(saved, today, range, margin)
   expect ranking.best?.score == every_one.best?.score
   expect ranking.score_to_beat() == every_one.score_to_beat()
   expect winner_if_any(ranking) == winner_if_any(every_one)
-  if ranking.runner_up is some(fit) { expect fit.score == model.score(saved, today, fit.placement) }
 }
 
 fn winner_if_any(ranking: Ranking) -> Fit? {

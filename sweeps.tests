@@ -44,6 +44,35 @@ test "runs in any order get the plain scores" (first: u32, second: u32, layer: L
   }
 }
 
+test "a run isn't ruled out when all of its stray cells match" {
+  var map = FloorMap.new(Area.new(0, 0, 200, 200))
+  map.fill(map.area, :clear)
+  for i in 0..1200 {
+    map.set(2 + i % 40 * 5, 2 + i / 40 * 5, if i % 8 == 0 { :unknown } else { :blocked })
+  }
+
+  (saved, today) = (Surface.of(sheet_of(map)), sheet_of(map))
+  var scorer = Scorer.new(saved, today, 0, 0)
+  expect scorer is :sweeping(_)
+  best = map.count(:clear) + map.count(:blocked)
+  expect scorer.run(saved, 0, 0, 1, best) == 0
+  expect scorer.run(saved, 0, 0, 1, best - 1) == 1 and scorer.score(0, 0) == best
+}
+
+test "a run isn't ruled out when its holes all land on walls" {
+  var today = FloorMap.new(Area.new(0, 0, 64, 64)), saved = copy today
+  today.fill(today.area, :clear)
+  saved.fill(today.area, :clear)
+  for i in 0..64 {
+    today.set(2 + i % 8 * 5, 2 + i / 8 * 5, :unknown)
+    saved.set(2 + i % 8 * 5, 2 + i / 8 * 5, :blocked)
+  }
+
+  surface = Surface.of(sheet_of(saved))
+  var scorer = Scorer.new(surface, sheet_of(today), 0, 0)
+  expect scorer.run(surface, 0, 0, 1, 64 * 63 - 1) == 1 and scorer.score(0, 0) == 64 * 63
+}
+
 test "a home is swept, but noise and the very largest sheets are scored cell by cell" {
   home = sheet_of(speckled(Area.new(0, 0, 99, 99), 1))
   expect Scorer.new(Surface.of(home), home, 0, 0) is :sweeping(_)
