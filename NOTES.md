@@ -14,4 +14,4 @@
 6. A cell is marked as changed furniture exactly when it went from clear to blocked, or from blocked to clear.
 
 ## Other rules
-- Which of several placements with the same score is reported isn't specified, but the same call always gives the same answer.
+- Which of several placements with the same score is reported isn't specified, but the same call always gives the same answer, on any number of cores.

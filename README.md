@@ -62,25 +62,37 @@ The runner-up is usually the best placement moved by one cell, which only loses 
 - `changes`, a map that's blocked where furniture has appeared, clear where it has gone, and unknown elsewhere.
 
 ## Speed
-A map is kept as two planes of bits. Tiles of 64 by 64 cells are transposed, shifted and scored with vector instructions. The search puts a ceiling on the scores of each block of offsets, and skips the blocks that can't change its answer.
+A map is kept as tiles of 64 by 64 cells, each with two planes of bits, and tiles that are all unknown aren't stored. Tiles are transposed, shifted and scored with vector instructions. The search gives the same verdict as scoring every placement would, in two steps:
+- It puts a ceiling on the scores of each block of 8 by 8 offsets, and skips the blocks that can't change its answer (ceilings.stet).
+- It works out most of the remaining scores from their neighbors', which only takes a look under the corners of today's walls and furniture (sweeps.stet).
 
-These are times from bench/main.stet, on one core of a Xeon, with all four turns. At 5 cm a cell, 1024 cells are 51 m.
+When many blocks remain, each turn gets a core of its own. `STET_CORES=1` keeps it on one.
+
+bench/daily.stet times a robot's daily merges, from bytes to bytes. Its maps are 1024 × 1024 cells, which is 51 m at 5 cm a cell, and hold a home of 300 × 250 to 600 × 500. It tries every turn and offset. These are its times on a shared Xeon, where they vary by a third from run to run:
+
+| Today's map | AVX-512, 4 cores | AVX-512, 1 core | AVX2, 4 cores |
+|-|-:|-:|-:|
+| The whole home | 0.35 ms | 0.35 ms | 0.8 ms |
+| One to three rooms | 0.5 ms | 0.65 ms | 0.9 ms |
+| A different floor | 1.5 ms | 3.6 ms | 4 ms |
+
+That program peaks at about 10 MB on four cores, and 5 MB on one. These times are from bench/main.stet, on four cores, with all four turns and maps that are known nearly everywhere:
 
 | Job | AVX-512 | AVX2 |
 |-|-:|-:|
-| Turn a map of 1024 × 1024 | 0.2 ms | 0.3 ms |
-| Merge 256 × 256, at any offset | 2 ms | 9 ms |
-| Merge 1024 × 1024, within 64 cells | 5 ms | 14 ms |
-| The same, with 2% of cells misread and not 0.2% | 50 ms | 140 ms |
-| The same, for two different homes, which is refused | 0.6 s | 1.8 s |
-| Merge 1024 × 1024, at any offset | 0.4 s | 1.5 s |
-| Merge 4096 × 4096, within 64 cells | 0.1 s | 0.2 s |
+| Turn a map of 1024 × 1024 | 0.2 ms | 0.2 ms |
+| Merge 8 × 8, within 4 cells | 0.01 ms | 0.02 ms |
+| Merge 256 × 256, at any offset | 0.1 ms | 0.2 ms |
+| Merge 1024 × 1024, within 64 cells or at any offset | 2 ms | 3 ms |
+| Two different homes of that size, within 64 cells | 5 ms | 14 ms |
+| Two maps of random cells of that size, within 8 cells | 17 ms | 110 ms |
+| Merge 4096 × 4096, within 64 cells | 70 ms | 80 ms |
 
-If nothing fits well, little is skipped. Time then grows with the number of placements times the size of today's map, and the search keeps a few bytes for each placement, so keep the range modest on large maps.
+A search needs two or three bytes for each cell in the saved map's known area. If nothing fits well, little is skipped, and time grows with the number of placements times the number of corners in today's map. If that map is too ragged to have few corners, or either map's known area is over 16,384 cells long, time grows with the number of cells instead, so keep the range modest there.
 
 ## What's proved
 - When two rows of 64 cells are merged, forbidden cells stay forbidden, no known cell becomes unknown, and just the cells that went between clear and blocked are marked.
-- In two such rows, the cells that count for and against a placement are the ones described above.
+- For each cell in two such rows, the bits that the scorer counts give the score that's described above. Counting them is only tested.
 - Given the placements' scores, in any order, there's a winner exactly when one reaches the margin and beats all the others by it.
 - `merge` only merges at the placement that `locate` returned.
 - Four quarter turns restore a map's area.
@@ -89,6 +101,9 @@ If nothing fits well, little is skipped. Time then grows with the number of plac
 These are compared with cell-by-cell versions, on generated maps:
 - Turning, shifting and packing whole maps, and that four quarter turns restore every cell.
 - That a merge lines up the right rows, and so that the rules above hold for whole maps.
-- Adding up scores, and that the search skips no placement that matters.
+- Adding up scores, whether cell by cell or from their neighbors'.
+- That no score is above its ceiling, that the four turns' rankings are joined correctly, and so that the search skips no placement that matters.
+
+test/daily.sh also checks 200 days of full-size merges against the answers of an earlier, simpler search.
 
 Indexes and sums that aren't proved safe are checked at run time.

@@ -119,6 +119,7 @@ pub simd fn Sheet.column_scores(self, today: Sheet, x: Int, y: Int) -> [Int; 8] 
     (our_plus, our_minus) = (today.plus[ours..][..height + 7], today.minus[ours..][..height + 7])
     var sums = [[0; 8]; 8]
     for row in 0..height - 7 by 8 {
+      // So no sum is near wrapping.
       invariant every i in 0..8, k in 0..8 { -8 * row <= sums[i][k] <= 8 * row }
 
       plus = windows(vector_at(left_plus, row), vector_at(right_plus, row), shift)
@@ -157,6 +158,7 @@ pub simd fn Sheet.row_scores(self, today: Sheet, x: Int, y: Int) -> [Int; 8] {
     (our_plus, our_minus) = (today.plus[ours..][..height], today.minus[ours..][..height])
     var sums = [[0; 8]; 8]
     for row in 0..height - 7 by 8 {
+      // So no sum is near wrapping.
       invariant every i in 0..8, k in 0..8 { -8 * row <= sums[i][k] <= 8 * row }
 
       var next_plus = vector_at(right_plus, row), next_minus = vector_at(right_minus, row)
