@@ -88,7 +88,7 @@ That program peaks at about 10 MB on four cores, and 5 MB on one. These times ar
 | Two maps of random cells of that size, within 8 cells | 17 ms | 110 ms |
 | Merge 4096 × 4096, within 64 cells | 70 ms | 80 ms |
 
-A search needs two or three bytes for each cell in the saved map's known area. If nothing fits well, little is skipped, and time grows with the number of placements times the number of corners in today's map. If that map is too ragged to have few corners, or either map's known area is over 16,384 cells long, time grows with the number of cells instead, so keep the range modest there.
+A search needs up to about four bytes for each cell in the saved map's known area. If nothing fits well, little is skipped, and time grows with the number of placements times the number of corners in today's map. If that map is too ragged to have few corners, or either map's known area is over 16,384 cells long, time grows with the number of cells instead, so keep the range modest there.
 
 ## What's proved
 - When two rows of 64 cells are merged, forbidden cells stay forbidden, no known cell becomes unknown, and just the cells that went between clear and blocked are marked.
