@@ -185,3 +185,25 @@ test "no placement in a block scores more than its ceiling" (
     }
   }
 }
+
+// The cutoff only decides which patches are looked at first. It's tried at each patch's overlap.
+test "a pose finds its best placements wherever the cutoff falls" (seeds: (u32, u32), turn: Turn) {
+  saved = speckled(Area.new(0, 0, 40 + seeds.0 % 40, 30), seeds.0)
+  today = speckled(Area.new(0, 0, 20, 10 + seeds.1 % 20), seeds.1)
+  (saved_frame, today_frame) = (Frame.around(saved.area), Frame.around(today.area))
+  range = SearchRange { offsets: Area.around(0, 0, 100), turns: [turn] }
+  ranges = ranges_of(saved.area, today.area, range)
+  every_one = rank_all(saved, saved_frame, today, today_frame, ranges, 5)
+  scene = Scene.new(saved, saved_frame, today, today_frame)
+  start = poses_of(scene, saved_frame, today_frame, ranges, 5)[0]
+  for across in start.across.spans {
+    for down in start.down.spans {
+      cutoff = overlap(across.reach, down.reach, start.across.total)
+      var pose = copy start
+      pose.add_candidates(scene, cutoff, Int.max_value(), 0)
+      ranking = pose.finish(scene, none, cutoff, 0)
+      expect ranking.best?.score == every_one.best?.score
+      expect ranking.score_to_beat() == every_one.score_to_beat()
+    }
+  }
+}
