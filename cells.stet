@@ -50,8 +50,6 @@ pub inline fn window(left: u64, right: u64, start: Lane) -> u64 {
   (left >> start) | ((right <<% 1) <<% (63 - start))
 }
 
-pub spec fn has_bit(mask: u64, lane: Lane) -> Bool { ((mask >> lane) & 1) == 1 }
-
 // The lanes where both words know the cell, and say the same.
 pub inline fn Word.agreements(self, other: Word) -> u64 {
   claim every lane: Lane {
