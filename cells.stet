@@ -47,7 +47,22 @@ pub inline fn Word.forbidden(self) -> u64 { @low & @high }
 
 // The 64 bits from bit `start` of `left` onward.
 pub inline fn window(left: u64, right: u64, start: Lane) -> u64 {
+  claim every lane: Lane {
+    has_bit(result, lane)
+      == if start + lane < 64 {
+        has_bit(left, start + lane)
+      } else {
+        has_bit(right, start + lane - 64)
+      }
+  }
+
   (left >> start) | ((right <<% 1) <<% (63 - start))
+}
+
+pub inline fn lanes_between(first: Lane, last: Lane) -> u64 {
+  claim every lane: Lane { has_bit(result, lane) == (first <= lane <= last) }
+
+  (u64.max_value() <<% first) & (u64.max_value() >> (63 - last))
 }
 
 // The lanes where both words know the cell, and say the same.

@@ -1,0 +1,123 @@
+// How a map's cells are found in its tiles.
+
+part of grid
+
+// A tile is only stored if it has a known cell.
+spec fn is_needed(slot: Box<Tile>?) -> Bool {
+  slot is not some(tile) or not every y in 0..64 { tile.value.row(y).known() == 0 }
+}
+
+spec fn slot_cell(slot: Box<Tile>?, x: Lane, y: Lane) -> Cell {
+  if slot is some(tile) { tile.value.cell(x, y) } else { :unknown }
+}
+
+spec fn index_of(across: Int, right: Int, down: Int) -> Int {
+  opaque
+  down * across + right
+}
+
+spec fn slot_at(area: Area, tiles: [Box<Tile>?], right: Int, down: Int) -> Box<Tile>? {
+  index = index_of(tiles_across(area), right, down)
+  is_inside = 0 <= right < tiles_across(area) and 0 <= down < tiles_down(area)
+  if is_inside and 0 <= index < tiles.size { tiles[index] } else { none }
+}
+
+// This counts from the area's top left cell, and may be outside the area.
+spec fn stored_cell(area: Area, tiles: [Box<Tile>?], column: Int, row: Int) -> Cell {
+  slot = slot_at(area, tiles, column.floor_div(64), row.floor_div(64))
+  slot_cell(slot, column.floor_mod(64), row.floor_mod(64))
+}
+
+// The tiles' cells that are outside the area are unknown.
+spec fn is_blank_outside(area: Area, tiles: [Box<Tile>?]) -> Bool {
+  every column in 0..64 * tiles_across(area), row in 0..64 * tiles_down(area) {
+    if column >= area.width() or row >= area.height() {
+      stored_cell(area, tiles, column, row) == :unknown
+    }
+  }
+}
+
+spec fn FloorMap.has_tile_at(self, left: Int, top: Int) -> Bool {
+  @area.left <= left <= @area.right
+    and @area.top <= top <= @area.bottom
+    and (left - @area.left) % 64 == 0
+    and (top - @area.top) % 64 == 0
+}
+
+proof fn indexes_differ(across: Int, right: Int, down: Int, other_right: Int, other_down: Int) {
+  require 0 <= right < across, 0 <= other_right < across
+  claim (index_of(across, right, down) == index_of(across, other_right, other_down))
+    == (right == other_right and down == other_down)
+}
+
+proof fn index_is_inside(across: Int, rows: Int, right: Int, down: Int) {
+  require 0 <= right < across, 0 <= down < rows
+  claim 0 <= index_of(across, right, down) < across * rows
+}
+
+proof fn cell_is_stored(map: FloorMap, x: Int, y: Int) {
+  claim map.cell(x, y) == stored_cell(map.area, map.tiles, x - map.area.left, y - map.area.top)
+}
+
+// Changing one slot changes just the cells of the tile at (left, top).
+proof fn slot_is_replaced(before: FloorMap, tiles: [Box<Tile>?], index: Int, left: Int, top: Int) {
+  require before.has_tile_at(left, top), tiles.size == before.tiles.size, 0 <= index < tiles.size
+  require index
+    == (top - before.area.top) / 64 * tiles_across(before.area) + (left - before.area.left) / 64
+  require every i in 0..tiles.size { i == index or identical(tiles[i], before.tiles[i]) }
+
+  spec (area, first_column, first_row) =
+    (before.area, left - before.area.left, top - before.area.top)
+  claim every column in 0..64 * tiles_across(area), row in 0..64 * tiles_down(area) {
+    stored_cell(area, tiles, column, row)
+      == if 0 <= column - first_column < 64 and 0 <= row - first_row < 64 {
+        slot_cell(tiles[index], column - first_column, row - first_row)
+      } else {
+        stored_cell(area, before.tiles, column, row)
+      }
+  } by {
+    indexes_differ(tiles_across(area), column / 64, row / 64, first_column / 64, first_row / 64)
+  }
+
+  claim every x in 0..64, y in 0..64 {
+    slot_cell(before.tiles[index], x, y)
+      == stored_cell(area, before.tiles, first_column + x, first_row + y)
+  }
+
+  prove index == index_of(tiles_across(area), first_column / 64, first_row / 64)
+}
+
+// The tile has the map's cells from (left, top) on.
+spec fn FloorMap.has_copy(self, tile: Tile, left: Int, top: Int) -> Bool {
+  every x in 0..64, y in 0..64 { @cell(left + x, top + y) == tile.cell(x, y) }
+}
+
+spec fn is_cut_from(tile: Tile, a: Tile, b: Tile, c: Tile, d: Tile, left: Lane, top: Lane) -> Bool {
+  every x in 0..64, y in 0..64 {
+    tile.cell(x, y) == match (left + x < 64, top + y < 64) {
+      (true, true) => a.cell(left + x, top + y)
+      (false, true) => b.cell(left + x - 64, top + y)
+      (true, false) => c.cell(left + x, top + y - 64)
+      (false, false) => d.cell(left + x - 64, top + y - 64)
+    }
+  }
+}
+
+proof fn cut_is_a_copy(
+  map: FloorMap,
+  a: Tile,
+  b: Tile,
+  c: Tile,
+  d: Tile,
+  cut: Tile,
+  left: Int,
+  top: Int,
+  x: Lane,
+  y: Lane,
+) {
+  require map.has_copy(a, left, top), is_cut_from(cut, a, b, c, d, x, y)
+  require x == 0 or map.has_copy(b, left + 64, top)
+  require y == 0 or map.has_copy(c, left, top + 64)
+  require x == 0 or y == 0 or map.has_copy(d, left + 64, top + 64)
+  claim map.has_copy(cut, left + x, top + y)
+}
