@@ -181,25 +181,86 @@ simd fn FloorMap.count_known(self, cell: Cell) -> Int {
 
 // The smallest area that holds every known cell, or none if there aren't any.
 pub simd fn FloorMap.known_area(self) -> Area? {
+  claim every x: Int, y: Int {
+    if @cell(x, y) != :unknown { result is some(area) and area.has(x, y) }
+  }
+
+  claim if result is some(area) { @is_known_on_each_side(area) }
+
   var found: Area? = none
   across = tiles_across(@area)
   for down in 0..tiles_down(@area) {
-    for right, slot in @tiles[down * across..][..across] {
-      tile = slot else continue
-      rows = masks.bitmask_x64(y => tile.value.row(y).known() != 0)
-      var columns: u64 = 0
-      for y in 0..64 { columns |= tile.value.row(y).known() }
-      (x, y) = (@area.left + right * 64, @area.top + down * 64)
-      area = Area {
-        left: x + columns.trailing_zeros(),
-        top: y + rows.trailing_zeros(),
-        right: x + 63 - columns.leading_zeros(),
-        bottom: y + 63 - rows.leading_zeros(),
-      }
+    invariant @is_known_so_far(found, @area.left, @area.top + down * 64)
 
+    for right in 0..across {
+      invariant @is_known_so_far(found, @area.left + right * 64, @area.top + down * 64)
+
+      tile = @tile_at(right, down) else continue
+      (x, y) = (@area.left + right * 64, @area.top + down * 64)
+      prove @has_copy(tile, x, y)
+      (left, last_column) = known_columns(tile)
+      (top, last_row) = known_rows(tile)
+      area = Area { left: x + left, top: y + top, right: x + last_column, bottom: y + last_row }
+      proof known_part_is_added(self, tile, x, y, area, found)
       found = area.union(found else area)
     }
   }
 
   found
+}
+
+// Each of the area's four sides is in line with a known cell.
+pub spec fn FloorMap.is_known_on_each_side(self, area: Area) -> Bool {
+  @is_known_in_column(area.left)
+    and @is_known_in_column(area.right)
+    and @is_known_in_row(area.top)
+    and @is_known_in_row(area.bottom)
+}
+
+spec fn FloorMap.is_known_in_column(self, x: Int) -> Bool {
+  any y in @area.top..@area.bottom + 1 { @cell(x, y) != :unknown }
+}
+
+spec fn FloorMap.is_known_in_row(self, y: Int) -> Bool {
+  any x in @area.left..@area.right + 1 { @cell(x, y) != :unknown }
+}
+
+// The first and the last column that has a known cell.
+inline fn known_columns(tile: Tile) -> (Int, Int) {
+  proved require has_known_cell(tile)
+  claim is_span_of_columns(tile, result.0, result.1)
+
+  var columns: u64 = 0
+  for y in 0..64 {
+    invariant every x in 0..64 {
+      has_bit(columns, x) == any above in 0..y { tile.cell(x, above) != :unknown }
+    }
+
+    columns |= tile.row(y).known()
+  }
+
+  outermost_bits(columns)
+}
+
+inline fn known_rows(tile: Tile) -> (Int, Int) {
+  proved require has_known_cell(tile)
+  claim is_span_of_rows(tile, result.0, result.1)
+
+  prove every y in 0..64 {
+    (tile.row(y).known() != 0) == any x in 0..64 { tile.cell(x, y) != :unknown }
+  } by {
+    known_word_has_a_cell(tile.row(y))
+  }
+
+  outermost_bits(masks.bitmask_x64(y => tile.row(y).known() != 0))
+}
+
+inline fn outermost_bits(bits: u64) -> (Int, Int) {
+  claim every k in 0..64 {
+    if has_bit(bits, k) {
+      result.0 <= k <= result.1 and has_bit(bits, result.0) and has_bit(bits, result.1)
+    }
+  }
+
+  (bits.trailing_zeros(), 63 - bits.leading_zeros())
 }

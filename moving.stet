@@ -76,6 +76,7 @@ internal fn FloorMap.read_turned_tile(self, turn: Turn, x: Int, y: Int, edit til
 const blank = Tile {}
 
 inline fn FloorMap.tile_at(self, right: Int, down: Int) -> read Tile? {
+  claim if result is some(tile) { has_known_cell(tile) }
   claim every x in 0..64, y in 0..64 {
     @cell(@area.left + right * 64 + x, @area.top + down * 64 + y)
       == if result is some(tile) { tile.cell(x, y) } else { Cell.unknown }
@@ -85,6 +86,7 @@ inline fn FloorMap.tile_at(self, right: Int, down: Int) -> read Tile? {
 
   if not 0 <= right < tiles_across(@area) or not 0 <= down < tiles_down(@area) { return none }
   tile = try @tiles[down * tiles_across(@area) + right]
+  proof needed_tile_has_a_cell(tile.value)
   tile.value
 }
 

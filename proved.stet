@@ -1,6 +1,19 @@
 // Laws about several calls. This file is only here for its proofs, and users can't import it.
 
+import ./geometry { Coordinate }
+import ./grid { FloorMap }
 import ./ranking { Fit, Margin, Ranking, Refusal }
+
+pub proof fn four_quarter_turns_restore_a_map(map: FloorMap) {
+  claim map.turned(:quarter).turned(:quarter).turned(:quarter).turned(:quarter) == map
+
+  spec once = map.turned(:quarter)
+  spec twice = once.turned(:quarter)
+  spec thrice = twice.turned(:quarter)
+  prove every x: Coordinate, y: Coordinate { twice.cell(x, y) == map.cell(-x, -y) }
+  prove every x: Coordinate, y: Coordinate { thrice.cell(x, y) == map.cell(-y, x) }
+  grid.same_cells_are_equal(thrice.turned(:quarter), map)
+}
 
 spec fn beats_the_rest(fits: [Fit], at: Int, margin: Int) -> Bool {
   0 <= at < fits.size

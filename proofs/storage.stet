@@ -121,3 +121,116 @@ proof fn cut_is_a_copy(
   require x == 0 or y == 0 or map.has_copy(d, left + 64, top + 64)
   claim map.has_copy(cut, left + x, top + y)
 }
+
+spec fn has_known_cell(tile: Tile) -> Bool {
+  any x in 0..64, y in 0..64 { tile.cell(x, y) != :unknown }
+}
+
+proof fn known_word_has_a_cell(word: Word) {
+  claim (word.known() != 0) == any x in 0..64 { word.cell(x) != :unknown }
+
+  if word.known() != 0 { prove word.cell(word.known().trailing_zeros()) != :unknown }
+}
+
+proof fn needed_tile_has_a_cell(tile: Tile) {
+  require not every y in 0..64 { tile.row(y).known() == 0 }
+  claim has_known_cell(tile)
+
+  prove every y in 0..64 {
+    if tile.row(y).known() != 0 { has_known_cell(tile) }
+  } by {
+    known_word_has_a_cell(tile.row(y))
+  }
+}
+
+spec fn is_span_of_columns(tile: Tile, first: Int, last: Int) -> Bool {
+  0 <= first <= last < 64
+    and (any y in 0..64 { tile.cell(first, y) != :unknown })
+    and (any y in 0..64 { tile.cell(last, y) != :unknown })
+    and every x in 0..64, y in 0..64 { first <= x <= last or tile.cell(x, y) == :unknown }
+}
+
+spec fn is_span_of_rows(tile: Tile, first: Int, last: Int) -> Bool {
+  0 <= first <= last < 64
+    and (any x in 0..64 { tile.cell(x, first) != :unknown })
+    and (any x in 0..64 { tile.cell(x, last) != :unknown })
+    and every x in 0..64, y in 0..64 { first <= y <= last or tile.cell(x, y) == :unknown }
+}
+
+// `found` holds the known cells of the tiles before the one at (left, top), and is no larger than
+// the known area.
+spec fn FloorMap.is_known_so_far(self, found: Area?, left: Int, top: Int) -> Bool {
+  (found is not some(area) or @is_known_on_each_side(area)) and every x: Int, y: Int {
+    if is_in_earlier_tile(x, y, left, top) and @cell(x, y) != :unknown {
+      found is some(area) and area.has(x, y)
+    }
+  }
+}
+
+proof fn known_part_is_added(
+  map: FloorMap,
+  tile: Tile,
+  left: Int,
+  top: Int,
+  area: Area,
+  found: Area?,
+) {
+  require map.has_copy(tile, left, top), map.is_known_so_far(found, left, top)
+  require is_span_of_columns(tile, area.left - left, area.right - left)
+  require is_span_of_rows(tile, area.top - top, area.bottom - top)
+  claim map.is_known_so_far(area.union(found else area), left + 64, top)
+
+  prove map.is_known_on_each_side(area)
+}
+
+// Two maps of one area are equal if their cells are.
+pub proof fn same_cells_are_equal(a: FloorMap, b: FloorMap) {
+  require a.area == b.area, every x: Coordinate, y: Coordinate { a.cell(x, y) == b.cell(x, y) }
+  claim a == b
+
+  spec across = tiles_across(a.area)
+  prove every i in 0..a.tiles.size { a.tiles[i] == b.tiles[i] } by {
+    spec (right, down) = (i % across, i / across)
+    index_is_split(across, tiles_down(a.area), i)
+    prove every x in 0..64, y in 0..64 {
+      slot_cell(a.tiles[i], x, y) == slot_cell(b.tiles[i], x, y)
+    } by {
+      cell_is_stored(a, a.area.left + right * 64 + x, a.area.top + down * 64 + y)
+      cell_is_stored(b, a.area.left + right * 64 + x, a.area.top + down * 64 + y)
+    }
+
+    same_slots_are_equal(a.tiles[i], b.tiles[i])
+  }
+}
+
+proof fn index_is_split(across: Int, rows: Int, index: Int) {
+  require across > 0, 0 <= index < across * rows
+  claim 0 <= index % across < across, 0 <= index / across < rows
+  claim index_of(across, index % across, index / across) == index
+}
+
+proof fn same_slots_are_equal(a: Box<Tile>?, b: Box<Tile>?) {
+  require is_needed(a), is_needed(b)
+  require every x in 0..64, y in 0..64 { slot_cell(a, x, y) == slot_cell(b, x, y) }
+  claim a == b
+
+  if a is some(tile) { needed_tile_has_a_cell(tile.value) }
+  if b is some(tile) { needed_tile_has_a_cell(tile.value) }
+  if a is some(first) and b is some(second) {
+    prove every y in 0..64 { first.value.row(y) == second.value.row(y) } by {
+      same_words_are_equal(first.value.row(y), second.value.row(y))
+    }
+
+    prove first.value.low == second.value.low and first.value.high == second.value.high
+  }
+}
+
+proof fn same_words_are_equal(a: Word, b: Word) {
+  require every x in 0..64 { a.cell(x) == b.cell(x) }
+  claim a == b
+
+  spec differences = (a.low ^ b.low) | (a.high ^ b.high)
+  if differences != 0 {
+    prove a.cell(differences.trailing_zeros()) != b.cell(differences.trailing_zeros())
+  }
+}
