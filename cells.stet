@@ -18,7 +18,7 @@ pub fn Word.cell(self, lane: Lane) -> Cell {
   cell_of(((@low >> lane) & 1) == 1, ((@high >> lane) & 1) == 1)
 }
 
-table cell_of(low: Bool, high: Bool) -> Cell {
+pub table cell_of(low: Bool, high: Bool) -> Cell {
   false | false => :unknown
   true  | false => :clear
   false | true  => :blocked

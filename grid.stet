@@ -1,9 +1,9 @@
 // A floor map, and how its cells are stored.
 
-part moving, packing, pictures, proofs/storage
+part moving, packing, pictures, proofs/storage, proofs/bytes
 
 import masks
-import ./cells { Cell, Lane, Word, lanes_between, window }
+import ./cells { Cell, Lane, Word, cell_of, lanes_between, window }
 import ./geometry { Area, BadArea, Coordinate, Turn }
 import ./tiles { Plane, Tile }
 
