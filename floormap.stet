@@ -39,6 +39,31 @@ pub fn merge(saved: FloorMap, today: FloorMap, range: SearchRange, margin: Margi
     fails Refusal | BadArea {
   claim before overlay.overlay(_, _, fit) { locate(saved, today, range, margin) returned fit }
   claim if succeeds { overlay.overlay returned result }
+  claim if succeeds { result.is_merge_of(saved, today) }
+
+  // Nothing that was forbidden is opened up, and nothing that was known is forgotten.
+  claim if succeeds {
+    every x: Coordinate, y: Coordinate {
+      (to_x, to_y) = result.fit.placement.apply(x, y)
+      is_kept(saved.get(x, y), result.map.get(x, y))
+        and is_kept(today.get(x, y), result.map.get(to_x, to_y))
+    }
+  }
+
+  // A cell is marked exactly where the merged map has clear for blocked, or blocked for clear.
+  claim if succeeds {
+    every x: Int, y: Int {
+      result.changes.get(x, y) == match (saved.get(x, y), result.map.get(x, y)) {
+        (:clear, :blocked) => Cell.blocked
+        (:blocked, :clear) => Cell.clear
+        else => Cell.unknown
+      }
+    }
+  }
 
   overlay.overlay(saved, today, locate(saved, today, range, margin))
+}
+
+spec fn is_kept(before: Cell, after: Cell) -> Bool {
+  (before != :forbidden or after == :forbidden) and (before == :unknown or after != :unknown)
 }

@@ -1,9 +1,10 @@
 // Lays today's map over the saved one, once its placement is settled.
 
-import ./cells { changed_word, merged_word }
-import ./geometry { BadArea }
-import ./grid { FloorMap }
+import ./cells { Cell, changed_word, merged_word }
+import ./geometry { Area, BadArea, Placement }
+import ./grid { FloorMap, is_in_earlier_tile }
 import ./ranking { Fit }
+import ./rules { changed_cell, merged_cell, placed_cell }
 import ./tiles { Tile }
 
 pub data Merged {
@@ -17,18 +18,31 @@ pub data Merged {
   changes: FloorMap,
 }
 
+// Every cell of the merged map and of its changes follows from the two cells that meet there.
+pub spec fn Merged.is_merge_of(self, saved: FloorMap, today: FloorMap) -> Bool {
+  @changes.area == @map.area and every x: Int, y: Int {
+    (before, now) = (saved.cell(x, y), placed_cell(today, @fit.placement, x, y))
+    @map.cell(x, y) == merged_cell(before, now) and @changes.cell(x, y) == changed_cell(before, now)
+  }
+}
+
 pub fn overlay(saved: FloorMap, today: FloorMap, fit: Fit) -> Merged fails BadArea {
-  claim if succeeds { result.fit == fit }
+  claim if succeeds { result.fit == fit and result.is_merge_of(saved, today) }
 
   placement = fit.placement
   known = today.known_area()
     else return Merged { fit, map: saved, changes: FloorMap.new(saved.area) }
   seen = known.turned(placement.turn).shifted(placement.x, placement.y)
+  prove is_seen_within(today, placement, seen)
   area = saved.area.union(seen)
-  var map = FloorMap.new(area), changes = FloorMap.new(area)
+  var merged = Merged { fit, map: FloorMap.new(area), changes: FloorMap.new(area) }
   var saved_tile = Tile {}, today_tile = Tile {}, merged_tile = Tile {}, changed_tile = Tile {}
-  for y in area.top..=area.bottom by 64 {
-    for x in area.left..=area.right by 64 {
+  for y in area.top..area.bottom + 1 by 64 {
+    invariant merged.fit == fit and merged.is_done_up_to(saved, today, area, area.left, y)
+
+    for x in area.left..area.right + 1 by 64 {
+      invariant merged.fit == fit and merged.is_done_up_to(saved, today, area, x, y)
+
       has_saved = saved.read_tile(x, y, edit saved_tile)
       has_today = seen.left - 63 <= x <= seen.right
         and seen.top - 63 <= y <= seen.bottom
@@ -38,24 +52,61 @@ pub fn overlay(saved: FloorMap, today: FloorMap, fit: Fit) -> Merged fails BadAr
           y - placement.y,
           edit today_tile,
         )
+      prove every column in 0..64, row in 0..64 {
+        placed_cell(today, placement, x + column, y + row)
+          == if has_today { today_tile.cell(column, row) } else { Cell.unknown }
+      }
+
       if has_saved and has_today {
         merge_tiles(saved_tile, today_tile, edit merged_tile, edit changed_tile)
-        map.put_tile(x, y, merged_tile)
-        changes.put_tile(x, y, changed_tile)
+        merged.map.put_tile(x, y, merged_tile)
+        merged.changes.put_tile(x, y, changed_tile)
       } else if has_saved {
-        map.put_tile(x, y, saved_tile)
+        merged.map.put_tile(x, y, saved_tile)
       } else if has_today {
-        map.put_tile(x, y, today_tile)
+        merged.map.put_tile(x, y, today_tile)
       }
     }
   }
 
-  Merged { fit, map, changes }
+  merged
+}
+
+spec fn is_seen_within(today: FloorMap, placement: Placement, area: Area) -> Bool {
+  every x: Int, y: Int {
+    placed_cell(today, placement, x, y) == :unknown or area.has(x, y)
+  }
+}
+
+// The tiles before the one at (left, top) are merged, and the rest are still blank.
+spec fn Merged.is_done_up_to(
+  self,
+  saved: FloorMap,
+  today: FloorMap,
+  area: Area,
+  left: Int,
+  top: Int,
+) -> Bool {
+  @map.area == area
+    and @changes.area == area
+    and every x in area.left..area.right + 1, y in area.top..area.bottom + 1 {
+      (before, now) = (saved.cell(x, y), placed_cell(today, @fit.placement, x, y))
+      if is_in_earlier_tile(x, y, left, top) {
+        @map.cell(x, y) == merged_cell(before, now)
+          and @changes.cell(x, y) == changed_cell(before, now)
+      } else {
+        @map.cell(x, y) == :unknown and @changes.cell(x, y) == :unknown
+      }
+    }
 }
 
 simd fn merge_tiles(saved: Tile, today: Tile, edit merged: Tile, edit changed: Tile) {
   claim every y in 0..64 { merged.row(y) == merged_word(saved.row(y), today.row(y)) }
   claim every y in 0..64 { changed.row(y) == changed_word(saved.row(y), today.row(y)) }
+  claim every x in 0..64, y in 0..64 {
+    merged.cell(x, y) == merged_cell(saved.cell(x, y), today.cell(x, y))
+      and changed.cell(x, y) == changed_cell(saved.cell(x, y), today.cell(x, y))
+  }
 
   for y in 0..64 {
     merged.put_row(y, merged_word(saved.row(y), today.row(y)))
