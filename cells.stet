@@ -87,6 +87,10 @@ pub inline fn Word.conflicts(self, other: Word) -> u64 {
 // 64 cells as numbers, each of which is 1, -1 or 0. Two cells score the product of their numbers.
 pub data Signs { plus: u64, minus: u64 }
 
+pub spec fn Signs.sign(self, lane: Lane) -> Int {
+  Int(has_bit(@plus, lane)) - Int(has_bit(@minus, lane))
+}
+
 pub inline fn Word.floor_signs(self) -> Signs { Signs { plus: @clear(), minus: @blocked() } }
 
 pub inline fn Word.no_go_signs(self) -> Signs { Signs { plus: @forbidden(), minus: 0 } }
@@ -110,7 +114,7 @@ pub inline fn Signs.score(self, other: Signs) -> Int {
 
 // This takes one instruction. Its count of bits is the sum of the numbers in `mask`, plus the count
 // of all the minuses, which cancels out in `score`.
-inline fn Signs.picked_by(self, mask: u64) -> u64 { (@plus & mask) | (@minus & ~mask) }
+pub inline fn Signs.picked_by(self, mask: u64) -> u64 { (@plus & mask) | (@minus & ~mask) }
 
 // Today's cells replace the saved ones, unless they're unknown or the saved ones are forbidden.
 pub inline fn merged_word(saved: Word, today: Word) -> Word {

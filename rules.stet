@@ -2,12 +2,34 @@
 // is ever run.
 
 import ./cells { Cell }
-import ./geometry { Placement }
+import ./geometry { Area, Placement }
 import ./grid { FloorMap }
+import ./proofs/sums { Rect, sum_over }
 
 // The cell of today's map that the placement puts on the saved map's (x, y).
 pub spec fn placed_cell(today: FloorMap, placement: Placement, x: Int, y: Int) -> Cell {
   today.turned_cell(placement.turn, x - placement.x, y - placement.y)
+}
+
+pub spec fn points(saved: Cell, today: Cell) -> Int {
+  match (saved, today) {
+    (:clear, :clear) | (:blocked, :blocked) | (:forbidden, :forbidden) => 1
+    (:clear, :blocked) | (:blocked, :clear) => -1
+    else => 0
+  }
+}
+
+pub spec fn score(saved: FloorMap, today: FloorMap, placement: Placement) -> Int {
+  opaque
+
+  sum_over(
+    cells_in(saved.area),
+    (x, y) => points(saved.cell(x, y), placed_cell(today, placement, x, y)),
+  )
+}
+
+pub spec fn cells_in(area: Area) -> Rect {
+  Rect { left: area.left, top: area.top, right: area.right + 1, bottom: area.bottom + 1 }
 }
 
 pub spec fn merged_cell(saved: Cell, today: Cell) -> Cell {

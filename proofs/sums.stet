@@ -1,0 +1,272 @@
+// Sums over rectangles of cells, and the ways to rearrange them.
+
+// Unlike an Area, this leaves out its right and bottom edges, and may be empty.
+pub spec data Rect { left: Int, top: Int, right: Int, bottom: Int }
+
+pub spec fn rect(left: Int, top: Int, width: Int, height: Int) -> Rect {
+  Rect { left, top, right: left + width, bottom: top + height }
+}
+
+pub spec fn Rect.has(self, x: Int, y: Int) -> Bool { @left <= x < @right and @top <= y < @bottom }
+
+pub spec fn line_sum(from: Int, to: Int, f: fn(Int) -> Int) -> Int {
+  opaque
+
+  range_list(from, to).sum(f)
+}
+
+pub spec fn sum_over(area: Rect, f: fn(Int, Int) -> Int) -> Int {
+  opaque
+
+  line_sum(area.top, area.bottom, y => line_sum(area.left, area.right, x => f(x, y)))
+}
+
+// Where the two lines don't overlap, `f` takes nothing from its sum and `g` adds nothing to its.
+proof fn line_is_at_most(
+  from: Int,
+  to: Int,
+  f: fn(Int) -> Int,
+  start: Int,
+  end: Int,
+  g: fn(Int) -> Int,
+  by: Int,
+) {
+  decreases max(to - from, 0) + max(end - start, 0)
+  require every x in from..to {
+    f(x) <= if start <= x + by < end { g(x + by) } else { 0 }
+  }
+
+  require every x in start..end { from <= x - by < to or g(x) >= 0 }
+  claim line_sum(from, to, f) <= line_sum(start, end, g)
+
+  line_ends(from, to, f)
+  line_ends(start, end, g)
+  if from < to and (start >= end or to + by > end) {
+    line_is_at_most(from, to - 1, f, start, end, g, by)
+  } else if start < end and (from >= to or to + by < end) {
+    line_is_at_most(from, to, f, start, end - 1, g, by)
+  } else if from < to {
+    line_is_at_most(from, to - 1, f, start, end - 1, g, by)
+  }
+}
+
+pub proof fn line_ends(from: Int, to: Int, f: fn(Int) -> Int) {
+  claim line_sum(from, to, f) == if from < to { line_sum(from, to - 1, f) + f(to - 1) } else { 0 }
+}
+
+// The first sum is at most the second, if it's so cell by cell once it's moved by (dx, dy).
+pub proof fn is_at_most(
+  a: Rect,
+  f: fn(Int, Int) -> Int,
+  b: Rect,
+  g: fn(Int, Int) -> Int,
+  dx: Int,
+  dy: Int,
+) {
+  require every x in a.left..a.right, y in a.top..a.bottom {
+    f(x, y) <= if b.has(x + dx, y + dy) { g(x + dx, y + dy) } else { 0 }
+  }
+
+  require every x in b.left..b.right, y in b.top..b.bottom { a.has(x - dx, y - dy) or g(x, y) >= 0 }
+  claim sum_over(a, f) <= sum_over(b, g)
+
+  prove every y in a.top..a.bottom {
+    line_sum(a.left, a.right, x => f(x, y))
+      <= if b.top <= y + dy < b.bottom { line_sum(b.left, b.right, x => g(x, y + dy)) } else { 0 }
+  } by {
+    if b.top <= y + dy < b.bottom {
+      line_is_at_most(a.left, a.right, x => f(x, y), b.left, b.right, x => g(x, y + dy), dx)
+    } else {
+      line_is_between(a.left, a.right, x => f(x, y))
+    }
+  }
+
+  prove every y in b.top..b.bottom {
+    a.top <= y - dy < a.bottom or line_sum(b.left, b.right, x => g(x, y)) >= 0
+  } by {
+    line_is_between(b.left, b.right, x => g(x, y))
+  }
+
+  line_is_at_most(
+    a.top,
+    a.bottom,
+    y => line_sum(a.left, a.right, x => f(x, y)),
+    b.top,
+    b.bottom,
+    y => line_sum(b.left, b.right, x => g(x, y)),
+    dy,
+  )
+}
+
+proof fn line_is_between(from: Int, to: Int, f: fn(Int) -> Int) {
+  claim if every x in from..to { f(x) <= 0 } { line_sum(from, to, f) <= 0 }
+  claim if every x in from..to { f(x) >= 0 } { line_sum(from, to, f) >= 0 }
+}
+
+pub proof fn are_equal(
+  a: Rect,
+  f: fn(Int, Int) -> Int,
+  b: Rect,
+  g: fn(Int, Int) -> Int,
+  dx: Int,
+  dy: Int,
+) {
+  require every x in a.left..a.right, y in a.top..a.bottom {
+    f(x, y) == if b.has(x + dx, y + dy) { g(x + dx, y + dy) } else { 0 }
+  }
+
+  require every x in b.left..b.right, y in b.top..b.bottom { a.has(x - dx, y - dy) or g(x, y) == 0 }
+  claim sum_over(a, f) == sum_over(b, g)
+
+  is_at_most(a, f, b, g, dx, dy)
+  is_at_most(b, g, a, f, -dx, -dy)
+}
+
+// If `h` is `f` plus `factor` times `g`, so is its sum.
+pub proof fn add_up(
+  area: Rect,
+  h: fn(Int, Int) -> Int,
+  f: fn(Int, Int) -> Int,
+  factor: Int,
+  g: fn(Int, Int) -> Int,
+) {
+  require every x in area.left..area.right, y in area.top..area.bottom {
+    h(x, y) == f(x, y) + factor * g(x, y)
+  }
+
+  claim sum_over(area, h) == sum_over(area, f) + factor * sum_over(area, g)
+
+  spec (left, right) = (area.left, area.right)
+  prove every y in area.top..area.bottom {
+    line_sum(left, right, x => h(x, y))
+      == line_sum(left, right, x => f(x, y)) + factor * line_sum(left, right, x => g(x, y))
+  } by {
+    lines_add_up(left, right, x => h(x, y), x => f(x, y), factor, x => g(x, y))
+  }
+
+  lines_add_up(
+    area.top,
+    area.bottom,
+    y => line_sum(left, right, x => h(x, y)),
+    y => line_sum(left, right, x => f(x, y)),
+    factor,
+    y => line_sum(left, right, x => g(x, y)),
+  )
+}
+
+proof fn lines_add_up(
+  from: Int,
+  to: Int,
+  h: fn(Int) -> Int,
+  f: fn(Int) -> Int,
+  factor: Int,
+  g: fn(Int) -> Int,
+) {
+  decreases to - from
+  require every x in from..to { h(x) == f(x) + factor * g(x) }
+  claim line_sum(from, to, h) == line_sum(from, to, f) + factor * line_sum(from, to, g)
+
+  line_ends(from, to, h)
+  line_ends(from, to, f)
+  line_ends(from, to, g)
+  if from < to { lines_add_up(from, to - 1, h, f, factor, g) }
+}
+
+pub proof fn line_is_split(from: Int, at: Int, to: Int, f: fn(Int) -> Int) {
+  decreases to - at
+  require from <= at <= to
+  claim line_sum(from, to, f) == line_sum(from, at, f) + line_sum(at, to, f)
+
+  line_ends(from, to, f)
+  line_ends(at, to, f)
+  if at < to { line_is_split(from, at, to - 1, f) }
+}
+
+pub proof fn split_at_row(area: Rect, y: Int, f: fn(Int, Int) -> Int) {
+  require area.top <= y <= area.bottom
+  claim sum_over(area, f)
+    == sum_over(Rect { ..area, bottom: y }, f) + sum_over(Rect { ..area, top: y }, f)
+
+  line_is_split(area.top, y, area.bottom, row => line_sum(area.left, area.right, x => f(x, row)))
+}
+
+pub proof fn split_at_column(area: Rect, at: Int, f: fn(Int, Int) -> Int) {
+  require area.left <= at <= area.right
+  claim sum_over(area, f)
+    == sum_over(Rect { ..area, right: at }, f) + sum_over(Rect { ..area, left: at }, f)
+
+  spec (left, right) = (area.left, area.right)
+  prove every y in area.top..area.bottom {
+    line_sum(left, right, x => f(x, y))
+      == line_sum(left, at, x => f(x, y)) + line_sum(at, right, x => f(x, y))
+  } by {
+    line_is_split(left, at, right, x => f(x, y))
+  }
+
+  lines_add_up(
+    area.top,
+    area.bottom,
+    y => line_sum(left, right, x => f(x, y)),
+    y => line_sum(left, at, x => f(x, y)),
+    1,
+    y => line_sum(at, right, x => f(x, y)),
+  )
+}
+
+pub proof fn is_bounded(area: Rect, f: fn(Int, Int) -> Int, low: Int, high: Int) {
+  require every x in area.left..area.right, y in area.top..area.bottom { low <= f(x, y) <= high }
+
+  spec (width, height) = (max(area.right - area.left, 0), max(area.bottom - area.top, 0))
+  claim low * width * height <= sum_over(area, f) <= high * width * height
+
+  prove every y in area.top..area.bottom {
+    low * width <= line_sum(area.left, area.right, x => f(x, y)) <= high * width
+  } by {
+    line_is_bounded(area.left, area.right, x => f(x, y), low, high)
+  }
+
+  line_is_bounded(
+    area.top,
+    area.bottom,
+    y => line_sum(area.left, area.right, x => f(x, y)),
+    low * width,
+    high * width,
+  )
+}
+
+proof fn line_is_bounded(from: Int, to: Int, f: fn(Int) -> Int, low: Int, high: Int) {
+  require every x in from..to { low <= f(x) <= high }
+  claim low * max(to - from, 0) <= line_sum(from, to, f) <= high * max(to - from, 0)
+
+  sum_bounds(range_list(from, to), f, low, high)
+}
+
+// A row of cells sums to the difference of two counts of bits.
+pub proof fn row_is_counted(left: Int, y: Int, f: fn(Int, Int) -> Int, plus: u64, minus: u64) {
+  require every k in 0..64 {
+    f(left + k, y) == Int(has_bit(plus, k)) - Int(has_bit(minus, k))
+  }
+
+  claim sum_over(rect(left, y, 64, 1), f) == plus.count_ones() - minus.count_ones()
+
+  bits_are_counted(plus)
+  bits_are_counted(minus)
+  lines_add_up(
+    0,
+    64,
+    k => f(left + k, y),
+    k => Int(has_bit(plus, k)),
+    -1,
+    k => Int(has_bit(minus, k)),
+  )
+  line_is_at_most(0, 64, k => f(left + k, y), left, left + 64, x => f(x, y), left)
+  line_is_at_most(left, left + 64, x => f(x, y), 0, 64, k => f(left + k, y), -left)
+  line_ends(y, y + 1, row => line_sum(left, left + 64, x => f(x, row)))
+  line_ends(y, y, row => line_sum(left, left + 64, x => f(x, row)))
+}
+
+proof fn bits_are_counted(bits: u64) {
+  claim bits.count_ones() == line_sum(0, 64, k => Int(has_bit(bits, k)))
+
+  prove bits.count_ones() == range_list(0, 64).sum(k => Int(has_bit(bits, k)))
+}
