@@ -5,6 +5,7 @@ part moving, packing, pictures, proofs/storage, proofs/bytes
 import masks
 import ./cells { Cell, Lane, Word, cell_of, lanes_between, window }
 import ./geometry { Area, BadArea, Coordinate, Turn }
+import ./proofs/tables { byte_at, index_is_inside, index_of, indexes_differ }
 import ./tiles { Plane, Tile }
 
 // The tiles go row by row from the area's top left cell.

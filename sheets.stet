@@ -201,9 +201,9 @@ inline fn Sheet.strips_over(self, today: Sheet, x: Shift) -> (Int, Int) {
 }
 
 // Some rows of one strip.
-type Run { plus: [u64], minus: [u64] }
+pub data Run { plus: [u64], minus: [u64] }
 
-inline fn Sheet.run(self, strip: Int, top: Int, count: Int) -> Run {
+pub inline fn Sheet.run(self, strip: Int, top: Int, count: Int) -> Run {
   require -1 <= strip <= @strips(), -margin <= top, 0 <= count <= @height + margin - top
   claim result.plus.size == count and result.minus.size == count
   claim every row in 0..count {

@@ -2,11 +2,6 @@
 
 part of grid
 
-spec fn byte_at(bytes: [u8], row_size: Int, at: Int, row: Int) -> u8 {
-  index = index_of(row_size, at, row)
-  if 0 <= index < bytes.size { bytes[index] } else { 0 }
-}
-
 // One of 16 bytes, of which `low` has the first eight.
 spec fn byte_of(bytes: Word, at: Int) -> u8 {
   u8.wrap((if at < 8 { bytes.low } else { bytes.high }) >> (8 * at.floor_mod(8)))

@@ -11,11 +11,6 @@ spec fn slot_cell(slot: Box<Tile>?, x: Lane, y: Lane) -> Cell {
   if slot is some(tile) { tile.value.cell(x, y) } else { :unknown }
 }
 
-spec fn index_of(across: Int, right: Int, down: Int) -> Int {
-  opaque
-  down * across + right
-}
-
 spec fn slot_at(area: Area, tiles: [Box<Tile>?], right: Int, down: Int) -> Box<Tile>? {
   index = index_of(tiles_across(area), right, down)
   is_inside = 0 <= right < tiles_across(area) and 0 <= down < tiles_down(area)
@@ -42,17 +37,6 @@ spec fn FloorMap.has_tile_at(self, left: Int, top: Int) -> Bool {
     and @area.top <= top <= @area.bottom
     and (left - @area.left) % 64 == 0
     and (top - @area.top) % 64 == 0
-}
-
-proof fn indexes_differ(across: Int, right: Int, down: Int, other_right: Int, other_down: Int) {
-  require 0 <= right < across, 0 <= other_right < across
-  claim (index_of(across, right, down) == index_of(across, other_right, other_down))
-    == (right == other_right and down == other_down)
-}
-
-proof fn index_is_inside(across: Int, rows: Int, right: Int, down: Int) {
-  require 0 <= right < across, 0 <= down < rows
-  claim 0 <= index_of(across, right, down) < across * rows
 }
 
 proof fn cell_is_stored(map: FloorMap, x: Int, y: Int) {
