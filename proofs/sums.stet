@@ -270,3 +270,34 @@ proof fn bits_are_counted(bits: u64) {
 
   prove bits.count_ones() == range_list(0, 64).sum(k => Int(has_bit(bits, k)))
 }
+
+pub proof fn differ_at(
+  area: Rect,
+  f: fn(Int, Int) -> Int,
+  g: fn(Int, Int) -> Int,
+  at_x: Int,
+  at_y: Int,
+) {
+  require area.has(at_x, at_y)
+  require every x in area.left..area.right, y in area.top..area.bottom {
+    (x == at_x and y == at_y) or f(x, y) == g(x, y)
+  }
+
+  claim sum_over(area, f) - f(at_x, at_y) == sum_over(area, g) - g(at_x, at_y)
+
+  add_up(area, f, g, 1, (x, y) => f(x, y) - g(x, y))
+  are_equal(
+    area,
+    (x, y) => f(x, y) - g(x, y),
+    rect(at_x, at_y, 1, 1),
+    (x, y) => f(x, y) - g(x, y),
+    0,
+    0,
+  )
+  is_bounded(
+    rect(at_x, at_y, 1, 1),
+    (x, y) => f(x, y) - g(x, y),
+    f(at_x, at_y) - g(at_x, at_y),
+    f(at_x, at_y) - g(at_x, at_y),
+  )
+}
