@@ -2,13 +2,14 @@
 //
 // A cell's sign is 1 if it's seen, less 2 if it's blocked, so there are two shapes to describe.
 
-part proofs/corners
+part proofs/corners, proofs/outline_scores
 
 import masks
 import ./cells { Lane, window }
-import ./ground { Half, group_size, max_side, place }
-import ./proofs/places { count_at, weight_at }
-import ./sheets { Sheet, Vector, vector_at }
+import ./ground { Half, group_size, max_side, place, total_under }
+import ./proofs/places { count_at, every_place, weight_at }
+import ./proofs/sums { sum_over }
+import ./sheets { Sheet, Vector, times, vector_at }
 
 pub type Outline {
   pub readonly sheet: ProofOnly<Sheet>,

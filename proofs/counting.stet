@@ -325,3 +325,24 @@ proof fn chunk_is_counted(
     )
   }
 }
+
+// The total of some places from the middle of a list.
+pub proof fn totals_join(
+  sheet: Sheet,
+  places: [u32],
+  start: Int,
+  end: Int,
+  count: Int,
+  x: Int,
+  y: Int,
+) {
+  decreases count
+  require 0 <= start <= end <= places.size, 0 <= count <= end - start
+
+  spec part = total_under(sheet, places[start..end], count, false, x, y)
+  claim total_under(sheet, places, start + count, false, x, y)
+    == total_under(sheet, places, start, false, x, y) + part
+  claim -count <= part <= count
+
+  if count > 0 { totals_join(sheet, places, start, end, count - 1, x, y) }
+}

@@ -154,6 +154,25 @@ pub proof fn add_up(
   )
 }
 
+pub proof fn differ_by(
+  area: Rect,
+  after: fn(Int, Int) -> Int,
+  before: fn(Int, Int) -> Int,
+  f: fn(Int, Int) -> Int,
+  factor: Int,
+  g: fn(Int, Int) -> Int,
+) {
+  require every x in area.left..area.right, y in area.top..area.bottom {
+    after(x, y) - before(x, y) == f(x, y) + factor * g(x, y)
+  }
+
+  claim sum_over(area, after) - sum_over(area, before)
+    == sum_over(area, f) + factor * sum_over(area, g)
+
+  add_up(area, (x, y) => after(x, y) - before(x, y), after, -1, before)
+  add_up(area, (x, y) => after(x, y) - before(x, y), f, factor, g)
+}
+
 proof fn lines_add_up(
   from: Int,
   to: Int,
