@@ -320,3 +320,29 @@ pub proof fn differ_at(
     f(at_x, at_y) - g(at_x, at_y),
   )
 }
+
+// The same, for a row of `width` cells.
+pub proof fn short_row_is_counted(
+  left: Int,
+  y: Int,
+  width: Int,
+  f: fn(Int, Int) -> Int,
+  bits: u64,
+) {
+  require 0 <= width <= 64,
+    every k in 0..64 {
+      Int(has_bit(bits, k)) == if k < width { f(left + k, y) } else { 0 }
+    }
+
+  claim sum_over(rect(left, y, width, 1), f) == bits.count_ones()
+
+  row_is_counted(left, y, (x, _) => Int(has_bit(bits, x - left)), bits, 0)
+  are_equal(
+    rect(left, y, width, 1),
+    f,
+    rect(left, y, 64, 1),
+    (x, _) => Int(has_bit(bits, x - left)),
+    0,
+    0,
+  )
+}
