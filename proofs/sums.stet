@@ -346,3 +346,122 @@ pub proof fn short_row_is_counted(
     0,
   )
 }
+
+pub spec fn Rect.transposed(self) -> Rect {
+  Rect { left: @top, top: @left, right: @bottom, bottom: @right }
+}
+
+pub proof fn is_transposed(area: Rect, f: fn(Int, Int) -> Int, g: fn(Int, Int) -> Int) {
+  decreases area.bottom - area.top
+  require every x in area.left..area.right, y in area.top..area.bottom { f(x, y) == g(y, x) }
+  claim sum_over(area, f) == sum_over(area.transposed(), g)
+
+  if area.top >= area.bottom {
+    is_bounded(area, f, 0, 0)
+    is_bounded(area.transposed(), g, 0, 0)
+  } else {
+    spec last = area.bottom - 1
+    is_transposed(Rect { ..area, bottom: last }, f, g)
+    split_at_row(area, last, f)
+    split_at_column(area.transposed(), last, g)
+    row_is_a_column(area.left, area.right, last, f, g)
+  }
+}
+
+proof fn row_is_a_column(
+  from: Int,
+  to: Int,
+  at: Int,
+  f: fn(Int, Int) -> Int,
+  g: fn(Int, Int) -> Int,
+) {
+  require every x in from..to { f(x, at) == g(at, x) }
+
+  spec row = Rect { left: from, top: at, right: to, bottom: at + 1 }
+  claim sum_over(row, f) == sum_over(row.transposed(), g)
+
+  line_is_bounded(
+    at,
+    at + 1,
+    y => line_sum(from, to, x => f(x, y)),
+    line_sum(from, to, x => f(x, at)),
+    line_sum(from, to, x => f(x, at)),
+  )
+  prove every y in from..to { line_sum(at, at + 1, x => g(x, y)) == f(y, at) } by {
+    line_is_bounded(at, at + 1, x => g(x, y), f(y, at), f(y, at))
+  }
+
+  line_is_mirrored(from, to, x => f(x, at), from, y => line_sum(at, at + 1, x => g(x, y)), false)
+}
+
+// Where x goes when a line is moved to `start`, and maybe flipped end for end.
+pub spec fn mirrored(x: Int, from: Int, to: Int, start: Int, is_flipped: Bool) -> Int {
+  start + if is_flipped { to - 1 - x } else { x - from }
+}
+
+proof fn line_is_mirrored(
+  from: Int,
+  to: Int,
+  f: fn(Int) -> Int,
+  start: Int,
+  g: fn(Int) -> Int,
+  is_flipped: Bool,
+) {
+  decreases to - from
+  require every x in from..to { f(x) == g(mirrored(x, from, to, start, is_flipped)) }
+
+  spec end = start + to - from
+  claim line_sum(from, to, f) == line_sum(start, end, g)
+
+  line_ends(from, to, f)
+  line_ends(start, end, g)
+  if from < to and is_flipped {
+    line_is_split(start, start + 1, end, g)
+    line_is_bounded(start, start + 1, g, g(start), g(start))
+    line_is_mirrored(from, to - 1, f, start + 1, g, true)
+  } else if from < to {
+    line_is_mirrored(from, to - 1, f, start, g, false)
+  }
+}
+
+pub proof fn is_mirrored(
+  a: Rect,
+  f: fn(Int, Int) -> Int,
+  b: Rect,
+  g: fn(Int, Int) -> Int,
+  flips_x: Bool,
+  flips_y: Bool,
+) {
+  require b == rect(b.left, b.top, a.right - a.left, a.bottom - a.top)
+  require every x in a.left..a.right, y in a.top..a.bottom {
+    f(x, y) == g(
+      mirrored(x, a.left, a.right, b.left, flips_x),
+      mirrored(y, a.top, a.bottom, b.top, flips_y),
+    )
+  }
+
+  claim sum_over(a, f) == sum_over(b, g)
+
+  prove every y in a.top..a.bottom {
+    line_sum(a.left, a.right, x => f(x, y))
+      == line_sum(b.left, b.right, x => g(x, mirrored(y, a.top, a.bottom, b.top, flips_y)))
+  } by {
+    line_is_mirrored(
+      a.left,
+      a.right,
+      x => f(x, y),
+      b.left,
+      x => g(x, mirrored(y, a.top, a.bottom, b.top, flips_y)),
+      flips_x,
+    )
+  }
+
+  line_is_mirrored(
+    a.top,
+    a.bottom,
+    y => line_sum(a.left, a.right, x => f(x, y)),
+    b.top,
+    y => line_sum(b.left, b.right, x => g(x, y)),
+    flips_y,
+  )
+}
