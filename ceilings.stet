@@ -8,9 +8,12 @@
 // Summaries' peaks give the most that either could be let off. No cost is below 0, so any may be
 // left out or rounded down, and the ceiling is still a ceiling.
 
+part proofs/reliefs
+
 import masks
 import ./geometry { Turn }
-import ./ground { place }
+import ./ground { place, store }
+import ./proofs/tables { byte_at, index_of }
 import ./summaries { Grain, Summary }
 
 // The ceilings of 8 by 8 squares of offsets, column by column.
@@ -24,12 +27,17 @@ type Squares = Int where 0 <= it <= max_squares
 // Coarse costs are halved, so that a few of them add up within a byte.
 inline fn unit_shift(grain: Grain) -> Int { Int(grain == :coarse) }
 
+inline fn cells_in(grain: Grain) -> u8 {
+  if grain == :coarse { 64 } else { 16 }
+}
+
 // The blank squares before each row, and above the first.
 const border = 12
 
 // The saved map's side of the costs. In each table, every square starts a run of 8 bytes that has
 // it and the seven below it, and those are stored from left to right. So a patch is one vector.
 pub type Relief {
+  pub readonly saved: ProofOnly<Summary>,
   grain: Grain,
   width: Squares,
   height: Squares,
@@ -41,75 +49,146 @@ pub type Relief {
   // How far the most weight that one of today's squares could land on is from a blocked square's.
   openness: List<u8>,
 }
+  claim @grain == @saved.grain and @width == width_of(@saved) and @height == height_of(@saved)
+  claim is_table(@weights, @saved, :weights) and is_table(@openness, @saved, :openness)
+  claim is_table(@weights_of_four, @saved, :weights_of_four)
 
 // The bytes in a row of a table.
-inline fn pitch_of(width: Size) -> Size { (width + border) * 8 }
+inline fn pitch_of(width: Squares) -> Size { (width + border) * 8 }
 
 pub simd fn Relief.of(saved: Summary) -> Relief {
+  claim result.saved == saved
+
   (width, height) = (min(saved.blocked.width, max_squares), min(saved.blocked.height, max_squares))
-  (shift, full) = (unit_shift(saved.grain), u8(2 * saved.grain.side * saved.grain.side))
   pitch = pitch_of(width)
   var weights = List.filled(pitch * (height + border + 2), u8(0))
   var openness = List.filled(weights.size, u8(0))
-  var weight_row = List.filled((width + 1).round_up(64), u8(0)), open_row = copy weight_row
+  var row = List.filled((width + 1).round_up(64), u8(0))
   for y in reverse -8..height {
-    for x in 0..=width by 64 {
-      var weight = [u8(0); 64], open = [u8(0); 64]
-      if y >= 0 and x < width {
-        (not_clear, blocked) = (saved.not_clear.vector(x, y), saved.blocked.vector(x, y))
-        for k in 0..64 { weight[k] = (not_clear[k] + blocked[k]) >> shift }
-      }
+    invariant row.size == (width + 1).round_up(64)
+    invariant is_table(weights, saved, :weights) and is_table(openness, saved, :openness)
 
-      if y >= -1 {
-        peaks = saved.peaks.vector(x, y + 1)
-        for k in 0..64 { open[k] = (full - peaks[k]) >> shift }
-      }
-
-      weight_row[x..x + 64].copy_from(weight)
-      open_row[x..x + 64].copy_from(open)
-    }
-
-    weight_row[width..].fill(0)
-    open_row[width + 1..].fill(0)
+    spec (weights_before, openness_before) = (weights, openness)
     at = (y + border) * pitch + border * 8
-    stack(weight_row[..width.round_up(8)], edit weights[at..at + pitch], weights[at + pitch..])
-    stack(
-      open_row[..(width + 1).round_up(8)],
-      edit openness[at - 8..at + pitch - 8],
-      openness[at + pitch - 8..],
-    )
+    find_weights(saved, width, y, edit row)
+    stack(row, (width + 7) / 8, at, pitch, edit weights)
+    proof row_is_stacked(weights, weights_before, saved, :weights, row, (width + 7) / 8, 0, y)
+    find_openness(saved, width, y, edit row)
+    stack(row, width / 8 + 1, at - 8, pitch, edit openness)
+    proof row_is_stacked(openness, openness_before, saved, :openness, row, width / 8 + 1, -1, y)
   }
 
+  weights_of_four = sums_of_four(weights, pitch)
+  proof fours_are_a_table(weights_of_four, weights, saved)
   Relief {
+    saved: proof_only(saved),
     grain: saved.grain,
     width,
     height,
-    weights_of_four: sums_of_four(weights, pitch),
     weights,
+    weights_of_four,
     openness,
   }
 }
 
-// Puts each byte of `row` on top of the first seven of the run below it.
-inline fn stack(row: [u8], edit runs: [u8], below: [u8]) {
-  for x in 0..row.size - 7 by 8 {
-    (tops, rest) = (row[x..x + 8], below[x * 8..][..64])
+inline fn find_weights(saved: Summary, width: Squares, y: Int, edit row: [u8]) {
+  proved require width == width_of(saved), y < height_of(saved)
+  claim every x in 0..row.size { row[x] <= entry(saved, :weights, x, y) }
+
+  for x in 0..if y >= 0 { width } else { 0 } by 64 {
+    invariant every i in 0..min(x, width) { row[i] <= entry(saved, :weights, i, y) }
+
+    (not_clear, blocked) = (saved.not_clear.vector(x, y), saved.blocked.vector(x, y))
+    var weights = [u8(0); 64]
+    for k in 0..64 {
+      weights[k] = not_clear[k].saturating_add(blocked[k]) >> unit_shift(saved.grain)
+    }
+
+    store(weights, x, edit row)
+  }
+
+  row[if y >= 0 { width } else { 0 }..].fill(0)
+}
+
+// The row starts one square to the left of the sheet.
+inline fn find_openness(saved: Summary, width: Squares, y: Int, edit row: [u8]) {
+  proved require width == width_of(saved), y < height_of(saved)
+  claim every x in 0..row.size { row[x] <= entry(saved, :openness, x - 1, y) }
+
+  full = 2 * cells_in(saved.grain)
+  for x in 0..if y >= -1 { width + 1 } else { 0 } by 64 {
+    invariant every i in 0..min(x, width + 1) { row[i] <= entry(saved, :openness, i - 1, y) }
+
+    peaks = saved.peaks.vector(x, y + 1)
+    var open = [u8(0); 64]
+    for k in 0..64 {
+      open[k] = full.saturating_sub(peaks[k]) >> unit_shift(saved.grain)
+    }
+
+    store(open, x, edit row)
+  }
+
+  row[if y >= -1 { width + 1 } else { 0 }..].fill(0)
+}
+
+// Starts runs from `at` on. Each has a byte of `row`, on top of the first seven of the run below
+// it.
+inline fn stack(row: [u8], groups: Squares, at: Size, pitch: Size, edit table: [u8]) {
+  require groups * 8 <= row.size, groups * 64 <= pitch, at + pitch + groups * 64 <= table.size
+  claim is_stacked(table, old table, row, at, pitch, groups * 8)
+
+  for group in 0..groups {
+    invariant is_stacked(table, old table, row, at, pitch, group * 8)
+
+    spec before = table
+    (tops, rest) = (row[group * 8..][..8], table[at + pitch + group * 64..][..64])
     var stacked = [u64(0); 8]
     for k in 0..8 { stacked[k] = (rest.load_le64(k * 8) <<% 8) | u64(tops[k]) }
-    edit out = runs[x * 8..][..64]
-    for k in 0..8 { out.store_le64(k * 8, stacked[k]) }
+    prove every i in 0..64 {
+      byte_in(stacked[i / 8], i % 8) == if i % 8 == 0 { tops[i / 8] } else { rest[i - 1] }
+    } by {
+      run_is_stacked(rest, i / 8 * 8, tops[i / 8], i % 8)
+    }
+
+    store_words(stacked, at + group * 64, edit table)
   }
 }
 
+inline fn store_words(words: [u64; 8], at: Size, edit table: [u8]) {
+  require at + 64 <= table.size
+  claim has_words(table, old table, words, at, 8)
+
+  for k in 0..8 {
+    invariant has_words(table, old table, words, at, k)
+
+    store_word(words[k], at + k * 8, edit table)
+  }
+}
+
+inline fn store_word(word: u64, at: Size, edit table: [u8]) {
+  require at + 8 <= table.size
+  claim every i in 0..table.size {
+    table[i] == if at <= i < at + 8 { byte_in(word, i - at) } else { (old table)[i] }
+  }
+
+  table.store_le64(at, word)
+}
+
 inline fn sums_of_four(weights: [u8], pitch: Size) -> List<u8> {
+  claim are_fours(result, weights, pitch)
+
   var sums = List.filled(weights.size, u8(0))
   for at in 0..weights.size - pitch - 71 by 64 {
+    invariant are_fours(sums, weights, pitch)
+
     (upper, lower) = (weights[at..][..72], weights[at + pitch..][..72])
-    edit out = sums[at..][..64]
+    var fours = [u8(0); 64]
     for k in 0..64 {
-      out[k] =
+      fours[k] =
         upper[k].saturating_add(upper[k + 8]).saturating_add(lower[k].saturating_add(lower[k + 8]))
     }
+
+    store(fours, at, edit sums)
   }
 
   sums
