@@ -8,11 +8,14 @@
 // Summaries' peaks give the most that either could be let off. No cost is below 0, so any may be
 // left out or rounded down, and the ceiling is still a ceiling.
 
-part proofs/reliefs
+part proofs/reliefs, proofs/probes
 
 import masks
+import ./cells { lanes_between }
 import ./geometry { Turn }
-import ./ground { place, store }
+import ./ground { place, store, x_of, y_of }
+import ./proofs/places { count_at }
+import ./proofs/views { motion_of }
 import ./proofs/tables { byte_at, index_of }
 import ./summaries { Grain, Summary }
 
@@ -196,79 +199,237 @@ inline fn sums_of_four(weights: [u8], pitch: Size) -> List<u8> {
 
 // Places in one of a relief's tables, and how much of what's there each is let off. A turn mirrors
 // a place between 0 and `right`, or 0 and `bottom`.
-type Probes { right: Int, bottom: Int, places: List<u32> = [], allowances: List<u8> = [] }
+type Probes {
+  right: Mirror,
+  bottom: Mirror,
+  places: List<u32> = [],
+  allowances: List<u8> = [],
+
+  // The rest only fill the last group.
+  real_count: ProofOnly<Size> = proof_only(0),
+}
+
+type Mirror = Int where -1 <= it <= 600_000_000
 
 const group_size = 16
 
 // Adds a probe for each bit of `chosen`, whose lowest is for the place (x, y).
-inline fn Probes.add(edit self, chosen: u64, x: Int, y: Int, allowances: [u8; 64]) {
-  (first, start, count) = (place(x, y), @places.size, chosen.count_ones())
+inline fn Probes.add(edit self, chosen: u64, x: Squares, y: Squares, allowances: [u8; 64]) {
+  proved require @allowances.size == @places.size
+  claim @right == old @right and @bottom == old @bottom
+  claim @extends(old self, @places.size, chosen, x, y, allowances) and @real_count == @places.size
+  claim every i: Int, j: Int {
+    count_at(@places, i, j) == count_at(old @places, i, j) + Int(j == y and has_bit(chosen, i - x))
+  }
+
+  (start, count) = (@places.size, chosen.count_ones())
   @places.grow_by(count, 0)
   @allowances.grow_by(count, 0)
-  edit new_places = @places[start..][..count]
-  edit new_allowances = @allowances[start..][..count]
   var left = chosen
-  for i in 0..count {
+  for at in start..start + count {
+    invariant @right == old @right and @bottom == old @bottom and @places.size == start + count
+    invariant left.count_ones() == start + count - at
+      and every k in 0..64 { has_bit(chosen, k) or not has_bit(left, k) }
+    invariant @extends(old self, at, chosen, x, y, allowances)
+    invariant every i: Int, j: Int {
+      count_at(@places[..at], i, j)
+        == count_at(old @places, i, j)
+          + Int(j == y and has_bit(chosen, i - x) and not has_bit(left, i - x))
+    }
+
+    proof places.lowest_bit_is_cleared(left)
     k = left.trailing_zeros() & 63
-    (new_places[i], new_allowances[i]) = (first + u32(k), allowances[k])
+    spec before = @places[..at]
+    (@places[at], @allowances[at]) = (place(x + k, y), allowances[k])
+    prove @places[..at + 1] == before + [place(x + k, y)]
     left = masks.clear_first_set_bit(left)
   }
+
+  proof places.lowest_bit_is_cleared(left)
+  @real_count = proof_only(@places.size)
 }
 
 fn Probes.fill_last_group(edit self) {
+  proved require @allowances.size == @places.size, @real_count == @places.size
+  claim @real_count == old @real_count and @places.size % group_size == 0 and @real() == old @places
+  claim every today: Summary, kind: Kind {
+    if (old self).are_valid(today, kind) { @are_valid(today, kind) }
+  }
+
   size = @places.size.round_up(group_size)
   @places.grow_to(size, 0)
   @allowances.grow_to(size, u8.max_value())
 }
 
 // Today's side of the costs. It leaves out the squares that would seldom cost anything.
-pub type Stencil { weights: Probes, weights_of_four: Probes, openness: Probes }
+pub type Stencil { pub readonly today: ProofOnly<Summary>, sets: ProbeSets }
+  claim @sets.are_valid(@today) and every i: Size, j: Size { @sets.are_at_most(i, j, 1, 0) }
+
+type ProbeSets { weights: Probes, weights_of_four: Probes, openness: Probes }
 
 pub simd fn Stencil.of(today: Summary) -> Stencil {
-  (width, height, side) = (today.blocked.width, today.blocked.height, today.grain.side)
-  (cells, scale) = (u8(side * side), u8(2) >> unit_shift(today.grain))
+  claim result.today == today
 
-  // With `few` cells that aren't clear, a window is open floor. With `many`, it isn't worth a
-  // probe.
-  (few, many) = if today.grain == :coarse { (u8(4), u8(40)) } else { (u8(2), u8(6)) }
-  var weights = Probes { right: width, bottom: height }
-  var weights_of_four = Probes { right: width - 1, bottom: height - 1 }
-  var openness = Probes { right: width - 1, bottom: height - 1 }
+  (width, height) = (today.blocked.width, today.blocked.height)
+  var sets = ProbeSets {
+    weights: Probes { right: width, bottom: height },
+    weights_of_four: Probes { right: width - 1, bottom: height - 1 },
+    openness: Probes { right: width - 1, bottom: height - 1 },
+  }
+
   for y in 0..min(height, max_squares) by 2 {
-    for x in 0..min(width, max_squares) by 64 {
-      inside = u64.max_value() >> max(x + 64 - width, 0)
-      (upper, lower) = (today.peaks.vector(x, y), today.peaks.vector(x, y + 1))
+    invariant sets.are_valid(today) and sets.are_unpadded()
+    invariant every i: Size, j: Size { sets.are_at_most(i, j, Int(j < y), 0) }
 
-      // Four squares of open floor take one probe.
-      pairs = first_of_pairs(masks.bitmask_x64(k => max(upper[k], lower[k]) <= few) & inside)
-      var columns = [u8(0); 64], allowances = [u8(0); 64]
-      for k in 0..64 { columns[k] = (upper[k] + lower[k]) * scale }
-      for k in 0..64 {
-        allowances[k] = columns[k].saturating_add(columns[(k + 1) % 64])
+    for x in 0..min(width, max_squares) by 64 {
+      invariant x % 64 == 0 and sets.are_valid(today) and sets.are_unpadded()
+      invariant every i: Size, j: Size {
+        sets.are_at_most(i, j, Int(j < y or (j < y + 2 and i < x)), 0)
       }
 
-      weights_of_four.add(pairs, x, y, allowances)
-
+      pairs = sets.weights_of_four.add_fours(today, x, y)
       for row in y..min(y + 2, height) {
-        (not_clear, blocked) = (today.peaks.vector(x, row), today.blocked.vector(x, row))
-        for k in 0..64 { allowances[k] = not_clear[k] * scale }
-        singles = masks.bitmask_x64(k => not_clear[k] < many) & inside & ~(pairs | (pairs <<% 1))
-        weights.add(singles, x, row, allowances)
-        for k in 0..64 { allowances[k] = (cells - blocked[k]) * scale }
-        openness.add(masks.bitmask_x64(k => blocked[k] > 0) & inside, x, row, allowances)
+        invariant sets.are_valid(today) and sets.are_unpadded()
+        invariant every i: Size, j: Size {
+          is_done = j < y or (j < y + 2 and i < x) or (j < row and i < x + 64)
+          sets.are_at_most(
+            i,
+            j,
+            Int(is_done),
+            Int(not is_done and row <= j < y + 2 and has_bit(with_partners(pairs), i - x)),
+          )
+        }
+
+        sets.weights.add_weights(today, x, row, with_partners(pairs))
+        sets.openness.add_openness(today, x, row)
       }
     }
   }
 
-  weights.fill_last_group()
-  weights_of_four.fill_last_group()
-  openness.fill_last_group()
-  Stencil { weights, weights_of_four, openness }
+  sets.weights.fill_last_group()
+  sets.weights_of_four.fill_last_group()
+  sets.openness.fill_last_group()
+  Stencil { today: proof_only(today), sets }
+}
+
+// Each of these adds probes for 64 squares from (x, y) on. Four squares of open floor take one
+// probe, and this returns their left columns.
+inline fn Probes.add_fours(edit self, today: Summary, x: Squares, y: Squares) -> u64 {
+  require x < today.blocked.width, y < today.blocked.height
+  proved require @are_valid(today, :weights_of_four),
+    @real_count == @places.size,
+    x <= max_squares - 64,
+    y < max_squares
+  claim @are_valid(today, :weights_of_four) and @real_count == @places.size
+  claim not has_bit(result, 63)
+    and every k in 0..63 { not (has_bit(result, k) and has_bit(result, k + 1)) }
+  claim every i: Int, j: Int {
+    count_at(@real(), i, j)
+      == count_at((old self).real(), i, j) + Int(j == y and has_bit(result, i - x))
+  }
+
+  // With this few cells that aren't clear, a window is open floor.
+  few: u8 = if today.grain == :coarse { 4 } else { 2 }
+  (upper, lower) = (today.peaks.vector(x, y), today.peaks.vector(x, y + 1))
+  pairs = first_of_pairs(masks.bitmask_x64(k => max(upper[k], lower[k]) <= few) & inside(today, x))
+  var columns = [u8(0); 64], allowances = [u8(0); 64]
+  for k in 0..64 {
+    columns[k] = allowance(today.grain, upper[k].saturating_add(lower[k]))
+  }
+
+  for k in 0..64 {
+    allowances[k] = columns[k].saturating_add(columns[(k + 1) % 64])
+  }
+
+  prove every k in 0..64 {
+    if has_bit(pairs, k) { is_enough(today, :weights_of_four, x + k, y, allowances[k]) }
+  }
+
+  @add(pairs, x, y, allowances)
+  pairs
+}
+
+inline fn Probes.add_weights(edit self, today: Summary, x: Squares, y: Squares, taken: u64) {
+  require x < today.blocked.width, y < today.blocked.height
+  proved require @are_valid(today, :weights),
+    @real_count == @places.size,
+    x <= max_squares - 64,
+    y < max_squares
+  claim @are_valid(today, :weights) and @real_count == @places.size
+  claim every i: Int, j: Int {
+    count_at(@real(), i, j)
+      <= count_at((old self).real(), i, j)
+        + Int(j == y and 0 <= i - x < 64 and not has_bit(taken, i - x))
+  }
+
+  // With this many cells that aren't clear, a window isn't worth a probe.
+  many: u8 = if today.grain == :coarse { 40 } else { 6 }
+  not_clear = today.peaks.vector(x, y)
+  var allowances = [u8(0); 64]
+  for k in 0..64 { allowances[k] = allowance(today.grain, not_clear[k]) }
+  chosen = masks.bitmask_x64(k => not_clear[k] < many) & inside(today, x) & ~taken
+  prove every k in 0..64 {
+    if has_bit(chosen, k) { is_enough(today, :weights, x + k, y, allowances[k]) }
+  }
+
+  @add(chosen, x, y, allowances)
+}
+
+inline fn Probes.add_openness(edit self, today: Summary, x: Squares, y: Squares) {
+  require x < today.blocked.width, y < today.blocked.height
+  proved require @are_valid(today, :openness),
+    @real_count == @places.size,
+    x <= max_squares - 64,
+    y < max_squares
+  claim @are_valid(today, :openness) and @real_count == @places.size
+  claim every i: Int, j: Int {
+    count_at(@real(), i, j) <= count_at((old self).real(), i, j) + Int(j == y and 0 <= i - x < 64)
+  }
+
+  blocked = today.blocked.vector(x, y)
+  var allowances = [u8(0); 64]
+  for k in 0..64 {
+    allowances[k] = allowance(today.grain, cells_in(today.grain).saturating_sub(blocked[k]))
+  }
+
+  chosen = masks.bitmask_x64(k => blocked[k] > 0) & inside(today, x)
+  prove every k in 0..64 {
+    if has_bit(chosen, k) { is_enough(today, :openness, x + k, y, allowances[k]) }
+  }
+
+  @add(chosen, x, y, allowances)
+}
+
+// Two points for each cell, in a table's units. At 255, a probe is let off everything.
+inline fn allowance(grain: Grain, cells: u8) -> u8 {
+  cells.saturating_add(if grain == :coarse { 0 } else { cells })
+}
+
+// Which of the 64 squares from x on are on the sheet.
+inline fn inside(today: Summary, x: Squares) -> u64 {
+  require x < today.blocked.width
+  claim every k in 0..64 { has_bit(result, k) == (x + k < today.blocked.width) }
+
+  lanes_between(0, min(today.blocked.width - x - 1, 63))
+}
+
+inline fn with_partners(pairs: u64) -> u64 {
+  claim every k in 0..64 {
+    has_bit(result, k) == (has_bit(pairs, k) or has_bit(pairs, k - 1))
+  }
+
+  pairs | (pairs <<% 1)
 }
 
 // Splits each run of set bits into pairs, from its lowest bit on, and returns the pairs' lower
 // bits.
 inline fn first_of_pairs(bits: u64) -> u64 {
+  claim every k in 0..64 {
+    if has_bit(result, k) {
+      has_bit(bits, k) and has_bit(bits, k + 1) and not has_bit(result, k + 1)
+    }
+  }
+
   even: u64 = 0x5555_5555_5555_5555
   starts = bits & ~(bits <<% 1)
   in_even_runs = bits & ~(bits +% (starts & even))
@@ -281,15 +442,33 @@ pub fn Relief.lower(
   self,
   today: Stencil,
   turn: Turn,
-  x: Int,
-  y: Int,
+  x: Square,
+  y: Square,
   floor: Int,
   edit patch: Patch,
 ) -> Bool {
-  @lower_by(@weights_of_four, today.weights_of_four, turn, x, y, floor, edit patch)
-    and @lower_by(@openness, today.openness, turn, x, y, floor, edit patch)
-    and @lower_by(@weights, today.weights, turn, x, y, floor, edit patch)
+  claim every column in 0..8, row in 0..8 {
+    patch[column][row] >= (old patch)[column][row] - today.cost(@saved, turn, x + column, y + row)
+      and (result or patch[column][row] <= floor)
+  }
+
+  sets = today.sets
+  @lower_by(
+    @weights_of_four,
+    sets.weights_of_four,
+    proof_only(:weights_of_four),
+    turn,
+    x,
+    y,
+    floor,
+    edit patch,
+  )
+    and @lower_by(@openness, sets.openness, proof_only(:openness), turn, x, y, floor, edit patch)
+    and @lower_by(@weights, sets.weights, proof_only(:weights), turn, x, y, floor, edit patch)
 }
+
+// A column or a row of squares of offsets.
+pub type Square = Int where -2_000_000_000 <= it <= 2_000_000_000
 
 // Works out one of a probe's coordinates in a table, from its place.
 data Aim { shift: Int where 0 <= it <= 16, flip: Flip, start: Start, last: Last }
@@ -299,7 +478,13 @@ type Start = i32 where -3 * max_squares <= it <= 3 * max_squares
 type Last = i32 where 0 <= it <= max_squares + border
 
 // The coordinate comes from the place's y if `is_y`, and is mirrored if there's a `mirror`.
-inline fn Aim.new(is_y: Bool, mirror: Int?, offset: Int, length: Size) -> Aim {
+inline fn Aim.new(is_y: Bool, mirror: Mirror?, offset: Square, length: Squares) -> Aim {
+  claim every at: u32 {
+    own = if is_y { y_of(at) } else { x_of(at) }
+    coordinate = offset + if mirror is some(far) { far - own } else { own }
+    own >= max_squares or result.apply(at) == (coordinate + border).clamp(0, length + border)
+  }
+
   start = offset + border + if mirror is some(far) { far + 1 } else { 0 }
   Aim {
     shift: if is_y { 16 } else { 0 },
@@ -323,12 +508,21 @@ simd fn Relief.lower_by(
   self,
   table: [u8],
   probes: Probes,
+  kind: ProofOnly<Kind>,
   turn: Turn,
-  x: Int,
-  y: Int,
+  x: Square,
+  y: Square,
   floor: Int,
   edit patch: Patch,
 ) -> Bool {
+  proved require is_table(table, @saved, kind), probes.fit_their_lanes()
+  claim every column in 0..8, row in 0..8 {
+    patch[column][row]
+        >= (old patch)[column][row]
+          - probes.cost(@saved, kind, probes.places.size, turn, x + column, y + row)
+      and (result or patch[column][row] <= floor)
+  }
+
   is_swapped = turn is :quarter | :three_quarters
   (right, bottom) = if is_swapped {
     (probes.bottom, probes.right)
@@ -339,38 +533,129 @@ simd fn Relief.lower_by(
   across = Aim.new(is_swapped, if turn is :quarter | :half { right } else { none }, x, @width)
   down =
     Aim.new(not is_swapped, if turn is :half | :three_quarters { bottom } else { none }, y, @height)
-  (shift, pitch) = (unit_shift(@grain), i32(pitch_of(@width)))
-  var starts = [u32(0); chunk_size]
-  for first in 0..probes.places.size by chunk_size {
-    end = min(first + chunk_size, probes.places.size)
-    places = probes.places[first..end]
-    for group in 0..places.size / group_size {
-      for k in 0..group_size {
-        at = places[group * group_size + k]
-        starts[group * group_size + k] = u32(down.apply(at) * pitch + across.apply(at) * 8)
-      }
+  pitch = i32(pitch_of(@width))
+  prove every i in 0..probes.places.size {
+    start_of(probes.places[i], across, down, pitch) == probes.start(@saved, i, turn, x, y)
+  } by {
+    cases turn
+  }
+
+  var starts = [u32(0); chunk_size], done = 0
+  while done < probes.places.size {
+    invariant 0 <= done <= probes.places.size
+    invariant every column in 0..8, row in 0..8 {
+      patch[column][row]
+        >= (old patch)[column][row] - probes.cost(@saved, kind, done, turn, x + column, y + row)
     }
 
-    costs = costs_at(table, starts[..places.size], probes.allowances[first..end])
-    for column in 0..8 {
-      for k in 0..8 {
-        patch[column][k] = patch[column][k] - (Int(costs[column * 8 + k]) << shift)
-      }
+    end = min(done + chunk_size, probes.places.size)
+    find_starts(probes.places[done..end], across, down, pitch, edit starts)
+    costs = costs_at(table, starts[..end - done], probes.allowances[done..end])
+    take_off(costs, @grain, edit patch)
+    prove every column in 0..8, row in 0..8 {
+      patch[column][row]
+        >= (old patch)[column][row] - probes.cost(@saved, kind, end, turn, x + column, y + row)
+    } by {
+      excess_is_cost(
+        table,
+        starts[..end - done],
+        probes,
+        @saved,
+        kind,
+        done,
+        end - done,
+        turn,
+        x,
+        y,
+        column,
+        row,
+      )
     }
 
-    if highest(patch) <= floor { return false }
+    if highest(patch) <= floor {
+      prove every column in 0..8, row in 0..8 {
+        probes.cost(@saved, kind, end, turn, x + column, y + row)
+          <= probes.cost(@saved, kind, probes.places.size, turn, x + column, y + row)
+      } by {
+        cost_grows(probes, @saved, kind, end, probes.places.size, turn, x + column, y + row)
+      }
+
+      return false
+    }
+
+    done = end
   }
 
   true
 }
 
+type Pitch = i32 where 0 <= it <= (max_squares + border) * 8
+
+inline fn start_of(at: u32, across: Aim, down: Aim, pitch: Pitch) -> u32 {
+  u32(down.apply(at) * pitch + across.apply(at) * 8)
+}
+
+inline fn find_starts(
+  probes: [u32],
+  across: Aim,
+  down: Aim,
+  pitch: Pitch,
+  edit starts: [u32; chunk_size],
+) {
+  require probes.size <= chunk_size, probes.size % group_size == 0
+  claim every i in 0..probes.size { starts[i] == start_of(probes[i], across, down, pitch) }
+
+  for group in 0..probes.size / group_size {
+    invariant every i in 0..group * group_size {
+      starts[i] == start_of(probes[i], across, down, pitch)
+    }
+
+    for k in 0..group_size {
+      invariant every i in 0..group * group_size + k {
+        starts[i] == start_of(probes[i], across, down, pitch)
+      }
+
+      starts[group * group_size + k] = start_of(probes[group * group_size + k], across, down, pitch)
+    }
+  }
+}
+
+inline fn take_off(costs: [u16; 64], grain: Grain, edit patch: Patch) {
+  claim every column in 0..8, row in 0..8 {
+    patch[column][row] == (old patch)[column][row] - in_points(grain, costs[column * 8 + row])
+  }
+
+  for column in 0..8 {
+    invariant every other in 0..8, row in 0..8 {
+      patch[other][row]
+        == (old patch)[other][row]
+          - if other < column { in_points(grain, costs[other * 8 + row]) } else { 0 }
+    }
+
+    for k in 0..8 {
+      patch[column][k] = patch[column][k] - (Int(costs[column * 8 + k]) << unit_shift(grain))
+    }
+  }
+}
+
 simd fn costs_at(table: [u8], starts: [u32], allowances: [u8]) -> [u16; 64] {
   require table.size >= 64, allowances.size == starts.size
+  claim every k in 0..64 {
+    result[k] <= total_excess(table, starts, allowances, starts.size / 8 * 8, k)
+  }
 
   var costs = [u16(0); 64]
   for group in 0..starts.size / 8 {
+    invariant every k in 0..64 {
+      costs[k] <= total_excess(table, starts, allowances, group * 8, k)
+    }
+
     var sums = [u8(0); 64]
     for step in 0..8 {
+      invariant every k in 0..64 {
+        Int(costs[k]) + sums[k] <= total_excess(table, starts, allowances, group * 8 + step, k)
+      }
+
       excess = excess_at(table, starts[group * 8 + step], allowances[group * 8 + step])
       for k in 0..64 { sums[k] = sums[k].saturating_add(excess[k]) }
     }
@@ -381,17 +666,24 @@ simd fn costs_at(table: [u8], starts: [u32], allowances: [u8]) -> [u16; 64] {
   costs
 }
 
-inline fn excess_at(table: [u8], start: u32, allowance: u8) -> [u8; 64] {
+inline fn excess_at(table: [u8], start: u32, allowed: u8) -> [u8; 64] {
   require start <= table.size - 64
+  claim every k in 0..64 {
+    result[k] == max(byte_or_zero(table, start + k) - allowed, 0)
+  }
 
   var excess = [u8(0); 64]
-  for k in 0..64 { excess[k] = table[start + k].saturating_sub(allowance) }
+  for k in 0..64 { excess[k] = table[start + k].saturating_sub(allowed) }
   excess
 }
 
 pub inline fn highest(patch: Patch) -> Int {
+  claim every column in 0..8, row in 0..8 { patch[column][row] <= result }
+
   var most = patch[0]
   for column in 1..8 {
+    invariant every done in 0..column, k in 0..8 { patch[done][k] <= most[k] }
+
     for k in 0..8 { most[k] = max(most[k], patch[column][k]) }
   }
 

@@ -286,10 +286,10 @@ simd fn move_places(edit tile: [u64; 64], left: Corner, top: Corner, edit cells:
 
       invariant are_moved(cells[..i], tile, old cells, old tile, left, top)
 
-      proof lowest_bit_is_cleared(pending)
+      proof places.lowest_bit_is_cleared(pending)
       row = pending.trailing_zeros() & 63
       (bits, rest) = (tile[row], masks.clear_first_set_bit(tile[row]))
-      proof lowest_bit_is_cleared(bits)
+      proof places.lowest_bit_is_cleared(bits)
       spec (cells_before, tile_before) = (cells[..i], tile)
       cells[i] = place(left + bits.trailing_zeros(), top + row)
       tile[row] = rest

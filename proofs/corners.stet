@@ -107,13 +107,6 @@ spec fn are_moved(
   }
 }
 
-pub proof fn lowest_bit_is_cleared(bits: u64) {
-  spec (lowest, rest) = (bits.trailing_zeros(), masks.clear_first_set_bit(bits))
-  claim (bits == 0) == (bits.count_ones() == 0)
-  claim bits == 0 or (has_bit(bits, lowest) and rest.count_ones() == bits.count_ones() - 1)
-  claim every k in 0..64 { has_bit(rest, k) == (has_bit(bits, k) and k != lowest) }
-}
-
 proof fn place_is_moved(
   cells: [u32],
   tile: [u64; 64],

@@ -1,5 +1,6 @@
 // How often each cell is in a list of places. That turns a sum over the list into one over cells.
 
+import masks
 import ../ground { x_of, y_of }
 import ./sums { Rect, rect }
 
@@ -21,4 +22,12 @@ pub spec fn weight_at(places: [u32], count: Int, alternates: Bool, x: Int, y: In
   weight = Int(x_of(places[count - 1]) == x and y_of(places[count - 1]) == y)
   weight_at(places, count - 1, alternates, x, y)
     + if alternates and count % 2 == 0 { -weight } else { weight }
+}
+
+// Places are found by taking one bit at a time from a mask.
+pub proof fn lowest_bit_is_cleared(bits: u64) {
+  spec (lowest, rest) = (bits.trailing_zeros(), masks.clear_first_set_bit(bits))
+  claim (bits == 0) == (bits.count_ones() == 0)
+  claim bits == 0 or (has_bit(bits, lowest) and rest.count_ones() == bits.count_ones() - 1)
+  claim every k in 0..64 { has_bit(rest, k) == (has_bit(bits, k) and k != lowest) }
 }

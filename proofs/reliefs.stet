@@ -2,7 +2,7 @@
 
 part of ceilings
 
-spec type Kind = weights | weights_of_four | openness
+type Kind = weights | weights_of_four | openness
 
 spec fn width_of(saved: Summary) -> Int { min(saved.blocked.width, max_squares) }
 
