@@ -8,16 +8,18 @@
 // Summaries' peaks give the most that either could be let off. No cost is below 0, so any may be
 // left out or rounded down, and the ceiling is still a ceiling.
 
-part proofs/reliefs, proofs/probes
+part proofs/reliefs, proofs/probes, proofs/losses
 
 import masks
 import ./cells { lanes_between }
 import ./geometry { Turn }
 import ./ground { place, store, x_of, y_of }
 import ./proofs/places { count_at }
-import ./proofs/views { motion_of }
+import ./proofs/sums { Rect, sum_over }
+import ./proofs/views { View, motion_of }
+import ./sheets { times }
 import ./proofs/tables { byte_at, index_of }
-import ./summaries { Grain, Summary }
+import ./summaries { Grain, Summary, marked, marks_in, square, weight_in }
 
 // The ceilings of 8 by 8 squares of offsets, column by column.
 pub type Patch = [[Int; 8]; 8]

@@ -173,6 +173,59 @@ pub proof fn differ_by(
   add_up(area, (x, y) => after(x, y) - before(x, y), f, factor, g)
 }
 
+// If `h` is at least `a` times `f` plus `b` times `g`, so is its sum.
+pub proof fn is_at_least(
+  area: Rect,
+  h: fn(Int, Int) -> Int,
+  a: Int,
+  f: fn(Int, Int) -> Int,
+  b: Int,
+  g: fn(Int, Int) -> Int,
+) {
+  require every x in area.left..area.right, y in area.top..area.bottom {
+    h(x, y) >= a * f(x, y) + b * g(x, y)
+  }
+
+  claim sum_over(area, h) >= a * sum_over(area, f) + b * sum_over(area, g)
+
+  spec (left, right) = (area.left, area.right)
+  prove every y in area.top..area.bottom {
+    line_sum(left, right, x => h(x, y))
+      >= a * line_sum(left, right, x => f(x, y)) + b * line_sum(left, right, x => g(x, y))
+  } by {
+    line_is_at_least(left, right, x => h(x, y), a, x => f(x, y), b, x => g(x, y))
+  }
+
+  line_is_at_least(
+    area.top,
+    area.bottom,
+    y => line_sum(left, right, x => h(x, y)),
+    a,
+    y => line_sum(left, right, x => f(x, y)),
+    b,
+    y => line_sum(left, right, x => g(x, y)),
+  )
+}
+
+proof fn line_is_at_least(
+  from: Int,
+  to: Int,
+  h: fn(Int) -> Int,
+  a: Int,
+  f: fn(Int) -> Int,
+  b: Int,
+  g: fn(Int) -> Int,
+) {
+  decreases to - from
+  require every x in from..to { h(x) >= a * f(x) + b * g(x) }
+  claim line_sum(from, to, h) >= a * line_sum(from, to, f) + b * line_sum(from, to, g)
+
+  line_ends(from, to, h)
+  line_ends(from, to, f)
+  line_ends(from, to, g)
+  if from < to { line_is_at_least(from, to - 1, h, a, f, b, g) }
+}
+
 proof fn lines_add_up(
   from: Int,
   to: Int,
