@@ -9,6 +9,9 @@ import ./grid
 import ./overlay
 import ./ranking
 import ./search
+import ./proofs/sums
+
+pub type Rect = sums.Rect
 
 pub type Area = geometry.Area
 pub type BadArea = geometry.BadArea

@@ -1,10 +1,11 @@
 // A floor map, and how its cells are stored.
 
-part moving, packing, pictures, proofs/storage, proofs/bytes
+part moving, packing, pictures, proofs/storage, proofs/bytes, proofs/counts
 
 import masks
 import ./cells { Cell, Lane, Word, cell_of, lanes_between, window }
 import ./geometry { Area, BadArea, Coordinate, Turn }
+import ./proofs/sums { Rect, rect, sum_over }
 import ./proofs/tables { byte_at, index_is_inside, index_of, indexes_differ }
 import ./tiles { Plane, Tile }
 
@@ -159,7 +160,10 @@ inline fn paint_slot(edit slot: Box<Tile>?, mask: u64, first: Lane, last: Lane, 
 
 // How many cells in the map's area are of this kind.
 pub fn FloorMap.count(self, cell: Cell) -> Int {
+  claim result == @count_in(@cells(), cell)
+
   if cell == :unknown {
+    proof counts_add_up(self)
     return @area.width() * @area.height()
       - @count_known(:clear)
       - @count_known(:blocked)
@@ -169,15 +173,70 @@ pub fn FloorMap.count(self, cell: Cell) -> Int {
   @count_known(cell)
 }
 
+pub spec fn FloorMap.cells(self) -> Rect {
+  rect(@area.left, @area.top, @area.width(), @area.height())
+}
+
+pub spec fn FloorMap.count_in(self, part: Rect, cell: Cell) -> Int {
+  opaque
+
+  claim result >= 0 and (result == 0 or (part.left < part.right and part.top < part.bottom)) by {
+    sums.is_bounded(part, (x, y) => Int(@cell(x, y) == cell), 0, 1)
+  }
+
+  sum_over(part, (x, y) => Int(@cell(x, y) == cell))
+}
+
 simd fn FloorMap.count_known(self, cell: Cell) -> Int {
-  sought = Word { low: 0, high: 0 }.painted(u64.max_value(), cell)
+  proved require cell != :unknown
+  claim result == @count_in(@cells(), cell)
+
+  spec (left, top, width) = (@area.left, @area.top, 64 * tiles_across(@area))
   var total = 0
-  for slot in @tiles {
-    tile = slot else continue
-    for y in 0..64 { total += tile.value.row(y).agreements(sought).count_ones() }
+  for down in 0..tiles_down(@area) {
+    invariant total == @count_in(rect(left, top, width, 64 * down), cell)
+
+    spec above = total
+    for right in 0..tiles_across(@area) {
+      invariant total == above + @count_in(rect(left, top + 64 * down, 64 * right, 64), cell)
+
+      spec place = rect(left + 64 * right, top + 64 * down, 64, 64)
+      proof count_is_split_at_column(self, Rect { ..place, left }, place.left, cell)
+      if @tile_at(right, down) is some(tile) {
+        prove @has_copy(tile, place.left, place.top)
+        total += count_in_tile(tile, cell)
+        proof tile_is_counted(self, tile, place.left, place.top, cell, 64)
+      } else {
+        proof blank_is_counted(self, place, cell)
+      }
+    }
+
+    proof count_is_split_at_row(self, rect(left, top, width, 64 * down + 64), top + 64 * down, cell)
+  }
+
+  proof area_is_counted(self, rect(left, top, width, 64 * tiles_down(@area)), cell)
+  total
+}
+
+inline fn count_in_tile(tile: Tile, cell: Cell) -> Int {
+  claim result == tile_count(tile, cell, 64)
+
+  var total = 0
+  for y in 0..64 {
+    invariant total == tile_count(tile, cell, y)
+
+    total += lanes_with(tile.row(y), cell).count_ones()
   }
 
   total
+}
+
+inline fn lanes_with(word: Word, cell: Cell) -> u64 {
+  claim every x in 0..64 {
+    has_bit(result, x) == (cell != :unknown and word.cell(x) == cell)
+  }
+
+  word.agreements(Word { low: 0, high: 0 }.painted(u64.max_value(), cell))
 }
 
 // The smallest area that holds every known cell, or none if there aren't any.

@@ -2,9 +2,9 @@
 // is ever run.
 
 import ./cells { Cell }
-import ./geometry { Area, Placement }
+import ./geometry { Placement }
 import ./grid { FloorMap }
-import ./proofs/sums { Rect, sum_over }
+import ./proofs/sums { sum_over }
 
 // The cell of today's map that the placement puts on the saved map's (x, y).
 pub spec fn placed_cell(today: FloorMap, placement: Placement, x: Int, y: Int) -> Cell {
@@ -22,14 +22,7 @@ pub spec fn points(saved: Cell, today: Cell) -> Int {
 pub spec fn score(saved: FloorMap, today: FloorMap, placement: Placement) -> Int {
   opaque
 
-  sum_over(
-    cells_in(saved.area),
-    (x, y) => points(saved.cell(x, y), placed_cell(today, placement, x, y)),
-  )
-}
-
-pub spec fn cells_in(area: Area) -> Rect {
-  Rect { left: area.left, top: area.top, right: area.right + 1, bottom: area.bottom + 1 }
+  sum_over(saved.cells(), (x, y) => points(saved.cell(x, y), placed_cell(today, placement, x, y)))
 }
 
 pub spec fn merged_cell(saved: Cell, today: Cell) -> Cell {

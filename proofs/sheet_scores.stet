@@ -409,7 +409,7 @@ pub spec fn layer_score(
 ) -> Int {
   opaque
 
-  sum_over(rules.cells_in(saved.area), (x, y) => layer_points(saved, today, placement, layer, x, y))
+  sum_over(saved.cells(), (x, y) => layer_points(saved, today, placement, layer, x, y))
 }
 
 pub spec fn layer_points(
@@ -428,7 +428,7 @@ pub proof fn layers_add_up(saved: FloorMap, today: FloorMap, placement: Placemen
     == layer_score(saved, today, placement, :floor) + layer_score(saved, today, placement, :no_go)
 
   sums.add_up(
-    rules.cells_in(saved.area),
+    saved.cells(),
     (x, y) => rules.points(saved.cell(x, y), rules.placed_cell(today, placement, x, y)),
     (x, y) => layer_points(saved, today, placement, :floor, x, y),
     1,
@@ -468,7 +468,7 @@ pub proof fn score_as_maps_do(
   spec (x, y) = (left - saved_frame.left, top - saved_frame.top)
   claim below.score(above, x, y) == layer_score(saved, today, placement, layer)
 
-  spec (cells, area) = (above.cells(), rules.cells_in(saved.area))
+  spec (cells, area) = (above.cells(), saved.cells())
   prove every column in 0..above.width, row in 0..above.height {
     below.cell_score(above, x, y, column, row)
       == layer_points(saved, today, placement, layer, column + left, row + top)
