@@ -16,9 +16,9 @@ pub proof fn four_quarter_turns_restore_a_map(map: FloorMap) {
 }
 
 spec fn beats_the_rest(fits: [Fit], at: Int, margin: Int) -> Bool {
-  0 <= at < fits.size
-    and fits[at].score >= margin
-    and every other in 0..fits.size { other == at or fits[at].score - fits[other].score >= margin }
+  0 <= at < fits.size and fits[at].score >= margin and every other in 0..fits.size {
+    fits[other] == fits[at] or fits[at].score - fits[other].score >= margin
+  }
 }
 
 // Whatever order the fits come in, there's a winner exactly when one beats the rest by the margin.
@@ -45,9 +45,11 @@ pub fn winner_of(fits: [Fit], margin: Margin) -> Fit fails Refusal {
       0 <= second < done and second != first and fits[second] == runner_up
     }
 
-    invariant every at in 0..done { at == first or fits[at].score <= ranking.score_to_beat() }
+    invariant every at in 0..done {
+      (first >= 0 and fits[at] == fits[first]) or fits[at].score <= ranking.score_to_beat()
+    }
 
-    spec is_kept = fit.score > ranking.score_to_beat()
+    spec is_kept = fit.score > ranking.score_to_beat() and ranking.best != fit
     spec is_best = fit.score > (ranking.best?.score else 0)
     spec second = if is_best { first } else if is_kept { done } else { second }
     spec first = if is_best { done } else { first }

@@ -29,6 +29,7 @@ pub type Ranking {
 }
   claim if @best is some(best) { best.score > 0 }
   claim if @runner_up is some(second) { @best is some(best) and 0 < second.score <= best.score }
+  claim @runner_up is none or @runner_up != @best
 
 pub fn Ranking.new(margin: Margin) -> Ranking { Ranking { margin, best: none, runner_up: none } }
 
@@ -38,13 +39,35 @@ pub fn Ranking.score_to_beat(self) -> Int {
   max(best.score - @margin, @runner_up?.score else 0)
 }
 
-// Each placement should be offered at most once, or it would tie with itself.
+// A placement with this score is the best so far, or can't change the verdict.
+pub spec fn Ranking.accounts_for(self, placement: Placement, score: Int) -> Bool {
+  score <= @score_to_beat()
+    or (@best is some(best) and best.placement == placement and best.score == score)
+}
+
+// It still accounts for all that an earlier ranking did.
+pub spec fn Ranking.follows(self, earlier: Ranking) -> Bool {
+  @margin == earlier.margin
+    and @score_to_beat() >= earlier.score_to_beat()
+    and (earlier.best is not some(best) or @accounts_for(best.placement, best.score))
+}
+
+pub spec fn Ranking.has(self, fit: Fit) -> Bool { @best == fit or @runner_up == fit }
+
+// Offering a fit again changes nothing, so a placement can't tie with itself.
 pub fn Ranking.offer(edit self, fit: Fit) {
   // So a fit that was skipped would also have been ignored at any later time.
   claim @score_to_beat() >= (old self).score_to_beat()
-  claim if fit.score <= (old self).score_to_beat() { identical(self, old self) }
+  claim if fit.score <= (old self).score_to_beat() or (old self).has(fit) {
+    identical(self, old self)
+  }
 
-  if fit.score <= @score_to_beat() { return }
+  claim @follows(old self) and @accounts_for(fit.placement, fit.score)
+  claim every kept: Fit {
+    if @has(kept) { kept == fit or (old self).has(kept) }
+  }
+
+  if fit.score <= @score_to_beat() or @best == fit { return }
   if @best is some(best) and fit.score <= best.score {
     @runner_up = fit
   } else {
@@ -53,8 +76,13 @@ pub fn Ranking.offer(edit self, fit: Fit) {
   }
 }
 
-// Offers the fits of a ranking of other placements.
+// Offers the fits of another ranking with the same margin.
 pub fn Ranking.offer_all(edit self, other: Ranking) {
+  claim @follows(old self) and (other.margin != @margin or @follows(other))
+  claim every kept: Fit {
+    if @has(kept) { other.has(kept) or (old self).has(kept) }
+  }
+
   if other.best is some(fit) { @offer(fit) }
   if other.runner_up is some(fit) { @offer(fit) }
 }

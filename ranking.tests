@@ -14,6 +14,12 @@ test "a lead of exactly the margin is enough, and one less isn't" {
 
 test "a tie has no winner" { expect winner([9, 1, 9], 1) fails Refusal.too_close(_, _) }
 
+test "a fit that's offered twice doesn't tie with itself" {
+  var ranking = Ranking.new(3)
+  for score in each([9, 9, 7], [9, 7, 9], [7, 9, 9]) { ranking.offer(fit(i16(score), score)) }
+  expect ranking.best == fit(9, 9) and ranking.runner_up == fit(7, 7)
+}
+
 test "being the least bad isn't enough" {
   expect winner([], 1) fails Refusal.no_match
   expect winner([-50, 0, -60], 1) fails Refusal.no_match
