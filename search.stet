@@ -1,7 +1,7 @@
 // Finds where today's map fits on the saved one. Offsets are grouped into blocks of 8 by 8, and
 // those into patches of 8 by 8 blocks. A block is only scored if its ceiling could matter.
 
-part candidates, runs
+part candidates, runs, proofs/ranges
 
 import masks
 import parallel
@@ -9,8 +9,11 @@ import ./ceilings { Patch, Relief, Stencil, highest }
 import ./geometry { Area, Coordinate, Placement, Turn }
 import ./grid { FloorMap }
 import ./overlaps { Axis, Profile, overlap, overlaps_in, profiles_of }
+import ./proofs/sums { sum_over }
+import ./proofs/views { Motion }
+import ./rules
 import ./ranking { Fit, Margin, Ranking }
-import ./sheets { Frame, Layer, Sheet }
+import ./sheets { Frame, Sheet, Shift, layer_points, layer_score }
 import ./summaries { Summary }
 import ./sweeps { Scorer, Surface, has_block }
 
@@ -18,6 +21,33 @@ import ./sweeps { Scorer, Surface, has_block }
 pub data SearchRange {
   offsets: Area,
   turns: List<Turn> = [:zero, :quarter, :half, :three_quarters],
+}
+
+pub spec fn SearchRange.has(self, placement: Placement) -> Bool {
+  @turns.has(placement.turn) and @offsets.has(placement.x, placement.y)
+}
+
+// What a search is asked.
+pub spec data Search { saved: FloorMap, today: FloorMap, range: SearchRange }
+
+pub spec fn Search.score(self, placement: Placement) -> Int {
+  rules.score(@saved, @today, placement)
+}
+
+// The fit is in the range, and has its placement's score.
+pub spec fn Search.is_true(self, fit: Fit) -> Bool {
+  @range.has(fit.placement) and fit.score == @score(fit.placement)
+}
+
+pub spec fn Search.has_true_fits(self, ranking: Ranking) -> Bool {
+  (ranking.best is not some(best) or @is_true(best))
+    and (ranking.runner_up is not some(second) or @is_true(second))
+}
+
+pub spec fn Search.is_ranked_by(self, ranking: Ranking) -> Bool {
+  @has_true_fits(ranking) and every placement: Placement {
+    if @range.has(placement) { ranking.accounts_for(placement, @score(placement)) }
+  }
 }
 
 // What all four turns share.
@@ -30,7 +60,7 @@ type Scene {
   no_go: Surface?,
 
   // The most that forbidden cells can add to a score.
-  no_go_bonus: Int,
+  no_go_bonus: Size,
 }
 
 // Today's map after one of the turns. Here an offset is that of its sheet on the saved one, and
@@ -60,7 +90,7 @@ pub fn rank(saved: FloorMap, today: FloorMap, range: SearchRange, margin: Margin
   (saved_frame, today_frame) = (Frame.around(saved_area), Frame.around(today_area))
   ranges = ranges_of(saved_area, today_area, range)
   if ranges.sum(((_, offsets)) => offsets.width() * offsets.height().ceil_div(8)) <= few_columns {
-    return rank_all(saved, saved_frame, today, today_frame, ranges, margin)
+    return rank_all(saved, saved_frame, today, today_frame, proof_only(range), ranges, margin)
   }
 
   scene = Scene.new(saved, saved_frame, today, today_frame)
@@ -98,30 +128,80 @@ fn rank_all(
   saved_frame: Frame,
   today: FloorMap,
   today_frame: Frame,
+  range: ProofOnly<SearchRange>,
   ranges: [(Turn, Area)],
   margin: Margin,
 ) -> Ranking {
+  spec search = Search { saved, today, range }
+  proved require saved_frame.holds(saved, :zero),
+    today_frame.holds(today, :zero),
+    search.is_narrowed_to(ranges)
+  claim result.margin == margin and search.is_ranked_by(result)
+
   var ranking = Ranking.new(margin)
-  layers = Layer.all.filter(layer => layer == :floor or no_go_bonus_of(saved, today) > 0)
-  below = layers.map(layer => Sheet.of(saved, :zero, saved_frame, layer))
-  for (turn, offsets) in ranges {
+  has_no_go = no_go_bonus_of(saved, today) > 0
+  below = Layers.of(saved, :zero, saved_frame, has_no_go)
+  for done, (turn, offsets) in ranges {
+    invariant ranking.margin == margin and search.has_true_fits(ranking)
+    invariant every placement: Placement {
+      if is_among(placement, ranges, done) {
+        ranking.accounts_for(placement, search.score(placement))
+      }
+    }
+
+    spec before = ranking
     frame = today_frame.turned(turn)
-    above = layers.map(layer => Sheet.of(today, turn, frame, layer))
-    for x in offsets.left..=offsets.right {
-      for top in offsets.top..=offsets.bottom by 8 {
-        (right, down) = (x + frame.left - saved_frame.left, top + frame.top - saved_frame.top)
-        columns = List.filled_by(layers.size, i => below[i].column_scores(above[i], right, down))
-        for y in top..=min(top + 7, offsets.bottom) {
-          ranking.offer(Fit {
-            placement: Placement { turn, x, y },
-            score: columns.sum(scores => scores[y - top]),
-          })
+    proof turned_frame_holds(today_frame, today, turn)
+    above = Layers.of(today, turn, frame, has_no_go)
+    for x in offsets.left..offsets.right + 1 {
+      invariant ranking.follows(before)
+        and search.is_ranked_up_to(ranking, turn, offsets, x, offsets.top)
+
+      for top in offsets.top..offsets.bottom + 1 by 8 {
+        invariant ranking.follows(before) and search.is_ranked_up_to(ranking, turn, offsets, x, top)
+
+        scores = below.column_scores(
+          above,
+          x + frame.left - saved_frame.left,
+          top + frame.top - saved_frame.top,
+        )
+        for y in top..min(top + 8, offsets.bottom + 1) {
+          invariant ranking.follows(before) and search.is_ranked_up_to(ranking, turn, offsets, x, y)
+
+          placement = Placement { turn, x, y }
+          proof layers_score_as_maps_do(saved, saved_frame, below, today, frame, above, placement)
+          prove is_among(placement, ranges, ranges.size)
+            and scores[y - top] == search.score(placement)
+          ranking.offer(Fit { placement, score: scores[y - top] })
         }
       }
     }
   }
 
   ranking
+}
+
+// A map's sheets. Forbidden cells are left out unless both maps have some.
+type Layers { floor: Sheet, no_go: Sheet? }
+
+fn Layers.of(map: FloorMap, turn: Turn, frame: Frame, has_no_go: Bool) -> Layers {
+  proved require frame.holds(map, turn)
+  claim result.are_of(map, turn, frame) and (result.no_go is not none) == has_no_go
+
+  no_go = if has_no_go { Sheet.of(map, turn, frame, :no_go) } else { none }
+  Layers { floor: Sheet.of(map, turn, frame, :floor), no_go }
+}
+
+fn Layers.column_scores(self, today: Layers, x: Shift, y: Shift) -> [Int; 8] {
+  claim every i in 0..8 { result[i] == @score(today, x, y + i) }
+
+  var scores = @floor.column_scores(today.floor, x, y)
+  if @no_go is some(below) and today.no_go is some(above) {
+    more = below.column_scores(above, x, y)
+    for i in 0..8 { scores[i] += more[i] }
+  }
+
+  scores
 }
 
 // Adds the patches whose overlap is at most `cutoff`, and ranks all that's above `floor`.
@@ -148,7 +228,9 @@ fn is_worth_threads(blocks: Int, most_overlap: Int) -> Bool {
   blocks >= 24 and most_overlap >= 4_000_000 / blocks
 }
 
-fn no_go_bonus_of(saved: FloorMap, today: FloorMap) -> Int {
+fn no_go_bonus_of(saved: FloorMap, today: FloorMap) -> Size {
+  claim is_bonus(result, saved, today) by { counts_are_a_bonus(saved, today, result) }
+
   count = today.count(:forbidden)
   if count == 0 { 0 } else { min(count, saved.count(:forbidden)) }
 }
@@ -193,10 +275,27 @@ fn poses_of(
 
 // Each turn that's worth trying, and its offsets.
 fn ranges_of(saved: Area, today: Area, range: SearchRange) -> List<(Turn, Area)> {
-  Turn.all.filter_map(turn => {
-    if not range.turns.has(turn) { return none }
-    (turn, try overlapping(range.offsets, saved, today.turned(turn)))
-  })
+  claim every placement: Placement {
+    is_among(placement, result, result.size)
+      == (range.has(placement) and do_overlap(saved, today, placement))
+  }
+
+  var ranges = List<(Turn, Area)>()
+  for done, turn in Turn.all {
+    invariant every placement: Placement {
+      is_among(placement, ranges, ranges.size)
+        == (Int(placement.turn) < done
+          and range.has(placement)
+          and do_overlap(saved, today, placement))
+    }
+
+    if not range.turns.has(turn) { continue }
+    offsets = overlapping(range.offsets, saved, today.turned(turn)) else continue
+    proof range_is_added(ranges, turn, offsets)
+    ranges.push((turn, offsets))
+  }
+
+  ranges
 }
 
 // The offsets at which `moving` overlaps `fixed`. The others all score 0, so a range that's far

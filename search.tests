@@ -110,7 +110,7 @@ test "so it is for a corridor that's longer than the ceilings' tables" {
 fn expect_unskipped_verdict(saved: FloorMap, today: FloorMap, range: SearchRange, margin: Margin) {
   (saved_frame, today_frame) = (Frame.around(saved.area), Frame.around(today.area))
   ranges = ranges_of(saved.area, today.area, range)
-  every_one = rank_all(saved, saved_frame, today, today_frame, ranges, margin)
+  every_one = rank_all(saved, saved_frame, today, today_frame, proof_only(range), ranges, margin)
   ranking = rank(saved, today, range, margin)
   expect ranking.best?.score == every_one.best?.score
   expect ranking.score_to_beat() == every_one.score_to_beat()
@@ -193,7 +193,7 @@ test "a pose finds its best placements wherever the cutoff falls" (seeds: (u32, 
   (saved_frame, today_frame) = (Frame.around(saved.area), Frame.around(today.area))
   range = SearchRange { offsets: Area.around(0, 0, 100), turns: [turn] }
   ranges = ranges_of(saved.area, today.area, range)
-  every_one = rank_all(saved, saved_frame, today, today_frame, ranges, 5)
+  every_one = rank_all(saved, saved_frame, today, today_frame, proof_only(range), ranges, 5)
   scene = Scene.new(saved, saved_frame, today, today_frame)
   start = poses_of(scene, saved_frame, today_frame, ranges, 5)[0]
   for across in start.across.spans {
