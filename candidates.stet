@@ -6,22 +6,36 @@ part of search
 type Gauge { relief: Relief, stencil: Stencil }
 
 fn Gauge.new(saved: Sheet, today: Summary) -> Gauge {
+  proved require today.role == :today
+  claim result.is_for(saved, today.sheet, today.grain)
+
   Gauge { relief: Relief.of(Summary.of(saved, today.grain, :saved)), stencil: Stencil.of(today) }
 }
 
-fn Gauge.lower(self, turn: Turn, x: Int, y: Int, floor: Int, edit patch: Patch) -> Bool {
+fn Gauge.lower(self, turn: Turn, x: Square, y: Square, floor: Int, edit patch: Patch) -> Bool {
+  claim every column in 0..8, row in 0..8 {
+    patch[column][row] >= (old patch)[column][row] - @cost(turn, x + column, y + row)
+      and (result or patch[column][row] <= floor)
+  }
+
   @relief.lower(@stencil, turn, x, y, floor, edit patch)
 }
 
 fn Scene.fine_gauge(self) -> Gauge {
+  claim result.is_for(@floor.sheet, @today_sheet, :fine)
+
   Gauge.new(@floor.sheet, Summary.of(@today_sheet, :fine, :today))
 }
 
 // A patch whose top left block is (x, y). The ceiling of a block that's been scored is 0.
-data Candidate { x: Int, y: Int, ceilings: Patch }
+data Candidate { x: Start, y: Start, ceilings: Patch }
 
 // Bit `8 * column + row` is set for each block whose ceiling is above `floor`.
 simd fn Candidate.blocks_above(self, floor: Int) -> u64 {
+  claim every column in 0..8, row in 0..8 {
+    has_bit(result, 8 * column + row) == (@ceilings[column][row] > floor)
+  }
+
   masks.bitmask_x64(k => @ceilings[k / 8][k % 8] > floor)
 }
 
@@ -35,70 +49,168 @@ fn Pose.count_above(self, floor: Int) -> Int {
   @candidates.sum(candidate => candidate.blocks_above(floor).count_ones())
 }
 
-fn Pose.most_overlap(self) -> Int {
+fn Stance.most_overlap(self) -> Int {
   overlap(@across.best_reach(), @down.best_reach(), @across.total)
 }
 
 // Adds the patches whose overlap is more than `least` and at most `most`, and that have a ceiling
 // above `floor`.
 fn Pose.add_candidates(edit self, scene: Scene, least: Int, most: Int, floor: Int) {
-  for down in @down.spans {
-    if down.reach.count <= least { continue }
-    for across in @across.spans {
-      if not least < overlap(across.reach, down.reach, @across.total) <= most { continue }
-      var candidate = Candidate {
-        x: across.start,
-        y: down.start,
-        ceilings: overlaps_in(across, down, @across.total, scene.no_go_bonus),
-      }
+  proved require @stance.is_in(scene)
+  claim self == Pose { ..old self, candidates: @candidates }
+    and (old @candidates).is_prefix_of(@candidates)
+  claim @stance.are_added_up_to(scene, @candidates, least, most, floor, 0, @stance.down.spans.size)
 
-      if candidate.highest() <= floor { continue }
-      if scene.coarse.lower(@turn, candidate.x, candidate.y, floor, edit candidate.ceilings) {
-        @candidates.push(candidate)
+  for j, down in @stance.down.spans {
+    invariant (old @candidates).is_prefix_of(@candidates)
+    invariant @stance.are_added_up_to(scene, @candidates, least, most, floor, 0, j)
+
+    if down.reach.count <= least { continue }
+    for i, across in @stance.across.spans {
+      invariant (old @candidates).is_prefix_of(@candidates)
+      invariant @stance.are_added_up_to(scene, @candidates, least, most, floor, i, j)
+
+      if not least < overlap(across.reach, down.reach, @stance.across.total) <= most { continue }
+      candidate = @stance.candidate(scene, i, j, floor) else continue
+      proof candidate_is_added(scene, @stance, @candidates, candidate)
+      @candidates.push(candidate)
+    }
+  }
+}
+
+// The patch where span i across meets span j down, unless all its ceilings are at most `floor`.
+inline fn Stance.candidate(self, scene: Scene, i: Int, j: Int, floor: Int) -> Candidate? {
+  require 0 <= i < @across.spans.size, 0 <= j < @down.spans.size
+  proved require @is_in(scene)
+  claim every placement: Placement {
+    if @has(placement) and @patch_of(placement) == (i, j) and scene.score(placement) > floor {
+      result is some(candidate) and @holds(scene, candidate, placement)
+    }
+  } by {
+    if @has(placement) {
+      score_is_bounded(scene, self, scene.coarse, :coarse, placement)
+    }
+  }
+
+  (across, down) = (@across.spans[i], @down.spans[j])
+  var candidate = Candidate {
+    x: across.start,
+    y: down.start,
+    ceilings: overlaps_in(across, down, @across.total, scene.no_go_bonus),
+  }
+
+  if candidate.highest() <= floor { return none }
+  if not scene.coarse.lower(@turn, candidate.x, candidate.y, floor, edit candidate.ceilings) {
+    return none
+  }
+
+  candidate
+}
+
+fn Pose.refine(edit self, scene: Scene, fine: Gauge, floor: Int) {
+  proved require @stance.is_in(scene), fine.is_for(scene.floor.sheet, scene.today_sheet, :fine)
+  claim self == Pose { ..old self, candidates: @candidates }
+  claim @stance.are_still_held(scene, @candidates, old @candidates, floor)
+
+  for i in 0..@candidates.size {
+    invariant @stance.are_still_held(scene, @candidates, old @candidates, floor)
+
+    @stance.refine(scene, fine, floor, edit @candidates[i])
+  }
+}
+
+// Lowers each ceiling that's above `floor` to the highest of its four quarters' finer ones.
+fn Stance.refine(self, scene: Scene, fine: Gauge, floor: Int, edit candidate: Candidate) {
+  proved require @is_in(scene), fine.is_for(scene.floor.sheet, scene.today_sheet, :fine)
+  claim @still_holds(scene, candidate, old candidate, floor)
+
+  blocks = candidate.blocks_above(floor)
+  if blocks == 0 { return }
+  tops = overlaps_in(
+    @across.span_at(candidate.x),
+    @down.span_at(candidate.y),
+    @across.total,
+    scene.no_go_bonus,
+  )
+  for corner in 0..4 {
+    invariant candidate.x == old candidate.x and candidate.y == old candidate.y
+    invariant @still_holds(scene, candidate, old candidate, floor)
+
+    (left, top) = (corner % 2 * 4, corner / 2 * 4)
+    if (blocks & (u64(0x0f0f_0f0f) << (8 * left + top))) == 0 { continue }
+    spec before = candidate
+    var quarters = quarters_of(candidate.ceilings, tops, left, top, floor)
+    spec unlowered = quarters
+    _ = fine.lower(@turn, 2 * (candidate.x + left), 2 * (candidate.y + top), floor, edit quarters)
+    lower_to_quarters(edit candidate.ceilings, quarters, left, top)
+    prove every placement: Placement {
+      if @has(placement) and @holds(scene, before, placement) and scene.score(placement) > floor {
+        @holds(scene, candidate, placement)
+      }
+    } by {
+      score_is_bounded(scene, self, fine, :fine, placement)
+      spec (column, row) = (@column_of(placement) - before.x, @row_of(placement) - before.y)
+      prove tops[column][row] == @block_overlap(placement) + scene.no_go_bonus
+      if left <= column < left + 4 and top <= row < top + 4 {
+        spec i = square_of(:fine, @x_of(placement)) - 2 * (before.x + left)
+        spec j = square_of(:fine, @y_of(placement)) - 2 * (before.y + top)
+        prove 0 <= i < 8 and 0 <= j < 8 and left + i / 2 == column and top + j / 2 == row
+        prove unlowered[i][j] == tops[column][row]
+        prove quarters[i][j] >= scene.score(placement)
       }
     }
   }
 }
 
-// Lowers each ceiling that's above `floor` to the highest of its four quarters' finer ones.
-fn Pose.refine(edit self, scene: Scene, fine: Gauge, floor: Int) {
-  for edit candidate in @candidates {
-    blocks = candidate.blocks_above(floor)
-    if blocks == 0 { continue }
-    tops = overlaps_in(
-      @across.span_at(candidate.x),
-      @down.span_at(candidate.y),
-      @across.total,
-      scene.no_go_bonus,
-    )
-    for (left, top) in [(0, 0), (4, 0), (0, 4), (4, 4)] {
-      if (blocks & (u64(0x0f0f_0f0f) << (8 * left + top))) == 0 { continue }
+// The first of four columns or rows of blocks.
+type Corner = Int where it == 0 or it == 4
 
-      // Blocks that are ruled out already start at the floor, so that they hold nothing up.
-      var quarters: Patch = [[floor; 8]; 8]
-      for column in 0..4 {
-        for row in 0..4 {
-          start = if candidate.ceilings[left + column][top + row] > floor {
-            tops[left + column][top + row]
-          } else {
-            floor
-          }
+// Each of the 4 by 4 blocks from (left, top) on gives its overlap to its four quarters. Those that
+// are ruled out already start at the floor, so that they hold nothing up.
+inline fn quarters_of(
+  ceilings: Patch,
+  tops: Patch,
+  left: Corner,
+  top: Corner,
+  floor: Int,
+) -> Patch {
+  claim every i in 0..8, j in 0..8 {
+    ceilings[left + i / 2][top + j / 2] <= floor or result[i][j] == tops[left + i / 2][top + j / 2]
+  }
 
-          for k in 0..4 { quarters[2 * column + k / 2][2 * row + k % 2] = start }
-        }
+  var quarters: Patch = [[floor; 8]; 8]
+  for column in 0..8 {
+    invariant every i in 0..column, j in 0..8 {
+      ceilings[left + i / 2][top + j / 2] <= floor
+        or quarters[i][j] == tops[left + i / 2][top + j / 2]
+    }
+
+    (own, overlaps_here) = (ceilings[left + column / 2], tops[left + column / 2])
+    for row in 0..8 {
+      quarters[column][row] = if own[top + row / 2] > floor {
+        overlaps_here[top + row / 2]
+      } else {
+        floor
       }
+    }
+  }
 
-      _ = fine.lower(@turn, 2 * (candidate.x + left), 2 * (candidate.y + top), floor, edit quarters)
-      for column in 0..4 {
-        (first, second) = (quarters[2 * column], quarters[2 * column + 1])
-        for row in 0..4 {
-          edit ceiling = candidate.ceilings[left + column][top + row]
-          ceiling = min(
-            ceiling,
-            max(max(first[2 * row], first[2 * row + 1]), max(second[2 * row], second[2 * row + 1])),
-          )
-        }
-      }
+  quarters
+}
+
+inline fn lower_to_quarters(edit ceilings: Patch, quarters: Patch, left: Corner, top: Corner) {
+  claim are_lowered(ceilings, old ceilings, quarters, left, top, 4)
+
+  for column in 0..4 {
+    invariant are_lowered(ceilings, old ceilings, quarters, left, top, column)
+
+    (first, second) = (quarters[2 * column], quarters[2 * column + 1])
+    for row in 0..4 {
+      edit ceiling = ceilings[left + column][top + row]
+      ceiling = min(
+        ceiling,
+        max(max(first[2 * row], first[2 * row + 1]), max(second[2 * row], second[2 * row + 1])),
+      )
     }
   }
 }

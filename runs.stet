@@ -78,10 +78,11 @@ fn Pose.score_row(edit self, scene: Scene, columns: [Int], y: Int) {
 }
 
 fn Pose.make_scorers(self, scene: Scene) -> Scorers {
-  (first, last) = (@across.spans[0].start, @across.spans[@across.spans.size - 1].start + 7)
-  sheet = Sheet.of(scene.today, @turn, @frame, :floor)
+  (first, last) =
+    (@stance.across.spans[0].start, @stance.across.spans[@stance.across.spans.size - 1].start + 7)
+  sheet = Sheet.of(scene.today, @stance.turn, @stance.frame, :floor)
   no_go = if scene.no_go is some(saved) {
-    Scorer.new(saved, Sheet.of(scene.today, @turn, @frame, :no_go), first, last)
+    Scorer.new(saved, Sheet.of(scene.today, @stance.turn, @stance.frame, :no_go), first, last)
   } else {
     none
   }
@@ -102,12 +103,17 @@ fn Pose.score_run(edit self, scene: Scene, x: Int, y: Int, wanted: u8) {
   for block in 0..8 {
     if not has_block(high, block) { continue }
     left = (x + block) * 8
-    for offset_y in max(y * 8, @down.first)..=min(y * 8 + 7, @down.last) {
-      for offset_x in max(left, @across.first)..=min(left + 7, @across.last) {
+    for offset_y in max(y * 8, @stance.down.first)..=min(y * 8 + 7, @stance.down.last) {
+      for offset_x in max(left, @stance.across.first)..=min(left + 7, @stance.across.last) {
         (column, row) = (offset_x - x * 8, offset_y - y * 8)
         score = scorers.floor.score(column, row) + (scorers.no_go?.score(column, row) else 0)
         if score <= floor { continue }
-        placement = Placement { turn: @turn, x: offset_x + @origin.0, y: offset_y + @origin.1 }
+        placement = Placement {
+          turn: @stance.turn,
+          x: offset_x + @stance.origin.0,
+          y: offset_y + @stance.origin.1,
+        }
+
         @ranking.offer(Fit { placement, score })
       }
     }

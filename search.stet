@@ -1,20 +1,22 @@
 // Finds where today's map fits on the saved one. Offsets are grouped into blocks of 8 by 8, and
 // those into patches of 8 by 8 blocks. A block is only scored if its ceiling could matter.
 
-part candidates, runs, proofs/ranges
+part candidates, runs, proofs/ranges, proofs/skipping
 
 import masks
 import parallel
-import ./ceilings { Patch, Relief, Stencil, highest }
+import ./ceilings { Gauging, Patch, Relief, Square, Stencil, highest, square_of }
 import ./geometry { Area, Coordinate, Placement, Turn }
 import ./grid { FloorMap }
-import ./overlaps { Axis, Profile, overlap, overlaps_in, profiles_of }
+import ./overlaps {
+  Axis, Profile, Start, across_of, down_of, overlap, overlaps_in, profiles_of, span_index,
+}
 import ./proofs/sums { sum_over }
-import ./proofs/views { Motion }
+import ./proofs/views { Motion, View }
 import ./rules
 import ./ranking { Fit, Margin, Ranking }
 import ./sheets { Frame, Sheet, Shift, layer_points, layer_score }
-import ./summaries { Summary }
+import ./summaries { Grain, Summary }
 import ./sweeps { Scorer, Surface, has_block }
 
 // The placements to try: each of `turns`, with today's cell (0, 0) at each cell of `offsets`.
@@ -52,7 +54,11 @@ pub spec fn Search.is_ranked_by(self, ranking: Ranking) -> Bool {
 
 // What all four turns share.
 type Scene {
+  saved: ProofOnly<FloorMap>,
   today: read FloorMap,
+  range: ProofOnly<SearchRange>,
+  saved_frame: Frame,
+  today_frame: Frame,
   today_sheet: Sheet,
   profiles: (Profile, Profile),
   coarse: Gauge,
@@ -62,15 +68,27 @@ type Scene {
   // The most that forbidden cells can add to a score.
   no_go_bonus: Size,
 }
+  claim @today_frame.holds(@today, :zero)
+    and @today_sheet.is_of(@today, :zero, @today_frame, :floor)
+  claim @floor.sheet.is_of(@saved, :zero, @saved_frame, :floor)
+  claim @floor.sheet.width == @saved_frame.width and @floor.sheet.height == @saved_frame.height
+  claim if @no_go is some(surface) {
+    surface.sheet.is_of(@saved, :zero, @saved_frame, :no_go)
+  } else {
+    @no_go_bonus == 0
+  }
+  claim is_bonus(@no_go_bonus, @saved, @today)
+    and @coarse.is_for(@floor.sheet, @today_sheet, :coarse)
+  claim @profiles.0.bearing == across_of(@today_sheet, :zero)
+    and @profiles.1.bearing == down_of(@today_sheet, :zero)
 
 // Today's map after one of the turns. Here an offset is that of its sheet on the saved one, and
-// `origin` is the placement at the offset (0, 0). Its scorers are made when they're needed.
+// `origin` is the placement at the offset (0, 0).
+type Stance { turn: Turn, frame: Frame, origin: (Shift, Shift), across: Axis, down: Axis }
+
+// The search of one stance. Its scorers are made when they're needed.
 type Pose {
-  turn: Turn,
-  frame: Frame,
-  origin: (Int, Int),
-  across: Axis,
-  down: Axis,
+  stance: Stance,
   ranking: Ranking,
 
   // A score to beat that was found in some pose.
@@ -93,12 +111,12 @@ pub fn rank(saved: FloorMap, today: FloorMap, range: SearchRange, margin: Margin
     return rank_all(saved, saved_frame, today, today_frame, proof_only(range), ranges, margin)
   }
 
-  scene = Scene.new(saved, saved_frame, today, today_frame)
-  var poses = poses_of(scene, saved_frame, today_frame, ranges, margin)
+  scene = Scene.new(saved, saved_frame, today, today_frame, proof_only(range))
+  var poses = poses_of(scene, ranges, margin)
 
   // The patches with nearly the most overlap probably hold the best placement. Once that's been
   // scored, most of the others can be ruled out by their overlap alone.
-  most = poses.map(pose => pose.most_overlap()).max() else return ranking
+  most = poses.map(pose => pose.stance.most_overlap()).max() else return ranking
   cutoff = most - most / 32 - 1
   for edit pose in poses { pose.add_candidates(scene, cutoff, Int.max_value(), 0) }
   if poses.find_max_by(pose => pose.highest_ceiling()) is some(best) {
@@ -235,7 +253,16 @@ fn no_go_bonus_of(saved: FloorMap, today: FloorMap) -> Size {
   if count == 0 { 0 } else { min(count, saved.count(:forbidden)) }
 }
 
-fn Scene.new(saved: FloorMap, saved_frame: Frame, today: FloorMap, today_frame: Frame) -> Scene {
+fn Scene.new(
+  saved: FloorMap,
+  saved_frame: Frame,
+  today: FloorMap,
+  today_frame: Frame,
+  range: ProofOnly<SearchRange>,
+) -> Scene {
+  proved require saved_frame.holds(saved, :zero), today_frame.holds(today, :zero)
+  claim result.search() == Search { saved, today, range }
+
   no_go_bonus = no_go_bonus_of(saved, today)
   no_go = if no_go_bonus > 0 {
     Surface.of(Sheet.of(saved, :zero, saved_frame, :no_go))
@@ -246,31 +273,52 @@ fn Scene.new(saved: FloorMap, saved_frame: Frame, today: FloorMap, today_frame: 
   floor = Surface.of(Sheet.of(saved, :zero, saved_frame, :floor))
   today_sheet = Sheet.of(today, :zero, today_frame, :floor)
   summary = Summary.of(today_sheet, :coarse, :today)
-  coarse = Gauge.new(floor.sheet, summary)
-  Scene { today, today_sheet, profiles: profiles_of(summary), coarse, floor, no_go, no_go_bonus }
+  (coarse, profiles) = (Gauge.new(floor.sheet, summary), profiles_of(summary))
+  Scene {
+    saved: proof_only(saved),
+    today,
+    range,
+    saved_frame,
+    today_frame,
+    today_sheet,
+    profiles,
+    coarse,
+    floor,
+    no_go,
+    no_go_bonus,
+  }
 }
 
-fn poses_of(
-  scene: Scene,
-  saved: Frame,
-  today: Frame,
-  ranges: [(Turn, Area)],
-  margin: Margin,
-) -> List<Pose> {
-  ranges.map(((turn, offsets)) => {
-    var (across, down) = copy scene.profiles
-    for _ in 0..Int(turn) { (across, down) = (down.reversed(), across) }
-    frame = today.turned(turn)
-    (x, y) = (saved.left - frame.left, saved.top - frame.top)
-    Pose {
-      turn,
-      frame,
-      origin: (x, y),
-      across: Axis.new(across, saved.width, offsets.left - x, offsets.right - x),
-      down: Axis.new(down, saved.height, offsets.top - y, offsets.bottom - y),
-      ranking: Ranking.new(margin),
-    }
+fn poses_of(scene: Scene, ranges: [(Turn, Area)], margin: Margin) -> List<Pose> {
+  ranges.map(((turn, offsets)) => Pose {
+    stance: Stance.new(scene, turn, offsets),
+    ranking: Ranking.new(margin),
   })
+}
+
+fn Stance.new(scene: Scene, turn: Turn, offsets: Area) -> Stance {
+  claim result.is_in(scene)
+  claim every placement: Placement {
+    result.has(placement) == (placement.turn == turn and offsets.has(placement.x, placement.y))
+  }
+
+  (right, down) = scene.profiles
+  (across_profile, down_profile) = match turn {
+    :zero => (copy right, copy down)
+    :quarter => (down.reversed(), copy right)
+    :half => (right.reversed(), down.reversed())
+    :three_quarters => (copy down, right.reversed())
+  }
+
+  (saved, frame) = (scene.saved_frame, scene.today_frame.turned(turn))
+  (x, y) = (saved.left - frame.left, saved.top - frame.top)
+  Stance {
+    turn,
+    frame,
+    origin: (x, y),
+    across: Axis.new(across_profile, saved.width, offsets.left - x, offsets.right - x),
+    down: Axis.new(down_profile, saved.height, offsets.top - y, offsets.bottom - y),
+  }
 }
 
 // Each turn that's worth trying, and its offsets.

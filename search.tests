@@ -158,28 +158,28 @@ test "no placement in a block scores more than its ceiling" (
   (saved, today) = (speckled(any_area(seeds.0), seeds.0), speckled(any_area(seeds.1), seeds.1))
   saved_area = saved.known_area() else return
   today_area = today.known_area() else return
-  scene = Scene.new(saved, Frame.around(saved_area), today, Frame.around(today_area))
   (left, top) =
     (saved_area.left - today_area.turned(turn).left, saved_area.top - today_area.turned(turn).top)
   range = SearchRange { offsets: Area.around(left + x / 2, top + y / 2, 20), turns: [turn] }
   pieces = pieces_of(today, today_area, turn)
-  var poses = poses_of(
-    scene,
-    Frame.around(saved_area),
-    Frame.around(today_area),
-    ranges_of(saved_area, today_area, range),
-    1,
-  )
+  scene =
+    Scene.new(saved, Frame.around(saved_area), today, Frame.around(today_area), proof_only(range))
+  var poses = poses_of(scene, ranges_of(saved_area, today_area, range), 1)
   for edit pose in poses {
     pose.add_candidates(scene, Int.min_value(), Int.max_value(), Int.min_value())
     if is_refined { pose.refine(scene, scene.fine_gauge(), -100_000) }
 
-    for offset_y in pose.down.first..=pose.down.last {
-      for offset_x in pose.across.first..=pose.across.last {
+    for offset_y in pose.stance.down.first..=pose.stance.down.last {
+      for offset_x in pose.stance.across.first..=pose.stance.across.last {
         (column, row) = (offset_x.floor_div(8), offset_y.floor_div(8))
         patch = pose.candidates.first_where(c => 0 <= column - c.x < 8 and 0 <= row - c.y < 8)
           else panic("a patch is missing")
-        score = scoring.score(saved, pieces, offset_x + pose.origin.0, offset_y + pose.origin.1)
+        score = scoring.score(
+          saved,
+          pieces,
+          offset_x + pose.stance.origin.0,
+          offset_y + pose.stance.origin.1,
+        )
         expect score <= patch.ceilings[column - patch.x][row - patch.y]
       }
     }
@@ -194,11 +194,11 @@ test "a pose finds its best placements wherever the cutoff falls" (seeds: (u32, 
   range = SearchRange { offsets: Area.around(0, 0, 100), turns: [turn] }
   ranges = ranges_of(saved.area, today.area, range)
   every_one = rank_all(saved, saved_frame, today, today_frame, proof_only(range), ranges, 5)
-  scene = Scene.new(saved, saved_frame, today, today_frame)
-  start = poses_of(scene, saved_frame, today_frame, ranges, 5)[0]
-  for across in start.across.spans {
-    for down in start.down.spans {
-      cutoff = overlap(across.reach, down.reach, start.across.total)
+  scene = Scene.new(saved, saved_frame, today, today_frame, proof_only(range))
+  start = poses_of(scene, ranges, 5)[0]
+  for across in start.stance.across.spans {
+    for down in start.stance.down.spans {
+      cutoff = overlap(across.reach, down.reach, start.stance.across.total)
       var pose = copy start
       pose.add_candidates(scene, cutoff, Int.max_value(), 0)
       ranking = pose.finish(scene, none, cutoff, 0)
