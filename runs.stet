@@ -7,68 +7,188 @@ type Scorers { floor: Scorer, no_go: Scorer? }
 // Scores the most promising block, and its neighbors that are nearly as good, to get a high score
 // to beat.
 fn Pose.score_around_highest(edit self, scene: Scene) {
+  proved require @is_sound(scene)
+  claim @is_sound(scene) and @follows(old self) and @loses_nothing(scene, old @candidates)
+
   best = @candidates.max_by(candidate => candidate.highest()) else return
   top = best.highest()
   at = best.blocks_above(top - 1).trailing_zeros()
-  (x, y) = (best.x + at / 8, best.y + at % 8)
-  @score_blocks(
-    scene,
-    top - top / 32,
-    (column, row) => max((column - x).abs(), (row - y).abs()) <= 1,
-  )
+  @score_blocks(scene, top - top / 32, around: (best.x + at / 8, best.y + at % 8))
 }
 
 fn Pose.score_the_rest(edit self, scene: Scene) {
-  @score_blocks(scene, @score_to_beat(), (_, _) => true)
-}
-
-// Goes row by row through the wanted blocks whose ceilings are above `floor`, so that each can use
-// the scores above it.
-fn Pose.score_blocks(edit self, scene: Scene, floor: Int, is_wanted: fn(Int, Int) -> Bool) {
-  var left = List<(Int, u64)>()
-  for i, candidate in @candidates {
-    blocks = candidate.blocks_above(floor)
-    if blocks != 0 { left.push((i, blocks)) }
+  proved require @is_sound(scene)
+  claim @is_sound(scene) and @follows(old self)
+  claim every placement: Placement {
+    if @stance.has(placement) and @stance.is_pending(scene, old @candidates, placement) {
+      @is_settled(scene, placement)
+    }
   }
 
-  left.sort_by(((i, _)) => (@candidates[i].y, @candidates[i].x))
-  var columns = List<Int>(), start = 0
-  while start < left.size {
-    top = @candidates[left[start].0].y
-    end = start + left[start..].partition_point(((i, _)) => @candidates[i].y == top)
-    for row in 0..8 {
-      columns.clear()
-      least = @score_to_beat()
-      for (i, blocks) in left[start..end] {
-        edit candidate = @candidates[i]
-        var in_row = (blocks >> row) & 0x0101_0101_0101_0101
-        while in_row != 0 {
-          column = in_row.trailing_zeros() / 8
-          in_row = masks.clear_first_set_bit(in_row)
-          if candidate.ceilings[column][row] > least
-              and is_wanted(candidate.x + column, top + row) {
-            candidate.ceilings[column][row] = 0
-            columns.push(candidate.x + column)
-          }
-        }
+  @score_blocks(scene, @score_to_beat(), around: none)
+}
+
+// Goes row by row through the blocks whose ceilings are above `floor`, so that each can use the
+// scores above it. With `around`, it only takes that block and its neighbors.
+fn Pose.score_blocks(edit self, scene: Scene, floor: Int, around: (Block, Block)?) {
+  proved require @is_sound(scene)
+  claim @is_sound(scene) and @follows(old self) and @loses_nothing(scene, old @candidates)
+  claim around is not none
+    or every candidate in @candidates { candidate.is_under(max(floor, @score_to_beat()), 8) }
+
+  order = in_order(@candidates, floor)
+  var columns = List<Block>(), start = 0
+  while start < order.size {
+    invariant 0 <= start <= order.size
+    invariant @is_sound(scene) and @follows(old self) and @loses_nothing(scene, old @candidates)
+    invariant around is not none or every i in 0..@candidates.size {
+      order[start..].has(i) or @candidates[i].is_under(max(floor, @score_to_beat()), 8)
+    }
+
+    decreases order.size - start
+
+    top = @candidates[order[start]].y
+    var end = start + 1
+    while end < order.size and @candidates[order[end]].y == top {
+      invariant start < end <= order.size and every at in start..end {
+        order[at] < @candidates.size and @candidates[order[at]].y == top
       }
 
+      end += 1
+    }
+
+    for row in 0..8 {
+      invariant @is_sound(scene) and @follows(old self) and @loses_nothing(scene, old @candidates)
+      invariant every at in start..end {
+        order[at] < @candidates.size and @candidates[order[at]].y == top
+      }
+
+      invariant around is not none or every i in 0..@candidates.size {
+        order[end..].has(i)
+          or @candidates[i].is_under(
+            max(floor, @score_to_beat()),
+            if order[start..end].has(i) { row } else { 8 },
+          )
+      }
+
+      spec before = self
+      take_row(
+        edit @candidates,
+        order[start..end],
+        top,
+        row,
+        max(floor, @score_to_beat()),
+        around,
+        edit columns,
+      )
       @score_row(scene, columns, top + row)
+      proof taken_row_is_settled(scene, self, before, old @candidates, columns, top + row)
     }
 
     start = end
   }
 }
 
+// The positions of the candidates that have a ceiling above `floor`, row by row.
+fn in_order(candidates: [Candidate], floor: Int) -> List<Size> {
+  claim every i in 0..candidates.size { result.has(i) or candidates[i].is_under(floor, 8) }
+
+  var order = List<Size>()
+  for at, candidate in candidates {
+    invariant every i in 0..at { order.has(i) or candidates[i].is_under(floor, 8) }
+
+    if candidate.highest() > floor { order.push(at) }
+  }
+
+  order.sort_by(i => (candidates[i].y, candidates[i].x))
+  order
+}
+
+// Lists the wanted blocks that are above `least` in one row of the chosen candidates, and marks
+// them as scored.
+fn take_row(
+  edit candidates: [Candidate],
+  chosen: [Size],
+  top: Start,
+  row: Row,
+  least: Int,
+  around: (Block, Block)?,
+  edit columns: List<Block>,
+) {
+  proved require least >= 0, every i in chosen { i < candidates.size and candidates[i].y == top }
+  claim every i in 0..candidates.size {
+    candidates[i].is_taken_from((old candidates)[i], columns, top + row)
+  }
+
+  claim around is not none or every i in chosen {
+    every column in 0..8 { candidates[i].ceilings[column][row] <= least }
+  }
+
+  columns.clear()
+  for done, at in chosen {
+    invariant every i in 0..candidates.size {
+      candidates[i].is_taken_from((old candidates)[i], columns, top + row)
+    }
+
+    invariant around is not none or every i in chosen[..done] {
+      every column in 0..8 { candidates[i].ceilings[column][row] <= least }
+    }
+
+    candidates[at].take_row(row, least, around, edit columns)
+  }
+}
+
+inline fn Candidate.take_row(
+  edit self,
+  row: Row,
+  least: Int,
+  around: (Block, Block)?,
+  edit columns: List<Block>,
+) {
+  proved require least >= 0
+  claim @is_taken_from(old self, columns, @y + row)
+    and every column in old columns { columns.has(column) }
+  claim around is not none or every column in 0..8 { @ceilings[column][row] <= least }
+
+  for column in 0..8 {
+    invariant @is_taken_from(old self, columns, @y + row)
+      and every earlier in old columns { columns.has(earlier) }
+    invariant around is not none or every done in 0..column { @ceilings[done][row] <= least }
+
+    if @ceilings[column][row] <= least { continue }
+    if around is some((x, y)) and max((@x + column - x).abs(), (@y + row - y).abs()) > 1 {
+      continue
+    }
+
+    @ceilings[column][row] = 0
+    columns.push(@x + column)
+  }
+}
+
 // Scores the blocks at `columns`, which are in order, in runs of eight.
-fn Pose.score_row(edit self, scene: Scene, columns: [Int], y: Int) {
-  var done = 0, next: Int? = none
+fn Pose.score_row(edit self, scene: Scene, columns: [Block], y: Block) {
+  proved require @is_sound(scene)
+  claim @is_sound(scene) and @follows(old self) and @candidates == old @candidates
+  claim every column in columns { @has_settled(scene, column, y) }
+
+  var done = 0, next: Block? = none
   while done < columns.size {
+    invariant 0 <= done <= columns.size
+    invariant @is_sound(scene) and @follows(old self) and @candidates == old @candidates
+    invariant every i in 0..done { @has_settled(scene, columns[i], y) }
+    decreases columns.size - done
+
     // A run that starts where the last one ended is quicker.
     x = if next is some(joined) and columns[done] < joined + 4 { joined } else { columns[done] }
+    spec first = done
     var wanted: u8 = 0
     while done < columns.size and columns[done] < x + 8 {
-      wanted |= u8(1) << (columns[done] - x)
+      invariant first <= done <= columns.size
+      invariant every i in first..done {
+        0 <= columns[i] - x < 8 and has_block(wanted, columns[i] - x)
+      }
+
+      wanted = with_block(wanted, columns[done] - x, true)
       done += 1
     }
 
@@ -77,12 +197,16 @@ fn Pose.score_row(edit self, scene: Scene, columns: [Int], y: Int) {
   }
 }
 
-fn Pose.make_scorers(self, scene: Scene) -> Scorers {
-  (first, last) =
-    (@stance.across.spans[0].start, @stance.across.spans[@stance.across.spans.size - 1].start + 7)
-  sheet = Sheet.of(scene.today, @stance.turn, @stance.frame, :floor)
+fn Scorers.new(scene: Scene, stance: Stance) -> Scorers {
+  proved require stance.is_in(scene)
+  claim result.are_for(scene, stance)
+
+  (turn, frame, spans) = (stance.turn, stance.frame, stance.across.spans[..])
+  (first, last) = (spans[0].start, spans[spans.size - 1].start + 7)
+  proof turned_frame_holds(scene.today_frame, scene.today, turn)
+  sheet = Sheet.of(scene.today, turn, frame, :floor)
   no_go = if scene.no_go is some(saved) {
-    Scorer.new(saved, Sheet.of(scene.today, @stance.turn, @stance.frame, :no_go), first, last)
+    Scorer.new(saved, Sheet.of(scene.today, turn, frame, :no_go), first, last)
   } else {
     none
   }
@@ -90,32 +214,100 @@ fn Pose.make_scorers(self, scene: Scene) -> Scorers {
   Scorers { floor: Scorer.new(scene.floor, sheet, first, last), no_go }
 }
 
-fn Pose.score_run(edit self, scene: Scene, x: Int, y: Int, wanted: u8) {
-  if @scorers is none { @scorers = @make_scorers(scene) }
-  floor = @score_to_beat()
-  edit scorers = @scorers else panic("the scorers were just made")
-  high = scorers.floor.run(scene.floor, x, y, wanted, floor - scene.no_go_bonus)
-  if high == 0 { return }
-  if scene.no_go is some(saved) and edit scorers.no_go is some(scorer) {
+// Runs both layers' scorers, as `Scorer.run` does.
+fn Scorers.run(
+  edit self,
+  scene: Scene,
+  stance: Stance,
+  x: Block,
+  y: Block,
+  wanted: u8,
+  floor: Int,
+) -> u8 {
+  proved require stance.is_in(scene), @are_for(scene, stance)
+  claim @are_for(scene, stance) and @have_run(scene, stance, x, y, wanted, result, floor)
+
+  high = @floor.run(scene.floor, x, y, wanted, floor - scene.no_go_bonus)
+  if high != 0 and scene.no_go is some(saved) and edit @no_go is some(scorer) {
     _ = scorer.run(saved, x, y, high, -1)
   }
 
-  for block in 0..8 {
-    if not has_block(high, block) { continue }
-    left = (x + block) * 8
-    for offset_y in max(y * 8, @stance.down.first)..=min(y * 8 + 7, @stance.down.last) {
-      for offset_x in max(left, @stance.across.first)..=min(left + 7, @stance.across.last) {
-        (column, row) = (offset_x - x * 8, offset_y - y * 8)
-        score = scorers.floor.score(column, row) + (scorers.no_go?.score(column, row) else 0)
-        if score <= floor { continue }
-        placement = Placement {
-          turn: @stance.turn,
-          x: offset_x + @stance.origin.0,
-          y: offset_y + @stance.origin.1,
-        }
+  prove every placement: Placement {
+    (column, row) = (stance.x_of(placement) - x * 8, stance.y_of(placement) - y * 8)
+    if placement.turn == stance.turn and 0 <= column < 64 and 0 <= row < 8 {
+      is_scored(@found(column, row), scene.score(placement), column, wanted, high, floor)
+    }
+  } by {
+    scorers_score_the_layers(scene, stance, self, placement)
+  }
 
-        @ranking.offer(Fit { placement, score })
+  high
+}
+
+inline fn Scorers.score(self, column: Lane, row: Row) -> Int {
+  claim result == @found(column, row)
+
+  @floor.score(column, row) + (@no_go?.score(column, row) else 0)
+}
+
+fn Pose.score_run(edit self, scene: Scene, x: Block, y: Block, wanted: u8) {
+  proved require @is_sound(scene)
+  claim @is_sound(scene) and @follows(old self) and @candidates == old @candidates
+  claim every block in 0..8 {
+    if has_block(wanted, block) { @has_settled(scene, x + block, y) }
+  }
+
+  if @scorers is none { @scorers = Scorers.new(scene, @stance) }
+  floor = @score_to_beat()
+  edit scorers = @scorers else panic("the scorers were just made")
+  high = scorers.run(scene, @stance, x, y, wanted, floor)
+  for block in 0..8 {
+    invariant scene.search().has_true_fits(@ranking) and @ranking.follows(old @ranking)
+    invariant every done in 0..block {
+      if has_block(wanted, done) {
+        @stance.is_offered_up_to(scene, @ranking, floor, x + done, y, 8 * (x + done), 8 * y + 8)
       }
+    }
+
+    if not has_block(high, block) { continue }
+    @stance.offer_block(scene, scorers, x, y, block, floor, edit @ranking)
+  }
+}
+
+// Offers the placements in one block of the scorers' latest run that are above `floor`.
+inline fn Stance.offer_block(
+  self,
+  scene: Scene,
+  scorers: Scorers,
+  x: Block,
+  y: Block,
+  block: Row,
+  floor: Int,
+  edit ranking: Ranking,
+) {
+  proved require @is_in_range(scene), scene.search().has_true_fits(ranking)
+  proved require every placement: Placement {
+    if @has(placement) and @column_of(placement) == x + block and @row_of(placement) == y {
+      scorers.found(@x_of(placement) - x * 8, @y_of(placement) - y * 8) == scene.score(placement)
+    }
+  }
+
+  claim scene.search().has_true_fits(ranking) and ranking.follows(old ranking)
+  claim @is_offered_up_to(scene, ranking, floor, x + block, y, 8 * (x + block), 8 * y + 8)
+
+  left = (x + block) * 8
+  for offset_y in max(y * 8, @down.first)..min(y * 8 + 7, @down.last) + 1 {
+    invariant scene.search().has_true_fits(ranking) and ranking.follows(old ranking)
+    invariant @is_offered_up_to(scene, ranking, floor, x + block, y, left, offset_y)
+
+    for offset_x in max(left, @across.first)..min(left + 7, @across.last) + 1 {
+      invariant scene.search().has_true_fits(ranking) and ranking.follows(old ranking)
+      invariant @is_offered_up_to(scene, ranking, floor, x + block, y, offset_x, offset_y)
+
+      score = scorers.score(offset_x - x * 8, offset_y - y * 8)
+      if score <= floor { continue }
+      placement = Placement { turn: @turn, x: offset_x + @origin.0, y: offset_y + @origin.1 }
+      ranking.offer(Fit { placement, score })
     }
   }
 }

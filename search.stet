@@ -1,11 +1,12 @@
 // Finds where today's map fits on the saved one. Offsets are grouped into blocks of 8 by 8, and
 // those into patches of 8 by 8 blocks. A block is only scored if its ceiling could matter.
 
-part candidates, runs, proofs/ranges, proofs/skipping
+part candidates, runs, proofs/ranges, proofs/skipping, proofs/settling
 
 import masks
 import parallel
 import ./ceilings { Gauging, Patch, Relief, Square, Stencil, highest, square_of }
+import ./cells { Lane }
 import ./geometry { Area, Coordinate, Placement, Turn }
 import ./grid { FloorMap }
 import ./overlaps {
@@ -17,7 +18,7 @@ import ./rules
 import ./ranking { Fit, Margin, Ranking }
 import ./sheets { Frame, Sheet, Shift, layer_points, layer_score }
 import ./summaries { Grain, Summary }
-import ./sweeps { Scorer, Surface, has_block }
+import ./sweeps { Block, Row, Scorer, Surface, has_block, is_scored, with_block }
 
 // The placements to try: each of `turns`, with today's cell (0, 0) at each cell of `offsets`.
 pub data SearchRange {

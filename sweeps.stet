@@ -16,7 +16,7 @@ import ./sheets { Sheet }
 // A column or a row of blocks of offsets.
 pub type Block = Int where -max_coordinate <= it <= max_coordinate
 
-type Row = Int where 0 <= it < 8
+pub type Row = Int where 0 <= it < 8
 
 // One layer of the saved map.
 pub type Surface { pub readonly sheet: Sheet, ground: Ground? }
