@@ -8,6 +8,7 @@ import ./geometry
 import ./grid
 import ./overlay
 import ./ranking
+import ./rules
 import ./search
 import ./proofs/sums
 
@@ -33,7 +34,65 @@ pub type WrongSize = grid.WrongSize
 // clear on one and blocked on the other, and otherwise 0.
 pub fn locate(saved: FloorMap, today: FloorMap, range: SearchRange, margin: Margin) -> Fit
     fails Refusal {
+  claim if succeeds {
+    wins(saved, today, range, margin, result.placement) and is_in_play(saved, today, range, result)
+  }
+
+  // It never refuses a placement that does win.
+  claim if fails {
+    every placement: Placement { not wins(saved, today, range, margin, placement) }
+  }
+
+  // A tie never merges.
+  claim if succeeds {
+    every other: Placement {
+      if range.has(other) and other != result.placement {
+        rules.score(saved, today, other) < result.score
+      }
+    }
+  }
+
+  // A refusal gives its true reason.
+  claim if fails :no_match {
+    every placement: Placement {
+      if range.has(placement) { rules.score(saved, today, placement) < margin }
+    }
+  }
+
+  claim if fails :too_close(best, runner_up) {
+    is_in_play(saved, today, range, best)
+      and is_in_play(saved, today, range, runner_up)
+      and best.placement != runner_up.placement
+      and 0 <= best.score - runner_up.score < margin <= best.score
+      and every other: Placement {
+        if range.has(other) and other != best.placement {
+          rules.score(saved, today, other) <= runner_up.score
+        }
+      }
+  }
+
   search.rank(saved, today, range, margin).winner()
+}
+
+// The placement is in the range, and scores at least `margin`, and at least `margin` more than any
+// other there.
+spec fn wins(
+  saved: FloorMap,
+  today: FloorMap,
+  range: SearchRange,
+  margin: Int,
+  placement: Placement,
+) -> Bool {
+  score = rules.score(saved, today, placement)
+  range.has(placement) and score >= margin and every other: Placement {
+    if range.has(other) and other != placement {
+      score - rules.score(saved, today, other) >= margin
+    }
+  }
+}
+
+spec fn is_in_play(saved: FloorMap, today: FloorMap, range: SearchRange, fit: Fit) -> Bool {
+  range.has(fit.placement) and fit.score == rules.score(saved, today, fit.placement)
 }
 
 // Merges today's map into the saved one, at the placement that `locate` finds. It fails with
@@ -42,6 +101,15 @@ pub fn merge(saved: FloorMap, today: FloorMap, range: SearchRange, margin: Margi
     fails Refusal | BadArea {
   claim before overlay.overlay(_, _, fit) { locate(saved, today, range, margin) returned fit }
   claim if succeeds { overlay.overlay returned result }
+  claim if succeeds {
+    wins(saved, today, range, margin, result.fit.placement)
+      and is_in_play(saved, today, range, result.fit)
+  }
+
+  claim if fails Refusal(_) {
+    every placement: Placement { not wins(saved, today, range, margin, placement) }
+  }
+
   claim if succeeds { result.is_merge_of(saved, today) }
 
   // Nothing that was forbidden is opened up, and nothing that was known is forgotten.

@@ -6,9 +6,9 @@ type Scorers { floor: Scorer, no_go: Scorer? }
 
 // Scores the most promising block, and its neighbors that are nearly as good, to get a high score
 // to beat.
-fn Pose.score_around_highest(edit self, scene: Scene) {
-  proved require @is_sound(scene)
-  claim @is_sound(scene) and @follows(old self) and @loses_nothing(scene, old @candidates)
+fn Pose.score_around_highest(edit self, scene: Scene, cutoff: ProofOnly<Int>) {
+  proved require @is_ready(scene, cutoff)
+  claim @is_ready(scene, cutoff) and @follows(old self)
 
   best = @candidates.max_by(candidate => candidate.highest()) else return
   top = best.highest()

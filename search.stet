@@ -1,7 +1,7 @@
 // Finds where today's map fits on the saved one. Offsets are grouped into blocks of 8 by 8, and
 // those into patches of 8 by 8 blocks. A block is only scored if its ceiling could matter.
 
-part candidates, runs, proofs/ranges, proofs/skipping, proofs/settling
+part candidates, runs, proofs/ranges, proofs/skipping, proofs/settling, proofs/joining
 
 import masks
 import parallel
@@ -103,39 +103,117 @@ const few_columns = 40
 
 // Ranks the placements in the range, apart from any that can't change the verdict.
 pub fn rank(saved: FloorMap, today: FloorMap, range: SearchRange, margin: Margin) -> Ranking {
-  var ranking = Ranking.new(margin)
-  saved_area = saved.known_area() else return ranking
-  today_area = today.known_area() else return ranking
+  spec search = Search { saved, today, range }
+  claim result.margin == margin and search.is_ranked_by(result)
+
+  (saved_known, today_known) = (saved.known_area(), today.known_area())
+  proof apart_score_nothing(search, saved_known, today_known)
+  saved_area = saved_known else return Ranking.new(margin)
+  today_area = today_known else return Ranking.new(margin)
   (saved_frame, today_frame) = (Frame.around(saved_area), Frame.around(today_area))
   ranges = ranges_of(saved_area, today_area, range)
   if ranges.sum(((_, offsets)) => offsets.width() * offsets.height().ceil_div(8)) <= few_columns {
     return rank_all(saved, saved_frame, today, today_frame, proof_only(range), ranges, margin)
   }
 
-  scene = Scene.new(saved, saved_frame, today, today_frame, proof_only(range))
-  var poses = poses_of(scene, ranges, margin)
+  rank_by_ceilings(
+    Scene.new(saved, saved_frame, today, today_frame, proof_only(range)),
+    ranges,
+    margin,
+  )
+}
+
+fn rank_by_ceilings(scene: Scene, ranges: [(Turn, Area)], margin: Margin) -> Ranking {
+  proved require scene.search().is_narrowed_to(ranges)
+  claim result.margin == margin and scene.search().is_ranked_by(result)
 
   // The patches with nearly the most overlap probably hold the best placement. Once that's been
   // scored, most of the others can be ruled out by their overlap alone.
-  most = poses.map(pose => pose.stance.most_overlap()).max() else return ranking
+  var poses = poses_of(scene, ranges, margin)
+  most = poses.map(pose => pose.stance.most_overlap()).max() else 0
   cutoff = most - most / 32 - 1
-  for edit pose in poses { pose.add_candidates(scene, cutoff, Int.max_value(), 0) }
-  if poses.find_max_by(pose => pose.highest_ceiling()) is some(best) {
-    poses[best].score_around_highest(scene)
+  for i in 0..poses.size {
+    invariant are_poses_of(poses, scene, ranges, margin)
+    invariant every done in 0..i { poses[done].is_ready(scene, cutoff) }
+
+    poses[i].start(scene, cutoff)
   }
 
-  floor = poses.map(pose => pose.ranking.score_to_beat()).max() else 0
+  if poses.find_max_by(pose => pose.highest_ceiling()) is some(best) {
+    poses[best].score_around_highest(scene, proof_only(cutoff))
+  }
+
+  prove are_poses_of(poses, scene, ranges, margin)
+    and every pose in poses { pose.is_ready(scene, cutoff) }
+  floor = highest_to_beat(poses)
   blocks = poses.sum(pose => pose.count_above(floor))
   fine = if is_worth_refining(blocks, floor, most) { scene.fine_gauge() } else { none }
 
   // Each pose keeps its own ranking, so the answer doesn't depend on which thread is first.
-  if is_worth_threads(blocks, most) {
-    // A thread works on a copy, since memory that's freed by another thread is slow to be reused.
-    for own in parallel.map(poses, pose => (copy pose).finish(scene, fine, cutoff, floor)) {
-      ranking.offer_all(own)
-    }
+  spec ready = poses
+  rankings = if is_worth_threads(blocks, most) {
+    finish_on_threads(poses, scene, fine, cutoff, floor)
   } else {
-    for pose in take poses { ranking.offer_all(pose.finish(scene, fine, cutoff, floor)) }
+    finish_in_turn(poses, scene, fine, cutoff, floor)
+  }
+
+  ranking = joined(rankings, margin)
+  proof joined_ranking_is_right(scene, ranges, ready, rankings, floor, ranking)
+  ranking
+}
+
+fn highest_to_beat(poses: [Pose]) -> Int {
+  claim result == 0 or any pose in poses { result == pose.ranking.score_to_beat() }
+  claim result >= 0
+
+  poses.map(pose => pose.ranking.score_to_beat()).max() else 0
+}
+
+fn finish_on_threads(
+  poses: [Pose],
+  scene: Scene,
+  fine: Gauge?,
+  cutoff: Int,
+  floor: Int,
+) -> List<Ranking> {
+  proved require every pose in poses { pose.can_finish(scene, fine, cutoff, floor) }
+  claim result.size == poses.size
+    and every i in 0..poses.size { poses[i].is_finished_by(result[i], scene, floor) }
+
+  // A thread works on a copy, since memory that's freed by another thread is slow to be reused.
+  parallel.map(poses, pose => (copy pose).finish(scene, fine, cutoff, floor))
+}
+
+fn finish_in_turn(
+  take poses: List<Pose>,
+  scene: Scene,
+  fine: Gauge?,
+  cutoff: Int,
+  floor: Int,
+) -> List<Ranking> {
+  proved require every pose in poses { pose.can_finish(scene, fine, cutoff, floor) }
+  claim result.size == (old poses).size
+    and every i in 0..result.size { (old poses)[i].is_finished_by(result[i], scene, floor) }
+
+  var rankings = List<Ranking>()
+  for done, pose in take poses {
+    invariant rankings.size == done
+      and every i in 0..done { (old poses)[i].is_finished_by(rankings[i], scene, floor) }
+
+    rankings.push(pose.finish(scene, fine, cutoff, floor))
+  }
+
+  rankings
+}
+
+fn joined(rankings: [Ranking], margin: Margin) -> Ranking {
+  claim result.margin == margin and is_joined_from(result, rankings, rankings.size)
+
+  var ranking = Ranking.new(margin)
+  for done, own in rankings {
+    invariant ranking.margin == margin and is_joined_from(ranking, rankings, done)
+
+    ranking.offer_all(own)
   }
 
   ranking
@@ -223,11 +301,34 @@ fn Layers.column_scores(self, today: Layers, x: Shift, y: Shift) -> [Int; 8] {
   scores
 }
 
+// Adds the patches whose overlap is more than `cutoff`.
+fn Pose.start(edit self, scene: Scene, cutoff: Int) {
+  proved require @is_sound(scene), @floor == 0
+  claim @is_ready(scene, cutoff) and @follows(old self)
+
+  @add_candidates(scene, cutoff, Int.max_value(), 0)
+}
+
 // Adds the patches whose overlap is at most `cutoff`, and ranks all that's above `floor`.
 fn Pose.finish(take self, scene: Scene, fine: Gauge?, cutoff: Int, floor: Int) -> Ranking {
+  proved require @can_finish(scene, fine, cutoff, floor)
+  claim (old self).is_finished_by(result, scene, floor)
+
   @floor = floor
   @add_candidates(scene, floor - scene.no_go_bonus, cutoff, floor)
+  prove every placement: Placement {
+    if @stance.has(placement) { @keeps(scene, placement) }
+  } by {
+    if @stance.has(placement) {
+      score_is_bounded(scene, @stance, scene.coarse, :coarse, placement)
+    }
+  }
+
   if fine is some(gauge) { @refine(scene, gauge, floor) }
+  prove every placement: Placement {
+    if @stance.has(placement) { @keeps(scene, placement) }
+  }
+
   @score_the_rest(scene)
   @ranking
 }
@@ -291,10 +392,22 @@ fn Scene.new(
 }
 
 fn poses_of(scene: Scene, ranges: [(Turn, Area)], margin: Margin) -> List<Pose> {
-  ranges.map(((turn, offsets)) => Pose {
-    stance: Stance.new(scene, turn, offsets),
-    ranking: Ranking.new(margin),
-  })
+  proved require scene.search().is_narrowed_to(ranges)
+  claim are_poses_of(result, scene, ranges, margin)
+
+  var poses = List<Pose>()
+  for done, (turn, offsets) in ranges {
+    invariant are_poses_of(poses, scene, ranges[..done], margin)
+
+    stance = Stance.new(scene, turn, offsets)
+    prove every placement: Placement {
+      if stance.has(placement) { is_among(placement, ranges, ranges.size) }
+    }
+
+    poses.push(Pose { stance, ranking: Ranking.new(margin) })
+  }
+
+  poses
 }
 
 fn Stance.new(scene: Scene, turn: Turn, offsets: Area) -> Stance {
