@@ -470,7 +470,7 @@ pub fn Relief.lower(
 }
 
 // A column or a row of squares of offsets.
-pub type Square = Int where -2_000_000_000 <= it <= 2_000_000_000
+pub type Square = Int where -3_000_000_000 <= it <= 3_000_000_000
 
 // Works out one of a probe's coordinates in a table, from its place.
 data Aim { shift: Int where 0 <= it <= 16, flip: Flip, start: Start, last: Last }

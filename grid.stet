@@ -4,7 +4,7 @@ part moving, packing, pictures, proofs/storage, proofs/bytes, proofs/counts
 
 import masks
 import ./cells { Cell, Lane, Word, cell_of, lanes_between, window }
-import ./geometry { Area, BadArea, Coordinate, Turn }
+import ./geometry { Area, BadArea, Coordinate, Turn, max_coordinate }
 import ./proofs/sums { Rect, rect, sum_over }
 import ./proofs/tables { byte_at, index_is_inside, index_of, indexes_differ }
 import ./tiles { Plane, Tile }

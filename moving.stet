@@ -58,9 +58,20 @@ pub fn FloorMap.shifted(take self, x: Coordinate, y: Coordinate) -> FloorMap fai
   self
 }
 
+// A tile may be read well beyond the limit on coordinates, and turning it takes it a little
+// farther.
+type Nearby = Int where -8 * max_coordinate <= it <= 8 * max_coordinate
+type Distant = Int where -9 * max_coordinate <= it <= 9 * max_coordinate
+
 // Reads the tile whose top left cell would be at (x, y) if the map were turned, as `read_tile`
 // does.
-internal fn FloorMap.read_turned_tile(self, turn: Turn, x: Int, y: Int, edit tile: Tile) -> Bool {
+internal fn FloorMap.read_turned_tile(
+  self,
+  turn: Turn,
+  x: Nearby,
+  y: Nearby,
+  edit tile: Tile,
+) -> Bool {
   claim every column in 0..64, row in 0..64 {
     @turned_cell(turn, x + column, y + row)
       == if result { tile.cell(column, row) } else { Cell.unknown }
@@ -92,7 +103,7 @@ inline fn FloorMap.tile_at(self, right: Int, down: Int) -> read Tile? {
 
 // Reads the 64 by 64 cells from (x, y) on, which may be anywhere, even outside the map. If no
 // stored tile has any of them, this returns false, and leaves `tile` as it was.
-internal simd fn FloorMap.read_tile(self, x: Int, y: Int, edit tile: Tile) -> Bool {
+internal simd fn FloorMap.read_tile(self, x: Distant, y: Distant, edit tile: Tile) -> Bool {
   claim every column in 0..64, row in 0..64 {
     @cell(x + column, y + row) == if result { tile.cell(column, row) } else { Cell.unknown }
   }

@@ -269,17 +269,18 @@ simd fn move_places(edit tile: [u64; 64], left: Corner, top: Corner, edit cells:
   }
 
   var rows = masks.bitmask_x64(k => tile[k] != 0)
-  while rows != 0 {
+  for pass in 0..64 {
     invariant every k in 0..64 { has_bit(rows, k) == (tile[k] != 0) }
     invariant are_moved(cells, tile, old cells, old tile, left, top)
-    decreases tile.sum()
+    invariant every k in 0..64 { tile[k].count_ones() <= 64 - pass }
 
-    spec total = tile.sum()
+    if rows == 0 { return }
     start = cells.size
     cells.grow_by(rows.count_ones(), 0)
     var pending = rows
     for i in start..cells.size {
-      invariant pending.count_ones() == cells.size - i and tile.sum() + i - start <= total
+      invariant pending.count_ones() == cells.size - i
+      invariant every k in 0..64 { tile[k].count_ones() <= 63 - pass + Int(has_bit(pending, k)) }
       invariant every k in 0..64 {
         has_bit(rows, k) == (tile[k] != 0) and (has_bit(rows, k) or not has_bit(pending, k))
       }
@@ -307,6 +308,8 @@ simd fn move_places(edit tile: [u64; 64], left: Corner, top: Corner, edit cells:
       pending = masks.clear_first_set_bit(pending)
     }
   }
+
+  prove every k in 0..64 { tile[k] == 0 } by { places.lowest_bit_is_cleared(tile[k]) }
 }
 
 // This has no branch.

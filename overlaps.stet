@@ -109,8 +109,8 @@ fn Profile.reach(self, length: Shift, first: Shift, last: Shift) -> Reach {
 pub data Span { start: Start, reach: Reach, counts: [Size; 8], overhangs: [Length; 8] }
 
 // An offset at which two sheets overlap, and a block that's near one.
-pub type Offset = Int where -3 * max_coordinate <= it <= 3 * max_coordinate
-pub type Start = Int where -max_coordinate / 2 <= it <= max_coordinate / 2
+pub type Offset = Int where -9 * max_coordinate <= it <= 9 * max_coordinate
+pub type Start = Int where -1_200_000_000 <= it <= 1_200_000_000
 
 pub inline fn Span.reach_of(self, block: Int) -> Reach {
   require 0 <= block < 8

@@ -26,8 +26,7 @@ pub type Ranking {
   pub readonly margin: Margin,
   pub readonly best: Fit?,
   pub readonly runner_up: Fit?,
-}
-  claim if @best is some(best) { best.score > 0 }
+} where (best?.score else 1) > 0 and (runner_up?.score else 1) > 0
   claim if @runner_up is some(second) { @best is some(best) and 0 < second.score <= best.score }
   claim @runner_up is none or @runner_up != @best
 
@@ -35,6 +34,8 @@ pub fn Ranking.new(margin: Margin) -> Ranking { Ranking { margin, best: none, ru
 
 // A fit with no more than this score can't change the verdict, so a search may skip it.
 pub fn Ranking.score_to_beat(self) -> Int {
+  claim result >= 0
+
   best = @best else return 0
   max(best.score - @margin, @runner_up?.score else 0)
 }

@@ -201,8 +201,8 @@ fn Scorers.new(scene: Scene, stance: Stance) -> Scorers {
   proved require stance.is_in(scene)
   claim result.are_for(scene, stance)
 
-  (turn, frame, spans) = (stance.turn, stance.frame, stance.across.spans[..])
-  (first, last) = (spans[0].start, spans[spans.size - 1].start + 7)
+  (turn, frame) = (stance.turn, stance.frame)
+  (first, last) = (overlaps.first_start(stance.across.first), stance.across.last.floor_div(8) + 7)
   proof turned_frame_holds(scene.today_frame, scene.today, turn)
   sheet = Sheet.of(scene.today, turn, frame, :floor)
   no_go = if scene.no_go is some(saved) {
@@ -222,7 +222,7 @@ fn Scorers.run(
   x: Block,
   y: Block,
   wanted: u8,
-  floor: Int,
+  floor: Floor,
 ) -> u8 {
   proved require stance.is_in(scene), @are_for(scene, stance)
   claim @are_for(scene, stance) and @have_run(scene, stance, x, y, wanted, result, floor)

@@ -7,7 +7,7 @@ import masks
 import parallel
 import ./ceilings { Gauging, Patch, Relief, Square, Stencil, highest, square_of }
 import ./cells { Lane }
-import ./geometry { Area, Coordinate, Placement, Turn }
+import ./geometry { Area, Coordinate, Placement, Turn, max_coordinate }
 import ./grid { FloorMap }
 import ./overlaps {
   Axis, Profile, Start, across_of, down_of, overlap, overlaps_in, profiles_of, span_index,
@@ -83,9 +83,11 @@ type Scene {
   claim @profiles.0.bearing == across_of(@today_sheet, :zero)
     and @profiles.1.bearing == down_of(@today_sheet, :zero)
 
+type Origin = Int where -8 * max_coordinate <= it <= 8 * max_coordinate
+
 // Today's map after one of the turns. Here an offset is that of its sheet on the saved one, and
 // `origin` is the placement at the offset (0, 0).
-type Stance { turn: Turn, frame: Frame, origin: (Shift, Shift), across: Axis, down: Axis }
+type Stance { turn: Turn, frame: Frame, origin: (Origin, Origin), across: Axis, down: Axis }
 
 // The search of one stance. Its scorers are made when they're needed.
 type Pose {
@@ -93,10 +95,13 @@ type Pose {
   ranking: Ranking,
 
   // A score to beat that was found in some pose.
-  floor: Int = 0,
+  floor: Floor = 0,
   candidates: List<Candidate> = [],
   scorers: Scorers? = none,
 }
+
+// A score to beat.
+type Floor = Int where it >= 0
 
 // Scoring this many columns of 8 offsets takes about as long as getting ready to skip any.
 const few_columns = 40
@@ -162,9 +167,8 @@ fn rank_by_ceilings(scene: Scene, ranges: [(Turn, Area)], margin: Margin) -> Ran
   ranking
 }
 
-fn highest_to_beat(poses: [Pose]) -> Int {
+fn highest_to_beat(poses: [Pose]) -> Floor {
   claim result == 0 or any pose in poses { result == pose.ranking.score_to_beat() }
-  claim result >= 0
 
   poses.map(pose => pose.ranking.score_to_beat()).max() else 0
 }
@@ -174,7 +178,7 @@ fn finish_on_threads(
   scene: Scene,
   fine: Gauge?,
   cutoff: Int,
-  floor: Int,
+  floor: Floor,
 ) -> List<Ranking> {
   proved require every pose in poses { pose.can_finish(scene, fine, cutoff, floor) }
   claim result.size == poses.size
@@ -189,7 +193,7 @@ fn finish_in_turn(
   scene: Scene,
   fine: Gauge?,
   cutoff: Int,
-  floor: Int,
+  floor: Floor,
 ) -> List<Ranking> {
   proved require every pose in poses { pose.can_finish(scene, fine, cutoff, floor) }
   claim result.size == (old poses).size
@@ -310,7 +314,7 @@ fn Pose.start(edit self, scene: Scene, cutoff: Int) {
 }
 
 // Adds the patches whose overlap is at most `cutoff`, and ranks all that's above `floor`.
-fn Pose.finish(take self, scene: Scene, fine: Gauge?, cutoff: Int, floor: Int) -> Ranking {
+fn Pose.finish(take self, scene: Scene, fine: Gauge?, cutoff: Int, floor: Floor) -> Ranking {
   proved require @can_finish(scene, fine, cutoff, floor)
   claim (old self).is_finished_by(result, scene, floor)
 
@@ -334,7 +338,7 @@ fn Pose.finish(take self, scene: Scene, fine: Gauge?, cutoff: Int, floor: Int) -
 }
 
 // A fit with no more than this score can't change the verdict.
-fn Pose.score_to_beat(self) -> Int { max(@floor, @ranking.score_to_beat()) }
+fn Pose.score_to_beat(self) -> Floor { max(@floor, @ranking.score_to_beat()) }
 
 // Finer ceilings take longer than scoring a few blocks does. They also don't pay if even the best
 // placement loses much of its overlap, since they can only account for part of such a loss.

@@ -1,5 +1,4 @@
 import random
-import ./geometry { max_coordinate }
 import ./model
 import ./ranking { Refusal }
 import ./samples { any_area, cells_of, noise, patchy, seen_from, speckled }
@@ -127,6 +126,18 @@ test "a range of the whole plane only costs as much as the maps' overlap" {
   today = seen_from(start, saved, Area.around(start.x, start.y, 8), 2)
   range = SearchRange { offsets: Area.around(0, 0, max_coordinate) }
   expect rank(saved, today, range, 50).winner().placement == start
+}
+
+test "maps in any two corners of the plane are matched, if a placement can reach that far" {
+  far = max_coordinate - 40
+  saved = patchy(Area.new(each(-max_coordinate, far), each(-max_coordinate, far), 41, 41), 3)
+  today = patchy(Area.new(each(-max_coordinate, 0, far), each(-max_coordinate, far), 41, 41), 4)
+  expect_unskipped_verdict(
+    saved,
+    today,
+    SearchRange { offsets: Area.around(0, 0, max_coordinate) },
+    5,
+  )
 }
 
 test "a placement just outside the range isn't found" {

@@ -10,10 +10,8 @@ import ./proofs/sums { Rect, rect, sum_over }
 import ./rules
 import ./tiles { Tile }
 
-// The side of a block. Cells and offsets are both grouped into square blocks.
-pub const block_side = 8
-
-// A frame is whole blocks, and at most a block longer than the longest area.
+// Cells and offsets are both grouped into blocks of 8 by 8. A frame is whole blocks, so it may be
+// longer than the longest area.
 pub type Side = Int where 8 <= it <= 2 * max_coordinate + 8 and it % 8 == 0
 
 type Edge = Int where -4 * max_coordinate < it < 4 * max_coordinate
@@ -26,7 +24,7 @@ pub data Frame { left: Edge, top: Edge, width: Side, height: Side }
   where left + width <= 4 * max_coordinate and top + height <= 4 * max_coordinate
 
 pub fn Frame.around(area: Area) -> Frame {
-  (width, height) = (area.width().round_up(block_side), area.height().round_up(block_side))
+  (width, height) = ((area.width() + 7) / 8 * 8, (area.height() + 7) / 8 * 8)
   Frame { left: area.left, top: area.top, width, height }
 }
 

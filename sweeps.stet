@@ -8,13 +8,12 @@ part proofs/sweeping
 
 import masks
 import ./cells { Lane }
-import ./geometry { max_coordinate }
 import ./ground { Band, Ground, Starts, group_size, is_wrapped, max_side, total_under }
 import ./outlines { Outline }
 import ./sheets { Sheet }
 
 // A column or a row of blocks of offsets.
-pub type Block = Int where -max_coordinate <= it <= max_coordinate
+pub type Block = Int where -1_500_000_000 <= it <= 1_500_000_000
 
 pub type Row = Int where 0 <= it < 8
 
@@ -269,7 +268,7 @@ inline fn Bottoms.start_run(
       @rows[column] = y
     } else if has_block(needed, block) {
       above = saved.row_scores(outline.tidied, (x + block) * 8, y * 8 - 1)
-      for k in 0..8 { @scores[column * 8 + k] = i32(above[k]) }
+      for k in 0..8 { @scores[column * 8 + k] = i32.wrap(above[k]) }
       @rows[column] = y
     } else {
       @rows[column] = none
@@ -327,8 +326,8 @@ inline fn find_rises(
     invariant is_wrapped(above, scores.at(left, top + row - 1))
     invariant every done in 0..row { is_wrapped(rises[done], scores.rise(left - 1, top + done)) }
 
-    rises[row] = i32(score) - above - band[row][0]
-    above = i32(score)
+    rises[row] = i32.wrap(score) -% above -% band[row][0]
+    above = i32.wrap(score)
   }
 }
 
