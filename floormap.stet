@@ -110,7 +110,15 @@ pub fn merge(saved: FloorMap, today: FloorMap, range: SearchRange, margin: Margi
     every placement: Placement { not wins(saved, today, range, margin, placement) }
   }
 
-  claim if succeeds { result.is_merge_of(saved, today) }
+  claim if fails BadArea {} {
+    any placement: Placement {
+      wins(saved, today, range, margin, placement) and overlay.goes_too_far(today, placement)
+    }
+  }
+
+  claim if succeeds {
+    result.is_merge_of(saved, today) and result.is_snug(saved, today)
+  }
 
   // Nothing that was forbidden is opened up, and nothing that was known is forgotten.
   claim if succeeds {

@@ -1,7 +1,7 @@
 // Lays today's map over the saved one, once its placement is settled.
 
 import ./cells { Cell, changed_word, merged_word }
-import ./geometry { Area, BadArea, Placement }
+import ./geometry { Area, BadArea, Coordinate, Placement, max_coordinate }
 import ./grid { FloorMap, is_in_earlier_tile }
 import ./ranking { Fit }
 import ./rules { changed_cell, merged_cell, placed_cell }
@@ -26,8 +26,33 @@ pub spec fn Merged.is_merge_of(self, saved: FloorMap, today: FloorMap) -> Bool {
   }
 }
 
+// The merged map covers the saved one's area, and is no larger than it needs to be.
+pub spec fn Merged.is_snug(self, saved: FloorMap, today: FloorMap) -> Bool {
+  contains(@map.area, saved.area) and every area: Area {
+    if contains(area, saved.area) and is_seen_within(today, @fit.placement, area) {
+      contains(area, @map.area)
+    }
+  }
+}
+
+spec fn contains(outer: Area, inner: Area) -> Bool {
+  outer.has(inner.left, inner.top) and outer.has(inner.right, inner.bottom)
+}
+
+// The placement puts a known cell beyond the limit on coordinates.
+pub spec fn goes_too_far(today: FloorMap, placement: Placement) -> Bool {
+  any x: Coordinate, y: Coordinate {
+    (to_x, to_y) = placement.apply(x, y)
+    today.cell(x, y) != :unknown and not (is_in_reach(to_x) and is_in_reach(to_y))
+  }
+}
+
+spec fn is_in_reach(at: Int) -> Bool { -max_coordinate <= at <= max_coordinate }
+
 pub fn overlay(saved: FloorMap, today: FloorMap, fit: Fit) -> Merged fails BadArea {
   claim if succeeds { result.fit == fit and result.is_merge_of(saved, today) }
+  claim if succeeds { result.is_snug(saved, today) }
+  claim if fails { goes_too_far(today, fit.placement) }
 
   placement = fit.placement
   known = today.known_area()

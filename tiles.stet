@@ -10,7 +10,7 @@ pub type Plane = [u64; 64]
 
 pub data Tile { low: Plane = [0; 64], high: Plane = [0; 64] }
 
-pub inline fn Tile.row(self, y: Int) -> Word { Word { low: @low[y], high: @high[y] } }
+pub inline fn Tile.row(self, y: Lane) -> Word { Word { low: @low[y], high: @high[y] } }
 
 pub spec fn Tile.cell(self, x: Lane, y: Lane) -> Cell { @row(y).cell(x) }
 
