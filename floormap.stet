@@ -12,8 +12,6 @@ import ./rules
 import ./search
 import ./proofs/sums
 
-pub type Rect = sums.Rect
-
 pub type Area = geometry.Area
 pub type BadArea = geometry.BadArea
 pub type BadPicture = grid.BadPicture
@@ -28,6 +26,9 @@ pub type Refusal = ranking.Refusal
 pub type SearchRange = search.SearchRange
 pub type Turn = geometry.Turn
 pub type WrongSize = grid.WrongSize
+
+// Only claims use this. It gives the cells that a count or a score goes over.
+pub type Rect = sums.Rect
 
 // Returns the placement of today's map that scores at least `margin`, and at least `margin` more
 // than every other one in the range. A cell scores 1 if both maps know it and agree, -1 if it's
