@@ -113,6 +113,7 @@ fn Pose.refine(edit self, scene: Scene, fine: Gauge, floor: Int) {
   claim @stance.are_still_held(scene, @candidates, old @candidates, floor)
 
   for i in 0..@candidates.size {
+    // A ceiling comes down, but never below a score that's above the floor.
     invariant @stance.are_still_held(scene, @candidates, old @candidates, floor)
 
     @stance.refine(scene, fine, floor, edit @candidates[i])
@@ -180,11 +181,6 @@ inline fn quarters_of(
 
   var quarters: Patch = [[floor; 8]; 8]
   for column in 0..8 {
-    invariant every i in 0..column, j in 0..8 {
-      ceilings[left + i / 2][top + j / 2] <= floor
-        or quarters[i][j] == tops[left + i / 2][top + j / 2]
-    }
-
     (own, overlaps_here) = (ceilings[left + column / 2], tops[left + column / 2])
     for row in 0..8 {
       quarters[column][row] = if own[top + row / 2] > floor {
@@ -202,8 +198,6 @@ inline fn lower_to_quarters(edit ceilings: Patch, quarters: Patch, left: Corner,
   claim are_lowered(ceilings, old ceilings, quarters, left, top, 4)
 
   for column in 0..4 {
-    invariant are_lowered(ceilings, old ceilings, quarters, left, top, column)
-
     (first, second) = (quarters[2 * column], quarters[2 * column + 1])
     for row in 0..4 {
       edit ceiling = ceilings[left + column][top + row]

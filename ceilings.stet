@@ -70,9 +70,6 @@ pub simd fn Relief.of(saved: Summary) -> Relief {
   var openness = List.filled(weights.size, u8(0))
   var row = List.filled((width + 1).round_up(64), u8(0))
   for y in reverse -8..height {
-    invariant row.size == (width + 1).round_up(64)
-    invariant is_table(weights, saved, :weights) and is_table(openness, saved, :openness)
-
     spec (weights_before, openness_before) = (weights, openness)
     at = (y + border) * pitch + border * 8
     find_weights(saved, width, y, edit row)
@@ -143,8 +140,6 @@ inline fn stack(row: [u8], groups: Squares, at: Size, pitch: Size, edit table: [
   claim is_stacked(table, old table, row, at, pitch, groups * 8)
 
   for group in 0..groups {
-    invariant is_stacked(table, old table, row, at, pitch, group * 8)
-
     spec before = table
     (tops, rest) = (row[group * 8..][..8], table[at + pitch + group * 64..][..64])
     var stacked = [u64(0); 8]
@@ -163,11 +158,7 @@ inline fn store_words(words: [u64; 8], at: Size, edit table: [u8]) {
   require at + 64 <= table.size
   claim has_words(table, old table, words, at, 8)
 
-  for k in 0..8 {
-    invariant has_words(table, old table, words, at, k)
-
-    store_word(words[k], at + k * 8, edit table)
-  }
+  for k in 0..8 { store_word(words[k], at + k * 8, edit table) }
 }
 
 inline fn store_word(word: u64, at: Size, edit table: [u8]) {
@@ -184,8 +175,6 @@ inline fn sums_of_four(weights: [u8], pitch: Size) -> List<u8> {
 
   var sums = List.filled(weights.size, u8(0))
   for at in 0..weights.size - pitch - 71 by 64 {
-    invariant are_fours(sums, weights, pitch)
-
     (upper, lower) = (weights[at..][..72], weights[at + pitch..][..72])
     var fours = [u8(0); 64]
     for k in 0..64 {
@@ -280,9 +269,6 @@ pub simd fn Stencil.of(today: Summary) -> Stencil {
   }
 
   for y in 0..min(height, max_squares) by 2 {
-    invariant sets.are_valid(today) and sets.are_unpadded()
-    invariant every i: Size, j: Size { sets.are_at_most(i, j, Int(j < y), 0) }
-
     for x in 0..min(width, max_squares) by 64 {
       invariant x % 64 == 0 and sets.are_valid(today) and sets.are_unpadded()
       invariant every i: Size, j: Size {
@@ -291,7 +277,6 @@ pub simd fn Stencil.of(today: Summary) -> Stencil {
 
       pairs = sets.weights_of_four.add_fours(today, x, y)
       for row in y..min(y + 2, height) {
-        invariant sets.are_valid(today) and sets.are_unpadded()
         invariant every i: Size, j: Size {
           is_done = j < y or (j < y + 2 and i < x) or (j < row and i < x + 64)
           sets.are_at_most(
@@ -370,9 +355,6 @@ inline fn Probes.add_weights(edit self, today: Summary, x: Squares, y: Squares, 
   var allowances = [u8(0); 64]
   for k in 0..64 { allowances[k] = allowance(today.grain, not_clear[k]) }
   chosen = masks.bitmask_x64(k => not_clear[k] < many) & inside(today, x) & ~taken
-  prove every k in 0..64 {
-    if has_bit(chosen, k) { is_enough(today, :weights, x + k, y, allowances[k]) }
-  }
 
   @add(chosen, x, y, allowances)
 }
@@ -395,9 +377,6 @@ inline fn Probes.add_openness(edit self, today: Summary, x: Squares, y: Squares)
   }
 
   chosen = masks.bitmask_x64(k => blocked[k] > 0) & inside(today, x)
-  prove every k in 0..64 {
-    if has_bit(chosen, k) { is_enough(today, :openness, x + k, y, allowances[k]) }
-  }
 
   @add(chosen, x, y, allowances)
 }
@@ -538,13 +517,10 @@ simd fn Relief.lower_by(
   pitch = i32(pitch_of(@width))
   prove every i in 0..probes.places.size {
     start_of(probes.places[i], across, down, pitch) == probes.start(@saved, i, turn, x, y)
-  } by {
-    cases turn
   }
 
   var starts = [u32(0); chunk_size], done = 0
   while done < probes.places.size {
-    invariant 0 <= done <= probes.places.size
     invariant every column in 0..8, row in 0..8 {
       patch[column][row]
         >= (old patch)[column][row] - probes.cost(@saved, kind, done, turn, x + column, y + row)
@@ -608,15 +584,7 @@ inline fn find_starts(
   claim every i in 0..probes.size { starts[i] == start_of(probes[i], across, down, pitch) }
 
   for group in 0..probes.size / group_size {
-    invariant every i in 0..group * group_size {
-      starts[i] == start_of(probes[i], across, down, pitch)
-    }
-
     for k in 0..group_size {
-      invariant every i in 0..group * group_size + k {
-        starts[i] == start_of(probes[i], across, down, pitch)
-      }
-
       starts[group * group_size + k] = start_of(probes[group * group_size + k], across, down, pitch)
     }
   }
@@ -628,12 +596,6 @@ inline fn take_off(costs: [u16; 64], grain: Grain, edit patch: Patch) {
   }
 
   for column in 0..8 {
-    invariant every other in 0..8, row in 0..8 {
-      patch[other][row]
-        == (old patch)[other][row]
-          - if other < column { in_points(grain, costs[other * 8 + row]) } else { 0 }
-    }
-
     for k in 0..8 {
       patch[column][k] = patch[column][k] - (Int(costs[column * 8 + k]) << unit_shift(grain))
     }
@@ -648,10 +610,6 @@ simd fn costs_at(table: [u8], starts: [u32], allowances: [u8]) -> [u16; 64] {
 
   var costs = [u16(0); 64]
   for group in 0..starts.size / 8 {
-    invariant every k in 0..64 {
-      costs[k] <= total_excess(table, starts, allowances, group * 8, k)
-    }
-
     var sums = [u8(0); 64]
     for step in 0..8 {
       invariant every k in 0..64 {

@@ -78,13 +78,7 @@ pub fn FloorMap.fill(edit self, area: Area, cell: Cell) {
   }
 
   for top in area.top - (area.top - @area.top) % 64..area.bottom + 1 by 64 {
-    invariant @area == old @area
-    invariant every x: Int, y: Int {
-      @cell(x, y) == if area.has(x, y) and y < top { cell } else { (old self).cell(x, y) }
-    }
-
     for left in area.left - (area.left - @area.left) % 64..area.right + 1 by 64 {
-      invariant @area == old @area
       invariant every x: Int, y: Int {
         @cell(x, y)
           == if area.has(x, y) and is_in_earlier_tile(x, y, left, top) {
@@ -194,8 +188,6 @@ simd fn FloorMap.count_known(self, cell: Cell) -> Int {
   spec (left, top, width) = (@area.left, @area.top, 64 * tiles_across(@area))
   var total = 0
   for down in 0..tiles_down(@area) {
-    invariant total == @count_in(rect(left, top, width, 64 * down), cell)
-
     spec above = total
     for right in 0..tiles_across(@area) {
       invariant total == above + @count_in(rect(left, top + 64 * down, 64 * right, 64), cell)
@@ -203,7 +195,6 @@ simd fn FloorMap.count_known(self, cell: Cell) -> Int {
       spec place = rect(left + 64 * right, top + 64 * down, 64, 64)
       proof count_is_split_at_column(self, Rect { ..place, left }, place.left, cell)
       if @tile_at(right, down) is some(tile) {
-        prove @has_copy(tile, place.left, place.top)
         total += count_in_tile(tile, cell)
         proof tile_is_counted(self, tile, place.left, place.top, cell, 64)
       } else {
@@ -222,11 +213,7 @@ inline fn count_in_tile(tile: Tile, cell: Cell) -> Int {
   claim result == tile_count(tile, cell, 64)
 
   var total = 0
-  for y in 0..64 {
-    invariant total == tile_count(tile, cell, y)
-
-    total += lanes_with(tile.row(y), cell).count_ones()
-  }
+  for y in 0..64 { total += lanes_with(tile.row(y), cell).count_ones() }
 
   total
 }
@@ -250,14 +237,12 @@ pub simd fn FloorMap.known_area(self) -> Area? {
   var found: Area? = none
   across = tiles_across(@area)
   for down in 0..tiles_down(@area) {
+    // `found` is the smallest area that holds the known cells in the rows of tiles above.
     invariant @is_known_so_far(found, @area.left, @area.top + down * 64)
 
     for right in 0..across {
-      invariant @is_known_so_far(found, @area.left + right * 64, @area.top + down * 64)
-
       tile = @tile_at(right, down) else continue
       (x, y) = (@area.left + right * 64, @area.top + down * 64)
-      prove @has_copy(tile, x, y)
       (left, last_column) = known_columns(tile)
       (top, last_row) = known_rows(tile)
       area = Area { left: x + left, top: y + top, right: x + last_column, bottom: y + last_row }

@@ -57,13 +57,10 @@ pub simd fn Ground.of(sheet: Sheet) -> Ground {
   var bytes = List.filled(pitch * (sheet.height + 16), four_blanks)
   proof blanks_are_filled(bytes, pitch, sheet)
   for strip in 0..sheet.strips() {
-    invariant is_filled_up_to(bytes, pitch, sheet, strip, sheet.height + 16)
-
     rows = sheet.run(strip, -4, sheet.height + 4)
     var cells = [four_blanks; 64]
     for row in reverse 0..sheet.height + 4 {
       invariant is_filled_up_to(bytes, pitch, sheet, strip, row + 4)
-      invariant every k in 0..64 { cells[k] == code_at(sheet, strip * 64 + k, row - 4) }
 
       spec (bytes_before, cells_before) = (bytes, cells)
       push_codes(edit cells, rows.plus[row], rows.minus[row])
@@ -104,11 +101,7 @@ pub inline fn store(vector: [u8; 64], at: Int, edit bytes: [u8]) {
   require 0 <= at <= bytes.size - 64
   claim has_run(bytes, old bytes, at, vector)
 
-  for k in 0..64 {
-    invariant has_run(bytes, old bytes, at, vector[..k])
-
-    bytes[at + k] = vector[k]
-  }
+  for k in 0..64 { bytes[at + k] = vector[k] }
 }
 
 // The sum of the signs under the first `count` places, at the offset (x, y). If it `alternates`,
@@ -388,8 +381,6 @@ inline fn add_bits(edit sum: Vector, a: Vector, b: Vector) -> Vector {
       carry[i] == (a[i] & b[i]) | ((old sum)[i] & (a[i] ^ b[i]))
         and sum[i] == (old sum)[i] ^ a[i] ^ b[i]
     }
-
-    invariant every i in k..64 { sum[i] == (old sum)[i] }
 
     carry[k] = (a[k] & b[k]) | (sum[k] & (a[k] ^ b[k]))
     sum[k] = sum[k] ^ a[k] ^ b[k]

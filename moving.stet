@@ -20,13 +20,11 @@ pub fn FloorMap.turned(self, turn: Turn) -> FloorMap {
   area = @area.turned(turn)
   var map = FloorMap.new(area), tile = Tile {}
   for top in area.top..area.bottom + 1 by 64 {
-    invariant map.area == area
     invariant every x: Coordinate, y: Coordinate {
       map.cell(x, y) == if y < top { @turned_cell(turn, x, y) } else { Cell.unknown }
     }
 
     for left in area.left..area.right + 1 by 64 {
-      invariant map.area == area
       invariant every x: Coordinate, y: Coordinate {
         map.cell(x, y)
           == if is_in_earlier_tile(x, y, left, top) {
@@ -129,7 +127,6 @@ internal simd fn FloorMap.read_tile(self, x: Distant, y: Distant, edit tile: Til
   prove @has_copy(c, first_x, @area.top + bottom * 64)
   prove @has_copy(d, @area.left + right * 64, @area.top + bottom * 64)
   cut_tile(a, b, c, d, column & 63, row & 63, edit tile)
-  proof cut_is_a_copy(self, a, b, c, d, tile, first_x, first_y, column & 63, row & 63)
   true
 }
 
@@ -176,8 +173,6 @@ inline fn cut_out(
   }
 
   for group in 0..8 {
-    invariant every row in 0..group * 8 { plane[row] == rows[y + row] }
-
     for k in 0..8 { plane[group * 8 + k] = rows[y + group * 8 + k] }
   }
 }

@@ -62,14 +62,7 @@ fn make_clear(edit sheet: Sheet, cells: [u32]) {
     sheet.sign(x, y) == if count_at(cells, x, y) > 0 { 1 } else { (old sheet).sign(x, y) }
   }
 
-  for done, at in cells {
-    invariant sheet.width == old sheet.width and sheet.height == old sheet.height
-    invariant every x: Half, y: Half {
-      sheet.sign(x, y) == if count_at(cells[..done], x, y) > 0 { 1 } else { (old sheet).sign(x, y) }
-    }
-
-    sheet.make_plus(Int(at & 0xffff), Int(at >> 16))
-  }
+  for at in cells { sheet.make_plus(Int(at & 0xffff), Int(at >> 16)) }
 }
 
 // Whether the places found up to this strip are over a quarter of the cells. There's some leeway,
@@ -128,9 +121,7 @@ simd fn strays(sheet: Sheet, shape: Shape) -> Places? {
     }
   }
 
-  spec all_cells = cells
   cells.truncate(cells.size / group_size * group_size)
-  prove every x: Half, y: Half { count_at(cells, x, y) <= count_at(all_cells, x, y) }
   cells
 }
 
@@ -167,7 +158,6 @@ simd fn corners(sheet: Sheet, shape: Shape) -> Places? {
     invariant are_corners_up_to(added, subtracted, sheet, shape, strip * 64, 0)
 
     for top in 0..sheet.height + 1 by 64 {
-      invariant rising.is_cleared() and falling.is_cleared()
       invariant are_corners_up_to(added, subtracted, sheet, shape, strip * 64, top)
 
       for group in 0..min(8, (sheet.height - top) / 8 + 1) {
@@ -230,11 +220,7 @@ inline fn interleaved(added: [u32], subtracted: [u32]) -> Places {
   }
 
   var cells = List.filled((2 * added.size).round_up(group_size), u32(0))
-  for i in 0..added.size {
-    invariant are_paired(cells, added[..i], subtracted[..i])
-
-    (cells[2 * i], cells[2 * i + 1]) = (added[i], subtracted[i])
-  }
+  for i in 0..added.size { (cells[2 * i], cells[2 * i + 1]) = (added[i], subtracted[i]) }
 
   cells
 }
@@ -271,7 +257,6 @@ simd fn move_places(edit tile: [u64; 64], left: Corner, top: Corner, edit cells:
   var rows = masks.bitmask_x64(k => tile[k] != 0)
   for pass in 0..64 {
     invariant every k in 0..64 { has_bit(rows, k) == (tile[k] != 0) }
-    invariant are_moved(cells, tile, old cells, old tile, left, top)
     invariant every k in 0..64 { tile[k].count_ones() <= 64 - pass }
 
     if rows == 0 { return }

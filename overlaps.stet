@@ -26,8 +26,6 @@ pub simd fn profiles_of(today: Summary) -> (Profile, Profile) {
   (width, height) = (today.blocked.width, today.blocked.height)
   var columns = List.filled(width, 0), rows = List<Int>()
   for y in 0..height {
-    invariant columns.size == width
-      and every x in 0..width { columns[x] == seen_in(sheet, rect(8 * x, 0, 8, 8 * y)) }
     invariant rows.size == y and every above in 0..y {
       rows[above] == seen_in(sheet, rect(0, 8 * above, 8 * width, 8))
     }
@@ -65,9 +63,6 @@ fn Profile.of(bearing: ProofOnly<Bearing>, counts: [Int]) -> Profile {
 
   var totals = List.filled(counts.size + 1, Size(0))
   for i, count in counts {
-    invariant totals.size == counts.size + 1
-      and every done in 0..i + 1 { totals[done] == bearing.seen_between(0, done) }
-
     proof bands_join(bearing, 0, i, i + 1)
     totals[i + 1] = totals[i] + count
   }
@@ -172,11 +167,6 @@ fn Profile.span(self, saved_length: Side, first: Offset, last: Offset, start: St
   }
 
   for block in from..to + 1 {
-    invariant span.start == start and span.reach.is_for(@bearing, saved_length / 8, from, to)
-    invariant every done in from..block {
-      span.reach_of(done - start).is_for(@bearing, saved_length / 8, done, done)
-    }
-
     reach = @reach(saved_length / 8, block, block)
     (span.counts[block - start], span.overhangs[block - start]) = (reach.count, reach.overhang)
   }
@@ -206,10 +196,6 @@ pub simd fn overlaps_in(across: Span, down: Span, total: Size, bonus: Size) -> P
 
   var patch: Patch = [[0; 8]; 8]
   for column in 0..8 {
-    invariant every done in 0..column, row in 0..8 {
-      patch[done][row] == overlap(across.reach_of(done), down.reach_of(row), total) + bonus
-    }
-
     for k in 0..8 {
       patch[column][k] = overlap(across.reach_of(column), down.reach_of(k), total) + bonus
     }

@@ -46,7 +46,6 @@ pub fn FloorMap.from_bytes(area: Area, bytes: [u8]) -> FloorMap fails WrongSize 
     var used = [true; 4]
     for at in 0..row_size by 16 {
       invariant map.area == area and map.is_read_up_to(bytes, at * 4, y)
-      invariant at % 64 == 0 or has_used_tiles(used, rows, row_size, height, at - at % 64)
 
       if at % 64 == 0 { used = used_tiles(rows, row_size, height, at) }
       if not used[at % 64 / 16] {
@@ -105,11 +104,6 @@ simd fn used_tiles(rows: [u8], row_size: Size, height: Height, first: Size) -> [
     }
 
     part = rows[y * row_size + first..][..64]
-    prove every k in 0..8 {
-      if part.load_le64(k * 8) == 0 { is_blank_word(rows, row_size, first + k * 8, y) }
-    } by {
-      word_is_loaded(rows, row_size, first, y, part, k * 8)
-    }
 
     for k in 0..8 { known[k] |= part.load_le64(k * 8) }
   }
@@ -146,8 +140,6 @@ simd fn load_tile(
     invariant every above in 0..y, x in 0..width {
       zipped_cell(tile.row(above), x) == packed_cell(rows, row_size, at * 4 + x, above)
     }
-
-    invariant every below in height..64 { tile.row(below).known() == 0 }
 
     tile.put_row(y, load_row(rows, row_size, at, y))
   }

@@ -39,7 +39,7 @@ fn Pose.score_blocks(edit self, scene: Scene, floor: Int, around: (Block, Block)
   order = in_order(@candidates, floor)
   var columns = List<Block>(), start = 0
   while start < order.size {
-    invariant 0 <= start <= order.size
+    // A block only leaves its candidate once its placements have been ranked.
     invariant @is_sound(scene) and @follows(old self) and @loses_nothing(scene, old @candidates)
     invariant around is not none or every i in 0..@candidates.size {
       order[start..].has(i) or @candidates[i].is_under(max(floor, @score_to_beat()), 8)
@@ -49,20 +49,9 @@ fn Pose.score_blocks(edit self, scene: Scene, floor: Int, around: (Block, Block)
 
     top = @candidates[order[start]].y
     var end = start + 1
-    while end < order.size and @candidates[order[end]].y == top {
-      invariant start < end <= order.size and every at in start..end {
-        order[at] < @candidates.size and @candidates[order[at]].y == top
-      }
-
-      end += 1
-    }
+    while end < order.size and @candidates[order[end]].y == top { end += 1 }
 
     for row in 0..8 {
-      invariant @is_sound(scene) and @follows(old self) and @loses_nothing(scene, old @candidates)
-      invariant every at in start..end {
-        order[at] < @candidates.size and @candidates[order[at]].y == top
-      }
-
       invariant around is not none or every i in 0..@candidates.size {
         order[end..].has(i)
           or @candidates[i].is_under(
@@ -95,8 +84,6 @@ fn in_order(candidates: [Candidate], floor: Int) -> List<Size> {
 
   var order = List<Size>()
   for at, candidate in candidates {
-    invariant every i in 0..at { order.has(i) or candidates[i].is_under(floor, 8) }
-
     if candidate.highest() > floor { order.push(at) }
   }
 
@@ -125,17 +112,7 @@ fn take_row(
   }
 
   columns.clear()
-  for done, at in chosen {
-    invariant every i in 0..candidates.size {
-      candidates[i].is_taken_from((old candidates)[i], columns, top + row)
-    }
-
-    invariant around is not none or every i in chosen[..done] {
-      every column in 0..8 { candidates[i].ceilings[column][row] <= least }
-    }
-
-    candidates[at].take_row(row, least, around, edit columns)
-  }
+  for at in chosen { candidates[at].take_row(row, least, around, edit columns) }
 }
 
 inline fn Candidate.take_row(
@@ -151,10 +128,6 @@ inline fn Candidate.take_row(
   claim around is not none or every column in 0..8 { @ceilings[column][row] <= least }
 
   for column in 0..8 {
-    invariant @is_taken_from(old self, columns, @y + row)
-      and every earlier in old columns { columns.has(earlier) }
-    invariant around is not none or every done in 0..column { @ceilings[done][row] <= least }
-
     if @ceilings[column][row] <= least { continue }
     if around is some((x, y)) and max((@x + column - x).abs(), (@y + row - y).abs()) > 1 {
       continue
@@ -173,9 +146,7 @@ fn Pose.score_row(edit self, scene: Scene, columns: [Block], y: Block) {
 
   var done = 0, next: Block? = none
   while done < columns.size {
-    invariant 0 <= done <= columns.size
     invariant @is_sound(scene) and @follows(old self) and @candidates == old @candidates
-    invariant every i in 0..done { @has_settled(scene, columns[i], y) }
     decreases columns.size - done
 
     // A run that starts where the last one ended is quicker.
@@ -183,7 +154,6 @@ fn Pose.score_row(edit self, scene: Scene, columns: [Block], y: Block) {
     spec first = done
     var wanted: u8 = 0
     while done < columns.size and columns[done] < x + 8 {
-      invariant first <= done <= columns.size
       invariant every i in first..done {
         0 <= columns[i] - x < 8 and has_block(wanted, columns[i] - x)
       }
@@ -298,7 +268,6 @@ inline fn Stance.offer_block(
   left = (x + block) * 8
   for offset_y in max(y * 8, @down.first)..min(y * 8 + 7, @down.last) + 1 {
     invariant scene.search().has_true_fits(ranking) and ranking.follows(old ranking)
-    invariant @is_offered_up_to(scene, ranking, floor, x + block, y, left, offset_y)
 
     for offset_x in max(left, @across.first)..min(left + 7, @across.last) + 1 {
       invariant scene.search().has_true_fits(ranking) and ranking.follows(old ranking)

@@ -200,12 +200,7 @@ fn finish_in_turn(
     and every i in 0..result.size { (old poses)[i].is_finished_by(result[i], scene, floor) }
 
   var rankings = List<Ranking>()
-  for done, pose in take poses {
-    invariant rankings.size == done
-      and every i in 0..done { (old poses)[i].is_finished_by(rankings[i], scene, floor) }
-
-    rankings.push(pose.finish(scene, fine, cutoff, floor))
-  }
+  for pose in take poses { rankings.push(pose.finish(scene, fine, cutoff, floor)) }
 
   rankings
 }
@@ -215,6 +210,7 @@ fn joined(rankings: [Ranking], margin: Margin) -> Ranking {
 
   var ranking = Ranking.new(margin)
   for done, own in rankings {
+    // Nothing that could change the verdict is lost from the rankings so far.
     invariant ranking.margin == margin and is_joined_from(ranking, rankings, done)
 
     ranking.offer_all(own)
@@ -255,9 +251,6 @@ fn rank_all(
     proof turned_frame_holds(today_frame, today, turn)
     above = Layers.of(today, turn, frame, has_no_go)
     for x in offsets.left..offsets.right + 1 {
-      invariant ranking.follows(before)
-        and search.is_ranked_up_to(ranking, turn, offsets, x, offsets.top)
-
       for top in offsets.top..offsets.bottom + 1 by 8 {
         invariant ranking.follows(before) and search.is_ranked_up_to(ranking, turn, offsets, x, top)
 
@@ -271,8 +264,6 @@ fn rank_all(
 
           placement = Placement { turn, x, y }
           proof layers_score_as_maps_do(saved, saved_frame, below, today, frame, above, placement)
-          prove is_among(placement, ranges, ranges.size)
-            and scores[y - top] == search.score(placement)
           ranking.offer(Fit { placement, score: scores[y - top] })
         }
       }
@@ -457,7 +448,6 @@ fn ranges_of(saved: Area, today: Area, range: SearchRange) -> List<(Turn, Area)>
 
     if not range.turns.has(turn) { continue }
     offsets = overlapping(range.offsets, saved, today.turned(turn)) else continue
-    proof range_is_added(ranges, turn, offsets)
     ranges.push((turn, offsets))
   }
 

@@ -519,10 +519,6 @@ inline fn add_sums(edit totals: Sums, sums: Sums) {
   }
 
   for i in 0..8 {
-    invariant every j in 0..8, k in 0..8 {
-      totals[j][k] == (old totals)[j][k] + if j < i { sums[j][k] } else { 0 }
-    }
-
     for k in 0..8 { totals[i][k] += sums[i][k] }
   }
 }

@@ -54,7 +54,6 @@ inline fn Chart.put(edit self, x: Int, y: Int, vector: [u8; 64]) {
   }
 
   store(vector, y * @pitch + x, edit @bytes)
-  proof tables.run_is_written(@bytes, old @bytes, @pitch, x, y, vector)
 }
 
 pub type Summary {
@@ -194,12 +193,8 @@ fn Rows.of(sheet: Sheet, mark: Mark) -> Rows {
   var bytes = List.filled(pitch * (sheet.height + 16) + 128, u8.wrap(flip))
   proof rows_start_blank(bytes, pitch, sheet, mark)
   for strip in 0..sheet.strips() {
-    invariant are_copied_up_to(bytes, pitch, sheet, mark, strip, 0)
-
     run = sheet.run(strip, 0, sheet.height)
     for y, word in if mark is :not_clear { run.plus } else { run.minus } {
-      invariant are_copied_up_to(bytes, pitch, sheet, mark, strip, y)
-
       spec before = bytes
       bytes.store_le64((y + 8) * pitch + 1 + strip * 8, word ^ flip)
       proof word_is_copied(bytes, before, pitch, sheet, mark, strip, y, word ^ flip)
@@ -216,11 +211,6 @@ simd fn Rows.halved(self) -> Rows {
 
   var bytes = List.filled(2 * @bytes.size, u8(0))
   for i, byte in @bytes {
-    invariant bytes.size == 2 * @bytes.size
-    invariant every done in 0..i {
-      bytes[2 * done] == @bytes[done] & 15 and bytes[2 * done + 1] == @bytes[done] >> 4
-    }
-
     bytes.store_le16(2 * i, u16(byte & 15) | (u16(byte >> 4) << 8))
   }
 
@@ -250,19 +240,12 @@ simd fn counts<side>(rows: Rows, width: Extent, height: Extent) -> Chart {
 
   var chart = Chart.new(width, height)
   for y in 0..height {
-    invariant chart.width == width and chart.height == height and chart.is_counted_up_to(rows, 0, y)
-
     for x in 0..width by 64 {
       invariant chart.width == width
         and chart.height == height
         and chart.is_counted_up_to(rows, x, y)
 
       var totals = [u8(0); 64]
-      prove every k in 0..64 {
-        marks_in(rows.sheet, rows.mark, rect((x + k) * side, y * side, side, 0)) == 0
-      } by {
-        marks_are_split(rows.sheet, rows.mark, (x + k) * side, y * side, side, 0, 0)
-      }
 
       for row in 0..side {
         invariant every k in 0..min(width - x, 64) {
@@ -308,15 +291,9 @@ simd fn peaks<side>(
       and chart.has_peaks_up_to(sheet, role, side, x, 0, 0)
 
     for shift in 0..side + Int(role == :today) {
-      invariant chart.width == width
-        and chart.height == height
-        and chart.has_peaks_up_to(sheet, role, side, x, shift, 0)
-
       var upper: [[RowWeight; 64]; side] = [[0; 64]; side]
       for y in 0..height + 1 {
-        invariant chart.width == width and chart.height == height
         invariant chart.has_peaks_up_to(sheet, role, side, x, shift, y - 1)
-        invariant y == 0 or are_weighed(upper, sheet, role, x, y - 2, shift)
 
         lower = weights_across<side>(not_clear, blocked, role, x, y - 1, shift)
         var peak = heaviest<side>(upper, lower, role)

@@ -219,7 +219,6 @@ simd fn Sweep.run(
     find_rises(saved, @outline, left, top, @bottoms.scores[column * 8], @band, edit @rises)
   }
 
-  spec before = @bottoms
   integrate(
     proof_only(scores),
     left,
@@ -227,16 +226,6 @@ simd fn Sweep.run(
     edit @band,
     edit @rises,
     edit @bottoms.scores[column * 8..][..64],
-  )
-  proof run_is_finished(
-    scores,
-    @bottoms,
-    before,
-    @band,
-    @first,
-    x,
-    y,
-    with_block(wanted, 0, not is_joined),
   )
   @next = (x + 8, y)
   add_strays(ground, @outline, left, top, wanted, floor, edit @starts, edit @band)
@@ -396,16 +385,6 @@ inline fn integrate(
   claim scores.are_integrated(band, bottoms, old bottoms, left, top, 8)
 
   for row in 0..8 {
-    invariant scores.are_integrated(band, bottoms, old bottoms, left, top, row)
-    invariant every other in 0..8 {
-      is_wrapped(
-        rises[other],
-        scores.rise(if other < row { left + 63 } else { left - 1 }, top + other),
-      )
-    }
-
-    invariant every later in row..8 { band[later] == (old band)[later] }
-
     spec (differences, rise, above) = (band[row], rises[row], bottoms)
     integrate_row(edit band[row], edit rises[row], edit bottoms)
     prove every k in 0..65 {
@@ -435,12 +414,6 @@ inline fn integrate_row(edit row: [i32; 64], edit rise: i32, edit bottoms: [i32]
   var carry = [rise; 16]
   for part in 0..4 {
     invariant every k in 0..16 { is_wrapped(carry[k], rise + (old row)[..part * 16].sum()) }
-    invariant every k in 0..part * 16 {
-      row[k] == bottoms[k]
-        and is_wrapped(row[k], Int((old bottoms)[k]) + rise + (old row)[..k + 1].sum())
-    }
-
-    invariant every k in part * 16..64 { row[k] == (old row)[k] and bottoms[k] == (old bottoms)[k] }
 
     var sums = [i32(0); 16]
     for k in 0..16 { sums[k] = row[part * 16 + k] }

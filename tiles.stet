@@ -152,11 +152,6 @@ inline fn swap_within_vectors<side>(edit vectors: Vectors, left: u64) {
   claim goes_a_step_further(vectors, old vectors, side)
 
   for v in 0..8 {
-    invariant every u in 0..8, k in 0..8 {
-      vectors[u][k]
-        == if u < v { swapped_row(old vectors, u, k, side, left) } else { (old vectors)[u][k] }
-    }
-
     var partners = [u64(0); 8]
     for k in 0..8 { partners[k] = vectors[v][k ^ side] }
     for k in 0..8 {

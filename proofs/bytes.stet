@@ -87,11 +87,7 @@ proof fn unused_tile_is_blank(used: [Bool; 4], rows: [u8], row_size: Size, heigh
   require has_used_tiles(used, rows, row_size, height, at - at % 64),
     at % 16 == 0,
     not used[at % 64 / 16]
-  claim every x in 0..64, y in 0..height {
-    packed_cell(rows, row_size, at * 4 + x, y) == :unknown
-  } by {
-    prove is_blank_word(rows, row_size, at - at % 64 + (at % 64 / 8 + x / 32) * 8, y)
-  }
+  claim every x in 0..64, y in 0..height { packed_cell(rows, row_size, at * 4 + x, y) == :unknown }
 }
 
 proof fn tile_is_read(
@@ -128,27 +124,11 @@ proof fn rows_are_sliced(bytes: [u8], row_size: Size, top: Size, height: Size) {
 
   spec rows = bytes[top * row_size..][..height * row_size]
   claim is_slice_of(rows, bytes, row_size, top, height)
-
-  prove every at in 0..row_size, y in top..top + height {
-    byte_at(bytes, row_size, at, y) == byte_at(rows, row_size, at, y - top)
-  } by {
-    index_is_inside(row_size, height, at, y - top)
-    prove index_of(row_size, at, y) == top * row_size + index_of(row_size, at, y - top)
-  }
 }
 
 proof fn bytes_are_loaded(bytes: [u8], at: Int) {
   require 0 <= at, at + 8 <= bytes.size
   claim every i in 0..8 { u8.wrap(bytes.load_le64(at) >> (8 * i)) == bytes[at + i] }
-}
-
-proof fn word_is_loaded(rows: [u8], row_size: Size, first: Size, y: Size, part: [u8], at: Size) {
-  require at + 8 <= part.size, y * row_size + first + part.size <= rows.size
-  require part == rows[y * row_size + first..][..part.size]
-  claim if part.load_le64(at) == 0 { is_blank_word(rows, row_size, first + at, y) }
-
-  bytes_are_loaded(part, at)
-  prove every i in first + at..first + at + 8 { byte_at(rows, row_size, i, y) == part[i - first] }
 }
 
 proof fn zipped_cell_is_in_a_byte(bytes: Word, x: Lane) {
@@ -172,7 +152,6 @@ proof fn row_is_zipped(rows: [u8], row_size: Size, at: Size, y: Size, bytes: [u8
 
   bytes_are_loaded(bytes, 0)
   bytes_are_loaded(bytes, 8)
-  prove every i in 0..16 { byte_of(word, i) == bytes[i] } by { cases i }
   prove every i in 0..16 { byte_at(rows, row_size, at + i, y) == bytes[i] }
 }
 
@@ -187,8 +166,6 @@ proof fn row_is_stored(after: [u8], before: [u8], row_size: Size, at: Size, y: S
         packed_cell(before, row_size, column, row)
       }
   } by {
-    prove (y * row_size <= index_of(row_size, column / 4, row) < (y + 1) * row_size) == (row == y)
-    prove index_of(row_size, column / 4, y) == y * row_size + column / 4
     if 0 <= column - at * 4 < 64 { zipped_cell_is_in_a_byte(word, column - at * 4) }
   }
 }

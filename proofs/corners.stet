@@ -145,8 +145,5 @@ proof fn pairs_add_up(cells: [u32], added: [u32], subtracted: [u32], pairs: Int,
   claim weight_at(cells, 2 * pairs, true, x, y)
     == weight_at(added, count, false, x, y) - weight_at(subtracted, count, false, x, y)
 
-  if pairs > 0 {
-    pairs_add_up(cells, added, subtracted, pairs - 1, x, y)
-    unfold weight_at(cells, 2 * pairs, true, x, y) 2
-  }
+  if pairs > 0 { pairs_add_up(cells, added, subtracted, pairs - 1, x, y) }
 }

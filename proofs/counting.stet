@@ -32,12 +32,6 @@ spec fn is_filled_up_to(bytes: [u8], pitch: Int, sheet: Sheet, strip: Int, first
 proof fn blanks_are_filled(bytes: [u8], pitch: Int, sheet: Sheet) {
   require bytes.size == pitch * (sheet.height + 16), every byte in bytes { byte == four_blanks }
   claim is_filled_up_to(bytes, pitch, sheet, 0, sheet.height + 16)
-
-  prove every column in 0..pitch, row in 0..sheet.height + 16 {
-    byte_at(bytes, pitch, column, row) == 85
-  } by {
-    tables.index_is_inside(pitch, sheet.height + 16, column, row)
-  }
 }
 
 proof fn codes_are_pushed(
@@ -53,7 +47,6 @@ proof fn codes_are_pushed(
     every k in 0..64 { before[k] == code_at(sheet, x + k, y + 1) }
   require every k in 0..64 { after[k] == (before[k] <<% 2) | code_of(plus, minus, k) }
   claim every k in 0..64 { after[k] == code_at(sheet, x + k, y) } by {
-    prove code_of(plus, minus, k) == sheet.sign(x + k, y) + 1
     code_is_pushed(before[k], code_of(plus, minus, k))
   }
 }
@@ -87,9 +80,7 @@ proof fn shifted_is_added(
   claim cell_sum(after, cell, k) == (cell_sum(before, cell, k) + code_in(byte, cell)) % 256
 
   prove code_in(byte, cell)
-      == (byte >> (2 * cell)) - if cell < 3 { 4 * (byte >> (2 * (cell + 1))) } else { 0 } by {
-    cases cell
-  }
+    == (byte >> (2 * cell)) - if cell < 3 { 4 * (byte >> (2 * (cell + 1))) } else { 0 }
 }
 
 spec fn Counter.below_four(self, cell: Quarter, k: Lane) -> Int {
@@ -173,7 +164,7 @@ spec fn Ground.has_totals(
 
 proof fn code_is_read(sheet: Sheet, byte: u8, x: Int, y: Int, cell: Quarter) {
   require byte == code_at(sheet, x, y)
-  claim code_in(byte, cell) == sheet.sign(x, y + cell) + 1 by { cases cell }
+  claim code_in(byte, cell) == sheet.sign(x, y + cell) + 1
   claim code_in(byte ^ 0xff, cell) == 3 - code_in(byte, cell)
 }
 
@@ -187,14 +178,9 @@ proof fn place_is_loaded(ground: Ground, at: u32, x: Offset, y: Offset, first_ro
 
   spec column = (x_of(at) + x + 64).clamp(0, ground.width + 64) + k
   spec row = (y_of(at) + y + 8).clamp(0, ground.height + 8) + first_row
-  prove index == row * ground.pitch + column
-  prove index == tables.index_of(ground.pitch, column, row)
-  prove (row + 6 - first_row) * ground.pitch <= ground.bytes.size
   tables.row_runs_on(ground.bytes, ground.pitch, column, row)
   prove byte_at(ground.bytes, ground.pitch, column, row)
-      == code_at(ground.sheet, column - 64, row - 8) by {
-    cases column < ground.pitch
-  }
+    == code_at(ground.sheet, column - 64, row - 8)
 }
 
 spec fn Ground.has_loads(

@@ -23,8 +23,6 @@ proof fn count_is_split_at_row(map: FloorMap, part: Rect, at: Int, cell: Cell) {
   claim map.count_in(part, cell)
     == map.count_in(Rect { ..part, bottom: at }, cell)
       + map.count_in(Rect { ..part, top: at }, cell)
-
-  sums.split_at_row(part, at, (x, y) => Int(map.cell(x, y) == cell))
 }
 
 proof fn tile_is_counted(map: FloorMap, tile: Tile, left: Int, top: Int, cell: Cell, rows: Int) {
@@ -73,11 +71,6 @@ proof fn area_is_counted(map: FloorMap, part: Rect, cell: Cell) {
 proof fn pair_is_counted(map: FloorMap, first: Cell, second: Cell) {
   claim map.count_in(map.cells(), first) + map.count_in(map.cells(), second)
     == pair_count(map, first, second)
-
-  prove map.count_in(map.cells(), first)
-    == sum_over(map.cells(), (x, y) => Int(map.cell(x, y) == first))
-  prove map.count_in(map.cells(), second)
-    == sum_over(map.cells(), (x, y) => Int(map.cell(x, y) == second))
 
   sums.add_up(
     map.cells(),

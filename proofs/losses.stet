@@ -112,7 +112,6 @@ proof fn blocked_cells_lose(view: View, area: Rect) {
   prove loss_in(view, :openness, area) == sum_over(area, (x, y) => loss(view, :openness, x, y))
   prove marks_in(view.today, :blocked, area)
     == sum_over(area, (x, y) => marked(view.today, :blocked, x, y))
-  prove weight_under(view, area) == sum_over(area, (x, y) => 1 - view.under(x, y))
 
   sums.is_at_least(
     area,
@@ -230,7 +229,6 @@ proof fn loss_is_split(view: View, kind: Kind, area: Rect, column: Int, row: Int
       + loss_in(view, kind, Rect { ..area, right: column, top: row })
       + loss_in(view, kind, Rect { ..area, left: column, top: row })
 
-  sums.split_at_row(area, row, (x, y) => loss(view, kind, x, y))
   sums.split_at_column(Rect { ..area, bottom: row }, column, (x, y) => loss(view, kind, x, y))
   sums.split_at_column(Rect { ..area, top: row }, column, (x, y) => loss(view, kind, x, y))
 }
@@ -265,14 +263,11 @@ proof fn four_are_charged(gauging: Gauging, i: Int, j: Int) {
       + today.peaks.at(i + 1, j + 1)
   ) <= loss_in(gauging.view, :weights_of_four, gauging.cells_of(:weights_of_four, i, j))
 
-  four_entries_add_up(gauging.saved, target.0, target.1)
   prove entry(gauging.saved, :weights_of_four, target.0, target.1)
-      <= gauging.weight_at(i, j)
-        + gauging.weight_at(i + 1, j)
-        + gauging.weight_at(i, j + 1)
-        + gauging.weight_at(i + 1, j + 1) by {
-    cases gauging.view.turn
-  }
+    <= gauging.weight_at(i, j)
+      + gauging.weight_at(i + 1, j)
+      + gauging.weight_at(i, j + 1)
+      + gauging.weight_at(i + 1, j + 1)
 
   spec first = gauging.window(i, j)
   loss_is_split(
@@ -334,12 +329,9 @@ proof fn cell_is_charged_once(
 
   spec (i, j) = gauging.owner(kind, x, y)
   spec reach = Int(kind is :weights_of_four)
-  prove is_new == (0 <= i - x_of(at) <= reach and 0 <= j - y_of(at) <= reach) by {
-    cases kind, gauging.today.grain
-  }
+  prove is_new == (0 <= i - x_of(at) <= reach and 0 <= j - y_of(at) <= reach)
 
   prove covering(probes + [at], kind, i, j) == covering(probes, kind, i, j) + Int(is_new)
-  prove covering(probes + [at], kind, i, j) <= 1
 }
 
 proof fn probe_is_added(gauging: Gauging, probes: [u32], at: u32, kind: Kind) {
@@ -367,12 +359,6 @@ proof fn probe_is_added(gauging: Gauging, probes: [u32], at: u32, kind: Kind) {
     0,
     0,
   )
-  prove loss_in(view, kind, area)
-    == sum_over(view.today.cells(), (x, y) => loss_within(view, kind, area, x, y))
-  prove gauging.all_charged(more, kind)
-    == sum_over(view.today.cells(), (x, y) => gauging.charged(more, kind, x, y))
-  prove gauging.all_charged(probes, kind)
-    == sum_over(view.today.cells(), (x, y) => gauging.charged(probes, kind, x, y))
   sums.add_up(
     view.today.cells(),
     (x, y) => gauging.charged(more, kind, x, y),
@@ -419,20 +405,11 @@ proof fn probes_are_charged(gauging: Gauging, probes: Probes, kind: Kind, count:
   } else {
     spec at = probes.places[count - 1]
     if count <= probes.real_count {
-      prove real == probes.places[..count - 1] + [at]
       probe_is_added(gauging, probes.places[..count - 1], at, kind)
       probe_is_charged(gauging, kind, x_of(at), y_of(at), probes.allowances[count - 1])
     }
 
     probes_are_charged(gauging, probes, kind, count - 1)
-    unfold probes.cost(
-      gauging.saved,
-      kind,
-      count,
-      view.turn,
-      square_of(grain, view.x),
-      square_of(grain, view.y),
-    )
   }
 }
 
@@ -455,8 +432,6 @@ proof fn cell_scores_less(gauging: Gauging, stencil: Stencil, x: Int, y: Int) {
 
   spec (i, j) = gauging.owner(:weights, x, y)
   prove stencil.sets.are_at_most(i, j, 1, 0)
-  prove gauging.clear_charged(stencil.sets, x, y) <= loss(view, :weights, x, y)
-  prove view.is_near(x, y) or view.under(x, y) == 0
 }
 
 proof fn charges_add_up(gauging: Gauging, sets: ProbeSets) {
@@ -518,6 +493,4 @@ pub proof fn costs_leave_a_ceiling(gauging: Gauging, stencil: Stencil) {
     1,
     (x, y) => gauging.any_charged(sets, x, y),
   )
-  prove view.near_count()
-    >= view.score() + sum_over(view.today.cells(), (x, y) => gauging.any_charged(sets, x, y))
 }

@@ -179,7 +179,6 @@ proof fn probe_reads_its_entry(
     <= entry(saved, kind, target.0, target.1)
 
   spec (left, top) = probes.target(i, turn, x, y)
-  prove target == (left + column, top + row)
   spec at = ((left + border).clamp(0, width_of(saved) + border) + column) * 8 + row
   byte_is_an_entry(table, saved, kind, at, (top + border).clamp(0, height_of(saved) + border))
 }
@@ -211,7 +210,5 @@ proof fn excess_is_cost(
   if count > 0 {
     excess_is_cost(table, starts, probes, saved, kind, done, count - 1, turn, x, y, column, row)
     probe_reads_its_entry(table, probes, saved, kind, done + count - 1, turn, x, y, column, row)
-    unfold probes.cost(saved, kind, done + count, turn, x + column, y + row)
-    unfold total_excess(table, starts, allowances, count, column * 8 + row)
   }
 }

@@ -9,17 +9,6 @@ spec fn is_among(placement: Placement, ranges: [(Turn, Area)], count: Int) -> Bo
   }
 }
 
-proof fn range_is_added(ranges: [(Turn, Area)], turn: Turn, offsets: Area) {
-  spec more = ranges + [(turn, offsets)]
-  claim every placement: Placement {
-    is_among(placement, more, more.size)
-      == (is_among(placement, ranges, ranges.size)
-        or (placement.turn == turn and offsets.has(placement.x, placement.y)))
-  }
-
-  prove more[ranges.size] == (turn, offsets) and every i in 0..ranges.size { more[i] == ranges[i] }
-}
-
 spec fn do_overlap(saved: Area, today: Area, placement: Placement) -> Bool {
   moving = today.turned(placement.turn)
   moving.left + placement.x <= saved.right
@@ -76,7 +65,7 @@ proof fn no_points_score_nothing(saved: FloorMap, today: FloorMap, placement: Pl
 
 proof fn turned_frame_holds(frame: Frame, map: FloorMap, turn: Turn) {
   require frame.holds(map, :zero)
-  claim frame.turned(turn).holds(map, turn) by { cases turn }
+  claim frame.turned(turn).holds(map, turn)
 }
 
 // No placement gets more than this from forbidden cells.
@@ -106,14 +95,6 @@ proof fn no_go_is_within_saved(saved: FloorMap, today: FloorMap, placement: Plac
   prove layer_score(saved, today, placement, :no_go)
     == sum_over(all, (x, y) => layer_points(saved, today, placement, :no_go, x, y))
   sums.is_bounded(all, (x, y) => layer_points(saved, today, placement, :no_go, x, y), 0, 1)
-  sums.is_at_most(
-    all,
-    (x, y) => layer_points(saved, today, placement, :no_go, x, y),
-    all,
-    (x, y) => Int(saved.cell(x, y) == :forbidden),
-    0,
-    0,
-  )
 }
 
 proof fn no_go_is_within_today(saved: FloorMap, today: FloorMap, placement: Placement) {

@@ -162,7 +162,6 @@ proof fn ends_are_bounded(sheet: Sheet, area: Rect, top: Int, bottom: Int) {
   split_at_row(sheet, area, top)
   split_at_row(sheet, Rect { ..area, top }, bottom)
   is_at_most_its_area(sheet, Rect { ..area, bottom: top })
-  is_at_most_its_area(sheet, Rect { ..area, top, bottom })
   is_at_most_its_area(sheet, Rect { ..area, top: bottom })
 }
 
@@ -231,19 +230,6 @@ proof fn reaches_are_a_ceiling(
 
   spec first = across_of(sheet, view.turn).in_reach(view.saved.width / 8, left, right)
   spec second = down_of(sheet, view.turn).in_reach(view.saved.height / 8, top, bottom)
-  prove across.is_of(sheet, first, view.turn is :quarter | :three_quarters)
-  prove down.is_of(sheet, second, view.turn is :zero | :half)
-  prove every x in 0..sheet.width, y in 0..sheet.height {
-    first.has(x, y) or not view.is_near(x, y)
-  } by {
-    cases view.turn
-  }
-
-  prove every x in 0..sheet.width, y in 0..sheet.height {
-    second.has(x, y) or not view.is_near(x, y)
-  } by {
-    cases view.turn
-  }
 
   if view.turn is :zero | :half {
     crossing_is_bounded(sheet, across, first, down, second, total)

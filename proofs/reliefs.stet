@@ -69,9 +69,7 @@ spec fn has_words(after: [u8], before: [u8], words: [u64; 8], at: Int, count: In
 proof fn run_is_stacked(bytes: [u8], at: Int, top: u8, k: Int) {
   require 0 <= at <= bytes.size - 8, 0 <= k < 8
   claim byte_in((bytes.load_le64(at) <<% 8) | u64(top), k)
-      == if k == 0 { top } else { bytes[at + k - 1] } by {
-    cases k
-  }
+    == if k == 0 { top } else { bytes[at + k - 1] }
 }
 
 spec fn is_stacked(after: [u8], before: [u8], row: [u8], at: Int, pitch: Int, runs: Int) -> Bool {
@@ -120,14 +118,7 @@ proof fn row_is_stacked(
     spec index = index_of(pitch, at, other)
     if start <= index < start + groups * 64 {
       prove other == y + border or other == y + border + 1
-      prove index == (y + border) * pitch + at + if other == y + border { 0 } else { pitch }
-      prove (index - start) % 8 == at % 8
       prove index + pitch - 1 == index_of(pitch, at - 1, other + 1)
-      if at % 8 != 0 {
-        prove after[index] == byte_at(before, pitch, at - 1, other + 1)
-      }
-    } else {
-      prove byte_at(after, pitch, at, other) == byte_at(before, pitch, at, other)
     }
   }
 }
@@ -155,9 +146,7 @@ proof fn byte_is_an_entry(table: [u8], saved: Summary, kind: Kind, at: Int, row:
   claim byte_or_zero(table, row * pitch + at)
     <= entry(saved, kind, at / 8 - border, row - border + at % 8)
 
-  prove byte_or_zero(table, row * pitch + at) == byte_at(table, pitch, at, row)
   tables.row_runs_on(table, pitch, at, row)
-  prove row < 1 << 48 or row * pitch >= table.size
 }
 
 proof fn fours_are_a_table(fours: [u8], weights: [u8], saved: Summary) {
@@ -173,22 +162,8 @@ proof fn fours_are_a_table(fours: [u8], weights: [u8], saved: Summary) {
     byte_at(fours, pitch, at, row)
       <= entry(saved, :weights_of_four, at / 8 - border, row - border + at % 8)
   } by {
-    spec (x, y) = (at / 8 - border, row - border + at % 8)
-    byte_is_an_entry(weights, saved, :weights, at, row)
     byte_is_an_entry(weights, saved, :weights, at + 8, row)
     byte_is_an_entry(weights, saved, :weights, at, row + 1)
     byte_is_an_entry(weights, saved, :weights, at + 8, row + 1)
-    prove index_of(pitch, at, row) == row * pitch + at
-    four_entries_add_up(saved, x, y)
   }
-}
-
-proof fn four_entries_add_up(saved: Summary, x: Int, y: Int) {
-  claim entry(saved, :weights_of_four, x, y) == min(
-    entry(saved, :weights, x, y)
-      + entry(saved, :weights, x + 1, y)
-      + entry(saved, :weights, x, y + 1)
-      + entry(saved, :weights, x + 1, y + 1),
-    255,
-  )
 }

@@ -62,7 +62,6 @@ proof fn scorers_score_the_layers(
     no_go == saved.sheet.score(scorer.today(), stance.x_of(placement), stance.y_of(placement))
   }
 
-  unfold stance.is_in(scene)
   sheets.layers_add_up(scene.saved, scene.today, placement)
   sheets.score_as_maps_do(
     scene.saved,

@@ -44,18 +44,6 @@ proof fn position_is_inside(width: Side, height: Side, strip: Int, y: Int) {
   claim 0 <= position_of(height, strip, y) < size_of(width, height)
 }
 
-// A margin is shared by two strips, but no strip's own rows are.
-proof fn positions_differ(height: Side, strip: Int, y: Int, other_strip: Int, other_y: Int) {
-  require -margin <= y < height + margin
-
-  spec distance = position_of(height, strip, y) - position_of(height, other_strip, other_y)
-  claim if strip == other_strip {
-    distance == y - other_y
-  } else {
-    distance + other_y < 0 or distance + other_y >= height
-  }
-}
-
 proof fn words_have_signs(sheet: Sheet, strip: Int, y: Int) {
   require -1 <= strip <= sheet.strips(), -margin <= y < sheet.height + margin
 
@@ -64,12 +52,6 @@ proof fn words_have_signs(sheet: Sheet, strip: Int, y: Int) {
     and sheet.has_signs(sheet.plus[at], sheet.minus[at], strip * 64, y)
 
   position_is_inside(sheet.width, sheet.height, strip, y)
-  prove at == position_of(sheet.height, strip, y)
-  unfold is_laid_out(sheet.width, sheet.height, sheet.plus, sheet.minus)
-  prove every k in 0..64 {
-    sheet.sign(strip * 64 + k, y)
-      == signs_at(sheet.plus, sheet.minus, sheet.height, strip, y).sign(k)
-  }
 }
 
 proof fn one_word_is_changed(before: Sheet, plus: [u64], minus: [u64], x: Size, y: Size) {
@@ -85,9 +67,6 @@ proof fn one_word_is_changed(before: Sheet, plus: [u64], minus: [u64], x: Size, 
     is_changed = strip * 64 + k == x and row == y
     has_bit(now.plus, k) == (is_changed or has_bit(was.plus, k))
       and has_bit(now.minus, k) == (not is_changed and has_bit(was.minus, k))
-  } by {
-    positions_differ(before.height, strip, row, x / 64, y)
-    prove at == position_of(before.height, x / 64, y)
   }
 }
 
@@ -176,10 +155,6 @@ proof fn tile_is_copied(
       } else {
         signs_at(plus_before, minus_before, height, strip, y)
       }
-  } by {
-    positions_differ(height, strip, y, next, top)
-    position_is_inside(width, height, strip, y)
-    prove (next + 1) * (height + margin) + margin + top == position_of(height, next, top)
   }
 
   prove every y in top..top + 64, k in 0..64 {
@@ -447,8 +422,6 @@ pub proof fn has_sign(
 ) {
   require sheet.is_of(map, turn, frame, layer), x.abs() < 1 << 60, y.abs() < 1 << 60
   claim sheet.sign(x, y) == sign_on(layer, map.turned_cell(turn, frame.left + x, frame.top + y))
-
-  unfold sheet.is_of(map, turn, frame, layer)
 }
 
 pub proof fn score_as_maps_do(

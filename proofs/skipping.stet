@@ -108,9 +108,7 @@ proof fn cell_is_viewed(scene: Scene, stance: Stance, placement: Placement, x: S
     view.motion().y(x, y),
   )
   prove rules.placed_cell(scene.today, placement, motion.x(x, y), motion.y(x, y))
-      == scene.today.cell(scene.today_frame.left + x, scene.today_frame.top + y) by {
-    cases placement.turn
-  }
+    == scene.today.cell(scene.today_frame.left + x, scene.today_frame.top + y)
 }
 
 proof fn view_scores_the_floor(scene: Scene, stance: Stance, placement: Placement) {
@@ -186,7 +184,6 @@ proof fn score_is_bounded(
   claim scene.score(placement) <= stance.block_overlap(placement) + scene.no_go_bonus - cost
 
   spec view = stance.view_of(scene, placement)
-  unfold stance.is_in(scene)
   sheets.layers_add_up(scene.saved, scene.today, placement)
   view_scores_the_floor(scene, stance, placement)
   ceilings.costs_leave_a_ceiling(
@@ -256,9 +253,6 @@ proof fn candidate_is_added(
       stance.is_pending(scene, more, placement)
     }
   }
-
-  prove more[candidates.size] == candidate
-    and every i in 0..candidates.size { more[i] == candidates[i] }
 }
 
 spec fn Stance.still_holds(

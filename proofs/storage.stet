@@ -59,16 +59,12 @@ proof fn slot_is_replaced(before: FloorMap, tiles: [Box<Tile>?], index: Int, lef
       } else {
         stored_cell(area, before.tiles, column, row)
       }
-  } by {
-    indexes_differ(tiles_across(area), column / 64, row / 64, first_column / 64, first_row / 64)
   }
 
   claim every x in 0..64, y in 0..64 {
     slot_cell(before.tiles[index], x, y)
       == stored_cell(area, before.tiles, first_column + x, first_row + y)
   }
-
-  prove index == index_of(tiles_across(area), first_column / 64, first_row / 64)
 }
 
 // The tile has the map's cells from (left, top) on.
@@ -87,33 +83,12 @@ spec fn is_cut_from(tile: Tile, a: Tile, b: Tile, c: Tile, d: Tile, left: Lane, 
   }
 }
 
-proof fn cut_is_a_copy(
-  map: FloorMap,
-  a: Tile,
-  b: Tile,
-  c: Tile,
-  d: Tile,
-  cut: Tile,
-  left: Int,
-  top: Int,
-  x: Lane,
-  y: Lane,
-) {
-  require map.has_copy(a, left, top), is_cut_from(cut, a, b, c, d, x, y)
-  require x == 0 or map.has_copy(b, left + 64, top)
-  require y == 0 or map.has_copy(c, left, top + 64)
-  require x == 0 or y == 0 or map.has_copy(d, left + 64, top + 64)
-  claim map.has_copy(cut, left + x, top + y)
-}
-
 spec fn has_known_cell(tile: Tile) -> Bool {
   any x in 0..64, y in 0..64 { tile.cell(x, y) != :unknown }
 }
 
 proof fn known_word_has_a_cell(word: Word) {
   claim (word.known() != 0) == any x in 0..64 { word.cell(x) != :unknown }
-
-  if word.known() != 0 { prove word.cell(word.known().trailing_zeros()) != :unknown }
 }
 
 proof fn needed_tile_has_a_cell(tile: Tile) {
@@ -175,7 +150,6 @@ pub proof fn same_cells_are_equal(a: FloorMap, b: FloorMap) {
   spec across = tiles_across(a.area)
   prove every i in 0..a.tiles.size { a.tiles[i] == b.tiles[i] } by {
     spec (right, down) = (i % across, i / across)
-    index_is_split(across, tiles_down(a.area), i)
     prove every x in 0..64, y in 0..64 {
       slot_cell(a.tiles[i], x, y) == slot_cell(b.tiles[i], x, y)
     } by {
@@ -185,12 +159,6 @@ pub proof fn same_cells_are_equal(a: FloorMap, b: FloorMap) {
 
     same_slots_are_equal(a.tiles[i], b.tiles[i])
   }
-}
-
-proof fn index_is_split(across: Int, rows: Int, index: Int) {
-  require across > 0, 0 <= index < across * rows
-  claim 0 <= index % across < across, 0 <= index / across < rows
-  claim index_of(across, index % across, index / across) == index
 }
 
 proof fn same_slots_are_equal(a: Box<Tile>?, b: Box<Tile>?) {
@@ -204,17 +172,10 @@ proof fn same_slots_are_equal(a: Box<Tile>?, b: Box<Tile>?) {
     prove every y in 0..64 { first.value.row(y) == second.value.row(y) } by {
       same_words_are_equal(first.value.row(y), second.value.row(y))
     }
-
-    prove first.value.low == second.value.low and first.value.high == second.value.high
   }
 }
 
 proof fn same_words_are_equal(a: Word, b: Word) {
   require every x in 0..64 { a.cell(x) == b.cell(x) }
   claim a == b
-
-  spec differences = (a.low ^ b.low) | (a.high ^ b.high)
-  if differences != 0 {
-    prove a.cell(differences.trailing_zeros()) != b.cell(differences.trailing_zeros())
-  }
 }

@@ -76,8 +76,6 @@ pub proof fn is_at_most(
   } by {
     if b.top <= y + dy < b.bottom {
       line_is_at_most(a.left, a.right, x => f(x, y), b.left, b.right, x => g(x, y + dy), dx)
-    } else {
-      line_is_between(a.left, a.right, x => f(x, y))
     }
   }
 
@@ -271,8 +269,6 @@ pub proof fn split_at_column(area: Rect, at: Int, f: fn(Int, Int) -> Int) {
   prove every y in area.top..area.bottom {
     line_sum(left, right, x => f(x, y))
       == line_sum(left, at, x => f(x, y)) + line_sum(at, right, x => f(x, y))
-  } by {
-    line_is_split(left, at, right, x => f(x, y))
   }
 
   lines_add_up(
@@ -410,7 +406,6 @@ pub proof fn is_transposed(area: Rect, f: fn(Int, Int) -> Int, g: fn(Int, Int) -
   claim sum_over(area, f) == sum_over(area.transposed(), g)
 
   if area.top >= area.bottom {
-    is_bounded(area, f, 0, 0)
     is_bounded(area.transposed(), g, 0, 0)
   } else {
     spec last = area.bottom - 1

@@ -75,55 +75,6 @@ spec fn Scores.are_integrated(
   }
 }
 
-proof fn run_is_finished(
-  scores: Scores,
-  after: Bottoms,
-  before: Bottoms,
-  band: Band,
-  first: Int,
-  x: Int,
-  y: Int,
-  needed: u8,
-) {
-  spec start = (x - first) * 8
-
-  require 0 <= x - first <= before.rows.size - 8, after.rows == before.rows
-  require scores.are_started(before, first, x, y, needed, 8)
-  require every i in 0..after.scores.size {
-    start <= i < start + 64 or after.scores[i] == before.scores[i]
-  }
-
-  require scores.are_integrated(
-    band,
-    after.scores[start..][..64],
-    before.scores[start..][..64],
-    x * 8,
-    y * 8,
-    8,
-  )
-
-  claim every column in 0..after.rows.size {
-    scores.has_bottom(after, first, column, after.rows[column])
-  }
-
-  claim every k in 0..64, row in 0..8 {
-    if has_block(needed, k / 8) { is_wrapped(band[row][k], scores.at(x * 8 + k, y * 8 + row)) }
-  }
-
-  prove every k in 0..64 {
-    if before.rows[x - first + k / 8] is none {
-      not has_block(needed, k / 8)
-    } else {
-      is_wrapped(before.scores[start..][..64][k], scores.at(x * 8 + k, y * 8 - 1))
-    }
-  }
-
-  prove every i in start..start + 64 {
-    before.rows[i / 8] is none
-      or is_wrapped(after.scores[start..][..64][i - start], scores.at(first * 8 + i, y * 8 + 7))
-  }
-}
-
 proof fn differences_add_up(
   scores: Scores,
   row: [i32; 64],
@@ -138,10 +89,7 @@ proof fn differences_add_up(
     0 <= count <= 64
   claim (Int(rise) + row[..count].sum() - scores.rise(left + count - 1, y)) % (1 << 32) == 0
 
-  if count > 0 {
-    differences_add_up(scores, row, rise, left, y, count - 1)
-    prove row[..count].sum() == row[..count - 1].sum() + row[count - 1]
-  }
+  if count > 0 { differences_add_up(scores, row, rise, left, y, count - 1) }
 }
 
 // Each sum is of the `length` items of the row that end at its own, but of none before `first`.

@@ -25,8 +25,6 @@ pub proof fn index_is_inside(pitch: Int, rows: Int, x: Int, y: Int) {
 // Reading past the end of a row reads the start of the next.
 pub proof fn row_runs_on(bytes: [u8], pitch: Int, x: Int, y: Int) {
   claim byte_at(bytes, pitch, x, y) == byte_at(bytes, pitch, x - pitch, y + 1)
-
-  prove index_of(pitch, x, y) == index_of(pitch, x - pitch, y + 1)
 }
 
 pub spec fn has_run(after: [u8], before: [u8], at: Int, run: [u8]) -> Bool {
@@ -44,8 +42,5 @@ pub proof fn run_is_written(after: [u8], before: [u8], pitch: Int, left: Int, to
       } else {
         byte_at(before, pitch, x, y)
       }
-  } by {
-    prove (top * pitch <= index_of(pitch, x, y) < (top + 1) * pitch) == (y == top)
-    prove index_of(pitch, x, top) == top * pitch + x
   }
 }

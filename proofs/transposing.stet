@@ -60,8 +60,6 @@ spec fn swapped_word(own: u64, partner: u64, is_upper: Bool, side: Lane, left: u
 proof fn nothing_is_swapped(vectors: Vectors, plane: Plane) {
   require every v in 0..8, k in 0..8 { vectors[v][k] == plane[v * 8 + k] }
   claim is_partly_transposed(vectors, plane, 0)
-
-  prove every x in 0..64, y in 0..64 { mixed(x, y, 0) == x }
 }
 
 proof fn all_is_swapped(vectors: Vectors, plane: Plane) {

@@ -43,13 +43,6 @@ proof fn rows_start_blank(bytes: [u8], pitch: Size, sheet: Sheet, mark: Mark) {
   require bytes.size == pitch * (sheet.height + 16) + 128,
     every byte in bytes { byte == blank_byte(mark) }
   claim are_copied_up_to(bytes, pitch, sheet, mark, 0, 0)
-
-  prove index_of(pitch, 0, sheet.height + 16) == pitch * (sheet.height + 16)
-  prove every column in 0..pitch, row in 0..sheet.height + 16 {
-    byte_at(bytes, pitch, column, row) == blank_byte(mark)
-  } by {
-    tables.index_is_inside(pitch, sheet.height + 16, column, row)
-  }
 }
 
 proof fn loaded_bits(bytes: [u8], at: Int, i: Int) {
@@ -58,7 +51,7 @@ proof fn loaded_bits(bytes: [u8], at: Int, i: Int) {
     has_bit(bytes[at + i], k) == has_bit(bytes.load_le64(at), 8 * i + k)
   }
 
-  prove bytes[at + i] == u8.wrap(bytes.load_le64(at) >> (8 * i)) by { cases i }
+  prove bytes[at + i] == u8.wrap(bytes.load_le64(at) >> (8 * i))
 }
 
 proof fn word_is_copied(
@@ -85,7 +78,6 @@ proof fn word_is_copied(
 
   claim are_copied_up_to(after, pitch, sheet, mark, strip, y + 1)
 
-  tables.run_is_written(after, before, pitch, 1 + strip * 8, y + 8, after[at..at + 8])
   prove every i in strip * 8..strip * 8 + 8 {
     is_row_of(after[at + i - strip * 8], sheet, mark, 8, i, y)
   } by {
@@ -99,9 +91,7 @@ proof fn rows_are_copied(bytes: [u8], pitch: Int, sheet: Sheet, mark: Mark) {
   claim every i in -1..sheet.width / 8 + 1, y in -8..sheet.height + 8 {
     is_row_of(byte_at(bytes, pitch, 8 * pitch + 1 + i, y), sheet, mark, 8, i, y)
   } by {
-    prove index_of(pitch, 8 * pitch + 1 + i, y) == index_of(pitch, i + 1, y + 8)
     tables.row_runs_on(bytes, pitch, i + 1, y + 8)
-    cases i + 1 < pitch
   }
 }
 
@@ -125,15 +115,9 @@ proof fn byte_is_halved(rows: Rows, halves: [u8], i: Int, y: Int) {
 
   spec (whole, half) = (i.floor_div(2), i.floor_mod(2))
   spec byte = byte_at(rows.bytes, rows.pitch, rows.first + whole, y)
-  prove index_of(2 * rows.pitch, 2 * rows.first + i, y)
-    == 2 * index_of(rows.pitch, rows.first + whole, y) + half
   prove byte_at(halves, 2 * rows.pitch, 2 * rows.first + i, y)
     == if half == 0 { byte & 15 } else { byte >> 4 }
   prove is_row_of(byte, rows.sheet, rows.mark, 8, whole, y)
-  prove every k in 0..8 {
-    has_bit(if half == 0 { byte & 15 } else { byte >> 4 }, k)
-      == (k < 4 and has_bit(byte, 4 * half + k))
-  }
 }
 
 proof fn marks_are_split(
@@ -171,10 +155,7 @@ proof fn bits_are_lined_up(left: u8, right: u8, side: Int, shift: Int) {
       and not has_bit(left, 6)
       and not has_bit(left, 7))
   require 0 <= shift <= side
-  claim lined_up(left, right, side, shift).count_ones()
-      == mixed(left, right, shift).count_ones() by {
-    cases shift, side == 8
-  }
+  claim lined_up(left, right, side, shift).count_ones() == mixed(left, right, shift).count_ones()
 
   claim every k in 0..64 {
     has_bit(lined_up(left, right, side, shift), k)
@@ -326,7 +307,6 @@ proof fn running_is_weight(
   )
   if count > 0 {
     running_is_weight(rows, sheet, role, x, y, shift, count - 1, k)
-    prove is_weighed(rows[count - 1], sheet, role, rows.size, x, window.top + count - 1, shift)
   }
 }
 
