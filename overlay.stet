@@ -59,6 +59,7 @@ pub fn overlay(saved: FloorMap, today: FloorMap, fit: Fit) -> Merged fails BadAr
     else return Merged { fit, map: saved, changes: FloorMap.new(saved.area) }
   seen = known.turned(placement.turn).shifted(placement.x, placement.y)
   prove is_seen_within(today, placement, seen)
+  proof known_cells_reach_each_side(today, placement, known, seen)
   area = saved.area.union(seen)
   var merged = Merged { fit, map: FloorMap.new(area), changes: FloorMap.new(area) }
   var saved_tile = Tile {}, today_tile = Tile {}, merged_tile = Tile {}, changed_tile = Tile {}
@@ -100,6 +101,26 @@ pub fn overlay(saved: FloorMap, today: FloorMap, fit: Fit) -> Merged fails BadAr
 spec fn is_seen_within(today: FloorMap, placement: Placement, area: Area) -> Bool {
   every x: Int, y: Int {
     placed_cell(today, placement, x, y) == :unknown or area.has(x, y)
+  }
+}
+
+proof fn known_cells_reach_each_side(
+  today: FloorMap,
+  placement: Placement,
+  known: Area,
+  seen: Area,
+) {
+  require today.is_known_on_each_side(known)
+  require known.turned(placement.turn).shifted(placement.x, placement.y) == seen
+  claim every area: Area {
+    if is_seen_within(today, placement, area) { contains(area, seen) }
+  } by {
+    // A side of `known` becomes a different side of `seen` for each turn.
+    cases placement.turn
+    prove every x: Coordinate, y: Coordinate {
+      (to_x, to_y) = placement.apply(x, y)
+      placed_cell(today, placement, to_x, to_y) == today.cell(x, y)
+    }
   }
 }
 
