@@ -91,19 +91,32 @@ That program peaks at about 10 MB on four cores, and 5 MB on one. These times ar
 A search needs up to about four bytes for each cell in the saved map's known area. If nothing fits well, little is skipped, and time grows with the number of placements times the number of corners in today's map. If that map is too ragged to have few corners, or either map's known area is over 16,384 cells long, time grows with the number of cells instead, so keep the range modest there.
 
 ## What's proved
-- When two rows of 64 cells are merged, forbidden cells stay forbidden, no known cell becomes unknown, and just the cells that went between clear and blocked are marked.
-- For each cell in two such rows, the bits that the scorer counts give the score that's described above. Counting them is only tested.
-- Given the placements' scores, in any order, there's a winner exactly when one reaches the margin and beats all the others by it.
-- `merge` only merges at the placement that `locate` returned.
-- Four quarter turns restore a map's area.
+These hold for every map, range and margin. They're proved of the code that runs, with its vector instructions, its skipping and its threads. rules.stet says cell by cell what a score and a merge are, the main claims are in floormap.stet, and the lemmas are in proofs/.
+
+Choosing a placement:
+- If `locate` or `merge` returns a placement, that's in your range, its score is the one described above, and it reaches the margin and beats every other placement in the range by it. So a tie never merges.
+- If such a placement exists, they don't refuse.
+- `locate` gives `:no_match` only if nothing reaches the margin. `:too_close` names the two best placements, with their true scores.
+
+Merging:
+- Every cell of the merged map is as described above. So a cell that's forbidden on either map stays forbidden, and no cell that's known on either becomes unknown.
+- A cell is marked in `changes` exactly when it went from clear to blocked, or from blocked to clear.
+- The merged map's area is the smallest that holds the saved area and today's known cells. `merge` fails with `BadArea` only if one of those cells would land beyond the limit.
+
+Maps:
+- `turned` and `shifted` take every cell to its place, and four quarter turns give back an equal map.
+- `from_bytes` and `to_bytes` keep every cell in its place, in the layout described above.
+- `set` and `fill` change just the cells that you name, `count` is right, and `known_area` is the smallest area that holds every known cell.
+- Maps with the same area and cells are `==`, however they were made.
+
+Where the proofs stop:
+- They're about calls that return. It isn't proved that a call never panics: `stet add` counts 55 indexes, sums and other guards that are only checked at run time.
+- They say nothing about time or memory. A search that skipped nothing would meet them too.
+- They take as given Stet's standard library, and that work shared among cores has the result of a plain loop.
 
 ## What's only tested
-These are compared with cell-by-cell versions, on generated maps:
-- Turning, shifting and packing whole maps, and that four quarter turns restore every cell.
-- That a merge lines up the right rows, and so that the rules above hold for whole maps.
-- Adding up scores, whether cell by cell or from their neighbors'.
-- That no score is above its ceiling, that the four turns' rankings are joined correctly, and so that the search skips no placement that matters.
+- `parse` and `draw`.
+- That a call names the same placements on one to four cores, when several tie (test/cores.sh).
+- That the search doesn't panic. test/verdicts.stet tries 600 drawn homes of five styles, some large enough for threads, and checks each verdict against the scores of all the placements. Other tests try noise, and maps in the far corners of the plane.
 
-test/daily.sh also checks 200 days of full-size merges against the answers of an earlier, simpler search.
-
-Indexes and sums that aren't proved safe are checked at run time.
+The tests also compare turning, shifting, packing, scoring and merging with cell-by-cell versions, on generated maps. test/daily.sh checks 200 days of full-size merges against the answers of an earlier, simpler search.
