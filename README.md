@@ -117,6 +117,6 @@ Where the proofs stop:
 ## What's only tested
 - `parse` and `draw`.
 - That a call names the same placements on one to four cores, when several tie (test/cores.sh).
-- That the search doesn't panic. test/verdicts.stet tries 600 drawn homes of five styles, some large enough for threads, and checks each verdict against the scores of all the placements. Other tests try noise, and maps in the far corners of the plane.
+- That the search doesn't panic. test/many_homes.sh runs test/verdicts.stet on 600 drawn homes of five styles, some large enough for threads, which checks each verdict against the scores of all the placements. Other tests try noise, and maps in the far corners of the plane.
 
 The tests also compare turning, shifting, packing, scoring and merging with cell-by-cell versions, on generated maps. test/daily.sh checks 200 days of full-size merges against the answers of an earlier, simpler search.

@@ -185,5 +185,5 @@ fn check_home(seed: Int) {
 }
 
 fn main() {
-  for seed in 0..(Env.args().first()?.to_int() else 600) { check_home(seed) }
+  for seed in 0..(Env.args().first()?.to_int() else 100) { check_home(seed) }
 }
