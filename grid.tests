@@ -48,6 +48,11 @@ test "a bad picture is refused" {
   expect FloorMap.parse("..", left: Int.max_value()) fails BadArea {}
 }
 
+test "a refusal names the first bad line, whatever is wrong with those after it" {
+  expect FloorMap.parse(each("#·#\n###", "## \n##")) fails BadPicture { line_number: 1 }
+  expect FloorMap.parse("..\n.o\n.") fails BadPicture { line_number: 2 }
+}
+
 test "a byte holds four cells, leftmost lowest, and each row starts a new byte" {
   expect FloorMap.parse("?.#x#\nx???.").to_bytes() == [0b11_10_01_00, 0b10, 0b11, 0b01]
 }
