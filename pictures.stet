@@ -11,9 +11,25 @@ BadPicture is Shown {
   }
 }
 
+spec fn is_row(lines: [Str], row: Int) -> Bool {
+  0 <= row < lines.size
+    and 0 < lines[row].size == lines[0].size
+    and every byte in lines[row].bytes {
+      any cell: Cell { cell.symbol == Char(byte) }
+    }
+}
+
 // Reads what `draw` writes. The picture's first cell goes at (left, top).
 pub fn FloorMap.parse(picture: Str, left: Int = 0, top: Int = 0) -> FloorMap
     fails BadPicture | BadArea {
+  // A refusal names the first line that needs mending.
+  claim if fails BadPicture { line_number } {
+    not is_row(picture.lines(), line_number - 1)
+      and line_number <= max(picture.lines().size, 1)
+      and line_number >= 1
+      and every row in 0..line_number - 1 { is_row(picture.lines(), row) }
+  }
+
   lines = picture.lines()
   width = lines.first()?.size else 0
   if width == 0 { fail BadPicture { line_number: 1 } }
