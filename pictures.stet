@@ -24,9 +24,8 @@ pub fn FloorMap.parse(picture: Str, left: Int = 0, top: Int = 0) -> FloorMap
     fails BadPicture | BadArea {
   // A refusal names the first line that needs mending.
   claim if fails BadPicture { line_number } {
-    not is_row(picture.lines(), line_number - 1)
-      and line_number <= max(picture.lines().size, 1)
-      and line_number >= 1
+    1 <= line_number <= max(picture.lines().size, 1)
+      and not is_row(picture.lines(), line_number - 1)
       and every row in 0..line_number - 1 { is_row(picture.lines(), row) }
   }
 
@@ -35,21 +34,23 @@ pub fn FloorMap.parse(picture: Str, left: Int = 0, top: Int = 0) -> FloorMap
   if width == 0 { fail BadPicture { line_number: 1 } }
 
   // This comes first, so that a long first line can't allocate more than the text could fill.
-  if lines.find_where(line => line.size != width) is some(row) {
+  if lines.find_where(line => line.size != width or not has_only_symbols(line)) is some(row) {
     fail BadPicture { line_number: row + 1 }
   }
 
   var map = FloorMap.new(Area.new(left, top, width, lines.size))
   for row, line in lines {
     for column, byte in line.bytes {
-      cell = Cell.all.first_where(kind => kind.symbol == Char(byte))
-        else fail BadPicture { line_number: row + 1 }
-      map.set(left + column, top + row, cell)
+      map.set(left + column, top + row, cell_for(byte) else panic("the symbols were checked"))
     }
   }
 
   map
 }
+
+fn has_only_symbols(line: Str) -> Bool { line.bytes.all(byte => cell_for(byte) is not none) }
+
+fn cell_for(byte: u8) -> Cell? { Cell.all.first_where(cell => cell.symbol == Char(byte)) }
 
 pub fn FloorMap.draw(self) -> Text {
   var picture = ""
