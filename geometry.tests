@@ -14,6 +14,11 @@ test "an area that's empty or beyond the limit is refused" {
   expect Area.around(0, 0, max_coordinate).width() == 2 * max_coordinate + 1
 }
 
+test "a square is refused if its radius is negative, or its center is beyond the limit" {
+  (x, y, radius) = each((0, 0, -1), (max_coordinate + 1, 0, 0), (0, Int.min_value(), 5))
+  expect Area.around(x, y, radius) fails BadArea {}
+}
+
 expect Area.new(0, 0, 2, 2).union(Area.new(-3, 1, 1, 4)) == Area.new(-3, 0, 5, 5)
 
 test "a quarter turn takes the right of the map to its bottom" {

@@ -110,6 +110,13 @@ test "a map in the farthest corner can be turned, but not pushed farther" {
   expect map.shifted(1, 0) fails BadArea {}
 }
 
+test "a map can be shifted from one edge of the plane to the other, but not past it" {
+  map = FloorMap.parse("#.", left: -max_coordinate)
+  across = 2 * max_coordinate + 1 - map.area.width()
+  expect map.shifted(across, 0) == FloorMap.parse("#.", left: max_coordinate - 1)
+  expect map.shifted(each(across + 1, Int.max_value(), Int.min_value()), 0) fails BadArea {}
+}
+
 test "a shifted map has each cell in its shifted place" (seed: u32, right: i16, down: i16) {
   map = any_map(seed)
   shifted = map.shifted(right, down)
