@@ -34,3 +34,39 @@ test "the larger turns are repeated quarter turns" (area: Area) {
 test "a placement turns first, and then shifts" {
   expect Placement { turn: :quarter, x: 10, y: 20 }.apply(3, 1) == (9, 23)
 }
+
+// Numbers on both sides of each limit, and of where a sum would overflow.
+fn edge_numbers() -> List<Int> {
+  [0, max_coordinate, 2 * max_coordinate, 1 << 62, Int.max_value() - 1].flat_map(n => [
+    n,
+    n + 1,
+    -n,
+    -n - 1,
+    -n - 2,
+  ])
+}
+
+fn area_with_edges(left: i128, top: i128, right: i128, bottom: i128) -> Area? {
+  if not -1_000_000_000 <= left <= right <= 1_000_000_000 { return none }
+  if not -1_000_000_000 <= top <= bottom <= 1_000_000_000 { return none }
+  Area { left: Int(left), top: Int(top), right: Int(right), bottom: Int(bottom) }
+}
+
+fn unless_refused(make: fn() -> Area fails BadArea) -> Area? {
+  make() catch _ { return none }
+}
+
+test "any numbers give the area that they describe, or else BadArea" {
+  (a, b) = (each(edge_numbers()), each(edge_numbers()))
+  (x, y) = (i128(a), i128(b))
+  for n in edge_numbers() {
+    expect unless_refused(() => Area.new(a, b, n, 1)) == area_with_edges(x, y, x + n - 1, y)
+    expect unless_refused(() => Area.new(a, b, 1, n)) == area_with_edges(x, y, x, y + n - 1)
+    expect unless_refused(() => Area.around(a, b, n)) == area_with_edges(x - n, y - n, x + n, y + n)
+  }
+
+  for corner in [-max_coordinate, 0, max_coordinate - 1] {
+    expect unless_refused(() => Area.new(corner, corner, 2, 1).shifted(a, b))
+      == area_with_edges(x + corner, y + corner, x + corner + 1, y + corner)
+  }
+}
