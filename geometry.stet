@@ -18,8 +18,14 @@ BadArea is Shown {
 pub data Area { left: Coordinate, top: Coordinate, right: Coordinate, bottom: Coordinate }
   where left <= right and top <= bottom
 
+// An area can have these edges.
+pub spec fn are_edges(left: Int, top: Int, right: Int, bottom: Int) -> Bool {
+  -max_coordinate <= left <= right <= max_coordinate
+    and -max_coordinate <= top <= bottom <= max_coordinate
+}
+
 pub fn Area.new(left: Int, top: Int, width: Int, height: Int) -> Area fails BadArea {
-  claim succeeds == (fits(left, width) and fits(top, height))
+  claim succeeds == are_edges(left, top, left + width - 1, top + height - 1)
   claim if succeeds {
     result.left == left
       and result.top == top
@@ -36,9 +42,21 @@ fn fits(start: Int, length: Int) -> Bool {
 }
 
 // The square of cells that are at most `radius` from (x, y) in each direction.
-pub fn Area.around(x: Coordinate, y: Coordinate, radius: Size) -> Area fails BadArea {
+pub fn Area.around(x: Int, y: Int, radius: Int) -> Area fails BadArea {
+  claim succeeds == are_edges(x - radius, y - radius, x + radius, y + radius)
+  claim if succeeds {
+    every other_x: Int, other_y: Int {
+      result.has(other_x, other_y)
+        == (-radius <= other_x - x <= radius and -radius <= other_y - y <= radius)
+    }
+  }
+
+  if not is_distance(x) or not is_distance(y) or not is_distance(radius) { fail BadArea {} }
   Area.new(x - radius, y - radius, 2 * radius + 1, 2 * radius + 1)
 }
+
+// No two cells are farther apart, and sums of a few such numbers can't overflow.
+fn is_distance(n: Int) -> Bool { -2 * max_coordinate <= n <= 2 * max_coordinate }
 
 pub fn Area.width(self) -> Int { @right - @left + 1 }
 
@@ -56,7 +74,16 @@ pub fn Area.union(self, other: Area) -> Area {
   }
 }
 
-pub fn Area.shifted(self, x: Coordinate, y: Coordinate) -> Area fails BadArea {
+pub fn Area.shifted(self, x: Int, y: Int) -> Area fails BadArea {
+  claim succeeds == are_edges(@left + x, @top + y, @right + x, @bottom + y)
+  claim if succeeds {
+    result.left == @left + x
+      and result.top == @top + y
+      and result.right == @right + x
+      and result.bottom == @bottom + y
+  }
+
+  if not is_distance(x) or not is_distance(y) { fail BadArea {} }
   Area.new(@left + x, @top + y, @width(), @height())
 }
 

@@ -43,7 +43,7 @@ pub fn FloorMap.turned(self, turn: Turn) -> FloorMap {
 
 // Moves the map right by x and down by y. Only its area changes, since cells are stored relative to
 // that. The bits are shifted later, when they're read against another map's.
-pub fn FloorMap.shifted(take self, x: Coordinate, y: Coordinate) -> FloorMap fails BadArea {
+pub fn FloorMap.shifted(take self, x: Int, y: Int) -> FloorMap fails BadArea {
   claim succeeds == ((old @area).shifted(x, y) succeeds)
   claim if succeeds { result.area == (old @area).shifted(x, y) }
   claim if succeeds {
