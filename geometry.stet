@@ -1,5 +1,7 @@
 // Places on the floor, and the ways to move them. x grows to the right, and y grows downward.
 
+must not panic
+
 // Within this limit, the number of cells in any area fits in an Int.
 pub const max_coordinate = 1_000_000_000
 
@@ -100,8 +102,10 @@ pub fn Area.turned(self, turn: Turn) -> Area {
 // A clockwise turn about the cell (0, 0).
 pub type Turn = zero | quarter | half | three_quarters
 
-// Returns where the turn takes the cell (x, y).
+// Returns where the turn takes the cell (x, y). The lowest Int has no opposite.
 pub fn Turn.apply(self, x: Int, y: Int) -> (Int, Int) {
+  require x > Int.min_value(), y > Int.min_value()
+
   match self {
     :zero => (x, y)
     :quarter => (-y, x)

@@ -70,3 +70,8 @@ test "any numbers give the area that they describe, or else BadArea" {
       == area_with_edges(x + corner, y + corner, x + corner + 1, y + corner)
   }
 }
+
+test "a turn takes any number that has an opposite" {
+  far = Int.max_value()
+  expect Turn.half.apply(far, -far) == (-far, far)
+}
