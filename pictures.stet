@@ -19,9 +19,30 @@ spec fn is_row(lines: [Str], row: Int) -> Bool {
     }
 }
 
+// The line has the symbols of one of the map's rows, counting from its top.
+spec fn FloorMap.has_row(self, line: Str, row: Int) -> Bool {
+  line.size == @area.width() and every column in 0..line.size {
+    @cell(@area.left + column, @area.top + row).symbol == Char(line.bytes[column])
+  }
+}
+
 // Reads what `draw` writes. The picture's first cell goes at (left, top).
 pub fn FloorMap.parse(picture: Str, left: Int = 0, top: Int = 0) -> FloorMap
     fails BadPicture | BadArea {
+  claim if succeeds {
+    result.area == Area.new(left, top, picture.lines()[0].size, picture.lines().size)
+      and every row in 0..picture.lines().size { result.has_row(picture.lines()[row], row) }
+  }
+
+  claim if fails BadArea {} {
+    not geometry.are_edges(
+      left,
+      top,
+      left + picture.lines()[0].size - 1,
+      top + picture.lines().size - 1,
+    )
+  }
+
   // A refusal names the first line that needs mending.
   claim if fails BadPicture { line_number } {
     1 <= line_number <= max(picture.lines().size, 1)
@@ -38,9 +59,17 @@ pub fn FloorMap.parse(picture: Str, left: Int = 0, top: Int = 0) -> FloorMap
     fail BadPicture { line_number: row + 1 }
   }
 
-  var map = FloorMap.new(Area.new(left, top, width, lines.size))
+  area = Area.new(left, top, width, lines.size)
+  var map = FloorMap.new(area)
   for row, line in lines {
+    invariant map.area == area and every above in 0..row { map.has_row(lines[above], above) }
+
     for column, byte in line.bytes {
+      invariant map.area == area and every above in 0..row { map.has_row(lines[above], above) }
+      invariant every done in 0..column {
+        map.cell(left + done, top + row).symbol == Char(line.bytes[done])
+      }
+
       map.set(left + column, top + row, cell_for(byte) else panic("the symbols were checked"))
     }
   }
