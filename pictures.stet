@@ -81,11 +81,35 @@ fn has_only_symbols(line: Str) -> Bool { line.bytes.all(byte => cell_for(byte) i
 
 fn cell_for(byte: u8) -> Cell? { Cell.all.first_where(cell => cell.symbol == Char(byte)) }
 
+// The picture is the first `size` bytes of the map's rows of symbols, each with a line break.
+spec fn FloorMap.is_drawn_up_to(self, picture: [u8], size: Int) -> Bool {
+  picture.size == size and every row in 0..@area.height(), column in 0..@area.width() + 1 {
+    at = index_of(@area.width() + 1, column, row)
+    if 0 <= at < size {
+      Char(picture[at])
+        == if column < @area.width() {
+          @cell(@area.left + column, @area.top + row).symbol
+        } else {
+          '\n'
+        }
+    }
+  }
+}
+
 pub fn FloorMap.draw(self) -> Text {
+  claim @is_drawn_up_to(result.bytes, (@area.width() + 1) * @area.height() - 1)
+
+  spec pitch = @area.width() + 1
   var picture = ""
-  for y in @area.top..=@area.bottom {
+  for y in @area.top..@area.bottom + 1 {
+    invariant @is_drawn_up_to(picture.bytes, max(pitch * (y - @area.top) - 1, 0))
+
     if y > @area.top { picture.push('\n') }
-    for x in @area.left..=@area.right { picture.push_char(@get(x, y).symbol) }
+    for x in @area.left..@area.right + 1 {
+      invariant @is_drawn_up_to(picture.bytes, pitch * (y - @area.top) + x - @area.left)
+
+      picture.push_char(@get(x, y).symbol)
+    }
   }
 
   picture
