@@ -111,6 +111,9 @@ pub fn merge(saved: FloorMap, today: FloorMap, range: SearchRange, margin: Margi
     every placement: Placement { not wins(saved, today, range, margin, placement) }
   }
 
+  // A refusal gives the reason that `locate` does.
+  claim if fails Refusal(why) { locate(saved, today, range, margin) failed why }
+
   claim if fails BadArea {} {
     any placement: Placement {
       wins(saved, today, range, margin, placement) and overlay.goes_too_far(today, placement)
