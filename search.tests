@@ -106,6 +106,33 @@ test "so it is for a corridor that's longer than the ceilings' tables" {
   )
 }
 
+// The proofs don't rule out a panic, and an index is likeliest to slip where a table is full and
+// the maps barely touch. These are the longest sides for a sweep, and for the two grains' tables.
+test "so it is where the ends of two corridors meet, at each length where the search changes" {
+  set_time_limit(120s)
+  length = each(16_384, 32_768, 65_536) + each(0, 1)
+  area = each(Area.new(0, 0, length, 3), Area.new(0, 0, 3, length))
+  (saved, today) = (corridor(area, 1), corridor(area, 2))
+  for turn in Turn.all {
+    moved = area.turned(turn)
+    for (x, y) in [
+      (-moved.right, -moved.bottom),
+      (area.right - moved.left, area.bottom - moved.top),
+    ] {
+      range = SearchRange { offsets: Area.around(x, y, 50), turns: [turn] }
+      expect_unskipped_verdict(saved, today, range, 1)
+    }
+  }
+}
+
+// It's known from end to end, and has a no-go zone at each.
+fn corridor(area: Area, seed: u32) -> FloorMap {
+  var map = patchy(area, seed)
+  map.set(area.left, area.top, :forbidden)
+  map.set(area.right, area.bottom, :forbidden)
+  map
+}
+
 fn expect_unskipped_verdict(saved: FloorMap, today: FloorMap, range: SearchRange, margin: Margin) {
   (saved_frame, today_frame) = (Frame.around(saved.area), Frame.around(today.area))
   ranges = ranges_of(saved.area, today.area, range)
