@@ -36,12 +36,36 @@ test "a room that looks the same from both ends isn't merged" {
   expect merge(room, room, SearchRange { ..nearby, turns: [:zero] }, 1).map == room
 }
 
-test "a no-go zone that the robot sees into doesn't push the placement away" {
+test "a no-go zone that the robot sees into doesn't count against a placement" {
   saved = FloorMap.parse("#xxxx....#.")
   today = FloorMap.parse("#........#.")
   merged = merge(saved, today, nearby, 1)
   expect merged.fit.placement == Placement { turn: :zero, x: 0, y: 0 }
   expect merged.map == saved
+}
+
+// The next two merge at the wrong place. They show what NOTES.md's open questions are about.
+test "a room without a no-go zone can outscore the true one that has one" {
+  saved = FloorMap.parse("""
+    #############
+    #.....#.....#
+    #.xxx.#.....#
+    #.xxx.#.....#
+    ##....#.....#
+    #############
+    """)
+
+  left_room = FloorMap.parse("#######\n#.....#\n#.....#\n#.....#\n##....#\n#######")
+  range = SearchRange { ..nearby, turns: [:zero] }
+  expect locate(saved, left_room, range, 4).placement == Placement { turn: :zero, x: 6, y: 0 }
+}
+
+test "a range that just misses the true placement can merge at its own edge" {
+  var room = FloorMap.new(Area.new(0, 0, 30, 20))
+  room.fill(room.area, :blocked)
+  room.fill(Area.new(1, 1, 28, 18), :clear)
+  range = SearchRange { offsets: Area.new(2, -5, 10, 11), turns: [:zero] }
+  expect locate(room, room, range, 15).placement == Placement { turn: :zero, x: 2, y: 0 }
 }
 
 test "maps with nothing in common aren't merged, even if there's only one placement" {
