@@ -17,7 +17,7 @@ pub type Profile { pub readonly bearing: ProofOnly<Bearing>, totals: List<Size> 
   claim every i in 0..@totals.size { @totals[i] == @bearing.seen_between(0, i) }
 
 // The profiles across and down.
-pub simd fn profiles_of(today: Summary) -> (Profile, Profile) {
+internal simd fn profiles_of(today: Summary) -> (Profile, Profile) {
   proved require today.grain == :coarse
   claim result.0.bearing == across_of(today.sheet, :zero)
     and result.1.bearing == down_of(today.sheet, :zero)

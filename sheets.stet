@@ -118,7 +118,7 @@ pub spec fn Sheet.is_of(self, map: FloorMap, turn: Turn, frame: Frame, layer: La
 }
 
 // The cells of the map after the turn.
-pub simd fn Sheet.of(map: FloorMap, turn: Turn, frame: Frame, layer: Layer) -> Sheet {
+internal simd fn Sheet.of(map: FloorMap, turn: Turn, frame: Frame, layer: Layer) -> Sheet {
   proved require frame.holds(map, turn)
   claim result.is_of(map, turn, frame, layer)
   claim result.width == frame.width and result.height == frame.height

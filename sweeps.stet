@@ -62,7 +62,14 @@ pub fn Scorer.new(saved: Surface, take today: Sheet, first: Block, last: Block) 
 
 // Scores those of the 8 blocks from (x, y) to the right that have a bit set in `wanted`. The result
 // has a bit for each of them that has a score above `floor`, and only their scores may be read.
-pub fn Scorer.run(edit self, saved: Surface, x: Block, y: Block, wanted: u8, floor: Int) -> u8 {
+internal fn Scorer.run(
+  edit self,
+  saved: Surface,
+  x: Block,
+  y: Block,
+  wanted: u8,
+  floor: Int,
+) -> u8 {
   proved require @is_on(saved.sheet)
   claim @is_on(saved.sheet) and @today() == (old self).today()
   claim every column in 0..64, row in 0..8 {
