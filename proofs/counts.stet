@@ -67,14 +67,25 @@ proof fn area_is_counted(map: FloorMap, part: Rect, cell: Cell) {
   )
 }
 
+pub proof fn count_is_a_sum(map: FloorMap, part: Rect, cell: Cell, f: fn(Int, Int) -> Int) {
+  require every x in part.left..part.right, y in part.top..part.bottom {
+    f(x, y) == Int(map.cell(x, y) == cell)
+  }
+
+  claim map.count_in(part, cell) == sum_over(part, f)
+
+  sums.are_same(part, f, (x, y) => Int(map.cell(x, y) == cell))
+}
+
 // Two kinds of cell, counted together.
-proof fn pair_is_counted(map: FloorMap, first: Cell, second: Cell) {
+proof fn pair_is_counted(map: FloorMap, first: Cell, second: Cell, f: fn(Int, Int) -> Int) {
+  require every x: Int, y: Int { f(x, y) == is_either(map, first, second, x, y) }
   claim map.count_in(map.cells(), first) + map.count_in(map.cells(), second)
-    == pair_count(map, first, second)
+    == sum_over(map.cells(), f)
 
   sums.add_up(
     map.cells(),
-    (x, y) => is_either(map, first, second, x, y),
+    f,
     (x, y) => Int(map.cell(x, y) == first),
     1,
     (x, y) => Int(map.cell(x, y) == second),
@@ -85,12 +96,6 @@ spec fn is_either(map: FloorMap, first: Cell, second: Cell, x: Int, y: Int) -> I
   Int(map.cell(x, y) == first) + Int(map.cell(x, y) == second)
 }
 
-spec fn pair_count(map: FloorMap, first: Cell, second: Cell) -> Int {
-  opaque
-
-  sum_over(map.cells(), (x, y) => is_either(map, first, second, x, y))
-}
-
 proof fn counts_add_up(map: FloorMap) {
   spec all = map.cells()
   claim map.count_in(all, :unknown)
@@ -99,13 +104,10 @@ proof fn counts_add_up(map: FloorMap) {
       + map.count_in(all, :forbidden)
     == map.area.width() * map.area.height()
 
-  pair_is_counted(map, :unknown, :clear)
-  pair_is_counted(map, :blocked, :forbidden)
-  prove pair_count(map, :unknown, :clear)
-    == sum_over(all, (x, y) => is_either(map, :unknown, :clear, x, y))
-  prove pair_count(map, :blocked, :forbidden)
-    == sum_over(all, (x, y) => is_either(map, :blocked, :forbidden, x, y))
+  pair_is_counted(map, :unknown, :clear, (x, y) => is_either(map, :unknown, :clear, x, y))
+  pair_is_counted(map, :blocked, :forbidden, (x, y) => is_either(map, :blocked, :forbidden, x, y))
   sums.is_bounded(all, (_, _) => 1, 1, 1)
+  prove sum_over(all, (_, _) => 1) == map.area.width() * map.area.height()
   sums.add_up(
     all,
     (_, _) => 1,

@@ -72,10 +72,18 @@ proof fn weight_is_moved(view: View, area: Rect) {
     (x, y) => 1 - view.saved.sign(x, y),
   )
   prove weight_under(view, area) == sum_over(moved, (x, y) => 1 - view.saved.sign(x, y))
-  prove marks_in(view.saved, :not_clear, moved)
-    == sum_over(moved, (x, y) => marked(view.saved, :not_clear, x, y))
-  prove marks_in(view.saved, :blocked, moved)
-    == sum_over(moved, (x, y) => marked(view.saved, :blocked, x, y))
+  summaries.marks_are_a_sum(
+    view.saved,
+    :not_clear,
+    moved,
+    (x, y) => marked(view.saved, :not_clear, x, y),
+  )
+  summaries.marks_are_a_sum(
+    view.saved,
+    :blocked,
+    moved,
+    (x, y) => marked(view.saved, :blocked, x, y),
+  )
   sums.add_up(
     moved,
     (x, y) => 1 - view.saved.sign(x, y),
@@ -110,8 +118,13 @@ proof fn blocked_cells_lose(view: View, area: Rect) {
     >= 2 * marks_in(view.today, :blocked, area) - weight_under(view, area)
 
   prove loss_in(view, :openness, area) == sum_over(area, (x, y) => loss(view, :openness, x, y))
-  prove marks_in(view.today, :blocked, area)
-    == sum_over(area, (x, y) => marked(view.today, :blocked, x, y))
+
+  summaries.marks_are_a_sum(
+    view.today,
+    :blocked,
+    area,
+    (x, y) => marked(view.today, :blocked, x, y),
+  )
 
   sums.is_at_least(
     area,

@@ -92,8 +92,22 @@ proof fn no_go_is_within_saved(saved: FloorMap, today: FloorMap, placement: Plac
     <= saved.count_in(saved.cells(), :forbidden)
 
   spec all = saved.cells()
-  prove layer_score(saved, today, placement, :no_go)
-    == sum_over(all, (x, y) => layer_points(saved, today, placement, :no_go, x, y))
+  sheets.layer_score_is_a_sum(
+    saved,
+    today,
+    placement,
+    :no_go,
+    (x, y) => layer_points(saved, today, placement, :no_go, x, y),
+  )
+  grid.count_is_a_sum(saved, all, :forbidden, (x, y) => Int(saved.cell(x, y) == :forbidden))
+  sums.is_at_most(
+    all,
+    (x, y) => layer_points(saved, today, placement, :no_go, x, y),
+    all,
+    (x, y) => Int(saved.cell(x, y) == :forbidden),
+    0,
+    0,
+  )
   sums.is_bounded(all, (x, y) => layer_points(saved, today, placement, :no_go, x, y), 0, 1)
 }
 
@@ -102,6 +116,19 @@ proof fn no_go_is_within_today(saved: FloorMap, today: FloorMap, placement: Plac
 
   spec motion = Motion { turn: placement.turn, right: placement.x, down: placement.y }
   spec moved = motion.moved(today.cells())
+  sheets.layer_score_is_a_sum(
+    saved,
+    today,
+    placement,
+    :no_go,
+    (x, y) => layer_points(saved, today, placement, :no_go, x, y),
+  )
+  grid.count_is_a_sum(
+    today,
+    today.cells(),
+    :forbidden,
+    (x, y) => Int(today.cell(x, y) == :forbidden),
+  )
   views.sum_is_moved(
     motion,
     today.cells(),

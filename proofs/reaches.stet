@@ -67,9 +67,8 @@ proof fn seen_is_unmarked(sheet: Sheet, block: Rect) {
     == 64 - marks_in(sheet, :not_clear, block) + marks_in(sheet, :blocked, block)
 
   sums.is_bounded(block, (_, _) => 1, 1, 1)
-  prove marks_in(sheet, :not_clear, block)
-    == sum_over(block, (x, y) => marked(sheet, :not_clear, x, y))
-  prove marks_in(sheet, :blocked, block) == sum_over(block, (x, y) => marked(sheet, :blocked, x, y))
+  summaries.marks_are_a_sum(sheet, :not_clear, block, (x, y) => marked(sheet, :not_clear, x, y))
+  summaries.marks_are_a_sum(sheet, :blocked, block, (x, y) => marked(sheet, :blocked, x, y))
   prove seen_in(sheet, block) == sum_over(block, (x, y) => seen_at(sheet, x, y))
   sums.differ_by(
     block,

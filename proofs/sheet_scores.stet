@@ -398,10 +398,40 @@ pub spec fn layer_points(
   times(sign_on(layer, rules.placed_cell(today, placement, x, y)), sign_on(layer, saved.cell(x, y)))
 }
 
+pub proof fn layer_score_is_a_sum(
+  saved: FloorMap,
+  today: FloorMap,
+  placement: Placement,
+  layer: Layer,
+  f: fn(Int, Int) -> Int,
+) {
+  require every x: Int, y: Int {
+    f(x, y) == layer_points(saved, today, placement, layer, x, y)
+  }
+
+  claim layer_score(saved, today, placement, layer) == sum_over(saved.cells(), f)
+
+  sums.are_same(saved.cells(), f, (x, y) => layer_points(saved, today, placement, layer, x, y))
+}
+
 pub proof fn layers_add_up(saved: FloorMap, today: FloorMap, placement: Placement) {
   claim rules.score(saved, today, placement)
     == layer_score(saved, today, placement, :floor) + layer_score(saved, today, placement, :no_go)
 
+  layer_score_is_a_sum(
+    saved,
+    today,
+    placement,
+    :floor,
+    (x, y) => layer_points(saved, today, placement, :floor, x, y),
+  )
+  layer_score_is_a_sum(
+    saved,
+    today,
+    placement,
+    :no_go,
+    (x, y) => layer_points(saved, today, placement, :no_go, x, y),
+  )
   sums.add_up(
     saved.cells(),
     (x, y) => rules.points(saved.cell(x, y), rules.placed_cell(today, placement, x, y)),

@@ -152,6 +152,13 @@ proof fn view_scores_the_floor(scene: Scene, stance: Stance, placement: Placemen
     moved.has(x, y) or rules.placed_cell(today, placement, x, y) == :unknown
   }
 
+  sheets.layer_score_is_a_sum(
+    saved,
+    today,
+    placement,
+    :floor,
+    (x, y) => layer_points(saved, today, placement, :floor, x, y),
+  )
   sums.are_equal(
     moved,
     (x, y) => layer_points(saved, today, placement, :floor, x, y),

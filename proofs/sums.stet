@@ -120,6 +120,16 @@ pub proof fn are_equal(
   is_at_most(b, g, a, f, -dx, -dy)
 }
 
+// The prover only sees at once that two closures are the same if they're written alike, over plain
+// variables. Otherwise it needs a long search, which may fail in an importer's program. So a lemma
+// about a sum takes its caller's closure, and uses this to match that with its own.
+pub proof fn are_same(area: Rect, f: fn(Int, Int) -> Int, g: fn(Int, Int) -> Int) {
+  require every x in area.left..area.right, y in area.top..area.bottom { f(x, y) == g(x, y) }
+  claim sum_over(area, f) == sum_over(area, g)
+
+  are_equal(area, f, area, g, 0, 0)
+}
+
 // If `h` is `f` plus `factor` times `g`, so is its sum.
 pub proof fn add_up(
   area: Rect,

@@ -2,6 +2,16 @@
 
 part of summaries
 
+pub proof fn marks_are_a_sum(sheet: Sheet, mark: Mark, area: Rect, f: fn(Int, Int) -> Int) {
+  require every x in area.left..area.right, y in area.top..area.bottom {
+    f(x, y) == marked(sheet, mark, x, y)
+  }
+
+  claim marks_in(sheet, mark, area) == sum_over(area, f)
+
+  sums.are_same(area, f, (x, y) => marked(sheet, mark, x, y))
+}
+
 spec fn Rows.are_of(self, sheet: Sheet, mark: Mark, side: Int) -> Bool {
   @sheet == sheet and @mark == mark and @side == side
 }
