@@ -185,7 +185,8 @@ fn finish_on_threads(
     and every i in 0..poses.size { poses[i].is_finished_by(result[i], scene, floor) }
 
   // A thread works on a copy, since memory that's freed by another thread is slow to be reused.
-  parallel.map(poses, pose => (copy pose).finish(scene, fine, cutoff, floor))
+  // With `parallel.map`, an importer's proof doesn't get past this call.
+  parallel.filled_by(poses.size, i => (copy poses[i]).finish(scene, fine, cutoff, floor))
 }
 
 fn finish_in_turn(
