@@ -1,7 +1,7 @@
 # floormap
 A Stet package that turns, shifts and merges two-bit floor maps while they stay packed, so a robot vacuum can fit today's map onto yesterday's. It tries the placements in a range, and merges only if one beats the rest by your margin.
 
-Add it to your program with `stet add PATH_TO_THIS_FOLDER robot/floormap`. It uses no ports.
+Add it to your program with `stet add PATH_TO_THIS_FOLDER robot/floormap`. It uses no ports. Your program's first `stet release` takes a few minutes, since it proves much of the package again.
 
 ```stet
 import robot/floormap { Area, FloorMap, SearchRange }
@@ -35,26 +35,26 @@ A `FloorMap` covers an `Area`, and everything outside that is unknown. x grows t
 | Call | What it does |
 |-|-|
 | `Area.new(left, top, width, height)`, `Area.around(x, y, radius)` | Make an area. They fail with `BadArea` if it's empty or beyond the limit. |
-| `FloorMap.new(area)` | Makes a map of unknown cells. |
+| `FloorMap.new(area)` | Makes a map of unknown cells. Even that takes 8 bytes for each 64 × 64 cells, so don't ask for the whole plane. |
 | `FloorMap.from_bytes(area, bytes)`, `to_bytes()` | Read and write four cells to a byte. |
-| `FloorMap.parse(text, left, top)`, `draw()` | Read and write a picture. |
+| `FloorMap.parse(text, left, top)`, `draw()` | Read and write a picture. `parse` fails with `BadPicture`, which names the first bad line. |
 | `get(x, y)`, `count(cell)`, `known_area()` | Look at cells. |
 | `set(x, y, cell)`, `fill(area, cell)` | Change cells, which have to be inside the map. This is the only way to lift a no-go zone. |
 | `turned(turn)` | Turns a map clockwise about the cell (0, 0). |
-| `shifted(x, y)` | Moves a map. |
+| `shifted(x, y)` | Moves a map, or fails with `BadArea` if its area would go beyond the limit. |
 
 In bytes, a cell is 0 for unknown, 1 for clear, 2 for blocked and 3 for forbidden. The leftmost cell is in a byte's lowest bits, and each row starts a new byte. The bytes don't say what the area is, and a merge can grow it, so save `map.area` with them.
 
 ## Merging
-A `Placement` turns today's map, and then puts its cell (0, 0) at (x, y) on the saved one. So if the robot calls its starting spot (0, 0), the placement says where it started. A `SearchRange` has the `offsets` to try, and the `turns`, which are all four unless you list some.
+A `Placement` turns today's map, and then puts its cell (0, 0) at (x, y) on the saved one. So if the robot calls its starting spot (0, 0), the placement says where it started. A `SearchRange` has the `offsets` to try, and the `turns`, which are all four by default. An empty list tries none.
 
 A placement's score is 1 for each cell that both maps know and agree on, less 1 for each that's clear on one and blocked on the other. A cell that's forbidden on just one map counts neither way.
 
-`locate(saved, today, range, margin)` returns the placement that scores at least `margin`, and at least `margin` more than any other in the range. Otherwise it fails with a `Refusal`:
+`locate(saved, today, range, margin)` returns the placement that scores at least `margin`, and at least `margin` more than any other in the range. The margin has to be 1 or more, and a smaller one panics. If there's no such placement, it fails with a `Refusal`:
 - `:no_match` if nothing scores as much as the margin, as on the first day, when the saved map is blank.
 - `:too_close(best, runner_up)` if the two best are nearer than that, as in a room that looks the same from both ends.
 
-The runner-up is usually the best placement moved by one cell, which only loses points along walls and edges. So choose a margin that's well under the length in cells of the walls that the robot has seen. The package doesn't know what share of the cells should agree, so if the robot may be on another floor, also compare the score with the number of cells that it knows.
+The runner-up is usually the best placement moved by one cell, which only loses points along walls and edges. So choose a margin that's well under the length in cells of the walls that the robot has seen. The package doesn't know what share of the cells should agree, so if the robot may be on another floor, also compare the score with the number of cells that it knows. And leave the range some room on each side, since one that just misses the true placement can merge at its own edge. NOTES.md has more on winners that are wrong.
 
 `merge` takes the same arguments, and returns:
 - `fit`, the placement and its score.
@@ -88,7 +88,7 @@ That program peaks at about 10 MB on four cores, and 5 MB on one. These times ar
 | Two maps of random cells of that size, within 8 cells | 17 ms | 110 ms |
 | Merge 4096 × 4096, within 64 cells | 70 ms | 80 ms |
 
-A search needs up to about four bytes for each cell in the saved map's known area. If nothing fits well, little is skipped, and time grows with the number of placements times the number of corners in today's map. If that map is too ragged to have few corners, or either map's known area is over 16,384 cells long, time grows with the number of cells instead, so keep the range modest there.
+A search needs up to about four bytes for each cell in the two maps' known areas, however small the range is. Those are rectangles, so one stray cell that's 16,000 cells away both across and down costs 100 to 500 MB. If nothing fits well, little is skipped, and time grows with the number of placements times the number of corners in today's map. If that map is too ragged to have few corners, or either map's known area is over 16,384 cells long, time grows with the number of cells instead, so keep the range modest there. Searching the whole length of a corridor of 65,000 cells can take minutes.
 
 ## What's proved
 These hold for every map, range and margin. They're proved of the code that runs, with its vector instructions, its skipping and its threads. rules.stet says cell by cell what a score and a merge are, the main claims are in floormap.stet, and the lemmas are in proofs/.
@@ -96,7 +96,7 @@ These hold for every map, range and margin. They're proved of the code that runs
 Choosing a placement:
 - If `locate` or `merge` returns a placement, that's in your range, its score is the one described above, and it reaches the margin and beats every other placement in the range by it. So a tie never merges.
 - If such a placement exists, they don't refuse.
-- `locate` gives `:no_match` only if nothing reaches the margin. `:too_close` names the two best placements, with their true scores.
+- They give `:no_match` only if nothing reaches the margin. `:too_close` names the two best placements, with their true scores.
 
 Merging:
 - Every cell of the merged map is as described above. So a cell that's forbidden on either map stays forbidden, and no cell that's known on either becomes unknown.
@@ -104,19 +104,23 @@ Merging:
 - The merged map's area is the smallest that holds the saved area and today's known cells. `merge` fails with `BadArea` only if one of those cells would land beyond the limit.
 
 Maps:
+- `Area.new`, `Area.around` and `shifted` give the area that you asked for, and fail only if it's empty or beyond the limit.
 - `turned` and `shifted` take every cell to its place, and four quarter turns give back an equal map.
 - `from_bytes` and `to_bytes` keep every cell in its place, in the layout described above.
+- `draw` puts each cell's symbol in its place, and `parse` reads each from its place. `parse` only refuses a picture that's beyond the limit or has a bad line, and then names the first such line.
 - `set` and `fill` change just the cells that you name, `count` is right, and `known_area` is the smallest area that holds every known cell.
 - Maps with the same area and cells are `==`, however they were made.
 
 Where the proofs stop:
-- They're about calls that return. It isn't proved that a call never panics: `stet add` counts 55 indexes, sums and other guards that are only checked at run time.
+- They're about calls that return. It isn't proved that a call never panics: `stet add` counts 51 indexes, sums and other guards that are only checked at run time.
+- They're about scores, so they don't say that the winner is where the robot really was.
 - They say nothing about time or memory. A search that skipped nothing would meet them too.
 - They take as given Stet's standard library, and that work shared among cores has the result of a plain loop.
 
 ## What's only tested
-- `parse` and `draw`.
+- That `parse` reads back what `draw` wrote, which symbol stands for which cell, and that a range has all four turns by default.
 - That a call names the same placements on one to four cores, when several tie (test/cores.sh).
-- That the search doesn't panic. test/many_homes.sh runs test/verdicts.stet on 600 drawn homes of five styles, some large enough for threads, which checks each verdict against the scores of all the placements. Other tests try noise, and maps in the far corners of the plane.
+- That the search doesn't panic. test/many_homes.sh runs test/verdicts.stet on 600 drawn homes of five styles, some large enough for threads, which checks each verdict against the scores of all the placements. Other tests try noise, maps in the far corners of the plane, and corridors that fill the search's tables.
+- That a program which imports the package passes `stet prove` (test/importer.sh), and that it can be released and can rely on these claims (slow/importer.sh, which you run by hand after changing a proof).
 
 The tests also compare turning, shifting, packing, scoring and merging with cell-by-cell versions, on generated maps. test/daily.sh checks 200 days of full-size merges against the answers of an earlier, simpler search.
