@@ -521,6 +521,7 @@ simd fn Relief.lower_by(
 
   var starts = [u32(0); chunk_size], done = 0
   while done < probes.places.size {
+    // No more has been taken off than the probes so far cost.
     invariant every column in 0..8, row in 0..8 {
       patch[column][row]
         >= (old patch)[column][row] - probes.cost(@saved, kind, done, turn, x + column, y + row)

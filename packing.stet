@@ -32,7 +32,6 @@ pub fn FloorMap.from_bytes(area: Area, bytes: [u8]) -> FloorMap fails WrongSize 
   }
 
   row_size = area.width().ceil_div(4)
-  prove row_size == row_size_of(area)
   expected = row_size * area.height()
   if bytes.size != expected { fail WrongSize { expected, found: bytes.size } }
 

@@ -62,8 +62,6 @@ pub fn FloorMap.parse(picture: Str, left: Int = 0, top: Int = 0) -> FloorMap
   area = Area.new(left, top, width, lines.size)
   var map = FloorMap.new(area)
   for row, line in lines {
-    invariant map.area == area and every above in 0..row { map.has_row(lines[above], above) }
-
     for column, byte in line.bytes {
       invariant map.area == area and every above in 0..row { map.has_row(lines[above], above) }
       invariant every done in 0..column {

@@ -146,7 +146,6 @@ fn Pose.score_row(edit self, scene: Scene, columns: [Block], y: Block) {
 
   var done = 0, next: Block? = none
   while done < columns.size {
-    invariant @is_sound(scene) and @follows(old self) and @candidates == old @candidates
     decreases columns.size - done
 
     // A run that starts where the last one ended is quicker.

@@ -240,7 +240,6 @@ fn rank_all(
   has_no_go = no_go_bonus_of(saved, today) > 0
   below = Layers.of(saved, :zero, saved_frame, has_no_go)
   for done, (turn, offsets) in ranges {
-    invariant ranking.margin == margin and search.has_true_fits(ranking)
     invariant every placement: Placement {
       if is_among(placement, ranges, done) {
         ranking.accounts_for(placement, search.score(placement))

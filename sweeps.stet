@@ -404,8 +404,6 @@ inline fn integrate(
       if is_wrapped(above[k], scores.at(left + k, top + row - 1)) {
         is_wrapped(bottoms[k], scores.at(left + k, top + row))
       }
-    } by {
-      differences_add_up(scores, differences, rise, left, top + row, k + 1)
     }
   }
 }

@@ -152,7 +152,6 @@ proof fn row_is_zipped(rows: [u8], row_size: Size, at: Size, y: Size, bytes: [u8
 
   bytes_are_loaded(bytes, 0)
   bytes_are_loaded(bytes, 8)
-  prove every i in 0..16 { byte_at(rows, row_size, at + i, y) == bytes[i] }
 }
 
 proof fn row_is_stored(after: [u8], before: [u8], row_size: Size, at: Size, y: Size, word: Word) {

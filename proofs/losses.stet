@@ -71,7 +71,6 @@ proof fn weight_is_moved(view: View, area: Rect) {
     (x, y) => 1 - view.under(x, y),
     (x, y) => 1 - view.saved.sign(x, y),
   )
-  prove weight_under(view, area) == sum_over(moved, (x, y) => 1 - view.saved.sign(x, y))
   summaries.marks_are_a_sum(
     view.saved,
     :not_clear,

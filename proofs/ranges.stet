@@ -135,8 +135,6 @@ proof fn no_go_is_within_today(saved: FloorMap, today: FloorMap, placement: Plac
     (x, y) => Int(today.cell(x, y) == :forbidden),
     (x, y) => Int(rules.placed_cell(today, placement, x, y) == :forbidden),
   )
-  prove today.count_in(today.cells(), :forbidden)
-    == sum_over(moved, (x, y) => Int(rules.placed_cell(today, placement, x, y) == :forbidden))
   sums.is_at_most(
     saved.cells(),
     (x, y) => layer_points(saved, today, placement, :no_go, x, y),

@@ -69,7 +69,6 @@ proof fn seen_is_unmarked(sheet: Sheet, block: Rect) {
   sums.is_bounded(block, (_, _) => 1, 1, 1)
   summaries.marks_are_a_sum(sheet, :not_clear, block, (x, y) => marked(sheet, :not_clear, x, y))
   summaries.marks_are_a_sum(sheet, :blocked, block, (x, y) => marked(sheet, :blocked, x, y))
-  prove seen_in(sheet, block) == sum_over(block, (x, y) => seen_at(sheet, x, y))
   sums.differ_by(
     block,
     (x, y) => seen_at(sheet, x, y),

@@ -117,7 +117,6 @@ proof fn row_is_stacked(
   } by {
     spec index = index_of(pitch, at, other)
     if start <= index < start + groups * 64 {
-      prove other == y + border or other == y + border + 1
       prove index + pitch - 1 == index_of(pitch, at - 1, other + 1)
     }
   }

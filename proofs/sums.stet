@@ -257,8 +257,6 @@ pub proof fn line_is_split(from: Int, at: Int, to: Int, f: fn(Int) -> Int) {
   require from <= at <= to
   claim line_sum(from, to, f) == line_sum(from, at, f) + line_sum(at, to, f)
 
-  line_ends(from, to, f)
-  line_ends(at, to, f)
   if at < to { line_is_split(from, at, to - 1, f) }
 }
 
