@@ -123,4 +123,4 @@ Where the proofs stop:
 - That the search doesn't panic. test/many_homes.sh runs test/verdicts.stet on 600 drawn homes of five styles, some large enough for threads, which checks each verdict against the scores of all the placements. Other tests try noise, maps in the far corners of the plane, and corridors that fill the search's tables.
 - That a program which imports the package passes `stet prove` (test/importer.sh), and that it can be released and can rely on these claims (slow/importer.sh, which you run by hand after changing a proof).
 
-The tests also compare turning, shifting, packing, scoring and merging with cell-by-cell versions, on generated maps. test/daily.sh checks 200 days of full-size merges against the answers of an earlier, simpler search.
+The tests also compare turning, shifting, packing, scoring and merging with cell-by-cell versions, on generated maps. test/daily.sh checks 200 days of full-size merges against the answers of slow/daily_answers.stet, which scores every placement and shares no code with the search.

@@ -1,7 +1,7 @@
 // Times a robot's daily merges in large homes, from bytes to bytes. Making the maps isn't timed.
 // The argument is the number of homes, and each has ten days.
 
-import floormap { Area, FloorMap, Placement, SearchRange }
+import floormap { Area, BadArea, FloorMap, Placement, SearchRange, WrongSize }
 import random
 import ./homes { Home }
 
@@ -20,16 +20,18 @@ const ten_days: [Outing; 10] = [
   :some_rooms,
 ]
 
-data Stored { area: Area, bytes: List<u8> }
+pub const margin = 100
 
-type Outcome = merged(floormap.Fit, List<u8>, List<u8>) | refused(floormap.Refusal)
+pub data Stored { area: Area, bytes: List<u8> }
+
+pub type Outcome = merged(floormap.Fit, List<u8>, List<u8>) | refused(floormap.Refusal)
 
 fn merge_stored(saved: Stored, today: Stored) -> Outcome {
   merged = floormap.merge(
     FloorMap.from_bytes(saved.area, saved.bytes),
     FloorMap.from_bytes(today.area, today.bytes),
     SearchRange { offsets: saved.area },
-    margin: 100,
+    margin,
   ) catch floormap.Refusal(why) {
     return :refused(why)
   }
@@ -66,7 +68,10 @@ fn Tally.mix(edit self, n: u64) { @checksum = (@checksum.rotate_left(5) ^ n) *% 
 fn stored(map: FloorMap) -> Stored { Stored { area: map.area, bytes: map.to_bytes() } }
 
 fn main() {
-  home_count = Env.args().first()?.to_int() else 500
+  run_days(Env.args().first()?.to_int() else 500, merge_stored)
+}
+
+pub fn run_days(home_count: Int, merge: fn(Stored, Stored) -> Outcome fails BadArea | WrongSize) {
   var rng = random.new(1), tallies = [Tally {}; 3]
   for _ in 0..home_count {
     home = Home.new(edit rng)
@@ -80,7 +85,7 @@ fn main() {
 
       today = stored(map)
       began = Clock.monotonic()
-      outcome = merge_stored(saved, today)
+      outcome = merge(saved, today)
       tallies[Int(outing)].add(outcome, start, Clock.monotonic() - began)
     }
   }

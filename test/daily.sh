@@ -1,6 +1,6 @@
 #!/bin/sh
-# Runs 200 days of full-size merges, on one core and on all of them. The answers below are those of
-# the package's first search, which shared no ceilings and no scoring loop with today's.
+# Runs 200 days of full-size merges, on one core and on all of them. The answers below come from
+# slow/daily_answers.stet, which scores every placement. Never copy them from the search itself.
 set -eu
 folder=$(mktemp -d)
 trap 'rm -rf "$folder"' EXIT

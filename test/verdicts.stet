@@ -1,10 +1,10 @@
-// Checks `locate` on drawn homes of several styles against the score of every placement, which is
-// worked out here from `get` alone. The larger homes reach the finer ceilings and the threads.
-// It prints each verdict in full, so that cores.sh can compare runs. The argument is how many
-// homes.
+// Checks `locate` on drawn homes of several styles against the score of every placement. The larger
+// homes reach the finer ceilings and the threads. It prints each verdict in full, so that cores.sh
+// can compare runs. The argument is how many homes.
 
-import floormap { Area, Cell, Fit, FloorMap, Placement, Refusal, SearchRange, Turn }
+import floormap { Area, Cell, FloorMap, Placement, SearchRange, Turn }
 import random
+import ./scores { Scores }
 
 type Style =
   | rooms
@@ -68,76 +68,6 @@ fn survey(home: FloorMap, part: Area, edit rng: random.Rng) -> FloorMap {
   map
 }
 
-table points(saved: Cell, today: Cell) -> i32 {
-  :clear     | :clear     => 1
-  :blocked   | :blocked   => 1
-  :forbidden | :forbidden => 1
-  :clear     | :blocked   => -1
-  :blocked   | :clear     => -1
-  _          | _          => 0
-}
-
-// The scores of one turn at each of `offsets`, row by row. Each run of like cells in today's map
-// scores the difference of two running totals along the saved row that it lands on.
-simd fn scores_of(saved: FloorMap, today: FloorMap, turn: Turn, offsets: Area) -> List<i32> {
-  (area, across) = (today.area.turned(turn), offsets.width())
-  totals = List.filled_by(4 * saved.area.height(), i => {
-    var row = List.filled(area.width() + across, i32(0))
-    for k in 1..row.size {
-      below = saved.get(area.left + offsets.left + k - 1, saved.area.top + i / 4)
-      row[k] = row[k - 1] + points(below, Cell.all[i % 4])
-    }
-
-    row
-  })
-
-  var scores = List.filled(across * offsets.height(), i32(0))
-  for y in area.top..=area.bottom {
-    cells = List.filled_by(area.width(), k => {
-      (from_x, from_y) = turn.inverse().apply(area.left + k, y)
-      today.get(from_x, from_y)
-    })
-
-    var start = 0
-    for end in 1..=cells.size {
-      if end < cells.size and cells[end] == cells[start] { continue }
-      for down in max(offsets.top, saved.area.top - y)..=min(
-        offsets.bottom,
-        saved.area.bottom - y,
-      ) {
-        row = totals[4 * (y + down - saved.area.top) + Int(cells[start])]
-        (before, after) = (row[start..][..across], row[end..][..across])
-        edit out = scores[(down - offsets.top) * across..][..across]
-        for k in 0..across { out[k] = out[k] +% after[k] -% before[k] }
-      }
-
-      start = end
-    }
-  }
-
-  scores
-}
-
-data Scores { offsets: Area, by_turn: List<List<i32>> }
-
-fn Scores.has(self, fit: Fit) -> Bool {
-  Placement { turn, x, y } = fit.placement
-  @offsets.has(x, y)
-    and fit.score == @by_turn[Int(turn)][(y - @offsets.top) * @offsets.width() + x - @offsets.left]
-}
-
-// Neither is less than 0.
-fn Scores.two_highest(self) -> (Int, Int) {
-  var best = 0, second = 0
-  for scores in @by_turn {
-    for score in scores {
-      (best, second) = (max(best, score), max(second, min(best, score)))
-    }
-  }
-
-  (best, second)
-}
-
 fn check_home(seed: Int) {
   var rng = random.new(seed)
   style = Style.all[seed % Style.all.size]
@@ -156,7 +86,7 @@ fn check_home(seed: Int) {
 
   radius = [10, 60, 200][rng.below(3)]
   offsets = Area.around(start.x + rng.below(25) - 12, start.y + rng.below(25) - 12, radius)
-  scores = Scores { offsets, by_turn: Turn.all.map(turn => scores_of(saved, today, turn, offsets)) }
+  scores = Scores.of(saved, today, offsets)
   (best, second) = scores.two_highest()
 
   // These are on both sides of where the verdict changes.
