@@ -44,8 +44,17 @@ test "a no-go zone that the robot sees into doesn't count against a placement" {
   expect merged.map == saved
 }
 
-// The next two merge at the wrong place. They show what NOTES.md's open questions are about.
-test "a room without a no-go zone can outscore the true one that has one" {
+fn unturned(x: Coordinate, y: Coordinate, score: Int) -> Fit {
+  Fit { placement: Placement { turn: :zero, x, y }, score }
+}
+
+// Returns none if the maps are merged.
+fn refusal(saved: FloorMap, today: FloorMap, range: SearchRange, margin: Margin) -> Refusal? {
+  _ = merge(saved, today, range, margin) catch Refusal(why) { return why }
+  none
+}
+
+test "a no-go zone doesn't send the robot to a similar room that has none" {
   saved = FloorMap.parse("""
     #############
     #.....#.....#
@@ -56,10 +65,29 @@ test "a room without a no-go zone can outscore the true one that has one" {
     """)
 
   left_room = FloorMap.parse("#######\n#.....#\n#.....#\n#.....#\n##....#\n#######")
-  range = SearchRange { ..nearby, turns: [:zero] }
-  expect locate(saved, left_room, range, 4).placement == Placement { turn: :zero, x: 6, y: 0 }
+  range = SearchRange { offsets: Area.around(0, 0, 8), turns: [:zero] }
+  expect merge(saved, left_room, range, 2)
+    == Merged { fit: unturned(0, 0, 42), map: saved, changes: FloorMap.new(saved.area) }
+  expect refusal(saved, left_room, range, 4) == :too_close(unturned(0, 0, 42), unturned(6, 0, 40))
 }
 
+test "a forbidden cell scores as a clear one, but stays forbidden and isn't marked" {
+  range = SearchRange { offsets: Area.new(0, 0, 1, 1), turns: [:zero] }
+  (saved, today) = each(("#xx.x#", "#.xx##"), ("#.xx##", "#xx.x#"))
+  merged = merge(FloorMap.parse(saved), FloorMap.parse(today), range, 1)
+  expect merged.fit == unturned(0, 0, 4)
+  expect merged.map.draw() == "#xxxx#" and merged.changes.draw() == "??????"
+}
+
+test "a no-go zone is no landmark, even if both maps have it" {
+  map = FloorMap.parse("#x...#")
+  half_turned = Fit { placement: Placement { turn: :half, x: 5, y: 0 }, score: 6 }
+  why = refusal(map, map, SearchRange { offsets: Area.around(0, 0, 8) }, 1)
+  expect why == :too_close(unturned(0, 0, 6), half_turned)
+    or why == :too_close(half_turned, unturned(0, 0, 6))
+}
+
+// This merges at the wrong place. It shows what one of NOTES.md's open questions is about.
 test "a range that just misses the true placement can merge at its own edge" {
   var room = FloorMap.new(Area.new(0, 0, 30, 20))
   room.fill(room.area, :blocked)
