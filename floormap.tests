@@ -1,3 +1,4 @@
+import random
 import ./model
 import ./samples { cells_of, noise, patchy, seen_from }
 
@@ -85,6 +86,42 @@ test "a no-go zone is no landmark, even if both maps have it" {
   why = refusal(map, map, SearchRange { offsets: Area.around(0, 0, 8) }, 1)
   expect why == :too_close(unturned(0, 0, 6), half_turned)
     or why == :too_close(half_turned, unturned(0, 0, 6))
+}
+
+// This also compares which placements a refusal names when several tie, which no claim does.
+test "zones over clear floor change no fit and no refusal" (seed: u32, turn: Turn, margin: u8) {
+  var rng = random.new(seed)
+  floor = patchy(Area.new(0, 0, 20 + rng.below(60), 20 + rng.below(60)), seed)
+  start = Placement { turn, x: rng.below(15), y: rng.below(15) }
+  seen = seen_from(start, floor, Area.around(start.x, start.y, 5 + rng.below(30)), seed)
+  offsets =
+    Area.around(start.x + rng.below(7) - 3, start.y + rng.below(7) - 3, [1, 3, 90][rng.below(3)])
+  (range, least) = (SearchRange { offsets }, 1 + Int(margin) % 32)
+  for (saved, today) in [
+    (with_zones(floor, edit rng), seen),
+    (floor, with_zones(seen, edit rng)),
+    (with_zones(floor, edit rng), with_zones(seen, edit rng)),
+  ] {
+    why = refusal(saved, today, range, least)
+    expect why == refusal(floor, seen, range, least)
+    if why is none {
+      expect merge(saved, today, range, least).fit == merge(floor, seen, range, least).fit
+    }
+  }
+}
+
+// Forbids the clear cells in a few squares.
+fn with_zones(take map: FloorMap, edit rng: random.Rng) -> FloorMap {
+  area = map.area
+  for _ in 0..3 {
+    (middle_x, middle_y) =
+      (area.left + rng.below(area.width()), area.top + rng.below(area.height()))
+    for (x, y) in cells_of(Area.around(middle_x, middle_y, rng.below(15))) {
+      if map.get(x, y) == :clear { map.set(x, y, :forbidden) }
+    }
+  }
+
+  map
 }
 
 // This merges at the wrong place. It shows what one of NOTES.md's open questions is about.

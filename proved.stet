@@ -1,8 +1,10 @@
 // Laws about several calls. This file is only here for its proofs, and users can't import it.
 
-import ./geometry { Coordinate }
+import ./geometry { Coordinate, Placement }
 import ./grid { FloorMap }
+import ./proofs/sums
 import ./ranking { Fit, Margin, Ranking, Refusal }
+import ./rules { placed_cell, points, score }
 
 pub proof fn four_quarter_turns_restore_a_map(map: FloorMap) {
   claim map.turned(:quarter).turned(:quarter).turned(:quarter).turned(:quarter) == map
@@ -13,6 +15,31 @@ pub proof fn four_quarter_turns_restore_a_map(map: FloorMap) {
   prove every x: Coordinate, y: Coordinate { twice.cell(x, y) == map.cell(-x, -y) }
   prove every x: Coordinate, y: Coordinate { thrice.cell(x, y) == map.cell(-y, x) }
   grid.same_cells_are_equal(thrice.turned(:quarter), map)
+}
+
+// `zoned` is `map` with no-go zones drawn over any of its clear floor, or over none.
+spec fn is_zoned(zoned: FloorMap, map: FloorMap) -> Bool {
+  zoned.area == map.area and every x: Int, y: Int {
+    zoned.cell(x, y) == map.cell(x, y) or (map.cell(x, y), zoned.cell(x, y)) is (:clear, :forbidden)
+  }
+}
+
+pub proof fn zones_change_no_score(
+  saved: FloorMap,
+  today: FloorMap,
+  zoned_saved: FloorMap,
+  zoned_today: FloorMap,
+) {
+  require is_zoned(zoned_saved, saved), is_zoned(zoned_today, today)
+  claim every placement: Placement {
+    score(zoned_saved, zoned_today, placement) == score(saved, today, placement)
+  } by {
+    sums.are_same(
+      saved.cells(),
+      (x, y) => points(zoned_saved.cell(x, y), placed_cell(zoned_today, placement, x, y)),
+      (x, y) => points(saved.cell(x, y), placed_cell(today, placement, x, y)),
+    )
+  }
 }
 
 spec fn beats_the_rest(fits: [Fit], at: Int, margin: Int) -> Bool {
