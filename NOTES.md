@@ -1,7 +1,6 @@
 # Notes
 
 ## Open questions about the spec
-- **Is a forbidden cell that the other map sees as clear or blocked a disagreement?** Here it counts neither way. A no-go zone is drawn on the saved map, and the robot still sees the floor there. So the true placement still loses a point for each cell of the zone, and a similar room with no zone can beat it by the margin, which merges at the wrong place (floormap.tests has a case). A zone of 20 × 20 was enough in a room of 60 × 50. The alternative is to count those cells as agreeing, but then a zone would match anything, and attract wrong placements.
 - **What does the best placement have to beat if the rest are hopeless, or there are no others?** Here it also has to beat a score of 0, which is what maps that don't overlap get. Otherwise a range that misses the true placement could merge maps that have nothing in common.
 - **Should a winner be refused if much of it disagrees?** Here only the margin decides. So in bench/daily.stet, 5 of 20 maps of a different floor are merged into the saved one, and overwrite its cells. The alternative is a limit on the share of cells that conflict.
 - **Should a winner at the edge of the range be refused?** Here it isn't. So a range that misses the true placement by two cells can merge two cells off, and mark walls as moved furniture (floormap.tests has a case). The alternative is to score the offsets just outside the range too, and refuse if one is better.
@@ -15,6 +14,7 @@
 4. The placement that's chosen is the best one in the range that I gave.
 5. Four quarter turns give back exactly the map that I had.
 6. A cell is marked as changed furniture exactly when it went from clear to blocked, or from blocked to clear.
+7. Drawing a no-go zone over clear floor, on either map, never changes a score, the placement that's chosen, or whether and why a merge is refused.
 
 ## Other rules
 - Which of several placements with the same score is reported isn't specified, but the same call always gives the same answer, on any number of cores.

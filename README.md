@@ -48,7 +48,7 @@ In bytes, a cell is 0 for unknown, 1 for clear, 2 for blocked and 3 for forbidde
 ## Merging
 A `Placement` turns today's map, and then puts its cell (0, 0) at (x, y) on the saved one. So if the robot calls its starting spot (0, 0), the placement says where it started. A `SearchRange` has the `offsets` to try, and the `turns`, which are all four by default. An empty list tries none.
 
-A placement's score is 1 for each cell that both maps know and agree on, less 1 for each that's clear on one and blocked on the other. A cell that's forbidden on just one map counts neither way.
+A placement's score is 1 for each cell that both maps know and agree on, less 1 for each that's clear on one and blocked on the other. A no-go zone is drawn over floor that the robot still sees, so in a score a forbidden cell counts exactly as a clear one, on either map. A zone is then no landmark, even if both maps have it. And nothing can tell what a zone hides, so one that's drawn over walls or furniture still costs the true placement points.
 
 `locate(saved, today, range, margin)` returns the placement that scores at least `margin`, and at least `margin` more than any other in the range. The margin has to be 1 or more, and a smaller one panics. If there's no such placement, it fails with a `Refusal`:
 - `:no_match` if nothing scores as much as the margin, as on the first day, when the saved map is blank.

@@ -96,7 +96,7 @@ inline fn Stance.candidate(self, scene: Scene, i: Int, j: Int, floor: Int) -> Ca
   var candidate = Candidate {
     x: across.start,
     y: down.start,
-    ceilings: overlaps_in(across, down, @across.total, scene.no_go_bonus),
+    ceilings: overlaps_in(across, down, @across.total),
   }
 
   if candidate.highest() <= floor { return none }
@@ -127,12 +127,7 @@ fn Stance.refine(self, scene: Scene, fine: Gauge, floor: Int, edit candidate: Ca
 
   blocks = candidate.blocks_above(floor)
   if blocks == 0 { return }
-  tops = overlaps_in(
-    @across.span_at(candidate.x),
-    @down.span_at(candidate.y),
-    @across.total,
-    scene.no_go_bonus,
-  )
+  tops = overlaps_in(@across.span_at(candidate.x), @down.span_at(candidate.y), @across.total)
   for corner in 0..4 {
     invariant candidate.x == old candidate.x and candidate.y == old candidate.y
     invariant @still_holds(scene, candidate, old candidate, floor)
@@ -151,7 +146,7 @@ fn Stance.refine(self, scene: Scene, fine: Gauge, floor: Int, edit candidate: Ca
     } by {
       score_is_bounded(scene, self, fine, :fine, placement)
       spec (column, row) = (@column_of(placement) - before.x, @row_of(placement) - before.y)
-      prove tops[column][row] == @block_overlap(placement) + scene.no_go_bonus
+      prove tops[column][row] == @block_overlap(placement)
       if left <= column < left + 4 and top <= row < top + 4 {
         spec i = square_of(:fine, @x_of(placement)) - 2 * (before.x + left)
         spec j = square_of(:fine, @y_of(placement)) - 2 * (before.y + top)

@@ -1,5 +1,7 @@
 // One cell, and 64 cells side by side.
 
+import ./rules
+
 // A cell's two-bit code is its position in this table.
 pub table Cell | symbol: Char {
   unknown      | '?'
@@ -91,7 +93,9 @@ pub spec fn Signs.sign(self, lane: Lane) -> Int {
   Int(has_bit(@plus, lane)) - Int(has_bit(@minus, lane))
 }
 
-pub inline fn Word.floor_signs(self) -> Signs { Signs { plus: @clear(), minus: @blocked() } }
+pub inline fn Word.floor_signs(self) -> Signs {
+  Signs { plus: @clear() | @forbidden(), minus: @blocked() }
+}
 
 pub inline fn Word.no_go_signs(self) -> Signs { Signs { plus: @forbidden(), minus: 0 } }
 
@@ -100,11 +104,9 @@ spec fn Signs.lane_score(self, other: Signs, lane: Lane) -> Int {
   Int(has_bit(other.picked_by(@plus), lane)) - Int(has_bit(other.picked_by(@minus), lane))
 }
 
-// The two layers' scores add up to the agreements less the conflicts.
 pub proof fn signs_score_as_cells_do(saved: Word, today: Word, lane: Lane) {
   claim saved.floor_signs().lane_score(today.floor_signs(), lane)
-      + saved.no_go_signs().lane_score(today.no_go_signs(), lane)
-    == Int(has_bit(saved.agreements(today), lane)) - Int(has_bit(saved.conflicts(today), lane))
+    == rules.points(saved.cell(lane), today.cell(lane))
 }
 
 // The sum of the 64 products.

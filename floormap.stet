@@ -32,7 +32,7 @@ pub type Rect = sums.Rect
 
 // Returns the placement of today's map that scores at least `margin`, and at least `margin` more
 // than every other one in the range. A cell scores 1 if both maps know it and agree, -1 if it's
-// clear on one and blocked on the other, and otherwise 0.
+// clear on one and blocked on the other, and otherwise 0. Here a forbidden cell counts as clear.
 pub fn locate(saved: FloorMap, today: FloorMap, range: SearchRange, margin: Margin) -> Fit
     fails Refusal {
   claim if succeeds {

@@ -139,7 +139,8 @@ test "maps with nothing in common aren't merged, even if there's only one placem
 }
 
 test "only today's known cells make the map grow" {
-  merged = merge(FloorMap.parse("#..#x"), FloorMap.parse("????????\n?.#..#x?\n????????"), nearby, 1)
+  range = SearchRange { ..nearby, turns: [:zero] }
+  merged = merge(FloorMap.parse("#..#x"), FloorMap.parse("????????\n?.#..#x?\n????????"), range, 1)
   expect merged.map == FloorMap.parse(".#..#x", left: -1)
 }
 

@@ -9,7 +9,7 @@ fn ground_of(map: FloorMap) -> Ground {
   Ground.of(Sheet.of(map, :zero, Frame.around(map.area), :floor))
 }
 
-fn sign(cell: Cell) -> Int { Int(cell == :clear) - Int(cell == :blocked) }
+fn sign(cell: Cell) -> Int { Int(cell is :clear | :forbidden) - Int(cell == :blocked) }
 
 test "the signs under places add up as they do one by one" (seed: u32, x: i8, y: i8) {
   map = noise(any_area(seed), seed)

@@ -13,12 +13,11 @@ pub fn placed(placement: Placement, x: Int, y: Int) -> (Int, Int) {
 }
 
 table points(saved: Cell, today: Cell) -> Int {
-  :clear     | :clear     => 1
-  :blocked   | :blocked   => 1
-  :forbidden | :forbidden => 1
-  :clear     | :blocked   => -1
-  :blocked   | :clear     => -1
-  _          | _          => 0
+  :clear or :forbidden | :clear or :forbidden => 1
+  :blocked             | :blocked             => 1
+  :clear or :forbidden | :blocked             => -1
+  :blocked             | :clear or :forbidden => -1
+  _                    | _                    => 0
 }
 
 pub fn score(saved: FloorMap, today: FloorMap, placement: Placement) -> Int {
@@ -70,7 +69,9 @@ pub fn overlay(saved: FloorMap, today: FloorMap, placement: Placement) -> (Floor
   for (x, y) in cells_of(saved.area) { map.set(x, y, saved.get(x, y)) }
   for (x, y, cell) in seen {
     map.set(x, y, merged_cell(saved.get(x, y), cell))
-    if points(saved.get(x, y), cell) < 0 { changes.set(x, y, cell) }
+    if (saved.get(x, y), cell) is (:clear, :blocked) | (:blocked, :clear) {
+      changes.set(x, y, cell)
+    }
   }
 
   (map, changes)

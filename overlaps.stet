@@ -188,16 +188,16 @@ pub fn Axis.best_reach(self) -> Reach {
   best
 }
 
-// The overlap of each block in a patch, plus `bonus`.
-pub simd fn overlaps_in(across: Span, down: Span, total: Size, bonus: Size) -> Patch {
+// The overlap of each block in a patch.
+pub simd fn overlaps_in(across: Span, down: Span, total: Size) -> Patch {
   claim every column in 0..8, row in 0..8 {
-    result[column][row] == overlap(across.reach_of(column), down.reach_of(row), total) + bonus
+    result[column][row] == overlap(across.reach_of(column), down.reach_of(row), total)
   }
 
   var patch: Patch = [[0; 8]; 8]
   for column in 0..8 {
     for k in 0..8 {
-      patch[column][k] = overlap(across.reach_of(column), down.reach_of(k), total) + bonus
+      patch[column][k] = overlap(across.reach_of(column), down.reach_of(k), total)
     }
   }
 

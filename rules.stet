@@ -11,10 +11,11 @@ pub spec fn placed_cell(today: FloorMap, placement: Placement, x: Int, y: Int) -
   today.turned_cell(placement.turn, x - placement.x, y - placement.y)
 }
 
+// A zone is drawn over floor that the robot still sees, so a forbidden cell counts as a clear one.
 pub spec fn points(saved: Cell, today: Cell) -> Int {
   match (saved, today) {
-    (:clear, :clear) | (:blocked, :blocked) | (:forbidden, :forbidden) => 1
-    (:clear, :blocked) | (:blocked, :clear) => -1
+    (:clear | :forbidden, :clear | :forbidden) | (:blocked, :blocked) => 1
+    (:clear | :forbidden, :blocked) | (:blocked, :clear | :forbidden) => -1
     else => 0
   }
 }

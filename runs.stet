@@ -2,8 +2,6 @@
 
 part of search
 
-type Scorers { floor: Scorer, no_go: Scorer? }
-
 // Scores the most promising block, and its neighbors that are nearly as good, to get a high score
 // to beat.
 fn Pose.score_around_highest(edit self, scene: Scene, cutoff: ProofOnly<Int>) {
@@ -166,57 +164,13 @@ fn Pose.score_row(edit self, scene: Scene, columns: [Block], y: Block) {
   }
 }
 
-fn Scorers.new(scene: Scene, stance: Stance) -> Scorers {
-  proved require stance.is_in(scene)
-  claim result.are_for(scene, stance)
+fn Stance.new_scorer(self, scene: Scene) -> Scorer {
+  proved require @is_in(scene)
+  claim @is_scored_by(scene, result)
 
-  (turn, frame) = (stance.turn, stance.frame)
-  (first, last) = (overlaps.first_start(stance.across.first), stance.across.last.floor_div(8) + 7)
-  proof turned_frame_holds(scene.today_frame, scene.today, turn)
-  sheet = Sheet.of(scene.today, turn, frame, :floor)
-  no_go = if scene.no_go is some(saved) {
-    Scorer.new(saved, Sheet.of(scene.today, turn, frame, :no_go), first, last)
-  } else {
-    none
-  }
-
-  Scorers { floor: Scorer.new(scene.floor, sheet, first, last), no_go }
-}
-
-// Runs both layers' scorers, as `Scorer.run` does.
-fn Scorers.run(
-  edit self,
-  scene: Scene,
-  stance: Stance,
-  x: Block,
-  y: Block,
-  wanted: u8,
-  floor: Floor,
-) -> u8 {
-  proved require stance.is_in(scene), @are_for(scene, stance)
-  claim @are_for(scene, stance) and @have_run(scene, stance, x, y, wanted, result, floor)
-
-  high = @floor.run(scene.floor, x, y, wanted, floor - scene.no_go_bonus)
-  if high != 0 and scene.no_go is some(saved) and edit @no_go is some(scorer) {
-    _ = scorer.run(saved, x, y, high, -1)
-  }
-
-  prove every placement: Placement {
-    (column, row) = (stance.x_of(placement) - x * 8, stance.y_of(placement) - y * 8)
-    if placement.turn == stance.turn and 0 <= column < 64 and 0 <= row < 8 {
-      is_scored(@found(column, row), scene.score(placement), column, wanted, high, floor)
-    }
-  } by {
-    scorers_score_the_layers(scene, stance, self, placement)
-  }
-
-  high
-}
-
-inline fn Scorers.score(self, column: Lane, row: Row) -> Int {
-  claim result == @found(column, row)
-
-  @floor.score(column, row) + (@no_go?.score(column, row) else 0)
+  (first, last) = (overlaps.first_start(@across.first), @across.last.floor_div(8) + 7)
+  proof turned_frame_holds(scene.today_frame, scene.today, @turn)
+  Scorer.new(scene.floor, Sheet.of(scene.today, @turn, @frame, :floor), first, last)
 }
 
 fn Pose.score_run(edit self, scene: Scene, x: Block, y: Block, wanted: u8) {
@@ -226,10 +180,11 @@ fn Pose.score_run(edit self, scene: Scene, x: Block, y: Block, wanted: u8) {
     if has_block(wanted, block) { @has_settled(scene, x + block, y) }
   }
 
-  if @scorers is none { @scorers = Scorers.new(scene, @stance) }
+  if @scorer is none { @scorer = @stance.new_scorer(scene) }
   floor = @score_to_beat()
-  edit scorers = @scorers else panic("the scorers were just made")
-  high = scorers.run(scene, @stance, x, y, wanted, floor)
+  edit scorer = @scorer else panic("the scorer was just made")
+  high = scorer.run(scene.floor, x, y, wanted, floor)
+  proof run_scores_placements(scene, @stance, scorer, x, y, wanted, high, floor)
   for block in 0..8 {
     invariant scene.search().has_true_fits(@ranking) and @ranking.follows(old @ranking)
     invariant every done in 0..block {
@@ -239,15 +194,15 @@ fn Pose.score_run(edit self, scene: Scene, x: Block, y: Block, wanted: u8) {
     }
 
     if not has_block(high, block) { continue }
-    @stance.offer_block(scene, scorers, x, y, block, floor, edit @ranking)
+    @stance.offer_block(scene, scorer, x, y, block, floor, edit @ranking)
   }
 }
 
-// Offers the placements in one block of the scorers' latest run that are above `floor`.
+// Offers the placements in one block of the scorer's latest run that are above `floor`.
 inline fn Stance.offer_block(
   self,
   scene: Scene,
-  scorers: Scorers,
+  scorer: Scorer,
   x: Block,
   y: Block,
   block: Row,
@@ -257,7 +212,7 @@ inline fn Stance.offer_block(
   proved require @is_in_range(scene), scene.search().has_true_fits(ranking)
   proved require every placement: Placement {
     if @has(placement) and @column_of(placement) == x + block and @row_of(placement) == y {
-      scorers.found(@x_of(placement) - x * 8, @y_of(placement) - y * 8) == scene.score(placement)
+      scorer.score(@x_of(placement) - x * 8, @y_of(placement) - y * 8) == scene.score(placement)
     }
   }
 
@@ -272,7 +227,7 @@ inline fn Stance.offer_block(
       invariant scene.search().has_true_fits(ranking) and ranking.follows(old ranking)
       invariant @is_offered_up_to(scene, ranking, floor, x + block, y, offset_x, offset_y)
 
-      score = scorers.score(offset_x - x * 8, offset_y - y * 8)
+      score = scorer.score(offset_x - x * 8, offset_y - y * 8)
       if score <= floor { continue }
       placement = Placement { turn: @turn, x: offset_x + @origin.0, y: offset_y + @origin.1 }
       ranking.offer(Fit { placement, score })

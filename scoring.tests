@@ -1,5 +1,6 @@
 // The plain way to score a placement, a tile at a time. It's quick enough to check wide ranges.
 
+import ./cells { Word }
 import ./geometry { Area, Placement, Turn }
 import ./grid { FloorMap }
 import ./model
@@ -22,13 +23,15 @@ pub fn pieces_of(map: FloorMap, known_area: Area, turn: Turn) -> List<Piece> {
   pieces
 }
 
+fn without_zones(word: Word) -> Word { word.painted(word.forbidden(), :clear) }
+
 // The score of the pieces at the offset (x, y).
 pub fn score(saved: FloorMap, pieces: [Piece], x: Int, y: Int) -> Int {
   var total = 0, below = Tile {}
   for piece in pieces {
     if not saved.read_tile(piece.x + x, piece.y + y, edit below) { continue }
     for row in 0..64 {
-      (ours, theirs) = (piece.tile.row(row), below.row(row))
+      (ours, theirs) = (without_zones(piece.tile.row(row)), without_zones(below.row(row)))
       total += ours.agreements(theirs).count_ones() - ours.conflicts(theirs).count_ones()
     }
   }

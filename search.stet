@@ -64,22 +64,12 @@ type Scene {
   profiles: (Profile, Profile),
   coarse: Gauge,
   floor: Surface,
-  no_go: Surface?,
-
-  // The most that forbidden cells can add to a score.
-  no_go_bonus: Size,
 }
   claim @today_frame.holds(@today, :zero)
     and @today_sheet.is_of(@today, :zero, @today_frame, :floor)
   claim @floor.sheet.is_of(@saved, :zero, @saved_frame, :floor)
   claim @floor.sheet.width == @saved_frame.width and @floor.sheet.height == @saved_frame.height
-  claim if @no_go is some(surface) {
-    surface.sheet.is_of(@saved, :zero, @saved_frame, :no_go)
-  } else {
-    @no_go_bonus == 0
-  }
-  claim is_bonus(@no_go_bonus, @saved, @today)
-    and @coarse.is_for(@floor.sheet, @today_sheet, :coarse)
+  claim @coarse.is_for(@floor.sheet, @today_sheet, :coarse)
   claim @profiles.0.bearing == across_of(@today_sheet, :zero)
     and @profiles.1.bearing == down_of(@today_sheet, :zero)
 
@@ -89,7 +79,7 @@ type Origin = Int where -8 * max_coordinate <= it <= 8 * max_coordinate
 // `origin` is the placement at the offset (0, 0).
 type Stance { turn: Turn, frame: Frame, origin: (Origin, Origin), across: Axis, down: Axis }
 
-// The search of one stance. Its scorers are made when they're needed.
+// The search of one stance. Its scorer is made when it's needed.
 type Pose {
   stance: Stance,
   ranking: Ranking,
@@ -97,7 +87,7 @@ type Pose {
   // A score to beat that was found in some pose.
   floor: Floor = 0,
   candidates: List<Candidate> = [],
-  scorers: Scorers? = none,
+  scorer: Scorer? = none,
 }
 
 // A score to beat.
@@ -237,8 +227,7 @@ fn rank_all(
   claim result.margin == margin and search.is_ranked_by(result)
 
   var ranking = Ranking.new(margin)
-  has_no_go = no_go_bonus_of(saved, today) > 0
-  below = Layers.of(saved, :zero, saved_frame, has_no_go)
+  below = Sheet.of(saved, :zero, saved_frame, :floor)
   for done, (turn, offsets) in ranges {
     invariant every placement: Placement {
       if is_among(placement, ranges, done) {
@@ -249,7 +238,7 @@ fn rank_all(
     spec before = ranking
     frame = today_frame.turned(turn)
     proof turned_frame_holds(today_frame, today, turn)
-    above = Layers.of(today, turn, frame, has_no_go)
+    above = Sheet.of(today, turn, frame, :floor)
     for x in offsets.left..offsets.right + 1 {
       for top in offsets.top..offsets.bottom + 1 by 8 {
         invariant ranking.follows(before) and search.is_ranked_up_to(ranking, turn, offsets, x, top)
@@ -263,7 +252,9 @@ fn rank_all(
           invariant ranking.follows(before) and search.is_ranked_up_to(ranking, turn, offsets, x, y)
 
           placement = Placement { turn, x, y }
-          proof layers_score_as_maps_do(saved, saved_frame, below, today, frame, above, placement)
+          proof sheets.score_as_maps_do(
+            saved, saved_frame, below, today, frame, above, placement, :floor,
+          )
           ranking.offer(Fit { placement, score: scores[y - top] })
         }
       }
@@ -271,29 +262,6 @@ fn rank_all(
   }
 
   ranking
-}
-
-// A map's sheets. Forbidden cells are left out unless both maps have some.
-type Layers { floor: Sheet, no_go: Sheet? }
-
-fn Layers.of(map: FloorMap, turn: Turn, frame: Frame, has_no_go: Bool) -> Layers {
-  proved require frame.holds(map, turn)
-  claim result.are_of(map, turn, frame) and (result.no_go is not none) == has_no_go
-
-  no_go = if has_no_go { Sheet.of(map, turn, frame, :no_go) } else { none }
-  Layers { floor: Sheet.of(map, turn, frame, :floor), no_go }
-}
-
-fn Layers.column_scores(self, today: Layers, x: Shift, y: Shift) -> [Int; 8] {
-  claim every i in 0..8 { result[i] == @score(today, x, y + i) }
-
-  var scores = @floor.column_scores(today.floor, x, y)
-  if @no_go is some(below) and today.no_go is some(above) {
-    more = below.column_scores(above, x, y)
-    for i in 0..8 { scores[i] += more[i] }
-  }
-
-  scores
 }
 
 // Adds the patches whose overlap is more than `cutoff`.
@@ -310,7 +278,7 @@ fn Pose.finish(take self, scene: Scene, fine: Gauge?, cutoff: Int, floor: Floor)
   claim (old self).is_finished_by(result, scene, floor)
 
   @floor = floor
-  @add_candidates(scene, floor - scene.no_go_bonus, cutoff, floor)
+  @add_candidates(scene, floor, cutoff, floor)
   prove every placement: Placement {
     if @stance.has(placement) { @keeps(scene, placement) }
   } by {
@@ -343,13 +311,6 @@ fn is_worth_threads(blocks: Int, most_overlap: Int) -> Bool {
   blocks >= 24 and most_overlap >= 4_000_000 / blocks
 }
 
-fn no_go_bonus_of(saved: FloorMap, today: FloorMap) -> Size {
-  claim is_bonus(result, saved, today) by { counts_are_a_bonus(saved, today, result) }
-
-  count = today.count(:forbidden)
-  if count == 0 { 0 } else { min(count, saved.count(:forbidden)) }
-}
-
 fn Scene.new(
   saved: FloorMap,
   saved_frame: Frame,
@@ -359,13 +320,6 @@ fn Scene.new(
 ) -> Scene {
   proved require saved_frame.holds(saved, :zero), today_frame.holds(today, :zero)
   claim result.search() == Search { saved, today, range }
-
-  no_go_bonus = no_go_bonus_of(saved, today)
-  no_go = if no_go_bonus > 0 {
-    Surface.of(Sheet.of(saved, :zero, saved_frame, :no_go))
-  } else {
-    none
-  }
 
   floor = Surface.of(Sheet.of(saved, :zero, saved_frame, :floor))
   today_sheet = Sheet.of(today, :zero, today_frame, :floor)
@@ -381,8 +335,6 @@ fn Scene.new(
     profiles,
     coarse,
     floor,
-    no_go,
-    no_go_bonus,
   }
 }
 

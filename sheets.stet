@@ -42,12 +42,12 @@ pub spec fn Frame.holds(self, map: FloorMap, turn: Turn) -> Bool {
   }
 }
 
-// A placement's score is the sum of its scores on these two layers.
+// A placement's score is its score on the floor, where a forbidden cell is as a clear one.
 pub type Layer = floor | no_go
 
 pub spec fn sign_on(layer: Layer, cell: Cell) -> Int {
   if layer is :floor {
-    Int(cell == :clear) - Int(cell == :blocked)
+    Int(cell is :clear | :forbidden) - Int(cell == :blocked)
   } else {
     Int(cell == :forbidden)
   }

@@ -5,10 +5,8 @@ import ./samples { any_map }
 test "sheets score as the cells do one by one" (first: u32, second: u32, turn: Turn, x: i8, y: i8) {
   (saved, today) = (any_map(first), any_map(second))
   (below, above) = (Frame.around(saved.area), Frame.around(today.area).turned(turn))
-  layers = Layer.all.map(layer => {
-    Sheet.of(saved, :zero, below, layer).column_scores(Sheet.of(today, turn, above, layer), x, y)
-  })
-
+  scores =
+    Sheet.of(saved, :zero, below, :floor).column_scores(Sheet.of(today, turn, above, :floor), x, y)
   for down in 0..8 {
     placement = Placement {
       turn,
@@ -16,6 +14,6 @@ test "sheets score as the cells do one by one" (first: u32, second: u32, turn: T
       y: y + down + below.top - above.top,
     }
 
-    expect layers.sum(scores => scores[down]) == model.score(saved, today, placement)
+    expect scores[down] == model.score(saved, today, placement)
   }
 }

@@ -17,7 +17,7 @@ test "a summary has the counts and peaks of each square" (seed: u32, grain: Grai
   (width, height) = (frame.width / side, frame.height / side)
   for (x, y) in cells_of(Area.new(0, 0, width, height)) {
     expect Int(summary.not_clear.row(y)[x])
-      == count_in_square(map, x * side, y * side, side, cell => cell != :clear)
+      == count_in_square(map, x * side, y * side, side, cell => cell is :unknown | :blocked)
     expect Int(summary.blocked.row(y)[x])
       == count_in_square(map, x * side, y * side, side, cell => cell == :blocked)
   }
@@ -27,7 +27,7 @@ test "a summary has the counts and peaks of each square" (seed: u32, grain: Grai
     for y in 0..=height {
       windows = Area.new((x - 1) * side, (y - 1) * side, shifts, shifts)
       weights = cells_of(windows).map(((left, top)) => {
-        count_in_square(map, left, top, side, cell => cell != :clear)
+        count_in_square(map, left, top, side, cell => cell is :unknown | :blocked)
           + count_in_square(map, left, top, side, cell => cell == :blocked and role == :saved)
       })
 

@@ -6,7 +6,7 @@ test "the demo finds the start, and marks the chair and the closet's door" {
   expect code == 0
   expect stdout.out.utf8_lossy().trim_end() == """
     The robot started at (13, 4), turned by quarter.
-    That scores 109. Here + is newly blocked, and - is newly clear.
+    That scores 113. Here + is newly blocked, and - is newly clear.
     ################
     #......#.......#
     #.##...#...##..#

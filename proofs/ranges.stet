@@ -68,123 +68,6 @@ proof fn turned_frame_holds(frame: Frame, map: FloorMap, turn: Turn) {
   claim frame.turned(turn).holds(map, turn)
 }
 
-// No placement gets more than this from forbidden cells.
-spec fn is_bonus(bonus: Int, saved: FloorMap, today: FloorMap) -> Bool {
-  every placement: Placement { 0 <= layer_score(saved, today, placement, :no_go) <= bonus }
-}
-
-proof fn counts_are_a_bonus(saved: FloorMap, today: FloorMap, bonus: Int) {
-  require bonus
-    >= min(saved.count_in(saved.cells(), :forbidden), today.count_in(today.cells(), :forbidden))
-  claim is_bonus(bonus, saved, today)
-
-  prove every placement: Placement {
-    0 <= layer_score(saved, today, placement, :no_go) <= bonus
-  } by {
-    no_go_is_within_saved(saved, today, placement)
-    no_go_is_within_today(saved, today, placement)
-  }
-}
-
-proof fn no_go_is_within_saved(saved: FloorMap, today: FloorMap, placement: Placement) {
-  claim 0
-    <= layer_score(saved, today, placement, :no_go)
-    <= saved.count_in(saved.cells(), :forbidden)
-
-  spec all = saved.cells()
-  sheets.layer_score_is_a_sum(
-    saved,
-    today,
-    placement,
-    :no_go,
-    (x, y) => layer_points(saved, today, placement, :no_go, x, y),
-  )
-  grid.count_is_a_sum(saved, all, :forbidden, (x, y) => Int(saved.cell(x, y) == :forbidden))
-  sums.is_at_most(
-    all,
-    (x, y) => layer_points(saved, today, placement, :no_go, x, y),
-    all,
-    (x, y) => Int(saved.cell(x, y) == :forbidden),
-    0,
-    0,
-  )
-  sums.is_bounded(all, (x, y) => layer_points(saved, today, placement, :no_go, x, y), 0, 1)
-}
-
-proof fn no_go_is_within_today(saved: FloorMap, today: FloorMap, placement: Placement) {
-  claim layer_score(saved, today, placement, :no_go) <= today.count_in(today.cells(), :forbidden)
-
-  spec motion = Motion { turn: placement.turn, right: placement.x, down: placement.y }
-  spec moved = motion.moved(today.cells())
-  sheets.layer_score_is_a_sum(
-    saved,
-    today,
-    placement,
-    :no_go,
-    (x, y) => layer_points(saved, today, placement, :no_go, x, y),
-  )
-  grid.count_is_a_sum(
-    today,
-    today.cells(),
-    :forbidden,
-    (x, y) => Int(today.cell(x, y) == :forbidden),
-  )
-  views.sum_is_moved(
-    motion,
-    today.cells(),
-    (x, y) => Int(today.cell(x, y) == :forbidden),
-    (x, y) => Int(rules.placed_cell(today, placement, x, y) == :forbidden),
-  )
-  sums.is_at_most(
-    saved.cells(),
-    (x, y) => layer_points(saved, today, placement, :no_go, x, y),
-    moved,
-    (x, y) => Int(rules.placed_cell(today, placement, x, y) == :forbidden),
-    0,
-    0,
-  )
-}
-
-spec fn Layers.are_of(self, map: FloorMap, turn: Turn, frame: Frame) -> Bool {
-  @floor.is_of(map, turn, frame, :floor)
-    and (@no_go is not some(sheet) or sheet.is_of(map, turn, frame, :no_go))
-}
-
-spec fn Layers.score(self, today: Layers, x: Int, y: Int) -> Int {
-  @floor.score(today.floor, x, y)
-    + if @no_go is some(below) and today.no_go is some(above) {
-      below.score(above, x, y)
-    } else {
-      0
-    }
-}
-
-proof fn layers_score_as_maps_do(
-  saved: FloorMap,
-  saved_frame: Frame,
-  below: Layers,
-  today: FloorMap,
-  frame: Frame,
-  above: Layers,
-  placement: Placement,
-) {
-  require below.are_of(saved, :zero, saved_frame), above.are_of(today, placement.turn, frame)
-  require (below.no_go is not none and above.no_go is not none) or is_bonus(0, saved, today)
-  claim rules.score(saved, today, placement) == below.score(
-    above,
-    placement.x + frame.left - saved_frame.left,
-    placement.y + frame.top - saved_frame.top,
-  )
-
-  sheets.layers_add_up(saved, today, placement)
-  sheets.score_as_maps_do(
-    saved, saved_frame, below.floor, today, frame, above.floor, placement, :floor,
-  )
-  if below.no_go is some(lower) and above.no_go is some(upper) {
-    sheets.score_as_maps_do(saved, saved_frame, lower, today, frame, upper, placement, :no_go)
-  }
-}
-
 // The columns of offsets before x are done, and so is that one above y.
 spec fn Search.is_ranked_up_to(
   self,

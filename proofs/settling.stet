@@ -8,82 +8,45 @@ spec fn Stance.is_in_range(self, scene: Scene) -> Bool {
   }
 }
 
-spec fn Scorers.are_for(self, scene: Scene, stance: Stance) -> Bool {
-  @floor.is_on(scene.floor.sheet)
-    and @floor.today().is_of(scene.today, stance.turn, stance.frame, :floor)
-    and if scene.no_go is some(saved) {
-      @no_go is some(scorer)
-        and scorer.is_on(saved.sheet)
-        and scorer.today().is_of(scene.today, stance.turn, stance.frame, :no_go)
-    } else {
-      @no_go is none
-    }
+spec fn Stance.is_scored_by(self, scene: Scene, scorer: Scorer) -> Bool {
+  scorer.is_on(scene.floor.sheet) and scorer.today().is_of(scene.today, @turn, @frame, :floor)
 }
 
-spec fn Scorers.found(self, column: Lane, row: Row) -> Int {
-  @floor.score(column, row) + if @no_go is some(scorer) { scorer.score(column, row) } else { 0 }
-}
-
-spec fn Scorers.have_run(
-  self,
+// What `Scorer.run` says of the sheets' offsets holds of the maps' placements.
+proof fn run_scores_placements(
   scene: Scene,
   stance: Stance,
+  scorer: Scorer,
   x: Int,
   y: Int,
   wanted: u8,
   high: u8,
   floor: Int,
-) -> Bool {
-  every placement: Placement {
+) {
+  require stance.is_in(scene), stance.is_scored_by(scene, scorer)
+  require every column in 0..64, row in 0..8 {
+    score = scene.floor.sheet.score(scorer.today(), x * 8 + column, y * 8 + row)
+    is_scored(scorer.score(column, row), score, column, wanted, high, floor)
+  }
+
+  claim every placement: Placement {
     (column, row) = (stance.x_of(placement) - x * 8, stance.y_of(placement) - y * 8)
     if placement.turn == stance.turn and 0 <= column < 64 and 0 <= row < 8 {
-      is_scored(@found(column, row), scene.score(placement), column, wanted, high, floor)
+      is_scored(scorer.score(column, row), scene.score(placement), column, wanted, high, floor)
     }
-  }
-}
-
-proof fn scorers_score_the_layers(
-  scene: Scene,
-  stance: Stance,
-  scorers: Scorers,
-  placement: Placement,
-) {
-  require stance.is_in(scene), scorers.are_for(scene, stance), placement.turn == stance.turn
-
-  spec no_go = layer_score(scene.saved, scene.today, placement, :no_go)
-  claim 0 <= no_go <= scene.no_go_bonus
-  claim scene.score(placement)
-    == scene.floor.sheet.score(
-      scorers.floor.today(),
-      stance.x_of(placement),
-      stance.y_of(placement),
-    ) + no_go
-  claim if scene.no_go is some(saved) and scorers.no_go is some(scorer) {
-    no_go == saved.sheet.score(scorer.today(), stance.x_of(placement), stance.y_of(placement))
-  }
-
-  sheets.layers_add_up(scene.saved, scene.today, placement)
-  sheets.score_as_maps_do(
-    scene.saved,
-    scene.saved_frame,
-    scene.floor.sheet,
-    scene.today,
-    stance.frame,
-    scorers.floor.today(),
-    placement,
-    :floor,
-  )
-  if scene.no_go is some(saved) and scorers.no_go is some(scorer) {
-    sheets.score_as_maps_do(
-      scene.saved,
-      scene.saved_frame,
-      saved.sheet,
-      scene.today,
-      stance.frame,
-      scorer.today(),
-      placement,
-      :no_go,
-    )
+  } by {
+    if placement.turn == stance.turn {
+      sheets.score_as_maps_do(
+        scene.saved,
+        scene.saved_frame,
+        scene.floor.sheet,
+        scene.today,
+        stance.frame,
+        scorer.today(),
+        placement,
+        :floor,
+      )
+    }
   }
 }
 
@@ -113,7 +76,7 @@ spec fn Pose.is_sound(self, scene: Scene) -> Bool {
   @stance.is_in(scene)
     and @stance.is_in_range(scene)
     and scene.search().has_true_fits(@ranking)
-    and (@scorers is not some(scorers) or scorers.are_for(scene, @stance))
+    and (@scorer is not some(scorer) or @stance.is_scored_by(scene, scorer))
 }
 
 spec fn Pose.follows(self, earlier: Pose) -> Bool {

@@ -414,30 +414,15 @@ pub proof fn layer_score_is_a_sum(
   sums.are_same(saved.cells(), f, (x, y) => layer_points(saved, today, placement, layer, x, y))
 }
 
-pub proof fn layers_add_up(saved: FloorMap, today: FloorMap, placement: Placement) {
-  claim rules.score(saved, today, placement)
-    == layer_score(saved, today, placement, :floor) + layer_score(saved, today, placement, :no_go)
+pub proof fn floor_gives_the_score(saved: FloorMap, today: FloorMap, placement: Placement) {
+  claim rules.score(saved, today, placement) == layer_score(saved, today, placement, :floor)
 
   layer_score_is_a_sum(
     saved,
     today,
     placement,
     :floor,
-    (x, y) => layer_points(saved, today, placement, :floor, x, y),
-  )
-  layer_score_is_a_sum(
-    saved,
-    today,
-    placement,
-    :no_go,
-    (x, y) => layer_points(saved, today, placement, :no_go, x, y),
-  )
-  sums.add_up(
-    saved.cells(),
     (x, y) => rules.points(saved.cell(x, y), rules.placed_cell(today, placement, x, y)),
-    (x, y) => layer_points(saved, today, placement, :floor, x, y),
-    1,
-    (x, y) => layer_points(saved, today, placement, :no_go, x, y),
   )
 }
 
@@ -470,7 +455,9 @@ pub proof fn score_as_maps_do(
   spec (left, top) = (placement.x + frame.left, placement.y + frame.top)
   spec (x, y) = (left - saved_frame.left, top - saved_frame.top)
   claim below.score(above, x, y) == layer_score(saved, today, placement, layer)
+  claim layer != :floor or below.score(above, x, y) == rules.score(saved, today, placement)
 
+  floor_gives_the_score(saved, today, placement)
   spec (cells, area) = (above.cells(), saved.cells())
   prove every column in 0..above.width, row in 0..above.height {
     below.cell_score(above, x, y, column, row)

@@ -186,12 +186,12 @@ proof fn score_is_bounded(
     square_of(grain, stance.x_of(placement)),
     square_of(grain, stance.y_of(placement)),
   )
-  claim scene.score(placement) <= stance.patch_overlap(placement) + scene.no_go_bonus
-  claim scene.score(placement) <= stance.block_overlap(placement) + scene.no_go_bonus
-  claim scene.score(placement) <= stance.block_overlap(placement) + scene.no_go_bonus - cost
+  claim scene.score(placement) <= stance.patch_overlap(placement)
+  claim scene.score(placement) <= stance.block_overlap(placement)
+  claim scene.score(placement) <= stance.block_overlap(placement) - cost
 
   spec view = stance.view_of(scene, placement)
-  sheets.layers_add_up(scene.saved, scene.today, placement)
+  sheets.floor_gives_the_score(scene.saved, scene.today, placement)
   view_scores_the_floor(scene, stance, placement)
   ceilings.costs_leave_a_ceiling(
     Gauging { view, saved: gauge.relief.saved, today: gauge.stencil.today },

@@ -7,9 +7,9 @@ trap 'rm -rf "$folder"' EXIT
 stet build bench/daily.stet -o "$folder/daily"
 
 cat > "$folder/expected" <<'END'
-whole_home: 100 of 100 merged, 100 at the start, checksum f77d5e007815b448
-some_rooms: 67 of 80 merged, 67 at the start, checksum bdbeaea716b91f5a
-other_floor: 5 of 20 merged, 0 at the start, checksum d3df13cb3e7b5b67
+whole_home: 100 of 100 merged, 100 at the start, checksum 1cb389c51e032fe6
+some_rooms: 68 of 80 merged, 68 at the start, checksum 51d13c1368a79009
+other_floor: 8 of 20 merged, 0 at the start, checksum 50c6a5579e721101
 END
 
 STET_CORES=1 "$folder/daily" 20 > "$folder/one_core"

@@ -33,7 +33,9 @@ fn check_merge(saved: FloorMap, seen: FloorMap, start: Placement) {
       expected = if before == :forbidden or now == :unknown { before } else { now }
       check(merged.map.get(x, y) == expected, "merged cell")
       check(merged.changes.get(x, y) == if has_changed { now } else { Cell.unknown }, "change")
-      score += Int(before == now and now != :unknown) - Int(has_changed)
+      if before != :unknown and now != :unknown {
+        score += if (before == :blocked) == (now == :blocked) { 1 } else { -1 }
+      }
     }
   }
 

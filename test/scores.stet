@@ -5,12 +5,11 @@ import floormap { Area, Cell, Fit, FloorMap, Placement, Turn }
 import parallel
 
 table points(saved: Cell, today: Cell) -> i32 {
-  :clear     | :clear     => 1
-  :blocked   | :blocked   => 1
-  :forbidden | :forbidden => 1
-  :clear     | :blocked   => -1
-  :blocked   | :clear     => -1
-  _          | _          => 0
+  :clear or :forbidden | :clear or :forbidden => 1
+  :blocked             | :blocked             => 1
+  :clear or :forbidden | :blocked             => -1
+  :blocked             | :clear or :forbidden => -1
+  _                    | _                    => 0
 }
 
 // The scores of one turn at each of `offsets`, row by row. Each run of like cells in today's map
