@@ -22,9 +22,9 @@ fn Gauge.lower(self, turn: Turn, x: Square, y: Square, floor: Int, edit patch: P
 }
 
 fn Scene.fine_gauge(self) -> Gauge {
-  claim result.is_for(@floor.sheet, @today_sheet, :fine)
+  claim result.is_for(@surface.sheet, @today_sheet, :fine)
 
-  Gauge.new(@floor.sheet, Summary.of(@today_sheet, :fine, :today))
+  Gauge.new(@surface.sheet, Summary.of(@today_sheet, :fine, :today))
 }
 
 // A patch whose top left block is (x, y). The ceiling of a block that's been scored is 0.
@@ -108,7 +108,7 @@ inline fn Stance.candidate(self, scene: Scene, i: Int, j: Int, floor: Int) -> Ca
 }
 
 fn Pose.refine(edit self, scene: Scene, fine: Gauge, floor: Int) {
-  proved require @stance.is_in(scene), fine.is_for(scene.floor.sheet, scene.today_sheet, :fine)
+  proved require @stance.is_in(scene), fine.is_for(scene.surface.sheet, scene.today_sheet, :fine)
   claim self == Pose { ..old self, candidates: @candidates }
   claim @stance.are_still_held(scene, @candidates, old @candidates, floor)
 
@@ -122,7 +122,7 @@ fn Pose.refine(edit self, scene: Scene, fine: Gauge, floor: Int) {
 
 // Lowers each ceiling that's above `floor` to the highest of its four quarters' finer ones.
 fn Stance.refine(self, scene: Scene, fine: Gauge, floor: Int, edit candidate: Candidate) {
-  proved require @is_in(scene), fine.is_for(scene.floor.sheet, scene.today_sheet, :fine)
+  proved require @is_in(scene), fine.is_for(scene.surface.sheet, scene.today_sheet, :fine)
   claim @still_holds(scene, candidate, old candidate, floor)
 
   blocks = candidate.blocks_above(floor)

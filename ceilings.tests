@@ -4,7 +4,7 @@ import ./sheets { Frame, Sheet }
 import ./summaries { Role }
 
 fn summary_of(map: FloorMap, grain: Grain, role: Role) -> Summary {
-  Summary.of(Sheet.of(map, :zero, Frame.around(map.area), :floor), grain, role)
+  Summary.of(Sheet.of(map, :zero, Frame.around(map.area)), grain, role)
 }
 
 // What's taken off the ceiling of the offsets from (x, 0) on, for clear maps with some cells

@@ -93,11 +93,9 @@ pub spec fn Signs.sign(self, lane: Lane) -> Int {
   Int(has_bit(@plus, lane)) - Int(has_bit(@minus, lane))
 }
 
-pub inline fn Word.floor_signs(self) -> Signs {
+pub inline fn Word.signs(self) -> Signs {
   Signs { plus: @clear() | @forbidden(), minus: @blocked() }
 }
-
-pub inline fn Word.no_go_signs(self) -> Signs { Signs { plus: @forbidden(), minus: 0 } }
 
 // What a lane adds to `score`.
 spec fn Signs.lane_score(self, other: Signs, lane: Lane) -> Int {
@@ -105,7 +103,7 @@ spec fn Signs.lane_score(self, other: Signs, lane: Lane) -> Int {
 }
 
 pub proof fn signs_score_as_cells_do(saved: Word, today: Word, lane: Lane) {
-  claim saved.floor_signs().lane_score(today.floor_signs(), lane)
+  claim saved.signs().lane_score(today.signs(), lane)
     == rules.points(saved.cell(lane), today.cell(lane))
 }
 

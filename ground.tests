@@ -5,9 +5,7 @@ import ./grid { FloorMap }
 import ./samples { any_area, noise }
 import ./sheets { Frame }
 
-fn ground_of(map: FloorMap) -> Ground {
-  Ground.of(Sheet.of(map, :zero, Frame.around(map.area), :floor))
-}
+fn ground_of(map: FloorMap) -> Ground { Ground.of(Sheet.of(map, :zero, Frame.around(map.area))) }
 
 fn sign(cell: Cell) -> Int { Int(cell is :clear | :forbidden) - Int(cell == :blocked) }
 

@@ -170,7 +170,7 @@ fn Stance.new_scorer(self, scene: Scene) -> Scorer {
 
   (first, last) = (overlaps.first_start(@across.first), @across.last.floor_div(8) + 7)
   proof turned_frame_holds(scene.today_frame, scene.today, @turn)
-  Scorer.new(scene.floor, Sheet.of(scene.today, @turn, @frame, :floor), first, last)
+  Scorer.new(scene.surface, Sheet.of(scene.today, @turn, @frame), first, last)
 }
 
 fn Pose.score_run(edit self, scene: Scene, x: Block, y: Block, wanted: u8) {
@@ -183,7 +183,7 @@ fn Pose.score_run(edit self, scene: Scene, x: Block, y: Block, wanted: u8) {
   if @scorer is none { @scorer = @stance.new_scorer(scene) }
   floor = @score_to_beat()
   edit scorer = @scorer else panic("the scorer was just made")
-  high = scorer.run(scene.floor, x, y, wanted, floor)
+  high = scorer.run(scene.surface, x, y, wanted, floor)
   proof run_scores_placements(scene, @stance, scorer, x, y, wanted, high, floor)
   for block in 0..8 {
     invariant scene.search().has_true_fits(@ranking) and @ranking.follows(old @ranking)

@@ -16,7 +16,7 @@ import ./proofs/sums { sum_over }
 import ./proofs/views { Motion, View }
 import ./rules
 import ./ranking { Fit, Margin, Ranking }
-import ./sheets { Frame, Sheet, Shift, layer_points, layer_score }
+import ./sheets { Frame, Sheet, Shift, points_at }
 import ./summaries { Grain, Summary }
 import ./sweeps { Block, Row, Scorer, Surface, has_block, is_scored, with_block }
 
@@ -63,13 +63,12 @@ type Scene {
   today_sheet: Sheet,
   profiles: (Profile, Profile),
   coarse: Gauge,
-  floor: Surface,
+  surface: Surface,
 }
-  claim @today_frame.holds(@today, :zero)
-    and @today_sheet.is_of(@today, :zero, @today_frame, :floor)
-  claim @floor.sheet.is_of(@saved, :zero, @saved_frame, :floor)
-  claim @floor.sheet.width == @saved_frame.width and @floor.sheet.height == @saved_frame.height
-  claim @coarse.is_for(@floor.sheet, @today_sheet, :coarse)
+  claim @today_frame.holds(@today, :zero) and @today_sheet.is_of(@today, :zero, @today_frame)
+  claim @surface.sheet.is_of(@saved, :zero, @saved_frame)
+  claim @surface.sheet.width == @saved_frame.width and @surface.sheet.height == @saved_frame.height
+  claim @coarse.is_for(@surface.sheet, @today_sheet, :coarse)
   claim @profiles.0.bearing == across_of(@today_sheet, :zero)
     and @profiles.1.bearing == down_of(@today_sheet, :zero)
 
@@ -227,7 +226,7 @@ fn rank_all(
   claim result.margin == margin and search.is_ranked_by(result)
 
   var ranking = Ranking.new(margin)
-  below = Sheet.of(saved, :zero, saved_frame, :floor)
+  below = Sheet.of(saved, :zero, saved_frame)
   for done, (turn, offsets) in ranges {
     invariant every placement: Placement {
       if is_among(placement, ranges, done) {
@@ -238,7 +237,7 @@ fn rank_all(
     spec before = ranking
     frame = today_frame.turned(turn)
     proof turned_frame_holds(today_frame, today, turn)
-    above = Sheet.of(today, turn, frame, :floor)
+    above = Sheet.of(today, turn, frame)
     for x in offsets.left..offsets.right + 1 {
       for top in offsets.top..offsets.bottom + 1 by 8 {
         invariant ranking.follows(before) and search.is_ranked_up_to(ranking, turn, offsets, x, top)
@@ -252,9 +251,7 @@ fn rank_all(
           invariant ranking.follows(before) and search.is_ranked_up_to(ranking, turn, offsets, x, y)
 
           placement = Placement { turn, x, y }
-          proof sheets.score_as_maps_do(
-            saved, saved_frame, below, today, frame, above, placement, :floor,
-          )
+          proof sheets.score_as_maps_do(saved, saved_frame, below, today, frame, above, placement)
           ranking.offer(Fit { placement, score: scores[y - top] })
         }
       }
@@ -321,10 +318,10 @@ fn Scene.new(
   proved require saved_frame.holds(saved, :zero), today_frame.holds(today, :zero)
   claim result.search() == Search { saved, today, range }
 
-  floor = Surface.of(Sheet.of(saved, :zero, saved_frame, :floor))
-  today_sheet = Sheet.of(today, :zero, today_frame, :floor)
+  surface = Surface.of(Sheet.of(saved, :zero, saved_frame))
+  today_sheet = Sheet.of(today, :zero, today_frame)
   summary = Summary.of(today_sheet, :coarse, :today)
-  (coarse, profiles) = (Gauge.new(floor.sheet, summary), profiles_of(summary))
+  (coarse, profiles) = (Gauge.new(surface.sheet, summary), profiles_of(summary))
   Scene {
     saved: proof_only(saved),
     today,
@@ -334,7 +331,7 @@ fn Scene.new(
     today_sheet,
     profiles,
     coarse,
-    floor,
+    surface,
   }
 }
 

@@ -1,5 +1,6 @@
 // The known part of a map, turned and laid out for the search, and the scores of one such sheet on
-// another. A sheet's top left cell is (0, 0).
+// another. A sheet's top left cell is (0, 0). It has a forbidden cell as a clear one, so nothing
+// that's worked out from a sheet can tell them apart.
 
 part proofs/sheet_scores
 
@@ -42,20 +43,7 @@ pub spec fn Frame.holds(self, map: FloorMap, turn: Turn) -> Bool {
   }
 }
 
-// A placement's score is its score on the floor, where a forbidden cell is as a clear one.
-pub type Layer = floor | no_go
-
-pub spec fn sign_on(layer: Layer, cell: Cell) -> Int {
-  if layer is :floor {
-    Int(cell is :clear | :forbidden) - Int(cell == :blocked)
-  } else {
-    Int(cell == :forbidden)
-  }
-}
-
-inline fn signs_on(layer: Layer, word: Word) -> Signs {
-  if layer is :floor { word.floor_signs() } else { word.no_go_signs() }
-}
+pub spec fn sign_of(cell: Cell) -> Int { Int(cell is :clear | :forbidden) - Int(cell == :blocked) }
 
 // The blank rows above and below each strip.
 const margin = 16
@@ -106,27 +94,27 @@ pub spec fn times(sign: Int, n: Int) -> Int {
   if sign > 0 { n } else if sign < 0 { -n } else { 0 }
 }
 
-pub spec fn Sheet.is_of(self, map: FloorMap, turn: Turn, frame: Frame, layer: Layer) -> Bool {
+pub spec fn Sheet.is_of(self, map: FloorMap, turn: Turn, frame: Frame) -> Bool {
   opaque
 
   @width == frame.width
     and @height == frame.height
     and frame.holds(map, turn)
     and every x in 0..@width, y in 0..@height {
-      @sign(x, y) == sign_on(layer, map.turned_cell(turn, frame.left + x, frame.top + y))
+      @sign(x, y) == sign_of(map.turned_cell(turn, frame.left + x, frame.top + y))
     }
 }
 
 // The cells of the map after the turn.
-internal simd fn Sheet.of(map: FloorMap, turn: Turn, frame: Frame, layer: Layer) -> Sheet {
+internal simd fn Sheet.of(map: FloorMap, turn: Turn, frame: Frame) -> Sheet {
   proved require frame.holds(map, turn)
-  claim result.is_of(map, turn, frame, layer)
+  claim result.is_of(map, turn, frame)
   claim result.width == frame.width and result.height == frame.height
 
   (width, height) = (frame.width, frame.height)
   var plus = List.filled(size_of(width, height), u64(0)), minus = List.filled(plus.size, u64(0))
   var tile = Tile {}
-  spec source = Source { map, turn, frame, layer }
+  spec source = Source { map, turn, frame }
   for strip in 0..(width + 63) / 64 {
     invariant source.is_copied_up_to(plus, minus, strip, 0)
 
@@ -139,7 +127,7 @@ internal simd fn Sheet.of(map: FloorMap, turn: Turn, frame: Frame, layer: Layer)
 
       (at, count) = (index_of(height, strip, y), min(64, height - y))
       spec (plus_before, minus_before) = (plus, minus)
-      copy_signs(tile, layer, at, count, edit plus, edit minus)
+      copy_signs(tile, at, count, edit plus, edit minus)
       proof tile_is_copied(source, tile, strip, y, plus_before, minus_before, plus, minus)
     }
   }
@@ -149,22 +137,15 @@ internal simd fn Sheet.of(map: FloorMap, turn: Turn, frame: Frame, layer: Layer)
 }
 
 // Copies `count` rows of a tile to each plane's words from `at` on.
-inline fn copy_signs(
-  tile: Tile,
-  layer: Layer,
-  at: Size,
-  count: Size,
-  edit plus: [u64],
-  edit minus: [u64],
-) {
+inline fn copy_signs(tile: Tile, at: Size, count: Size, edit plus: [u64], edit minus: [u64]) {
   require count % 8 == 0, count <= 64, at + count <= plus.size, minus.size == plus.size
-  claim has_rows(plus, minus, old plus, old minus, tile, layer, at, count)
+  claim has_rows(plus, minus, old plus, old minus, tile, at, count)
 
   for group in 0..count / 8 {
-    invariant has_rows(plus, minus, old plus, old minus, tile, layer, at, group * 8)
+    invariant has_rows(plus, minus, old plus, old minus, tile, at, group * 8)
 
     for k in 0..8 {
-      signs = signs_on(layer, tile.row(group * 8 + k))
+      signs = tile.row(group * 8 + k).signs()
       plus[at + group * 8 + k] = signs.plus
       minus[at + group * 8 + k] = signs.minus
     }

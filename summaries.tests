@@ -13,7 +13,7 @@ test "a summary has the counts and peaks of each square" (seed: u32, grain: Grai
   area = Area.new(0, 0, [1, 20, 64, 256, 504, 512, 513][seed % 7], 1 + seed % 19)
   map = if seed % 5 == 0 { noise(area, seed) } else { patchy(area, seed) }
   (frame, side) = (Frame.around(area), grain.side)
-  summary = Summary.of(Sheet.of(map, :zero, frame, :floor), grain, role)
+  summary = Summary.of(Sheet.of(map, :zero, frame), grain, role)
   (width, height) = (frame.width / side, frame.height / side)
   for (x, y) in cells_of(Area.new(0, 0, width, height)) {
     expect Int(summary.not_clear.row(y)[x])

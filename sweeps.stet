@@ -17,7 +17,7 @@ pub type Block = Int where -1_500_000_000 <= it <= 1_500_000_000
 
 pub type Row = Int where 0 <= it < 8
 
-// One layer of the saved map.
+// The saved map, ready to be scored on.
 pub type Surface { pub readonly sheet: Sheet, ground: Ground? }
   claim if @ground is some(own) { own.sheet == @sheet }
 
@@ -30,7 +30,7 @@ pub fn Surface.of(take sheet: Sheet) -> Surface {
 
 fn fits_ground(sheet: Sheet) -> Bool { max(sheet.width, sheet.height) <= max_side }
 
-// One layer of today's map after a turn, and the scores of its latest run.
+// Today's map after a turn, and the scores of its latest run.
 pub type Scorer = plain(Sheet, Box<[[Int; 8]; 64]>) | sweeping(Box<Sweep>)
 
 pub spec fn Scorer.today(self) -> Sheet {

@@ -2,11 +2,9 @@ import random
 import ./geometry { Area }
 import ./grid { FloorMap }
 import ./samples { any_area, noise, speckled }
-import ./sheets { Frame, Layer }
+import ./sheets { Frame }
 
-fn sheet_of(map: FloorMap, layer: Layer = :floor) -> Sheet {
-  Sheet.of(map, :zero, Frame.around(map.area), layer)
-}
+fn sheet_of(map: FloorMap) -> Sheet { Sheet.of(map, :zero, Frame.around(map.area)) }
 
 fn expect_plain_scores(
   edit scorer: Scorer,
@@ -30,9 +28,9 @@ fn expect_plain_scores(
   expect high == expected
 }
 
-test "runs in any order get the plain scores" (first: u32, second: u32, layer: Layer) {
-  saved = Surface.of(sheet_of(speckled(any_area(first), first), layer))
-  today = sheet_of(speckled(any_area(second), second), layer)
+test "runs in any order get the plain scores" (first: u32, second: u32) {
+  saved = Surface.of(sheet_of(speckled(any_area(first), first)))
+  today = sheet_of(speckled(any_area(second), second))
   var rng = random.new(first), scorer = Scorer.new(saved, today, -100, 100)
   var x = rng.below(16) - 12, y = rng.below(16) - 12
   for _ in 0..8 {

@@ -33,7 +33,7 @@ spec fn Pose.is_ready(self, scene: Scene, cutoff: Int) -> Bool {
 spec fn Pose.can_finish(self, scene: Scene, fine: Gauge?, cutoff: Int, floor: Int) -> Bool {
   @is_ready(scene, cutoff)
     and floor >= 0
-    and (fine is not some(gauge) or gauge.is_for(scene.floor.sheet, scene.today_sheet, :fine))
+    and (fine is not some(gauge) or gauge.is_for(scene.surface.sheet, scene.today_sheet, :fine))
 }
 
 spec fn Pose.is_finished_by(self, ranking: Ranking, scene: Scene, floor: Int) -> Bool {

@@ -9,7 +9,7 @@ spec fn Stance.is_in_range(self, scene: Scene) -> Bool {
 }
 
 spec fn Stance.is_scored_by(self, scene: Scene, scorer: Scorer) -> Bool {
-  scorer.is_on(scene.floor.sheet) and scorer.today().is_of(scene.today, @turn, @frame, :floor)
+  scorer.is_on(scene.surface.sheet) and scorer.today().is_of(scene.today, @turn, @frame)
 }
 
 // What `Scorer.run` says of the sheets' offsets holds of the maps' placements.
@@ -25,7 +25,7 @@ proof fn run_scores_placements(
 ) {
   require stance.is_in(scene), stance.is_scored_by(scene, scorer)
   require every column in 0..64, row in 0..8 {
-    score = scene.floor.sheet.score(scorer.today(), x * 8 + column, y * 8 + row)
+    score = scene.surface.sheet.score(scorer.today(), x * 8 + column, y * 8 + row)
     is_scored(scorer.score(column, row), score, column, wanted, high, floor)
   }
 
@@ -39,12 +39,11 @@ proof fn run_scores_placements(
       sheets.score_as_maps_do(
         scene.saved,
         scene.saved_frame,
-        scene.floor.sheet,
+        scene.surface.sheet,
         scene.today,
         stance.frame,
         scorer.today(),
         placement,
-        :floor,
       )
     }
   }

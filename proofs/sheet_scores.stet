@@ -70,10 +70,10 @@ proof fn one_word_is_changed(before: Sheet, plus: [u64], minus: [u64], x: Size, 
   }
 }
 
-spec data Source { map: FloorMap, turn: Turn, frame: Frame, layer: Layer }
+spec data Source { map: FloorMap, turn: Turn, frame: Frame }
 
 spec fn Source.sign(self, x: Int, y: Int) -> Int {
-  sign_on(@layer, @map.turned_cell(@turn, @frame.left + x, @frame.top + y))
+  sign_of(@map.turned_cell(@turn, @frame.left + x, @frame.top + y))
 }
 
 // The planes have the strips before `next`, and that one's rows above `top`. The rest is blank.
@@ -96,7 +96,6 @@ spec fn has_rows(
   plus_before: [u64],
   minus_before: [u64],
   tile: Tile,
-  layer: Layer,
   at: Int,
   count: Int,
 ) -> Bool {
@@ -106,17 +105,16 @@ spec fn has_rows(
     and minus_before.size == plus.size
     and every i in 0..plus.size {
       if at <= i < at + count {
-        plus[i] == signs_on(layer, tile.row(i - at)).plus
-          and minus[i] == signs_on(layer, tile.row(i - at)).minus
+        plus[i] == tile.row(i - at).signs().plus and minus[i] == tile.row(i - at).signs().minus
       } else {
         plus[i] == plus_before[i] and minus[i] == minus_before[i]
       }
     }
 }
 
-proof fn word_has_signs(word: Word, layer: Layer, k: Lane) {
-  claim has_bit(signs_on(layer, word).plus, k) == (sign_on(layer, word.cell(k)) == 1)
-  claim has_bit(signs_on(layer, word).minus, k) == (sign_on(layer, word.cell(k)) == -1)
+proof fn word_has_signs(word: Word, k: Lane) {
+  claim has_bit(word.signs().plus, k) == (sign_of(word.cell(k)) == 1)
+  claim has_bit(word.signs().minus, k) == (sign_of(word.cell(k)) == -1)
 }
 
 proof fn tile_is_copied(
@@ -138,12 +136,11 @@ proof fn tile_is_copied(
     plus_before,
     minus_before,
     tile,
-    source.layer,
     (next + 1) * (height + margin) + margin + top,
     min(64, height - top),
   )
   require every x in 0..64, y in 0..64 {
-    source.sign(next * 64 + x, top + y) == sign_on(source.layer, tile.cell(x, y))
+    source.sign(next * 64 + x, top + y) == sign_of(tile.cell(x, y))
   }
 
   claim source.is_copied_up_to(plus, minus, next, top + 64)
@@ -151,18 +148,18 @@ proof fn tile_is_copied(
   prove every strip in -1..(width + 63) / 64 + 1, y in -margin..height + margin {
     signs_at(plus, minus, height, strip, y)
       == if strip == next and top <= y < min(top + 64, height) {
-        signs_on(source.layer, tile.row(y - top))
+        tile.row(y - top).signs()
       } else {
         signs_at(plus_before, minus_before, height, strip, y)
       }
   }
 
   prove every y in top..top + 64, k in 0..64 {
-    signs = signs_on(source.layer, tile.row(y - top))
+    signs = tile.row(y - top).signs()
     has_bit(signs.plus, k) == (source.sign(next * 64 + k, y) == 1)
       and has_bit(signs.minus, k) == (source.sign(next * 64 + k, y) == -1)
   } by {
-    word_has_signs(tile.row(y - top), source.layer, k)
+    word_has_signs(tile.row(y - top), k)
   }
 }
 
@@ -375,68 +372,36 @@ proof fn windows_add_up(left: u64, right: u64, first: Lane, second: Lane) {
     == window(left, right, first + second)
 }
 
-// What one layer adds to a placement's score.
-pub spec fn layer_score(
+// What the saved map's cell (x, y) adds to a placement's score.
+pub spec fn points_at(
   saved: FloorMap,
   today: FloorMap,
   placement: Placement,
-  layer: Layer,
-) -> Int {
-  opaque
-
-  sum_over(saved.cells(), (x, y) => layer_points(saved, today, placement, layer, x, y))
-}
-
-pub spec fn layer_points(
-  saved: FloorMap,
-  today: FloorMap,
-  placement: Placement,
-  layer: Layer,
   x: Int,
   y: Int,
 ) -> Int {
-  times(sign_on(layer, rules.placed_cell(today, placement, x, y)), sign_on(layer, saved.cell(x, y)))
+  times(sign_of(rules.placed_cell(today, placement, x, y)), sign_of(saved.cell(x, y)))
 }
 
-pub proof fn layer_score_is_a_sum(
+pub proof fn score_is_a_sum(
   saved: FloorMap,
   today: FloorMap,
   placement: Placement,
-  layer: Layer,
   f: fn(Int, Int) -> Int,
 ) {
-  require every x: Int, y: Int {
-    f(x, y) == layer_points(saved, today, placement, layer, x, y)
-  }
+  require every x: Int, y: Int { f(x, y) == points_at(saved, today, placement, x, y) }
+  claim rules.score(saved, today, placement) == sum_over(saved.cells(), f)
 
-  claim layer_score(saved, today, placement, layer) == sum_over(saved.cells(), f)
-
-  sums.are_same(saved.cells(), f, (x, y) => layer_points(saved, today, placement, layer, x, y))
-}
-
-pub proof fn floor_gives_the_score(saved: FloorMap, today: FloorMap, placement: Placement) {
-  claim rules.score(saved, today, placement) == layer_score(saved, today, placement, :floor)
-
-  layer_score_is_a_sum(
-    saved,
-    today,
-    placement,
-    :floor,
+  sums.are_same(
+    saved.cells(),
+    f,
     (x, y) => rules.points(saved.cell(x, y), rules.placed_cell(today, placement, x, y)),
   )
 }
 
-pub proof fn has_sign(
-  sheet: Sheet,
-  map: FloorMap,
-  turn: Turn,
-  frame: Frame,
-  layer: Layer,
-  x: Int,
-  y: Int,
-) {
-  require sheet.is_of(map, turn, frame, layer), x.abs() < 1 << 60, y.abs() < 1 << 60
-  claim sheet.sign(x, y) == sign_on(layer, map.turned_cell(turn, frame.left + x, frame.top + y))
+pub proof fn has_sign(sheet: Sheet, map: FloorMap, turn: Turn, frame: Frame, x: Int, y: Int) {
+  require sheet.is_of(map, turn, frame), x.abs() < 1 << 60, y.abs() < 1 << 60
+  claim sheet.sign(x, y) == sign_of(map.turned_cell(turn, frame.left + x, frame.top + y))
 }
 
 pub proof fn score_as_maps_do(
@@ -447,38 +412,39 @@ pub proof fn score_as_maps_do(
   frame: Frame,
   above: Sheet,
   placement: Placement,
-  layer: Layer,
 ) {
-  require below.is_of(saved, :zero, saved_frame, layer),
-    above.is_of(today, placement.turn, frame, layer)
+  require below.is_of(saved, :zero, saved_frame), above.is_of(today, placement.turn, frame)
 
   spec (left, top) = (placement.x + frame.left, placement.y + frame.top)
   spec (x, y) = (left - saved_frame.left, top - saved_frame.top)
-  claim below.score(above, x, y) == layer_score(saved, today, placement, layer)
-  claim layer != :floor or below.score(above, x, y) == rules.score(saved, today, placement)
+  claim below.score(above, x, y) == rules.score(saved, today, placement)
 
-  floor_gives_the_score(saved, today, placement)
+  score_is_a_sum(
+    saved,
+    today,
+    placement,
+    (column, row) => points_at(saved, today, placement, column, row),
+  )
   spec (cells, area) = (above.cells(), saved.cells())
   prove every column in 0..above.width, row in 0..above.height {
     below.cell_score(above, x, y, column, row)
-      == layer_points(saved, today, placement, layer, column + left, row + top)
+      == points_at(saved, today, placement, column + left, row + top)
   } by {
-    has_sign(above, today, placement.turn, frame, layer, column, row)
-    has_sign(below, saved, :zero, saved_frame, layer, column + x, row + y)
+    has_sign(above, today, placement.turn, frame, column, row)
+    has_sign(below, saved, :zero, saved_frame, column + x, row + y)
   }
 
   prove every column in area.left..area.right, row in area.top..area.bottom {
-    cells.has(column - left, row - top)
-      or layer_points(saved, today, placement, layer, column, row) == 0
+    cells.has(column - left, row - top) or points_at(saved, today, placement, column, row) == 0
   } by {
-    has_sign(above, today, placement.turn, frame, layer, column - left, row - top)
+    has_sign(above, today, placement.turn, frame, column - left, row - top)
   }
 
   sums.are_equal(
     cells,
     (column, row) => below.cell_score(above, x, y, column, row),
     area,
-    (column, row) => layer_points(saved, today, placement, layer, column, row),
+    (column, row) => points_at(saved, today, placement, column, row),
     left,
     top,
   )

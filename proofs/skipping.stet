@@ -26,7 +26,7 @@ spec fn Stance.is_in(self, scene: Scene) -> Bool {
   @frame == scene.today_frame.turned(@turn)
     and @origin.0 == scene.saved_frame.left - @frame.left
     and @origin.1 == scene.saved_frame.top - @frame.top
-    and overlaps.are_axes_of(@across, @down, scene.floor.sheet, scene.today_sheet, @turn)
+    and overlaps.are_axes_of(@across, @down, scene.surface.sheet, scene.today_sheet, @turn)
 }
 
 // A placement's offset, its block and its two spans.
@@ -66,7 +66,7 @@ spec fn Stance.block_overlap(self, placement: Placement) -> Int {
 
 spec fn Stance.view_of(self, scene: Scene, placement: Placement) -> View {
   View {
-    saved: scene.floor.sheet,
+    saved: scene.surface.sheet,
     today: scene.today_sheet,
     turn: @turn,
     x: @x_of(placement),
@@ -93,17 +93,16 @@ proof fn cell_is_viewed(scene: Scene, stance: Stance, placement: Placement, x: S
   require stance.is_in(scene), placement.turn == stance.turn
 
   claim sheets.times(view.today.sign(x, y), view.under(x, y))
-    == layer_points(scene.saved, scene.today, placement, :floor, motion.x(x, y), motion.y(x, y))
+    == points_at(scene.saved, scene.today, placement, motion.x(x, y), motion.y(x, y))
 
   prove view.today.width == scene.today_frame.width
     and view.today.height == scene.today_frame.height
-  sheets.has_sign(view.today, scene.today, :zero, scene.today_frame, :floor, x, y)
+  sheets.has_sign(view.today, scene.today, :zero, scene.today_frame, x, y)
   sheets.has_sign(
     view.saved,
     scene.saved,
     :zero,
     scene.saved_frame,
-    :floor,
     view.motion().x(x, y),
     view.motion().y(x, y),
   )
@@ -111,18 +110,18 @@ proof fn cell_is_viewed(scene: Scene, stance: Stance, placement: Placement, x: S
     == scene.today.cell(scene.today_frame.left + x, scene.today_frame.top + y)
 }
 
-proof fn view_scores_the_floor(scene: Scene, stance: Stance, placement: Placement) {
+proof fn view_scores_as_maps_do(scene: Scene, stance: Stance, placement: Placement) {
   spec view = stance.view_of(scene, placement)
 
   require stance.is_in(scene), placement.turn == stance.turn
 
-  claim view.score() == layer_score(scene.saved, scene.today, placement, :floor)
+  claim view.score() == scene.score(placement)
 
   spec (saved, today, motion) = (scene.saved, scene.today, scene.motion(placement))
   spec (moved, all) = (motion.moved(view.today.cells()), saved.cells())
   prove every x in 0..view.today.width, y in 0..view.today.height {
     sheets.times(view.today.sign(x, y), view.under(x, y))
-      == layer_points(saved, today, placement, :floor, motion.x(x, y), motion.y(x, y))
+      == points_at(saved, today, placement, motion.x(x, y), motion.y(x, y))
   } by {
     cell_is_viewed(scene, stance, placement, x, y)
   }
@@ -131,10 +130,9 @@ proof fn view_scores_the_floor(scene: Scene, stance: Stance, placement: Placemen
     motion,
     view.today.cells(),
     (x, y) => sheets.times(view.today.sign(x, y), view.under(x, y)),
-    (x, y) => layer_points(saved, today, placement, :floor, x, y),
+    (x, y) => points_at(saved, today, placement, x, y),
   )
-  prove view.score()
-    == sum_over(moved, (x, y) => layer_points(saved, today, placement, :floor, x, y))
+  prove view.score() == sum_over(moved, (x, y) => points_at(saved, today, placement, x, y))
   turned_frame_holds(scene.today_frame, today, placement.turn)
   spec frame = scene.today_frame.turned(placement.turn)
   prove view.today.width == scene.today_frame.width
@@ -152,18 +150,12 @@ proof fn view_scores_the_floor(scene: Scene, stance: Stance, placement: Placemen
     moved.has(x, y) or rules.placed_cell(today, placement, x, y) == :unknown
   }
 
-  sheets.layer_score_is_a_sum(
-    saved,
-    today,
-    placement,
-    :floor,
-    (x, y) => layer_points(saved, today, placement, :floor, x, y),
-  )
+  sheets.score_is_a_sum(saved, today, placement, (x, y) => points_at(saved, today, placement, x, y))
   sums.are_equal(
     moved,
-    (x, y) => layer_points(saved, today, placement, :floor, x, y),
+    (x, y) => points_at(saved, today, placement, x, y),
     all,
-    (x, y) => layer_points(saved, today, placement, :floor, x, y),
+    (x, y) => points_at(saved, today, placement, x, y),
     0,
     0,
   )
@@ -179,7 +171,7 @@ proof fn score_is_bounded(
 ) {
   require stance.is_in(scene),
     stance.has(placement),
-    gauge.is_for(scene.floor.sheet, scene.today_sheet, grain)
+    gauge.is_for(scene.surface.sheet, scene.today_sheet, grain)
 
   spec cost = gauge.cost(
     stance.turn,
@@ -191,8 +183,7 @@ proof fn score_is_bounded(
   claim scene.score(placement) <= stance.block_overlap(placement) - cost
 
   spec view = stance.view_of(scene, placement)
-  sheets.floor_gives_the_score(scene.saved, scene.today, placement)
-  view_scores_the_floor(scene, stance, placement)
+  view_scores_as_maps_do(scene, stance, placement)
   ceilings.costs_leave_a_ceiling(
     Gauging { view, saved: gauge.relief.saved, today: gauge.stencil.today },
     gauge.stencil,
