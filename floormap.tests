@@ -124,13 +124,33 @@ fn with_zones(take map: FloorMap, edit rng: random.Rng) -> FloorMap {
   map
 }
 
-// This merges at the wrong place. It shows what one of NOTES.md's open questions is about.
-test "a range that just misses the true placement can merge at its own edge" {
+fn bare_room() -> FloorMap {
   var room = FloorMap.new(Area.new(0, 0, 30, 20))
   room.fill(room.area, :blocked)
   room.fill(Area.new(1, 1, 28, 18), :clear)
-  range = SearchRange { offsets: Area.new(2, -5, 10, 11), turns: [:zero] }
-  expect locate(room, room, range, 15).placement == Placement { turn: :zero, x: 2, y: 0 }
+  room
+}
+
+test "a range that just misses the true placement doesn't merge at its own edge" {
+  (room, range) = (bare_room(), SearchRange { offsets: Area.new(2, -5, 10, 11), turns: [:zero] })
+  expect refusal(room, room, range, 15) is not none
+  expect refusal(room, room, range, 100) == :too_close(unturned(2, 0, 488), unturned(3, 0, 468))
+}
+
+test "nor at its own corner" {
+  (room, range) = (bare_room(), SearchRange { offsets: Area.new(1, 1, 5, 5), turns: [:zero] })
+  expect refusal(room, room, range, 15) is not none
+}
+
+test "the true placement merges at the range's corner, and has to beat only the range" {
+  (room, range) = (bare_room(), SearchRange { offsets: Area.new(0, 0, 5, 5), turns: [:zero] })
+  expect refusal(room, room, range, 100) == :too_close(unturned(0, 0, 600), unturned(1, 0, 508))
+  expect merge(room, room, range, 15).fit == unturned(0, 0, 600)
+}
+
+test "a tie with a neighbor outside the range changes nothing" {
+  range = SearchRange { offsets: Area.new(1, 0, 1, 1), turns: [:zero] }
+  expect merge(FloorMap.parse("......"), FloorMap.parse("..."), range, 1).fit == unturned(1, 0, 3)
 }
 
 test "maps with nothing in common aren't merged, even if there's only one placement" {
