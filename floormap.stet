@@ -53,6 +53,9 @@ pub fn locate(saved: FloorMap, today: FloorMap, range: SearchRange, margin: Marg
     }
   }
 
+  // Moving it by one cell would never fit better, whether or not that's in the range.
+  claim if succeeds { is_peak(saved, today, result.placement) }
+
   // A refusal gives its true reason.
   claim if fails :no_match {
     every placement: Placement {
@@ -92,6 +95,19 @@ spec fn wins(
   }
 }
 
+// No placement next to this one scores more.
+spec fn is_peak(saved: FloorMap, today: FloorMap, placement: Placement) -> Bool {
+  every other: Placement {
+    if is_next_to(other, placement) {
+      rules.score(saved, today, other) <= rules.score(saved, today, placement)
+    }
+  }
+}
+
+spec fn is_next_to(a: Placement, b: Placement) -> Bool {
+  a.turn == b.turn and -1 <= a.x - b.x <= 1 and -1 <= a.y - b.y <= 1
+}
+
 spec fn is_in_play(saved: FloorMap, today: FloorMap, range: SearchRange, fit: Fit) -> Bool {
   range.has(fit.placement) and fit.score == rules.score(saved, today, fit.placement)
 }
@@ -106,6 +122,8 @@ pub fn merge(saved: FloorMap, today: FloorMap, range: SearchRange, margin: Margi
     wins(saved, today, range, margin, result.fit.placement)
       and is_in_play(saved, today, range, result.fit)
   }
+
+  claim if succeeds { is_peak(saved, today, result.fit.placement) }
 
   claim if fails Refusal(_) {
     every placement: Placement { not wins(saved, today, range, margin, placement) }
