@@ -54,7 +54,10 @@ A placement's score is 1 for each cell that both maps know and agree on, less 1 
 - `:no_match` if nothing scores as much as the margin, as on the first day, when the saved map is blank.
 - `:too_close(best, runner_up)` if the two best are nearer than that, as in a room that looks the same from both ends.
 
-The runner-up is usually the best placement moved by one cell, which only loses points along walls and edges. So choose a margin that's well under the length in cells of the walls that the robot has seen. The package doesn't know what share of the cells should agree, so if the robot may be on another floor, also compare the score with the number of cells that it knows. And leave the range some room on each side, since one that just misses the true placement can merge at its own edge. NOTES.md has more on winners that are wrong.
+Those two only speak of the range. If a placement does win there, `locate` also scores its neighbors outside the range, which have the same turn, are at most one cell away across and down, and are within the limit on coordinates. That gives a third refusal:
+- `:out_of_range(best, outside)` if one of them scores more than the winner, by however little. `outside` is the highest, so widen the range that way and try again. A neighbor that only ties changes nothing, and a range of one offset is like any other.
+
+The runner-up is usually the best placement moved by one cell, which only loses points along walls and edges. So choose a margin that's well under the length in cells of the walls that the robot has seen. The package doesn't know what share of the cells should agree, so if the robot may be on another floor, also compare the score with the number of cells that it knows. And leave the range some room on each side, since one that misses the true placement by far can still merge wrongly, away from its edge.
 
 `merge` takes the same arguments, and returns:
 - `fit`, the placement and its score.

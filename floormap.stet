@@ -33,16 +33,19 @@ pub type Rect = sums.Rect
 // Returns the placement of today's map that scores at least `margin`, and at least `margin` more
 // than every other one in the range. A cell scores 1 if both maps know it and agree, -1 if it's
 // clear on one and blocked on the other, and otherwise 0. Here a forbidden cell counts as clear.
+// It refuses that placement if one next to it, outside the range, scores more.
 pub fn locate(saved: FloorMap, today: FloorMap, range: SearchRange, margin: Margin) -> Fit
     fails Refusal {
   claim if succeeds {
     wins(saved, today, range, margin, result.placement) and is_in_play(saved, today, range, result)
   }
 
-  // It never refuses a placement that does win.
-  claim if fails {
+  // It only refuses a placement that does win if a neighbor scores more.
+  claim if fails Refusal.no_match | Refusal.too_close(_, _) {
     every placement: Placement { not wins(saved, today, range, margin, placement) }
   }
+
+  claim if fails { has_no_winning_peak(saved, today, range, margin) }
 
   // A tie never merges.
   claim if succeeds {
@@ -75,7 +78,39 @@ pub fn locate(saved: FloorMap, today: FloorMap, range: SearchRange, margin: Marg
       }
   }
 
-  search.rank(saved, today, range, margin).winner()
+  claim if fails :out_of_range(best, outside) {
+    wins(saved, today, range, margin, best.placement)
+      and is_in_play(saved, today, range, best)
+      and not range.offsets.has(outside.placement.x, outside.placement.y)
+      and is_best_neighbor(saved, today, best.placement, outside)
+      and outside.score > best.score
+  }
+
+  best = search.rank(saved, today, range, margin).winner()
+  if better_neighbor(saved, today, range, best) is some(outside) {
+    fail Refusal.out_of_range(best, outside)
+  }
+
+  best
+}
+
+// The highest of the winner's neighbors, if that scores more. It can only be outside the range.
+fn better_neighbor(saved: FloorMap, today: FloorMap, range: SearchRange, winner: Fit) -> Fit? {
+  proved require wins(saved, today, range, 1, winner.placement),
+    is_in_play(saved, today, range, winner)
+  claim if result is some(fit) {
+    is_best_neighbor(saved, today, winner.placement, fit) and fit.score > winner.score
+  } else {
+    is_peak(saved, today, winner.placement)
+  }
+
+  Placement { turn, x, y } = winner.placement
+  offsets = geometry.neighborhood(x, y)
+
+  // Away from the range's edge, the winner has already beaten them all.
+  if range.offsets.union(offsets) == range.offsets { return none }
+  highest = try search.rank(saved, today, SearchRange { offsets, turns: [turn] }, 1).best
+  if highest.score > winner.score { highest } else { none }
 }
 
 // The placement is in the range, and scores at least `margin`, and at least `margin` more than any
@@ -104,6 +139,26 @@ spec fn is_peak(saved: FloorMap, today: FloorMap, placement: Placement) -> Bool 
   }
 }
 
+spec fn has_no_winning_peak(
+  saved: FloorMap,
+  today: FloorMap,
+  range: SearchRange,
+  margin: Int,
+) -> Bool {
+  every placement: Placement {
+    not (wins(saved, today, range, margin, placement) and is_peak(saved, today, placement))
+  }
+}
+
+// The fit is next to the placement, has its true score, and no other that's next to it scores more.
+spec fn is_best_neighbor(saved: FloorMap, today: FloorMap, placement: Placement, fit: Fit) -> Bool {
+  is_next_to(fit.placement, placement)
+    and fit.score == rules.score(saved, today, fit.placement)
+    and every other: Placement {
+      if is_next_to(other, placement) { rules.score(saved, today, other) <= fit.score }
+    }
+}
+
 spec fn is_next_to(a: Placement, b: Placement) -> Bool {
   a.turn == b.turn and -1 <= a.x - b.x <= 1 and -1 <= a.y - b.y <= 1
 }
@@ -125,16 +180,16 @@ pub fn merge(saved: FloorMap, today: FloorMap, range: SearchRange, margin: Margi
 
   claim if succeeds { is_peak(saved, today, result.fit.placement) }
 
-  claim if fails Refusal(_) {
-    every placement: Placement { not wins(saved, today, range, margin, placement) }
-  }
+  claim if fails Refusal(_) { has_no_winning_peak(saved, today, range, margin) }
 
   // A refusal gives the reason that `locate` does.
   claim if fails Refusal(why) { locate(saved, today, range, margin) failed why }
 
   claim if fails BadArea {} {
     any placement: Placement {
-      wins(saved, today, range, margin, placement) and overlay.goes_too_far(today, placement)
+      wins(saved, today, range, margin, placement)
+        and is_peak(saved, today, placement)
+        and overlay.goes_too_far(today, placement)
     }
   }
 

@@ -133,13 +133,13 @@ fn bare_room() -> FloorMap {
 
 test "a range that just misses the true placement doesn't merge at its own edge" {
   (room, range) = (bare_room(), SearchRange { offsets: Area.new(2, -5, 10, 11), turns: [:zero] })
-  expect refusal(room, room, range, 15) is not none
+  expect refusal(room, room, range, 15) == :out_of_range(unturned(2, 0, 488), unturned(1, 0, 508))
   expect refusal(room, room, range, 100) == :too_close(unturned(2, 0, 488), unturned(3, 0, 468))
 }
 
 test "nor at its own corner" {
   (room, range) = (bare_room(), SearchRange { offsets: Area.new(1, 1, 5, 5), turns: [:zero] })
-  expect refusal(room, room, range, 15) is not none
+  expect refusal(room, room, range, 15) == :out_of_range(unturned(1, 1, 371), unturned(0, 0, 600))
 }
 
 test "the true placement merges at the range's corner, and has to beat only the range" {
@@ -151,6 +151,75 @@ test "the true placement merges at the range's corner, and has to beat only the 
 test "a tie with a neighbor outside the range changes nothing" {
   range = SearchRange { offsets: Area.new(1, 0, 1, 1), turns: [:zero] }
   expect merge(FloorMap.parse("......"), FloorMap.parse("..."), range, 1).fit == unturned(1, 0, 3)
+}
+
+test "a range of one offset is refused in each direction, and at each turn" {
+  (right, down) = (each(-1, 0, 1), each(-1, 0, 1))
+  start = Placement { turn: each(Turn.all), x: 4, y: -3 }
+  room = bare_room()
+  today = room.shifted(-start.x, -start.y).turned(start.turn.inverse())
+  missed = Placement { ..start, x: start.x + right, y: start.y + down }
+  range = SearchRange { offsets: Area.new(missed.x, missed.y, 1, 1), turns: [start.turn] }
+  best = Fit { placement: missed, score: model.score(room, today, missed) }
+
+  // The margin is more than the neighbor's lead, but doesn't apply to it.
+  why = refusal(room, today, range, 300)
+  if missed == start {
+    expect why is none
+  } else {
+    expect why == :out_of_range(best, Fit { placement: start, score: 600 })
+  }
+}
+
+test "a better placement at another turn, or two cells away, isn't a neighbor" {
+  range = SearchRange { offsets: Area.new(0, 0, 1, 1), turns: [:zero] }
+  saved = FloorMap.parse(each("??#.#", "#\n.\n#"))
+  expect merge(saved, FloorMap.parse("#.#"), range, 1).fit == unturned(0, 0, 1)
+}
+
+test "at the limit on coordinates, only the neighbors within it count" {
+  (x, y) = (each(-1, 1), each(-1, 1))
+  (far_x, far_y) = (x * geometry.max_coordinate, y * geometry.max_coordinate)
+  range = SearchRange { offsets: Area.new(far_x, far_y, 1, 1), turns: [:zero] }
+
+  // Two rooms whose offset is one cell beyond the limit, and then one cell short of it.
+  saved = bare_room().shifted(far_x - 100 * x, far_y - 100 * y)
+  beyond = bare_room().shifted(-101 * x, -101 * y)
+  expect merge(saved, beyond, range, 1).fit == unturned(far_x, far_y, 371)
+  short = bare_room().shifted(-99 * x, -99 * y)
+  expect refusal(saved, short, range, 1)
+    == :out_of_range(unturned(far_x, far_y, 371), unturned(far_x - x, far_y - y, 600))
+}
+
+test "a winner is refused exactly when a neighbor scores more" (seed: u32, turn: Turn) {
+  var rng = random.new(seed)
+  area = Area.new(0, 0, 2 + rng.below(12), 2 + rng.below(12))
+  saved = if seed % 2 == 0 { noise(area, seed) } else { patchy(area, seed) }
+  today = seen_from(Placement { turn, x: 0, y: 0 }, saved, area, seed / 2)
+  offsets = Area.new(rng.below(6) - 3, rng.below(6) - 3, 1 + rng.below(3), 1 + rng.below(3))
+  (range, fits) = (SearchRange { offsets }, model.fits(saved, today, offsets, Turn.all))
+  (best, why) = (fits[0], refusal(saved, today, range, 1))
+  if best.score <= max(fits[1].score, 0) {
+    expect why is some(:no_match | :too_close(_, _))
+    return
+  }
+
+  Placement { turn: best_turn, x, y } = best.placement
+  outside = model.fits(saved, today, Area.around(x, y, 1), [best_turn])
+    .filter(fit => not offsets.has(fit.placement.x, fit.placement.y))
+  if outside.any(fit => fit.score > best.score) {
+    expect why is some(:out_of_range(winner, highest))
+      and winner == best
+      and outside.has(highest)
+      and highest.score == outside[0].score
+  } else {
+    expect merge(saved, today, range, 1).fit == best
+  }
+}
+
+test "a refusal at the range's edge gives both scores" {
+  why = Refusal.out_of_range(unturned(2, 0, 488), unturned(1, 0, 508))
+  expect "{why}" == "a placement just outside the range scores 508, and the best in it only 488"
 }
 
 test "maps with nothing in common aren't merged, even if there's only one placement" {

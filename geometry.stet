@@ -57,6 +57,16 @@ pub fn Area.around(x: Int, y: Int, radius: Int) -> Area fails BadArea {
   Area.new(x - radius, y - radius, 2 * radius + 1, 2 * radius + 1)
 }
 
+// The cell (x, y), and those of its eight neighbors that are within the limit.
+pub fn neighborhood(x: Coordinate, y: Coordinate) -> Area {
+  Area {
+    left: max(x - 1, -max_coordinate),
+    top: max(y - 1, -max_coordinate),
+    right: min(x + 1, max_coordinate),
+    bottom: min(y + 1, max_coordinate),
+  }
+}
+
 // No two cells are farther apart, and sums of a few such numbers can't overflow.
 fn is_distance(n: Int) -> Bool { -2 * max_coordinate <= n <= 2 * max_coordinate }
 

@@ -8,8 +8,9 @@ pub type Margin = Int where it >= 1
 pub data Fit { placement: Placement, score: Int }
 
 pub type Refusal =
-  | no_match             // No placement scores as much as the margin.
-  | too_close(Fit, Fit)  // The best placement and the runner-up are less than the margin apart.
+  | no_match                // No placement in the range scores as much as the margin.
+  | too_close(Fit, Fit)     // The range's best and its runner-up are less than the margin apart.
+  | out_of_range(Fit, Fit)  // The range's winner scores less than its best neighbor, outside it.
 
 Refusal is Shown {
   fn text(self) -> Text {
@@ -17,6 +18,7 @@ Refusal is Shown {
       :no_match => "no placement in the range scores as much as the margin"
       :too_close(best, runner_up) =>
         "the two best placements are too close, with scores of {best.score} and {runner_up.score}"
+      :out_of_range(best, outside) => "a placement just outside the range scores {outside.score}, and the best in it only {best.score}"
     }
   }
 }

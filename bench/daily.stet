@@ -59,6 +59,7 @@ fn Tally.add(edit self, outcome: Outcome, start: Placement, time: Duration) {
       for at in 0..map.size - 7 by 8 { @mix(map.load_le64(at) +% 5 *% changes.load_le64(at)) }
     }
     :refused(:too_close(best, runner_up)) => @mix(u64(best.score * 1_000_000 + runner_up.score))
+    :refused(:out_of_range(best, outside)) => @mix(u64(best.score * 1_000_000 + outside.score))
     :refused(:no_match) => @mix(0)
   }
 }

@@ -5,7 +5,7 @@
 
 import floormap { Area, FloorMap }
 import ../bench/daily { Outcome, Stored, margin }
-import ../test/scores { Scores }
+import ../test/scores { Scores, neighbors_outside }
 
 // Leaving out the unknown border changes no score, and saves most of the time.
 fn cropped(map: FloorMap) -> FloorMap {
@@ -28,6 +28,11 @@ fn merge_plainly(stored_saved: Stored, stored_today: Stored) -> Outcome {
 
   // The checksum has a refusal's scores, and not its placements.
   if best - second < margin { return :refused(:too_close(fit, scores.find(second))) }
+
+  outside = neighbors_outside(saved, today, fit.placement, saved.area)
+  if outside.max_by(other => other.score) is some(highest) and highest.score > best {
+    return :refused(:out_of_range(fit, highest))
+  }
 
   seen = today.turned(fit.placement.turn).shifted(fit.placement.x, fit.placement.y)
   area = saved.area.union(seen.area)

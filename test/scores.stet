@@ -88,3 +88,22 @@ pub fn Scores.find(self, score: Int) -> Fit {
 
   panic("no placement scores {score}")
 }
+
+// The placements next to this one, with the same turn, whose offsets aren't among `offsets`.
+pub fn neighbors_outside(
+  saved: FloorMap,
+  today: FloorMap,
+  placement: Placement,
+  offsets: Area,
+) -> List<Fit> {
+  around = Area.around(placement.x, placement.y, 1)
+  var fits = List<Fit>()
+  for at, score in scores_of(saved, today, placement.turn, around) {
+    (x, y) = (around.left + at % 3, around.top + at / 3)
+    if not offsets.has(x, y) {
+      fits.push(Fit { placement: Placement { ..placement, x, y }, score })
+    }
+  }
+
+  fits
+}

@@ -2,9 +2,9 @@
 // homes reach the finer ceilings and the threads. It prints each verdict in full, so that cores.sh
 // can compare runs. The argument is how many homes.
 
-import floormap { Area, Cell, FloorMap, Placement, SearchRange, Turn }
+import floormap { Area, Cell, Fit, FloorMap, Placement, SearchRange, Turn }
 import random
-import ./scores { Scores }
+import ./scores { Scores, neighbors_outside }
 
 type Style =
   | rooms
@@ -88,13 +88,23 @@ fn check_home(seed: Int) {
   offsets = Area.around(start.x + rng.below(25) - 12, start.y + rng.below(25) - 12, radius)
   scores = Scores.of(saved, today, offsets)
   (best, second) = scores.two_highest()
+  outside = if best > 0 {
+    neighbors_outside(saved, today, scores.find(best).placement, offsets)
+  } else {
+    List<Fit>()
+  }
+
+  highest = outside.map(fit => fit.score).max() else 0
 
   // These are on both sides of where the verdict changes.
   for margin in [1, best - second, best - second + 1, best, best + 1] {
     if margin < 1 { continue }
     (is_right, verdict) = {
       fit = floormap.locate(saved, today, SearchRange { offsets }, margin)
-      (best - second >= margin and fit.score == best and scores.has(fit), "{fit}")
+      (
+        best - second >= margin and fit.score == best and highest <= best and scores.has(fit),
+        "{fit}",
+      )
     } catch why {
       match why {
         :no_match => (best < margin, "no match")
@@ -105,6 +115,14 @@ fn check_home(seed: Int) {
             and scores.has(first)
             and scores.has(next),
           "{first} or {next}",
+        )
+        :out_of_range(first, next) => (
+          best - second >= margin
+            and (first.score, next.score) == (best, highest)
+            and highest > best
+            and scores.has(first)
+            and outside.has(next),
+          "{first} is next to {next}",
         )
       }
     }
