@@ -59,15 +59,29 @@ pub fn locate(saved: FloorMap, today: FloorMap, range: SearchRange, margin: Marg
   // Moving it by one cell would never fit better, whether or not that's in the range.
   claim if succeeds { is_peak(saved, today, result.placement) }
 
-  // A refusal gives its true reason.
-  claim if fails :no_match {
-    every placement: Placement {
-      if range.has(placement) { rules.score(saved, today, placement) < margin }
-    }
+  claim if fails why { is_true_reason(saved, today, range, margin, why) }
+
+  best = search.rank(saved, today, range, margin).winner()
+  if better_neighbor(saved, today, range, best) is some(outside) {
+    fail Refusal.out_of_range(best, outside)
   }
 
-  claim if fails :too_close(best, runner_up) {
-    is_in_play(saved, today, range, best)
+  best
+}
+
+// What each refusal says about the scores.
+internal spec fn is_true_reason(
+  saved: FloorMap,
+  today: FloorMap,
+  range: SearchRange,
+  margin: Int,
+  why: Refusal,
+) -> Bool {
+  match why {
+    :no_match => every placement: Placement {
+      if range.has(placement) { rules.score(saved, today, placement) < margin }
+    }
+    :too_close(best, runner_up) => is_in_play(saved, today, range, best)
       and is_in_play(saved, today, range, runner_up)
       and best.placement != runner_up.placement
       and 0 <= best.score - runner_up.score < margin <= best.score
@@ -76,22 +90,12 @@ pub fn locate(saved: FloorMap, today: FloorMap, range: SearchRange, margin: Marg
           rules.score(saved, today, other) <= runner_up.score
         }
       }
-  }
-
-  claim if fails :out_of_range(best, outside) {
-    wins(saved, today, range, margin, best.placement)
+    :out_of_range(best, outside) => wins(saved, today, range, margin, best.placement)
       and is_in_play(saved, today, range, best)
       and not range.offsets.has(outside.placement.x, outside.placement.y)
       and is_best_neighbor(saved, today, best.placement, outside)
       and outside.score > best.score
   }
-
-  best = search.rank(saved, today, range, margin).winner()
-  if better_neighbor(saved, today, range, best) is some(outside) {
-    fail Refusal.out_of_range(best, outside)
-  }
-
-  best
 }
 
 // The highest of the winner's neighbors, if that scores more. It can only be outside the range.
@@ -115,7 +119,7 @@ fn better_neighbor(saved: FloorMap, today: FloorMap, range: SearchRange, winner:
 
 // The placement is in the range, and scores at least `margin`, and at least `margin` more than any
 // other there.
-spec fn wins(
+internal spec fn wins(
   saved: FloorMap,
   today: FloorMap,
   range: SearchRange,
@@ -131,7 +135,7 @@ spec fn wins(
 }
 
 // No placement next to this one scores more.
-spec fn is_peak(saved: FloorMap, today: FloorMap, placement: Placement) -> Bool {
+internal spec fn is_peak(saved: FloorMap, today: FloorMap, placement: Placement) -> Bool {
   every other: Placement {
     if is_next_to(other, placement) {
       rules.score(saved, today, other) <= rules.score(saved, today, placement)
@@ -163,7 +167,12 @@ spec fn is_next_to(a: Placement, b: Placement) -> Bool {
   a.turn == b.turn and -1 <= a.x - b.x <= 1 and -1 <= a.y - b.y <= 1
 }
 
-spec fn is_in_play(saved: FloorMap, today: FloorMap, range: SearchRange, fit: Fit) -> Bool {
+internal spec fn is_in_play(
+  saved: FloorMap,
+  today: FloorMap,
+  range: SearchRange,
+  fit: Fit,
+) -> Bool {
   range.has(fit.placement) and fit.score == rules.score(saved, today, fit.placement)
 }
 
@@ -184,6 +193,7 @@ pub fn merge(saved: FloorMap, today: FloorMap, range: SearchRange, margin: Margi
 
   // A refusal gives the reason that `locate` does.
   claim if fails Refusal(why) { locate(saved, today, range, margin) failed why }
+  claim if fails Refusal(why) { is_true_reason(saved, today, range, margin, why) }
 
   claim if fails BadArea {} {
     any placement: Placement {
@@ -193,6 +203,7 @@ pub fn merge(saved: FloorMap, today: FloorMap, range: SearchRange, margin: Margi
     }
   }
 
+  claim if succeeds { not overlay.goes_too_far(today, result.fit.placement) }
   claim if succeeds {
     result.is_merge_of(saved, today) and result.is_snug(saved, today)
   }

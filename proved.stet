@@ -1,10 +1,13 @@
 // Laws about several calls. This file is only here for its proofs, and users can't import it.
 
-import ./geometry { Coordinate, Placement }
+import ./floormap { is_in_play, is_peak, is_true_reason, merge, wins }
+import ./geometry { BadArea, Coordinate, Placement }
 import ./grid { FloorMap }
+import ./overlay { goes_too_far }
 import ./proofs/sums
 import ./ranking { Fit, Margin, Ranking, Refusal }
 import ./rules { placed_cell, points, score }
+import ./search { SearchRange }
 
 pub proof fn four_quarter_turns_restore_a_map(map: FloorMap) {
   claim map.turned(:quarter).turned(:quarter).turned(:quarter).turned(:quarter) == map
@@ -40,6 +43,71 @@ pub proof fn zones_change_no_score(
       (x, y) => points(saved.cell(x, y), placed_cell(today, placement, x, y)),
     )
   }
+}
+
+// How a merge ends, apart from the maps that it makes.
+type Verdict = merged(Fit) | refused(Refusal) | too_far
+
+fn verdict_of(saved: FloorMap, today: FloorMap, range: SearchRange, margin: Margin) -> Verdict {
+  claim is_due(saved, today, range, margin, result)
+
+  merged = merge(saved, today, range, margin) catch problem {
+    return match problem {
+      Refusal(why) => :refused(why)
+      BadArea(_) => :too_far
+    }
+  }
+
+  :merged(merged.fit)
+}
+
+spec fn is_due(
+  saved: FloorMap,
+  today: FloorMap,
+  range: SearchRange,
+  margin: Int,
+  verdict: Verdict,
+) -> Bool {
+  match verdict {
+    :merged(fit) => wins(saved, today, range, margin, fit.placement)
+      and is_in_play(saved, today, range, fit)
+      and is_peak(saved, today, fit.placement)
+      and not goes_too_far(today, fit.placement)
+    :refused(why) => is_true_reason(saved, today, range, margin, why)
+    :too_far => any placement: Placement {
+      wins(saved, today, range, margin, placement)
+        and is_peak(saved, today, placement)
+        and goes_too_far(today, placement)
+    }
+  }
+}
+
+// They're the same, except that a refusal may name any of the placements that tie.
+spec fn are_alike(a: Verdict, b: Verdict) -> Bool {
+  match (a, b) {
+    (:refused(:too_close(best, next)), :refused(:too_close(other_best, other_next))) =>
+      best.score == other_best.score and next.score == other_next.score
+    (:refused(:out_of_range(best, outside)), :refused(:out_of_range(other_best, other_outside))) =>
+      best == other_best and outside.score == other_outside.score
+    else => a == b
+  }
+}
+
+pub proof fn zones_change_no_verdict(
+  saved: FloorMap,
+  today: FloorMap,
+  zoned_saved: FloorMap,
+  zoned_today: FloorMap,
+  range: SearchRange,
+  margin: Margin,
+) {
+  require is_zoned(zoned_saved, saved), is_zoned(zoned_today, today)
+  claim if verdict_of(saved, today, range, margin) returns plain
+      and verdict_of(zoned_saved, zoned_today, range, margin) returns zoned {
+    are_alike(plain, zoned)
+  }
+
+  zones_change_no_score(saved, today, zoned_saved, zoned_today)
 }
 
 spec fn beats_the_rest(fits: [Fit], at: Int, margin: Int) -> Bool {

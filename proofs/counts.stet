@@ -67,16 +67,6 @@ proof fn area_is_counted(map: FloorMap, part: Rect, cell: Cell) {
   )
 }
 
-pub proof fn count_is_a_sum(map: FloorMap, part: Rect, cell: Cell, f: fn(Int, Int) -> Int) {
-  require every x in part.left..part.right, y in part.top..part.bottom {
-    f(x, y) == Int(map.cell(x, y) == cell)
-  }
-
-  claim map.count_in(part, cell) == sum_over(part, f)
-
-  sums.are_same(part, f, (x, y) => Int(map.cell(x, y) == cell))
-}
-
 // Two kinds of cell, counted together.
 proof fn pair_is_counted(map: FloorMap, first: Cell, second: Cell, f: fn(Int, Int) -> Int) {
   require every x: Int, y: Int { f(x, y) == is_either(map, first, second, x, y) }
