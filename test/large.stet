@@ -40,6 +40,19 @@ fn check_merge(saved: FloorMap, seen: FloorMap, start: Placement) {
   }
 
   check(merged.fit.score == score, "score")
+
+  // This range stops one cell short of the start.
+  _ = floormap.merge(
+    saved,
+    today,
+    SearchRange { offsets: Area.around(0, 0, 63) },
+    1000,
+  ) catch floormap.Refusal(why) {
+    check(why is :out_of_range(_, outside) and outside == merged.fit, "refusal")
+    return
+  }
+
+  panic("a range that misses was merged")
 }
 
 fn main() {
