@@ -69,7 +69,7 @@ A map is kept as tiles of 64 by 64 cells, each with two planes of bits, and tile
 - It puts a ceiling on the scores of each block of 8 by 8 offsets, and skips the blocks that can't change its answer (ceilings.stet).
 - It works out most of the remaining scores from their neighbors', which only takes a look under the corners of today's walls and furniture (sweeps.stet).
 
-When many blocks remain, each turn gets a core of its own. `STET_CORES=1` keeps it on one.
+When many blocks remain, each turn gets a core of its own. `STET_CORES=1` keeps it on one. A winner on the range's edge takes a second search of 3 by 3 offsets, which adds about 0.05 ms for a whole home.
 
 bench/daily.stet times a robot's daily merges, from bytes to bytes. Its maps are 1024 × 1024 cells, which is 51 m at 5 cm a cell, and hold a home of 300 × 250 to 600 × 500. It tries every turn and offset. These are its times on a shared Xeon, where they vary by a third from run to run:
 
@@ -88,18 +88,20 @@ That program peaks at about 10 MB on four cores, and 5 MB on one. These times ar
 | Merge 256 × 256, at any offset | 0.1 ms | 0.2 ms |
 | Merge 1024 × 1024, within 64 cells or at any offset | 2 ms | 3 ms |
 | Two different homes of that size, within 64 cells | 5 ms | 14 ms |
-| Two maps of random cells of that size, within 8 cells | 17 ms | 110 ms |
+| Two maps of random cells of that size, within 8 cells | 5 ms | 25 ms |
 | Merge 4096 × 4096, within 64 cells | 70 ms | 80 ms |
 
 A search needs up to about four bytes for each cell in the two maps' known areas, however small the range is. Those are rectangles, so one stray cell that's 16,000 cells away both across and down costs 100 to 500 MB. If nothing fits well, little is skipped, and time grows with the number of placements times the number of corners in today's map. If that map is too ragged to have few corners, or either map's known area is over 16,384 cells long, time grows with the number of cells instead, so keep the range modest there. Searching the whole length of a corridor of 65,000 cells can take minutes.
 
 ## What's proved
-These hold for every map, range and margin. They're proved of the code that runs, with its vector instructions, its skipping and its threads. rules.stet says cell by cell what a score and a merge are, the main claims are in floormap.stet, and the lemmas are in proofs/.
+These hold for every map, range and margin. They're proved of the code that runs, with its vector instructions, its skipping and its threads. rules.stet says cell by cell what a score and a merge are, the main claims are in floormap.stet, those about several calls are in proved.stet, and the lemmas are in proofs/.
 
 Choosing a placement:
 - If `locate` or `merge` returns a placement, that's in your range, its score is the one described above, and it reaches the margin and beats every other placement in the range by it. So a tie never merges.
+- No placement next to that one, with the same turn, scores more, in your range or out of it.
 - If such a placement exists, they don't refuse.
-- They give `:no_match` only if nothing reaches the margin. `:too_close` names the two best placements, with their true scores.
+- They give `:no_match` only if nothing in the range reaches the margin. `:too_close` names its two best placements, with their true scores. `:out_of_range` names its winner and the highest of the winner's neighbors, which is outside the range and scores more, with their true scores.
+- Drawing no-go zones over clear floor, on either map, changes no score. Nor does it change the placement that `merge` chooses, whether it fails, or a refusal's reason and scores.
 
 Merging:
 - Every cell of the merged map is as described above. So a cell that's forbidden on either map stays forbidden, and no cell that's known on either becomes unknown.
@@ -115,15 +117,15 @@ Maps:
 - Maps with the same area and cells are `==`, however they were made.
 
 Where the proofs stop:
-- They're about calls that return. It isn't proved that a call never panics: `stet add` counts 51 indexes, sums and other guards that are only checked at run time.
+- They're about calls that return. It isn't proved that a call never panics: `stet add` counts 48 indexes, sums and other guards that are only checked at run time.
 - They're about scores, so they don't say that the winner is where the robot really was.
 - They say nothing about time or memory. A search that skipped nothing would meet them too.
 - They take as given Stet's standard library, and that work shared among cores has the result of a plain loop.
 
 ## What's only tested
 - That `parse` reads back what `draw` wrote, which symbol stands for which cell, and that a range has all four turns by default.
-- That a call names the same placements on one to four cores, when several tie (test/cores.sh).
-- That the search doesn't panic. test/many_homes.sh runs test/verdicts.stet on 600 drawn homes of five styles, some large enough for threads, which checks each verdict against the scores of all the placements. Other tests try noise, maps in the far corners of the plane, and corridors that fill the search's tables.
+- That a call names the same placements on one to four cores, when several tie (test/cores.sh), and that zones over clear floor don't change which of those a refusal names.
+- That the search doesn't panic. test/many_homes.sh runs test/verdicts.stet on 600 drawn homes of five styles, some large enough for threads, which checks each verdict against the scores of all the placements, and of the winner's neighbors. Other tests try noise, maps in the far corners of the plane, and corridors that fill the search's tables.
 - That a program which imports the package passes `stet prove` (test/importer.sh), and that it can be released and can rely on these claims (slow/importer.sh, which you run by hand after changing a proof).
 
 The tests also compare turning, shifting, packing, scoring and merging with cell-by-cell versions, on generated maps. test/daily.sh checks 200 days of full-size merges against the answers of slow/daily_answers.stet, which scores every placement and shares no code with the search.
