@@ -186,6 +186,7 @@ fn Pose.score_run(edit self, scene: Scene, x: Block, y: Block, wanted: u8) {
   high = scorer.run(scene.surface, x, y, wanted, floor)
   proof run_scores_placements(scene, @stance, scorer, x, y, wanted, high, floor)
   for block in 0..8 {
+    // In the wanted blocks so far, each placement has been offered or is too low to matter.
     invariant scene.search().has_true_fits(@ranking) and @ranking.follows(old @ranking)
     invariant every done in 0..block {
       if has_block(wanted, done) {

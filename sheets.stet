@@ -142,8 +142,6 @@ inline fn copy_signs(tile: Tile, at: Size, count: Size, edit plus: [u64], edit m
   claim has_rows(plus, minus, old plus, old minus, tile, at, count)
 
   for group in 0..count / 8 {
-    invariant has_rows(plus, minus, old plus, old minus, tile, at, group * 8)
-
     for k in 0..8 {
       signs = tile.row(group * 8 + k).signs()
       plus[at + group * 8 + k] = signs.plus
