@@ -10,6 +10,7 @@ import ./overlay
 import ./ranking
 import ./rules
 import ./search
+import ./walls
 import ./proofs/sums
 
 pub type Area = geometry.Area
@@ -19,12 +20,14 @@ pub type Cell = cells.Cell
 pub type Coordinate = geometry.Coordinate
 pub type Fit = ranking.Fit
 pub type FloorMap = grid.FloorMap
+pub type LeastMatch = walls.LeastMatch
 pub type Margin = ranking.Margin
 pub type Merged = overlay.Merged
 pub type Placement = geometry.Placement
 pub type Refusal = ranking.Refusal
 pub type SearchRange = search.SearchRange
 pub type Turn = geometry.Turn
+pub type WallMatch = walls.WallMatch
 pub type WrongSize = grid.WrongSize
 
 // Only claims use this. It gives the cells that a count or a score goes over.
@@ -233,4 +236,10 @@ pub fn merge(saved: FloorMap, today: FloorMap, range: SearchRange, margin: Margi
 
 spec fn is_kept(before: Cell, after: Cell) -> Bool {
   (before != :forbidden or after == :forbidden) and (before == :unknown or after != :unknown)
+}
+
+// Counts the blocked cells of both maps that lie on a cell that the other knows, and how many of
+// those have a blocked cell of the other at their spot or next to it.
+pub fn wall_match(saved: FloorMap, today: FloorMap, placement: Placement) -> WallMatch {
+  walls.match_at(saved, today, placement)
 }

@@ -5,6 +5,7 @@ import ./geometry { Area, Placement, Turn }
 import ./grid { FloorMap }
 import ./ranking { Fit }
 import ./samples { cells_of }
+import ./walls { WallMatch }
 
 pub fn placed(placement: Placement, x: Int, y: Int) -> (Int, Int) {
   var to_x = x, to_y = y
@@ -75,4 +76,25 @@ pub fn overlay(saved: FloorMap, today: FloorMap, placement: Placement) -> (Floor
   }
 
   (map, changes)
+}
+
+pub fn wall_match(saved: FloorMap, today: FloorMap, placement: Placement) -> WallMatch {
+  var saved_cells = Map<(Int, Int), Cell>(), today_cells = Map<(Int, Int), Cell>()
+  for (x, y) in cells_of(saved.area) { saved_cells[(x, y)] = saved.get(x, y) }
+  for (x, y) in cells_of(today.area) { today_cells[placed(placement, x, y)] = today.get(x, y) }
+
+  var walls = WallMatch { matched: 0, counted: 0 }
+  count_walls(saved_cells, today_cells, edit walls)
+  count_walls(today_cells, saved_cells, edit walls)
+  walls
+}
+
+fn count_walls(own: Map<(Int, Int), Cell>, other: Map<(Int, Int), Cell>, edit walls: WallMatch) {
+  for (x, y), cell in own {
+    if cell != :blocked or other.get((x, y)) is none | some(:unknown) { continue }
+    walls.counted += 1
+    if [x - 1, x, x + 1].any(a => [y - 1, y, y + 1].any(b => other.get((a, b)) is some(:blocked))) {
+      walls.matched += 1
+    }
+  }
 }
