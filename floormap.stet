@@ -4,6 +4,7 @@
 pub module
 
 import ./cells
+import ./floors
 import ./geometry
 import ./grid
 import ./overlay
@@ -15,11 +16,13 @@ import ./proofs/sums
 
 pub type Area = geometry.Area
 pub type BadArea = geometry.BadArea
+pub type BadName = floors.BadName
 pub type BadPicture = grid.BadPicture
 pub type Cell = cells.Cell
 pub type Coordinate = geometry.Coordinate
 pub type Fit = ranking.Fit
 pub type FloorMap = grid.FloorMap
+pub type Home = floors.Home
 pub type LeastMatch = walls.LeastMatch
 pub type Margin = ranking.Margin
 pub type Merged = overlay.Merged
