@@ -8,9 +8,9 @@ import ./floors
 import ./geometry
 import ./grid
 import ./overlay
-import ./ranking
+import ./ranking { Ranking }
 import ./rules
-import ./search
+import ./search { Search }
 import ./walls
 import ./proofs/sums
 
@@ -22,7 +22,9 @@ pub type Cell = cells.Cell
 pub type Coordinate = geometry.Coordinate
 pub type Fit = ranking.Fit
 pub type FloorMap = grid.FloorMap
+pub type FloorReport = floors.FloorReport
 pub type Home = floors.Home
+pub type HomeRefusal = floors.HomeRefusal
 pub type LeastMatch = walls.LeastMatch
 pub type Margin = ranking.Margin
 pub type Merged = overlay.Merged
@@ -67,7 +69,15 @@ pub fn locate(saved: FloorMap, today: FloorMap, range: SearchRange, margin: Marg
 
   claim if fails why { is_true_reason(saved, today, range, margin, why) }
 
-  best = search.rank(saved, today, range, margin).winner()
+  settle(saved, today, range, search.rank(saved, today, range, margin))
+}
+
+// The rest of `locate`, once the range has been searched.
+internal fn settle(saved: FloorMap, today: FloorMap, range: SearchRange, ranking: Ranking) -> Fit
+    fails Refusal {
+  proved require Search { saved, today, range }.is_ranked_by(ranking)
+
+  best = ranking.winner()
   if better_neighbor(saved, today, range, best) is some(outside) {
     fail Refusal.out_of_range(best, outside)
   }

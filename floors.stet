@@ -1,6 +1,12 @@
 // A home, which holds a saved map for each of its floors.
 
+part choosing
+
+import ./floormap
 import ./grid { FloorMap }
+import ./ranking { Fit, Margin, Ranking, Refusal }
+import ./search { SearchRange }
+import ./walls { LeastMatch, WallMatch }
 
 data Floor { name: Text, map: FloorMap }
 

@@ -1,4 +1,4 @@
-import ./geometry { Area }
+import ./geometry { Area, Coordinate, Placement }
 
 const ground = "#...#..xx..#"
 const upstairs = "#.......#..#"
@@ -47,4 +47,94 @@ test "a bad name is explained" {
   expect "{BadName.empty}" == "a floor's name can't be empty"
   expect "{BadName.in_use("attic")}" == "there's already a floor named attic"
   expect "{BadName.absent("attic")}" == "there's no floor named attic"
+}
+
+// ## Finding the floor
+
+const nearby = SearchRange { offsets: Area.around(0, 0, 20), turns: [:zero] }
+
+fn fit_at(x: Coordinate, score: Int) -> Fit {
+  Fit { placement: Placement { turn: :zero, x, y: 0 }, score }
+}
+
+// A report of the placement (0, 0).
+fn report(name: Str, score: Int, matched: Int, counted: Int) -> FloorReport {
+  FloorReport { name, fit: fit_at(0, score), walls: WallMatch { matched, counted } }
+}
+
+type Outcome = found(FloorReport) | failed(HomeRefusal)
+
+fn outcome_of(
+  home: Home,
+  today: Str,
+  margin: Margin = 2,
+  least_match: LeastMatch = 80,
+  range: SearchRange = nearby,
+) -> Outcome {
+  :found(home.locate(FloorMap.parse(today), range, margin, least_match) catch HomeRefusal(why) {
+    return :failed(why)
+  })
+}
+
+test "the robot is found on the floor whose walls match" {
+  expect outcome_of(two_floors(), "#...#.#....#") == :found(report("ground", 10, 6, 7))
+}
+
+test "an unknown floor reports those that reach the margin, in order" {
+  (home, today) = (two_floors(), "#...#.#....#")
+  expect outcome_of(home, today, least_match: 90)
+    == :failed(:unknown_floor([report("upstairs", 6, 4, 7), report("ground", 10, 6, 7)]))
+  expect outcome_of(home, today, margin: each(7, 10), least_match: 90)
+    == :failed(:unknown_floor([report("ground", 10, 6, 7)]))
+  expect outcome_of(home, today, margin: 11) == :failed(:unknown_floor([]))
+  expect outcome_of(Home.new(), today) == :failed(:unknown_floor([]))
+}
+
+test "a floor whose walls don't match is set aside, however high it scores" {
+  home = home_of([("ground", ground), ("attic", "#.#.#.")])
+  expect outcome_of(home, "#.#.#......#") == :found(report("ground", 10, 6, 7))
+  expect outcome_of(home, "#.#.#......#", least_match: 90) == :found(report("attic", 6, 6, 6))
+}
+
+test "two candidates that are too close are reported, the higher or else the earlier first" {
+  var home = home_of([("twin", "#...#......?"), ("ground", ground)])
+  today = "#...#......#"
+  expect outcome_of(home, today)
+    == :failed(:unsure_which_floor(report("ground", 12, 6, 6), report("twin", 11, 4, 4)))
+  expect outcome_of(home, today, margin: 1) == :found(report("ground", 12, 6, 6))
+  home.replace("twin", FloorMap.parse(ground))
+  expect outcome_of(home, today, margin: 1)
+    == :failed(:unsure_which_floor(report("twin", 12, 6, 6), report("ground", 12, 6, 6)))
+}
+
+test "a floor that's chosen and then refuses isn't given up for another" {
+  home = home_of([("hall", "#..#..#..#"), ("cellar", "#..")])
+  expect outcome_of(home, "#..#", margin: 1) is :failed(:refused("hall", :too_close(best, next)))
+    and best.score == 4
+    and next.score == 4
+  expect floormap.merge(FloorMap.parse("#.."), FloorMap.parse("#..#"), nearby, 1).fit.score == 3
+}
+
+test "a range that just misses is refused on the floor whose walls match" {
+  range = SearchRange { ..nearby, offsets: Area.new(1, 0, 1, 1) }
+  today = "#...#......#"
+  expect outcome_of(two_floors(), today, range: range)
+    == :failed(:refused("ground", :out_of_range(fit_at(1, 3), fit_at(0, 12))))
+  walls = [upstairs, ground].map(
+    saved => floormap.wall_match(
+      FloorMap.parse(saved),
+      FloorMap.parse(today),
+      fit_at(1, 3).placement,
+    )
+  )
+  expect walls == [WallMatch { matched: 2, counted: 4 }, WallMatch { matched: 4, counted: 4 }]
+}
+
+test "a home's refusal is explained" {
+  (first, next) = (report("ground", 12, 6, 6), report("twin", 11, 4, 4))
+  expect "{HomeRefusal.unknown_floor([first])}" == "no floor of the home matches today's map"
+  expect "{HomeRefusal.unsure_which_floor(first, next)}"
+    == "the floors ground and twin are too close, with scores of 12 and 11"
+  expect "{HomeRefusal.refused("hall", :too_close(first.fit, next.fit))}"
+    == "on the floor hall, the two best placements are too close, with scores of 12 and 11"
 }
