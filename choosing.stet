@@ -1,4 +1,4 @@
-// Finds which of a home's floors the robot is on.
+// Finds which of a home's floors the robot is on, and merges today's map into that one.
 
 part of floors
 
@@ -10,6 +10,7 @@ pub type HomeRefusal =
   | unknown_floor(List<FloorReport>)              // No candidate. These floors reach the margin.
   | unsure_which_floor(FloorReport, FloorReport)  // The two highest candidates are too close.
   | refused(Text, Refusal)                        // This floor was chosen, but no placement on it.
+  | bad_area(Text, BadArea)                       // This floor was chosen, but can't grow so far.
 
 HomeRefusal is Shown {
   fn text(self) -> Text {
@@ -18,9 +19,13 @@ HomeRefusal is Shown {
       :unsure_which_floor(first, next) => "the floors {first.name} and {next.name} are too close, "
         + "with scores of {first.fit.score} and {next.fit.score}"
       :refused(name, why) => "on the floor {name}, {why}"
+      :bad_area(name, why) => "on the floor {name}, {why}"
     }
   }
 }
+
+// `changes` is as in `Merged`. The merged map itself is in the home.
+pub data HomeMerged { report: FloorReport, changes: FloorMap }
 
 // What the search of one floor found. There's a report if its best placement reaches the margin.
 data Survey { ranking: Ranking, report: FloorReport? }
@@ -34,6 +39,34 @@ pub fn Home.locate(
   margin: Margin,
   least_match: LeastMatch,
 ) -> FloorReport fails HomeRefusal {
+  @find(today, range, margin, least_match).1
+}
+
+// Merges today's map into the floor that `locate` finds, as `floormap.merge` would.
+pub fn Home.merge(
+  edit self,
+  today: FloorMap,
+  range: SearchRange,
+  margin: Margin,
+  least_match: LeastMatch,
+) -> HomeMerged fails HomeRefusal {
+  (at, report) = @find(today, range, margin, least_match)
+  merged = overlay.overlay(@floors[at].map, today, report.fit) catch why {
+    fail :bad_area(report.name, why)
+  }
+
+  @floors[at].map = take merged.map
+  HomeMerged { report, changes: take merged.changes }
+}
+
+// Returns the position of the robot's floor, and its report.
+fn Home.find(
+  self,
+  today: FloorMap,
+  range: SearchRange,
+  margin: Margin,
+  least_match: LeastMatch,
+) -> (Size, FloorReport) fails HomeRefusal {
   surveys = @floors.map(floor => floor.survey(today, range, margin))
   (at, report) = choose(surveys.map(survey => survey.report), margin, least_match)
 
@@ -42,7 +75,7 @@ pub fn Home.locate(
     fail :refused(report.name, why)
   }
 
-  report
+  (at, report)
 }
 
 fn Floor.survey(self, today: FloorMap, range: SearchRange, margin: Margin) -> Survey {
@@ -55,7 +88,7 @@ fn Floor.survey(self, today: FloorMap, range: SearchRange, margin: Margin) -> Su
   Survey { ranking, report: none }
 }
 
-// Returns the chosen floor's position and its report.
+// Returns the candidate that leads the others by the margin.
 fn choose(reports: [FloorReport?], margin: Margin, least_match: LeastMatch) -> (Size, FloorReport)
     fails HomeRefusal {
   (at, first) = highest_candidate(reports, least_match, none)

@@ -24,6 +24,7 @@ pub type Fit = ranking.Fit
 pub type FloorMap = grid.FloorMap
 pub type FloorReport = floors.FloorReport
 pub type Home = floors.Home
+pub type HomeMerged = floors.HomeMerged
 pub type HomeRefusal = floors.HomeRefusal
 pub type LeastMatch = walls.LeastMatch
 pub type Margin = ranking.Margin

@@ -3,7 +3,9 @@
 part choosing
 
 import ./floormap
+import ./geometry { BadArea }
 import ./grid { FloorMap }
+import ./overlay
 import ./ranking { Fit, Margin, Ranking, Refusal }
 import ./search { SearchRange }
 import ./walls { LeastMatch, WallMatch }

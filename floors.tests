@@ -1,4 +1,7 @@
-import ./geometry { Area, Coordinate, Placement }
+import random
+import ./geometry { Area, Coordinate, Placement, Turn, max_coordinate }
+import ./model
+import ./samples { noise, patchy, seen_from }
 
 const ground = "#...#..xx..#"
 const upstairs = "#.......#..#"
@@ -71,9 +74,34 @@ fn outcome_of(
   least_match: LeastMatch = 80,
   range: SearchRange = nearby,
 ) -> Outcome {
-  :found(home.locate(FloorMap.parse(today), range, margin, least_match) catch HomeRefusal(why) {
+  checked_outcome(home, FloorMap.parse(today), range, margin, least_match)
+}
+
+// Asks where the robot is, and checks that a merge says the same, and changes just what it should.
+fn checked_outcome(
+  home: Home,
+  today: FloorMap,
+  range: SearchRange,
+  margin: Margin,
+  least_match: LeastMatch,
+) -> Outcome {
+  var after = copy home
+  found = home.locate(today, range, margin, least_match) catch HomeRefusal(why) {
+    expect after.merge(today, range, margin, least_match) fails HomeRefusal(same) and same == why
+    expect after == home
     return :failed(why)
-  })
+  }
+
+  alone = floormap.merge(home.get(found.name) else panic("no such floor"), today, range, margin)
+  expect found.fit == alone.fit
+  expect after.merge(today, range, margin, least_match)
+    == HomeMerged { report: found, changes: alone.changes }
+  expect after.names() == home.names()
+  for Floor { name, map } in home.floors {
+    expect after.get(name) == if name == found.name { alone.map } else { map }
+  }
+
+  :found(found)
 }
 
 test "the robot is found on the floor whose walls match" {
@@ -137,4 +165,93 @@ test "a home's refusal is explained" {
     == "the floors ground and twin are too close, with scores of 12 and 11"
   expect "{HomeRefusal.refused("hall", :too_close(first.fit, next.fit))}"
     == "on the floor hall, the two best placements are too close, with scores of 12 and 11"
+}
+
+// ## Merging
+
+test "a merge changes the robot's floor, and no other" {
+  var home = two_floors()
+  merged = home.merge(FloorMap.parse("#...#.#....#"), nearby, 2, 80)
+  expect merged.report == report("ground", 10, 6, 7) and merged.changes.draw() == "??????#?????"
+  expect home == home_of([("upstairs", upstairs), ("ground", "#...#.#xx..#")])
+}
+
+test "a floor grows to hold what's new" {
+  var home = home_of([("ground", ground), ("attic", "#.#.#.")])
+  _ = home.merge(FloorMap.parse("#.#.#......#"), nearby, 2, 90)
+  expect home == home_of([("ground", ground), ("attic", "#.#.#......#")])
+}
+
+test "a merge that would go beyond the limit names its floor, and changes none" {
+  var home = Home.new()
+  home.add("edge", FloorMap.parse("#..", left: max_coordinate - 2))
+  home.add("inland", FloorMap.parse("#.", left: max_coordinate - 9))
+  before = copy home
+  range = SearchRange { ..nearby, offsets: Area.new(max_coordinate - 9, 0, 10, 1) }
+  today = FloorMap.parse("#...")
+  expect home.merge(today, range, 1, 80) fails HomeRefusal(why)
+    and why is :bad_area("edge", cause)
+    and "{why}" == "on the floor edge, {cause}"
+  expect home == before
+  expect home.locate(today, range, 1, 80).name == "edge"
+}
+
+// The placement that merging with this floor alone names as best, if it reaches the margin.
+fn best_alone(saved: FloorMap, today: FloorMap, range: SearchRange, margin: Margin) -> Fit? {
+  floormap.locate(saved, today, range, margin) catch why {
+    return match why {
+      :no_match => none
+      :too_close(best, _) | :out_of_range(best, _) => best
+    }
+  }
+}
+
+// The rules, worked out with a plain merge of each floor.
+fn model_outcome(
+  home: Home,
+  today: FloorMap,
+  range: SearchRange,
+  margin: Margin,
+  least: LeastMatch,
+) -> Outcome {
+  var reports = List<FloorReport>()
+  for Floor { name, map } in home.floors {
+    fit = best_alone(map, today, range, margin) else continue
+    reports.push(FloorReport { name, fit, walls: model.wall_match(map, today, fit.placement) })
+  }
+
+  candidates = reports
+    .filter(it => least == 0 or 0 < least * it.walls.counted <= 100 * it.walls.matched)
+    .sorted_by(it => -it.fit.score)
+  first = candidates.first() else return :failed(:unknown_floor(reports))
+  if candidates.get(1) is some(next) and first.fit.score - next.fit.score < margin {
+    return :failed(:unsure_which_floor(first, next))
+  }
+
+  saved = home.get(first.name) else panic("no such floor")
+  _ = floormap.locate(saved, today, range, margin) catch why {
+    return :failed(:refused(first.name, why))
+  }
+
+  :found(first)
+}
+
+// Tiny floors tie often, with each other and from place to place. Larger ones have blocks to skip.
+test "a home follows the rules on generated floors" (seed: u32, turn: Turn) {
+  var rng = random.new(seed), home = Home.new()
+  size = each(4, 40)
+  for i in 0..1 + rng.below(5) {
+    area = Area.new(0, 0, 1 + rng.below(size), 1 + rng.below(size))
+    plan = u32(rng.below(1000))
+    home.add("floor {i}", if size == 4 { noise(area, plan) } else { patchy(area, plan) })
+  }
+
+  floor = home.floors[rng.below(home.floors.size)].map
+  today = seen_from(Placement { turn, x: 1, y: 0 }, floor, floor.area, seed)
+  range = SearchRange { offsets: Area.around(0, 0, [0, 1, 50][rng.below(3)]) }
+  for margin in [1, 2, 1 + rng.below(size)] {
+    least = [0, 50, 75, 100][rng.below(4)]
+    expect checked_outcome(home, today, range, margin, least)
+      == model_outcome(home, today, range, margin, least)
+  }
 }
