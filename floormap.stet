@@ -16,6 +16,7 @@ import ./proofs/sums
 
 pub type Area = geometry.Area
 pub type BadArea = geometry.BadArea
+pub type BadHome = floors.BadHome
 pub type BadName = floors.BadName
 pub type BadPicture = grid.BadPicture
 pub type Cell = cells.Cell

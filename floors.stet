@@ -1,12 +1,14 @@
 // A home, which holds a saved map for each of its floors.
 
-part choosing
+part choosing, saving
 
+import cursor
 import ./floormap
-import ./geometry { BadArea }
+import ./geometry { Area, BadArea }
 import ./grid { FloorMap }
 import ./overlay
 import ./ranking { Fit, Margin, Ranking, Refusal }
+import ./sealing
 import ./search { SearchRange }
 import ./walls { LeastMatch, WallMatch }
 
