@@ -1,6 +1,6 @@
 // Merges maps of 2000 by 1500 cells as a user's program would, and checks every cell.
 
-import floormap { Area, Cell, FloorMap, Placement, SearchRange, Turn }
+import floormap { Area, Cell, FloorMap, Home, Placement, SearchRange, Turn, WallMatch }
 import random
 
 fn check(holds: Bool, what: Str) {
@@ -55,6 +55,41 @@ fn check_merge(saved: FloorMap, seen: FloorMap, start: Placement) {
   panic("a range that misses was merged")
 }
 
+fn add_walls(own: FloorMap, other: FloorMap, edit walls: WallMatch) {
+  for y in own.area.top..=own.area.bottom {
+    for x in own.area.left..=own.area.right {
+      if own.get(x, y) != :blocked or other.get(x, y) == :unknown { continue }
+      walls.counted += 1
+      walls.matched += Int(
+        [x - 1, x, x + 1].any(a => [y - 1, y, y + 1].any(b => other.get(a, b) == :blocked))
+      )
+    }
+  }
+}
+
+fn check_home(saved: FloorMap, seen: FloorMap, other_floor: FloorMap, start: Placement) {
+  today = seen.shifted(-start.x, -start.y).turned(start.turn.inverse())
+  range = SearchRange { offsets: Area.around(0, 0, 64) }
+  var home = Home.new()
+  home.add("upstairs", other_floor)
+  _ = home.merge(today, range, 1000, 75) catch why {
+    check(why is :unknown_floor(reports) and reports.size == 1, "unknown floor")
+  }
+
+  home.add("ground", saved)
+  merged = home.merge(today, range, 1000, 75)
+  alone = floormap.merge(saved, today, range, 1000)
+  check(merged.report.name == "ground" and merged.report.fit == alone.fit, "report")
+  check(home.get("ground") == alone.map and merged.changes == alone.changes, "merged floor")
+  check(home.get("upstairs") == other_floor, "other floor")
+  check(Home.from_bytes(home.to_bytes()) == home, "home's bytes")
+
+  var walls = WallMatch { matched: 0, counted: 0 }
+  add_walls(saved, seen, edit walls)
+  add_walls(seen, saved, edit walls)
+  check(merged.report.walls == walls, "wall match")
+}
+
 fn main() {
   var rng = random.new(1), saved = FloorMap.new(Area.new(-777, -555, 2000, 1500))
   saved.fill(saved.area, :clear)
@@ -66,4 +101,9 @@ fn main() {
   }
 
   for turn in Turn.all { check_merge(saved, seen, Placement { turn, x: 64, y: -37 }) }
+
+  var other_floor = FloorMap.new(saved.area.turned(:quarter))
+  other_floor.fill(other_floor.area, :clear)
+  scatter(edit other_floor, :blocked, 200, edit rng)
+  check_home(saved, seen, other_floor, Placement { turn: :quarter, x: 64, y: -37 })
 }
