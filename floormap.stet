@@ -256,5 +256,7 @@ spec fn is_kept(before: Cell, after: Cell) -> Bool {
 // Counts the blocked cells of both maps that lie on a cell that the other knows, and how many of
 // those have a blocked cell of the other at their spot or next to it.
 pub fn wall_match(saved: FloorMap, today: FloorMap, placement: Placement) -> WallMatch {
+  claim result.is_of(saved, today, placement)
+
   walls.match_at(saved, today, placement)
 }

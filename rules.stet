@@ -33,3 +33,48 @@ pub spec fn merged_cell(saved: Cell, today: Cell) -> Cell {
 pub spec fn changed_cell(saved: Cell, today: Cell) -> Cell {
   if (saved, today) is (:clear, :blocked) | (:blocked, :clear) { today } else { :unknown }
 }
+
+// The two numbers of a wall match.
+pub type Tally = counted | matched
+
+// What one spot adds to a wall match. If it's blocked on both maps, that's 2.
+pub spec fn walls_at(
+  saved: FloorMap,
+  today: FloorMap,
+  placement: Placement,
+  tally: Tally,
+  x: Int,
+  y: Int,
+) -> Int {
+  opaque
+
+  (below, above) = (saved.cell(x, y), placed_cell(today, placement, x, y))
+  near_saved = is_near((a, b) => saved.cell(a, b) == :blocked, x, y)
+  near_today = is_near((a, b) => placed_cell(today, placement, a, b) == :blocked, x, y)
+  Int(below == :blocked and above != :unknown and (tally == :counted or near_today))
+    + Int(above == :blocked and below != :unknown and (tally == :counted or near_saved))
+}
+
+// There's a wall at (x, y), or at one of the eight spots around it.
+pub spec fn is_near(is_wall: fn(Int, Int) -> Bool, x: Int, y: Int) -> Bool {
+  is_wall(x - 1, y - 1)
+    or is_wall(x, y - 1)
+    or is_wall(x + 1, y - 1)
+    or is_wall(x - 1, y)
+    or is_wall(x, y)
+    or is_wall(x + 1, y)
+    or is_wall(x - 1, y + 1)
+    or is_wall(x, y + 1)
+    or is_wall(x + 1, y + 1)
+}
+
+// A cell only counts where both maps are known, so the saved map's area holds them all.
+pub spec fn walls(saved: FloorMap, today: FloorMap, placement: Placement, tally: Tally) -> Int {
+  opaque
+
+  sum_over(saved.cells(), (x, y) => walls_at(saved, today, placement, tally, x, y))
+}
+
+pub spec fn passes(matched: Int, counted: Int, least: Int) -> Bool {
+  if counted == 0 { least == 0 } else { matched * 100 >= least * counted }
+}
