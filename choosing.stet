@@ -39,6 +39,10 @@ pub fn Home.locate(
   margin: Margin,
   least_match: LeastMatch,
 ) -> FloorReport fails HomeRefusal {
+  claim if succeeds { @is_found(today, range, margin, least_match, result) }
+  claim if fails why { @is_refused_for(today, range, margin, least_match, why) }
+  claim never fails :bad_area(_, _)
+
   @find(today, range, margin, least_match).1
 }
 
@@ -50,6 +54,50 @@ pub fn Home.merge(
   margin: Margin,
   least_match: LeastMatch,
 ) -> HomeMerged fails HomeRefusal {
+  claim if succeeds {
+    (old self).is_found(today, range, margin, least_match, result.report)
+  }
+
+  claim if fails why {
+    (old self).is_refused_for(today, range, margin, least_match, why)
+  }
+
+  // One floor changes, just as it would alone, and a refusal changes none.
+  claim if fails { self == old self }
+  claim if succeeds {
+    @floors.size == old @floors.size and every i, floor in old @floors {
+      merged = Merged { fit: result.report.fit, map: @floors[i].map, changes: result.changes }
+      @floors[i].name == floor.name
+        and if floor.name == result.report.name {
+          merged.is_merge_of(floor.map, today) and merged.is_snug(floor.map, today)
+        } else {
+          @floors[i] == floor
+        }
+    }
+  }
+
+  claim every i, floor in old @floors {
+    if floormap.merge(floor.map, today, range, margin) returns alone {
+      if succeeds and floor.name == result.report.name {
+        alone.fit == result.report.fit
+          and alone.map == @floors[i].map
+          and alone.changes == result.changes
+      }
+    }
+  }
+
+  // The floor that's changed has matching walls, and no other floor fits about as well.
+  claim if succeeds {
+    fit = result.report.fit
+    every floor in old @floors {
+      if floor.name == result.report.name {
+        floor.has_matching_walls(today, fit.placement, least_match)
+      } else {
+        floor.is_no_rival(today, range, margin, least_match, fit.score)
+      }
+    }
+  }
+
   (at, report) = @find(today, range, margin, least_match)
   merged = overlay.overlay(@floors[at].map, today, report.fit) catch why {
     fail :bad_area(report.name, why)
@@ -67,8 +115,17 @@ fn Home.find(
   margin: Margin,
   least_match: LeastMatch,
 ) -> (Size, FloorReport) fails HomeRefusal {
-  surveys = @floors.map(floor => floor.survey(today, range, margin))
-  (at, report) = choose(surveys.map(survey => survey.report), margin, least_match)
+  claim if succeeds {
+    result.0 < @floors.size
+      and @floors[result.0].name == result.1.name
+      and @is_found(today, range, margin, least_match, result.1)
+  }
+
+  claim if fails why { @is_refused_for(today, range, margin, least_match, why) }
+  claim never fails :bad_area(_, _)
+
+  surveys = @surveys(today, range, margin)
+  (at, report) = choose(surveys, margin, least_match)
 
   // Keeping the ranking saves a second search of the floor.
   _ = floormap.settle(@floors[at].map, today, range, surveys[at].ranking) catch why {
@@ -78,7 +135,22 @@ fn Home.find(
   (at, report)
 }
 
+fn Home.surveys(self, today: FloorMap, range: SearchRange, margin: Margin) -> List<Survey> {
+  claim @is_surveyed_by(result, today, range, margin)
+
+  var surveys = List<Survey>()
+  for floor in @floors { surveys.push(floor.survey(today, range, margin)) }
+  surveys
+}
+
 fn Floor.survey(self, today: FloorMap, range: SearchRange, margin: Margin) -> Survey {
+  claim result.is_of(self, today, range, margin)
+
+  // If placements tie, it's the one that the floor alone names.
+  claim if floormap.locate(@map, today, range, margin) fails :too_close(best, _) {
+    result.report is some(report) and report.fit == best
+  }
+
   ranking = search.rank(@map, today, range, margin)
   if ranking.best is some(fit) and fit.score >= margin {
     report = FloorReport { name: @name, fit, walls: walls.match_at(@map, today, fit.placement) }
@@ -89,11 +161,17 @@ fn Floor.survey(self, today: FloorMap, range: SearchRange, margin: Margin) -> Su
 }
 
 // Returns the candidate that leads the others by the margin.
-fn choose(reports: [FloorReport?], margin: Margin, least_match: LeastMatch) -> (Size, FloorReport)
+fn choose(surveys: [Survey], margin: Margin, least_match: LeastMatch) -> (Size, FloorReport)
     fails HomeRefusal {
-  (at, first) = highest_candidate(reports, least_match, none)
-    else fail :unknown_floor(reports.filter_map(report => report))
-  if highest_candidate(reports, least_match, at) is some((_, next))
+  claim if succeeds {
+    leads(surveys, margin, least_match, result.0) and surveys[result.0].report == result.1
+  }
+
+  claim if fails why { is_undecided(surveys, margin, least_match, why) }
+
+  (at, first) = highest_candidate(surveys, least_match, none)
+    else fail :unknown_floor(surveys.filter_map(survey => survey.report))
+  if highest_candidate(surveys, least_match, at) is some((_, next))
       and first.fit.score - next.fit.score < margin {
     fail :unsure_which_floor(first, next)
   }
@@ -103,13 +181,17 @@ fn choose(reports: [FloorReport?], margin: Margin, least_match: LeastMatch) -> (
 
 // Of those with the same score, it's the earliest.
 fn highest_candidate(
-  reports: [FloorReport?],
+  surveys: [Survey],
   least_match: LeastMatch,
   apart_from: Size?,
 ) -> (Size, FloorReport)? {
+  claim is_highest(surveys, least_match, apart_from, result)
+
   var highest: (Size, FloorReport)? = none
-  for at, entry in reports {
-    report = entry else continue
+  for at, survey in surveys {
+    invariant is_highest(surveys[..at], least_match, apart_from, highest)
+
+    report = survey.report else continue
     if at == apart_from or not report.walls.passes(least_match) { continue }
     if highest is not some((_, best)) or report.fit.score > best.fit.score {
       highest = (at, report)

@@ -78,6 +78,13 @@ pub fn locate(saved: FloorMap, today: FloorMap, range: SearchRange, margin: Marg
 internal fn settle(saved: FloorMap, today: FloorMap, range: SearchRange, ranking: Ranking) -> Fit
     fails Refusal {
   proved require Search { saved, today, range }.is_ranked_by(ranking)
+  claim if succeeds {
+    ranking.best == result
+      and wins(saved, today, range, ranking.margin, result.placement)
+      and is_peak(saved, today, result.placement)
+  }
+
+  claim if fails why { is_true_reason(saved, today, range, ranking.margin, why) }
 
   best = ranking.winner()
   if better_neighbor(saved, today, range, best) is some(outside) {
