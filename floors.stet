@@ -1,12 +1,15 @@
 // A home, which holds a saved map for each of its floors.
 
-part choosing, choosing_rules, saving
+part choosing, choosing_rules, saving, proofs/layout
 
 import cursor
+import leb128
+import ./cells { Cell, cell_of }
 import ./floormap
-import ./geometry { Area, BadArea, Placement }
-import ./grid { FloorMap }
+import ./geometry { Area, BadArea, Coordinate, Placement, Turn }
+import ./grid { FloorMap, packed_cell, row_size_of }
 import ./overlay { Merged }
+import ./proofs/tables { byte_at, index_of }
 import ./ranking { Fit, Margin, Ranking, Refusal }
 import ./rules
 import ./sealing

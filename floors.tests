@@ -1,5 +1,5 @@
 import random
-import ./geometry { Coordinate, Placement, Turn, max_coordinate }
+import ./geometry { max_coordinate }
 import ./model
 import ./samples { any_map, noise, patchy, seen_from }
 
@@ -317,7 +317,7 @@ test "bytes that are cut short, too long or have one changed are refused" {
   }
 }
 
-fn floor_bytes(name: [u8], area: [Int; 4], cells: [u8]) -> List<u8> {
+fn raw_floor(name: [u8], area: [Int; 4], cells: [u8]) -> List<u8> {
   var bytes = List<u8>()
   cursor.put_length_prefixed(edit bytes, name)
   for n in area { bytes.put_le32(u32.wrap(n)) }
@@ -325,18 +325,18 @@ fn floor_bytes(name: [u8], area: [Int; 4], cells: [u8]) -> List<u8> {
 }
 
 test "a good checksum doesn't make a bad home pass" {
-  good = floor_bytes("a", [0, 0, 1, 1], [1])
+  good = raw_floor("a", [0, 0, 1, 1], [1])
   expect Home.from_bytes(sealing.sealed(good)) == home_of([("a", ".")])
   whole_plane = [-max_coordinate, -max_coordinate, 2 * max_coordinate + 1, 2 * max_coordinate + 1]
   body = each(
     good + good,
     good + [0],
-    floor_bytes("", [0, 0, 1, 1], [1]),
-    floor_bytes([0xff], [0, 0, 1, 1], [1]),
-    floor_bytes("a", [0, 0, 0, 1], []),
-    floor_bytes("a", [max_coordinate, 0, 2, 1], [1]),
-    floor_bytes("a", [0, 0, -1, -1], [1]),
-    floor_bytes("a", whole_plane, [1]),
+    raw_floor("", [0, 0, 1, 1], [1]),
+    raw_floor([0xff], [0, 0, 1, 1], [1]),
+    raw_floor("a", [0, 0, 0, 1], []),
+    raw_floor("a", [max_coordinate, 0, 2, 1], [1]),
+    raw_floor("a", [0, 0, -1, -1], [1]),
+    raw_floor("a", whole_plane, [1]),
     List.filled(30, u8(0xff)),
   )
 

@@ -1,12 +1,14 @@
 // Laws about several calls. This file is only here for its proofs, and users can't import it.
 
 import ./floormap { is_in_play, is_peak, is_true_reason, merge, wins }
+import ./floors { Home }
 import ./geometry { BadArea, Coordinate, Placement }
 import ./grid { FloorMap }
 import ./overlay { goes_too_far }
 import ./proofs/sums
 import ./ranking { Fit, Margin, Ranking, Refusal }
 import ./rules { placed_cell, points, score }
+import ./sealing
 import ./search { SearchRange }
 
 pub proof fn four_quarter_turns_restore_a_map(map: FloorMap) {
@@ -152,4 +154,22 @@ pub fn winner_of(fits: [Fit], margin: Margin) -> Fit fails Refusal {
   }
 
   ranking.winner()
+}
+
+pub proof fn a_saved_home_reads_back(home: Home) {
+  claim if home.to_bytes() returns bytes { Home.from_bytes(bytes) == home }
+}
+
+pub proof fn a_damaged_home_is_refused(home: Home, damaged: [u8]) {
+  claim if home.to_bytes() returns bytes {
+    if sealing.is_damaged(damaged, bytes) { Home.from_bytes(damaged) fails }
+  }
+
+  prove every bytes: List<u8> {
+    if home.is_saved_as(bytes) and sealing.is_damaged(damaged, bytes) {
+      not sealing.is_sealed(damaged)
+    }
+  } by {
+    sealing.damage_breaks_the_seal(damaged, bytes)
+  }
 }
