@@ -189,6 +189,7 @@ fn highest_candidate(
 
   var highest: (Size, FloorReport)? = none
   for at, survey in surveys {
+    // `highest` is the answer for the floors so far.
     invariant is_highest(surveys[..at], least_match, apart_from, highest)
 
     report = survey.report else continue

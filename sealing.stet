@@ -60,11 +60,6 @@ pub proof fn damage_breaks_the_seal(damaged: [u8], bytes: [u8]) {
     if is_sealed(bytes) and byte != bytes[at] { not is_sealed(bytes.with_item_at(at, byte)) }
   } by {
     spec end = bytes.size - 4
-    if at < end {
-      crc.crc32_shows_change(0, bytes[..end], at, byte)
-      prove bytes.with_item_at(at, byte)[..end] == bytes[..end].with_item_at(at, byte)
-    } else {
-      prove bytes.with_item_at(at, byte)[..end] == bytes[..end]
-    }
+    if at < end { crc.crc32_shows_change(0, bytes[..end], at, byte) }
   }
 }

@@ -88,7 +88,7 @@ inline fn WallMatch.add(edit self, own: Tile, other: Tile) {
   var matched = 0, counted = 0
   for y in 0..side {
     invariant matched == tile_count(own, other, :matched, y)
-    invariant counted == tile_count(own, other, :counted, y)
+      and counted == tile_count(own, other, :counted, y)
 
     matched += matched_lanes(own, other, y).count_ones()
     counted += counted_lanes(own, other, y).count_ones()

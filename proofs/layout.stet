@@ -77,6 +77,8 @@ proof fn byte_is_stored(map: FloorMap, bytes: [u8], row_size: Int, at: Int, row:
   prove packed_cell(bytes, row_size, 4 * at, row) == cell_in(byte, 0)
   prove packed_cell(bytes, row_size, 4 * at + 1, row) == cell_in(byte, 1)
   prove packed_cell(bytes, row_size, 4 * at + 2, row) == cell_in(byte, 2)
+
+  // The prover can find the last cell by itself, but it's no different from the others.
   prove packed_cell(bytes, row_size, 4 * at + 3, row) == cell_in(byte, 3)
   byte_holds_cells(
     byte,
@@ -98,9 +100,7 @@ proof fn bytes_have_cells(map: FloorMap, bytes: [u8]) {
   prove every column in 0..4 * row_size, row in 0..height {
     packed_cell(bytes, row_size, column, row) == stored_cell(map, column, row)
   } by {
-    spec i = index_of(row_size, column / 4, row)
     tables.index_is_inside(row_size, height, column / 4, row)
-    prove i % row_size == column / 4 and i / row_size == row
     byte_is_stored(map, bytes, row_size, column / 4, row)
   }
 }
@@ -114,7 +114,6 @@ proof fn cells_decide_bytes(map: FloorMap, bytes: [u8]) {
     spec (at, row) = (i % row_size, i / row_size)
     prove index_of(row_size, at, row) == i and 0 <= at < row_size and 0 <= row < height
     byte_is_stored(map, bytes, row_size, at, row)
-    byte_is_stored(map, cell_bytes(map), row_size, at, row)
   }
 }
 
@@ -133,6 +132,7 @@ proof fn cells_are_read_back(map: FloorMap, bytes: [u8], lying: FloorMap, found:
 
   claim found == map
 
+  // Each cell is turned back to where it was, whichever way the map was stored.
   prove every x: Coordinate, y: Coordinate { found.cell(x, y) == map.cell(x, y) } by {
     cases stored_turn(map.area)
   }

@@ -118,21 +118,6 @@ spec fn Pair.has_copies(self, below: Tile, above: Tile, left: Int, top: Int) -> 
   }
 }
 
-proof fn spot_is_tallied(
-  pair: Pair,
-  below: Tile,
-  above: Tile,
-  left: Int,
-  top: Int,
-  tally: Tally,
-  x: Row,
-  y: Row,
-) {
-  require pair.has_copies(below, above, left, top)
-  claim pair.at(tally, left + x, top + y)
-    == Int(is_tallied(below, above, tally, x, y)) + Int(is_tallied(above, below, tally, x, y))
-}
-
 proof fn row_is_counted(
   pair: Pair,
   below: Tile,
@@ -151,8 +136,6 @@ proof fn row_is_counted(
   lanes_are_tallied(above, below, tally, y)
   prove every x in 0..side {
     pair.at(tally, left + x, top + y) == Int(has_bit(first, x)) + Int(has_bit(second, x))
-  } by {
-    spot_is_tallied(pair, below, above, left, top, tally, x, y)
   }
 
   spec row = top + y
@@ -176,7 +159,11 @@ proof fn bits_are_summed(left: Int, y: Int, first: u64, second: u64) {
     == first.count_ones() + second.count_ones()
 
   sums.row_is_counted(left, y, (a, _) => Int(has_bit(first, a - left)), first, 0)
+
+  // The second word is counted in the same way,
   sums.row_is_counted(left, y, (a, _) => Int(has_bit(second, a - left)), second, 0)
+
+  // and the two sums add up.
   sums.add_up(
     rect(left, y, 64, 1),
     (a, _) => bits_at(first, second, left, a),
