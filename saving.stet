@@ -77,6 +77,7 @@ fn read_floor(edit input: cursor.Cursor) -> Floor {
 }
 
 fn read_name(edit input: cursor.Cursor) -> Text {
+  claim if succeeds { input.remaining() < old input.remaining() }
   claim every name: Text {
     if (old input.rest).starts_with(name_bytes(name)) {
       succeeds and result == name and old input.rest == name_bytes(name) + input.rest
@@ -96,6 +97,7 @@ fn put_area(edit out: List<u8>, area: Area) {
 }
 
 fn read_area(edit input: cursor.Cursor) -> Area {
+  claim input.remaining() <= old input.remaining()
   claim every area: Area {
     if (old input.rest).starts_with(area_bytes(area)) {
       succeeds and result == area and old input.rest == area_bytes(area) + input.rest
@@ -124,6 +126,7 @@ fn stored_cells(map: FloorMap) -> List<u8> {
 
 fn read_cells(edit input: cursor.Cursor, area: Area) -> FloorMap {
   claim never panics
+  claim input.remaining() <= old input.remaining()
   claim every map: FloorMap {
     if map.area == area and (old input.rest).starts_with(cell_bytes(map)) {
       succeeds and result == map and old input.rest == cell_bytes(map) + input.rest

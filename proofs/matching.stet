@@ -138,38 +138,39 @@ proof fn row_is_counted(
     pair.at(tally, left + x, top + y) == Int(has_bit(first, x)) + Int(has_bit(second, x))
   }
 
-  spec row = top + y
-  bits_are_summed(left, row, first, second)
-  sums.are_equal(
-    rect(left, row, side, 1),
-    (a, b) => pair.at(tally, a, b),
-    rect(left, row, 64, 1),
-    (a, _) => bits_at(first, second, left, a),
-    0,
-    0,
-  )
+  bits_are_summed(pair, tally, left, top + y, first, second)
 }
 
-spec fn bits_at(first: u64, second: u64, left: Int, x: Int) -> Int {
-  Int(has_bit(first, x - left)) + Int(has_bit(second, x - left))
-}
+// This is a lemma of its own so that its closures are over plain variables (see `sums.are_same`).
+proof fn bits_are_summed(pair: Pair, tally: Tally, left: Int, top: Int, first: u64, second: u64) {
+  require every x in side..64 { not has_bit(first, x) and not has_bit(second, x) }
+  require every x in 0..side {
+    pair.at(tally, left + x, top) == Int(has_bit(first, x)) + Int(has_bit(second, x))
+  }
 
-proof fn bits_are_summed(left: Int, y: Int, first: u64, second: u64) {
-  claim sum_over(rect(left, y, 64, 1), (a, _) => bits_at(first, second, left, a))
-    == first.count_ones() + second.count_ones()
+  claim pair.count(tally, rect(left, top, side, 1)) == first.count_ones() + second.count_ones()
 
-  sums.row_is_counted(left, y, (a, _) => Int(has_bit(first, a - left)), first, 0)
+  // Each word's bits are a sum over a row,
+  sums.row_is_counted(left, top, (x, _) => Int(has_bit(first, x - left)), first, 0)
+  sums.row_is_counted(left, top, (x, _) => Int(has_bit(second, x - left)), second, 0)
 
-  // The second word is counted in the same way,
-  sums.row_is_counted(left, y, (a, _) => Int(has_bit(second, a - left)), second, 0)
-
-  // and the two sums add up.
+  // the two sums add up,
   sums.add_up(
-    rect(left, y, 64, 1),
-    (a, _) => bits_at(first, second, left, a),
-    (a, _) => Int(has_bit(first, a - left)),
+    rect(left, top, 64, 1),
+    (x, _) => Int(has_bit(first, x - left)) + Int(has_bit(second, x - left)),
+    (x, _) => Int(has_bit(first, x - left)),
     1,
-    (a, _) => Int(has_bit(second, a - left)),
+    (x, _) => Int(has_bit(second, x - left)),
+  )
+
+  // and the last two lanes add nothing.
+  sums.are_equal(
+    rect(left, top, side, 1),
+    (x, y) => pair.at(tally, x, y),
+    rect(left, top, 64, 1),
+    (x, _) => Int(has_bit(first, x - left)) + Int(has_bit(second, x - left)),
+    0,
+    0,
   )
 }
 
