@@ -1,7 +1,7 @@
 import random
 import ./geometry { max_coordinate }
 import ./model
-import ./samples { any_map, noise, patchy, seen_from }
+import ./samples { any_map, cells_of, noise, patchy, seen_from }
 
 const ground = "#...#..xx..#"
 const upstairs = "#.......#..#"
@@ -249,11 +249,21 @@ test "a home follows the rules on generated floors" (seed: u32, turn: Turn) {
   floor = home.floors[rng.below(home.floors.size)].map
   today = seen_from(Placement { turn, x: 1, y: 0 }, floor, floor.area, seed)
   range = SearchRange { offsets: Area.around(0, 0, [0, 1, 50][rng.below(3)]) }
+  open = Home { floors: home.floors.map(it => Floor { ..it, map: without_zones(it.map) }) }
   for margin in [1, 2, 1 + rng.below(size)] {
     least = [0, 50, 75, 100][rng.below(4)]
-    expect checked_outcome(home, today, range, margin, least)
-      == model_outcome(home, today, range, margin, least)
+    outcome = checked_outcome(home, today, range, margin, least)
+    expect outcome == model_outcome(home, today, range, margin, least)
+    expect outcome == checked_outcome(open, without_zones(today), range, margin, least)
   }
+}
+
+fn without_zones(take map: FloorMap) -> FloorMap {
+  for (x, y) in cells_of(map.area) {
+    if map.get(x, y) == :forbidden { map.set(x, y, :clear) }
+  }
+
+  map
 }
 
 // ## Saving
