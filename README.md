@@ -1,5 +1,5 @@
 # floormap
-A Stet package that turns, shifts and merges two-bit floor maps while they stay packed, so a robot vacuum can fit today's map onto yesterday's. It tries the placements in a range, and merges only if one beats the rest by your margin.
+A Stet package that turns, shifts and merges two-bit floor maps while they stay packed, so a robot vacuum can fit today's map onto yesterday's. It tries the placements in a range, and merges only if one beats the rest by your margin. A `Home` keeps several floors, and finds the one that the robot is on.
 
 Add it to your program with `stet add PATH_TO_THIS_FOLDER robot/floormap`. It uses no ports. Your program's first `stet release` takes a few minutes, since it proves much of the package again.
 
@@ -57,12 +57,88 @@ A placement's score is 1 for each cell that both maps know and agree on, less 1 
 Those two only speak of the range. If a placement does win there, `locate` also scores its neighbors outside the range, which have the same turn, are at most one cell away across and down, and are within the limit on coordinates. That gives a third refusal:
 - `:out_of_range(best, outside)` if one of them scores more than the winner, by however little. `outside` is the highest, so widen the range that way and try again. A neighbor that only ties changes nothing, and a range of one offset is like any other.
 
-The runner-up is usually the best placement moved by one cell, which only loses points along walls and edges. So choose a margin that's well under the length in cells of the walls that the robot has seen. The package doesn't know what share of the cells should agree, so if the robot may be on another floor, also compare the score with the number of cells that it knows. And leave the range some room on each side, since one that misses the true placement by far can still merge wrongly, away from its edge.
+The runner-up is usually the best placement moved by one cell, which only loses points along walls and edges. So choose a margin that's well under the length in cells of the walls that the robot has seen. These two calls don't ask what share of the cells agree, so if the robot may be on another floor, use a `Home`. And leave the range some room on each side, since one that misses the true placement by far can still merge wrongly, away from its edge.
 
 `merge` takes the same arguments, and returns:
 - `fit`, the placement and its score.
 - `map`, in the saved map's coordinates, and grown to hold what's new. A cell that's forbidden on either map is forbidden. Otherwise it's today's cell if that's known, and the saved one if not.
 - `changes`, a map that's blocked where furniture has appeared, clear where it has gone, and unknown elsewhere.
+
+## Several floors
+A `Home` holds a saved map for each floor. It merges today's map into the floor whose walls match, and leaves the others alone.
+
+```stet
+import robot/floormap { Area, FloorMap, Home, HomeRefusal, SearchRange }
+
+fn main() {
+  var home = Home.new()
+  home.add("upstairs", FloorMap.parse("#.......#..#"))
+  home.add("ground", FloorMap.parse("#...#..xx..#"))
+  today = FloorMap.parse("#...#.#....#")
+  range = SearchRange { offsets: Area.around(0, 0, 20), turns: [:zero] }
+
+  merged = home.merge(today, range, margin: 2, least_match: 75) catch HomeRefusal(why) {
+    // If it's an unknown floor, ask the user before you add it.
+    Console.print("No floor was changed: {why}")
+    return
+  }
+
+  report = merged.report
+  Console.print("On {report.name}, {report.walls.matched} of {report.walls.counted} walls match.")
+
+  restored = Home.from_bytes(home.to_bytes())
+  if restored.get(report.name) is some(map) { Console.print(map.draw()) }
+}
+```
+```text
+On ground, 6 of 7 walls match.
+#...#.#xx..#
+```
+
+| Call | What it does |
+|-|-|
+| `Home.new()`, `names()`, `get(name)` | Make a home with no floors, list the names in the order added, and read a floor's map, which is none if it's absent. |
+| `add(name, map)`, `replace(name, map)`, `remove(name)` | Change the floors. A replaced floor keeps its place. They fail with `BadName`, and change nothing, if a new name is `:empty` or `:in_use`, or an old one is `:absent`. |
+| `locate(today, range, margin, least_match)` | Says where the robot is, in a `FloorReport` with the floor's `name`, the `fit` and the `walls`. |
+| `merge(today, range, margin, least_match)` | Also replaces that floor's map with the merged one, and returns the `report` and the `changes`. |
+| `to_bytes()`, `Home.from_bytes(bytes)` | Write and read a whole home. `from_bytes` fails with `BadHome`. |
+
+### The wall match
+Bare floor agrees anywhere, but walls don't. At a placement, each blocked cell on either map is *counted* if it lies on a cell that the other map knows. It's also *matched* if the other map is blocked at that spot or any of the eight around it. So a spot that's blocked on both counts twice. Forbidden cells count as clear.
+
+`floormap.wall_match(saved, today, placement)` returns both numbers, for any placement. The result `passes(least)` if matched × 100 ≥ least × counted, and with nothing counted it passes only 0. A least match is from 0 to 100, and any other panics. **We suggest 75.** On simulated lidar maps, the match was over 82% at every true placement, and under 72% at every false one.
+
+### Choosing the floor
+Each floor's best placement is found as if that floor were alone. The floor is a *candidate* if that placement scores at least the margin, and passes the least match. Other floors are set aside, however high they score. The candidate that leads all the others by the margin is chosen, and the outcome is that of merging with it alone. Otherwise nothing changes, and the call fails with a `HomeRefusal`:
+- `:unknown_floor(reports)` if there's no candidate. It reports each floor that reaches the margin, in order. Only you add floors.
+- `:unsure_which_floor(first, next)` if the two highest candidates are less than the margin apart. Among equal scores, the earlier floor comes first.
+- `:refused(name, refusal)` if the chosen floor gives one of the refusals above. No other floor is tried.
+- `:bad_area(name, failure)`, only from `merge`, if the chosen floor's map would go beyond the limit on coordinates.
+
+Two warnings:
+- **Floors with the same plan can be confused.** Their walls match equally well, so only the furniture tells them apart. If just one of them is in the home, the other is likely to be merged into it.
+- **A known floor can seem unknown** if the range misses the true placement, or the maps barely overlap. So don't add a floor just because of `:unknown_floor`.
+
+### A home's bytes
+Numbers have their lowest byte first.
+
+| Bytes | What they hold |
+|-|-|
+| 4 | `FLH1` in ASCII |
+| 8 | The size of the whole, in bytes |
+| Any | The floors, in order, with nothing between them |
+| 4 | The CRC-32 of all the bytes before these, as in zlib |
+
+Each floor is:
+
+| Bytes | What they hold |
+|-|-|
+| 1 or more | The size of its name, as an unsigned LEB128 number, which is one byte up to 127 |
+| That size | Its name, in UTF-8 |
+| 4 × 4 | Its area's left, top, width and height, in two's complement |
+| Any | Its cells, four to a byte, as `FloorMap.to_bytes` writes them. A map that's taller than it's wide is first turned a quarter clockwise, so that few bits are spare at the ends of rows. |
+
+Bytes that are cut short, are too long or have any one byte changed are refused, and so is an empty or repeated name. A refusal can't bring the home back, so write to a new file, and only then let go of the old one.
 
 ## Speed
 A map is kept as tiles of 64 by 64 cells, each with two planes of bits, and tiles that are all unknown aren't stored. Tiles are transposed, shifted and scored with vector instructions. The search gives the same verdict as scoring every placement would, in two steps:
@@ -91,10 +167,12 @@ That program peaks at about 10 MB on four cores, and 5 MB on one. These times ar
 | Two maps of random cells of that size, within 8 cells | 5 ms | 25 ms |
 | Merge 4096 × 4096, within 64 cells | 70 ms | 80 ms |
 
+A merge into a home searches each floor once, and takes 1 to 2% longer than those searches do. In bench/floors.stet, whose homes have three of the daily benchmark's floors, that's 2 to 5 ms on four cores. Writing or reading a floor of 1024 × 1024 takes 0.2 ms. Names are looked up one by one, so reading 1,000 floors takes 1 ms, but 100,000 take 20 s. A map that's only a cell wide still fills whole tiles, so reading one can need some 130 times the memory of its bytes.
+
 A search needs up to about four bytes for each cell in the two maps' known areas, however small the range is. Those are rectangles, so one stray cell that's 16,000 cells away both across and down costs 100 to 500 MB. If nothing fits well, little is skipped, and time grows with the number of placements times the number of corners in today's map. If that map is too ragged to have few corners, or either map's known area is over 16,384 cells long, time grows with the number of cells instead, so keep the range modest there. Searching the whole length of a corridor of 65,000 cells can take minutes.
 
 ## What's proved
-These hold for every map, range and margin. They're proved of the code that runs, with its vector instructions, its skipping and its threads. rules.stet says cell by cell what a score and a merge are, the main claims are in floormap.stet, those about several calls are in proved.stet, and the lemmas are in proofs/.
+These hold for every map, range and margin. They're proved of the code that runs, with its vector instructions, its skipping and its threads. rules.stet says cell by cell what a score, a merge and a wall match are. The main claims are in floormap.stet, and a home's in floors.stet, choosing.stet and saving.stet. Those about several calls are in proved.stet, and the lemmas are in proofs/.
 
 Choosing a placement:
 - If `locate` or `merge` returns a placement, that's in your range, its score is the one described above, and it reaches the margin and beats every other placement in the range by it. So a tie never merges.
@@ -108,6 +186,16 @@ Merging:
 - A cell is marked in `changes` exactly when it went from clear to blocked, or from blocked to clear.
 - The merged map's area is the smallest that holds the saved area and today's known cells. `merge` fails with `BadArea` only if one of those cells would land beyond the limit.
 
+A home:
+- A wall match has the two numbers described above, at any placement, and `passes` follows its rule.
+- No name is empty or repeated. `add`, `replace` and `remove` change just the floor that you name, keep the order, and fail exactly when described, with nothing changed. `get` returns the named floor's map.
+- A merge changes at most one floor, and gives it the map that merging with it alone would, with the same fit and changes. A refusal changes none.
+- That floor's walls match as well as you asked. Every other floor scores less than the margin, or trails by the margin, or has a best placement whose walls don't match.
+- A report has a best placement of its floor, with its true score and wall numbers.
+- A home's `locate` and `merge` give each refusal only when described above, with those reports in that order, or with the chosen floor's name and a reason that's true of it.
+- A home reads back equal from its bytes. Any copy of them that's cut short, has more at the end or has one byte changed is refused.
+- No bytes make `Home.from_bytes` panic, unless memory runs out.
+
 Maps:
 - `Area.new`, `Area.around` and `shifted` give the area that you asked for, and fail only if it's empty or beyond the limit.
 - `turned` and `shifted` take every cell to its place, and four quarter turns give back an equal map.
@@ -117,7 +205,7 @@ Maps:
 - Maps with the same area and cells are `==`, however they were made.
 
 Where the proofs stop:
-- They're about calls that return. It isn't proved that a call never panics: `stet add` counts 48 indexes, sums and other guards that are only checked at run time.
+- They're about calls that return. Apart from `Home.from_bytes`, it isn't proved that a call never panics: `stet add` counts 55 indexes, sums and other guards that are only checked at run time.
 - They're about scores, so they don't say that the winner is where the robot really was.
 - They say nothing about time or memory. A search that skipped nothing would meet them too.
 - They take as given Stet's standard library, and that work shared among cores has the result of a plain loop.
@@ -125,7 +213,10 @@ Where the proofs stop:
 ## What's only tested
 - That `parse` reads back what `draw` wrote, which symbol stands for which cell, and that a range has all four turns by default.
 - That a call names the same placements on one to four cores, when several tie (test/cores.sh), and that zones over clear floor don't change which of those a refusal names.
+- That `names` lists a home's floors in order, and which `BadName` a failure gives.
+- That where placements on a floor tie, a home's `locate` and `merge` take and name the ones that a plain merge does, and that zones over clear floor change none of a home's outcomes. Generated homes are compared with a plain merge of each floor.
+- That a home's bytes have the layout above, at about two bits a cell.
 - That the search doesn't panic. test/many_homes.sh runs test/verdicts.stet on 600 drawn homes of five styles, some large enough for threads, which checks each verdict against the scores of all the placements, and of the winner's neighbors. Other tests try noise, maps in the far corners of the plane, and corridors that fill the search's tables.
 - That a program which imports the package passes `stet prove` (test/importer.sh), and that it can be released and can rely on these claims (slow/importer.sh, which you run by hand after changing a proof).
 
-The tests also compare turning, shifting, packing, scoring and merging with cell-by-cell versions, on generated maps. test/daily.sh checks 200 days of full-size merges against the answers of slow/daily_answers.stet, which scores every placement and shares no code with the search.
+The tests also compare turning, shifting, packing, scoring, wall matches and merging with cell-by-cell versions, on generated maps. test/daily.sh checks 200 days of full-size merges against the answers of slow/daily_answers.stet, which scores every placement and shares no code with the search.

@@ -10,15 +10,24 @@ cd "$folder"
 stet new . tool empty > /dev/null
 stet add "$package" robot/floormap
 
-# The program is the README's example.
-example() { sed -n "/^\`\`\`$1\$/,/^\`\`\`\$/{/^\`\`\`/!p;}" "$package/README.md"; }
-example stet > src/main.stet
-example text > expected
-stet release
-stet run | diff expected -
+# The programs are the README's two examples.
+example() {
+  awk -v fence="\`\`\`$1" -v n="$2" \
+    '/^```/ { is_inside = $0 == fence && ++seen == n; next } is_inside' "$package/README.md"
+}
+
+for n in 1 2; do
+  example stet $n > src/main.stet
+  example text $n > expected
+  stet release > report 2>&1 || { cat report; exit 1; }
+
+  # If a proof fails, a release only says so, and may fall back on slower code.
+  if grep "isn't proved, so" report; then exit 1; fi
+  stet run | diff expected -
+done
 
 cat > src/main.stet <<'END'
-import robot/floormap { Coordinate, FloorMap, SearchRange }
+import robot/floormap { Coordinate, FloorMap, Home, SearchRange }
 
 pub fn updated(saved: FloorMap, today: FloorMap) -> FloorMap {
   claim if succeeds {
@@ -28,6 +37,18 @@ pub fn updated(saved: FloorMap, today: FloorMap) -> FloorMap {
   }
 
   floormap.merge(saved, today, SearchRange { offsets: saved.area }, 1).map
+}
+
+pub fn update(edit home: Home, today: FloorMap) {
+  claim if fails { home == old home }
+
+  _ = home.merge(today, SearchRange { offsets: today.area }, 1, 75)
+}
+
+pub fn restored(home: Home) -> Home {
+  claim succeeds and result == home
+
+  Home.from_bytes(home.to_bytes())
 }
 
 fn main() { Console.print(updated(FloorMap.parse("#.x"), FloorMap.parse("#..")).draw()) }
