@@ -74,12 +74,12 @@ proof fn byte_is_stored(map: FloorMap, bytes: [u8], row_size: Int, at: Int, row:
     }
 
   spec byte = byte_at(bytes, row_size, at, row)
-  prove packed_cell(bytes, row_size, 4 * at, row) == cell_in(byte, 0)
-  prove packed_cell(bytes, row_size, 4 * at + 1, row) == cell_in(byte, 1)
-  prove packed_cell(bytes, row_size, 4 * at + 2, row) == cell_in(byte, 2)
 
-  // The prover can find the last cell by itself, but it's no different from the others.
-  prove packed_cell(bytes, row_size, 4 * at + 3, row) == cell_in(byte, 3)
+  // These four columns are the byte's four cells.
+  prove packed_cell(bytes, row_size, 4 * at, row) == cell_in(byte, 0)
+    and packed_cell(bytes, row_size, 4 * at + 1, row) == cell_in(byte, 1)
+    and packed_cell(bytes, row_size, 4 * at + 2, row) == cell_in(byte, 2)
+    and packed_cell(bytes, row_size, 4 * at + 3, row) == cell_in(byte, 3)
   byte_holds_cells(
     byte,
     stored_cell(map, 4 * at, row),
@@ -112,6 +112,8 @@ proof fn cells_decide_bytes(map: FloorMap, bytes: [u8]) {
   spec (row_size, height) = (row_size_of(stored_area(map)), stored_area(map).height())
   prove every i in 0..bytes.size { bytes[i] == cell_bytes(map)[i] } by {
     spec (at, row) = (i % row_size, i / row_size)
+
+    // Every byte is at some place in some row.
     prove index_of(row_size, at, row) == i and 0 <= at < row_size and 0 <= row < height
     byte_is_stored(map, bytes, row_size, at, row)
   }
@@ -132,8 +134,9 @@ proof fn cells_are_read_back(map: FloorMap, bytes: [u8], lying: FloorMap, found:
 
   claim found == map
 
-  // Each cell is turned back to where it was, whichever way the map was stored.
+  // Each cell is turned back to where it was,
   prove every x: Coordinate, y: Coordinate { found.cell(x, y) == map.cell(x, y) } by {
+    // whichever way the map was stored.
     cases stored_turn(map.area)
   }
 
