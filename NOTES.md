@@ -1,7 +1,7 @@
 # Notes
 
 ## Open questions about the spec
-None.
+**Should keeping to the saved area leave out a no-go zone that today's map has outside it?** The ticket leaves out all of today's cells there, but SPEC.md and rule 1 say that a forbidden cell survives every merge, and the ticket doesn't name that rule. A lost zone would let the robot in where I forbade it, so rule 1 wins. The map and its marks grow just enough to hold those forbidden cells, and all of today's other cells outside the saved area are still left out. So a merge that keeps to the saved area can still make the map larger, but only for a no-go zone.
 
 ## Rules that must always hold
 1. A place that I forbade, on either map, is still forbidden after a merge.
@@ -15,6 +15,9 @@ None.
 9. A merge into my home changes at most one floor, exactly as merging with that floor alone would. A refusal changes none.
 10. A floor is never merged into unless its walls match as well as I asked, and it leads every other candidate by the margin.
 11. A home that I save reads back exactly as it was.
+12. Keeping to the saved area never changes where my map is placed, or whether and why a merge fails.
+13. Inside the saved area, my merged map and its marks are the same with it as without.
+14. When I keep to the saved area, nothing outside it is added but the places that I forbade, and my map grows no more than those need.
 
 ## Other rules
 - Which of several placements with the same score is reported, in the range or outside it, isn't specified, but the same call always gives the same answer, on any number of cores.
