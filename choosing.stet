@@ -99,7 +99,7 @@ pub fn Home.merge(
   }
 
   (at, report) = @find(today, range, margin, least_match)
-  merged = overlay.overlay(@floors[at].map, today, report.fit) catch why {
+  merged = overlay.overlay(@floors[at].map, today, report.fit, false) catch why {
     fail :bad_area(report.name, why)
   }
 

@@ -203,9 +203,16 @@ internal spec fn is_in_play(
 
 // Merges today's map into the saved one, at the placement that `locate` finds. It fails with
 // BadArea if that would put a known cell beyond the limit on coordinates.
-pub fn merge(saved: FloorMap, today: FloorMap, range: SearchRange, margin: Margin) -> Merged
-    fails Refusal | BadArea {
-  claim before overlay.overlay(_, _, fit) { locate(saved, today, range, margin) returned fit }
+// With `keep_to_saved_area`, today's cells that land outside the saved map's area are left out,
+// unless they're forbidden. That changes neither the placement nor any failure.
+pub fn merge(
+  saved: FloorMap,
+  today: FloorMap,
+  range: SearchRange,
+  margin: Margin,
+  keep_to_saved_area: Bool = false,
+) -> Merged fails Refusal | BadArea {
+  claim before overlay.overlay(_, _, fit, _) { locate(saved, today, range, margin) returned fit }
   claim if succeeds { overlay.overlay returned result }
   claim if succeeds {
     wins(saved, today, range, margin, result.fit.placement)
@@ -229,16 +236,17 @@ pub fn merge(saved: FloorMap, today: FloorMap, range: SearchRange, margin: Margi
   }
 
   claim if succeeds { not overlay.goes_too_far(today, result.fit.placement) }
-  claim if succeeds {
-    result.is_merge_of(saved, today) and result.is_snug(saved, today)
-  }
+  claim if succeeds { result.is_made_from(saved, today, keep_to_saved_area) }
 
-  // Nothing that was forbidden is opened up, and nothing that was known is forgotten.
+  // Nothing that was forbidden is opened up, and nothing that was known is forgotten, unless it's
+  // a cell of today's that the caller asked to leave out.
   claim if succeeds {
     every x: Coordinate, y: Coordinate {
       (to_x, to_y) = result.fit.placement.apply(x, y)
+      is_left_out =
+        keep_to_saved_area and not saved.area.has(to_x, to_y) and today.get(x, y) != :forbidden
       is_kept(saved.get(x, y), result.map.get(x, y))
-        and is_kept(today.get(x, y), result.map.get(to_x, to_y))
+        and (is_left_out or is_kept(today.get(x, y), result.map.get(to_x, to_y)))
     }
   }
 
@@ -253,7 +261,7 @@ pub fn merge(saved: FloorMap, today: FloorMap, range: SearchRange, margin: Margi
     }
   }
 
-  overlay.overlay(saved, today, locate(saved, today, range, margin))
+  overlay.overlay(saved, today, locate(saved, today, range, margin), keep_to_saved_area)
 }
 
 spec fn is_kept(before: Cell, after: Cell) -> Bool {

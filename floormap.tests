@@ -50,8 +50,14 @@ fn unturned(x: Coordinate, y: Coordinate, score: Int) -> Fit {
 }
 
 // Returns none if the maps are merged.
-fn refusal(saved: FloorMap, today: FloorMap, range: SearchRange, margin: Margin) -> Refusal? {
-  _ = merge(saved, today, range, margin) catch Refusal(why) { return why }
+fn refusal(
+  saved: FloorMap,
+  today: FloorMap,
+  range: SearchRange,
+  margin: Margin,
+  keep_to_saved_area: Bool = false,
+) -> Refusal? {
+  _ = merge(saved, today, range, margin, keep_to_saved_area) catch Refusal(why) { return why }
   none
 }
 
@@ -262,4 +268,78 @@ fn expect_nothing_lost(before: FloorMap, placement: Placement, after: FloorMap) 
     if before.get(x, y) == :forbidden { expect after.get(to_x, to_y) == :forbidden }
     if before.get(x, y) != :unknown { expect after.get(to_x, to_y) != :unknown }
   }
+}
+
+// ## Keeping to the saved area
+
+const facing_ahead = SearchRange { offsets: Area.around(0, 0, 20), turns: [:zero] }
+
+test "cells outside the saved area are left out, but still place the map" {
+  (saved, today) = (FloorMap.parse("##..#.#"), FloorMap.parse("..##..#.#..."))
+  expect merge(saved, today, facing_ahead, 2, keep_to_saved_area: true)
+    == Merged { fit: unturned(-2, 0, 7), map: saved, changes: FloorMap.parse("???????") }
+  expect merge(saved, today, facing_ahead, 2).map == FloorMap.parse("..##..#.#...", left: -2)
+}
+
+test "unknown cells inside the saved area are still filled in" {
+  (saved, today) = (FloorMap.parse("##..#.#??"), FloorMap.parse("##..#.#..#."))
+  merged = merge(saved, today, facing_ahead, 2, keep_to_saved_area: true)
+  expect merged.fit == unturned(0, 0, 7) and merged.map == FloorMap.parse("##..#.#..")
+  expect merged.changes == FloorMap.new(saved.area)
+}
+
+test "a turned map is kept to the saved area" {
+  saved = FloorMap.parse("######\n#x...#\n#..###")
+  today = FloorMap.parse("?.??\n###.\n..#.\n..#?\n#.#?\n###?\n###?\n..??")
+  range = SearchRange { offsets: Area.around(0, 0, 20) }
+  merged = merge(saved, today, range, 3, keep_to_saved_area: true)
+  expect merged.fit
+    == Fit { placement: Placement { turn: :three_quarters, x: -1, y: 2 }, score: 16 }
+  expect merged.map == FloorMap.parse("######\n#x..##\n#..###")
+  expect merged.changes == FloorMap.parse("??????\n????#?\n??????")
+  expect merge(saved, today, range, 3).map.area == Area.new(-1, -1, 8, 4)
+}
+
+fn clear_but_for(area: Area, blocked: [(Int, Int)]) -> FloorMap {
+  var map = FloorMap.new(area)
+  map.fill(area, :clear)
+  for (x, y) in blocked { map.set(x, y, :blocked) }
+  map
+}
+
+test "the saved area's edge may cut through a tile" {
+  saved = clear_but_for(Area.new(-3, -3, 70, 70), [(0, 0)])
+  today = clear_but_for(Area.new(-60, -60, 200, 200), [(0, 0), (66, 66), (67, 66)])
+  range = SearchRange { ..facing_ahead, offsets: Area.new(0, 0, 1, 1) }
+  var changes = FloorMap.new(saved.area)
+  changes.set(66, 66, :blocked)
+  map = clear_but_for(saved.area, [(0, 0), (66, 66)])
+  expect merge(saved, today, range, 2, keep_to_saved_area: true)
+    == Merged { fit: unturned(0, 0, 4898), map, changes }
+}
+
+test "keeping to the saved area refuses a tie, and names the same placements" {
+  (saved, today) = (FloorMap.parse("#..#..#..#"), FloorMap.parse("#..#"))
+  why = refusal(saved, today, facing_ahead, 1, keep_to_saved_area: true)
+  expect why is some(:too_close(best, next)) and best.score == 4 and next.score == 4
+  expect why == refusal(saved, today, facing_ahead, 1)
+}
+
+test "a cell beyond the limit on coordinates fails a merge, even if it would be left out" {
+  saved = FloorMap.parse("##..#.#", left: 999_999_994)
+  range = SearchRange { ..facing_ahead, offsets: Area.new(999_999_994, 0, 1, 1) }
+  expect merge(saved, FloorMap.parse("##..#.#."), range, 2, each(true, false)) fails BadArea {}
+}
+
+test "the map grows for a no-go zone outside the saved area, and for nothing else" {
+  (saved, today) = (FloorMap.parse("##..#.#"), FloorMap.parse("..##..#.#.#x.\n.x..........."))
+  merged = merge(saved, today, facing_ahead, 2, keep_to_saved_area: true)
+  expect merged.map == FloorMap.parse("?##..#.#??x\nx??????????", left: -1)
+  expect merged.changes == FloorMap.new(merged.map.area)
+}
+
+test "a no-go zone inside the saved area doesn't make it grow" {
+  (saved, today) = (FloorMap.parse("##..#.#"), FloorMap.parse("..##x.#.#..."))
+  expect merge(saved, today, facing_ahead, 2, keep_to_saved_area: true).map
+    == FloorMap.parse("##x.#.#")
 }

@@ -57,11 +57,18 @@ table merged_cell(saved: Cell, today: Cell) -> Cell {
 }
 
 // Returns the merged map and its changes.
-pub fn overlay(saved: FloorMap, today: FloorMap, placement: Placement) -> (FloorMap, FloorMap) {
+pub fn overlay(
+  saved: FloorMap,
+  today: FloorMap,
+  placement: Placement,
+  keep_to_saved_area: Bool,
+) -> (FloorMap, FloorMap) {
   var area = saved.area, seen = List<(Int, Int, Cell)>()
   for (x, y) in cells_of(today.area) {
     if today.get(x, y) == :unknown { continue }
     (to_x, to_y) = placed(placement, x, y)
+    is_outside = not saved.area.has(to_x, to_y)
+    if keep_to_saved_area and is_outside and today.get(x, y) != :forbidden { continue }
     area = area.union(Area.new(to_x, to_y, 1, 1))
     seen.push((to_x, to_y, today.get(x, y)))
   }

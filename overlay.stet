@@ -1,16 +1,17 @@
 // Lays today's map over the saved one, once its placement is settled.
 
-import ./cells { Cell, changed_word, merged_word }
+import ./cells { Cell, changed_word, lanes_between, merged_word }
 import ./geometry { Area, BadArea, Coordinate, Placement, max_coordinate }
 import ./grid { FloorMap, is_in_earlier_tile }
 import ./ranking { Fit }
-import ./rules { changed_cell, merged_cell, placed_cell }
+import ./rules { changed_cell, merged_cell, placed_cell, taken_cell }
 import ./tiles { Tile }
 
 pub data Merged {
   fit: Fit,
 
-  // This has the saved map's coordinates, and its area has grown to hold today's known cells.
+  // This has the saved map's coordinates, and its area has grown to hold today's known cells. If
+  // the merge keeps to the saved area, it has only grown for the forbidden ones.
   map: FloorMap,
 
   // Over the same area, this is blocked where furniture has appeared, clear where it has gone, and
@@ -35,7 +36,44 @@ pub spec fn Merged.is_snug(self, saved: FloorMap, today: FloorMap) -> Bool {
   }
 }
 
-spec fn contains(outer: Area, inner: Area) -> Bool {
+// The same two rules, for a merge that keeps to the saved area.
+spec fn Merged.is_kept_merge_of(self, saved: FloorMap, today: FloorMap) -> Bool {
+  @changes.area == @map.area and every x: Int, y: Int {
+    (before, now) = (saved.cell(x, y), taken_cell(today, @fit.placement, saved.area, x, y))
+    @map.cell(x, y) == merged_cell(before, now) and @changes.cell(x, y) == changed_cell(before, now)
+  }
+}
+
+spec fn is_snug_for_zones(grown: Area, area: Area, today: FloorMap, placement: Placement) -> Bool {
+  contains(grown, area) and every other: Area {
+    if contains(other, area) and are_zones_within(today, placement, other) {
+      contains(other, grown)
+    }
+  }
+}
+
+spec fn are_zones_within(today: FloorMap, placement: Placement, area: Area) -> Bool {
+  every x: Int, y: Int {
+    placed_cell(today, placement, x, y) != :forbidden or area.has(x, y)
+  }
+}
+
+// It follows the rules for the kind of merge that was asked for.
+pub spec fn Merged.is_made_from(
+  self,
+  saved: FloorMap,
+  today: FloorMap,
+  keep_to_saved_area: Bool,
+) -> Bool {
+  if keep_to_saved_area {
+    @is_kept_merge_of(saved, today)
+      and is_snug_for_zones(@map.area, saved.area, today, @fit.placement)
+  } else {
+    @is_merge_of(saved, today) and @is_snug(saved, today)
+  }
+}
+
+fn contains(outer: Area, inner: Area) -> Bool {
   outer.has(inner.left, inner.top) and outer.has(inner.right, inner.bottom)
 }
 
@@ -49,10 +87,13 @@ pub spec fn goes_too_far(today: FloorMap, placement: Placement) -> Bool {
 
 spec fn is_in_reach(at: Int) -> Bool { -max_coordinate <= at <= max_coordinate }
 
-pub fn overlay(saved: FloorMap, today: FloorMap, fit: Fit) -> Merged fails BadArea {
-  claim if succeeds { result.fit == fit and result.is_merge_of(saved, today) }
-  claim if succeeds { result.is_snug(saved, today) }
-  claim if fails { goes_too_far(today, fit.placement) }
+pub fn overlay(saved: FloorMap, today: FloorMap, fit: Fit, keep_to_saved_area: Bool) -> Merged
+    fails BadArea {
+  claim if succeeds {
+    result.fit == fit and result.is_made_from(saved, today, keep_to_saved_area)
+  }
+
+  claim fails == goes_too_far(today, fit.placement)
 
   placement = fit.placement
   known = today.known_area()
@@ -60,14 +101,21 @@ pub fn overlay(saved: FloorMap, today: FloorMap, fit: Fit) -> Merged fails BadAr
   seen = known.turned(placement.turn).shifted(placement.x, placement.y)
   prove is_seen_within(today, placement, seen)
   proof known_cells_reach_each_side(today, placement, known, seen)
-  area = saved.area.union(seen)
+  spec kept_to: Area? = if keep_to_saved_area { saved.area } else { none }
+  leaves_out = keep_to_saved_area and not contains(saved.area, seen)
+  area = if leaves_out {
+    grown_for_zones(saved.area, today, placement)
+  } else {
+    saved.area.union(seen)
+  }
+
   var merged = Merged { fit, map: FloorMap.new(area), changes: FloorMap.new(area) }
   var saved_tile = Tile {}, today_tile = Tile {}, merged_tile = Tile {}, changed_tile = Tile {}
   for y in area.top..area.bottom + 1 by 64 {
-    invariant merged.fit == fit and merged.is_done_up_to(saved, today, area, area.left, y)
+    invariant merged.fit == fit and merged.is_done_up_to(saved, today, kept_to, area, area.left, y)
 
     for x in area.left..area.right + 1 by 64 {
-      invariant merged.fit == fit and merged.is_done_up_to(saved, today, area, x, y)
+      invariant merged.fit == fit and merged.is_done_up_to(saved, today, kept_to, area, x, y)
 
       has_saved = saved.read_tile(x, y, edit saved_tile)
       has_today = seen.left - 63 <= x <= seen.right
@@ -78,8 +126,9 @@ pub fn overlay(saved: FloorMap, today: FloorMap, fit: Fit) -> Merged fails BadAr
           y - placement.y,
           edit today_tile,
         )
+      if has_today and leaves_out { leave_out(edit today_tile, x, y, saved.area) }
       prove every column in 0..64, row in 0..64 {
-        placed_cell(today, placement, x + column, y + row)
+        taken_cell(today, placement, kept_to, x + column, y + row)
           == if has_today { today_tile.cell(column, row) } else { Cell.unknown }
       }
 
@@ -96,6 +145,43 @@ pub fn overlay(saved: FloorMap, today: FloorMap, fit: Fit) -> Merged fails BadAr
   }
 
   merged
+}
+
+// The smallest area that holds this one, and every cell that's forbidden on today's map.
+fn grown_for_zones(area: Area, today: FloorMap, placement: Placement) -> Area fails BadArea {
+  var zones = FloorMap.new(today.area), tile = Tile {}
+  for y in today.area.top..today.area.bottom + 1 by 64 {
+    for x in today.area.left..today.area.right + 1 by 64 {
+      (x1, y1) = placement.apply(x, y)
+      (x2, y2) = placement.apply(min(x + 63, today.area.right), min(y + 63, today.area.bottom))
+
+      // A tile that lands inside the area can't make it grow.
+      if not (area.has(x1, y1) and area.has(x2, y2)) and today.read_tile(x, y, edit tile) {
+        keep_only_zones(edit tile)
+        zones.put_tile(x, y, tile)
+      }
+    }
+  }
+
+  known = zones.known_area() else return area
+  area.union(known.turned(placement.turn).shifted(placement.x, placement.y))
+}
+
+simd fn keep_only_zones(edit tile: Tile) {
+  for y in 0..64 {
+    tile.put_row(y, tile.row(y).painted(~tile.row(y).forbidden(), :unknown))
+  }
+}
+
+// Leaves out the cells beyond the area that aren't forbidden. The tile's first cell is (left, top).
+simd fn leave_out(edit tile: Tile, left: Coordinate, top: Coordinate, area: Area) {
+  (first, last) = (max(area.left - left, 0), min(area.right - left, 63))
+  if first == 0 and last == 63 and area.top <= top and top + 63 <= area.bottom { return }
+  columns: u64 = if first <= last { lanes_between(first, last) } else { 0 }
+  for y in 0..64 {
+    inside: u64 = if area.top <= top + y <= area.bottom { columns } else { 0 }
+    tile.put_row(y, tile.row(y).painted(~(inside | tile.row(y).forbidden()), :unknown))
+  }
 }
 
 spec fn is_seen_within(today: FloorMap, placement: Placement, area: Area) -> Bool {
@@ -129,6 +215,7 @@ spec fn Merged.is_done_up_to(
   self,
   saved: FloorMap,
   today: FloorMap,
+  kept_to: Area?,
   area: Area,
   left: Int,
   top: Int,
@@ -136,7 +223,7 @@ spec fn Merged.is_done_up_to(
   @map.area == area
     and @changes.area == area
     and every x in area.left..area.right + 1, y in area.top..area.bottom + 1 {
-      (before, now) = (saved.cell(x, y), placed_cell(today, @fit.placement, x, y))
+      (before, now) = (saved.cell(x, y), taken_cell(today, @fit.placement, kept_to, x, y))
       if is_in_earlier_tile(x, y, left, top) {
         @map.cell(x, y) == merged_cell(before, now)
           and @changes.cell(x, y) == changed_cell(before, now)

@@ -2,13 +2,26 @@
 // is ever run.
 
 import ./cells { Cell }
-import ./geometry { Placement }
+import ./geometry { Area, Placement }
 import ./grid { FloorMap }
 import ./proofs/sums { sum_over }
 
 // The cell of today's map that the placement puts on the saved map's (x, y).
 pub spec fn placed_cell(today: FloorMap, placement: Placement, x: Int, y: Int) -> Cell {
   today.turned_cell(placement.turn, x - placement.x, y - placement.y)
+}
+
+// The cell that's merged in at (x, y). A merge that keeps to an area leaves out those beyond it,
+// unless they're forbidden.
+pub spec fn taken_cell(
+  today: FloorMap,
+  placement: Placement,
+  kept_to: Area?,
+  x: Int,
+  y: Int,
+) -> Cell {
+  cell = placed_cell(today, placement, x, y)
+  if kept_to is some(area) and not area.has(x, y) and cell != :forbidden { :unknown } else { cell }
 }
 
 // A zone is drawn over floor that the robot still sees, so a forbidden cell counts as a clear one.
