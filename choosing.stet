@@ -53,6 +53,7 @@ pub fn Home.merge(
   range: SearchRange,
   margin: Margin,
   least_match: LeastMatch,
+  keep_to_saved_area: Bool = false,
 ) -> HomeMerged fails HomeRefusal {
   claim if succeeds {
     (old self).is_found(today, range, margin, least_match, result.report)
@@ -69,7 +70,7 @@ pub fn Home.merge(
       merged = Merged { fit: result.report.fit, map: @floors[i].map, changes: result.changes }
       @floors[i].name == floor.name
         and if floor.name == result.report.name {
-          merged.is_merge_of(floor.map, today) and merged.is_snug(floor.map, today)
+          merged.is_made_from(floor.map, today, keep_to_saved_area)
         } else {
           @floors[i] == floor
         }
@@ -77,7 +78,7 @@ pub fn Home.merge(
   }
 
   claim every i, floor in old @floors {
-    if floormap.merge(floor.map, today, range, margin) returns alone {
+    if floormap.merge(floor.map, today, range, margin, keep_to_saved_area) returns alone {
       if succeeds and floor.name == result.report.name {
         alone.fit == result.report.fit
           and alone.map == @floors[i].map
@@ -99,7 +100,7 @@ pub fn Home.merge(
   }
 
   (at, report) = @find(today, range, margin, least_match)
-  merged = overlay.overlay(@floors[at].map, today, report.fit, false) catch why {
+  merged = overlay.overlay(@floors[at].map, today, report.fit, keep_to_saved_area) catch why {
     fail :bad_area(report.name, why)
   }
 

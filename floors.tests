@@ -78,6 +78,7 @@ fn outcome_of(
 }
 
 // Asks where the robot is, and checks that a merge says the same, and changes just what it should.
+// That holds whether or not it keeps to the saved area.
 fn checked_outcome(
   home: Home,
   today: FloorMap,
@@ -85,20 +86,28 @@ fn checked_outcome(
   margin: Margin,
   least_match: LeastMatch,
 ) -> Outcome {
-  var after = copy home
   found = home.locate(today, range, margin, least_match) catch HomeRefusal(why) {
-    expect after.merge(today, range, margin, least_match) fails HomeRefusal(same) and same == why
-    expect after == home
+    for keeps in [false, true] {
+      var after = copy home
+      expect after.merge(today, range, margin, least_match, keeps) fails HomeRefusal(same)
+        and same == why
+      expect after == home
+    }
+
     return :failed(why)
   }
 
-  alone = floormap.merge(home.get(found.name) else panic("no such floor"), today, range, margin)
-  expect found.fit == alone.fit
-  expect after.merge(today, range, margin, least_match)
-    == HomeMerged { report: found, changes: alone.changes }
-  expect after.names() == home.names()
-  for Floor { name, map } in home.floors {
-    expect after.get(name) == if name == found.name { alone.map } else { map }
+  saved = home.get(found.name) else panic("no such floor")
+  for keeps in [false, true] {
+    var after = copy home
+    alone = floormap.merge(saved, today, range, margin, keeps)
+    expect found.fit == alone.fit
+    expect after.merge(today, range, margin, least_match, keeps)
+      == HomeMerged { report: found, changes: alone.changes }
+    expect after.names() == home.names()
+    for Floor { name, map } in home.floors {
+      expect after.get(name) == if name == found.name { alone.map } else { map }
+    }
   }
 
   :found(found)
@@ -182,6 +191,30 @@ test "a floor grows to hold what's new" {
   expect home == home_of([("ground", ground), ("attic", "#.#.#......#")])
 }
 
+test "a merge keeps to the area of the floor that's chosen, and only on the call that asks" {
+  wider = ("upstairs", "#.......#..#???")
+  var home = home_of([wider, ("ground", ground)])
+  today = FloorMap.parse("#...#.#....#...")
+  merged = home.merge(today, nearby, 2, 80, keep_to_saved_area: true)
+  expect merged.report == report("ground", 10, 6, 7) and merged.changes.draw() == "??????#?????"
+  expect home == home_of([wider, ("ground", "#...#.#xx..#")])
+  _ = home.merge(today, nearby, 2, 80)
+  expect home == home_of([wider, ("ground", "#...#.#xx..#...")])
+}
+
+test "a wall that's left out still counts in the wall match" {
+  var home = home_of([("ground", ground)])
+  merged = home.merge(FloorMap.parse("#...#.......#.."), nearby, 2, 100, keep_to_saved_area: true)
+  expect merged.report == report("ground", 10, 5, 5) and merged.changes.draw() == "???????????."
+  expect home == home_of([("ground", "#...#..xx...")])
+}
+
+test "a floor that's kept to its area still gets a no-go zone outside it" {
+  var home = home_of([("ground", ground)])
+  _ = home.merge(FloorMap.parse("#...#......#.x."), nearby, 2, 100, keep_to_saved_area: true)
+  expect home == home_of([("ground", "#...#..xx..#?x")])
+}
+
 test "a merge that would go beyond the limit names its floor, and changes none" {
   var home = Home.new()
   home.add("edge", FloorMap.parse("#..", left: max_coordinate - 2))
@@ -189,7 +222,7 @@ test "a merge that would go beyond the limit names its floor, and changes none" 
   before = copy home
   range = SearchRange { ..nearby, offsets: Area.new(max_coordinate - 9, 0, 10, 1) }
   today = FloorMap.parse("#...")
-  expect home.merge(today, range, 1, 80) fails HomeRefusal(why)
+  expect home.merge(today, range, 1, 80, each(false, true)) fails HomeRefusal(why)
     and why is :bad_area("edge", cause)
     and "{why}" == "on the floor edge, {cause}"
   expect home == before
