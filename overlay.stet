@@ -73,7 +73,7 @@ pub spec fn Merged.is_made_from(
   }
 }
 
-fn contains(outer: Area, inner: Area) -> Bool {
+spec fn contains(outer: Area, inner: Area) -> Bool {
   outer.has(inner.left, inner.top) and outer.has(inner.right, inner.bottom)
 }
 
@@ -102,12 +102,9 @@ pub fn overlay(saved: FloorMap, today: FloorMap, fit: Fit, keep_to_saved_area: B
   prove is_seen_within(today, placement, seen)
   proof known_cells_reach_each_side(today, placement, known, seen)
   spec kept_to: Area? = if keep_to_saved_area { saved.area } else { none }
-  leaves_out = keep_to_saved_area and not contains(saved.area, seen)
-  area = if leaves_out {
-    grown_for_zones(saved.area, today, placement)
-  } else {
-    saved.area.union(seen)
-  }
+  both = saved.area.union(seen)
+  leaves_out = keep_to_saved_area and both != saved.area
+  area = if leaves_out { grown_for_zones(saved.area, today, known, placement) } else { both }
 
   var merged = Merged { fit, map: FloorMap.new(area), changes: FloorMap.new(area) }
   var saved_tile = Tile {}, today_tile = Tile {}, merged_tile = Tile {}, changed_tile = Tile {}
@@ -148,14 +145,20 @@ pub fn overlay(saved: FloorMap, today: FloorMap, fit: Fit, keep_to_saved_area: B
 }
 
 // The smallest area that holds this one, and every cell that's forbidden on today's map.
-fn grown_for_zones(area: Area, today: FloorMap, placement: Placement) -> Area fails BadArea {
-  var zones = FloorMap.new(today.area), tile = Tile {}
-  for y in today.area.top..today.area.bottom + 1 by 64 {
-    for x in today.area.left..today.area.right + 1 by 64 {
-      (x1, y1) = placement.apply(x, y)
-      (x2, y2) = placement.apply(min(x + 63, today.area.right), min(y + 63, today.area.bottom))
+fn grown_for_zones(area: Area, today: FloorMap, known: Area, placement: Placement) -> Area
+    fails BadArea {
+  zoned = zones_beyond(area, today, known, placement).known_area() else return area
+  area.union(zoned.turned(placement.turn).shifted(placement.x, placement.y))
+}
 
-      // A tile that lands inside the area can't make it grow.
+// A map of today's forbidden cells, with at least those that land outside the area. `known` holds
+// all of today's known cells.
+fn zones_beyond(area: Area, today: FloorMap, known: Area, placement: Placement) -> FloorMap {
+  var zones = FloorMap.new(known), tile = Tile {}
+  for y in known.top..known.bottom + 1 by 64 {
+    for x in known.left..known.right + 1 by 64 {
+      (x1, y1) = placement.apply(x, y)
+      (x2, y2) = placement.apply(min(x + 63, known.right), min(y + 63, known.bottom))
       if not (area.has(x1, y1) and area.has(x2, y2)) and today.read_tile(x, y, edit tile) {
         keep_only_zones(edit tile)
         zones.put_tile(x, y, tile)
@@ -163,8 +166,7 @@ fn grown_for_zones(area: Area, today: FloorMap, placement: Placement) -> Area fa
     }
   }
 
-  known = zones.known_area() else return area
-  area.union(known.turned(placement.turn).shifted(placement.x, placement.y))
+  zones
 }
 
 simd fn keep_only_zones(edit tile: Tile) {

@@ -90,6 +90,38 @@ fn check_home(saved: FloorMap, seen: FloorMap, other_floor: FloorMap, start: Pla
   check(merged.report.walls == walls, "wall match")
 }
 
+// Merges into a home that only has a part of the saved map, and keeps to that part's area.
+fn check_kept(saved: FloorMap, seen: FloorMap, start: Placement) {
+  today = seen.shifted(-start.x, -start.y).turned(start.turn.inverse())
+  range = SearchRange { offsets: Area.around(0, 0, 64) }
+  var part = FloorMap.new(Area.new(-400, -300, 1201, 903))
+  for y in part.area.top..=part.area.bottom {
+    for x in part.area.left..=part.area.right { part.set(x, y, saved.get(x, y)) }
+  }
+
+  whole = floormap.merge(part, today, range, 1000)
+  kept = floormap.merge(part, today, range, 1000, keep_to_saved_area: true)
+  check(kept.fit == whole.fit and kept.fit.placement == start, "kept placement")
+
+  var area = part.area
+  for y in seen.area.top..=seen.area.bottom {
+    for x in seen.area.left..=seen.area.right {
+      if seen.get(x, y) == :forbidden { area = area.union(Area.new(x, y, 1, 1)) }
+      is_taken = part.area.has(x, y) or seen.get(x, y) == :forbidden
+      expected = if is_taken { whole.map.get(x, y) } else { Cell.unknown }
+      check(kept.map.get(x, y) == expected, "kept cell")
+      check(kept.changes.get(x, y) == whole.changes.get(x, y), "kept change")
+    }
+  }
+
+  check(kept.map.area == area and kept.changes.area == area, "kept area")
+
+  var home = Home.new()
+  home.add("ground", part)
+  merged = home.merge(today, range, 1000, 75, keep_to_saved_area: true)
+  check(home.get("ground") == kept.map and merged.changes == kept.changes, "kept floor")
+}
+
 fn main() {
   var rng = random.new(1), saved = FloorMap.new(Area.new(-777, -555, 2000, 1500))
   saved.fill(saved.area, :clear)
@@ -101,6 +133,17 @@ fn main() {
   }
 
   for turn in Turn.all { check_merge(saved, seen, Placement { turn, x: 64, y: -37 }) }
+
+  // With today's no-go zones the map has to grow, and with them painted over it doesn't.
+  var unzoned = copy seen
+  for y in seen.area.top..=seen.area.bottom {
+    for x in seen.area.left..=seen.area.right {
+      if seen.get(x, y) == :forbidden { unzoned.set(x, y, :clear) }
+    }
+  }
+
+  check_kept(saved, seen, Placement { turn: :half, x: 64, y: -37 })
+  check_kept(saved, unzoned, Placement { turn: :three_quarters, x: 64, y: -37 })
 
   var other_floor = FloorMap.new(saved.area.turned(:quarter))
   other_floor.fill(other_floor.area, :clear)
