@@ -250,6 +250,21 @@ pub fn merge(
     }
   }
 
+  // If asked, it lets in nothing from outside the saved area but no-go zones, and without those the
+  // area stays the same.
+  claim if succeeds and keep_to_saved_area {
+    every x: Int, y: Int {
+      saved.area.has(x, y) or result.map.get(x, y) is :unknown | :forbidden
+    }
+  }
+
+  claim if succeeds and keep_to_saved_area {
+    result.map.area == saved.area or any x: Int, y: Int {
+      not saved.area.has(x, y)
+        and rules.placed_cell(today, result.fit.placement, x, y) == :forbidden
+    }
+  }
+
   // A cell is marked exactly where the merged map has clear for blocked, or blocked for clear.
   claim if succeeds {
     every x: Int, y: Int {

@@ -45,7 +45,7 @@ spec fn Merged.is_kept_merge_of(self, saved: FloorMap, today: FloorMap) -> Bool 
 }
 
 spec fn is_snug_for_zones(grown: Area, area: Area, today: FloorMap, placement: Placement) -> Bool {
-  contains(grown, area) and every other: Area {
+  contains(grown, area) and are_zones_within(today, placement, grown) and every other: Area {
     if contains(other, area) and are_zones_within(today, placement, other) {
       contains(other, grown)
     }
@@ -98,13 +98,19 @@ pub fn overlay(saved: FloorMap, today: FloorMap, fit: Fit, keep_to_saved_area: B
   placement = fit.placement
   known = today.known_area()
     else return Merged { fit, map: saved, changes: FloorMap.new(saved.area) }
-  seen = known.turned(placement.turn).shifted(placement.x, placement.y)
-  prove is_seen_within(today, placement, seen)
-  proof known_cells_reach_each_side(today, placement, known, seen)
+  seen = placed_area(today, known, placement)
   spec kept_to: Area? = if keep_to_saved_area { saved.area } else { none }
   both = saved.area.union(seen)
   leaves_out = keep_to_saved_area and both != saved.area
   area = if leaves_out { grown_for_zones(saved.area, today, known, placement) } else { both }
+  prove contains(area, saved.area)
+  prove if keep_to_saved_area { is_snug_for_zones(area, saved.area, today, placement) }
+  prove every x: Int, y: Int {
+    area.has(x, y) or taken_cell(today, placement, kept_to, x, y) == :unknown
+  } by {
+    prove area.has(x, y) or placed_cell(today, placement, x, y) != :forbidden
+    cases leaves_out
+  }
 
   var merged = Merged { fit, map: FloorMap.new(area), changes: FloorMap.new(area) }
   var saved_tile = Tile {}, today_tile = Tile {}, merged_tile = Tile {}, changed_tile = Tile {}
@@ -144,19 +150,47 @@ pub fn overlay(saved: FloorMap, today: FloorMap, fit: Fit, keep_to_saved_area: B
   merged
 }
 
+// Where the placement puts a map's known area.
+fn placed_area(map: FloorMap, known: Area, placement: Placement) -> Area fails BadArea {
+  proved require is_known_within(map, known), map.is_known_on_each_side(known)
+  claim fails == goes_too_far(map, placement)
+  claim if succeeds {
+    is_seen_within(map, placement, result) and every area: Area {
+      if is_seen_within(map, placement, area) { contains(area, result) }
+    }
+  }
+
+  seen = known.turned(placement.turn).shifted(placement.x, placement.y)
+  prove is_seen_within(map, placement, seen)
+  proof known_cells_reach_each_side(map, placement, known, seen)
+  seen
+}
+
 // The smallest area that holds this one, and every cell that's forbidden on today's map.
 fn grown_for_zones(area: Area, today: FloorMap, known: Area, placement: Placement) -> Area
     fails BadArea {
-  zoned = zones_beyond(area, today, known, placement).known_area() else return area
-  area.union(zoned.turned(placement.turn).shifted(placement.x, placement.y))
+  proved require is_known_within(today, known)
+  claim if succeeds { is_snug_for_zones(result, area, today, placement) }
+  claim if fails { goes_too_far(today, placement) }
+
+  zones = zones_beyond(area, today, known, placement)
+  zoned = zones.known_area() else return area
+  area.union(placed_area(zones, zoned, placement))
 }
 
 // A map of today's forbidden cells, with at least those that land outside the area. `known` holds
 // all of today's known cells.
 fn zones_beyond(area: Area, today: FloorMap, known: Area, placement: Placement) -> FloorMap {
+  proved require is_known_within(today, known)
+  claim has_zones_up_to(result, area, today, placement, known.left, known.bottom + 1)
+
   var zones = FloorMap.new(known), tile = Tile {}
   for y in known.top..known.bottom + 1 by 64 {
+    invariant zones.area == known and has_zones_up_to(zones, area, today, placement, known.left, y)
+
     for x in known.left..known.right + 1 by 64 {
+      invariant zones.area == known and has_zones_up_to(zones, area, today, placement, x, y)
+
       (x1, y1) = placement.apply(x, y)
       (x2, y2) = placement.apply(min(x + 63, known.right), min(y + 63, known.bottom))
       if not (area.has(x1, y1) and area.has(x2, y2)) and today.read_tile(x, y, edit tile) {
@@ -169,7 +203,37 @@ fn zones_beyond(area: Area, today: FloorMap, known: Area, placement: Placement) 
   zones
 }
 
+spec fn is_known_within(map: FloorMap, area: Area) -> Bool {
+  every x: Int, y: Int { map.cell(x, y) == :unknown or area.has(x, y) }
+}
+
+// It has the zones that `zones_beyond` needs from the tiles before the one at (left, top).
+spec fn has_zones_up_to(
+  zones: FloorMap,
+  area: Area,
+  today: FloorMap,
+  placement: Placement,
+  left: Int,
+  top: Int,
+) -> Bool {
+  every x: Coordinate, y: Coordinate {
+    (to_x, to_y) = placement.apply(x, y)
+    if zones.cell(x, y) == :unknown {
+      today.cell(x, y) != :forbidden
+        or area.has(to_x, to_y)
+        or not is_in_earlier_tile(x, y, left, top)
+    } else {
+      zones.cell(x, y) == :forbidden and today.cell(x, y) == :forbidden
+    }
+  }
+}
+
 simd fn keep_only_zones(edit tile: Tile) {
+  claim every x in 0..64, y in 0..64 {
+    tile.cell(x, y)
+      == if (old tile).cell(x, y) == :forbidden { Cell.forbidden } else { Cell.unknown }
+  }
+
   for y in 0..64 {
     tile.put_row(y, tile.row(y).painted(~tile.row(y).forbidden(), :unknown))
   }
@@ -177,6 +241,12 @@ simd fn keep_only_zones(edit tile: Tile) {
 
 // Leaves out the cells beyond the area that aren't forbidden. The tile's first cell is (left, top).
 simd fn leave_out(edit tile: Tile, left: Coordinate, top: Coordinate, area: Area) {
+  claim every x in 0..64, y in 0..64 {
+    cell = (old tile).cell(x, y)
+    tile.cell(x, y)
+      == if cell == :forbidden or area.has(left + x, top + y) { cell } else { Cell.unknown }
+  }
+
   (first, last) = (max(area.left - left, 0), min(area.right - left, 63))
   if first == 0 and last == 63 and area.top <= top and top + 63 <= area.bottom { return }
   columns: u64 = if first <= last { lanes_between(first, last) } else { 0 }

@@ -1,15 +1,16 @@
 // Laws about several calls. This file is only here for its proofs, and users can't import it.
 
 import ./floormap { is_in_play, is_peak, is_true_reason, merge, wins }
-import ./floors { Home }
-import ./geometry { BadArea, Coordinate, Placement }
+import ./floors { FloorReport, Home, HomeRefusal }
+import ./geometry { Area, BadArea, Coordinate, Placement }
 import ./grid { FloorMap }
-import ./overlay { goes_too_far }
+import ./overlay { Merged, goes_too_far }
 import ./proofs/sums
 import ./ranking { Fit, Margin, Ranking, Refusal }
 import ./rules { placed_cell, points, score }
 import ./sealing
 import ./search { SearchRange }
+import ./walls { LeastMatch }
 
 pub proof fn four_quarter_turns_restore_a_map(map: FloorMap) {
   claim map.turned(:quarter).turned(:quarter).turned(:quarter).turned(:quarter) == map
@@ -50,10 +51,16 @@ pub proof fn zones_change_no_score(
 // How a merge ends, apart from the maps that it makes.
 type Verdict = merged(Fit) | refused(Refusal) | too_far
 
-fn verdict_of(saved: FloorMap, today: FloorMap, range: SearchRange, margin: Margin) -> Verdict {
+fn verdict_of(
+  saved: FloorMap,
+  today: FloorMap,
+  range: SearchRange,
+  margin: Margin,
+  keep_to_saved_area: Bool = false,
+) -> Verdict {
   claim is_due(saved, today, range, margin, result)
 
-  merged = merge(saved, today, range, margin) catch problem {
+  merged = merge(saved, today, range, margin, keep_to_saved_area) catch problem {
     return match problem {
       Refusal(why) => :refused(why)
       BadArea(_) => :too_far
@@ -110,6 +117,92 @@ pub proof fn zones_change_no_verdict(
   }
 
   zones_change_no_score(saved, today, zoned_saved, zoned_today)
+}
+
+// That goes for the placements that a refusal names too.
+pub proof fn keeping_changes_no_verdict(
+  saved: FloorMap,
+  today: FloorMap,
+  range: SearchRange,
+  margin: Margin,
+) {
+  claim if verdict_of(saved, today, range, margin, false) returns plain
+      and verdict_of(saved, today, range, margin, true) returns asked {
+    asked == plain
+  }
+}
+
+pub proof fn keeping_changes_nothing_inside(
+  saved: FloorMap,
+  today: FloorMap,
+  range: SearchRange,
+  margin: Margin,
+) {
+  claim if merge(saved, today, range, margin) returns whole
+      and merge(saved, today, range, margin, true) returns kept {
+    are_same_inside(saved.area, kept, whole)
+  }
+}
+
+spec fn are_same_inside(area: Area, a: Merged, b: Merged) -> Bool {
+  every x: Int, y: Int {
+    if area.has(x, y) {
+      a.map.cell(x, y) == b.map.cell(x, y) and a.changes.cell(x, y) == b.changes.cell(x, y)
+    }
+  }
+}
+
+// How a merge into a home ends. The Merged has the map that the chosen floor is left with.
+type HomeOutcome = merged(FloorReport, Merged) | refused(HomeRefusal)
+
+fn outcome_of(
+  take home: Home,
+  today: FloorMap,
+  range: SearchRange,
+  margin: Margin,
+  least_match: LeastMatch,
+  keep_to_saved_area: Bool,
+) -> HomeOutcome {
+  claim if result is :merged(report, merged) {
+    merged.fit == report.fit
+      and (old home).get(report.name) is some(saved)
+      and merged.is_made_from(saved, today, keep_to_saved_area)
+  }
+
+  done = home.merge(today, range, margin, least_match, keep_to_saved_area) catch why {
+    return :refused(why)
+  }
+
+  map = home.get(done.report.name) else panic("the floor is gone")
+  :merged(done.report, Merged { fit: done.report.fit, map, changes: done.changes })
+}
+
+// Both of those laws hold in a home, where the report has the floor, the fit and the wall numbers.
+pub proof fn keeping_changes_nothing_inside_a_home(
+  home: Home,
+  today: FloorMap,
+  range: SearchRange,
+  margin: Margin,
+  least_match: LeastMatch,
+) {
+  claim if outcome_of(home, today, range, margin, least_match, false) returns plain
+      and outcome_of(home, today, range, margin, least_match, true) returns asked {
+    match (plain, asked) {
+      (:merged(report, whole), :merged(kept_report, kept)) => kept_report == report
+        and home.get(report.name) is some(saved)
+        and are_same_inside(saved.area, kept, whole)
+      (:refused(why), :refused(kept_why)) => kept_why == why
+      else => false
+    }
+  }
+
+  prove every saved: FloorMap, kept: Merged, whole: Merged {
+    if kept.fit == whole.fit
+        and kept.is_made_from(saved, today, true)
+        and whole.is_made_from(saved, today, false) {
+      are_same_inside(saved.area, kept, whole)
+    }
+  }
 }
 
 spec fn beats_the_rest(fits: [Fit], at: Int, margin: Int) -> Bool {

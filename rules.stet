@@ -20,6 +20,8 @@ pub spec fn taken_cell(
   x: Int,
   y: Int,
 ) -> Cell {
+  opaque
+
   cell = placed_cell(today, placement, x, y)
   if kept_to is some(area) and not area.has(x, y) and cell != :forbidden { :unknown } else { cell }
 }
