@@ -61,8 +61,37 @@ The runner-up is usually the best placement moved by one cell, which only loses 
 
 `merge` takes the same arguments, and returns:
 - `fit`, the placement and its score.
-- `map`, in the saved map's coordinates, and grown to hold what's new. A cell that's forbidden on either map is forbidden. Otherwise it's today's cell if that's known, and the saved one if not.
+- `map`, in the saved map's coordinates, and grown to hold what's new, unless you ask it to keep to the saved area. A cell that's forbidden on either map is forbidden. Otherwise it's today's cell if that's known, and the saved one if not.
 - `changes`, a map that's blocked where furniture has appeared, clear where it has gone, and unknown elsewhere.
+
+### Keeping to the saved area
+A lidar sees out through windows and open doors, and one stray reading makes a merged map larger for good. With `keep_to_saved_area: true`, `merge` leaves out today's cells that land outside the saved map's area. That's its whole area, so unknown cells inside it are still filled in.
+
+```stet
+import robot/floormap { Area, FloorMap, SearchRange }
+
+fn main() {
+  // The saved map has a border of unknown cells.
+  saved = FloorMap.parse("?#..#.#?")
+
+  // Today the left wall has wavered by a cell, and the robot saw the garden on the right.
+  today = FloorMap.parse("##..#.#....#")
+  range = SearchRange { offsets: Area.around(0, 0, 20), turns: [:zero] }
+
+  kept = floormap.merge(saved, today, range, margin: 2, keep_to_saved_area: true)
+  Console.print(kept.map.draw())
+  Console.print(floormap.merge(saved, today, range, margin: 2).map.draw())
+}
+```
+```text
+##..#.#.
+##..#.#....#
+```
+
+You ask on each call. The placement and the score still come from the whole of today's map, and a merge fails just as it would without asking, even for a cell beyond the limit on coordinates that would be left out.
+
+- **Leave a border of unknown cells around the home** in the saved map, since an outer wall that wavers over the area's edge is left out too.
+- **A no-go zone is never left out.** If today's map has forbidden cells that land outside the saved area, `map` and `changes` grow just enough to hold them, and the rest of the new part is unknown. Later merges fill that in, since it's then in the saved area. If the map must never grow, draw zones on the saved map and not on today's.
 
 ## Several floors
 A `Home` holds a saved map for each floor. It merges today's map into the floor whose walls match, and leaves the others alone.
@@ -100,7 +129,7 @@ On ground, 6 of 7 walls match.
 | `Home.new()`, `names()`, `get(name)` | Make a home with no floors, list the names in the order added, and read a floor's map, which is none if it's absent. |
 | `add(name, map)`, `replace(name, map)`, `remove(name)` | Change the floors. A replaced floor keeps its place. They fail with `BadName`, and change nothing, if a new name is `:empty` or `:in_use`, or an old one is `:absent`. |
 | `locate(today, range, margin, least_match)` | Says where the robot is, in a `FloorReport` with the floor's `name`, the `fit` and the `walls`. |
-| `merge(today, range, margin, least_match)` | Also replaces that floor's map with the merged one, and returns the `report` and the `changes`. |
+| `merge(today, range, margin, least_match)` | Also replaces that floor's map with the merged one, and returns the `report` and the `changes`. With `keep_to_saved_area: true`, it keeps to that floor's area, as above. The floor and the wall numbers still come from the whole of today's map, and the home doesn't remember that you asked. |
 | `to_bytes()`, `Home.from_bytes(bytes)` | Write and read a whole home. `from_bytes` fails with `BadHome`. |
 
 ### The wall match
@@ -167,6 +196,8 @@ That program peaks at about 10 MB on four cores, and 5 MB on one. These times ar
 | Two maps of random cells of that size, within 8 cells | 5 ms | 25 ms |
 | Merge 4096 × 4096, within 64 cells | 70 ms | 80 ms |
 
+In bench/garden.stet, a merge that keeps to the saved area takes the same time as one that doesn't, to within about 1%. One that has to grow for a no-go zone 16,000 cells away takes up to 10% longer.
+
 A merge into a home searches each floor once, and takes 1 to 2% longer than those searches do. In bench/floors.stet, whose homes have three of the daily benchmark's floors, that's 2 to 5 ms on four cores. Writing or reading a floor of 1024 × 1024 takes 0.2 ms. Names are looked up one by one, so reading 1,000 floors takes 1 ms, but 100,000 take 20 s. A map that's only a cell wide still fills whole tiles, so reading one can need some 130 times the memory of its bytes.
 
 A search needs up to about four bytes for each cell in the two maps' known areas, however small the range is. Those are rectangles, so one stray cell that's 16,000 cells away both across and down costs 100 to 500 MB. If nothing fits well, little is skipped, and time grows with the number of placements times the number of corners in today's map. If that map is too ragged to have few corners, or either map's known area is over 16,384 cells long, time grows with the number of cells instead, so keep the range modest there. Searching the whole length of a corridor of 65,000 cells can take minutes.
@@ -182,14 +213,16 @@ Choosing a placement:
 - Drawing no-go zones over clear floor, on either map, changes no score. Nor does it change the placement that `merge` chooses, whether it fails, or a refusal's reason and scores.
 
 Merging:
-- Every cell of the merged map is as described above. So a cell that's forbidden on either map stays forbidden, and no cell that's known on either becomes unknown.
+- Every cell of the merged map is as described above. So a cell that's forbidden on either map stays forbidden, and no cell that's known on either becomes unknown, apart from those of today's that you asked to leave out.
 - A cell is marked in `changes` exactly when it went from clear to blocked, or from blocked to clear.
-- The merged map's area is the smallest that holds the saved area and today's known cells. `merge` fails with `BadArea` only if one of those cells would land beyond the limit.
+- The merged map's area is the smallest that holds the saved area and today's known cells, or just its forbidden ones if you keep to the saved area. `merge` fails with `BadArea` only if one of today's known cells would land beyond the limit.
+- Keeping to the saved area never changes the placement, the score, or whether and why a merge fails, down to the placements that a refusal names. Inside that area, the merged map and its marks are the same with it as without. Outside it, only today's forbidden cells are known, and nothing is marked.
 
 A home:
 - A wall match has the two numbers described above, at any placement, and `passes` follows its rule.
 - No name is empty or repeated. `add`, `replace` and `remove` change just the floor that you name, keep the order, and fail exactly when described, with nothing changed. `get` returns the named floor's map.
 - A merge changes at most one floor, and gives it the map that merging with it alone would, with the same fit and changes. A refusal changes none.
+- Keeping to the saved area changes neither the floor, the report nor any refusal, nor any cell or mark inside that floor's area.
 - That floor's walls match as well as you asked. Every other floor scores less than the margin, or trails by the margin, or has a best placement whose walls don't match.
 - A report has a best placement of its floor, with its true score and wall numbers.
 - A home's `locate` and `merge` give each refusal only when described above, with those reports in that order, or with the chosen floor's name and a reason that's true of it.

@@ -10,13 +10,13 @@ cd "$folder"
 stet new . tool empty > /dev/null
 stet add "$package" robot/floormap
 
-# The programs are the README's two examples.
+# The programs are the README's three examples.
 example() {
   awk -v fence="\`\`\`$1" -v n="$2" \
     '/^```/ { is_inside = $0 == fence && ++seen == n; next } is_inside' "$package/README.md"
 }
 
-for n in 1 2; do
+for n in 1 2 3; do
   example stet $n > src/main.stet
   example text $n > expected
   stet release > report 2>&1 || { cat report; exit 1; }
@@ -37,6 +37,16 @@ pub fn updated(saved: FloorMap, today: FloorMap) -> FloorMap {
   }
 
   floormap.merge(saved, today, SearchRange { offsets: saved.area }, 1).map
+}
+
+pub fn updated_within(saved: FloorMap, today: FloorMap) -> FloorMap {
+  claim if succeeds {
+    every x: Coordinate, y: Coordinate {
+      saved.area.has(x, y) or result.get(x, y) is :unknown | :forbidden
+    }
+  }
+
+  floormap.merge(saved, today, SearchRange { offsets: saved.area }, 1, keep_to_saved_area: true).map
 }
 
 pub fn update(edit home: Home, today: FloorMap) {
