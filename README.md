@@ -205,27 +205,27 @@ A search needs up to about four bytes for each cell in the two maps' known areas
 ## What's proved
 These hold for every map, range and margin. They're proved of the code that runs, with its vector instructions, its skipping and its threads. rules.stet says cell by cell what a score, a merge and a wall match are. The main claims are in floormap.stet, and a home's in floors.stet, choosing.stet and saving.stet. Those about several calls are in proved.stet, and the lemmas are in proofs/.
 
-Choosing a placement:
-- If `locate` or `merge` returns a placement, that's in your range, its score is the one described above, and it reaches the margin and beats every other placement in the range by it. So a tie never merges.
+Choosing a placement, on two plain maps:
+- A placement that `locate` or `merge` returns is in your range, and has the score described above. It reaches the margin, and beats every other placement in the range by the margin. So a tie never merges.
 - No placement next to that one, with the same turn, scores more, in your range or out of it.
-- If such a placement exists, they don't refuse.
-- They give `:no_match` only if nothing in the range reaches the margin. `:too_close` names its two best placements, with their true scores. `:out_of_range` names its winner and the highest of the winner's neighbors, which is outside the range and scores more, with their true scores.
+- If a placement meets both of those rules, neither call gives a `Refusal`.
+- Each refusal is given only when described above, and its scores are true. `:too_close` names the range's two best placements. `:out_of_range` names the range's winner and the winner's highest neighbor.
 - Drawing no-go zones over clear floor, on either map, changes no score. Nor does it change the placement that `merge` chooses, whether it fails, or a refusal's reason and scores.
 
 Merging:
 - Every cell of the merged map is as described above. So a cell that's forbidden on either map stays forbidden, and no cell that's known on either becomes unknown, apart from those of today's that you asked to leave out.
 - A cell is marked in `changes` exactly when it went from clear to blocked, or from blocked to clear.
-- The merged map's area is the smallest that holds the saved area and today's known cells, or just its forbidden ones if you keep to the saved area. `merge` fails with `BadArea` only if one of today's known cells would land beyond the limit.
+- The merged map's area is the smallest that holds the saved area and today's known cells. If you keep to the saved area, it grows only for today's forbidden cells. `merge` fails with `BadArea` only if one of today's known cells would land beyond the limit.
 - Keeping to the saved area never changes the placement, the score, or whether and why a merge fails, down to the placements that a refusal names. Inside that area, the merged map and its marks are the same with it as without. Outside it, only today's forbidden cells are known, and nothing is marked.
 
 A home:
 - A wall match has the two numbers described above, at any placement, and `passes` follows its rule.
 - No name is empty or repeated. `add`, `replace` and `remove` change just the floor that you name, keep the order, and fail exactly when described, with nothing changed. `get` returns the named floor's map.
 - A merge changes at most one floor, and gives it the map that merging with it alone would, with the same fit and changes. A refusal changes none.
-- Keeping to the saved area changes neither the floor, the report nor any refusal, nor any cell or mark inside that floor's area.
-- That floor's walls match as well as you asked. Every other floor scores less than the margin, or trails by the margin, or has a best placement whose walls don't match.
+- The chosen floor's walls match as well as you asked. Every other floor scores less than the margin, or trails the chosen one by the margin, or has a best placement whose walls don't match.
+- Keeping to the saved area doesn't change the chosen floor, the report or a refusal. Inside that floor's area, it changes no cell or mark.
 - A report has a best placement of its floor, with its true score and wall numbers.
-- A home's `locate` and `merge` give each refusal only when described above, with those reports in that order, or with the chosen floor's name and a reason that's true of it.
+- A home's `locate` and `merge` give each refusal only when described above. It has the reports described there, in that order, or the chosen floor's name and a reason that's true of that floor.
 - A home reads back equal from its bytes. Any copy of them that's cut short, has more at the end or has one byte changed is refused.
 - No bytes make `Home.from_bytes` panic, unless memory runs out.
 
@@ -239,9 +239,10 @@ Maps:
 
 Where the proofs stop:
 - They're about calls that return. Apart from `Home.from_bytes`, it isn't proved that a call never panics: `stet add` counts 55 indexes, sums and other guards that are only checked at run time.
-- They're about scores, so they don't say that the winner is where the robot really was.
+- They're about scores and wall matches, so they don't say that the winner is where the robot really was. A map of just one room can win in the wrong room, and a no-go zone over walls or furniture can make another floor win.
 - They say nothing about time or memory. A search that skipped nothing would meet them too.
 - They take as given Stet's standard library, and that work shared among cores has the result of a plain loop.
+- If a floor's best placements tie, a home checks the walls at just one of them, and the proofs allow any. So that floor can be set aside, and one that scores less be merged into, though its walls match at another of those placements.
 
 ## What's only tested
 - That `parse` reads back what `draw` wrote, which symbol stands for which cell, and that a range has all four turns by default.
