@@ -176,6 +176,65 @@ test "a home's refusal is explained" {
     == "on the floor hall, the two best placements are too close, with scores of 12 and 11"
 }
 
+// ## Tied floors
+
+// With `.#...#.` as today's map, several placements here score 3, and no wall is matched.
+const hall = "........."
+
+fn beside_the_hall(picture: Str) -> Home { home_of([("hall", hall), ("b", picture)]) }
+
+// A report of a floor whose walls all match.
+fn matching_report(name: Str, fit: Fit, walls: Int) -> FloorReport {
+  FloorReport { name, fit, walls: WallMatch { matched: walls, counted: walls } }
+}
+
+fn is_of_the_hall(found: FloorReport) -> Bool {
+  found.name == "hall" and found.fit.score == 3 and found.walls.matched == 0
+}
+
+test "a tied floor that leads is refused, though its walls match at only one of the placements" {
+  (a, b, left, right) = each(("......#...", ".#.##", 1, 5), ("...#......", "##.#.", -2, 2))
+  tied = [fit_at(left, 5), fit_at(right, 5)]
+  expect outcome_of(home_of([("a", a), ("b", b)]), ".#...#.", least_match: 75)
+      is :failed(:refused("a", :too_close(best, next)))
+    and [best, next].sorted_by(fit => fit.placement.x) == tied
+}
+
+test "a tied floor that's near the leader makes the home unsure, whatever its walls" {
+  expect outcome_of(beside_the_hall("#..."), ".#...#.", least_match: 75)
+      is :failed(:unsure_which_floor(first, next))
+    and first == matching_report("b", fit_at(-1, 4), 2)
+    and is_of_the_hall(next)
+}
+
+test "of a tied floor and another with the same score, the earlier is reported first" {
+  b = matching_report("b", fit_at(-4, 3), 2)
+  expect outcome_of(beside_the_hall(".#.##"), ".#...#.", least_match: 75)
+      is :failed(:unsure_which_floor(first, next))
+    and is_of_the_hall(first)
+    and next == b
+  expect outcome_of(home_of([("b", ".#.##"), ("hall", hall)]), ".#...#.", least_match: 75)
+      is :failed(:unsure_which_floor(earlier, later))
+    and earlier == b
+    and is_of_the_hall(later)
+}
+
+test "a floor that leads a tied one by exactly the margin is merged into" {
+  (picture, margin, score, walls) = each(("#...", 1, 4, 2), ("#...#", 2, 5, 4))
+  var home = beside_the_hall(picture)
+  found = matching_report("b", fit_at(-1, score), walls)
+  expect outcome_of(home, ".#...#.", margin, 75) == :found(found)
+  _ = home.merge(FloorMap.parse(".#...#."), nearby, margin, 75)
+  expect home.get("b") == FloorMap.parse(".#...#.", left: -1)
+  expect home.get("hall") == FloorMap.parse(hall)
+}
+
+test "a tied floor is unknown if no floor's walls match" {
+  expect outcome_of(home_of([("hall", hall)]), ".#...#.", least_match: 75)
+      is :failed(:unknown_floor([only]))
+    and is_of_the_hall(only)
+}
+
 // ## Merging
 
 test "a merge changes the robot's floor, and no other" {
