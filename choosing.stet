@@ -89,12 +89,29 @@ pub fn Home.merge(
 
   // The floor that's changed has matching walls, and no other floor fits about as well.
   claim if succeeds {
-    fit = result.report.fit
+    any at, floor in old @floors {
+      floor.name == result.report.name
+        and (old self).is_right_place(
+          today, range, margin, least_match, at, result.report.fit.placement,
+        )
+    }
+  }
+
+  // If there's such a place, the map is merged there, whichever tied placements the searches name.
+  claim every at in 0..(old @floors).size, placement: Placement {
+    if (old self).is_right_place(today, range, margin, least_match, at, placement) {
+      fails == overlay.goes_too_far(today, placement)
+        and if succeeds {
+          result.report.name == (old @floors)[at].name and result.report.fit.placement == placement
+        }
+    }
+  }
+
+  // It leads every tied floor by the margin, whatever that floor's walls.
+  claim if succeeds {
     every floor in old @floors {
-      if floor.name == result.report.name {
-        floor.has_matching_walls(today, fit.placement, least_match)
-      } else {
-        floor.is_no_rival(today, range, margin, least_match, fit.score)
+      if floor.is_tied(today, range, margin) {
+        floor.scores_under(today, range, result.report.fit.score - margin + 1)
       }
     }
   }

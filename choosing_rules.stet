@@ -94,7 +94,8 @@ spec fn Floor.has_matching_walls(self, today: FloorMap, placement: Placement, le
   )
 }
 
-// It doesn't reach the margin, or `score` leads it by that, or its walls don't match at its best.
+// It doesn't reach the margin, or `score` leads it by that, or it has just one best placement, and
+// its walls don't match there.
 spec fn Floor.is_no_rival(
   self,
   today: FloorMap,
@@ -106,7 +107,45 @@ spec fn Floor.is_no_rival(
   @scores_under(today, range, margin)
     or @scores_under(today, range, score - margin + 1)
     or any placement: Placement {
-      @is_best(today, range, placement) and not @has_matching_walls(today, placement, least)
+      floormap.wins(@map, today, range, 1, placement)
+        and not @has_matching_walls(today, placement, least)
+    }
+}
+
+// More than one placement has the floor's best score, and that reaches the margin.
+spec fn Floor.is_tied(self, today: FloorMap, range: SearchRange, margin: Int) -> Bool {
+  any one: Placement, other: Placement {
+    one != other
+      and @is_best(today, range, one)
+      and @is_best(today, range, other)
+      and rules.score(@map, today, one) >= margin
+  }
+}
+
+// Today's map belongs at this placement, on the floor at this position. That only depends on scores
+// and walls, and not on which placements a search names.
+spec fn Home.is_right_place(
+  self,
+  today: FloorMap,
+  range: SearchRange,
+  margin: Int,
+  least: Int,
+  at: Int,
+  placement: Placement,
+) -> Bool {
+  0 <= at < @floors.size
+    and floormap.wins(@floors[at].map, today, range, margin, placement)
+    and floormap.is_peak(@floors[at].map, today, placement)
+    and @floors[at].has_matching_walls(today, placement, least)
+    and every i, floor in @floors {
+      i == at
+        or floor.is_no_rival(
+          today,
+          range,
+          margin,
+          least,
+          rules.score(@floors[at].map, today, placement),
+        )
     }
 }
 

@@ -235,6 +235,66 @@ test "a tied floor is unknown if no floor's walls match" {
     and is_of_the_hall(only)
 }
 
+// Where a merge should go, from the scores and walls of every placement. The range has to hold all
+// those at which the maps overlap.
+fn right_place(
+  home: Home,
+  today: FloorMap,
+  range: SearchRange,
+  margin: Margin,
+  least: LeastMatch,
+) -> (Text, Fit)? {
+  var rivals = List<(Text, Fit, Int)>()
+  for Floor { name, map } in home.floors {
+    [best, next, ..] = model.fits(map, today, range.offsets, range.turns) else panic("too few")
+    passes = model_passes(model.wall_match(map, today, best.placement), least)
+    if best.score >= margin and (next.score == best.score or passes) {
+      rivals.push((name, best, best.score - next.score))
+    }
+  }
+
+  rivals.sort_by(((_, fit, _)) => -fit.score)
+  (name, fit, lead) = try rivals.first()
+  if lead < margin or rivals[1..].any(((_, other, _)) => fit.score - other.score < margin) {
+    return none
+  }
+
+  (name, fit)
+}
+
+// A row of up to eight cells, of which about one in four is blocked.
+fn any_row(edit rng: random.Rng) -> FloorMap {
+  var picture = ""
+  for _ in 0..1 + rng.below(8) {
+    picture.add(if rng.below(4) == 0 { "#" } else { "." })
+  }
+
+  FloorMap.parse(picture)
+}
+
+// Turning every map by a half reverses the order in which a search meets placements that tie.
+test "whether and where a map is merged doesn't depend on which tied placement is named" (
+  seed: u32,
+) {
+  var rng = random.new(seed)
+  range = SearchRange { offsets: Area.new(-9, 0, 19, 1), turns: [:zero] }
+  for _ in 0..20 {
+    var drawn = Home.new()
+    for i in 0..2 + rng.below(3) { drawn.add("floor {i}", any_row(edit rng)) }
+    (seen, margin, least) = (any_row(edit rng), 1 + rng.below(2), [0, 50, 75, 100][rng.below(4)])
+    for turn in [Turn.zero, Turn.half] {
+      home = Home { floors: drawn.floors.map(it => Floor { ..it, map: it.map.turned(turn) }) }
+      today = seen.turned(turn)
+      place: (Text, Fit)? = match checked_outcome(home, today, range, margin, least) {
+        :found(found) => (found.name, found.fit)
+        :failed(_) => none
+      }
+
+      expect place == right_place(home, today, range, margin, least)
+    }
+  }
+}
+
 // ## Merging
 
 test "a merge changes the robot's floor, and no other" {
@@ -298,6 +358,16 @@ fn best_alone(saved: FloorMap, today: FloorMap, range: SearchRange, margin: Marg
   }
 }
 
+// At a margin of 1, only a tie is too close.
+fn is_tied_alone(saved: FloorMap, today: FloorMap, range: SearchRange) -> Bool {
+  _ = floormap.locate(saved, today, range, 1) catch why { return why is :too_close(_, _) }
+  false
+}
+
+fn model_passes(walls: WallMatch, least: LeastMatch) -> Bool {
+  least == 0 or 0 < least * walls.counted <= 100 * walls.matched
+}
+
 // The rules, worked out with a plain merge of each floor.
 fn model_outcome(
   home: Home,
@@ -312,10 +382,15 @@ fn model_outcome(
     reports.push(FloorReport { name, fit, walls: model.wall_match(map, today, fit.placement) })
   }
 
+  if not reports.any(it => model_passes(it.walls, least)) {
+    return :failed(:unknown_floor(reports))
+  }
+
+  tied = home.floors.filter(it => is_tied_alone(it.map, today, range)).map(it => it.name)
   candidates = reports
-    .filter(it => least == 0 or 0 < least * it.walls.counted <= 100 * it.walls.matched)
+    .filter(it => model_passes(it.walls, least) or tied.has(it.name))
     .sorted_by(it => -it.fit.score)
-  first = candidates.first() else return :failed(:unknown_floor(reports))
+  first = candidates[0]
   if candidates.get(1) is some(next) and first.fit.score - next.fit.score < margin {
     return :failed(:unsure_which_floor(first, next))
   }
