@@ -18,6 +18,8 @@
 12. Keeping to the saved area never changes where my map is placed, or whether and why a merge fails.
 13. Inside the saved area, my merged map and its marks are the same with it as without.
 14. When I keep to the saved area, nothing outside it is added but the places that I forbade, and my map grows no more than those need.
+15. My map is never merged into a floor unless it leads every tied floor by the margin. A floor is tied if more than one placement in the range has its best score, and that score reaches the margin.
+16. Whether my map is merged, and where, never depends on which of several tied placements is reported.
 
 ## Other rules
 - Which of several placements with the same score is reported, in the range or outside it, isn't specified, but the same call always gives the same answer, on any number of cores.

@@ -138,10 +138,10 @@ Bare floor agrees anywhere, but walls don't. At a placement, each blocked cell o
 `floormap.wall_match(saved, today, placement)` returns both numbers, for any placement. The result `passes(least)` if matched × 100 ≥ least × counted, and with nothing counted it passes only 0. A least match is from 0 to 100, and any other panics. **We suggest 75.** On simulated lidar maps, the match was over 82% at every true placement, and under 72% at every false one.
 
 ### Choosing the floor
-Each floor's best placement is found as if that floor were alone. The floor is a *candidate* if that placement scores at least the margin, and passes the least match. Other floors are set aside, however high they score. The candidate that leads all the others by the margin is chosen, and the outcome is that of merging with it alone. Otherwise nothing changes, and the call fails with a `HomeRefusal`:
+Each floor's best placement is found as if that floor were alone. The floor is a *candidate* if that placement scores at least the margin, and passes the least match. If there's at least one, every *tied* floor is a candidate too, whatever its walls. That's a floor where more than one placement has the best score, and that score reaches the margin. Other floors are set aside, however high they score. The candidate that leads all the others by the margin is chosen, and the outcome is that of merging with it alone. Otherwise nothing changes, and the call fails with a `HomeRefusal`:
 - `:unknown_floor(reports)` if there's no candidate. It reports each floor that reaches the margin, in order. Only you add floors.
 - `:unsure_which_floor(first, next)` if the two highest candidates are less than the margin apart. Among equal scores, the earlier floor comes first.
-- `:refused(name, refusal)` if the chosen floor gives one of the refusals above. No other floor is tried.
+- `:refused(name, refusal)` if the chosen floor gives one of the refusals above, as a tied one always does. No other floor is tried.
 - `:bad_area(name, failure)`, only from `merge`, if the chosen floor's map would go beyond the limit on coordinates.
 
 Two warnings:
@@ -222,7 +222,8 @@ A home:
 - A wall match has the two numbers described above, at any placement, and `passes` follows its rule.
 - No name is empty or repeated. `add`, `replace` and `remove` change just the floor that you name, keep the order, and fail exactly when described, with nothing changed. `get` returns the named floor's map.
 - A merge changes at most one floor, and gives it the map that merging with it alone would, with the same fit and changes. A refusal changes none.
-- The chosen floor's walls match as well as you asked. Every other floor scores less than the margin, or trails the chosen one by the margin, or has a best placement whose walls don't match.
+- The chosen floor's walls match as well as you asked. Every other floor scores less than the margin, or trails the chosen one by the margin, or has just one best placement, where its walls don't match. So the chosen floor leads every tied floor by the margin.
+- If a floor meets those rules, and a plain merge with it would succeed, the map is merged there. So whether it's merged, and where, never depends on which of several tied placements is reported.
 - Keeping to the saved area doesn't change the chosen floor, the report or a refusal. Inside that floor's area, it changes no cell or mark.
 - A report has a best placement of its floor, with its true score and wall numbers.
 - A home's `locate` and `merge` give each refusal only when described above. It has the reports described there, in that order, or the chosen floor's name and a reason that's true of that floor.
@@ -242,7 +243,7 @@ Where the proofs stop:
 - They're about scores and wall matches, so they don't say that the winner is where the robot really was. A map of just one room can win in the wrong room, and a no-go zone over walls or furniture can make another floor win.
 - They say nothing about time or memory. A search that skipped nothing would meet them too.
 - They take as given Stet's standard library, and that work shared among cores has the result of a plain loop.
-- If a floor's best placements tie, a home checks the walls at just one of them, and the proofs allow any. So that floor can be set aside, and one that scores less be merged into, though its walls match at another of those placements.
+- A tied floor's report has the walls at just one of its best placements, and the proofs allow any. If no untied floor is a candidate, that can decide which refusal you get.
 
 ## What's only tested
 - That `parse` reads back what `draw` wrote, which symbol stands for which cell, and that a range has all four turns by default.

@@ -5,7 +5,8 @@ part of floors
 // A floor's best placement in the range, and how well the walls match there.
 pub data FloorReport { name: Text, fit: Fit, walls: WallMatch }
 
-// A floor is a candidate if its best placement reaches the margin, and its walls match there.
+// A floor is a candidate if its best placement reaches the margin, and its walls match there. If
+// there's one such, so is every floor whose best placements tie and reach the margin.
 pub type HomeRefusal =
   | unknown_floor(List<FloorReport>)              // No candidate. These floors reach the margin.
   | unsure_which_floor(FloorReport, FloorReport)  // The two highest candidates are too close.
@@ -142,7 +143,18 @@ fn Home.find(
   claim if fails why { @is_refused_for(today, range, margin, least_match, why) }
   claim never fails :bad_area(_, _)
 
+  claim if succeeds {
+    @is_right_place(today, range, margin, least_match, result.0, result.1.fit.placement)
+  }
+
+  claim every at: Int, placement: Placement {
+    if @is_right_place(today, range, margin, least_match, at, placement) {
+      succeeds and result.0 == at and result.1.fit.placement == placement
+    }
+  }
+
   surveys = @surveys(today, range, margin)
+  proof right_place_leads(self, surveys, today, range, margin, least_match)
   (at, report) = choose(surveys, margin, least_match)
 
   // Keeping the ranking saves a second search of the floor.
@@ -150,6 +162,7 @@ fn Home.find(
     fail :refused(report.name, why)
   }
 
+  proof leader_is_right(self, surveys, today, range, margin, least_match, at, report)
   (at, report)
 }
 
@@ -187,8 +200,12 @@ fn choose(surveys: [Survey], margin: Margin, least_match: LeastMatch) -> (Size, 
 
   claim if fails why { is_undecided(surveys, margin, least_match, why) }
 
+  if not surveys.any(survey => survey.report is some(report) and report.walls.passes(least_match)) {
+    fail :unknown_floor(surveys.filter_map(survey => survey.report))
+  }
+
   (at, first) = highest_candidate(surveys, least_match, none)
-    else fail :unknown_floor(surveys.filter_map(survey => survey.report))
+    else panic("a floor whose walls match is a candidate")
   if highest_candidate(surveys, least_match, at) is some((_, next))
       and first.fit.score - next.fit.score < margin {
     fail :unsure_which_floor(first, next)
@@ -211,7 +228,10 @@ fn highest_candidate(
     invariant is_highest(surveys[..at], least_match, apart_from, highest)
 
     report = survey.report else continue
-    if at == apart_from or not report.walls.passes(least_match) { continue }
+    if at == apart_from { continue }
+
+    // A tied floor's walls may match at a placement other than the one in its report.
+    if not (report.walls.passes(least_match) or survey.ranking.is_tied()) { continue }
     if highest is not some((_, best)) or report.fit.score > best.fit.score {
       highest = (at, report)
     }

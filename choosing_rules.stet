@@ -61,13 +61,14 @@ spec fn Home.is_surveyed_by(
     and every i, floor in @floors { surveys[i].is_of(floor, today, range, margin) }
 }
 
-// The report has the floor's best placement, with its true numbers.
+// The report has the floor's best placement, with its true numbers, and the ranking shows any tie.
 spec fn Survey.is_of(self, floor: Floor, today: FloorMap, range: SearchRange, margin: Int) -> Bool {
   @ranking.margin == margin
     and Search { saved: floor.map, today, range }.is_ranked_by(@ranking)
     and if @report is some(report) {
       report.name == floor.name
         and @ranking.best == report.fit
+        and @ranking.is_tied() == floor.is_tied(today, range, margin)
         and floor.is_best(today, range, report.fit.placement)
         and margin <= report.fit.score == rules.score(floor.map, today, report.fit.placement)
         and report.walls.is_of(floor.map, today, report.fit.placement)
@@ -149,19 +150,30 @@ spec fn Home.is_right_place(
     }
 }
 
-// The report of the floor at this position, if it's a candidate.
+spec fn Survey.has_matching_walls(self, least: Int) -> Bool {
+  @report is some(report) and rules.passes(report.walls.matched, report.walls.counted, least)
+}
+
+// The report of the floor at this position, if it's a candidate in a home that has any.
 spec fn candidate(surveys: [Survey], least: Int, at: Int) -> FloorReport? {
   if not 0 <= at < surveys.size { return none }
-  report = try surveys[at].report
-  if rules.passes(report.walls.matched, report.walls.counted, least) { report } else { none }
+  survey = surveys[at]
+  if survey.has_matching_walls(least) or survey.ranking.is_tied() { survey.report } else { none }
+}
+
+// Tied floors alone don't make a floor known.
+spec fn has_candidates(surveys: [Survey], least: Int) -> Bool {
+  any survey in surveys { survey.has_matching_walls(least) }
 }
 
 spec fn leads(surveys: [Survey], margin: Int, least: Int, at: Int) -> Bool {
-  candidate(surveys, least, at) is some(first) and every i in 0..surveys.size {
-    if i != at and candidate(surveys, least, i) is some(other) {
-      first.fit.score - other.fit.score >= margin
+  has_candidates(surveys, least)
+    and candidate(surveys, least, at) is some(first)
+    and every i in 0..surveys.size {
+      if i != at and candidate(surveys, least, i) is some(other) {
+        first.fit.score - other.fit.score >= margin
+      }
     }
-  }
 }
 
 // Every other candidate scores less, or the same and comes later. It's none if there are none.
@@ -183,9 +195,10 @@ spec fn is_highest(
 // What the two refusals that choose no floor say.
 spec fn is_undecided(surveys: [Survey], margin: Int, least: Int, why: HomeRefusal) -> Bool {
   match why {
-    :unknown_floor(reports) => is_highest(surveys, least, none, none)
-      and reports == surveys.filter_map(survey => survey.report)
-    :unsure_which_floor(first, next) => first.fit.score - next.fit.score < margin
+    :unknown_floor(reports) =>
+      not has_candidates(surveys, least) and reports == surveys.filter_map(survey => survey.report)
+    :unsure_which_floor(first, next) => has_candidates(surveys, least)
+      and first.fit.score - next.fit.score < margin
       and any i: Size, j: Size {
         is_highest(surveys, least, none, (i, first)) and is_highest(surveys, least, i, (j, next))
       }

@@ -1,6 +1,6 @@
 // A home, which holds a saved map for each of its floors.
 
-part choosing, choosing_rules, saving, proofs/layout
+part choosing, choosing_rules, saving, proofs/choices, proofs/layout
 
 import cursor
 import leb128

@@ -90,6 +90,9 @@ pub fn Ranking.offer_all(edit self, other: Ranking) {
   if other.runner_up is some(fit) { @offer(fit) }
 }
 
+// Another placement has the best score too.
+pub fn Ranking.is_tied(self) -> Bool { @best is some(best) and @runner_up?.score == best.score }
+
 pub fn Ranking.winner(self) -> Fit fails Refusal {
   best = @best else fail :no_match
   if best.score < @margin { fail :no_match }
