@@ -49,6 +49,14 @@ fn unturned(x: Coordinate, y: Coordinate, score: Int) -> Fit {
   Fit { placement: Placement { turn: :zero, x, y }, score }
 }
 
+test "a plain merge doesn't check the walls, but its caller can" {
+  (saved, today) = (FloorMap.parse("#.......#..#"), FloorMap.parse("#...#.#....#"))
+  merged = merge(saved, today, SearchRange { offsets: Area.around(0, 0, 20), turns: [:zero] }, 2)
+  expect merged.fit == unturned(0, 0, 6)
+  found = wall_match(saved, today, merged.fit.placement)
+  expect found == WallMatch { matched: 4, counted: 7 } and not found.passes(75)
+}
+
 // Returns none if the maps are merged.
 fn refusal(
   saved: FloorMap,

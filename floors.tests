@@ -133,6 +133,17 @@ test "a floor whose walls don't match is set aside, however high it scores" {
   expect outcome_of(home, "#.#.#......#", least_match: 90) == :found(report("attic", 6, 6, 6))
 }
 
+test "a zone over furniture lowers the wall match, and can let another floor win" {
+  zoned = ("ground", "#..xxx..#....#")
+  up = ("up", "#..###..#")
+  today = "#..###..#....#"
+  expect outcome_of(home_of([zoned]), today, least_match: 75)
+    == :failed(:unknown_floor([report("ground", 8, 6, 9)]))
+  expect outcome_of(home_of([zoned, up]), today, least_match: 75) == :found(report("up", 9, 10, 10))
+  expect outcome_of(home_of([("ground", today), up]), today, least_match: 75)
+    == :found(report("ground", 14, 12, 12))
+}
+
 test "two candidates that are too close are reported, the higher or else the earlier first" {
   var home = home_of([("twin", "#...#......?"), ("ground", ground)])
   today = "#...#......#"
