@@ -17,6 +17,12 @@ fn main() {
     return
   }
 
+  // Bare floor can win in the wrong place, so only keep the merged map if the walls match too.
+  if not floormap.wall_match(saved, today, merged.fit.placement).passes(75) {
+    Console.print("Keeping the saved map: the walls don't match")
+    return
+  }
+
   Console.print(merged.map.draw())
   Console.print("Newly blocked: {merged.changes.count(:blocked)}")
 }
@@ -57,7 +63,9 @@ A placement's score is 1 for each cell that both maps know and agree on, less 1 
 Those two only speak of the range. If a placement does win there, `locate` also scores its neighbors outside the range, which have the same turn, are at most one cell away across and down, and are within the limit on coordinates. That gives a third refusal:
 - `:out_of_range(best, outside)` if one of them scores more than the winner, by however little. `outside` is the highest, so widen the range that way and try again. A neighbor that only ties changes nothing, and a range of one offset is like any other.
 
-The runner-up is usually the best placement moved by one cell, which only loses points along walls and edges. So choose a margin that's well under the length in cells of the walls that the robot has seen. These two calls don't ask what share of the cells agree, so if the robot may be on another floor, use a `Home`. And leave the range some room on each side, since one that misses the true placement by far can still merge wrongly, away from its edge.
+The runner-up is usually the best placement moved by one cell, which only loses points along walls and edges. So choose a margin that's well under the length in cells of the walls that the robot has seen. And leave the range some room on each side, since one that misses the true placement by far can still merge wrongly, away from its edge.
+
+**`locate` and `merge` can choose the wrong place, even with the true one in the range,** since they don't look at the wall match. In the benchmarks' simulated homes, one room was merged in another 5 times in 1,000 at a margin of 50, and a different home was merged 328 times in 1,000 at a margin of 100. None of those passed a [wall match](#the-wall-match) of 75. So check it before you keep the merged map, as the first example does, or use a `Home`, which checks it for you.
 
 `merge` takes the same arguments, and returns:
 - `fit`, the placement and its score.
