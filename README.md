@@ -143,7 +143,10 @@ On ground, 6 of 7 walls match.
 ### The wall match
 Bare floor agrees anywhere, but walls don't. At a placement, each blocked cell on either map is *counted* if it lies on a cell that the other map knows. It's also *matched* if the other map is blocked at that spot or any of the eight around it. So a spot that's blocked on both counts twice. Forbidden cells count as clear.
 
-`floormap.wall_match(saved, today, placement)` returns both numbers, for any placement. The result `passes(least)` if matched × 100 ≥ least × counted, and with nothing counted it passes only 0. A least match is from 0 to 100, and any other panics. **We suggest 75.** On simulated lidar maps, the match was over 82% at every true placement, and under 72% at every false one.
+`floormap.wall_match(saved, today, placement)` returns both numbers, for any placement. The result `passes(least)` if matched × 100 ≥ least × counted, and with nothing counted it passes only 0. A least match is from 0 to 100, and any other panics. **We suggest 75.** In the simulated homes, nearly every true placement passes that.
+
+- **A false placement can pass too.** One room of a floor that wasn't in the home passed 75 in 4 of 1,000 tries. So trust a map of one room less than one of several.
+- **A no-go zone over furniture lowers the match,** since nothing can tell it from a zone over floor where new furniture stands. That can make a floor unknown, or let another floor win. With zones over half the furniture, a whole known floor was unknown in 371 of 1,000 tries. So draw zones around furniture, and not over it.
 
 ### Choosing the floor
 Each floor's best placement is found as if that floor were alone. The floor is a *candidate* if that placement scores at least the margin, and passes the least match. If there's at least one, every *tied* floor is a candidate too, whatever its walls. That's a floor where more than one placement has the best score, and that score reaches the margin. Other floors are set aside, however high they score. The candidate that leads all the others by the margin is chosen, and the outcome is that of merging with it alone. Otherwise nothing changes, and the call fails with a `HomeRefusal`:
@@ -152,9 +155,10 @@ Each floor's best placement is found as if that floor were alone. The floor is a
 - `:refused(name, refusal)` if the chosen floor gives one of the refusals above, as a tied one always does. No other floor is tried.
 - `:bad_area(name, failure)`, only from `merge`, if the chosen floor's map would go beyond the limit on coordinates.
 
-Two warnings:
-- **Floors with the same plan can be confused.** Their walls match equally well, so only the furniture tells them apart. If just one of them is in the home, the other is likely to be merged into it.
-- **A known floor can seem unknown** if the range misses the true placement, or the maps barely overlap. So don't add a floor just because of `:unknown_floor`.
+Three warnings:
+- **Floors with the same plan can be confused.** Their walls match equally well, so only the furniture tells them apart. Use a margin of about 100 for them, though more maps of a single room are then refused. If just one of them is in the home, the other is likely to be merged into it.
+- **A known floor can seem unknown** if the range misses the true placement, the maps barely overlap, today's map has just one room, or zones cover furniture. So don't add a floor just because of `:unknown_floor`.
+- **A quarter turn has to be exact to about a quarter of a degree.** Half a degree of error made 154 of 200 known floors unknown, and a quarter of a degree none. So correct the robot's heading before you draw today's map.
 
 ### A home's bytes
 Numbers have their lowest byte first.
@@ -248,7 +252,7 @@ Maps:
 
 Where the proofs stop:
 - They're about calls that return. Apart from `Home.from_bytes`, it isn't proved that a call never panics: `stet add` counts 55 indexes, sums and other guards that are only checked at run time.
-- They're about scores and wall matches, so they don't say that the winner is where the robot really was. A map of just one room can win in the wrong room, and a no-go zone over walls or furniture can make another floor win.
+- They're about scores and wall matches, so they don't say that the winner is where the robot really was. A map of just one room can win in the wrong room, a false placement can pass the wall match, and a no-go zone over walls or furniture can make another floor win.
 - They say nothing about time or memory. A search that skipped nothing would meet them too.
 - They take as given Stet's standard library, and that work shared among cores has the result of a plain loop.
 - A tied floor's report has the walls at just one of its best placements, and the proofs allow any. If no untied floor is a candidate, that can decide which refusal you get.
