@@ -52,7 +52,7 @@ A `FloorMap` covers an `Area`, and everything outside that is unknown. x grows t
 In bytes, a cell is 0 for unknown, 1 for clear, 2 for blocked and 3 for forbidden. The leftmost cell is in a byte's lowest bits, and each row starts a new byte. The bytes don't say what the area is, and a merge can grow it, so save `map.area` with them.
 
 ## Merging
-A `Placement` turns today's map, and then puts its cell (0, 0) at (x, y) on the saved one. So if the robot calls its starting spot (0, 0), the placement says where it started. A `SearchRange` has the `offsets` to try, and the `turns`, which are all four by default. An empty list tries none.
+A `Placement` turns today's map, and then puts its cell (0, 0) at (x, y) on the saved one. So if the robot calls its starting spot (0, 0), the placement says where it started. A `SearchRange` has the `offsets` to try, and the `turns`, which are all four by default. An empty list tries none. Keep the range modest, and drop failed readings, since a wide range and stray rays can [cost seconds or gigabytes](#what-makes-a-search-costly).
 
 A placement's score is 1 for each cell that both maps know and agree on, less 1 for each that's clear on one and blocked on the other. A no-go zone is drawn over floor that the robot still sees, so in a score a forbidden cell counts exactly as a clear one, on either map. A zone is then no landmark, even if both maps have it. And nothing can tell what a zone hides, so one that's drawn over walls or furniture still costs the true placement points.
 
@@ -212,7 +212,12 @@ In bench/garden.stet, a merge that keeps to the saved area takes the same time a
 
 A merge into a home searches each floor once, and takes 1 to 2% longer than those searches do. In bench/floors.stet, whose homes have three of the daily benchmark's floors, that's 2 to 5 ms on four cores. Writing or reading a floor of 1024 × 1024 takes 0.2 ms. Names are looked up one by one, so reading 1,000 floors takes 1 ms, but 100,000 take 20 s. A map that's only a cell wide still fills whole tiles, so reading one can need some 130 times the memory of its bytes.
 
-A search needs up to about four bytes for each cell in the two maps' known areas, however small the range is. Those are rectangles, so one stray cell that's 16,000 cells away both across and down costs 100 to 500 MB. If nothing fits well, little is skipped, and time grows with the number of placements times the number of corners in today's map. If that map is too ragged to have few corners, or either map's known area is over 16,384 cells long, time grows with the number of cells instead, so keep the range modest there. Searching the whole length of a corridor of 65,000 cells can take minutes.
+### What makes a search costly
+**Memory grows with the maps and with the range.** A search needs up to about four bytes for each cell in the two maps' known areas, however small the range is. Those are rectangles, so one stray cell that's 16,000 cells away both across and down costs 100 to 600 MB. If little can be skipped, it also needs about a third of a byte for each placement in the range at which those areas overlap. A clear map of 40 × 65,000 on one of 65,000 × 40, at the zero turn and every offset, took 1.2 GB and over a minute.
+
+**A search can be slow even when one placement clearly fits.** Little is skipped if nothing fits well, or if both maps have long stray rays. Time then grows with the number of placements times the number of corners in today's map. If that map is too ragged to have few corners, or either map's known area is over 16,384 cells long, it grows with the number of cells instead. With 400 stray rays of 1,300 cells on each map, a search took 9 to 20 s instead of 1 ms. Within 64 cells it took 54 to 160 ms, and with rays on today's map alone, 0.2 to 0.9 s.
+
+So drop the lidar's failed readings before you draw a map, keep to the saved area so that rays stay off the saved one, and keep the range modest.
 
 ## What's proved
 These hold for every map, range and margin. They're proved of the code that runs, with its vector instructions, its skipping and its threads. rules.stet says cell by cell what a score, a merge and a wall match are. The main claims are in floormap.stet, and a home's in floors.stet, choosing.stet and saving.stet. Those about several calls are in proved.stet, and the lemmas are in proofs/.
