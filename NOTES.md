@@ -1,7 +1,7 @@
 # Notes
 
 ## Open questions about the spec
-**Should keeping to the saved area leave out a no-go zone that today's map has outside it?** The ticket leaves out all of today's cells there, but SPEC.md and rule 1 say that a forbidden cell survives every merge, and the ticket doesn't name that rule. A lost zone would let the robot in where I forbade it, so rule 1 wins. The map and its marks grow just enough to hold those forbidden cells, and all of today's other cells outside the saved area are still left out. So a merge that keeps to the saved area can still make the map larger, but only for a no-go zone.
+None.
 
 ## Rules that must always hold
 1. A place that I forbade, on either map, is still forbidden after a merge.
