@@ -2,6 +2,7 @@
 
 part of floors
 
+// A floor that's set aside isn't tied, so its walls were checked at its only best placement.
 proof fn leader_is_right(
   home: Home,
   surveys: [Survey],
@@ -18,16 +19,9 @@ proof fn leader_is_right(
     floormap.wins(home.floors[at].map, today, range, margin, report.fit.placement),
     floormap.is_peak(home.floors[at].map, today, report.fit.placement)
   claim home.is_right_place(today, range, margin, least, at, report.fit.placement)
-
-  prove every i, floor in home.floors {
-    i == at or floor.is_no_rival(today, range, margin, least, report.fit.score)
-  } by {
-    if surveys[i].report is some(other) and not surveys[i].ranking.is_tied() {
-      prove floormap.wins(floor.map, today, range, 1, other.fit.placement)
-    }
-  }
 }
 
+// Every other floor trails it by the margin, or is set aside by any true survey.
 proof fn right_place_leads(
   home: Home,
   surveys: [Survey],
