@@ -215,9 +215,9 @@ A merge into a home searches each floor once, and takes 1 to 2% longer than thos
 ### What makes a search costly
 **Memory grows with the maps and with the range.** A search needs up to about four bytes for each cell in the two maps' known areas, however small the range is. Those are rectangles, so one stray cell that's 16,000 cells away both across and down costs 100 to 600 MB. If little can be skipped, it also needs about a third of a byte for each placement in the range at which those areas overlap. A clear map of 40 × 65,000 on one of 65,000 × 40, at the zero turn and every offset, took 1.2 GB and over a minute.
 
-**A search can be slow even when one placement clearly fits.** Little is skipped if nothing fits well, or if both maps have long stray rays. Time then grows with the number of placements times the number of corners in today's map. If that map is too ragged to have few corners, or either map's known area is over 16,384 cells long, it grows with the number of cells instead. With 400 stray rays of 1,300 cells on each map, a search took 9 to 20 s instead of 1 ms. Within 64 cells it took 54 to 160 ms, and with rays on today's map alone, 0.2 to 0.9 s.
+**A search can be slow even when one placement clearly fits.** Little is skipped if nothing fits well, or if both maps have long stray rays. Time then grows with the number of placements times the number of corners in today's map. If that map is too ragged to have few corners, or either map's known area is over 16,384 cells long, it grows with the number of cells instead, so the whole length of a corridor of 65,000 cells can take minutes. With 400 stray rays of 1,300 cells on each map, a search took 9 to 20 s instead of 1 ms. Within 64 cells it took 54 to 160 ms, and with rays on today's map alone, 0.2 to 0.9 s.
 
-So drop the lidar's failed readings before you draw a map, keep to the saved area so that rays stay off the saved one, and keep the range modest.
+So drop the lidar's failed readings before you draw a map, keep to the saved area so that rays don't grow the saved one, and keep the range modest.
 
 ## What's proved
 These hold for every map, range and margin. They're proved of the code that runs, with its vector instructions, its skipping and its threads. rules.stet says cell by cell what a score, a merge and a wall match are. The main claims are in floormap.stet, and a home's in floors.stet, choosing.stet and saving.stet. Those about several calls are in proved.stet, and the lemmas are in proofs/.
