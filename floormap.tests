@@ -241,6 +241,38 @@ test "maps with nothing in common aren't merged, even if there's only one placem
   expect merge(FloorMap.parse("..#"), FloorMap.parse("##."), range, 1) fails Refusal.no_match
 }
 
+test "a range with no turns matches nothing" {
+  map = FloorMap.parse("##..#.#")
+  expect merge(map, map, SearchRange { ..facing_ahead, turns: [] }, 2) fails Refusal(why)
+    and why == :no_match
+    and "{why}" == "no placement in the range scores as much as the margin"
+}
+
+test "a turn that's listed twice doesn't tie with itself" {
+  map = FloorMap.parse("##..#.#")
+  range = SearchRange { ..facing_ahead, turns: [:zero, :zero] }
+  expect merge(map, map, range, 2).fit == unturned(0, 0, 7)
+}
+
+test "merging the same map again changes nothing more" {
+  today = FloorMap.parse("#...#.#....#")
+  first = merge(FloorMap.parse("#...#......#"), today, facing_ahead, 2)
+  expect first
+    == Merged { fit: unturned(0, 0, 10), map: today, changes: FloorMap.parse("??????#?????") }
+  expect merge(first.map, today, facing_ahead, 2)
+    == Merged { fit: unturned(0, 0, 12), map: today, changes: FloorMap.new(today.area) }
+}
+
+test "furniture under a no-go zone is only merged in once the zone is lifted" {
+  var saved = FloorMap.parse("#...#..xx..#")
+  today = FloorMap.parse("#...#..#...#")
+  expect merge(saved, today, facing_ahead, 2)
+    == Merged { fit: unturned(0, 0, 10), map: saved, changes: FloorMap.new(saved.area) }
+  saved.fill(Area.new(7, 0, 2, 1), :clear)
+  expect merge(saved, today, facing_ahead, 2)
+    == Merged { fit: unturned(0, 0, 10), map: today, changes: FloorMap.parse("???????#????") }
+}
+
 test "only today's known cells make the map grow" {
   range = SearchRange { ..nearby, turns: [:zero] }
   merged = merge(FloorMap.parse("#..#x"), FloorMap.parse("????????\n?.#..#x?\n????????"), range, 1)
@@ -294,6 +326,17 @@ test "unknown cells inside the saved area are still filled in" {
   merged = merge(saved, today, facing_ahead, 2, keep_to_saved_area: true)
   expect merged.fit == unturned(0, 0, 7) and merged.map == FloorMap.parse("##..#.#..")
   expect merged.changes == FloorMap.new(saved.area)
+}
+
+test "an area that grew for a no-go zone is filled in by a later merge" {
+  (saved, today) = (FloorMap.parse("##..#.#"), FloorMap.parse("##..#.#....x"))
+  first = merge(saved, today, facing_ahead, 2, keep_to_saved_area: true)
+  changes = FloorMap.parse("????????????")
+  expect first == Merged { fit: unturned(0, 0, 7), map: FloorMap.parse("##..#.#????x"), changes }
+
+  next_day = FloorMap.parse("##..#.#.......")
+  expect merge(first.map, next_day, facing_ahead, 2, keep_to_saved_area: true)
+    == Merged { fit: unturned(0, 0, 8), map: FloorMap.parse("##..#.#....x"), changes }
 }
 
 test "a turned map is kept to the saved area" {

@@ -155,6 +155,24 @@ test "two candidates that are too close are reported, the higher or else the ear
     == :failed(:unsure_which_floor(report("twin", 12, 6, 6), report("ground", 12, 6, 6)))
 }
 
+test "names are exact, and a floor that's added again goes last" {
+  picture = "##..#.#"
+  var home = home_of([("Attic", picture), ("attic", picture), (" ", "?")])
+  expect Home.from_bytes(home.to_bytes()) == home
+  (upper, lower) = (report("Attic", 7, 8, 8), report("attic", 7, 8, 8))
+  expect outcome_of(home, picture, least_match: 75) == :failed(:unsure_which_floor(upper, lower))
+  home.remove("Attic")
+  home.add("Attic", FloorMap.parse(picture))
+  expect home.names() == ["attic", " ", "Attic"]
+  expect outcome_of(home, picture, least_match: 75) == :failed(:unsure_which_floor(lower, upper))
+}
+
+test "a floor with no walls is only found at a least match of 0" {
+  (home, bare) = (home_of([("bare", ".....")]), report("bare", 5, 0, 0))
+  expect outcome_of(home, ".....", margin: 1, least_match: 0) == :found(bare)
+  expect outcome_of(home, ".....", margin: 1, least_match: 1) == :failed(:unknown_floor([bare]))
+}
+
 test "a floor that's chosen and then refuses isn't given up for another" {
   home = home_of([("hall", "#..#..#..#"), ("cellar", "#..")])
   expect outcome_of(home, "#..#", margin: 1) is :failed(:refused("hall", :too_close(best, next)))
@@ -503,6 +521,11 @@ test "bytes that are cut short, too long or have one changed are refused" {
       expect Home.from_bytes(changed) fails BadHome {}
     }
   }
+}
+
+test "bytes that aren't a home are explained" {
+  expect Home.from_bytes([]) fails BadHome(why)
+    and "{why}" == "these bytes are damaged, or aren't a saved home"
 }
 
 fn raw_floor(name: [u8], area: [Int; 4], cells: [u8]) -> List<u8> {

@@ -14,6 +14,11 @@ test "an area that's empty or beyond the limit is refused" {
   expect Area.around(0, 0, max_coordinate).width() == 2 * max_coordinate + 1
 }
 
+test "a bad area is explained" {
+  expect Area.new(0, 0, 0, 1) fails BadArea(why)
+    and "{why}" == "an area needs at least one cell, and none beyond 1000000000 in any direction"
+}
+
 test "a square is refused if its radius is negative, or its center is beyond the limit" {
   (x, y, radius) = each((0, 0, -1), (max_coordinate + 1, 0, 0), (0, Int.min_value(), 5))
   expect Area.around(x, y, radius) fails BadArea {}

@@ -53,6 +53,16 @@ test "a refusal names the first bad line, whatever is wrong with those after it"
   expect FloorMap.parse("..\n.o\n.") fails BadPicture { line_number: 2 }
 }
 
+test "a bad picture is explained" {
+  expect FloorMap.parse("..\n.o") fails BadPicture(why)
+    and "{why}" == "line 2 has to be a row of ? . # or x that's as long as the other rows"
+}
+
+test "a picture's lines may end in CR LF, but an empty line after them is refused" {
+  expect FloorMap.parse("#.\r\nx?\r\n") == FloorMap.parse("#.\nx?")
+  expect FloorMap.parse(each("#.\nx?\n\n", "#.\r\nx?\r\n\n")) fails BadPicture { line_number: 3 }
+}
+
 test "a byte holds four cells, leftmost lowest, and each row starts a new byte" {
   expect FloorMap.parse("?.#x#\nx???.").to_bytes() == [0b11_10_01_00, 0b10, 0b11, 0b01]
 }
@@ -80,6 +90,11 @@ test "the wrong number of bytes is refused, before any memory is set aside" {
   bytes = List.filled(found, u8(0))
   expect FloorMap.from_bytes(Area.new(0, 0, 5, 2), bytes) fails WrongSize { expected: 4, .. }
   expect FloorMap.from_bytes(Area.around(0, 0, 1_000_000_000), bytes) fails WrongSize { .. }
+}
+
+test "the wrong number of bytes is explained" {
+  expect FloorMap.from_bytes(Area.new(0, 0, 5, 2), [0, 0, 0]) fails WrongSize(why)
+    and "{why}" == "a map of that area takes 4 bytes, but got 3"
 }
 
 test "a quarter turn is clockwise" {
