@@ -1,5 +1,7 @@
 // Lays today's map over the saved one, once its placement is settled.
 
+part overlay_rules, proofs/overlaying
+
 import ./cells { Cell, changed_word, lanes_between, merged_word }
 import ./geometry { Area, BadArea, Coordinate, Placement, max_coordinate }
 import ./grid { FloorMap, is_in_earlier_tile }
@@ -19,74 +21,6 @@ pub data Merged {
   changes: FloorMap,
 }
 
-// Every cell of the merged map and of its changes follows from the two cells that meet there.
-pub spec fn Merged.is_merge_of(self, saved: FloorMap, today: FloorMap) -> Bool {
-  @changes.area == @map.area and every x: Int, y: Int {
-    (before, now) = (saved.cell(x, y), placed_cell(today, @fit.placement, x, y))
-    @map.cell(x, y) == merged_cell(before, now) and @changes.cell(x, y) == changed_cell(before, now)
-  }
-}
-
-// The merged map covers the saved one's area, and is no larger than it needs to be.
-pub spec fn Merged.is_snug(self, saved: FloorMap, today: FloorMap) -> Bool {
-  contains(@map.area, saved.area) and every area: Area {
-    if contains(area, saved.area) and is_seen_within(today, @fit.placement, area) {
-      contains(area, @map.area)
-    }
-  }
-}
-
-// The same two rules, for a merge that keeps to the saved area.
-spec fn Merged.is_kept_merge_of(self, saved: FloorMap, today: FloorMap) -> Bool {
-  @changes.area == @map.area and every x: Int, y: Int {
-    (before, now) = (saved.cell(x, y), taken_cell(today, @fit.placement, saved.area, x, y))
-    @map.cell(x, y) == merged_cell(before, now) and @changes.cell(x, y) == changed_cell(before, now)
-  }
-}
-
-spec fn is_snug_for_zones(grown: Area, area: Area, today: FloorMap, placement: Placement) -> Bool {
-  contains(grown, area) and are_zones_within(today, placement, grown) and every other: Area {
-    if contains(other, area) and are_zones_within(today, placement, other) {
-      contains(other, grown)
-    }
-  }
-}
-
-spec fn are_zones_within(today: FloorMap, placement: Placement, area: Area) -> Bool {
-  every x: Int, y: Int {
-    placed_cell(today, placement, x, y) != :forbidden or area.has(x, y)
-  }
-}
-
-// It follows the rules for the kind of merge that was asked for.
-pub spec fn Merged.is_made_from(
-  self,
-  saved: FloorMap,
-  today: FloorMap,
-  keep_to_saved_area: Bool,
-) -> Bool {
-  if keep_to_saved_area {
-    @is_kept_merge_of(saved, today)
-      and is_snug_for_zones(@map.area, saved.area, today, @fit.placement)
-  } else {
-    @is_merge_of(saved, today) and @is_snug(saved, today)
-  }
-}
-
-spec fn contains(outer: Area, inner: Area) -> Bool {
-  outer.has(inner.left, inner.top) and outer.has(inner.right, inner.bottom)
-}
-
-// The placement puts a known cell beyond the limit on coordinates.
-pub spec fn goes_too_far(today: FloorMap, placement: Placement) -> Bool {
-  any x: Coordinate, y: Coordinate {
-    (to_x, to_y) = placement.apply(x, y)
-    today.cell(x, y) != :unknown and not (is_in_reach(to_x) and is_in_reach(to_y))
-  }
-}
-
-spec fn is_in_reach(at: Int) -> Bool { -max_coordinate <= at <= max_coordinate }
-
 pub fn overlay(saved: FloorMap, today: FloorMap, fit: Fit, keep_to_saved_area: Bool) -> Merged
     fails BadArea {
   claim if succeeds {
@@ -95,23 +29,37 @@ pub fn overlay(saved: FloorMap, today: FloorMap, fit: Fit, keep_to_saved_area: B
 
   claim fails == goes_too_far(today, fit.placement)
 
-  placement = fit.placement
   known = today.known_area()
     else return Merged { fit, map: saved, changes: FloorMap.new(saved.area) }
-  seen = placed_area(today, known, placement)
-  spec kept_to: Area? = if keep_to_saved_area { saved.area } else { none }
+  seen = placed_area(today, known, fit.placement)
   both = saved.area.union(seen)
-  leaves_out = keep_to_saved_area and both != saved.area
-  area = if leaves_out { grown_for_zones(saved.area, today, known, placement) } else { both }
-  prove contains(area, saved.area)
-  prove if keep_to_saved_area { is_snug_for_zones(area, saved.area, today, placement) }
-  prove every x: Int, y: Int {
-    area.has(x, y) or taken_cell(today, placement, kept_to, x, y) == :unknown
-  } by {
-    prove area.has(x, y) or placed_cell(today, placement, x, y) != :forbidden
-    cases leaves_out
-  }
 
+  // If all of today's cells land inside the saved area, there's nothing to leave out.
+  if keep_to_saved_area and both != saved.area {
+    grown = grown_for_zones(saved.area, today, known, fit.placement)
+    merged_over(grown, saved, today, fit, seen, kept_to: saved.area)
+  } else {
+    merged_over(both, saved, today, fit, seen, kept_to: none)
+  }
+}
+
+// Merges the two maps into a new one with this area, a tile at a time. Today's known cells all land
+// in `seen`, and those beyond `kept_to` are left out, unless they're forbidden.
+fn merged_over(
+  area: Area,
+  saved: FloorMap,
+  today: FloorMap,
+  fit: Fit,
+  seen: Area,
+  kept_to: Area?,
+) -> Merged {
+  proved require contains(area, saved.area),
+    is_taken_within(today, fit.placement, kept_to, area),
+    is_taken_within(today, fit.placement, none, seen)
+  claim result.fit == fit and result.map.area == area
+  claim result.has_right_cells(saved, today, kept_to)
+
+  placement = fit.placement
   var merged = Merged { fit, map: FloorMap.new(area), changes: FloorMap.new(area) }
   var saved_tile = Tile {}, today_tile = Tile {}, merged_tile = Tile {}, changed_tile = Tile {}
   for y in area.top..area.bottom + 1 by 64 {
@@ -129,7 +77,7 @@ pub fn overlay(saved: FloorMap, today: FloorMap, fit: Fit, keep_to_saved_area: B
           y - placement.y,
           edit today_tile,
         )
-      if has_today and leaves_out { leave_out(edit today_tile, x, y, saved.area) }
+      if has_today and kept_to is some(limit) { leave_out(edit today_tile, x, y, limit) }
       prove every column in 0..64, row in 0..64 {
         taken_cell(today, placement, kept_to, x + column, y + row)
           == if has_today { today_tile.cell(column, row) } else { Cell.unknown }
@@ -150,18 +98,49 @@ pub fn overlay(saved: FloorMap, today: FloorMap, fit: Fit, keep_to_saved_area: B
   merged
 }
 
+// Leaves out the cells beyond the area that aren't forbidden. The tile's first cell is (left, top).
+simd fn leave_out(edit tile: Tile, left: Coordinate, top: Coordinate, area: Area) {
+  claim every x in 0..64, y in 0..64 {
+    cell = (old tile).cell(x, y)
+    tile.cell(x, y)
+      == if cell == :forbidden or area.has(left + x, top + y) { cell } else { Cell.unknown }
+  }
+
+  (first, last) = (max(area.left - left, 0), min(area.right - left, 63))
+  if first == 0 and last == 63 and area.top <= top and top + 63 <= area.bottom { return }
+  columns: u64 = if first <= last { lanes_between(first, last) } else { 0 }
+  for y in 0..64 {
+    inside: u64 = if area.top <= top + y <= area.bottom { columns } else { 0 }
+    tile.put_row(y, tile.row(y).painted(~(inside | tile.row(y).forbidden()), :unknown))
+  }
+}
+
+simd fn merge_tiles(saved: Tile, today: Tile, edit merged: Tile, edit changed: Tile) {
+  claim every y in 0..64 { merged.row(y) == merged_word(saved.row(y), today.row(y)) }
+  claim every y in 0..64 { changed.row(y) == changed_word(saved.row(y), today.row(y)) }
+  claim every x in 0..64, y in 0..64 {
+    merged.cell(x, y) == merged_cell(saved.cell(x, y), today.cell(x, y))
+      and changed.cell(x, y) == changed_cell(saved.cell(x, y), today.cell(x, y))
+  }
+
+  for y in 0..64 {
+    merged.put_row(y, merged_word(saved.row(y), today.row(y)))
+    changed.put_row(y, changed_word(saved.row(y), today.row(y)))
+  }
+}
+
 // Where the placement puts a map's known area.
 fn placed_area(map: FloorMap, known: Area, placement: Placement) -> Area fails BadArea {
   proved require is_known_within(map, known), map.is_known_on_each_side(known)
   claim fails == goes_too_far(map, placement)
   claim if succeeds {
-    is_seen_within(map, placement, result) and every area: Area {
-      if is_seen_within(map, placement, area) { contains(area, result) }
+    is_taken_within(map, placement, none, result) and every area: Area {
+      if is_taken_within(map, placement, none, area) { contains(area, result) }
     }
   }
 
   seen = known.turned(placement.turn).shifted(placement.x, placement.y)
-  prove is_seen_within(map, placement, seen)
+  prove is_taken_within(map, placement, none, seen)
   proof known_cells_reach_each_side(map, placement, known, seen)
   seen
 }
@@ -170,7 +149,18 @@ fn placed_area(map: FloorMap, known: Area, placement: Placement) -> Area fails B
 fn grown_for_zones(area: Area, today: FloorMap, known: Area, placement: Placement) -> Area
     fails BadArea {
   proved require is_known_within(today, known)
-  claim if succeeds { is_snug_for_zones(result, area, today, placement) }
+  claim if succeeds {
+    contains(result, area) and is_taken_within(today, placement, area, result)
+  }
+
+  claim if succeeds {
+    every other: Area {
+      if contains(other, area) and is_taken_within(today, placement, area, other) {
+        contains(other, result)
+      }
+    }
+  }
+
   claim if fails { goes_too_far(today, placement) }
 
   zones = zones_beyond(area, today, known, placement)
@@ -203,31 +193,6 @@ fn zones_beyond(area: Area, today: FloorMap, known: Area, placement: Placement) 
   zones
 }
 
-spec fn is_known_within(map: FloorMap, area: Area) -> Bool {
-  every x: Int, y: Int { map.cell(x, y) == :unknown or area.has(x, y) }
-}
-
-// It has the zones that `zones_beyond` needs from the tiles before the one at (left, top).
-spec fn has_zones_up_to(
-  zones: FloorMap,
-  area: Area,
-  today: FloorMap,
-  placement: Placement,
-  left: Int,
-  top: Int,
-) -> Bool {
-  every x: Coordinate, y: Coordinate {
-    (to_x, to_y) = placement.apply(x, y)
-    if zones.cell(x, y) == :unknown {
-      today.cell(x, y) != :forbidden
-        or area.has(to_x, to_y)
-        or not is_in_earlier_tile(x, y, left, top)
-    } else {
-      zones.cell(x, y) == :forbidden and today.cell(x, y) == :forbidden
-    }
-  }
-}
-
 simd fn keep_only_zones(edit tile: Tile) {
   claim every x in 0..64, y in 0..64 {
     tile.cell(x, y)
@@ -236,85 +201,5 @@ simd fn keep_only_zones(edit tile: Tile) {
 
   for y in 0..64 {
     tile.put_row(y, tile.row(y).painted(~tile.row(y).forbidden(), :unknown))
-  }
-}
-
-// Leaves out the cells beyond the area that aren't forbidden. The tile's first cell is (left, top).
-simd fn leave_out(edit tile: Tile, left: Coordinate, top: Coordinate, area: Area) {
-  claim every x in 0..64, y in 0..64 {
-    cell = (old tile).cell(x, y)
-    tile.cell(x, y)
-      == if cell == :forbidden or area.has(left + x, top + y) { cell } else { Cell.unknown }
-  }
-
-  (first, last) = (max(area.left - left, 0), min(area.right - left, 63))
-  if first == 0 and last == 63 and area.top <= top and top + 63 <= area.bottom { return }
-  columns: u64 = if first <= last { lanes_between(first, last) } else { 0 }
-  for y in 0..64 {
-    inside: u64 = if area.top <= top + y <= area.bottom { columns } else { 0 }
-    tile.put_row(y, tile.row(y).painted(~(inside | tile.row(y).forbidden()), :unknown))
-  }
-}
-
-spec fn is_seen_within(today: FloorMap, placement: Placement, area: Area) -> Bool {
-  every x: Int, y: Int {
-    placed_cell(today, placement, x, y) == :unknown or area.has(x, y)
-  }
-}
-
-proof fn known_cells_reach_each_side(
-  today: FloorMap,
-  placement: Placement,
-  known: Area,
-  seen: Area,
-) {
-  require today.is_known_on_each_side(known)
-  require known.turned(placement.turn).shifted(placement.x, placement.y) == seen
-  claim every area: Area {
-    if is_seen_within(today, placement, area) { contains(area, seen) }
-  } by {
-    // A side of `known` becomes a different side of `seen` for each turn.
-    cases placement.turn
-    prove every x: Coordinate, y: Coordinate {
-      (to_x, to_y) = placement.apply(x, y)
-      placed_cell(today, placement, to_x, to_y) == today.cell(x, y)
-    }
-  }
-}
-
-// The tiles before the one at (left, top) are merged, and the rest are still blank.
-spec fn Merged.is_done_up_to(
-  self,
-  saved: FloorMap,
-  today: FloorMap,
-  kept_to: Area?,
-  area: Area,
-  left: Int,
-  top: Int,
-) -> Bool {
-  @map.area == area
-    and @changes.area == area
-    and every x in area.left..area.right + 1, y in area.top..area.bottom + 1 {
-      (before, now) = (saved.cell(x, y), taken_cell(today, @fit.placement, kept_to, x, y))
-      if is_in_earlier_tile(x, y, left, top) {
-        @map.cell(x, y) == merged_cell(before, now)
-          and @changes.cell(x, y) == changed_cell(before, now)
-      } else {
-        @map.cell(x, y) == :unknown and @changes.cell(x, y) == :unknown
-      }
-    }
-}
-
-simd fn merge_tiles(saved: Tile, today: Tile, edit merged: Tile, edit changed: Tile) {
-  claim every y in 0..64 { merged.row(y) == merged_word(saved.row(y), today.row(y)) }
-  claim every y in 0..64 { changed.row(y) == changed_word(saved.row(y), today.row(y)) }
-  claim every x in 0..64, y in 0..64 {
-    merged.cell(x, y) == merged_cell(saved.cell(x, y), today.cell(x, y))
-      and changed.cell(x, y) == changed_cell(saved.cell(x, y), today.cell(x, y))
-  }
-
-  for y in 0..64 {
-    merged.put_row(y, merged_word(saved.row(y), today.row(y)))
-    changed.put_row(y, changed_word(saved.row(y), today.row(y)))
   }
 }

@@ -39,6 +39,12 @@ pub fn updated(saved: FloorMap, today: FloorMap) -> FloorMap {
   floormap.merge(saved, today, SearchRange { offsets: saved.area }, 1).map
 }
 
+pub fn merged(saved: FloorMap, today: FloorMap) -> floormap.Merged {
+  claim if succeeds { result.is_merge_of(saved, today) and result.is_snug(saved, today) }
+
+  floormap.merge(saved, today, SearchRange { offsets: saved.area }, 1)
+}
+
 pub fn updated_within(saved: FloorMap, today: FloorMap) -> FloorMap {
   claim if succeeds {
     every x: Coordinate, y: Coordinate {
