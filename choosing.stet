@@ -40,8 +40,9 @@ pub fn Home.locate(
   margin: Margin,
   least_match: LeastMatch,
 ) -> FloorReport fails HomeRefusal {
-  claim if succeeds { @is_found(today, range, margin, least_match, result) }
-  claim if fails why { @is_refused_for(today, range, margin, least_match, why) }
+  spec choice = Choice { home: self, today, range, margin, least_match }
+  claim if succeeds { choice.is_reported_by(result) }
+  claim if fails why { choice.is_refused_for(why) }
   claim never fails :bad_area(_, _)
 
   @find(today, range, margin, least_match).1
@@ -56,64 +57,26 @@ pub fn Home.merge(
   least_match: LeastMatch,
   keep_to_saved_area: Bool = false,
 ) -> HomeMerged fails HomeRefusal {
-  claim if succeeds {
-    (old self).is_found(today, range, margin, least_match, result.report)
-  }
+  spec choice = Choice { home: old self, today, range, margin, least_match }
 
-  claim if fails why {
-    (old self).is_refused_for(today, range, margin, least_match, why)
-  }
+  // The floor's walls match, and it leads every other candidate by the margin.
+  claim if succeeds { choice.is_reported_by(result.report) }
 
-  // One floor changes, just as it would alone, and a refusal changes none.
-  claim if fails { self == old self }
-  claim if succeeds {
-    @floors.size == old @floors.size and every i, floor in old @floors {
-      merged = Merged { fit: result.report.fit, map: @floors[i].map, changes: result.changes }
-      @floors[i].name == floor.name
-        and if floor.name == result.report.name {
-          merged.is_made_from(floor.map, today, keep_to_saved_area)
-        } else {
-          @floors[i] == floor
-        }
-    }
-  }
+  // So it leads every tied floor by the margin, whatever that floor's walls.
+  claim if succeeds { choice.leads_tied_floors(result.report.fit.score) }
 
+  // Whether the map is merged, and where, never depends on which tied placements are reported.
+  claim if succeeds { choice.has_no_other_place(result.report) }
+  claim succeeds == choice.can_merge()
+
+  // A refusal gives a true reason, and changes no floor.
+  claim if fails why { choice.is_refused_for(why) and self == old self }
+
+  // Just one floor changes, and exactly as merging with that floor alone would.
+  claim if succeeds { @is_made_from(old self, today, keep_to_saved_area, result) }
   claim every i, floor in old @floors {
     if floormap.merge(floor.map, today, range, margin, keep_to_saved_area) returns alone {
-      if succeeds and floor.name == result.report.name {
-        alone.fit == result.report.fit
-          and alone.map == @floors[i].map
-          and alone.changes == result.changes
-      }
-    }
-  }
-
-  // The floor that's changed has matching walls, and no other floor fits about as well.
-  claim if succeeds {
-    any at, floor in old @floors {
-      floor.name == result.report.name
-        and (old self).is_right_place(
-          today, range, margin, least_match, at, result.report.fit.placement,
-        )
-    }
-  }
-
-  // If there's such a place, the map is merged there, whichever tied placements the searches name.
-  claim every at in 0..(old @floors).size, placement: Placement {
-    if (old self).is_right_place(today, range, margin, least_match, at, placement) {
-      fails == overlay.goes_too_far(today, placement)
-        and if succeeds {
-          result.report.name == (old @floors)[at].name and result.report.fit.placement == placement
-        }
-    }
-  }
-
-  // It leads every tied floor by the margin, whatever that floor's walls.
-  claim if succeeds {
-    every floor in old @floors {
-      if floor.is_tied(today, range, margin) {
-        floor.scores_under(today, range, result.report.fit.score - margin + 1)
-      }
+      if succeeds and floor.name == result.report.name { alone == result.with_map(@floors[i].map) }
     }
   }
 
@@ -134,27 +97,23 @@ fn Home.find(
   margin: Margin,
   least_match: LeastMatch,
 ) -> (Size, FloorReport) fails HomeRefusal {
+  spec choice = Choice { home: self, today, range, margin, least_match }
   claim if succeeds {
-    result.0 < @floors.size
-      and @floors[result.0].name == result.1.name
-      and @is_found(today, range, margin, least_match, result.1)
-  }
-
-  claim if fails why { @is_refused_for(today, range, margin, least_match, why) }
-  claim never fails :bad_area(_, _)
-
-  claim if succeeds {
-    @is_right_place(today, range, margin, least_match, result.0, result.1.fit.placement)
+    choice.is_right_place(result.0, result.1.fit.placement)
+      and result.1.is_of(@floors[result.0], today)
   }
 
   claim every at: Int, placement: Placement {
-    if @is_right_place(today, range, margin, least_match, at, placement) {
+    if choice.is_right_place(at, placement) {
       succeeds and result.0 == at and result.1.fit.placement == placement
     }
   }
 
+  claim if fails why { choice.is_refused_for(why) }
+  claim never fails :bad_area(_, _)
+
   surveys = @surveys(today, range, margin)
-  proof right_place_leads(self, surveys, today, range, margin, least_match)
+  proof right_place_leads(choice, surveys)
   (at, report) = choose(surveys, margin, least_match)
 
   // Keeping the ranking saves a second search of the floor.
@@ -162,7 +121,7 @@ fn Home.find(
     fail :refused(report.name, why)
   }
 
-  proof leader_is_right(self, surveys, today, range, margin, least_match, at, report)
+  proof leader_is_right(choice, surveys, at, report)
   (at, report)
 }
 
@@ -200,13 +159,10 @@ fn choose(surveys: [Survey], margin: Margin, least_match: LeastMatch) -> (Size, 
 
   claim if fails why { is_undecided(surveys, margin, least_match, why) }
 
-  if not surveys.any(survey => survey.report is some(report) and report.walls.passes(least_match)) {
-    fail :unknown_floor(surveys.filter_map(survey => survey.report))
-  }
-
-  (at, first) = highest_candidate(surveys, least_match, none)
-    else panic("a floor whose walls match is a candidate")
-  if highest_candidate(surveys, least_match, at) is some((_, next))
+  candidates = candidates_among(surveys, least_match)
+  (at, first) = highest(candidates, apart_from: none)
+    else fail :unknown_floor(surveys.filter_map(survey => survey.report))
+  if highest(candidates, apart_from: at) is some((_, next))
       and first.fit.score - next.fit.score < margin {
     fail :unsure_which_floor(first, next)
   }
@@ -214,28 +170,36 @@ fn choose(surveys: [Survey], margin: Margin, least_match: LeastMatch) -> (Size, 
   (at, first)
 }
 
-// Of those with the same score, it's the earliest.
-fn highest_candidate(
-  surveys: [Survey],
-  least_match: LeastMatch,
-  apart_from: Size?,
-) -> (Size, FloorReport)? {
-  claim is_highest(surveys, least_match, apart_from, result)
+// Each floor's report, or none if the floor isn't a candidate.
+fn candidates_among(surveys: [Survey], least_match: LeastMatch) -> List<FloorReport?> {
+  claim result == candidate_reports(surveys, least_match)
 
-  var highest: (Size, FloorReport)? = none
-  for at, survey in surveys {
-    // `highest` is the answer for the floors so far.
-    invariant is_highest(surveys[..at], least_match, apart_from, highest)
+  // A tied floor's walls may match at a placement other than the one in its report, so it can't be
+  // set aside. But tied floors alone don't make a floor known.
+  is_known = surveys.any(survey => survey.passes(least_match))
+  surveys.map(survey => {
+    is_candidate = survey.passes(least_match) or (is_known and survey.ranking.is_tied())
+    if is_candidate { survey.report } else { none }
+  })
+}
 
-    report = survey.report else continue
+fn Survey.passes(self, least_match: LeastMatch) -> Bool {
+  @report is some(report) and report.walls.passes(least_match)
+}
+
+// Of the candidates with the same score, it's the earliest.
+fn highest(candidates: [FloorReport?], apart_from: Size?) -> (Size, FloorReport)? {
+  claim is_highest(candidates, apart_from, result)
+
+  var leader: (Size, FloorReport)? = none
+  for at, candidate in candidates {
+    // `leader` is the answer for the floors so far.
+    invariant is_highest(candidates[..at], apart_from, leader)
+
+    report = candidate else continue
     if at == apart_from { continue }
-
-    // A tied floor's walls may match at a placement other than the one in its report.
-    if not (report.walls.passes(least_match) or survey.ranking.is_tied()) { continue }
-    if highest is not some((_, best)) or report.fit.score > best.fit.score {
-      highest = (at, report)
-    }
+    if leader is not some((_, best)) or report.fit.score > best.fit.score { leader = (at, report) }
   }
 
-  highest
+  leader
 }
