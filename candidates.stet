@@ -12,13 +12,13 @@ fn Gauge.new(saved: Sheet, today: Summary) -> Gauge {
   Gauge { relief: Relief.of(Summary.of(saved, today.grain, :saved)), stencil: Stencil.of(today) }
 }
 
-fn Gauge.lower(self, turn: Turn, x: Square, y: Square, floor: Int, edit patch: Patch) -> Bool {
+fn Gauge.lower(self, turn: Turn, x: Square, y: Square, threshold: Int, edit patch: Patch) -> Bool {
   claim every column in 0..8, row in 0..8 {
     patch[column][row] >= (old patch)[column][row] - @cost(turn, x + column, y + row)
-      and (result or patch[column][row] <= floor)
+      and (result or patch[column][row] <= threshold)
   }
 
-  @relief.lower(@stencil, turn, x, y, floor, edit patch)
+  @relief.lower(@stencil, turn, x, y, threshold, edit patch)
 }
 
 fn Scene.fine_gauge(self) -> Gauge {
@@ -30,13 +30,13 @@ fn Scene.fine_gauge(self) -> Gauge {
 // A patch whose top left block is (x, y). The ceiling of a block that's been scored is 0.
 data Candidate { x: Start, y: Start, ceilings: Patch }
 
-// Bit `8 * column + row` is set for each block whose ceiling is above `floor`.
-simd fn Candidate.blocks_above(self, floor: Int) -> u64 {
+// Bit `8 * column + row` is set for each block whose ceiling is above `threshold`.
+simd fn Candidate.blocks_above(self, threshold: Int) -> u64 {
   claim every column in 0..8, row in 0..8 {
-    has_bit(result, 8 * column + row) == (@ceilings[column][row] > floor)
+    has_bit(result, 8 * column + row) == (@ceilings[column][row] > threshold)
   }
 
-  masks.bitmask_x64(k => @ceilings[k / 8][k % 8] > floor)
+  masks.bitmask_x64(k => @ceilings[k / 8][k % 8] > threshold)
 }
 
 simd fn Candidate.highest(self) -> Int { highest(@ceilings) }
@@ -45,8 +45,8 @@ fn Pose.highest_ceiling(self) -> Int {
   @candidates.map(candidate => candidate.highest()).max() else 0
 }
 
-fn Pose.count_above(self, floor: Int) -> Int {
-  @candidates.sum(candidate => candidate.blocks_above(floor).count_ones())
+fn Pose.count_above(self, threshold: Int) -> Int {
+  @candidates.sum(candidate => candidate.blocks_above(threshold).count_ones())
 }
 
 fn Stance.most_overlap(self) -> Int {
@@ -54,36 +54,44 @@ fn Stance.most_overlap(self) -> Int {
 }
 
 // Adds the patches whose overlap is more than `least` and at most `most`, and that have a ceiling
-// above `floor`.
-fn Pose.add_candidates(edit self, scene: Scene, least: Int, most: Int, floor: Int) {
+// above `threshold`.
+fn Pose.add_candidates(edit self, scene: Scene, least: Int, most: Int, threshold: Int) {
   proved require @stance.is_in(scene)
   claim self == Pose { ..old self, candidates: @candidates }
     and (old @candidates).is_prefix_of(@candidates)
-  claim @stance.are_added_up_to(scene, @candidates, least, most, floor, 0, @stance.down.spans.size)
+  claim @stance.are_added_up_to(
+    scene,
+    @candidates,
+    least,
+    most,
+    threshold,
+    0,
+    @stance.down.spans.size,
+  )
 
   for j, down in @stance.down.spans {
     invariant (old @candidates).is_prefix_of(@candidates)
-    invariant @stance.are_added_up_to(scene, @candidates, least, most, floor, 0, j)
+    invariant @stance.are_added_up_to(scene, @candidates, least, most, threshold, 0, j)
 
     if down.reach.count <= least { continue }
     for i, across in @stance.across.spans {
       invariant (old @candidates).is_prefix_of(@candidates)
-      invariant @stance.are_added_up_to(scene, @candidates, least, most, floor, i, j)
+      invariant @stance.are_added_up_to(scene, @candidates, least, most, threshold, i, j)
 
       if not least < overlap(across.reach, down.reach, @stance.across.total) <= most { continue }
-      candidate = @stance.candidate(scene, i, j, floor) else continue
+      candidate = @stance.candidate(scene, i, j, threshold) else continue
       proof candidate_is_added(scene, @stance, @candidates, candidate)
       @candidates.push(candidate)
     }
   }
 }
 
-// The patch where span i across meets span j down, unless all its ceilings are at most `floor`.
-inline fn Stance.candidate(self, scene: Scene, i: Int, j: Int, floor: Int) -> Candidate? {
+// The patch where span i across meets span j down, unless all its ceilings are at most `threshold`.
+inline fn Stance.candidate(self, scene: Scene, i: Int, j: Int, threshold: Int) -> Candidate? {
   require 0 <= i < @across.spans.size, 0 <= j < @down.spans.size
   proved require @is_in(scene)
   claim every placement: Placement {
-    if @has(placement) and @patch_of(placement) == (i, j) and scene.score(placement) > floor {
+    if @has(placement) and @patch_of(placement) == (i, j) and scene.score(placement) > threshold {
       result is some(candidate) and @holds(scene, candidate, placement)
     }
   } by {
@@ -99,48 +107,56 @@ inline fn Stance.candidate(self, scene: Scene, i: Int, j: Int, floor: Int) -> Ca
     ceilings: overlaps_in(across, down, @across.total),
   }
 
-  if candidate.highest() <= floor { return none }
-  if not scene.coarse.lower(@turn, candidate.x, candidate.y, floor, edit candidate.ceilings) {
+  if candidate.highest() <= threshold { return none }
+  if not scene.coarse.lower(@turn, candidate.x, candidate.y, threshold, edit candidate.ceilings) {
     return none
   }
 
   candidate
 }
 
-fn Pose.refine(edit self, scene: Scene, fine: Gauge, floor: Int) {
+fn Pose.refine(edit self, scene: Scene, fine: Gauge, threshold: Int) {
   proved require @stance.is_in(scene), fine.is_for(scene.surface.sheet, scene.today_sheet, :fine)
   claim self == Pose { ..old self, candidates: @candidates }
-  claim @stance.are_still_held(scene, @candidates, old @candidates, floor)
+  claim @stance.are_still_held(scene, @candidates, old @candidates, threshold)
 
   for i in 0..@candidates.size {
-    // A ceiling comes down, but never below a score that's above the floor.
-    invariant @stance.are_still_held(scene, @candidates, old @candidates, floor)
+    // A ceiling comes down, but never below a score that's above the threshold.
+    invariant @stance.are_still_held(scene, @candidates, old @candidates, threshold)
 
-    @stance.refine(scene, fine, floor, edit @candidates[i])
+    @stance.refine(scene, fine, threshold, edit @candidates[i])
   }
 }
 
-// Lowers each ceiling that's above `floor` to the highest of its four quarters' finer ones.
-fn Stance.refine(self, scene: Scene, fine: Gauge, floor: Int, edit candidate: Candidate) {
+// Lowers each ceiling that's above `threshold` to the highest of its four quarters' finer ones.
+fn Stance.refine(self, scene: Scene, fine: Gauge, threshold: Int, edit candidate: Candidate) {
   proved require @is_in(scene), fine.is_for(scene.surface.sheet, scene.today_sheet, :fine)
-  claim @still_holds(scene, candidate, old candidate, floor)
+  claim @still_holds(scene, candidate, old candidate, threshold)
 
-  blocks = candidate.blocks_above(floor)
+  blocks = candidate.blocks_above(threshold)
   if blocks == 0 { return }
   tops = overlaps_in(@across.span_at(candidate.x), @down.span_at(candidate.y), @across.total)
   for corner in 0..4 {
     invariant candidate.x == old candidate.x and candidate.y == old candidate.y
-    invariant @still_holds(scene, candidate, old candidate, floor)
+    invariant @still_holds(scene, candidate, old candidate, threshold)
 
     (left, top) = (corner % 2 * 4, corner / 2 * 4)
     if (blocks & (u64(0x0f0f_0f0f) << (8 * left + top))) == 0 { continue }
     spec before = candidate
-    var quarters = quarters_of(candidate.ceilings, tops, left, top, floor)
+    var quarters = quarters_of(candidate.ceilings, tops, left, top, threshold)
     spec unlowered = quarters
-    _ = fine.lower(@turn, 2 * (candidate.x + left), 2 * (candidate.y + top), floor, edit quarters)
+    _ = fine.lower(
+      @turn,
+      2 * (candidate.x + left),
+      2 * (candidate.y + top),
+      threshold,
+      edit quarters,
+    )
     lower_to_quarters(edit candidate.ceilings, quarters, left, top)
     prove every placement: Placement {
-      if @has(placement) and @holds(scene, before, placement) and scene.score(placement) > floor {
+      if @has(placement)
+          and @holds(scene, before, placement)
+          and scene.score(placement) > threshold {
         @holds(scene, candidate, placement)
       }
     } by {
@@ -162,26 +178,27 @@ fn Stance.refine(self, scene: Scene, fine: Gauge, floor: Int, edit candidate: Ca
 type Corner = Int where it == 0 or it == 4
 
 // Each of the 4 by 4 blocks from (left, top) on gives its overlap to its four quarters. Those that
-// are ruled out already start at the floor, so that they hold nothing up.
+// are ruled out already start at the threshold, so that they hold nothing up.
 inline fn quarters_of(
   ceilings: Patch,
   tops: Patch,
   left: Corner,
   top: Corner,
-  floor: Int,
+  threshold: Int,
 ) -> Patch {
   claim every i in 0..8, j in 0..8 {
-    ceilings[left + i / 2][top + j / 2] <= floor or result[i][j] == tops[left + i / 2][top + j / 2]
+    ceilings[left + i / 2][top + j / 2] <= threshold
+      or result[i][j] == tops[left + i / 2][top + j / 2]
   }
 
-  var quarters: Patch = [[floor; 8]; 8]
+  var quarters: Patch = [[threshold; 8]; 8]
   for column in 0..8 {
     (own, overlaps_here) = (ceilings[left + column / 2], tops[left + column / 2])
     for row in 0..8 {
-      quarters[column][row] = if own[top + row / 2] > floor {
+      quarters[column][row] = if own[top + row / 2] > threshold {
         overlaps_here[top + row / 2]
       } else {
-        floor
+        threshold
       }
     }
   }

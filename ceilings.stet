@@ -418,19 +418,19 @@ inline fn first_of_pairs(bits: u64) -> u64 {
 }
 
 // Takes the costs off the ceilings of the patch whose top left square of offsets is (x, y). It
-// stops and returns false as soon as none is above `floor`.
+// stops and returns false as soon as none is above `threshold`.
 pub fn Relief.lower(
   self,
   today: Stencil,
   turn: Turn,
   x: Square,
   y: Square,
-  floor: Int,
+  threshold: Int,
   edit patch: Patch,
 ) -> Bool {
   claim every column in 0..8, row in 0..8 {
     patch[column][row] >= (old patch)[column][row] - today.cost(@saved, turn, x + column, y + row)
-      and (result or patch[column][row] <= floor)
+      and (result or patch[column][row] <= threshold)
   }
 
   sets = today.sets
@@ -441,11 +441,20 @@ pub fn Relief.lower(
     turn,
     x,
     y,
-    floor,
+    threshold,
     edit patch,
   )
-    and @lower_by(@openness, sets.openness, proof_only(:openness), turn, x, y, floor, edit patch)
-    and @lower_by(@weights, sets.weights, proof_only(:weights), turn, x, y, floor, edit patch)
+    and @lower_by(
+      @openness,
+      sets.openness,
+      proof_only(:openness),
+      turn,
+      x,
+      y,
+      threshold,
+      edit patch,
+    )
+    and @lower_by(@weights, sets.weights, proof_only(:weights), turn, x, y, threshold, edit patch)
 }
 
 // A column or a row of squares of offsets.
@@ -493,7 +502,7 @@ simd fn Relief.lower_by(
   turn: Turn,
   x: Square,
   y: Square,
-  floor: Int,
+  threshold: Int,
   edit patch: Patch,
 ) -> Bool {
   proved require is_table(table, @saved, kind), probes.fit_their_lanes()
@@ -501,7 +510,7 @@ simd fn Relief.lower_by(
     patch[column][row]
         >= (old patch)[column][row]
           - probes.cost(@saved, kind, probes.places.size, turn, x + column, y + row)
-      and (result or patch[column][row] <= floor)
+      and (result or patch[column][row] <= threshold)
   }
 
   is_swapped = turn is :quarter | :three_quarters
@@ -551,7 +560,7 @@ simd fn Relief.lower_by(
       )
     }
 
-    if highest(patch) <= floor {
+    if highest(patch) <= threshold {
       prove every column in 0..8, row in 0..8 {
         probes.cost(@saved, kind, end, turn, x + column, y + row)
           <= probes.cost(@saved, kind, probes.places.size, turn, x + column, y + row)

@@ -26,21 +26,21 @@ fn Pose.score_the_rest(edit self, scene: Scene) {
   @score_blocks(scene, @score_to_beat(), around: none)
 }
 
-// Goes row by row through the blocks whose ceilings are above `floor`, so that each can use the
+// Goes row by row through the blocks whose ceilings are above `threshold`, so that each can use the
 // scores above it. With `around`, it only takes that block and its neighbors.
-fn Pose.score_blocks(edit self, scene: Scene, floor: Int, around: (Block, Block)?) {
+fn Pose.score_blocks(edit self, scene: Scene, threshold: Int, around: (Block, Block)?) {
   proved require @is_sound(scene)
   claim @is_sound(scene) and @follows(old self) and @loses_nothing(scene, old @candidates)
   claim around is not none
-    or every candidate in @candidates { candidate.is_under(max(floor, @score_to_beat()), 8) }
+    or every candidate in @candidates { candidate.is_under(max(threshold, @score_to_beat()), 8) }
 
-  order = in_order(@candidates, floor)
+  order = in_order(@candidates, threshold)
   var columns = List<Block>(), start = 0
   while start < order.size {
     // A block only leaves its candidate once its placements have been ranked.
     invariant @is_sound(scene) and @follows(old self) and @loses_nothing(scene, old @candidates)
     invariant around is not none or every i in 0..@candidates.size {
-      order[start..].has(i) or @candidates[i].is_under(max(floor, @score_to_beat()), 8)
+      order[start..].has(i) or @candidates[i].is_under(max(threshold, @score_to_beat()), 8)
     }
 
     decreases order.size - start
@@ -53,7 +53,7 @@ fn Pose.score_blocks(edit self, scene: Scene, floor: Int, around: (Block, Block)
       invariant around is not none or every i in 0..@candidates.size {
         order[end..].has(i)
           or @candidates[i].is_under(
-            max(floor, @score_to_beat()),
+            max(threshold, @score_to_beat()),
             if order[start..end].has(i) { row } else { 8 },
           )
       }
@@ -64,7 +64,7 @@ fn Pose.score_blocks(edit self, scene: Scene, floor: Int, around: (Block, Block)
         order[start..end],
         top,
         row,
-        max(floor, @score_to_beat()),
+        max(threshold, @score_to_beat()),
         around,
         edit columns,
       )
@@ -76,13 +76,13 @@ fn Pose.score_blocks(edit self, scene: Scene, floor: Int, around: (Block, Block)
   }
 }
 
-// The positions of the candidates that have a ceiling above `floor`, row by row.
-fn in_order(candidates: [Candidate], floor: Int) -> List<Size> {
-  claim every i in 0..candidates.size { result.has(i) or candidates[i].is_under(floor, 8) }
+// The positions of the candidates that have a ceiling above `threshold`, row by row.
+fn in_order(candidates: [Candidate], threshold: Int) -> List<Size> {
+  claim every i in 0..candidates.size { result.has(i) or candidates[i].is_under(threshold, 8) }
 
   var order = List<Size>()
   for at, candidate in candidates {
-    if candidate.highest() > floor { order.push(at) }
+    if candidate.highest() > threshold { order.push(at) }
   }
 
   order.sort_by(i => (candidates[i].y, candidates[i].x))
@@ -181,25 +181,25 @@ fn Pose.score_run(edit self, scene: Scene, x: Block, y: Block, wanted: u8) {
   }
 
   if @scorer is none { @scorer = @stance.new_scorer(scene) }
-  floor = @score_to_beat()
+  threshold = @score_to_beat()
   edit scorer = @scorer else panic("the scorer was just made")
-  high = scorer.run(scene.surface, x, y, wanted, floor)
-  proof run_scores_placements(scene, @stance, scorer, x, y, wanted, high, floor)
+  high = scorer.run(scene.surface, x, y, wanted, threshold)
+  proof run_scores_placements(scene, @stance, scorer, x, y, wanted, high, threshold)
   for block in 0..8 {
     // In the wanted blocks so far, each placement has been offered or is too low to matter.
     invariant scene.search().has_true_fits(@ranking) and @ranking.follows(old @ranking)
     invariant every done in 0..block {
       if has_block(wanted, done) {
-        @stance.is_offered_up_to(scene, @ranking, floor, x + done, y, 8 * (x + done), 8 * y + 8)
+        @stance.is_offered_up_to(scene, @ranking, threshold, x + done, y, 8 * (x + done), 8 * y + 8)
       }
     }
 
     if not has_block(high, block) { continue }
-    @stance.offer_block(scene, scorer, x, y, block, floor, edit @ranking)
+    @stance.offer_block(scene, scorer, x, y, block, threshold, edit @ranking)
   }
 }
 
-// Offers the placements in one block of the scorer's latest run that are above `floor`.
+// Offers the placements in one block of the scorer's latest run that are above `threshold`.
 inline fn Stance.offer_block(
   self,
   scene: Scene,
@@ -207,7 +207,7 @@ inline fn Stance.offer_block(
   x: Block,
   y: Block,
   block: Row,
-  floor: Int,
+  threshold: Int,
   edit ranking: Ranking,
 ) {
   proved require @is_in_range(scene), scene.search().has_true_fits(ranking)
@@ -218,7 +218,7 @@ inline fn Stance.offer_block(
   }
 
   claim scene.search().has_true_fits(ranking) and ranking.follows(old ranking)
-  claim @is_offered_up_to(scene, ranking, floor, x + block, y, 8 * (x + block), 8 * y + 8)
+  claim @is_offered_up_to(scene, ranking, threshold, x + block, y, 8 * (x + block), 8 * y + 8)
 
   left = (x + block) * 8
   for offset_y in max(y * 8, @down.first)..min(y * 8 + 7, @down.last) + 1 {
@@ -226,10 +226,10 @@ inline fn Stance.offer_block(
 
     for offset_x in max(left, @across.first)..min(left + 7, @across.last) + 1 {
       invariant scene.search().has_true_fits(ranking) and ranking.follows(old ranking)
-      invariant @is_offered_up_to(scene, ranking, floor, x + block, y, offset_x, offset_y)
+      invariant @is_offered_up_to(scene, ranking, threshold, x + block, y, offset_x, offset_y)
 
       score = scorer.score(offset_x - x * 8, offset_y - y * 8)
-      if score <= floor { continue }
+      if score <= threshold { continue }
       placement = Placement { turn: @turn, x: offset_x + @origin.0, y: offset_y + @origin.1 }
       ranking.offer(Fit { placement, score })
     }

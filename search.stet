@@ -84,13 +84,13 @@ type Pose {
   ranking: Ranking,
 
   // A score to beat that was found in some pose.
-  floor: Floor = 0,
+  threshold: Threshold = 0,
   candidates: List<Candidate> = [],
   scorer: Scorer? = none,
 }
 
-// A score to beat.
-type Floor = Int where it >= 0
+// A score to beat. A placement that scores no more than this can be skipped.
+type Threshold = Int where it >= 0
 
 // Scoring this many columns of 8 offsets takes about as long as getting ready to skip any.
 const few_columns = 40
@@ -139,24 +139,24 @@ fn rank_by_ceilings(scene: Scene, ranges: [(Turn, Area)], margin: Margin) -> Ran
 
   prove are_poses_of(poses, scene, ranges, margin)
     and every pose in poses { pose.is_ready(scene, cutoff) }
-  floor = highest_to_beat(poses)
-  blocks = poses.sum(pose => pose.count_above(floor))
-  fine = if is_worth_refining(blocks, floor, most) { scene.fine_gauge() } else { none }
+  threshold = highest_to_beat(poses)
+  blocks = poses.sum(pose => pose.count_above(threshold))
+  fine = if is_worth_refining(blocks, threshold, most) { scene.fine_gauge() } else { none }
 
   // Each pose keeps its own ranking, so the answer doesn't depend on which thread is first.
   spec ready = poses
   rankings = if is_worth_threads(blocks, most) {
-    finish_on_threads(poses, scene, fine, cutoff, floor)
+    finish_on_threads(poses, scene, fine, cutoff, threshold)
   } else {
-    finish_in_turn(poses, scene, fine, cutoff, floor)
+    finish_in_turn(poses, scene, fine, cutoff, threshold)
   }
 
   ranking = joined(rankings, margin)
-  proof joined_ranking_is_right(scene, ranges, ready, rankings, floor, ranking)
+  proof joined_ranking_is_right(scene, ranges, ready, rankings, threshold, ranking)
   ranking
 }
 
-fn highest_to_beat(poses: [Pose]) -> Floor {
+fn highest_to_beat(poses: [Pose]) -> Threshold {
   claim result == 0 or any pose in poses { result == pose.ranking.score_to_beat() }
 
   poses.map(pose => pose.ranking.score_to_beat()).max() else 0
@@ -167,15 +167,15 @@ fn finish_on_threads(
   scene: Scene,
   fine: Gauge?,
   cutoff: Int,
-  floor: Floor,
+  threshold: Threshold,
 ) -> List<Ranking> {
-  proved require every pose in poses { pose.can_finish(scene, fine, cutoff, floor) }
+  proved require every pose in poses { pose.can_finish(scene, fine, cutoff, threshold) }
   claim result.size == poses.size
-    and every i in 0..poses.size { poses[i].is_finished_by(result[i], scene, floor) }
+    and every i in 0..poses.size { poses[i].is_finished_by(result[i], scene, threshold) }
 
   // A thread works on a copy, since memory that's freed by another thread is slow to be reused.
   // With `parallel.map`, an importer's proof doesn't get past this call.
-  parallel.filled_by(poses.size, i => (copy poses[i]).finish(scene, fine, cutoff, floor))
+  parallel.filled_by(poses.size, i => (copy poses[i]).finish(scene, fine, cutoff, threshold))
 }
 
 fn finish_in_turn(
@@ -183,14 +183,14 @@ fn finish_in_turn(
   scene: Scene,
   fine: Gauge?,
   cutoff: Int,
-  floor: Floor,
+  threshold: Threshold,
 ) -> List<Ranking> {
-  proved require every pose in poses { pose.can_finish(scene, fine, cutoff, floor) }
+  proved require every pose in poses { pose.can_finish(scene, fine, cutoff, threshold) }
   claim result.size == (old poses).size
-    and every i in 0..result.size { (old poses)[i].is_finished_by(result[i], scene, floor) }
+    and every i in 0..result.size { (old poses)[i].is_finished_by(result[i], scene, threshold) }
 
   var rankings = List<Ranking>()
-  for pose in take poses { rankings.push(pose.finish(scene, fine, cutoff, floor)) }
+  for pose in take poses { rankings.push(pose.finish(scene, fine, cutoff, threshold)) }
 
   rankings
 }
@@ -263,19 +263,25 @@ fn rank_all(
 
 // Adds the patches whose overlap is more than `cutoff`.
 fn Pose.start(edit self, scene: Scene, cutoff: Int) {
-  proved require @is_sound(scene), @floor == 0
+  proved require @is_sound(scene), @threshold == 0
   claim @is_ready(scene, cutoff) and @follows(old self)
 
   @add_candidates(scene, cutoff, Int.max_value(), 0)
 }
 
-// Adds the patches whose overlap is at most `cutoff`, and ranks all that's above `floor`.
-fn Pose.finish(take self, scene: Scene, fine: Gauge?, cutoff: Int, floor: Floor) -> Ranking {
-  proved require @can_finish(scene, fine, cutoff, floor)
-  claim (old self).is_finished_by(result, scene, floor)
+// Adds the patches whose overlap is at most `cutoff`, and ranks all that's above `threshold`.
+fn Pose.finish(
+  take self,
+  scene: Scene,
+  fine: Gauge?,
+  cutoff: Int,
+  threshold: Threshold,
+) -> Ranking {
+  proved require @can_finish(scene, fine, cutoff, threshold)
+  claim (old self).is_finished_by(result, scene, threshold)
 
-  @floor = floor
-  @add_candidates(scene, floor, cutoff, floor)
+  @threshold = threshold
+  @add_candidates(scene, threshold, cutoff, threshold)
   prove every placement: Placement {
     if @stance.has(placement) { @keeps(scene, placement) }
   } by {
@@ -284,7 +290,7 @@ fn Pose.finish(take self, scene: Scene, fine: Gauge?, cutoff: Int, floor: Floor)
     }
   }
 
-  if fine is some(gauge) { @refine(scene, gauge, floor) }
+  if fine is some(gauge) { @refine(scene, gauge, threshold) }
   prove every placement: Placement {
     if @stance.has(placement) { @keeps(scene, placement) }
   }
@@ -294,12 +300,12 @@ fn Pose.finish(take self, scene: Scene, fine: Gauge?, cutoff: Int, floor: Floor)
 }
 
 // A fit with no more than this score can't change the verdict.
-fn Pose.score_to_beat(self) -> Floor { max(@floor, @ranking.score_to_beat()) }
+fn Pose.score_to_beat(self) -> Threshold { max(@threshold, @ranking.score_to_beat()) }
 
 // Finer ceilings take longer than scoring a few blocks does. They also don't pay if even the best
 // placement loses much of its overlap, since they can only account for part of such a loss.
-fn is_worth_refining(blocks: Int, floor: Int, most_overlap: Int) -> Bool {
-  blocks >= 64 and floor > most_overlap - most_overlap / 4
+fn is_worth_refining(blocks: Int, threshold: Int, most_overlap: Int) -> Bool {
+  blocks >= 64 and threshold > most_overlap - most_overlap / 4
 }
 
 // Waking other cores and filling their caches only pays if the blocks have a few million cells to

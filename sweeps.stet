@@ -61,14 +61,14 @@ pub fn Scorer.new(saved: Surface, take today: Sheet, first: Block, last: Block) 
 }
 
 // Scores those of the 8 blocks from (x, y) to the right that have a bit set in `wanted`. The result
-// has a bit for each of them that has a score above `floor`, and only their scores may be read.
+// has a bit for each of them that has a score above `threshold`, and only their scores may be read.
 internal fn Scorer.run(
   edit self,
   saved: Surface,
   x: Block,
   y: Block,
   wanted: u8,
-  floor: Int,
+  threshold: Int,
 ) -> u8 {
   proved require @is_on(saved.sheet)
   claim @is_on(saved.sheet) and @today() == (old self).today()
@@ -79,33 +79,33 @@ internal fn Scorer.run(
       column,
       wanted,
       result,
-      floor,
+      threshold,
     )
   }
 
   match edit self {
     :plain(today, columns) =>
-      run_plainly(saved.sheet, today, x, y, wanted, floor, edit columns.value)
+      run_plainly(saved.sheet, today, x, y, wanted, threshold, edit columns.value)
     :sweeping(sweep) => {
       ground = saved.ground else panic("a sweep has a ground")
-      sweep.value.run(saved.sheet, ground, x, y, wanted, floor)
+      sweep.value.run(saved.sheet, ground, x, y, wanted, threshold)
     }
   }
 }
 
-// A wanted block is either `high`, and its scores were found, or none of them is above the floor.
+// A wanted block is either `high`, and its scores were found, or none is above the threshold.
 pub spec fn is_scored(
   found: Int,
   score: Int,
   column: Lane,
   wanted: u8,
   high: u8,
-  floor: Int,
+  threshold: Int,
 ) -> Bool {
   if has_block(high, column / 8) {
     has_block(wanted, column / 8) and found == score
   } else {
-    not has_block(wanted, column / 8) or score <= floor
+    not has_block(wanted, column / 8) or score <= threshold
   }
 }
 
@@ -115,7 +115,7 @@ fn run_plainly(
   x: Block,
   y: Block,
   wanted: u8,
-  floor: Int,
+  threshold: Int,
   edit columns: [[Int; 8]; 64],
 ) -> u8 {
   claim every column in 0..64, row in 0..8 {
@@ -125,7 +125,7 @@ fn run_plainly(
       column,
       wanted,
       result,
-      floor,
+      threshold,
     )
   }
 
@@ -135,13 +135,13 @@ fn run_plainly(
     invariant every done in 0..column, row in 0..8 {
       if has_block(wanted, done / 8) {
         columns[done][row] == saved.score(today, x * 8 + done, y * 8 + row)
-          and (has_block(high, done / 8) or columns[done][row] <= floor)
+          and (has_block(high, done / 8) or columns[done][row] <= threshold)
       }
     }
 
     if not has_block(wanted, column / 8) { continue }
     columns[column] = saved.column_scores(today, x * 8 + column, y * 8)
-    high = with_block(high, column / 8, columns[column].any(score => score > floor))
+    high = with_block(high, column / 8, columns[column].any(score => score > threshold))
   }
 
   high
@@ -200,7 +200,7 @@ simd fn Sweep.run(
   x: Block,
   y: Block,
   wanted: u8,
-  floor: Int,
+  threshold: Int,
 ) -> u8 {
   require 0 <= x - @first <= @bottoms.rows.size - 8
   require (x * 8).abs() < 2 * max_side, (y * 8).abs() < 2 * max_side
@@ -213,7 +213,7 @@ simd fn Sweep.run(
       column,
       wanted,
       result,
-      floor,
+      threshold,
     )
   }
 
@@ -235,7 +235,7 @@ simd fn Sweep.run(
     edit @bottoms.scores[column * 8..][..64],
   )
   @next = (x + 8, y)
-  add_strays(ground, @outline, left, top, wanted, floor, edit @starts, edit @band)
+  add_strays(ground, @outline, left, top, wanted, threshold, edit @starts, edit @band)
 }
 
 // Makes sure that each needed block of a run has the scores just above it.
@@ -334,7 +334,7 @@ inline fn add_strays(
   left: Near,
   top: Near,
   wanted: u8,
-  floor: Int,
+  threshold: Int,
   edit starts: Starts,
   edit band: Band,
 ) -> u8 {
@@ -347,7 +347,7 @@ inline fn add_strays(
       column,
       wanted,
       result,
-      floor,
+      threshold,
     )
   }
 
@@ -355,7 +355,7 @@ inline fn add_strays(
   // they've all been added.
   (specks, holes) = (outline.specks[..], outline.holes[..])
   proof strays_are_bounded(run, band, 0, 0)
-  if blocks_above(band, wanted, floor - 2 * specks.size - holes.size) == 0 { return 0 }
+  if blocks_above(band, wanted, threshold - 2 * specks.size - holes.size) == 0 { return 0 }
   ground.add_sums(holes, -1, left, top, edit starts, edit band)
   var done = 0
   loop {
@@ -365,7 +365,7 @@ inline fn add_strays(
     decreases specks.size - done
 
     proof strays_are_bounded(run, band, holes.size, done)
-    high = blocks_above(band, wanted, floor - 2 * (specks.size - done))
+    high = blocks_above(band, wanted, threshold - 2 * (specks.size - done))
     if high == 0 or done == specks.size { return high }
     end = min(done + 512, specks.size)
     spec before = band
@@ -455,10 +455,10 @@ inline fn add_earlier<distance>(edit sums: [i32; 16]) {
   for k in 0..16 { sums[k] = sums[k] +% earlier[k] }
 }
 
-inline fn blocks_above(band: Band, wanted: u8, floor: Int) -> u8 {
+inline fn blocks_above(band: Band, wanted: u8, threshold: Int) -> u8 {
   claim every block in 0..8 { has_block(wanted, block) or not has_block(result, block) }
   claim every column in 0..64, row in 0..8 {
-    if has_block(wanted, column / 8) and band[row][column] > max(floor, i32.min_value()) {
+    if has_block(wanted, column / 8) and band[row][column] > max(threshold, i32.min_value()) {
       has_block(result, column / 8)
     }
   }
@@ -470,7 +470,7 @@ inline fn blocks_above(band: Band, wanted: u8, floor: Int) -> u8 {
     for k in 0..64 { most[k] = max(most[k], band[row][k]) }
   }
 
-  least = i32(floor.clamp(i32.min_value(), i32.max_value()))
+  least = i32(threshold.clamp(i32.min_value(), i32.max_value()))
   blocks_of(masks.bitmask_x64(k => most[k] > least)) & wanted
 }
 

@@ -13,14 +13,14 @@ fn expect_plain_scores(
   x: Int,
   y: Int,
   wanted: u8,
-  floor: Int,
+  threshold: Int,
 ) {
-  high = scorer.run(saved, x, y, wanted, floor)
+  high = scorer.run(saved, x, y, wanted, threshold)
   var expected: u8 = 0
   for column in 0..64 {
     if not has_block(wanted, column / 8) { continue }
     for row, score in saved.sheet.column_scores(today, x * 8 + column, y * 8) {
-      if score > floor { expected |= u8(1) << (column / 8) }
+      if score > threshold { expected |= u8(1) << (column / 8) }
       if has_block(high, column / 8) { expect scorer.score(column, row) == score }
     }
   }
@@ -34,8 +34,8 @@ test "runs in any order get the plain scores" (first: u32, second: u32) {
   var rng = random.new(first), scorer = Scorer.new(saved, today, -100, 100)
   var x = rng.below(16) - 12, y = rng.below(16) - 12
   for _ in 0..8 {
-    floor = if rng.below(2) == 0 { -100_000 } else { rng.below(3000) }
-    expect_plain_scores(edit scorer, saved, today, x, y, u8(1 + rng.below(255)), floor)
+    threshold = if rng.below(2) == 0 { -100_000 } else { rng.below(3000) }
+    expect_plain_scores(edit scorer, saved, today, x, y, u8(1 + rng.below(255)), threshold)
     (right, down) =
       [(8, 0), (-8, 1), (0, 1), (rng.below(9) - 4, 1), (rng.below(9) - 4, -1)][rng.below(5)]
     (x, y) = (x + right, y + down)

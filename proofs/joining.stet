@@ -1,11 +1,11 @@
-// Why the poses' rankings, which share a floor, join into the ranking of the whole range.
+// Why the poses' rankings, which share a threshold, join into the ranking of the whole range.
 
 part of search
 
 spec fn are_poses_of(poses: [Pose], scene: Scene, ranges: [(Turn, Area)], margin: Int) -> Bool {
   poses.size == ranges.size and every i in 0..poses.size {
     poses[i].is_sound(scene)
-      and poses[i].floor == 0
+      and poses[i].threshold == 0
       and poses[i].ranking.margin == margin
       and poses[i].stance.covers(ranges[i].0, ranges[i].1)
   }
@@ -23,25 +23,26 @@ spec fn Pose.keeps(self, scene: Scene, placement: Placement) -> Bool {
 
 // It has all that could matter in the patches whose overlap is more than `cutoff`.
 spec fn Pose.is_ready(self, scene: Scene, cutoff: Int) -> Bool {
-  @is_sound(scene) and @floor == 0 and every placement: Placement {
+  @is_sound(scene) and @threshold == 0 and every placement: Placement {
     if @stance.has(placement) and @stance.patch_overlap(placement) > cutoff {
       @keeps(scene, placement)
     }
   }
 }
 
-spec fn Pose.can_finish(self, scene: Scene, fine: Gauge?, cutoff: Int, floor: Int) -> Bool {
+spec fn Pose.can_finish(self, scene: Scene, fine: Gauge?, cutoff: Int, threshold: Int) -> Bool {
   @is_ready(scene, cutoff)
-    and floor >= 0
+    and threshold >= 0
     and (fine is not some(gauge) or gauge.is_for(scene.surface.sheet, scene.today_sheet, :fine))
 }
 
-spec fn Pose.is_finished_by(self, ranking: Ranking, scene: Scene, floor: Int) -> Bool {
+spec fn Pose.is_finished_by(self, ranking: Ranking, scene: Scene, threshold: Int) -> Bool {
   ranking.follows(@ranking)
     and scene.search().has_true_fits(ranking)
     and every placement: Placement {
       if @stance.has(placement) {
-        scene.score(placement) <= floor or ranking.accounts_for(placement, scene.score(placement))
+        scene.score(placement) <= threshold
+          or ranking.accounts_for(placement, scene.score(placement))
       }
     }
 }
@@ -64,18 +65,18 @@ proof fn joined_ranking_is_right(
   ranges: [(Turn, Area)],
   poses: [Pose],
   rankings: [Ranking],
-  floor: Int,
+  threshold: Int,
   ranking: Ranking,
 ) {
   require scene.search().is_narrowed_to(ranges), are_poses_of(poses, scene, ranges, ranking.margin)
   require rankings.size == poses.size,
-    every i in 0..poses.size { poses[i].is_finished_by(rankings[i], scene, floor) }
-  require floor == 0 or any pose in poses { floor == pose.ranking.score_to_beat() }
+    every i in 0..poses.size { poses[i].is_finished_by(rankings[i], scene, threshold) }
+  require threshold == 0 or any pose in poses { threshold == pose.ranking.score_to_beat() }
   require is_joined_from(ranking, rankings, rankings.size)
   claim scene.search().is_ranked_by(ranking)
 
-  // Whichever pose set the floor has at least that to beat, so the whole ranking has too.
-  prove floor <= ranking.score_to_beat()
+  // Whichever pose set the threshold has at least that to beat, so the whole ranking has too.
+  prove threshold <= ranking.score_to_beat()
   prove every fit: Fit {
     if ranking.has(fit) { scene.search().is_true(fit) }
   }

@@ -21,18 +21,18 @@ proof fn run_scores_placements(
   y: Int,
   wanted: u8,
   high: u8,
-  floor: Int,
+  threshold: Int,
 ) {
   require stance.is_in(scene), stance.is_scored_by(scene, scorer)
   require every column in 0..64, row in 0..8 {
     score = scene.surface.sheet.score(scorer.today(), x * 8 + column, y * 8 + row)
-    is_scored(scorer.score(column, row), score, column, wanted, high, floor)
+    is_scored(scorer.score(column, row), score, column, wanted, high, threshold)
   }
 
   claim every placement: Placement {
     (column, row) = (stance.x_of(placement) - x * 8, stance.y_of(placement) - y * 8)
     if placement.turn == stance.turn and 0 <= column < 64 and 0 <= row < 8 {
-      is_scored(scorer.score(column, row), scene.score(placement), column, wanted, high, floor)
+      is_scored(scorer.score(column, row), scene.score(placement), column, wanted, high, threshold)
     }
   } by {
     if placement.turn == stance.turn {
@@ -54,7 +54,7 @@ spec fn Stance.is_offered_up_to(
   self,
   scene: Scene,
   ranking: Ranking,
-  floor: Int,
+  threshold: Int,
   column: Int,
   row: Int,
   x: Int,
@@ -66,7 +66,7 @@ spec fn Stance.is_offered_up_to(
         and @column_of(placement) == column
         and @row_of(placement) == row
         and is_done {
-      scene.score(placement) <= floor or ranking.accounts_for(placement, scene.score(placement))
+      scene.score(placement) <= threshold or ranking.accounts_for(placement, scene.score(placement))
     }
   }
 }
@@ -79,12 +79,14 @@ spec fn Pose.is_sound(self, scene: Scene) -> Bool {
 }
 
 spec fn Pose.follows(self, earlier: Pose) -> Bool {
-  @stance == earlier.stance and @floor == earlier.floor and @ranking.follows(earlier.ranking)
+  @stance == earlier.stance
+    and @threshold == earlier.threshold
+    and @ranking.follows(earlier.ranking)
 }
 
 // There's no need to look at the placement again.
 spec fn Pose.is_settled(self, scene: Scene, placement: Placement) -> Bool {
-  scene.score(placement) <= @floor or @ranking.accounts_for(placement, scene.score(placement))
+  scene.score(placement) <= @threshold or @ranking.accounts_for(placement, scene.score(placement))
 }
 
 spec fn Pose.has_settled(self, scene: Scene, column: Int, row: Int) -> Bool {
@@ -106,9 +108,9 @@ spec fn Pose.loses_nothing(self, scene: Scene, before: [Candidate]) -> Bool {
   }
 }
 
-// No ceiling in the first few rows is above `floor`.
-spec fn Candidate.is_under(self, floor: Int, rows: Int) -> Bool {
-  every column in 0..8, row in 0..min(rows, 8) { @ceilings[column][row] <= floor }
+// No ceiling in the first few rows is above `threshold`.
+spec fn Candidate.is_under(self, threshold: Int, rows: Int) -> Bool {
+  every column in 0..8, row in 0..min(rows, 8) { @ceilings[column][row] <= threshold }
 }
 
 // The only blocks that have changed are now 0, and are in row y at `columns`.

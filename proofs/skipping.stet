@@ -222,7 +222,7 @@ spec fn Stance.are_added_up_to(
   candidates: [Candidate],
   least: Int,
   most: Int,
-  floor: Int,
+  threshold: Int,
   i: Int,
   j: Int,
 ) -> Bool {
@@ -232,7 +232,7 @@ spec fn Stance.are_added_up_to(
     if @has(placement)
         and is_done
         and least < @patch_overlap(placement) <= most
-        and scene.score(placement) > floor {
+        and scene.score(placement) > threshold {
       @is_pending(scene, candidates, placement)
     }
   }
@@ -258,10 +258,10 @@ spec fn Stance.still_holds(
   scene: Scene,
   after: Candidate,
   before: Candidate,
-  floor: Int,
+  threshold: Int,
 ) -> Bool {
   every placement: Placement {
-    if @has(placement) and @holds(scene, before, placement) and scene.score(placement) > floor {
+    if @has(placement) and @holds(scene, before, placement) and scene.score(placement) > threshold {
       @holds(scene, after, placement)
     }
   }
@@ -272,10 +272,10 @@ spec fn Stance.are_still_held(
   scene: Scene,
   after: [Candidate],
   before: [Candidate],
-  floor: Int,
+  threshold: Int,
 ) -> Bool {
   after.size == before.size
-    and every i in 0..after.size { @still_holds(scene, after[i], before[i], floor) }
+    and every i in 0..after.size { @still_holds(scene, after[i], before[i], threshold) }
 }
 
 // In the first few of the four columns from `left` on, a block's ceiling is now no lower than it
