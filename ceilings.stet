@@ -22,7 +22,7 @@ import ./proofs/tables { byte_at, index_of }
 import ./summaries { Grain, Summary, marked, marks_in, square, weight_in }
 
 // The ceilings of 8 by 8 squares of offsets, column by column.
-pub type Patch = [[Int; 8]; 8]
+pub type Ceilings = [[Int; 8]; 8]
 
 // Costs are left out beyond this many squares, so that places and indexes fit their lanes.
 const max_squares = 8192
@@ -426,11 +426,12 @@ pub fn Relief.lower(
   x: Square,
   y: Square,
   threshold: Int,
-  edit patch: Patch,
+  edit ceilings: Ceilings,
 ) -> Bool {
   claim every column in 0..8, row in 0..8 {
-    patch[column][row] >= (old patch)[column][row] - today.cost(@saved, turn, x + column, y + row)
-      and (result or patch[column][row] <= threshold)
+    ceilings[column][row]
+        >= (old ceilings)[column][row] - today.cost(@saved, turn, x + column, y + row)
+      and (result or ceilings[column][row] <= threshold)
   }
 
   sets = today.sets
@@ -442,7 +443,7 @@ pub fn Relief.lower(
     x,
     y,
     threshold,
-    edit patch,
+    edit ceilings,
   )
     and @lower_by(
       @openness,
@@ -452,9 +453,18 @@ pub fn Relief.lower(
       x,
       y,
       threshold,
-      edit patch,
+      edit ceilings,
     )
-    and @lower_by(@weights, sets.weights, proof_only(:weights), turn, x, y, threshold, edit patch)
+    and @lower_by(
+      @weights,
+      sets.weights,
+      proof_only(:weights),
+      turn,
+      x,
+      y,
+      threshold,
+      edit ceilings,
+    )
 }
 
 // A column or a row of squares of offsets.
@@ -503,14 +513,14 @@ simd fn Relief.lower_by(
   x: Square,
   y: Square,
   threshold: Int,
-  edit patch: Patch,
+  edit ceilings: Ceilings,
 ) -> Bool {
   proved require is_table(table, @saved, kind), probes.fit_their_lanes()
   claim every column in 0..8, row in 0..8 {
-    patch[column][row]
-        >= (old patch)[column][row]
+    ceilings[column][row]
+        >= (old ceilings)[column][row]
           - probes.cost(@saved, kind, probes.places.size, turn, x + column, y + row)
-      and (result or patch[column][row] <= threshold)
+      and (result or ceilings[column][row] <= threshold)
   }
 
   is_swapped = turn is :quarter | :three_quarters
@@ -532,17 +542,17 @@ simd fn Relief.lower_by(
   while done < probes.places.size {
     // No more has been taken off than the probes so far cost.
     invariant every column in 0..8, row in 0..8 {
-      patch[column][row]
-        >= (old patch)[column][row] - probes.cost(@saved, kind, done, turn, x + column, y + row)
+      ceilings[column][row]
+        >= (old ceilings)[column][row] - probes.cost(@saved, kind, done, turn, x + column, y + row)
     }
 
     end = min(done + chunk_size, probes.places.size)
     find_starts(probes.places[done..end], across, down, pitch, edit starts)
     costs = costs_at(table, starts[..end - done], probes.allowances[done..end])
-    take_off(costs, @grain, edit patch)
+    take_off(costs, @grain, edit ceilings)
     prove every column in 0..8, row in 0..8 {
-      patch[column][row]
-        >= (old patch)[column][row] - probes.cost(@saved, kind, end, turn, x + column, y + row)
+      ceilings[column][row]
+        >= (old ceilings)[column][row] - probes.cost(@saved, kind, end, turn, x + column, y + row)
     } by {
       excess_is_cost(
         table,
@@ -560,7 +570,7 @@ simd fn Relief.lower_by(
       )
     }
 
-    if highest(patch) <= threshold {
+    if highest(ceilings) <= threshold {
       prove every column in 0..8, row in 0..8 {
         probes.cost(@saved, kind, end, turn, x + column, y + row)
           <= probes.cost(@saved, kind, probes.places.size, turn, x + column, y + row)
@@ -600,14 +610,14 @@ inline fn find_starts(
   }
 }
 
-inline fn take_off(costs: [u16; 64], grain: Grain, edit patch: Patch) {
+inline fn take_off(costs: [u16; 64], grain: Grain, edit ceilings: Ceilings) {
   claim every column in 0..8, row in 0..8 {
-    patch[column][row] == (old patch)[column][row] - in_points(grain, costs[column * 8 + row])
+    ceilings[column][row] == (old ceilings)[column][row] - in_points(grain, costs[column * 8 + row])
   }
 
   for column in 0..8 {
     for k in 0..8 {
-      patch[column][k] = patch[column][k] - (Int(costs[column * 8 + k]) << unit_shift(grain))
+      ceilings[column][k] = ceilings[column][k] - (Int(costs[column * 8 + k]) << unit_shift(grain))
     }
   }
 }
@@ -647,14 +657,14 @@ inline fn excess_at(table: [u8], start: u32, allowed: u8) -> [u8; 64] {
   excess
 }
 
-pub inline fn highest(patch: Patch) -> Int {
-  claim every column in 0..8, row in 0..8 { patch[column][row] <= result }
+pub inline fn highest(ceilings: Ceilings) -> Int {
+  claim every column in 0..8, row in 0..8 { ceilings[column][row] <= result }
 
-  var most = patch[0]
+  var most = ceilings[0]
   for column in 1..8 {
-    invariant every done in 0..column, k in 0..8 { patch[done][k] <= most[k] }
+    invariant every done in 0..column, k in 0..8 { ceilings[done][k] <= most[k] }
 
-    for k in 0..8 { most[k] = max(most[k], patch[column][k]) }
+    for k in 0..8 { most[k] = max(most[k], ceilings[column][k]) }
   }
 
   var top = most[0]

@@ -15,11 +15,11 @@ fn cost(grain: Grain, saved_blocked: Area, today_blocked: Area, x: Int) -> Int {
   saved.fill(saved_blocked, :blocked)
   today.fill(today.area, :clear)
   today.fill(today_blocked, :blocked)
-  var patch: Patch = [[0; 8]; 8]
+  var ceilings: Ceilings = [[0; 8]; 8]
   stencil = Stencil.of(summary_of(today, grain, :today))
   expect Relief.of(summary_of(saved, grain, :saved))
-    .lower(stencil, :zero, x / grain.side, 0, -1000, edit patch)
-  0 - patch[0][0]
+    .lower(stencil, :zero, x / grain.side, 0, -1000, edit ceilings)
+  0 - ceilings[0][0]
 }
 
 test "a wall that can only land on open floor loses 2 a cell, and one that may land on a wall doesn't" {

@@ -3,7 +3,7 @@
 
 part proofs/reaches
 
-import ./ceilings { Patch }
+import ./ceilings { Ceilings }
 import ./geometry { Turn, max_coordinate }
 import ./proofs/sums { Rect, rect, sum_over }
 import ./proofs/views { View }
@@ -189,19 +189,19 @@ pub fn Axis.best_reach(self) -> Reach {
 }
 
 // The overlap of each block in a patch.
-pub simd fn overlaps_in(across: Span, down: Span, total: Size) -> Patch {
+pub simd fn overlaps_in(across: Span, down: Span, total: Size) -> Ceilings {
   claim every column in 0..8, row in 0..8 {
     result[column][row] == overlap(across.reach_of(column), down.reach_of(row), total)
   }
 
-  var patch: Patch = [[0; 8]; 8]
+  var ceilings: Ceilings = [[0; 8]; 8]
   for column in 0..8 {
     for k in 0..8 {
-      patch[column][k] = overlap(across.reach_of(column), down.reach_of(k), total)
+      ceilings[column][k] = overlap(across.reach_of(column), down.reach_of(k), total)
     }
   }
 
-  patch
+  ceilings
 }
 
 // The most that can overlap, of `total` cells. Those that overhang both ways have been taken off

@@ -1,4 +1,4 @@
-// Scores the blocks that are still candidates, and offers their placements to the pose's ranking.
+// Scores the blocks that are left in a pose's patches, and offers their placements to its ranking.
 
 part of search
 
@@ -8,7 +8,7 @@ fn Pose.score_around_highest(edit self, scene: Scene, cutoff: ProofOnly<Int>) {
   proved require @is_ready(scene, cutoff)
   claim @is_ready(scene, cutoff) and @follows(old self)
 
-  best = @candidates.max_by(candidate => candidate.highest()) else return
+  best = @patches.max_by(patch => patch.highest()) else return
   top = best.highest()
   at = best.blocks_above(top - 1).trailing_zeros()
   @score_blocks(scene, top - top / 32, around: (best.x + at / 8, best.y + at % 8))
@@ -18,7 +18,7 @@ fn Pose.score_the_rest(edit self, scene: Scene) {
   proved require @is_sound(scene)
   claim @is_sound(scene) and @follows(old self)
   claim every placement: Placement {
-    if @stance.has(placement) and @stance.is_pending(scene, old @candidates, placement) {
+    if @stance.has(placement) and @stance.is_pending(scene, old @patches, placement) {
       @is_settled(scene, placement)
     }
   }
@@ -30,29 +30,29 @@ fn Pose.score_the_rest(edit self, scene: Scene) {
 // scores above it. With `around`, it only takes that block and its neighbors.
 fn Pose.score_blocks(edit self, scene: Scene, threshold: Int, around: (Block, Block)?) {
   proved require @is_sound(scene)
-  claim @is_sound(scene) and @follows(old self) and @loses_nothing(scene, old @candidates)
+  claim @is_sound(scene) and @follows(old self) and @loses_nothing(scene, old @patches)
   claim around is not none
-    or every candidate in @candidates { candidate.is_under(max(threshold, @score_to_beat()), 8) }
+    or every patch in @patches { patch.is_under(max(threshold, @score_to_beat()), 8) }
 
-  order = in_order(@candidates, threshold)
+  order = in_order(@patches, threshold)
   var columns = List<Block>(), start = 0
   while start < order.size {
-    // A block only leaves its candidate once its placements have been ranked.
-    invariant @is_sound(scene) and @follows(old self) and @loses_nothing(scene, old @candidates)
-    invariant around is not none or every i in 0..@candidates.size {
-      order[start..].has(i) or @candidates[i].is_under(max(threshold, @score_to_beat()), 8)
+    // A block only leaves its patch once its placements have been ranked.
+    invariant @is_sound(scene) and @follows(old self) and @loses_nothing(scene, old @patches)
+    invariant around is not none or every i in 0..@patches.size {
+      order[start..].has(i) or @patches[i].is_under(max(threshold, @score_to_beat()), 8)
     }
 
     decreases order.size - start
 
-    top = @candidates[order[start]].y
+    top = @patches[order[start]].y
     var end = start + 1
-    while end < order.size and @candidates[order[end]].y == top { end += 1 }
+    while end < order.size and @patches[order[end]].y == top { end += 1 }
 
     for row in 0..8 {
-      invariant around is not none or every i in 0..@candidates.size {
+      invariant around is not none or every i in 0..@patches.size {
         order[end..].has(i)
-          or @candidates[i].is_under(
+          or @patches[i].is_under(
             max(threshold, @score_to_beat()),
             if order[start..end].has(i) { row } else { 8 },
           )
@@ -60,7 +60,7 @@ fn Pose.score_blocks(edit self, scene: Scene, threshold: Int, around: (Block, Bl
 
       spec before = self
       take_row(
-        edit @candidates,
+        edit @patches,
         order[start..end],
         top,
         row,
@@ -69,30 +69,30 @@ fn Pose.score_blocks(edit self, scene: Scene, threshold: Int, around: (Block, Bl
         edit columns,
       )
       @score_row(scene, columns, top + row)
-      proof taken_row_is_settled(scene, self, before, old @candidates, columns, top + row)
+      proof taken_row_is_settled(scene, self, before, old @patches, columns, top + row)
     }
 
     start = end
   }
 }
 
-// The positions of the candidates that have a ceiling above `threshold`, row by row.
-fn in_order(candidates: [Candidate], threshold: Int) -> List<Size> {
-  claim every i in 0..candidates.size { result.has(i) or candidates[i].is_under(threshold, 8) }
+// The positions of the patches that have a ceiling above `threshold`, row by row.
+fn in_order(patches: [Patch], threshold: Int) -> List<Size> {
+  claim every i in 0..patches.size { result.has(i) or patches[i].is_under(threshold, 8) }
 
   var order = List<Size>()
-  for at, candidate in candidates {
-    if candidate.highest() > threshold { order.push(at) }
+  for at, patch in patches {
+    if patch.highest() > threshold { order.push(at) }
   }
 
-  order.sort_by(i => (candidates[i].y, candidates[i].x))
+  order.sort_by(i => (patches[i].y, patches[i].x))
   order
 }
 
-// Lists the wanted blocks that are above `least` in one row of the chosen candidates, and marks
+// Lists the wanted blocks that are above `least` in one row of the chosen patches, and marks
 // them as scored.
 fn take_row(
-  edit candidates: [Candidate],
+  edit patches: [Patch],
   chosen: [Size],
   top: Start,
   row: Row,
@@ -100,20 +100,20 @@ fn take_row(
   around: (Block, Block)?,
   edit columns: List<Block>,
 ) {
-  proved require least >= 0, every i in chosen { i < candidates.size and candidates[i].y == top }
-  claim every i in 0..candidates.size {
-    candidates[i].is_taken_from((old candidates)[i], columns, top + row)
+  proved require least >= 0, every i in chosen { i < patches.size and patches[i].y == top }
+  claim every i in 0..patches.size {
+    patches[i].is_taken_from((old patches)[i], columns, top + row)
   }
 
   claim around is not none or every i in chosen {
-    every column in 0..8 { candidates[i].ceilings[column][row] <= least }
+    every column in 0..8 { patches[i].ceilings[column][row] <= least }
   }
 
   columns.clear()
-  for at in chosen { candidates[at].take_row(row, least, around, edit columns) }
+  for at in chosen { patches[at].take_row(row, least, around, edit columns) }
 }
 
-inline fn Candidate.take_row(
+inline fn Patch.take_row(
   edit self,
   row: Row,
   least: Int,
@@ -139,7 +139,7 @@ inline fn Candidate.take_row(
 // Scores the blocks at `columns`, which are in order, in runs of eight.
 fn Pose.score_row(edit self, scene: Scene, columns: [Block], y: Block) {
   proved require @is_sound(scene)
-  claim @is_sound(scene) and @follows(old self) and @candidates == old @candidates
+  claim @is_sound(scene) and @follows(old self) and @patches == old @patches
   claim every column in columns { @has_settled(scene, column, y) }
 
   var done = 0, next: Block? = none
@@ -175,7 +175,7 @@ fn Stance.new_scorer(self, scene: Scene) -> Scorer {
 
 fn Pose.score_run(edit self, scene: Scene, x: Block, y: Block, wanted: u8) {
   proved require @is_sound(scene)
-  claim @is_sound(scene) and @follows(old self) and @candidates == old @candidates
+  claim @is_sound(scene) and @follows(old self) and @patches == old @patches
   claim every block in 0..8 {
     if has_block(wanted, block) { @has_settled(scene, x + block, y) }
   }

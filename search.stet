@@ -1,11 +1,11 @@
 // Finds where today's map fits on the saved one. Offsets are grouped into blocks of 8 by 8, and
 // those into patches of 8 by 8 blocks. A block is only scored if its ceiling could matter.
 
-part candidates, runs, proofs/ranges, proofs/skipping, proofs/settling, proofs/joining
+part patches, runs, proofs/ranges, proofs/skipping, proofs/settling, proofs/joining
 
 import masks
 import parallel
-import ./ceilings { Gauging, Patch, Relief, Square, Stencil, highest, square_of }
+import ./ceilings { Ceilings, Gauging, Relief, Square, Stencil, highest, square_of }
 import ./cells { Lane }
 import ./geometry { Area, Coordinate, Placement, Turn, max_coordinate }
 import ./grid { FloorMap }
@@ -85,7 +85,7 @@ type Pose {
 
   // A score to beat that was found in some pose.
   threshold: Threshold = 0,
-  candidates: List<Candidate> = [],
+  patches: List<Patch> = [],
   scorer: Scorer? = none,
 }
 
@@ -266,7 +266,7 @@ fn Pose.start(edit self, scene: Scene, cutoff: Int) {
   proved require @is_sound(scene), @threshold == 0
   claim @is_ready(scene, cutoff) and @follows(old self)
 
-  @add_candidates(scene, cutoff, Int.max_value(), 0)
+  @add_patches(scene, cutoff, Int.max_value(), 0)
 }
 
 // Adds the patches whose overlap is at most `cutoff`, and ranks all that's above `threshold`.
@@ -281,7 +281,7 @@ fn Pose.finish(
   claim (old self).is_finished_by(result, scene, threshold)
 
   @threshold = threshold
-  @add_candidates(scene, threshold, cutoff, threshold)
+  @add_patches(scene, threshold, cutoff, threshold)
   prove every placement: Placement {
     if @stance.has(placement) { @keeps(scene, placement) }
   } by {

@@ -204,13 +204,13 @@ test "no placement in a block scores more than its ceiling" (
     Scene.new(saved, Frame.around(saved_area), today, Frame.around(today_area), proof_only(range))
   var poses = poses_of(scene, ranges_of(saved_area, today_area, range), 1)
   for edit pose in poses {
-    pose.add_candidates(scene, Int.min_value(), Int.max_value(), Int.min_value())
+    pose.add_patches(scene, Int.min_value(), Int.max_value(), Int.min_value())
     if is_refined { pose.refine(scene, scene.fine_gauge(), -100_000) }
 
     for offset_y in pose.stance.down.first..=pose.stance.down.last {
       for offset_x in pose.stance.across.first..=pose.stance.across.last {
         (column, row) = (offset_x.floor_div(8), offset_y.floor_div(8))
-        patch = pose.candidates.first_where(c => 0 <= column - c.x < 8 and 0 <= row - c.y < 8)
+        patch = pose.patches.first_where(it => 0 <= column - it.x < 8 and 0 <= row - it.y < 8)
           else panic("a patch is missing")
         score = scoring.score(
           saved,
@@ -238,7 +238,7 @@ test "a pose finds its best placements wherever the cutoff falls" (seeds: (u32, 
     for down in start.stance.down.spans {
       cutoff = overlap(across.reach, down.reach, start.stance.across.total)
       var pose = copy start
-      pose.add_candidates(scene, cutoff, Int.max_value(), 0)
+      pose.add_patches(scene, cutoff, Int.max_value(), 0)
       ranking = pose.finish(scene, none, cutoff, 0)
       expect ranking.best?.score == every_one.best?.score
       expect ranking.score_to_beat() == every_one.score_to_beat()

@@ -18,7 +18,7 @@ spec fn Stance.covers(self, turn: Turn, offsets: Area) -> Bool {
 }
 
 spec fn Pose.keeps(self, scene: Scene, placement: Placement) -> Bool {
-  @is_settled(scene, placement) or @stance.is_pending(scene, @candidates, placement)
+  @is_settled(scene, placement) or @stance.is_pending(scene, @patches, placement)
 }
 
 // It has all that could matter in the patches whose overlap is more than `cutoff`.

@@ -1,4 +1,4 @@
-// Why scoring a candidate's blocks settles their placements.
+// Why scoring a patch's blocks settles their placements.
 
 part of search
 
@@ -99,22 +99,22 @@ spec fn Pose.has_settled(self, scene: Scene, column: Int, row: Int) -> Bool {
   }
 }
 
-// What the candidates held before, they still hold, unless it's settled.
-spec fn Pose.loses_nothing(self, scene: Scene, before: [Candidate]) -> Bool {
-  @candidates.size == before.size and every i in 0..before.size, placement: Placement {
+// What the patches held before, they still hold, unless it's settled.
+spec fn Pose.loses_nothing(self, scene: Scene, before: [Patch]) -> Bool {
+  @patches.size == before.size and every i in 0..before.size, placement: Placement {
     if @stance.has(placement) and @stance.holds(scene, before[i], placement) {
-      @stance.holds(scene, @candidates[i], placement) or @is_settled(scene, placement)
+      @stance.holds(scene, @patches[i], placement) or @is_settled(scene, placement)
     }
   }
 }
 
 // No ceiling in the first few rows is above `threshold`.
-spec fn Candidate.is_under(self, threshold: Int, rows: Int) -> Bool {
+spec fn Patch.is_under(self, threshold: Int, rows: Int) -> Bool {
   every column in 0..8, row in 0..min(rows, 8) { @ceilings[column][row] <= threshold }
 }
 
 // The only blocks that have changed are now 0, and are in row y at `columns`.
-spec fn Candidate.is_taken_from(self, before: Candidate, columns: [Block], y: Int) -> Bool {
+spec fn Patch.is_taken_from(self, before: Patch, columns: [Block], y: Int) -> Bool {
   @x == before.x and @y == before.y and every column in 0..8, row in 0..8 {
     @ceilings[column][row] == before.ceilings[column][row]
       or (@ceilings[column][row] == 0 and @y + row == y and columns.has(@x + column))
@@ -125,15 +125,15 @@ proof fn taken_row_is_settled(
   scene: Scene,
   after: Pose,
   before: Pose,
-  first: [Candidate],
+  first: [Patch],
   columns: [Block],
   y: Int,
 ) {
   require after.follows(before),
     before.loses_nothing(scene, first),
-    after.candidates.size == first.size
+    after.patches.size == first.size
   require every i in 0..first.size {
-    after.candidates[i].is_taken_from(before.candidates[i], columns, y)
+    after.patches[i].is_taken_from(before.patches[i], columns, y)
   }
 
   require every column in columns { after.has_settled(scene, column, y) }

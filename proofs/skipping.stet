@@ -1,4 +1,4 @@
-// Why a placement that could matter is always under some candidate's ceiling.
+// Why a placement that could matter is always under some patch's ceiling.
 
 part of search
 
@@ -197,29 +197,24 @@ proof fn score_is_bounded(
   )
 }
 
-// The candidate is the placement's patch, and the ceiling of its block is at least its score.
-spec fn Stance.holds(self, scene: Scene, candidate: Candidate, placement: Placement) -> Bool {
+// The placement is in this patch, and the ceiling of its block is at least its score.
+spec fn Stance.holds(self, scene: Scene, patch: Patch, placement: Placement) -> Bool {
   (i, j) = @patch_of(placement)
-  candidate.x == overlaps.first_start(@across.first) + 8 * i
-    and candidate.y == overlaps.first_start(@down.first) + 8 * j
-    and candidate.ceilings[@column_of(placement) - candidate.x][@row_of(placement) - candidate.y]
+  patch.x == overlaps.first_start(@across.first) + 8 * i
+    and patch.y == overlaps.first_start(@down.first) + 8 * j
+    and patch.ceilings[@column_of(placement) - patch.x][@row_of(placement) - patch.y]
       >= scene.score(placement)
 }
 
-spec fn Stance.is_pending(
-  self,
-  scene: Scene,
-  candidates: [Candidate],
-  placement: Placement,
-) -> Bool {
-  any i in 0..candidates.size { @holds(scene, candidates[i], placement) }
+spec fn Stance.is_pending(self, scene: Scene, patches: [Patch], placement: Placement) -> Bool {
+  any i in 0..patches.size { @holds(scene, patches[i], placement) }
 }
 
 // The rows of patches before j are added, and so is that one before i.
 spec fn Stance.are_added_up_to(
   self,
   scene: Scene,
-  candidates: [Candidate],
+  patches: [Patch],
   least: Int,
   most: Int,
   threshold: Int,
@@ -233,21 +228,15 @@ spec fn Stance.are_added_up_to(
         and is_done
         and least < @patch_overlap(placement) <= most
         and scene.score(placement) > threshold {
-      @is_pending(scene, candidates, placement)
+      @is_pending(scene, patches, placement)
     }
   }
 }
 
-proof fn candidate_is_added(
-  scene: Scene,
-  stance: Stance,
-  candidates: [Candidate],
-  candidate: Candidate,
-) {
-  spec more = candidates + [candidate]
+proof fn patch_is_added(scene: Scene, stance: Stance, patches: [Patch], patch: Patch) {
+  spec more = patches + [patch]
   claim every placement: Placement {
-    if stance.is_pending(scene, candidates, placement)
-        or stance.holds(scene, candidate, placement) {
+    if stance.is_pending(scene, patches, placement) or stance.holds(scene, patch, placement) {
       stance.is_pending(scene, more, placement)
     }
   }
@@ -256,8 +245,8 @@ proof fn candidate_is_added(
 spec fn Stance.still_holds(
   self,
   scene: Scene,
-  after: Candidate,
-  before: Candidate,
+  after: Patch,
+  before: Patch,
   threshold: Int,
 ) -> Bool {
   every placement: Placement {
@@ -270,8 +259,8 @@ spec fn Stance.still_holds(
 spec fn Stance.are_still_held(
   self,
   scene: Scene,
-  after: [Candidate],
-  before: [Candidate],
+  after: [Patch],
+  before: [Patch],
   threshold: Int,
 ) -> Bool {
   after.size == before.size
@@ -281,9 +270,9 @@ spec fn Stance.are_still_held(
 // In the first few of the four columns from `left` on, a block's ceiling is now no lower than it
 // was, or than any of its quarters'.
 spec fn are_lowered(
-  after: Patch,
-  before: Patch,
-  quarters: Patch,
+  after: Ceilings,
+  before: Ceilings,
+  quarters: Ceilings,
   left: Corner,
   top: Corner,
   columns: Int,

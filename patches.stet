@@ -12,13 +12,20 @@ fn Gauge.new(saved: Sheet, today: Summary) -> Gauge {
   Gauge { relief: Relief.of(Summary.of(saved, today.grain, :saved)), stencil: Stencil.of(today) }
 }
 
-fn Gauge.lower(self, turn: Turn, x: Square, y: Square, threshold: Int, edit patch: Patch) -> Bool {
+fn Gauge.lower(
+  self,
+  turn: Turn,
+  x: Square,
+  y: Square,
+  threshold: Int,
+  edit ceilings: Ceilings,
+) -> Bool {
   claim every column in 0..8, row in 0..8 {
-    patch[column][row] >= (old patch)[column][row] - @cost(turn, x + column, y + row)
-      and (result or patch[column][row] <= threshold)
+    ceilings[column][row] >= (old ceilings)[column][row] - @cost(turn, x + column, y + row)
+      and (result or ceilings[column][row] <= threshold)
   }
 
-  @relief.lower(@stencil, turn, x, y, threshold, edit patch)
+  @relief.lower(@stencil, turn, x, y, threshold, edit ceilings)
 }
 
 fn Scene.fine_gauge(self) -> Gauge {
@@ -28,10 +35,10 @@ fn Scene.fine_gauge(self) -> Gauge {
 }
 
 // A patch whose top left block is (x, y). The ceiling of a block that's been scored is 0.
-data Candidate { x: Start, y: Start, ceilings: Patch }
+data Patch { x: Start, y: Start, ceilings: Ceilings }
 
 // Bit `8 * column + row` is set for each block whose ceiling is above `threshold`.
-simd fn Candidate.blocks_above(self, threshold: Int) -> u64 {
+simd fn Patch.blocks_above(self, threshold: Int) -> u64 {
   claim every column in 0..8, row in 0..8 {
     has_bit(result, 8 * column + row) == (@ceilings[column][row] > threshold)
   }
@@ -39,14 +46,12 @@ simd fn Candidate.blocks_above(self, threshold: Int) -> u64 {
   masks.bitmask_x64(k => @ceilings[k / 8][k % 8] > threshold)
 }
 
-simd fn Candidate.highest(self) -> Int { highest(@ceilings) }
+simd fn Patch.highest(self) -> Int { highest(@ceilings) }
 
-fn Pose.highest_ceiling(self) -> Int {
-  @candidates.map(candidate => candidate.highest()).max() else 0
-}
+fn Pose.highest_ceiling(self) -> Int { @patches.map(patch => patch.highest()).max() else 0 }
 
 fn Pose.count_above(self, threshold: Int) -> Int {
-  @candidates.sum(candidate => candidate.blocks_above(threshold).count_ones())
+  @patches.sum(patch => patch.blocks_above(threshold).count_ones())
 }
 
 fn Stance.most_overlap(self) -> Int {
@@ -55,44 +60,35 @@ fn Stance.most_overlap(self) -> Int {
 
 // Adds the patches whose overlap is more than `least` and at most `most`, and that have a ceiling
 // above `threshold`.
-fn Pose.add_candidates(edit self, scene: Scene, least: Int, most: Int, threshold: Int) {
+fn Pose.add_patches(edit self, scene: Scene, least: Int, most: Int, threshold: Int) {
   proved require @stance.is_in(scene)
-  claim self == Pose { ..old self, candidates: @candidates }
-    and (old @candidates).is_prefix_of(@candidates)
-  claim @stance.are_added_up_to(
-    scene,
-    @candidates,
-    least,
-    most,
-    threshold,
-    0,
-    @stance.down.spans.size,
-  )
+  claim self == Pose { ..old self, patches: @patches } and (old @patches).is_prefix_of(@patches)
+  claim @stance.are_added_up_to(scene, @patches, least, most, threshold, 0, @stance.down.spans.size)
 
   for j, down in @stance.down.spans {
-    invariant (old @candidates).is_prefix_of(@candidates)
-    invariant @stance.are_added_up_to(scene, @candidates, least, most, threshold, 0, j)
+    invariant (old @patches).is_prefix_of(@patches)
+    invariant @stance.are_added_up_to(scene, @patches, least, most, threshold, 0, j)
 
     if down.reach.count <= least { continue }
     for i, across in @stance.across.spans {
-      invariant (old @candidates).is_prefix_of(@candidates)
-      invariant @stance.are_added_up_to(scene, @candidates, least, most, threshold, i, j)
+      invariant (old @patches).is_prefix_of(@patches)
+      invariant @stance.are_added_up_to(scene, @patches, least, most, threshold, i, j)
 
       if not least < overlap(across.reach, down.reach, @stance.across.total) <= most { continue }
-      candidate = @stance.candidate(scene, i, j, threshold) else continue
-      proof candidate_is_added(scene, @stance, @candidates, candidate)
-      @candidates.push(candidate)
+      patch = @stance.patch_at(scene, i, j, threshold) else continue
+      proof patch_is_added(scene, @stance, @patches, patch)
+      @patches.push(patch)
     }
   }
 }
 
 // The patch where span i across meets span j down, unless all its ceilings are at most `threshold`.
-inline fn Stance.candidate(self, scene: Scene, i: Int, j: Int, threshold: Int) -> Candidate? {
+inline fn Stance.patch_at(self, scene: Scene, i: Int, j: Int, threshold: Int) -> Patch? {
   require 0 <= i < @across.spans.size, 0 <= j < @down.spans.size
   proved require @is_in(scene)
   claim every placement: Placement {
     if @has(placement) and @patch_of(placement) == (i, j) and scene.score(placement) > threshold {
-      result is some(candidate) and @holds(scene, candidate, placement)
+      result is some(patch) and @holds(scene, patch, placement)
     }
   } by {
     if @has(placement) {
@@ -101,63 +97,55 @@ inline fn Stance.candidate(self, scene: Scene, i: Int, j: Int, threshold: Int) -
   }
 
   (across, down) = (@across.spans[i], @down.spans[j])
-  var candidate = Candidate {
+  var patch = Patch {
     x: across.start,
     y: down.start,
     ceilings: overlaps_in(across, down, @across.total),
   }
 
-  if candidate.highest() <= threshold { return none }
-  if not scene.coarse.lower(@turn, candidate.x, candidate.y, threshold, edit candidate.ceilings) {
-    return none
-  }
+  if patch.highest() <= threshold { return none }
+  if not scene.coarse.lower(@turn, patch.x, patch.y, threshold, edit patch.ceilings) { return none }
 
-  candidate
+  patch
 }
 
 fn Pose.refine(edit self, scene: Scene, fine: Gauge, threshold: Int) {
   proved require @stance.is_in(scene), fine.is_for(scene.surface.sheet, scene.today_sheet, :fine)
-  claim self == Pose { ..old self, candidates: @candidates }
-  claim @stance.are_still_held(scene, @candidates, old @candidates, threshold)
+  claim self == Pose { ..old self, patches: @patches }
+  claim @stance.are_still_held(scene, @patches, old @patches, threshold)
 
-  for i in 0..@candidates.size {
+  for i in 0..@patches.size {
     // A ceiling comes down, but never below a score that's above the threshold.
-    invariant @stance.are_still_held(scene, @candidates, old @candidates, threshold)
+    invariant @stance.are_still_held(scene, @patches, old @patches, threshold)
 
-    @stance.refine(scene, fine, threshold, edit @candidates[i])
+    @stance.refine(scene, fine, threshold, edit @patches[i])
   }
 }
 
 // Lowers each ceiling that's above `threshold` to the highest of its four quarters' finer ones.
-fn Stance.refine(self, scene: Scene, fine: Gauge, threshold: Int, edit candidate: Candidate) {
+fn Stance.refine(self, scene: Scene, fine: Gauge, threshold: Int, edit patch: Patch) {
   proved require @is_in(scene), fine.is_for(scene.surface.sheet, scene.today_sheet, :fine)
-  claim @still_holds(scene, candidate, old candidate, threshold)
+  claim @still_holds(scene, patch, old patch, threshold)
 
-  blocks = candidate.blocks_above(threshold)
+  blocks = patch.blocks_above(threshold)
   if blocks == 0 { return }
-  tops = overlaps_in(@across.span_at(candidate.x), @down.span_at(candidate.y), @across.total)
+  tops = overlaps_in(@across.span_at(patch.x), @down.span_at(patch.y), @across.total)
   for corner in 0..4 {
-    invariant candidate.x == old candidate.x and candidate.y == old candidate.y
-    invariant @still_holds(scene, candidate, old candidate, threshold)
+    invariant patch.x == old patch.x and patch.y == old patch.y
+    invariant @still_holds(scene, patch, old patch, threshold)
 
     (left, top) = (corner % 2 * 4, corner / 2 * 4)
     if (blocks & (u64(0x0f0f_0f0f) << (8 * left + top))) == 0 { continue }
-    spec before = candidate
-    var quarters = quarters_of(candidate.ceilings, tops, left, top, threshold)
+    spec before = patch
+    var quarters = quarters_of(patch.ceilings, tops, left, top, threshold)
     spec unlowered = quarters
-    _ = fine.lower(
-      @turn,
-      2 * (candidate.x + left),
-      2 * (candidate.y + top),
-      threshold,
-      edit quarters,
-    )
-    lower_to_quarters(edit candidate.ceilings, quarters, left, top)
+    _ = fine.lower(@turn, 2 * (patch.x + left), 2 * (patch.y + top), threshold, edit quarters)
+    lower_to_quarters(edit patch.ceilings, quarters, left, top)
     prove every placement: Placement {
       if @has(placement)
           and @holds(scene, before, placement)
           and scene.score(placement) > threshold {
-        @holds(scene, candidate, placement)
+        @holds(scene, patch, placement)
       }
     } by {
       score_is_bounded(scene, self, fine, :fine, placement)
@@ -180,18 +168,18 @@ type Corner = Int where it == 0 or it == 4
 // Each of the 4 by 4 blocks from (left, top) on gives its overlap to its four quarters. Those that
 // are ruled out already start at the threshold, so that they hold nothing up.
 inline fn quarters_of(
-  ceilings: Patch,
-  tops: Patch,
+  ceilings: Ceilings,
+  tops: Ceilings,
   left: Corner,
   top: Corner,
   threshold: Int,
-) -> Patch {
+) -> Ceilings {
   claim every i in 0..8, j in 0..8 {
     ceilings[left + i / 2][top + j / 2] <= threshold
       or result[i][j] == tops[left + i / 2][top + j / 2]
   }
 
-  var quarters: Patch = [[threshold; 8]; 8]
+  var quarters: Ceilings = [[threshold; 8]; 8]
   for column in 0..8 {
     (own, overlaps_here) = (ceilings[left + column / 2], tops[left + column / 2])
     for row in 0..8 {
@@ -206,7 +194,12 @@ inline fn quarters_of(
   quarters
 }
 
-inline fn lower_to_quarters(edit ceilings: Patch, quarters: Patch, left: Corner, top: Corner) {
+inline fn lower_to_quarters(
+  edit ceilings: Ceilings,
+  quarters: Ceilings,
+  left: Corner,
+  top: Corner,
+) {
   claim are_lowered(ceilings, old ceilings, quarters, left, top, 4)
 
   for column in 0..4 {
