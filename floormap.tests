@@ -288,15 +288,15 @@ test "a merge that would go beyond the limit on coordinates is refused" {
 
 test "a week of merges loses no forbidden or known cell" (seed: u16, days: [(Turn, u8, u8); 7]) {
   floor = noise(Area.new(-50, -50, 100, 100), seed)
-  home = Placement { turn: :zero, x: 0, y: 0 }
-  var saved = seen_from(home, floor, Area.around(0, 0, 20), seed)
+  unmoved = Placement { turn: :zero, x: 0, y: 0 }
+  var saved = seen_from(unmoved, floor, Area.around(0, 0, 20), seed)
   for day, (turn, x, y) in days {
     start = Placement { turn, x: Int(x) % 21 - 10, y: Int(y) % 21 - 10 }
     today =
       seen_from(start, floor, Area.around(start.x, start.y, 14 + 3 * day), u32(seed + day + 1))
     merged = merge(saved, today, nearby, 50)
     expect merged.fit == Fit { placement: start, score: model.score(saved, today, start) }
-    expect_nothing_lost(saved, home, merged.map)
+    expect_nothing_lost(saved, unmoved, merged.map)
     expect_nothing_lost(today, start, merged.map)
     saved = merged.map
   }

@@ -76,8 +76,8 @@ test "skipping blocks changes nothing over a wide range" (seed: u32, turn: Turn,
 test "so it is for part of a floor, at every turn and offset" (seed: u32, turn: Turn, margin: u8) {
   var rng = random.new(seed)
   floor = patchy(Area.new(0, 0, 80 + rng.below(20), 70 + rng.below(20)), seed)
-  home = Placement { turn: :zero, x: 0, y: 0 }
-  saved = seen_from(home, floor, floor.area, seed / 2)
+  unmoved = Placement { turn: :zero, x: 0, y: 0 }
+  saved = seen_from(unmoved, floor, floor.area, seed / 2)
   start = Placement { turn, x: rng.below(50), y: rng.below(40) }
   today = seen_from(
     start,

@@ -46,7 +46,7 @@ pub spec fn Frame.holds(self, map: FloorMap, turn: Turn) -> Bool {
 pub spec fn sign_of(cell: Cell) -> Int { Int(cell is :clear | :forbidden) - Int(cell == :blocked) }
 
 // The blank rows above and below each strip.
-const margin = 16
+const padding = 16
 
 // Each plane is cut into upright strips that are 64 cells wide, and each strip's words are stored
 // from top to bottom, ready for vector loads. There's a blank strip on either side.
@@ -59,7 +59,7 @@ pub type Sheet {
   claim is_laid_out(@width, @height, @plus, @minus)
 
 inline fn size_of(width: Side, height: Side) -> Int {
-  ((width + 63) / 64 + 2) * (height + margin) + margin
+  ((width + 63) / 64 + 2) * (height + padding) + padding
 }
 
 // A cell's number, which is 0 outside the sheet.
@@ -156,7 +156,7 @@ pub fn Sheet.strips(self) -> Int { (@width + 63) / 64 }
 pub inline fn Sheet.index(self, strip: Int, y: Int) -> Int { index_of(@height, strip, y) }
 
 inline fn index_of(height: Side, strip: Int, y: Int) -> Int {
-  (strip + 1) * (height + margin) + margin + y
+  (strip + 1) * (height + padding) + padding + y
 }
 
 pub inline fn Sheet.make_plus(edit self, x: Int, y: Int) {
@@ -181,7 +181,7 @@ inline fn Sheet.strips_over(self, today: Sheet, x: Shift) -> (Int, Int) {
 pub data Run { plus: [u64], minus: [u64] }
 
 pub inline fn Sheet.run(self, strip: Int, top: Int, count: Int) -> Run {
-  require -1 <= strip <= @strips(), -margin <= top, 0 <= count <= @height + margin - top
+  require -1 <= strip <= @strips(), -padding <= top, 0 <= count <= @height + padding - top
   claim result.plus.size == count and result.minus.size == count
   claim every row in 0..count {
     @has_signs(result.plus[row], result.minus[row], strip * 64, top + row)

@@ -71,17 +71,17 @@ test "a run isn't ruled out when its holes all land on walls" {
   expect scorer.run(surface, 0, 0, 1, 64 * 63 - 1) == 1 and scorer.score(0, 0) == 64 * 63
 }
 
-test "a home is swept, but noise and the very largest sheets are scored cell by cell" {
-  home = sheet_of(speckled(Area.new(0, 0, 99, 99), 1))
-  expect Scorer.new(Surface.of(home), home, 0, 0) is :sweeping(_)
-  expect Scorer.new(Surface.of(home), sheet_of(noise(Area.new(0, 0, 99, 99), 1)), 0, 0)
+test "rooms are swept, but noise and the very largest sheets are scored cell by cell" {
+  rooms = sheet_of(speckled(Area.new(0, 0, 99, 99), 1))
+  expect Scorer.new(Surface.of(rooms), rooms, 0, 0) is :sweeping(_)
+  expect Scorer.new(Surface.of(rooms), sheet_of(noise(Area.new(0, 0, 99, 99), 1)), 0, 0)
     is :plain(_, _)
 
   extra = each(0, 1)
   long = sheet_of(
     speckled(each(Area.new(0, 0, max_side + extra, 8), Area.new(0, 0, 8, max_side + extra)), 2)
   )
-  (saved, today) = each((Surface.of(long), home), (Surface.of(home), long))
+  (saved, today) = each((Surface.of(long), rooms), (Surface.of(rooms), long))
   (x, y) = ((saved.sheet.width - today.width) / 8 - 4, (saved.sheet.height - today.height) / 8)
   var scorer = Scorer.new(saved, today, x, x)
   expect (scorer is :plain(_, _)) == (extra == 1)

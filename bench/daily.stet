@@ -3,7 +3,7 @@
 
 import floormap { Area, BadArea, FloorMap, Placement, SearchRange, WrongSize }
 import random
-import ./homes { Home }
+import ./homes { Plan }
 
 type Outing = whole_home | some_rooms | other_floor
 
@@ -75,13 +75,13 @@ fn main() {
 pub fn run_days(home_count: Int, merge: fn(Stored, Stored) -> Outcome fails BadArea | WrongSize) {
   var rng = random.new(1), tallies = [Tally {}; 3]
   for _ in 0..home_count {
-    home = Home.new(edit rng)
-    saved = stored(home.saved_map(edit rng))
+    plan = Plan.new(edit rng)
+    saved = stored(plan.saved_map(edit rng))
     for outing in ten_days {
       (map, start) = match outing {
-        :whole_home => home.todays_map(none, edit rng)
-        :some_rooms => home.todays_map(1 + rng.below(3), edit rng)
-        :other_floor => Home.new(edit rng).todays_map(none, edit rng)
+        :whole_home => plan.todays_map(none, edit rng)
+        :some_rooms => plan.todays_map(1 + rng.below(3), edit rng)
+        :other_floor => Plan.new(edit rng).todays_map(none, edit rng)
       }
 
       today = stored(map)

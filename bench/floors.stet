@@ -3,7 +3,7 @@
 
 import floormap { FloorMap, Home, HomeRefusal, Placement, SearchRange }
 import random
-import ./homes
+import ./homes { Plan }
 
 const margin = 100
 const least_match = 75
@@ -39,8 +39,8 @@ fn main() {
   count = Env.args().first()?.to_int() else 100
   var rng = random.new(1), tallies = [Tally {}; 3]
   for _ in 0..count {
-    var home = Home.new(), plans = List<homes.Home>()
-    for _ in 0..4 { plans.push(homes.Home.new(edit rng)) }
+    var home = Home.new(), plans = List<Plan>()
+    for _ in 0..4 { plans.push(Plan.new(edit rng)) }
     for i in 0..3 { home.add("floor {i}", plans[i].saved_map(edit rng)) }
     for outing in Outing.all {
       at = if outing == :new_floor { 3 } else { rng.below(3) }

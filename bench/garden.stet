@@ -3,7 +3,7 @@
 
 import floormap { Area, Cell, FloorMap, SearchRange }
 import random
-import ./homes { Home }
+import ./homes { Plan }
 
 const margin = 100
 
@@ -43,9 +43,9 @@ fn main() {
   count = Env.args().first()?.to_int() else 100
   var rng = random.new(1), asking = [0s; 4], not_asking = [0s; 4]
   for _ in 0..count {
-    home = Home.new(edit rng)
-    whole = home.saved_map(edit rng)
-    (seen, _) = home.todays_map(none, edit rng)
+    plan = Plan.new(edit rng)
+    whole = plan.saved_map(edit rng)
+    (seen, _) = plan.todays_map(none, edit rng)
     for outside in Outside.all {
       saved = reframed(whole, grown(known_area(whole), if outside == :wavering { -1 } else { 10 }))
       today = match outside {

@@ -1,4 +1,4 @@
-// Made-up homes, and what a robot sees of them from day to day. A cell is 5 cm.
+// The floors of made-up homes, and what a robot sees of them from day to day. A cell is 5 cm.
 
 import floormap { Area, FloorMap, Placement, Turn }
 import random
@@ -10,35 +10,36 @@ const wall_thickness = 2
 // outdoors is on that side of it, and 0 if it has rooms on both sides.
 data Wall { x: Int, y: Int, is_upright: Bool, length: Int, outward: Int = 0 }
 
-pub type Home {
+// The layout of one floor.
+pub type Plan {
   outline: Area,
   walls: List<Wall> = [],
   doors: List<Area> = [],
   furniture: List<Area> = [],
 
-  // Rooms that are next to each other in this list are near each other in the home.
+  // Rooms that are next to each other in this list are near each other on the floor.
   rooms: List<Area> = [],
   chairs: List<Area> = [],
 }
 
-// A home of 300 by 250 to 600 by 500 cells.
-pub fn Home.new(edit rng: random.Rng) -> Home {
+// A floor of 300 by 250 to 600 by 500 cells.
+pub fn Plan.new(edit rng: random.Rng) -> Plan {
   (width, height) = (300 + rng.below(301), 250 + rng.below(251))
   outline = box_in(Area.new(8, 8, map_side - 16, map_side - 16), width, height, edit rng)
   (x, y) = (outline.left, outline.top)
-  var home = Home { outline }
-  home.walls = [
+  var plan = Plan { outline }
+  plan.walls = [
     Wall { x, y, is_upright: true, length: height, outward: -1 },
     Wall { x: outline.right - 1, y, is_upright: true, length: height, outward: 1 },
     Wall { x, y, is_upright: false, length: width, outward: -1 },
     Wall { x, y: outline.bottom - 1, is_upright: false, length: width, outward: 1 },
   ]
 
-  home.divide(grown(outline, -wall_thickness), edit rng)
-  home
+  plan.divide(grown(outline, -wall_thickness), edit rng)
+  plan
 }
 
-fn Home.divide(edit self, area: Area, edit rng: random.Rng) {
+fn Plan.divide(edit self, area: Area, edit rng: random.Rng) {
   decreases area.width() + area.height()
 
   longer_side = max(area.width(), area.height())
@@ -67,7 +68,7 @@ fn Home.divide(edit self, area: Area, edit rng: random.Rng) {
   @divide(second, edit rng)
 }
 
-fn Home.furnish(edit self, room: Area, edit rng: random.Rng) {
+fn Plan.furnish(edit self, room: Area, edit rng: random.Rng) {
   @rooms.push(room)
   for _ in 0..1 + rng.below(2) + room.width() * room.height() / 8000 {
     @furniture.push(box_in(room, 8 + rng.below(30), 8 + rng.below(30), edit rng))
@@ -94,9 +95,9 @@ fn grown(area: Area, by: Int) -> Area {
   Area.new(area.left - by, area.top - by, area.width() + 2 * by, area.height() + 2 * by)
 }
 
-// The whole home on one day. Each stretch of wall may be a cell to either side, a chair in four
+// The whole floor on one day. Each stretch of wall may be a cell to either side, a chair in four
 // has moved, and one known cell in a hundred is misread.
-fn Home.survey(self, edit rng: random.Rng) -> FloorMap {
+fn Plan.survey(self, edit rng: random.Rng) -> FloorMap {
   var map = FloorMap.new(Area.new(0, 0, map_side, map_side))
   map.fill(grown(@outline, -1), :clear)
   for wall in @walls {
@@ -138,7 +139,7 @@ fn put_furniture(edit map: FloorMap, area: Area) {
 }
 
 // A survey, with a few no-go zones drawn on it.
-pub fn Home.saved_map(self, edit rng: random.Rng) -> FloorMap {
+pub fn Plan.saved_map(self, edit rng: random.Rng) -> FloorMap {
   var map = @survey(edit rng)
   for _ in 0..2 + rng.below(3) {
     map.fill(box_in(@outline, 15 + rng.below(26), 15 + rng.below(26), edit rng), :forbidden)
@@ -149,7 +150,7 @@ pub fn Home.saved_map(self, edit rng: random.Rng) -> FloorMap {
 
 // What a robot sees of some neighboring rooms, or of them all, and where it started. It calls that
 // spot (0, 0).
-pub fn Home.todays_map(self, room_count: Int?, edit rng: random.Rng) -> (FloorMap, Placement) {
+pub fn Plan.todays_map(self, room_count: Int?, edit rng: random.Rng) -> (FloorMap, Placement) {
   count = min(room_count else @rooms.size, @rooms.size)
   visited = @rooms[rng.below(@rooms.size - count + 1)..][..count]
   var map = @survey(edit rng)

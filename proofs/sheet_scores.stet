@@ -5,7 +5,7 @@ part of sheets
 spec fn position_of(height: Int, strip: Int, y: Int) -> Int {
   opaque
 
-  (strip + 1) * (height + margin) + margin + y
+  (strip + 1) * (height + padding) + padding + y
 }
 
 spec fn signs_at(plus: [u64], minus: [u64], height: Int, strip: Int, y: Int) -> Signs {
@@ -21,7 +21,7 @@ spec fn signs_at(plus: [u64], minus: [u64], height: Int, strip: Int, y: Int) -> 
 spec fn is_laid_out(width: Int, height: Int, plus: [u64], minus: [u64]) -> Bool {
   opaque
 
-  every strip in -1..(width + 63) / 64 + 1, y in -margin..height + margin, k in 0..64 {
+  every strip in -1..(width + 63) / 64 + 1, y in -padding..height + padding, k in 0..64 {
     signs = signs_at(plus, minus, height, strip, y)
     Int(has_bit(signs.plus, k)) + Int(has_bit(signs.minus, k))
       <= Int(rect(0, 0, width, height).has(strip * 64 + k, y))
@@ -40,14 +40,14 @@ spec fn Sheet.has_vectors(self, plus: Vector, minus: Vector, x: Int, y: Int) -> 
 }
 
 proof fn position_is_inside(width: Side, height: Side, strip: Int, y: Int) {
-  require -1 <= strip <= (width + 63) / 64, -margin <= y < height + margin
+  require -1 <= strip <= (width + 63) / 64, -padding <= y < height + padding
   claim 0 <= position_of(height, strip, y) < size_of(width, height)
 }
 
 proof fn words_have_signs(sheet: Sheet, strip: Int, y: Int) {
-  require -1 <= strip <= sheet.strips(), -margin <= y < sheet.height + margin
+  require -1 <= strip <= sheet.strips(), -padding <= y < sheet.height + padding
 
-  spec at = (strip + 1) * (sheet.height + margin) + margin + y
+  spec at = (strip + 1) * (sheet.height + padding) + padding + y
   claim 0 <= at < sheet.plus.size
     and sheet.has_signs(sheet.plus[at], sheet.minus[at], strip * 64, y)
 
@@ -55,19 +55,20 @@ proof fn words_have_signs(sheet: Sheet, strip: Int, y: Int) {
 }
 
 proof fn one_word_is_changed(before: Sheet, plus: [u64], minus: [u64], x: Size, y: Size) {
-  spec (at, bit) = ((x / 64 + 1) * (before.height + margin) + margin + y, u64(1) << (x % 64))
+  spec (at, bit) = ((x / 64 + 1) * (before.height + padding) + padding + y, u64(1) << (x % 64))
 
   require x < before.width, y < before.height, at < before.plus.size
   require plus == before.plus.with_item_at(at, before.plus[at] | bit)
   require minus == before.minus.with_item_at(at, before.minus[at] & ~bit)
 
-  claim every strip in -1..before.strips() + 1, row in -margin..before.height + margin, k in 0..64 {
-    now = signs_at(plus, minus, before.height, strip, row)
-    was = signs_at(before.plus, before.minus, before.height, strip, row)
-    is_changed = strip * 64 + k == x and row == y
-    has_bit(now.plus, k) == (is_changed or has_bit(was.plus, k))
-      and has_bit(now.minus, k) == (not is_changed and has_bit(was.minus, k))
-  }
+  claim every strip in -1..before.strips() + 1, row in -padding
+    ..before.height + padding, k in 0..64 {
+      now = signs_at(plus, minus, before.height, strip, row)
+      was = signs_at(before.plus, before.minus, before.height, strip, row)
+      is_changed = strip * 64 + k == x and row == y
+      has_bit(now.plus, k) == (is_changed or has_bit(was.plus, k))
+        and has_bit(now.minus, k) == (not is_changed and has_bit(was.minus, k))
+    }
 }
 
 spec data Source { map: FloorMap, turn: Turn, frame: Frame }
@@ -80,8 +81,8 @@ spec fn Source.sign(self, x: Int, y: Int) -> Int {
 spec fn Source.is_copied_up_to(self, plus: [u64], minus: [u64], next: Int, top: Int) -> Bool {
   plus.size == size_of(@frame.width, @frame.height)
     and minus.size == plus.size
-    and every strip in -1..(@frame.width + 63) / 64 + 1, y in -margin
-      ..@frame.height + margin, k in 0..64 {
+    and every strip in -1..(@frame.width + 63) / 64 + 1, y in -padding
+      ..@frame.height + padding, k in 0..64 {
         signs = signs_at(plus, minus, @frame.height, strip, y)
         is_copied =
           strip >= 0 and 0 <= y < @frame.height and (strip < next or (strip == next and y < top))
@@ -136,7 +137,7 @@ proof fn tile_is_copied(
     plus_before,
     minus_before,
     tile,
-    (next + 1) * (height + margin) + margin + top,
+    (next + 1) * (height + padding) + padding + top,
     min(64, height - top),
   )
   require every x in 0..64, y in 0..64 {
@@ -145,7 +146,7 @@ proof fn tile_is_copied(
 
   claim source.is_copied_up_to(plus, minus, next, top + 64)
 
-  prove every strip in -1..(width + 63) / 64 + 1, y in -margin..height + margin {
+  prove every strip in -1..(width + 63) / 64 + 1, y in -padding..height + padding {
     signs_at(plus, minus, height, strip, y)
       == if strip == next and top <= y < min(top + 64, height) {
         tile.row(y - top).signs()
