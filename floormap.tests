@@ -1,4 +1,5 @@
 import random
+import ./fixtures { facing_ahead, unturned }
 import ./model
 import ./samples { cells_of, noise, patchy, seen_from }
 
@@ -45,13 +46,9 @@ test "a no-go zone that the robot sees into doesn't count against a placement" {
   expect merged.map == saved
 }
 
-fn unturned(x: Coordinate, y: Coordinate, score: Int) -> Fit {
-  Fit { placement: Placement { turn: :zero, x, y }, score }
-}
-
 test "a plain merge doesn't check the walls, but its caller can" {
   (saved, today) = (FloorMap.parse("#.......#..#"), FloorMap.parse("#...#.#....#"))
-  merged = merge(saved, today, SearchRange { offsets: Area.around(0, 0, 20), turns: [:zero] }, 2)
+  merged = merge(saved, today, facing_ahead, 2)
   expect merged.fit == unturned(0, 0, 6)
   found = wall_match(saved, today, merged.fit.placement)
   expect found == WallMatch { matched: 4, counted: 7 } and not found.passes(75)
@@ -311,8 +308,6 @@ fn expect_nothing_lost(before: FloorMap, placement: Placement, after: FloorMap) 
 }
 
 // ## Keeping to the saved area
-
-const facing_ahead = SearchRange { offsets: Area.around(0, 0, 20), turns: [:zero] }
 
 test "cells outside the saved area are left out, but still place the map" {
   (saved, today) = (FloorMap.parse("##..#.#"), FloorMap.parse("..##..#.#..."))

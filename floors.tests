@@ -1,19 +1,8 @@
 import random
+import ./fixtures { facing_ahead, ground, home_of, report, two_floors, unturned, upstairs }
 import ./geometry { max_coordinate }
 import ./model
 import ./samples { any_map, cells_of, noise, patchy, seen_from }
-
-const ground = "#...#..xx..#"
-const upstairs = "#.......#..#"
-
-// Each floor is a name and a picture.
-fn home_of(floors: [(Str, Str)]) -> Home {
-  var home = Home.new()
-  for (name, picture) in floors { home.add(name, FloorMap.parse(picture)) }
-  home
-}
-
-fn two_floors() -> Home { home_of([("upstairs", upstairs), ("ground", ground)]) }
 
 test "floors stay in the order that they were added" {
   var home = two_floors()
@@ -54,17 +43,6 @@ test "a bad name is explained" {
 
 // ## Finding the floor
 
-const nearby = SearchRange { offsets: Area.around(0, 0, 20), turns: [:zero] }
-
-fn fit_at(x: Coordinate, score: Int) -> Fit {
-  Fit { placement: Placement { turn: :zero, x, y: 0 }, score }
-}
-
-// A report of the placement (0, 0).
-fn report(name: Str, score: Int, matched: Int, counted: Int) -> FloorReport {
-  FloorReport { name, fit: fit_at(0, score), walls: WallMatch { matched, counted } }
-}
-
 type Outcome = found(FloorReport) | failed(HomeRefusal)
 
 fn outcome_of(
@@ -72,7 +50,7 @@ fn outcome_of(
   today: Str,
   margin: Margin = 2,
   least_match: LeastMatch = 80,
-  range: SearchRange = nearby,
+  range: SearchRange = facing_ahead,
 ) -> Outcome {
   checked_outcome(home, FloorMap.parse(today), range, margin, least_match)
 }
@@ -178,19 +156,20 @@ test "a floor that's chosen and then refuses isn't given up for another" {
   expect outcome_of(home, "#..#", margin: 1) is :failed(:refused("hall", :too_close(best, next)))
     and best.score == 4
     and next.score == 4
-  expect floormap.merge(FloorMap.parse("#.."), FloorMap.parse("#..#"), nearby, 1).fit.score == 3
+  expect floormap.merge(FloorMap.parse("#.."), FloorMap.parse("#..#"), facing_ahead, 1).fit.score
+    == 3
 }
 
 test "a range that just misses is refused on the floor whose walls match" {
-  range = SearchRange { ..nearby, offsets: Area.new(1, 0, 1, 1) }
+  range = SearchRange { ..facing_ahead, offsets: Area.new(1, 0, 1, 1) }
   today = "#...#......#"
   expect outcome_of(two_floors(), today, range: range)
-    == :failed(:refused("ground", :out_of_range(fit_at(1, 3), fit_at(0, 12))))
+    == :failed(:refused("ground", :out_of_range(unturned(1, 0, 3), unturned(0, 0, 12))))
   walls = [upstairs, ground].map(
     saved => floormap.wall_match(
       FloorMap.parse(saved),
       FloorMap.parse(today),
-      fit_at(1, 3).placement,
+      unturned(1, 0, 3).placement,
     )
   )
   expect walls == [WallMatch { matched: 2, counted: 4 }, WallMatch { matched: 4, counted: 4 }]
@@ -212,18 +191,13 @@ const hall = "........."
 
 fn beside_the_hall(picture: Str) -> Home { home_of([("hall", hall), ("b", picture)]) }
 
-// A report of a floor whose walls all match.
-fn matching_report(name: Str, fit: Fit, walls: Int) -> FloorReport {
-  FloorReport { name, fit, walls: WallMatch { matched: walls, counted: walls } }
-}
-
 fn is_of_the_hall(found: FloorReport) -> Bool {
   found.name == "hall" and found.fit.score == 3 and found.walls.matched == 0
 }
 
 test "a tied floor that leads is refused, though its walls match at only one of the placements" {
   (a, b, left, right) = each(("......#...", ".#.##", 1, 5), ("...#......", "##.#.", -2, 2))
-  tied = [fit_at(left, 5), fit_at(right, 5)]
+  tied = [unturned(left, 0, 5), unturned(right, 0, 5)]
   expect outcome_of(home_of([("a", a), ("b", b)]), ".#...#.", least_match: 75)
       is :failed(:refused("a", :too_close(best, next)))
     and [best, next].sorted_by(fit => fit.placement.x) == tied
@@ -232,12 +206,12 @@ test "a tied floor that leads is refused, though its walls match at only one of 
 test "a tied floor that's near the leader makes the home unsure, whatever its walls" {
   expect outcome_of(beside_the_hall("#..."), ".#...#.", least_match: 75)
       is :failed(:unsure_which_floor(first, next))
-    and first == matching_report("b", fit_at(-1, 4), 2)
+    and first == report("b", 4, 2, 2, x: -1)
     and is_of_the_hall(next)
 }
 
 test "of a tied floor and another with the same score, the earlier is reported first" {
-  b = matching_report("b", fit_at(-4, 3), 2)
+  b = report("b", 3, 2, 2, x: -4)
   expect outcome_of(beside_the_hall(".#.##"), ".#...#.", least_match: 75)
       is :failed(:unsure_which_floor(first, next))
     and is_of_the_hall(first)
@@ -251,9 +225,9 @@ test "of a tied floor and another with the same score, the earlier is reported f
 test "a floor that leads a tied one by exactly the margin is merged into" {
   (picture, margin, score, walls) = each(("#...", 1, 4, 2), ("#...#", 2, 5, 4))
   var home = beside_the_hall(picture)
-  found = matching_report("b", fit_at(-1, score), walls)
+  found = report("b", score, walls, walls, x: -1)
   expect outcome_of(home, ".#...#.", margin, 75) == :found(found)
-  _ = home.merge(FloorMap.parse(".#...#."), nearby, margin, 75)
+  _ = home.merge(FloorMap.parse(".#...#."), facing_ahead, margin, 75)
   expect home.get("b") == FloorMap.parse(".#...#.", left: -1)
   expect home.get("hall") == FloorMap.parse(hall)
 }
@@ -328,14 +302,14 @@ test "whether and where a map is merged doesn't depend on which tied placement i
 
 test "a merge changes the robot's floor, and no other" {
   var home = two_floors()
-  merged = home.merge(FloorMap.parse("#...#.#....#"), nearby, 2, 80)
+  merged = home.merge(FloorMap.parse("#...#.#....#"), facing_ahead, 2, 80)
   expect merged.report == report("ground", 10, 6, 7) and merged.changes.draw() == "??????#?????"
   expect home == home_of([("upstairs", upstairs), ("ground", "#...#.#xx..#")])
 }
 
 test "a floor grows to hold what's new" {
   var home = home_of([("ground", ground), ("attic", "#.#.#.")])
-  _ = home.merge(FloorMap.parse("#.#.#......#"), nearby, 2, 90)
+  _ = home.merge(FloorMap.parse("#.#.#......#"), facing_ahead, 2, 90)
   expect home == home_of([("ground", ground), ("attic", "#.#.#......#")])
 }
 
@@ -343,23 +317,24 @@ test "a merge keeps to the area of the floor that's chosen, and only on the call
   wider = ("upstairs", "#.......#..#???")
   var home = home_of([wider, ("ground", ground)])
   today = FloorMap.parse("#...#.#....#...")
-  merged = home.merge(today, nearby, 2, 80, keep_to_saved_area: true)
+  merged = home.merge(today, facing_ahead, 2, 80, keep_to_saved_area: true)
   expect merged.report == report("ground", 10, 6, 7) and merged.changes.draw() == "??????#?????"
   expect home == home_of([wider, ("ground", "#...#.#xx..#")])
-  _ = home.merge(today, nearby, 2, 80)
+  _ = home.merge(today, facing_ahead, 2, 80)
   expect home == home_of([wider, ("ground", "#...#.#xx..#...")])
 }
 
 test "a wall that's left out still counts in the wall match" {
   var home = home_of([("ground", ground)])
-  merged = home.merge(FloorMap.parse("#...#.......#.."), nearby, 2, 100, keep_to_saved_area: true)
+  merged =
+    home.merge(FloorMap.parse("#...#.......#.."), facing_ahead, 2, 100, keep_to_saved_area: true)
   expect merged.report == report("ground", 10, 5, 5) and merged.changes.draw() == "???????????."
   expect home == home_of([("ground", "#...#..xx...")])
 }
 
 test "a floor that's kept to its area still gets a no-go zone outside it" {
   var home = home_of([("ground", ground)])
-  _ = home.merge(FloorMap.parse("#...#......#.x."), nearby, 2, 100, keep_to_saved_area: true)
+  _ = home.merge(FloorMap.parse("#...#......#.x."), facing_ahead, 2, 100, keep_to_saved_area: true)
   expect home == home_of([("ground", "#...#..xx..#?x")])
 }
 
@@ -368,7 +343,7 @@ test "a merge that would go beyond the limit names its floor, and changes none" 
   home.add("edge", FloorMap.parse("#..", left: max_coordinate - 2))
   home.add("inland", FloorMap.parse("#.", left: max_coordinate - 9))
   before = copy home
-  range = SearchRange { ..nearby, offsets: Area.new(max_coordinate - 9, 0, 10, 1) }
+  range = SearchRange { ..facing_ahead, offsets: Area.new(max_coordinate - 9, 0, 10, 1) }
   today = FloorMap.parse("#...")
   expect home.merge(today, range, 1, 80, each(false, true)) fails HomeRefusal(why)
     and why is :bad_area("edge", cause)

@@ -3,7 +3,7 @@
 
 import floormap { Area, Cell, FloorMap, SearchRange }
 import random
-import ./homes { Plan }
+import ./homes { Plan, grown }
 
 const margin = 100
 
@@ -18,10 +18,6 @@ fn reframed(map: FloorMap, area: Area) -> FloorMap {
   }
 
   result
-}
-
-fn grown(area: Area, by: Int) -> Area {
-  Area.new(area.left - by, area.top - by, area.width() + 2 * by, area.height() + 2 * by)
 }
 
 fn known_area(map: FloorMap) -> Area { map.known_area() else panic("a blank map") }

@@ -91,7 +91,7 @@ fn box_in(area: Area, width: Int, height: Int, edit rng: random.Rng) -> Area {
   Area.new(left, area.top + rng.below(area.height() - height + 1), width, height)
 }
 
-fn grown(area: Area, by: Int) -> Area {
+pub fn grown(area: Area, by: Int) -> Area {
   Area.new(area.left - by, area.top - by, area.width() + 2 * by, area.height() + 2 * by)
 }
 
