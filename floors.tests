@@ -1,6 +1,6 @@
 import random
 import ./fixtures { facing_ahead, ground, home_of, report, two_floors, unturned, upstairs }
-import ./model
+import ./home_model { Outcome }
 import ./samples { cells_of, noise, patchy, seen_from }
 
 test "floors stay in the order that they were added" {
@@ -41,8 +41,6 @@ test "a bad name is explained" {
 }
 
 // ## Finding the floor
-
-type Outcome = found(FloorReport) | failed(HomeRefusal)
 
 fn outcome_of(
   home: Home,
@@ -237,32 +235,7 @@ test "a tied floor is unknown if no floor's walls match" {
     and is_of_the_hall(only)
 }
 
-// Where a merge should go, from the scores and walls of every placement. The range has to hold all
-// those at which the maps overlap.
-fn right_place(
-  home: Home,
-  today: FloorMap,
-  range: SearchRange,
-  margin: Margin,
-  least: LeastMatch,
-) -> (Text, Fit)? {
-  var rivals = List<(Text, Fit, Int)>()
-  for Floor { name, map } in home.floors {
-    [best, next, ..] = model.fits(map, today, range.offsets, range.turns) else panic("too few")
-    passes = model_passes(model.wall_match(map, today, best.placement), least)
-    if best.score >= margin and (next.score == best.score or passes) {
-      rivals.push((name, best, best.score - next.score))
-    }
-  }
-
-  rivals.sort_by(((_, fit, _)) => -fit.score)
-  (name, fit, lead) = try rivals.first()
-  if lead < margin or rivals[1..].any(((_, other, _)) => fit.score - other.score < margin) {
-    return none
-  }
-
-  (name, fit)
-}
+// ## Generated homes
 
 // A row of up to eight cells, of which about one in four is blocked.
 fn any_row(edit rng: random.Rng) -> FloorMap {
@@ -292,64 +265,9 @@ test "whether and where a map is merged doesn't depend on which tied placement i
         :failed(_) => none
       }
 
-      expect place == right_place(home, today, range, margin, least)
+      expect place == home_model.right_place(home, today, range, margin, least)
     }
   }
-}
-
-// The placement that merging with this floor alone names as best, if it reaches the margin.
-fn best_alone(saved: FloorMap, today: FloorMap, range: SearchRange, margin: Margin) -> Fit? {
-  floormap.locate(saved, today, range, margin) catch why {
-    return match why {
-      :no_match => none
-      :too_close(best, _) | :out_of_range(best, _) => best
-    }
-  }
-}
-
-// At a margin of 1, only a tie is too close.
-fn is_tied_alone(saved: FloorMap, today: FloorMap, range: SearchRange) -> Bool {
-  _ = floormap.locate(saved, today, range, 1) catch why { return why is :too_close(_, _) }
-  false
-}
-
-fn model_passes(walls: WallMatch, least: LeastMatch) -> Bool {
-  least == 0 or 0 < least * walls.counted <= 100 * walls.matched
-}
-
-// The rules, worked out with a plain merge of each floor.
-fn model_outcome(
-  home: Home,
-  today: FloorMap,
-  range: SearchRange,
-  margin: Margin,
-  least: LeastMatch,
-) -> Outcome {
-  var reports = List<FloorReport>()
-  for Floor { name, map } in home.floors {
-    fit = best_alone(map, today, range, margin) else continue
-    reports.push(FloorReport { name, fit, walls: model.wall_match(map, today, fit.placement) })
-  }
-
-  if not reports.any(it => model_passes(it.walls, least)) {
-    return :failed(:unknown_floor(reports))
-  }
-
-  tied = home.floors.filter(it => is_tied_alone(it.map, today, range)).map(it => it.name)
-  candidates = reports
-    .filter(it => model_passes(it.walls, least) or tied.has(it.name))
-    .sorted_by(it => -it.fit.score)
-  first = candidates[0]
-  if candidates.get(1) is some(next) and first.fit.score - next.fit.score < margin {
-    return :failed(:unsure_which_floor(first, next))
-  }
-
-  saved = home.get(first.name) else panic("no such floor")
-  _ = floormap.locate(saved, today, range, margin) catch why {
-    return :failed(:refused(first.name, why))
-  }
-
-  :found(first)
 }
 
 // Tiny floors tie often, with each other and from place to place. Larger ones have blocks to skip.
@@ -369,7 +287,7 @@ test "a home follows the rules on generated floors" (seed: u32, turn: Turn) {
   for margin in [1, 2, 1 + rng.below(size)] {
     least = [0, 50, 75, 100][rng.below(4)]
     outcome = checked_outcome(home, today, range, margin, least)
-    expect outcome == model_outcome(home, today, range, margin, least)
+    expect outcome == home_model.outcome(home, today, range, margin, least)
     expect outcome == checked_outcome(open, without_zones(today), range, margin, least)
   }
 }
