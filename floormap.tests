@@ -148,7 +148,7 @@ test "a range that just misses the true placement doesn't merge at its own edge"
   expect refusal(room, room, range, 100) == :too_close(unturned(2, 0, 488), unturned(3, 0, 468))
 }
 
-test "nor at its own corner" {
+test "a range that just misses the true placement doesn't merge at its own corner" {
   (room, range) = (bare_room(), SearchRange { offsets: Area.new(1, 1, 5, 5), turns: [:zero] })
   expect refusal(room, room, range, 15) == :out_of_range(unturned(1, 1, 371), unturned(0, 0, 600))
 }

@@ -13,7 +13,10 @@ test "tiles merge as the cells do one by one" (first: u32, second: u32, turn: Tu
 
 // Noise has forbidden cells all over, so a map grows for it nearly as much whether or not it's
 // asked to.
-test "so do tiles with few zones or none, kept to the saved area" (seed: u32, turn: Turn) {
+test "tiles with few zones or none are kept to the saved area as the cells are one by one" (
+  seed: u32,
+  turn: Turn,
+) {
   var rng = random.new(seed)
   (saved, today) = (any_map(seed), patchy(any_area(seed / 2), seed))
 

@@ -14,13 +14,13 @@ test "a home reads back from its bytes, even with no floors" {
   expect Home.from_bytes(home.to_bytes()) == home
 }
 
-test "so does a generated one" (floors: [(Text, u32); 3]) {
+test "a generated home reads back from its bytes" (floors: [(Text, u32); 3]) {
   var home = Home.new()
   for i, (name, seed) in floors { home.add("{name.repeat(seed % 30)}/{i}", any_map(seed)) }
   expect Home.from_bytes(home.to_bytes()) == home
 }
 
-test "so does a floor in any corner of the plane, whether it's wide or tall" {
+test "a floor in any corner of the plane reads back, whether it's wide or tall" {
   (width, height) = each((3, 2), (2, 3))
   left = each(-max_coordinate, max_coordinate - width + 1)
   top = each(-max_coordinate, max_coordinate - height + 1)

@@ -48,7 +48,7 @@ test "tiles score as the cells do one by one" (first: u32, second: u32, turn: Tu
   }
 }
 
-test "the highest and lowest scores don't overflow a lane" {
+test "maps that agree everywhere score 1 a cell, and maps that conflict everywhere lose 1" {
   var clear = FloorMap.new(Area.new(0, 0, 128, 128)), blocked = FloorMap.new(clear.area)
   clear.fill(clear.area, :clear)
   blocked.fill(clear.area, :blocked)

@@ -39,13 +39,22 @@ test "the verdict is the one from scoring every placement" (seed: u32, turn: Tur
   expect_model_verdict(saved, today, SearchRange { offsets })
 }
 
-test "so it is for tiny maps, where ties are common" (first: u32, second: u32, turns: List<Turn>) {
+test "tiny maps, where ties are common, get the model's verdict" (
+  first: u32,
+  second: u32,
+  turns: List<Turn>,
+) {
   saved = noise(Area.new(-1, 0, 1 + first % 4, 3), first)
   today = noise(Area.new(1, -2, 2, 1 + second % 3), second)
   expect_model_verdict(saved, today, SearchRange { offsets: Area.around(0, 0, 7), turns })
 }
 
-test "so it is for a few placements, which are all scored" (first: u32, second: u32, x: i8, y: i8) {
+test "a few placements, which are all scored, get the model's verdict" (
+  first: u32,
+  second: u32,
+  x: i8,
+  y: i8,
+) {
   (saved, today) = (noise(Area.new(-9, 4, 70, 30), first), noise(Area.new(3, -2, 20, 66), second))
   offsets = Area.new(x / 4, y / 4, 1 + first % 3, 1 + second % 10)
   expect_model_verdict(saved, today, SearchRange { offsets })
@@ -73,7 +82,11 @@ test "skipping blocks changes nothing over a wide range" (seed: u32, turn: Turn,
 }
 
 // Part of a floor fits in many places, so this reaches the finer ceilings.
-test "so it is for part of a floor, at every turn and offset" (seed: u32, turn: Turn, margin: u8) {
+test "skipping blocks changes nothing for part of a floor, at every turn and offset" (
+  seed: u32,
+  turn: Turn,
+  margin: u8,
+) {
   var rng = random.new(seed)
   floor = patchy(Area.new(0, 0, 80 + rng.below(20), 70 + rng.below(20)), seed)
   unmoved = Placement { turn: :zero, x: 0, y: 0 }
@@ -93,7 +106,7 @@ test "so it is for part of a floor, at every turn and offset" (seed: u32, turn: 
   )
 }
 
-test "so it is for a corridor that's longer than the ceilings' tables" {
+test "skipping blocks changes nothing for a corridor that's longer than the ceilings' tables" {
   set_time_limit(120s)
   floor = patchy(each(Area.new(0, 0, 66_000, 9), Area.new(0, 0, 9, 66_000)), 5)
   start = Placement { turn: each(Turn.all), x: 3, y: 2 }
@@ -108,7 +121,7 @@ test "so it is for a corridor that's longer than the ceilings' tables" {
 
 // The proofs don't rule out a panic, and an index is likeliest to slip where a table is full and
 // the maps barely touch. These are the longest sides for a sweep, and for the two grains' tables.
-test "so it is where the ends of two corridors meet, at each length where the search changes" {
+test "skipping blocks changes nothing where two corridors' ends meet, at the tables' limits" {
   set_time_limit(120s)
   length = each(16_384, 32_768, 65_536) + each(0, 1)
   area = each(Area.new(0, 0, length, 3), Area.new(0, 0, 3, length))
