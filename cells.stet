@@ -1,7 +1,5 @@
 // One cell, and 64 cells side by side.
 
-import ./rules
-
 // A cell's two-bit code is its position in this table.
 pub table Cell | symbol: Char {
   unknown      | '?'
@@ -95,16 +93,6 @@ pub spec fn Signs.sign(self, lane: Lane) -> Int {
 
 pub inline fn Word.signs(self) -> Signs {
   Signs { plus: @clear() | @forbidden(), minus: @blocked() }
-}
-
-// What a lane adds to `score`.
-spec fn Signs.lane_score(self, other: Signs, lane: Lane) -> Int {
-  Int(has_bit(other.picked_by(@plus), lane)) - Int(has_bit(other.picked_by(@minus), lane))
-}
-
-pub proof fn signs_score_as_cells_do(saved: Word, today: Word, lane: Lane) {
-  claim saved.signs().lane_score(today.signs(), lane)
-    == rules.points(saved.cell(lane), today.cell(lane))
 }
 
 // The sum of the 64 products.

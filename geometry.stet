@@ -144,7 +144,3 @@ pub fn Placement.apply(self, x: Coordinate, y: Coordinate) -> (Int, Int) {
   (turned_x, turned_y) = @turn.apply(x, y)
   (turned_x + @x, turned_y + @y)
 }
-
-pub proof fn four_quarter_turns_restore_an_area(area: Area) {
-  claim area.turned(:quarter).turned(:quarter).turned(:quarter).turned(:quarter) == area
-}

@@ -6,7 +6,7 @@ import ./geometry { Area, BadArea, Coordinate, Placement }
 import ./grid { FloorMap }
 import ./overlay { Merged, goes_too_far }
 import ./proofs/sums
-import ./ranking { Fit, Margin, Ranking, Refusal }
+import ./ranking { Fit, Margin, Refusal }
 import ./rules { placed_cell, points, score }
 import ./sealing
 import ./search { SearchRange }
@@ -203,50 +203,6 @@ pub proof fn keeping_changes_nothing_inside_a_home(
       are_same_inside(saved.area, kept, whole)
     }
   }
-}
-
-spec fn beats_the_rest(fits: [Fit], at: Int, margin: Int) -> Bool {
-  0 <= at < fits.size and fits[at].score >= margin and every other in 0..fits.size {
-    fits[other] == fits[at] or fits[at].score - fits[other].score >= margin
-  }
-}
-
-// Whatever order the fits come in, there's a winner exactly when one beats the rest by the margin.
-pub fn winner_of(fits: [Fit], margin: Margin) -> Fit fails Refusal {
-  claim if succeeds {
-    any at in 0..fits.size { fits[at] == result and beats_the_rest(fits, at, margin) }
-  }
-
-  claim if fails {
-    every at in 0..fits.size { not beats_the_rest(fits, at, margin) }
-  }
-
-  var ranking = Ranking.new(margin)
-  spec var first = -1
-  spec var second = -1
-  for done, fit in fits {
-    invariant if ranking.best is some(best) {
-      0 <= first < done and fits[first] == best
-    } else {
-      first == -1
-    }
-
-    invariant if ranking.runner_up is some(runner_up) {
-      0 <= second < done and second != first and fits[second] == runner_up
-    }
-
-    invariant every at in 0..done {
-      (first >= 0 and fits[at] == fits[first]) or fits[at].score <= ranking.score_to_beat()
-    }
-
-    spec is_kept = fit.score > ranking.score_to_beat() and ranking.best != fit
-    spec is_best = fit.score > (ranking.best?.score else 0)
-    spec second = if is_best { first } else if is_kept { done } else { second }
-    spec first = if is_best { done } else { first }
-    ranking.offer(fit)
-  }
-
-  ranking.winner()
 }
 
 pub proof fn a_saved_home_reads_back(home: Home) {

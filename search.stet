@@ -6,7 +6,6 @@ part patches, runs, proofs/ranges, proofs/skipping, proofs/settling, proofs/join
 import masks
 import parallel
 import ./ceilings { Ceilings, Gauging, Relief, Square, Stencil, highest, square_of }
-import ./cells { Lane }
 import ./geometry { Area, Coordinate, Placement, Turn, max_coordinate }
 import ./grid { FloorMap }
 import ./overlaps {
