@@ -13,13 +13,13 @@ part proofs/reliefs, proofs/probes, proofs/losses
 import masks
 import ./cells { lanes_between }
 import ./geometry { Turn }
-import ./ground { place, store, x_of, y_of }
-import ./proofs/places { count_at }
+import ./places { Dimension, count_at, place, unpack, x_of, y_of }
 import ./proofs/sums { Rect, sum_over }
 import ./proofs/views { View, motion_of }
 import ./sheets { times }
 import ./proofs/tables { byte_at, index_of }
 import ./summaries { Grain, Summary, marked, marks_in, square, weight_in }
+import ./vectors { store }
 
 // The ceilings of 8 by 8 squares of offsets, column by column.
 pub type Ceilings = [[Int; 8]; 8]
@@ -471,23 +471,27 @@ pub fn Relief.lower(
 pub type Square = Int where -3_000_000_000 <= it <= 3_000_000_000
 
 // Works out one of a probe's coordinates in a table, from its place.
-data Aim { shift: Int where 0 <= it <= 16, flip: Flip, start: Start, last: Last }
+//
+// A turn may mirror the place's `own` coordinate to `far - own`. Flipping all of a number's bits
+// gives `-own - 1`, so that's `(own ^ -1) + far + 1`, while `own ^ 0` is just `own`. So every turn
+// takes the same exclusive or and one addition, and the loop over the probes needs no branch.
+data Aim { dimension: Dimension, flip: Flip, start: Start, last: Last }
 
 type Flip = i32 where -1 <= it <= 0
 type Start = i32 where -3 * max_squares <= it <= 3 * max_squares
 type Last = i32 where 0 <= it <= max_squares + border
 
-// The coordinate comes from the place's y if `is_y`, and is mirrored if there's a `mirror`.
-inline fn Aim.new(is_y: Bool, mirror: Mirror?, offset: Square, length: Squares) -> Aim {
+// The coordinate comes from this dimension of the place, and is mirrored if there's a `mirror`.
+inline fn Aim.new(dimension: Dimension, mirror: Mirror?, offset: Square, length: Squares) -> Aim {
   claim every at: u32 {
-    own = if is_y { y_of(at) } else { x_of(at) }
+    own = if dimension == :x { x_of(at) } else { y_of(at) }
     coordinate = offset + if mirror is some(far) { far - own } else { own }
     own >= max_squares or result.apply(at) == (coordinate + border).clamp(0, length + border)
   }
 
   start = offset + border + if mirror is some(far) { far + 1 } else { 0 }
   Aim {
-    shift: if is_y { 16 } else { 0 },
+    dimension,
     flip: if mirror is none { 0 } else { -1 },
 
     // From any farther, every probe would be off the table too.
@@ -497,8 +501,8 @@ inline fn Aim.new(is_y: Bool, mirror: Mirror?, offset: Square, length: Squares) 
 }
 
 // A probe that's off the table reads its blank border.
-inline fn Aim.apply(self, place: u32) -> Last {
-  min(max((i32((place >> @shift) & 0xffff) ^ @flip) + @start, 0), @last)
+inline fn Aim.apply(self, at: u32) -> Last {
+  min(max((unpack(at, @dimension) ^ @flip) + @start, 0), @last)
 }
 
 // After this many probes, the patch may already be ruled out.
@@ -530,9 +534,9 @@ simd fn Relief.lower_by(
     (probes.right, probes.bottom)
   }
 
-  across = Aim.new(is_swapped, if turn is :quarter | :half { right } else { none }, x, @width)
-  down =
-    Aim.new(not is_swapped, if turn is :half | :three_quarters { bottom } else { none }, y, @height)
+  (new_x, new_y) = if is_swapped { (Dimension.y, Dimension.x) } else { (Dimension.x, Dimension.y) }
+  across = Aim.new(new_x, if turn is :quarter | :half { right } else { none }, x, @width)
+  down = Aim.new(new_y, if turn is :half | :three_quarters { bottom } else { none }, y, @height)
   pitch = i32(pitch_of(@width))
   prove every i in 0..probes.places.size {
     start_of(probes.places[i], across, down, pitch) == probes.start(@saved, i, turn, x, y)

@@ -3,8 +3,10 @@
 part proofs/counting
 
 import ./cells { Lane }
-import ./proofs/tables { byte_at, has_run }
+import ./places { unpack, x_of, y_of }
+import ./proofs/tables { byte_at }
 import ./sheets { Sheet }
+import ./vectors { store }
 
 // A value for each of 64 by 8 offsets, row by row. Sums wrap, since a sweep leaves numbers that
 // mean nothing in the columns that it wasn't asked for.
@@ -12,15 +14,6 @@ pub type Band = [[i32; 64]; 8]
 
 // Sheets up to this size have places that fit in 16 bits, and scores and indexes that fit in 32.
 pub const max_side = 16_384
-
-// A place on today's sheet, with x in the low half and y in the high half.
-pub inline fn place(x: Half, y: Half) -> u32 { u32(y * 65_536 + x) }
-
-pub type Half = Int where 0 <= it < 65_536
-
-pub spec fn x_of(at: u32) -> Int { at % 65_536 }
-
-pub spec fn y_of(at: u32) -> Int { at / 65_536 }
 
 // Places are added up in groups of this many.
 pub const group_size = 16
@@ -95,13 +88,6 @@ inline fn push_codes(edit cells: Vector, plus: u64, minus: u64) {
 
 inline fn code_of(plus: u64, minus: u64, k: Lane) -> u8 {
   if ((plus >> k) & 1) == 1 { 2 } else if ((minus >> k) & 1) == 1 { 0 } else { 1 }
-}
-
-pub inline fn store(vector: [u8; 64], at: Int, edit bytes: [u8]) {
-  require 0 <= at <= bytes.size - 64
-  claim has_run(bytes, old bytes, at, vector)
-
-  for k in 0..64 { bytes[at + k] = vector[k] }
 }
 
 // The sum of the signs under the first `count` places, at the offset (x, y). If it `alternates`,
@@ -271,8 +257,8 @@ inline fn Ground.find_starts(
 
 // A place that's off the sheet reads the blank border.
 inline fn Ground.start_of(self, at: u32, x: Offset, y: Offset) -> u32 {
-  column = min(max(i32(at & 0xffff) + i32(x + 64), 0), i32(@width + 64))
-  row = min(max(i32(at >> 16) + i32(y + 8), 0), i32(@height + 8))
+  column = min(max(unpack(at, :x) + i32(x + 64), 0), i32(@width + 64))
+  row = min(max(unpack(at, :y) + i32(y + 8), 0), i32(@height + 8))
   u32(row * i32(@pitch) + column)
 }
 

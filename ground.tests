@@ -2,6 +2,7 @@ import random
 import ./cells { Cell }
 import ./geometry { Area }
 import ./grid { FloorMap }
+import ./places { place }
 import ./samples { any_area, noise }
 import ./sheets { Frame }
 

@@ -6,8 +6,8 @@ part proofs/corners, proofs/outline_scores
 
 import masks
 import ./cells { Lane, window }
-import ./ground { Half, group_size, max_side, place, total_under }
-import ./proofs/places { count_at, every_place, weight_at }
+import ./ground { group_size, max_side, total_under }
+import ./places { Half, count_at, every_place, place, unpack, weight_at, x_of, y_of }
 import ./proofs/sums { sum_over }
 import ./sheets { Sheet, Vector, times, vector_at }
 
@@ -62,7 +62,7 @@ fn make_clear(edit sheet: Sheet, cells: [u32]) {
     sheet.sign(x, y) == if count_at(cells, x, y) > 0 { 1 } else { (old sheet).sign(x, y) }
   }
 
-  for at in cells { sheet.make_plus(Int(at & 0xffff), Int(at >> 16)) }
+  for at in cells { sheet.make_plus(unpack(at, :x), unpack(at, :y)) }
 }
 
 // Whether the places found up to this strip are over a quarter of the cells. There's some leeway,

@@ -3,10 +3,10 @@
 part proofs/windows
 
 import ./cells { Lane }
-import ./ground { store }
 import ./proofs/sums { Rect, rect, sum_over }
 import ./proofs/tables { byte_at, has_run, index_of }
 import ./sheets { Sheet }
+import ./vectors { store }
 
 // The side of a square.
 pub table Grain | side: Int {

@@ -49,8 +49,8 @@ proof fn total_is_a_sum(
       every_place(),
       f,
       (column, row) => weighed(saved, cells, count - 1, alternates, x, y, column, row),
-      ground.x_of(cells[count - 1]),
-      ground.y_of(cells[count - 1]),
+      x_of(cells[count - 1]),
+      y_of(cells[count - 1]),
     )
   }
 }

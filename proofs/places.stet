@@ -1,10 +1,8 @@
 // How often each cell is in a list of places. That turns a sum over the list into one over cells.
 
-import masks
-import ../ground { x_of, y_of }
-import ./sums { Rect, rect }
+part of places
 
-pub spec fn every_place() -> Rect { rect(0, 0, 65_536, 65_536) }
+pub spec fn every_place() -> Rect { rect(0, 0, half_limit, half_limit) }
 
 pub spec fn count_at(places: [u32], x: Int, y: Int) -> Int {
   places.count(at => x_of(at) == x and y_of(at) == y)
