@@ -159,10 +159,9 @@ fn choose(surveys: [Survey], margin: Margin, least_match: LeastMatch) -> (Size, 
 
   claim if fails why { is_undecided(surveys, margin, least_match, why) }
 
-  candidates = candidates_among(surveys, least_match)
-  (at, first) = highest(candidates, apart_from: none)
+  (at, first) = highest_candidate(surveys, least_match, apart_from: none)
     else fail :unknown_floor(surveys.filter_map(survey => survey.report))
-  if highest(candidates, apart_from: at) is some((_, next))
+  if highest_candidate(surveys, least_match, apart_from: at) is some((_, next))
       and first.fit.score - next.fit.score < margin {
     fail :unsure_which_floor(first, next)
   }
@@ -170,36 +169,35 @@ fn choose(surveys: [Survey], margin: Margin, least_match: LeastMatch) -> (Size, 
   (at, first)
 }
 
-// Each floor's report, or none if the floor isn't a candidate.
-fn candidates_among(surveys: [Survey], least_match: LeastMatch) -> List<FloorReport?> {
-  claim result == candidate_reports(surveys, least_match)
+// Of the candidates with the same score, it's the earliest.
+fn highest_candidate(
+  surveys: [Survey],
+  least_match: LeastMatch,
+  apart_from: Size?,
+) -> (Size, FloorReport)? {
+  spec candidates = candidate_reports(surveys, least_match)
+  claim is_highest(candidates, apart_from, result)
 
-  // A tied floor's walls may match at a placement other than the one in its report, so it can't be
-  // set aside. But tied floors alone don't make a floor known.
   is_known = surveys.any(survey => survey.passes(least_match))
-  surveys.map(survey => {
+  var highest: (Size, FloorReport)? = none
+  for at, survey in surveys {
+    // `highest` is the answer for the floors so far.
+    invariant is_highest(candidates[..at], apart_from, highest)
+
+    report = survey.report else continue
+    if at == apart_from { continue }
+
+    // A tied floor's walls may match at a placement other than the one in its report, so it can't
+    // be set aside. But tied floors alone don't make a floor known.
     is_candidate = survey.passes(least_match) or (is_known and survey.ranking.is_tied())
-    if is_candidate { survey.report } else { none }
-  })
+    if is_candidate and (highest is not some((_, best)) or report.fit.score > best.fit.score) {
+      highest = (at, report)
+    }
+  }
+
+  highest
 }
 
 fn Survey.passes(self, least_match: LeastMatch) -> Bool {
   @report is some(report) and report.walls.passes(least_match)
-}
-
-// Of the candidates with the same score, it's the earliest.
-fn highest(candidates: [FloorReport?], apart_from: Size?) -> (Size, FloorReport)? {
-  claim is_highest(candidates, apart_from, result)
-
-  var leader: (Size, FloorReport)? = none
-  for at, candidate in candidates {
-    // `leader` is the answer for the floors so far.
-    invariant is_highest(candidates[..at], apart_from, leader)
-
-    report = candidate else continue
-    if at == apart_from { continue }
-    if leader is not some((_, best)) or report.fit.score > best.fit.score { leader = (at, report) }
-  }
-
-  leader
 }
