@@ -142,6 +142,18 @@ pub proof fn keeping_changes_nothing_inside(
       and merge(saved, today, range, margin, true) returns kept {
     are_same_inside(saved.area, kept, whole)
   }
+
+  both_kinds_agree_inside(today)
+}
+
+proof fn both_kinds_agree_inside(today: FloorMap) {
+  claim every saved: FloorMap, kept: Merged, whole: Merged {
+    if kept.fit == whole.fit
+        and kept.is_made_from(saved, today, true)
+        and whole.is_made_from(saved, today, false) {
+      are_same_inside(saved.area, kept, whole)
+    }
+  }
 }
 
 spec fn are_same_inside(area: Area, a: Merged, b: Merged) -> Bool {
@@ -196,13 +208,7 @@ pub proof fn keeping_changes_nothing_inside_a_home(
     }
   }
 
-  prove every saved: FloorMap, kept: Merged, whole: Merged {
-    if kept.fit == whole.fit
-        and kept.is_made_from(saved, today, true)
-        and whole.is_made_from(saved, today, false) {
-      are_same_inside(saved.area, kept, whole)
-    }
-  }
+  both_kinds_agree_inside(today)
 }
 
 pub proof fn a_saved_home_reads_back(home: Home) {
