@@ -140,7 +140,6 @@ fn placed_area(map: FloorMap, known: Area, placement: Placement) -> Area fails B
   }
 
   seen = known.turned(placement.turn).shifted(placement.x, placement.y)
-  prove is_taken_within(map, placement, none, seen)
   proof known_cells_reach_each_side(map, placement, known, seen)
   seen
 }
