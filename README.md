@@ -166,7 +166,7 @@ The proofs stop at these points:
 
 ## What's only tested
 - `parse` reads back what `draw` wrote, each cell has the symbol shown above, and a range has all four turns by default.
-- When placements tie, a call names the same ones on one to four cores, and with or without zones over clear floor. A home names the ones that a plain merge does, and such zones change none of its outcomes.
+- When placements tie, a call names the same ones on one to four cores, and with or without zones over clear floor. A home's `locate` and `merge` both name the ones that a plain merge does, and so give the same refusal. Such zones change none of a home's outcomes.
 - `names` lists the floors in order, a failure gives the right `BadName` or `WrongSize`, and failures explain themselves in words.
 - A home's bytes have the layout below, at about two bits a cell.
 - The search doesn't panic on 600 drawn homes, on noise, in the far corners of the plane, or in corridors that fill its tables.
